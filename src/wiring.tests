@@ -1,0 +1,34 @@
+// Switches 0 and 1, hosts 2 and 3, and hub 4.
+const inventory = Inventory { switch_count: 2, device_count: 4 }
+
+fn cable(a: Node, a_port: Port?, b: Node, b_port: Port?) -> Cable {
+  Cable { a: End { node: a, port: a_port }, b: End { node: b, port: b_port } }
+}
+
+// The hub joins port 7 of switch 0, port 8 of switch 1 and host 2. Host 3 is on switch 1's port 9.
+fn sample_cables() -> List<Cable> {
+  [cable(0, 7, 4, none), cable(1, 8, 4, none), cable(4, none, 2, none), cable(3, none, 1, 9)]
+}
+
+test "a subtree is a run of places" {
+  wiring = Wiring.new(inventory, 1, sample_cables())
+  expect wiring.places.map(place => (place.node, place.parent, place.end))
+    == [(0, 0, 5), (4, 0, 5), (1, 1, 4), (3, 2, 4), (2, 1, 5)]
+}
+
+test "a wiring agrees with exactly the entries that its switches could learn" {
+  wiring = Wiring.new(inventory, 1, sample_cables())
+  entry = (each(0..2), each(7..10), each(0..4))
+  learnable = [(0, 7, 1), (0, 7, 2), (0, 7, 3), (1, 8, 0), (1, 8, 2), (1, 9, 3)]
+  entries = [Entry { switch: u32(entry.0), port: u32(entry.1), device: u32(entry.2) }]
+  expect wiring.agrees_with(entries) == learnable.has(entry)
+}
+
+test "cables that aren't a tree are refused" {
+  cables = sample_cables()
+  expect Wiring.new(inventory, 1, cables[..3]) fails :cut_off(3)
+  expect Wiring.new(inventory, 1, cables + [cable(0, 1, 1, 1)]) fails :closes_loop(_)
+  expect Wiring.new(inventory, 1, cables + [cable(4, none, 4, none)]) fails :closes_loop(4)
+  expect Wiring.new(inventory, 1, cables + [cable(0, 1, 3, none)]) fails :port_in_use(4)
+  expect Wiring.new(inventory, 1, cables[..3] + [cable(1, 8, 3, none)]) fails :port_in_use(3)
+}
