@@ -36,6 +36,18 @@ pub fn Tables.new(inventory: Inventory, entries: [Entry]) -> Tables? {
   Tables { inventory, by_switch }
 }
 
+// Returns the device that the most switches know. A switch counts as knowing itself.
+pub fn Tables.anchor(self) -> Device {
+  var counts = List.filled_by(@inventory.device_count, device => Int(device < @by_switch.size))
+  for table in @by_switch {
+    for _, devices in table {
+      for device in devices { counts[device] += 1 }
+    }
+  }
+
+  u32(counts.find_max_by(count => count) else panic("a branch has a device"))
+}
+
 // Where a switch's entries lie, once one of its ports is taken to lead toward the top of the tree.
 pub data Stance {
   uplink: Port?,  // This is none for a port that has no entries.

@@ -1,0 +1,102 @@
+// A slow and obvious account of small branches, which lists every tree. It calls none of the
+// mapper's code.
+import random
+import ./evidence { Entry, Evidence, Inventory }
+
+// A segment is the devices that one cable or one hub joins. `toward[switch][device]` is the segment
+// by which a frame leaves the switch for the device, or -1 for the switch itself.
+pub data Tree { segments: List<List<Int>>, toward: List<List<Int>> }
+
+// Seen from switch 0, each other device hangs from one segment, and each segment from one switch.
+pub fn all_trees(inventory: Inventory) -> List<Tree> {
+  var ways: List<List<List<Int>>> = [[]]
+  for device in 1..inventory.device_count {
+    var longer = List<List<List<Int>>>()
+    for segments in ways {
+      for index in 0..segments.size {
+        var joined = segments
+        joined[index].push(device)
+        longer.push(joined)
+      }
+
+      for switch in 0..inventory.switch_count {
+        if switch != device { longer.push(segments + [[switch, device]]) }
+      }
+    }
+
+    ways = longer
+  }
+
+  ways.filter_map(segments => tree_of(inventory, segments))
+}
+
+// Returns none unless every switch reaches every other device.
+fn tree_of(inventory: Inventory, segments: [List<Int>]) -> Tree? {
+  var toward = List<List<Int>>()
+  for switch in 0..inventory.switch_count {
+    var exits = List.filled(inventory.device_count, -1), reached: List<Int> = [switch]
+    while reached.pop() is some(from) {
+      for index, segment in segments {
+        if not segment.has(from) { continue }
+        for device in segment {
+          if device == switch or exits[device] != -1 { continue }
+          exits[device] = if from == switch { index } else { exits[from] }
+          reached.push(device)
+        }
+      }
+    }
+
+    if exits.count(exit => exit == -1) > 1 { return none }
+    toward.push(exits)
+  }
+
+  Tree { segments: segments.list(), toward }
+}
+
+pub fn Tree.exit(self, entry: Entry) -> Int { @toward[entry.switch][entry.device] }
+
+// A switch has two addresses on the same port just when they lie in the same direction.
+pub fn Tree.agrees_with(self, entries: [Entry]) -> Bool {
+  entries.all(a => {
+    @exit(a) != -1
+      and entries.all(b => a.switch != b.switch or (a.port == b.port) == (@exit(a) == @exit(b)))
+  })
+}
+
+pub data World { evidence: Evidence, trees: List<Tree>, real: Tree }
+
+// Picks a tree of up to six devices, and keeps a random share of its entries. Each port is named
+// after its segment. `stale_count` more entries are made up.
+pub fn random_world(seed: Int, stale_count: Int = 0) -> World {
+  var rng = random.new(seed)
+  device_count = 6 - rng.below(4) / 3 * rng.below(6)
+  inventory = Inventory { switch_count: min(1 + rng.below(4), device_count), device_count }
+  trees = all_trees(inventory)
+  real = trees[rng.below(trees.size)]
+  percent_kept = 30 + rng.below(71)
+  var entries = List<Entry>()
+  for switch, exits in real.toward {
+    for device, exit in exits {
+      if exit == -1 or rng.below(100) >= percent_kept { continue }
+      entries.push(Entry { switch: u32(switch), port: u32(exit), device: u32(device) })
+    }
+  }
+
+  for _ in 0..stale_count {
+    switch = u32(rng.below(inventory.switch_count))
+    device = u32(rng.below(device_count))
+    if switch == device { continue }
+    entries.retain(entry => (entry.switch, entry.device) != (switch, device))
+    entries.push(Entry { switch, port: u32(rng.below(device_count)), device })
+  }
+
+  rng.shuffle(edit entries)
+  World { evidence: Evidence { inventory, entries }, trees, real }
+}
+
+test "lists each tree once" {
+  // Four trees join three devices if all are switches: three chains and a hub.
+  expect all_trees(Inventory { switch_count: 3, device_count: 3 }).size == 4
+  expect all_trees(Inventory { switch_count: 4, device_count: 4 }).size == 29
+  expect all_trees(Inventory { switch_count: 1, device_count: 4 }).size == 5
+}

@@ -1,0 +1,43 @@
+import ./branch
+import ./model
+
+fn outcome_of(text: Str, retries: Size) -> Str {
+  known = branch.parse(text).evidence
+  var budget = Retries { left: retries }
+  match solve(known.inventory, known.entries, edit budget) {
+    :solved(tree) => if tree.agrees_with(known.entries) { "solved" } else { "wrong" }
+    :contradictory => "contradictory"
+    :undecided => "undecided"
+  }
+}
+
+test "finds a tree exactly when there is one" (seed: u32, stale_count: u8) {
+  world = model.random_world(seed, Int(stale_count) % 8)
+  entries = world.evidence.entries
+  var retries = Retries { left: 10_000 }
+  outcome = solve(world.evidence.inventory, entries, edit retries)
+  if world.trees.any(tree => tree.agrees_with(entries)) {
+    expect outcome is :solved(tree) and tree.agrees_with(entries)
+  } else {
+    expect outcome is :contradictory
+  }
+}
+
+// Each switch has the other two on different ports, so each is between the others.
+const ring = "table a 1 b\ntable a 2 c\ntable b 1 a\ntable b 2 c\ntable c 1 a\ntable c 2 b\n"
+
+test "tables that share an address need no retries" {
+  expect outcome_of(ring, 0) == "contradictory"
+  expect outcome_of("table a 1 b\ntable a 2 c\ntable b 1 a c\ntable c 1 a b", 0) == "solved"
+}
+
+test "a search that runs out of retries doesn't claim a contradiction" {
+  // The anchor is x, which the ring doesn't know.
+  text = "{ring}table d 1 x\ntable e 1 x\ntable f 1 x\ntable g 1 x"
+  expect outcome_of(text, each(0, 1, 2)) == "undecided"
+  expect outcome_of(text, 100) == "contradictory"
+}
+
+test "hosts alone share a cable or a hub" {
+  expect outcome_of(each("host a", "host a b", "host a b c"), 0) == "solved"
+}
