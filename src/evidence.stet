@@ -9,6 +9,9 @@ pub type Port = u32
 // The switch has learned the device's address on the port.
 pub data Entry { switch: Device, port: Port, device: Device }
 
+// No tree agrees with all of these.
+pub data Conflict { entries: List<Entry> }
+
 pub data Inventory { switch_count: Size, device_count: Size } where switch_count <= device_count
 
 pub fn Inventory.is_switch(self, device: Device) -> Bool { device < @switch_count }

@@ -4,7 +4,7 @@ import ./branch
 fn cables_of(text: Str) -> List<Text> {
   parsed = branch.parse(text)
   inventory = parsed.evidence.inventory
-  tables = Tables.new(inventory, parsed.evidence.entries) else return ["impossible"]
+  tables = Tables.new(inventory, parsed.evidence.entries) catch _ { return ["impossible"] }
   switches = List.filled_by(inventory.switch_count, switch => u32(switch))
   stances = switches.map(switch => {
     tables.stance(

@@ -25,7 +25,7 @@ type Guess {
 type Search { tables: read Tables, stances: List<Stance>, guesses: List<Guess> }
 
 pub fn solve(inventory: Inventory, entries: [Entry], edit retries: Retries) -> Outcome {
-  tables = Tables.new(inventory, entries) else return :contradictory
+  tables = Tables.new(inventory, entries) catch _ { return :contradictory }
   var search = Search.new(tables)
   switches = List.filled_by(inventory.switch_count, switch => u32(switch))
   loop {

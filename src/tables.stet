@@ -1,16 +1,18 @@
 // The entries, sorted out by switch and by port.
 import ./bits { Bits }
-import ./evidence { Device, Entry, Inventory, Port }
+import ./evidence { Conflict, Device, Entry, Inventory, Port }
 
 pub type Table = Map<Port, List<Device>>
 
 pub type Tables { pub readonly inventory: Inventory, pub readonly by_switch: List<Table> }
 
-// Drops repeated entries. Returns none if one table is impossible by itself, because it has an
-// address on two ports, or the switch's own.
-pub fn Tables.new(inventory: Inventory, entries: [Entry]) -> Tables? {
+// Drops repeated entries. Fails if one table is impossible by itself, because it has an address on
+// two ports, or the switch's own.
+pub fn Tables.new(inventory: Inventory, entries: [Entry]) -> Tables {
   var by_switch = List.filled(inventory.switch_count, Table())
-  for entry in entries { by_switch[entry.switch].get_or_insert(entry.port, []).push(entry.device) }
+  for entry in entries {
+    by_switch[entry.switch].get_or_insert(entry.port, []).push(entry.device)
+  }
 
   var last_seen: List<(Int, Port)?> = List.filled(inventory.device_count, none)
   for switch in 0..by_switch.size {
@@ -18,9 +20,13 @@ pub fn Tables.new(inventory: Inventory, entries: [Entry]) -> Tables? {
       var kept = 0
       for index in 0..devices.size {
         device = devices[index]
-        if device == switch { return none }
+        entry = Entry { switch: u32(switch), port, device }
+        if device == switch { fail Conflict { entries: [entry] } }
         if last_seen[device] is some((seen_by, seen_on)) and seen_by == switch {
-          if seen_on != port { return none }
+          if seen_on != port {
+            fail Conflict { entries: [Entry { ..entry, port: seen_on }, entry] }
+          }
+
           continue
         }
 
