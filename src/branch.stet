@@ -18,6 +18,12 @@ pub data Branch { devices: Names, ports: Names, evidence: Evidence }
 
 pub data InvalidBranch { line_number: Int?, reason: Text }
 
+pub InvalidBranch is Shown {
+  fn text(self) -> Text {
+    if @line_number is some(number) { "line {number}: {@reason}" } else { @reason }
+  }
+}
+
 data Line { number: Int, keyword: Str, words: List<Str> }
 
 fn Line.invalid(self, reason: Str) -> InvalidBranch {

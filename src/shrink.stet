@@ -9,7 +9,9 @@ pub fn shrink<T: Copy + Owned>(items: [T], is_at_fault: fn([T]) -> Bool) -> List
     // fewer is tried first, so that a long run of needed items costs a test each.
     var too_few = -1, next = count - 1
     while too_few + 1 < count {
-      if is_at_fault(items[..next].list() + needed) { count = next } else { too_few = next }
+      var kept = items[..next].list()
+      kept.extend(needed)
+      if is_at_fault(kept) { count = next } else { too_few = next }
       next = (too_few + count) / 2
     }
 

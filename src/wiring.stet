@@ -104,7 +104,7 @@ spec fn port_toward(places: [Place], from: Int, to: Int) -> Port? {
   if place.parent < to { port_toward(places, from, place.parent) } else { none }
 }
 
-spec fn Wiring.explains(self, entry: Entry) -> Bool {
+pub spec fn Wiring.explains(self, entry: Entry) -> Bool {
   @positions.get(entry.switch) is some(from)
     and @positions.get(entry.device) is some(to)
     and port_toward(@places, from, to) == entry.port

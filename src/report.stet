@@ -1,0 +1,113 @@
+// Writes what was found, for people to read.
+import ./branch { Branch }
+import ./chart { Chart }
+import ./evidence { Conflict, Port }
+
+pub type Report { branch: read Branch, chart: read Chart, names: List<Text> }
+
+// Hubs are numbered in the order of their places. No device's name has a space, so none can clash.
+pub fn Report.new(branch: Branch, chart: Chart) -> Report {
+  var names = List<Text>(), hub_count = 0
+  for at, place in chart.map.places {
+    if chart.map.is_hub_at(at) {
+      hub_count += 1
+      names.push("(hub {hub_count})")
+    } else {
+      names.push(branch.devices.text(place.node))
+    }
+  }
+
+  Report { branch, chart, names }
+}
+
+// The cable from a position to its parent, as a line of the drawing.
+data Row { at: Size, depth: Size, is_last_child: Bool }
+
+// Returns every cable, depth first, with each switch's in the order of its ports.
+fn Report.rows(self) -> List<Row> {
+  places = @chart.map.places
+  var children = List.filled(places.size, List<Size>())
+  for at in 1..places.size { children[places[at].parent].push(at) }
+
+  var rows = List<Row>(), pending: List<Row> = [Row { at: 0, depth: 0, is_last_child: true }]
+  while pending.pop() is some(row) {
+    if row.at != 0 { rows.push(row) }
+    ordered = children[row.at].sorted_by(at => port_order(@branch, places[at].parent_port))
+    for index, at in reverse ordered {
+      pending.push(Row { at, depth: row.depth + 1, is_last_child: index == ordered.size - 1 })
+    }
+  }
+
+  rows
+}
+
+// Shorter names come first, so that 2 is before 10. Unknown ports come last.
+fn port_order(branch: Branch, port: Port?) -> (Bool, Int, Str) {
+  name = port_name(branch, port)
+  (port is none, name.size, name)
+}
+
+fn port_name(branch: Branch, port: Port?) -> Str {
+  if port is some(known) { branch.ports.text(known) } else { "?" }
+}
+
+// Returns the port with a space before it, or nothing for a host or a hub.
+fn Report.port_label(self, at: Size, port: Port?) -> Text {
+  if @chart.map.is_switch_at(at) { " {port_name(@branch, port)}" } else { "" }
+}
+
+fn Report.mark(self, at: Size) -> Str {
+  if @chart.is_certain[at] { "certain" } else { "guess  " }
+}
+
+pub fn Report.drawing(self) -> Text {
+  var text = "         {@names[0]}\n", margin = List<Text>()
+  for row in @rows() {
+    place = @chart.map.places[row.at]
+    margin.truncate(row.depth - 1)
+    fork = if row.is_last_child { "└─" } else { "├─" }
+    var upper = @port_label(place.parent, place.parent_port)
+    if not upper.is_empty() { upper.push(' ') }
+    lower = @port_label(row.at, place.own_port)
+    text.add("{@mark(row.at)}  {margin.join("")}{fork}{upper}──{lower} {@names[row.at]}\n")
+    margin.push(if row.is_last_child { "      " } else { "│     " })
+  }
+
+  text
+}
+
+pub fn Report.cable_list(self) -> Text {
+  var text = ""
+  for row in @rows() {
+    place = @chart.map.places[row.at]
+    upper = "{@names[place.parent]}{@port_label(place.parent, place.parent_port)}"
+    lower = "{@names[row.at]}{@port_label(row.at, place.own_port)}"
+    text.add("{@mark(row.at)}  {upper} -- {lower}\n")
+  }
+
+  text
+}
+
+pub fn Report.summary(self) -> Text {
+  map = @chart.map
+  switches = map.inventory.switch_count.with_noun("switch", "switches")
+  hosts = (map.inventory.device_count - map.inventory.switch_count).with_noun("host", "hosts")
+  hubs = (map.places.size - map.inventory.device_count).with_noun("hub", "hubs")
+  certain_count = @chart.is_certain[1..].count(is_certain => is_certain)
+  certain = certain_count.with_noun("certain cable", "certain cables")
+  guesses = (map.places.size - 1 - certain_count).with_noun("guess", "guesses")
+  "{switches}, {hosts} and {hubs}, with {certain} and {guesses}.\n"
+}
+
+// Writes the entries as they'd be in a branch file.
+pub fn conflict_text(branch: Branch, conflict: Conflict) -> Text {
+  var text = "No tree of cables agrees with all of these entries:\n"
+  ordered = conflict.entries.sorted_by(entry => (entry.switch, port_order(branch, entry.port)))
+  for entry in ordered {
+    switch = branch.devices.text(entry.switch)
+    port = branch.ports.text(entry.port)
+    text.add("  table {switch} {port} {branch.devices.text(entry.device)}\n")
+  }
+
+  text
+}
