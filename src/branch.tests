@@ -24,3 +24,22 @@ test problem {
   "host core\ntable core 1 a" => "1: core is a switch"
   "host a\u{1b}b"             => "1: a name can't have a control character"
 }
+
+test "cables join switches' ports, hosts and hubs" {
+  branch = parse("cable h core 3\ncable h a\ncable b h\nswitch core\nhub h")
+  expect branch.devices.texts == ["core", "a", "b"]
+  expect branch.real_wiring is some(real)
+    and real.places.map(place => (place.node, place.parent)) == [(0, 0), (3, 0), (1, 1), (2, 1)]
+  expect parse("switch core").real_wiring is none
+}
+
+test "cables have to make a tree" {
+  ends = "expected a cable's two ends, each SWITCH PORT, HOST or HUB"
+  expect problem("switch s\ncable {each("", "a", "a s", "s 1", "a b c")}") == "2: {ends}"
+  expect problem("hub s\ntable s 1") == "1: s is a switch"
+  expect problem("hub h\ntable s 1 h") == "2: h is a hub, which has no address"
+  expect problem("switch s\ncable s 1 a\ncable s 1 b") == "3: that port or host already has a cable"
+  expect problem("switch s t\ncable s 1 t 1\ncable s 2 t 2") == "3: this cable is part of a loop"
+  expect problem("table s 1 a\ncable s 1 b") == "0: no cables lead from s to a"
+  expect problem("switch s\nhub h\ncable s 1 b") == "0: no cables lead from s to h"
+}

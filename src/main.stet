@@ -44,7 +44,7 @@ fn print(text: Str, exit: Exit) -> Exit {
 
 fn read_branch(file: cli.FileOrDash?) -> Branch {
   bytes = io.reader_or_stdin(file?.path()).read_all()
-  text = bytes.utf8() else fail InvalidBranch { line_number: none, reason: "the file isn't UTF-8" }
+  text = bytes.utf8() else fail InvalidBranch { reason: "the file isn't UTF-8" }
   branch.parse(text)
 }
 

@@ -1,7 +1,8 @@
 // A slow and obvious account of small branches, which lists every tree. It calls none of the
-// mapper's code.
+// mapper's code, except to hand a tree to the simulator.
 import random
 import ./evidence { Entry, Evidence, Inventory }
+import ./wiring { Cable, End, Wiring }
 
 // A segment is the devices that one cable or one hub joins. `toward[switch][device]` is the segment
 // by which a frame leaves the switch for the device, or -1 for the switch itself.
@@ -92,6 +93,29 @@ pub fn random_world(seed: Int, stale_count: Int = 0) -> World {
 
   rng.shuffle(edit entries)
   World { evidence: Evidence { inventory, entries }, trees, real }
+}
+
+pub fn World.real_wiring(self) -> Wiring {
+  inventory = @evidence.inventory
+  var cables = List<Cable>(), hub_count = 0
+  for index, segment in @real.segments {
+    ends = segment.map(device => {
+      End {
+        node: u32(device),
+        port: if device < inventory.switch_count { u32(index) } else { none },
+      }
+    })
+
+    if ends.size == 2 {
+      cables.push(Cable { a: ends[0], b: ends[1] })
+    } else {
+      hub = End { node: u32(inventory.device_count + hub_count) }
+      hub_count += 1
+      for end in ends { cables.push(Cable { a: hub, b: end }) }
+    }
+  }
+
+  Wiring.new(inventory, hub_count, cables) catch _ { panic("the model's tree isn't one") }
 }
 
 test "lists each tree once" {
