@@ -1,17 +1,19 @@
 // Turns evidence into the map that's printed.
 import ./certainty { Knowledge }
-import ./conflict
-import ./evidence { Evidence }
+import ./evidence { Device, Evidence }
+import ./plan
 import ./solver { Retries }
 import ./wiring { Wiring }
 
-// `is_certain` is about the cable from each position to its parent.
-pub type Chart { pub readonly map: Wiring, pub readonly is_certain: List<Bool> }
+pub type Chart {
+  pub readonly map: Wiring,
+  pub readonly is_certain: List<Bool>,      // For each position, the cable to its parent.
+  pub readonly next_senders: List<Device>,  // The frames to send next, if there are any guesses.
+}
 
-// The search ran out of retries before it found a tree or ruled them all out.
-pub data Undecided {}
+// It's undecided if the search ran out of retries before it found a tree or ruled them all out.
+pub type NoChart = contradictory | undecided
 
-// Fails with a Conflict if no tree agrees with the evidence.
 pub fn Chart.new(known: Evidence, max_retries: Size) -> Chart {
   claim if succeeds {
     every entry in known.entries { result.map.explains(entry) }
@@ -20,14 +22,16 @@ pub fn Chart.new(known: Evidence, max_retries: Size) -> Chart {
   var retries = Retries { left: max_retries }
   map = match take solver.solve(known.inventory, known.entries, edit retries) {
     :solved(found) => found
-    :contradictory => fail conflict.find(known, max_retries)
-    :undecided => fail Undecided {}
+    :contradictory => fail NoChart.contradictory
+    :undecided => fail NoChart.undecided
   }
 
   if not map.agrees_with(known.entries.sorted_by(entry => entry.switch)) {
     panic("the map that was found disagrees with a table")
   }
 
-  is_certain = Knowledge.new(map, known.entries).certain_cables()
-  Chart { map, is_certain }
+  knowledge = Knowledge.new(map, known.entries)
+  is_certain = knowledge.certain_cables()
+  next_senders = plan.next_senders(map, knowledge)
+  Chart { map, is_certain, next_senders }
 }

@@ -5,9 +5,11 @@ import cli
 import io
 import system
 import ./branch { Branch, InvalidBranch }
-import ./chart { Chart, Undecided }
-import ./evidence { Conflict }
+import ./chart { Chart }
+import ./conflict
+import ./network { Network, Simulator }
 import ./report { Report }
+import ./survey { Survey }
 
 // Works out how a branch's switches are cabled, from their address tables.
 type Command =
@@ -15,6 +17,7 @@ type Command =
 
 data MapOptions {
   list: Bool,                  // list the cables instead of drawing a tree
+  max_frames: Size?,           // send at most N test frames
   max_retries: Size = 10_000,  // give up after N wrong guesses at which way a switch faces
 }
 
@@ -28,6 +31,9 @@ table Exit    | code: u8 {
   lost_output | 3
   undecided   | 4
 }
+
+const gave_up =
+  "gave up on finding a tree. Raise --max-retries, or have any one device send a broadcast"
 
 fn report_error(exit: Exit, message: Str) -> Exit {
   _ = io.report(exit.code, "wiremap: {system.unquoted_line(message)}")
@@ -48,21 +54,34 @@ fn read_branch(file: cli.FileOrDash?) -> Branch {
   branch.parse(text)
 }
 
+// Without a simulated branch, there's nowhere to send frames.
+fn make_chart(office: Branch, edit survey: Survey, options: MapOptions) -> Chart {
+  real = office.real_wiring else return Chart.new(survey.known, options.max_retries)
+  max_frames = options.max_frames else office.evidence.inventory.device_count
+  with Network = Simulator.new(real, office.evidence.entries) {
+    survey.run(max_frames, options.max_retries)
+  }
+}
+
 fn run_map(file: cli.FileOrDash?, options: MapOptions) -> Exit {
   office = read_branch(file) catch e { return report_error(:bad_input, "{e}") }
-  found = Chart.new(office.evidence, options.max_retries) catch e {
-    return match e {
-      Conflict(conflict) => print(report.conflict_text(office, conflict), :conflict)
-      Undecided(_) => report_error(
-        :undecided,
-        "gave up on finding a tree. Raise --max-retries, or have any device send a broadcast and read the tables again",
-      )
+  var survey = Survey.new(office.evidence)
+  found = make_chart(office, edit survey, options) catch reason {
+    return match reason {
+      :contradictory => {
+        entries = conflict.find(survey.known, options.max_retries)
+        print(
+          report.frames_sent(office, survey.senders) + report.conflict_text(office, entries),
+          :conflict,
+        )
+      }
+      :undecided => report_error(:undecided, gave_up)
     }
   }
 
   written = Report.new(office, found)
   cables = if options.list { written.cable_list() } else { written.drawing() }
-  print("{cables}\n{written.summary()}", :done)
+  print("{report.frames_sent(office, survey.senders)}{cables}\n{written.summary()}", :done)
 }
 
 fn main() -> u8 {

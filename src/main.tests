@@ -44,6 +44,7 @@ test "lists the cables, and marks the guesses" with scenarios {
     guess    counter ? -- printer
 
     2 switches, 6 hosts and 1 hub, with 4 certain cables and 4 guesses.
+    To settle more, send a broadcast from: printer
     """
   with_tool(() => {
     expect run_command("map --list", input: "{tables}\ntable core 10 printer")
@@ -63,6 +64,66 @@ test "reports just the entries that conflict" with scenarios {
     """
   with_tool(() => {
     expect run_command("map -", input: "{tables}\ntable counter 3 atm-1")
+      == CommandResult { exit_code: 1, stdout: "{expected}\n" }
+  })
+}
+
+// The printer is really on a hub, between the two switches.
+const cables = """
+  hub riser cupboard
+  cable core 1 server
+  cable core 2 cupboard
+  cable cupboard atm-1
+  cable cupboard atm-2
+  cable core 10 riser
+  cable riser printer
+  cable riser counter 24
+  cable counter 1 till-1
+  cable counter 2 till-2
+  table core 10 printer
+  """
+
+test "one test frame finds the hub between two switches" with scenarios {
+  expected = """
+    Sent 1 test frame, from: printer
+
+             core
+    certain  ├─ 1 ── server
+    certain  ├─ 2 ── (hub 1)
+    certain  │     ├─── atm-1
+    certain  │     └─── atm-2
+    certain  └─ 10 ── (hub 2)
+    certain        ├─── 24 counter
+    certain        │     ├─ 1 ── till-1
+    certain        │     └─ 2 ── till-2
+    certain        └─── printer
+
+    2 switches, 6 hosts and 2 hubs, with 9 certain cables and 0 guesses.
+    """
+  with_tool(() => {
+    expect run_command("map", input: "{tables}\n{cables}")
+      == CommandResult { stdout: "{expected}\n" }
+  })
+}
+
+test "with no frames, the real cables make no difference to the map" with scenarios {
+  with_tool(() => {
+    expect run_command("map --max-frames 0", input: "{tables}\n{cables}")
+      == run_command("map", input: "{tables}\ntable core 10 printer")
+  })
+}
+
+test "a test frame can show that an entry was stale" with scenarios {
+  expected = """
+    Sent 1 test frame, from: printer
+
+    No tree of cables agrees with all of these entries:
+      table core 3 printer  # learned from a test frame
+      table core 10 printer
+    """
+  moved = cables.replace("cable riser printer", "cable core 3 printer")
+  with_tool(() => {
+    expect run_command("map", input: "{tables}\n{moved}")
       == CommandResult { exit_code: 1, stdout: "{expected}\n" }
   })
 }

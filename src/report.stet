@@ -1,38 +1,40 @@
 // Writes what was found, for people to read.
 import ./branch { Branch }
 import ./chart { Chart }
-import ./evidence { Conflict, Port }
+import ./evidence { Conflict, Device, Port }
+import ./wiring { Place }
 
-pub type Report { branch: read Branch, chart: read Chart, names: List<Text> }
-
-// Hubs are numbered in the order of their places. No device's name has a space, so none can clash.
-pub fn Report.new(branch: Branch, chart: Chart) -> Report {
-  var names = List<Text>(), hub_count = 0
-  for at, place in chart.map.places {
-    if chart.map.is_hub_at(at) {
-      hub_count += 1
-      names.push("(hub {hub_count})")
-    } else {
-      names.push(branch.devices.text(place.node))
-    }
-  }
-
-  Report { branch, chart, names }
-}
+pub type Report { branch: read Branch, chart: read Chart, rows: List<Row>, names: List<Text> }
 
 // The cable from a position to its parent, as a line of the drawing.
 data Row { at: Size, depth: Size, is_last_child: Bool }
 
+// Hubs are numbered as they're drawn. No device's name has a space, so none can clash with theirs.
+pub fn Report.new(branch: Branch, chart: Chart) -> Report {
+  rows = rows_of(branch, chart.map.places)
+  var names = List<Text>.filled(chart.map.places.size, ""), hub_count = 0
+  names[0] = branch.devices.text(chart.map.places[0].node)
+  for row in rows {
+    if chart.map.is_hub_at(row.at) {
+      hub_count += 1
+      names[row.at] = "(hub {hub_count})"
+    } else {
+      names[row.at] = branch.devices.text(chart.map.places[row.at].node)
+    }
+  }
+
+  Report { branch, chart, rows, names }
+}
+
 // Returns every cable, depth first, with each switch's in the order of its ports.
-fn Report.rows(self) -> List<Row> {
-  places = @chart.map.places
+fn rows_of(branch: Branch, places: [Place]) -> List<Row> {
   var children = List.filled(places.size, List<Size>())
   for at in 1..places.size { children[places[at].parent].push(at) }
 
   var rows = List<Row>(), pending: List<Row> = [Row { at: 0, depth: 0, is_last_child: true }]
   while pending.pop() is some(row) {
     if row.at != 0 { rows.push(row) }
-    ordered = children[row.at].sorted_by(at => port_order(@branch, places[at].parent_port))
+    ordered = children[row.at].sorted_by(at => port_order(branch, places[at].parent_port))
     for index, at in reverse ordered {
       pending.push(Row { at, depth: row.depth + 1, is_last_child: index == ordered.size - 1 })
     }
@@ -62,7 +64,7 @@ fn Report.mark(self, at: Size) -> Str {
 
 pub fn Report.drawing(self) -> Text {
   var text = "         {@names[0]}\n", margin = List<Text>()
-  for row in @rows() {
+  for row in @rows {
     place = @chart.map.places[row.at]
     margin.truncate(row.depth - 1)
     fork = if row.is_last_child { "└─" } else { "├─" }
@@ -78,7 +80,7 @@ pub fn Report.drawing(self) -> Text {
 
 pub fn Report.cable_list(self) -> Text {
   var text = ""
-  for row in @rows() {
+  for row in @rows {
     place = @chart.map.places[row.at]
     upper = "{@names[place.parent]}{@port_label(place.parent, place.parent_port)}"
     lower = "{@names[row.at]}{@port_label(row.at, place.own_port)}"
@@ -96,17 +98,32 @@ pub fn Report.summary(self) -> Text {
   certain_count = @chart.is_certain[1..].count(is_certain => is_certain)
   certain = certain_count.with_noun("certain cable", "certain cables")
   guesses = (map.places.size - 1 - certain_count).with_noun("guess", "guesses")
-  "{switches}, {hosts} and {hubs}, with {certain} and {guesses}.\n"
+  counts = "{switches}, {hosts} and {hubs}, with {certain} and {guesses}.\n"
+  if @chart.next_senders.is_empty() { return counts }
+  "{counts}To settle more, send a broadcast from: {device_names(@branch, @chart.next_senders)}\n"
+}
+
+pub fn frames_sent(branch: Branch, senders: [Device]) -> Text {
+  if senders.is_empty() { return "" }
+  frames = senders.size.with_noun("test frame", "test frames")
+  "Sent {frames}, from: {device_names(branch, senders)}\n\n"
+}
+
+fn device_names(branch: Branch, devices: [Device]) -> Text {
+  devices.map(device => branch.devices.text(device)).join(" ")
 }
 
 // Writes the entries as they'd be in a branch file.
 pub fn conflict_text(branch: Branch, conflict: Conflict) -> Text {
   var text = "No tree of cables agrees with all of these entries:\n"
+  in_conflict = Set.of(conflict.entries)
+  at_start = Set.of(branch.evidence.entries.filter(entry => in_conflict.has(entry)))
   ordered = conflict.entries.sorted_by(entry => (entry.switch, port_order(branch, entry.port)))
   for entry in ordered {
     switch = branch.devices.text(entry.switch)
     port = branch.ports.text(entry.port)
-    text.add("  table {switch} {port} {branch.devices.text(entry.device)}\n")
+    origin = if at_start.has(entry) { "" } else { "  # learned from a test frame" }
+    text.add("  table {switch} {port} {branch.devices.text(entry.device)}{origin}\n")
   }
 
   text

@@ -1,0 +1,82 @@
+import ./model
+import ./network { Simulator }
+import ./wiring { Wiring }
+
+// Every entry that the switches of the model's real tree could learn.
+fn full_tables(world: model.World) -> List<Entry> {
+  var entries = List<Entry>()
+  for switch, exits in world.real.toward {
+    for device, exit in exits {
+      port = u32.of(exit) else continue
+      entries.push(Entry { switch: u32(switch), port, device: u32(device) })
+    }
+  }
+
+  entries
+}
+
+fn is_real(map: Wiring, world: model.World) -> Bool {
+  map.agrees_with(full_tables(world)) and map.places.size == world.real_wiring().places.size
+}
+
+test "with enough frames, the map is the real wiring and all of it is certain" (seed: u32) {
+  world = model.random_world(seed)
+  with Network = Simulator.new(world.real_wiring(), world.evidence.entries) {
+    var survey = Survey.new(world.evidence)
+    chart = survey.run(max_frames: 100, max_retries: 0)
+    expect is_real(chart.map, world) and not chart.is_certain[1..].has(false)
+    expect Network.broadcast.calls.map(call => call.args.sender) == survey.senders
+    expect Set.of(survey.senders).size == survey.senders.size
+  }
+}
+
+test "the limit on frames is kept, and what's certain by then is real" (seed: u32, pick: u8) {
+  world = model.random_world(seed)
+  max_frames = Int(pick) % 3
+  with Network = Simulator.new(world.real_wiring(), world.evidence.entries) {
+    var survey = Survey.new(world.evidence)
+    chart = survey.run(max_frames, max_retries: 10_000)
+    expect Network.broadcast.calls.size <= max_frames
+    expect chart.map.agrees_with(world.evidence.entries)
+    if chart.is_certain[1..].has(false) {
+      expect survey.senders.size == max_frames and not chart.next_senders.is_empty()
+    } else {
+      expect is_real(chart.map, world) and chart.next_senders.is_empty()
+    }
+  }
+}
+
+test "full tables need no frames" (seed: u32) {
+  world = model.random_world(seed)
+  with Network = Simulator.new(world.real_wiring(), []) {
+    var survey = Survey.new(Evidence { ..world.evidence, entries: full_tables(world) })
+    expect is_real(survey.run(max_frames: 100, max_retries: 0).map, world)
+    expect Network.broadcast never called
+  }
+}
+
+test "a stale entry is kept, so it's either on the map or in a conflict" (seed: u32) {
+  world = model.random_world(seed, stale_count: 1)
+  with Network = Simulator.new(world.real_wiring(), world.evidence.entries) {
+    var survey = Survey.new(world.evidence)
+    chart = survey.run(max_frames: 100, max_retries: 0) catch :contradictory {
+      expect not world.trees.any(tree => tree.agrees_with(survey.known.entries))
+      return
+    }
+
+    expect chart.map.agrees_with(world.evidence.entries)
+  }
+}
+
+type Deaf {}
+
+Deaf is Network {
+  fn broadcast(edit self, _sender: Device) {}
+  fn look_up(self, _switch: Device, _device: Device) -> u32? { none }
+}
+
+test "if the switches learn nothing, nobody is asked twice" (seed: u32) with Network = Deaf {} {
+  var survey = Survey.new(model.random_world(seed).evidence)
+  _ = survey.run(max_frames: 100, max_retries: 10_000)
+  expect Set.of(survey.senders).size == Network.broadcast.calls.size
+}
