@@ -10,20 +10,6 @@ fn map_of(known: Evidence) -> Wiring {
   map
 }
 
-// The devices and ports that the cable above this position joins, through its hub if it has one.
-fn segment_at(map: Wiring, at: Size) -> List<End> {
-  hub = [at, map.places[at].parent].first_where(end => map.is_hub_at(end))
-  var ends = List<End>()
-  for lower in 1..map.places.size {
-    place = map.places[lower]
-    if lower != at and lower != hub and place.parent != hub { continue }
-    ends.push(End { node: place.node, port: place.own_port })
-    ends.push(End { node: map.places[place.parent].node, port: place.parent_port })
-  }
-
-  ends.filter(end => end.node < map.inventory.device_count).sorted_by(end => end.node)
-}
-
 fn Tree.has_segment(self, ends: [End], known: Evidence) -> Bool {
   index = @segments.find_where(segment => segment.sorted() == ends.map(end => Int(end.node)))
   index is not none and ends.all(end => {
@@ -41,7 +27,7 @@ fn marks_and_facts(seed: Int, stale_count: Int) -> List<(Bool, Bool)> {
   map = map_of(world.evidence)
   marks = Knowledge.new(map, world.evidence.entries).certain_cables()
   List.filled_by(marks.size - 1, index => {
-    ends = segment_at(map, index + 1)
+    ends = model.segment_at(map, index + 1)
     (marks[index + 1], possible.all(tree => tree.has_segment(ends, world.evidence)))
   })
 }

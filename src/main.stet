@@ -1,4 +1,5 @@
 // wiremap map [FILE]
+// wiremap generate
 //
 // Reads a branch's address tables, and prints how its switches are cabled.
 import cli
@@ -7,6 +8,7 @@ import system
 import ./branch { Branch, InvalidBranch }
 import ./chart { Chart }
 import ./conflict
+import ./generate { Recipe }
 import ./network { Network, Simulator }
 import ./report { Report }
 import ./survey { Survey }
@@ -14,6 +16,7 @@ import ./survey { Survey }
 // Works out how a branch's switches are cabled, from their address tables.
 type Command =
   | map(file: cli.FileOrDash?, MapOptions)  // print the map of a branch file, or of standard input
+  | generate(Recipe)                        // print the file of a made-up branch
 
 data MapOptions {
   list: Bool,                  // list the cables instead of drawing a tree
@@ -88,6 +91,7 @@ fn main() -> u8 {
   command = cli.read<Command>("wiremap") catch e { return cli.report(e) }
   exit = match command {
     :map(file, options) => run_map(file, options)
+    :generate(recipe) => print(generate.branch_file(recipe), :done)
   }
 
   exit.code

@@ -128,6 +128,16 @@ test "a test frame can show that an entry was stale" with scenarios {
   })
 }
 
+test "a generated branch can be mapped" with scenarios {
+  with_tool(() => {
+    file = run_command("generate --switches 5 --hosts 30 --seed 7").stdout
+    result = run_command("map", input: file)
+    expect result.exit_code == 0 and result.stdout.ends_with(" and 0 guesses.\n")
+    expect result.stdout.contains("5 switches, 30 hosts")
+    expect run_command("generate --switches 0").exit_code == 2
+  })
+}
+
 test "says so when it gives up" with scenarios {
   input = "table a 1 b\ntable a 2 c\ntable b 1 a\ntable b 2 c\ntable c 1 a\ntable c 2 b\n"
     + "table d 1 x\ntable e 1 x\ntable f 1 x\ntable g 1 x"

@@ -118,6 +118,20 @@ pub fn World.real_wiring(self) -> Wiring {
   Wiring.new(inventory, hub_count, cables) catch _ { panic("the model's tree isn't one") }
 }
 
+// The devices and ports that the cable above this position joins, through its hub if it has one.
+pub fn segment_at(map: Wiring, at: Size) -> List<End> {
+  hub = [at, map.places[at].parent].first_where(end => map.is_hub_at(end))
+  var ends = List<End>()
+  for lower in 1..map.places.size {
+    place = map.places[lower]
+    if lower != at and lower != hub and place.parent != hub { continue }
+    ends.push(End { node: place.node, port: place.own_port })
+    ends.push(End { node: map.places[place.parent].node, port: place.parent_port })
+  }
+
+  ends.filter(end => end.node < map.inventory.device_count).sorted_by(end => end.node)
+}
+
 test "lists each tree once" {
   // Four trees join three devices if all are switches: three chains and a hub.
   expect all_trees(Inventory { switch_count: 3, device_count: 3 }).size == 4
