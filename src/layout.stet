@@ -45,11 +45,19 @@ pub fn Layout.new(tables: Tables, stances: [Stance], switches: [Device]) -> Layo
 
 // Seats what hangs from the cluster's head, and returns the clusters under it.
 fn Builder.take_head(edit self, take cluster: Cluster) -> List<Cluster> {
-  for head in cluster.switches {
+  // The switches that were passed over stay under any later head, so it can't divide their clusters
+  // either. That's much quicker to test than a new split of all the rest.
+  var passed_over: Split? = none
+  for index, head in cluster.switches {
     if @stances[head].above.has_any(cluster.members) { continue }
+    if passed_over is some(earlier) and @ports_of_clusters(head, earlier) is none { continue }
     if cluster.switches.any(other => other != head and @stances[other].below.has(head)) { continue }
     split = @split(cluster.switches.filter(other => other != head))
-    ports = @ports_of_clusters(head, split) else continue
+    ports = @ports_of_clusters(head, split) else {
+      passed_over = @split(cluster.switches[..index + 1])
+      continue
+    }
+
     @seat_under(head, split, ports)
     @layout.subtrees[head] = take cluster.members
     return split.clusters
@@ -110,8 +118,9 @@ fn find_leader(edit leaders: [Size], start: Size) -> Size {
   at
 }
 
-// Returns the head's port for each cluster, or none if it has a cluster's devices on two ports.
-fn Builder.ports_of_clusters(self, head: Device, split: Split) -> List<Port>? {
+// Returns the head's port for each cluster that it has devices of, or none if it has one cluster's
+// on two ports. The split must be the latest.
+fn Builder.ports_of_clusters(self, head: Device, split: Split) -> List<Port?>? {
   var ports: List<Port?> = List.filled(split.clusters.size, none)
   for port, devices in @tables.by_switch[head] {
     if port == @stances[head].uplink { continue }
@@ -123,15 +132,14 @@ fn Builder.ports_of_clusters(self, head: Device, split: Split) -> List<Port>? {
     }
   }
 
-  ports.map(port => port else panic("only the head held these clusters together"))
+  ports
 }
 
 // All of a cluster's switches get the seat, and all but its own head are moved down later.
-fn Builder.seat_under(edit self, head: Device, split: Split, ports: [Port]) {
+fn Builder.seat_under(edit self, head: Device, split: Split, ports: [Port?]) {
   for index, cluster in split.clusters {
-    for switch in cluster.switches {
-      @layout.seats[switch] = End { node: head, port: ports[index] }
-    }
+    port = ports[index] else panic("only the head held these clusters together")
+    for switch in cluster.switches { @layout.seats[switch] = End { node: head, port } }
   }
 
   for port, devices in @tables.by_switch[head] {
