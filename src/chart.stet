@@ -12,7 +12,7 @@ pub type Chart {
 }
 
 // It's undecided if the search ran out of retries before it found a tree or ruled them all out.
-pub type NoChart = contradictory | undecided
+pub type NoChart = contradictory(switches: List<Device>) | undecided
 
 pub fn Chart.new(known: Evidence, max_retries: Size) -> Chart {
   claim if succeeds {
@@ -22,7 +22,7 @@ pub fn Chart.new(known: Evidence, max_retries: Size) -> Chart {
   var retries = Retries { left: max_retries }
   map = match take solver.solve(known.inventory, known.entries, edit retries) {
     :solved(found) => found
-    :contradictory => fail NoChart.contradictory
+    :contradictory(switches) => fail NoChart.contradictory(switches)
     :undecided => fail NoChart.undecided
   }
 

@@ -71,8 +71,8 @@ fn run_map(file: cli.FileOrDash?, options: MapOptions) -> Exit {
   var survey = Survey.new(office.evidence)
   found = make_chart(office, edit survey, options) catch reason {
     return match reason {
-      :contradictory => {
-        entries = conflict.find(survey.known, options.max_retries)
+      :contradictory(switches) => {
+        entries = conflict.find(survey.known, switches, options.max_retries)
         print(
           report.frames_sent(office, survey.senders) + report.conflict_text(office, entries),
           :conflict,

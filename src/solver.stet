@@ -9,7 +9,10 @@ import ./shrink { shrink }
 import ./tables { Stance, Table, Tables }
 import ./wiring { Wiring }
 
-pub type Outcome = solved(Wiring) | contradictory | undecided
+pub type Outcome =
+  | solved(Wiring)
+  | contradictory(List<Device>)  // These switches' tables are enough to rule out every tree.
+  | undecided
 
 // How many more wrong guesses may be replaced.
 pub data Retries { left: Size }
@@ -19,13 +22,22 @@ type Guess {
   switch: Device,
   options: List<Port?>,
   chosen: Size = 0,
-  blamed: Set<Size> = Set(),  // The earlier guesses that rule out the options before `chosen`.
+  blamed: Set<Size> = Set(),       // The earlier guesses that rule out the options before `chosen`.
+  witnesses: Set<Device> = Set(),  // The switches whose tables show that.
 }
 
-type Search { tables: read Tables, stances: List<Stance>, guesses: List<Guess> }
+type Search {
+  tables: read Tables,
+  stances: List<Stance>,
+  guesses: List<Guess>,
+  guess_of: Map<Device, Size>,
+}
 
 pub fn solve(inventory: Inventory, entries: [Entry], edit retries: Retries) -> Outcome {
-  tables = Tables.new(inventory, entries) catch _ { return :contradictory }
+  tables = Tables.new(inventory, entries) catch conflict {
+    return :contradictory([conflict.entries[0].switch])
+  }
+
   var search = Search.new(tables)
   switches = List.filled_by(inventory.switch_count, switch => u32(switch))
   loop {
@@ -50,7 +62,9 @@ fn Search.new(tables: Tables) -> Search {
 
   // Later guesses are replaced first, so the ones with the least to go on come last.
   guesses.sort_by(guess => -tables.by_switch[guess.switch].values().sum(devices => devices.size))
-  Search { tables, stances, guesses }
+  var guess_of = Map<Device, Size>()
+  for index, guess in guesses { guess_of[guess.switch] = index }
+  Search { tables, stances, guesses, guess_of }
 }
 
 // Returns the likeliest first.
@@ -73,46 +87,49 @@ fn uplink_options(table: Table, anchor: Device) -> List<Port?> {
 // Replaces guesses until the ones that caused this dead end fit. Returns an outcome if the search
 // is over.
 fn Search.get_past(edit self, stuck: Stuck, edit retries: Retries) -> Outcome? {
-  var settled = Set.of(stuck.switches), suspects = List<Size>()
-  for index, guess in @guesses {
-    if settled.swap_remove(guess.switch) { suspects.push(index) }
+  if stuck.switches.all(switch => not @guess_of.has(switch)) {
+    return :contradictory(stuck.switches)
   }
 
-  if suspects.is_empty() { return :contradictory }
   if retries.left == 0 { return :undecided }
-  others = settled.keys()
-  culprits = shrink(suspects, kept => @is_stuck(others, kept))
+
+  // Blaming the earliest guesses that will do keeps the most work.
+  suspects = stuck.switches.sorted_by(switch => @guess_of.get(switch) else -1)
+  culprits = shrink(suspects, kept => @is_stuck(kept))
   loop {
-    if not @replace_one_of(culprits) { return :contradictory }
+    if @replace_one_of(culprits) is some(witnesses) { return :contradictory(witnesses) }
     retries.left -= 1
-    if retries.left == 0 or not @is_stuck(others, culprits) { return none }
+    if retries.left == 0 or not @is_stuck(culprits) { return none }
   }
 }
 
-fn Search.is_stuck(self, settled: [Device], guessed: [Size]) -> Bool {
-  switches = settled.list() + guessed.map(index => @guesses[index].switch)
+fn Search.is_stuck(self, switches: [Device]) -> Bool {
   _ = Layout.new(@tables, @stances, switches) catch _ { return true }
   false
 }
 
-// These guesses can't all be right. Moves the last of them to its next option, or if it has none,
-// the last of those that ruled its options out. Returns false if every option is ruled out.
-fn Search.replace_one_of(edit self, culprits: [Size]) -> Bool {
-  var blamed = Set.of(culprits)
+// These switches' uplinks can't all be right. Moves the last guess among them to its next option,
+// or if it has none, the last of those that ruled its options out. If nothing can be moved, returns
+// the switches whose tables showed that.
+fn Search.replace_one_of(edit self, culprits: [Device]) -> List<Device>? {
+  var blamed = Set.of(culprits.filter_map(switch => @guess_of.get(switch)))
+  var witnesses = Set.of(culprits)
   while blamed.keys().max() is some(last) {
     _ = blamed.swap_remove(last)
     edit guess = @guesses[last]
     guess.blamed.add_all(blamed)
+    guess.witnesses.add_all(witnesses)
     if guess.chosen + 1 < guess.options.size {
       @choose(last, guess.chosen + 1)
       @reopen_after(last)
-      return true
+      return none
     }
 
     blamed = copy guess.blamed
+    witnesses = copy guess.witnesses
   }
 
-  false
+  witnesses.keys()
 }
 
 // Starts again on each guess whose options were ruled out by one that has changed.
@@ -121,6 +138,7 @@ fn Search.reopen_after(edit self, first_changed: Size) {
   for index in first_changed + 1..@guesses.size {
     if not @guesses[index].blamed.has_any(changed) { continue }
     @guesses[index].blamed = Set()
+    @guesses[index].witnesses = Set()
     @choose(index, 0)
     _ = changed.add(index)
   }

@@ -1,4 +1,5 @@
 import ./branch
+import ./generate { Recipe }
 import ./model
 
 fn outcome_of(text: Str, retries: Size) -> Str {
@@ -6,7 +7,7 @@ fn outcome_of(text: Str, retries: Size) -> Str {
   var budget = Retries { left: retries }
   match solve(known.inventory, known.entries, edit budget) {
     :solved(tree) => if tree.agrees_with(known.entries) { "solved" } else { "wrong" }
-    :contradictory => "contradictory"
+    :contradictory(_) => "contradictory"
     :undecided => "undecided"
   }
 }
@@ -19,8 +20,22 @@ test "finds a tree exactly when there is one" (seed: u32, stale_count: u8) {
   if world.trees.any(tree => tree.agrees_with(entries)) {
     expect outcome is :solved(tree) and tree.agrees_with(entries)
   } else {
-    expect outcome is :contradictory
+    :contradictory(switches) = outcome else panic("a contradiction was missed")
+    involved = entries.filter(entry => switches.has(entry.switch))
+    expect not world.trees.any(tree => tree.agrees_with(involved))
   }
+}
+
+// Thin tables on many switches need far more guessing than the model's worlds do.
+test "tables from a real tree are never called contradictory" (seed: u32, hosts: u8, kept: u8) {
+  recipe = Recipe {
+    switches: 30,
+    hosts: 30 + Int(hosts) % 60,
+    kept_percent: 20 + Int(kept) % 60,
+    seed,
+  }
+
+  expect outcome_of(generate.branch_file(recipe), 10_000) == "solved"
 }
 
 // Each switch has the other two on different ports, so each is between the others.

@@ -59,7 +59,7 @@ test "a stale entry is kept, so it's either on the map or in a conflict" (seed: 
   world = model.random_world(seed, stale_count: 1)
   with Network = Simulator.new(world.real_wiring(), world.evidence.entries) {
     var survey = Survey.new(world.evidence)
-    chart = survey.run(max_frames: 100, max_retries: 0) catch :contradictory {
+    chart = survey.run(max_frames: 100, max_retries: 0) catch :contradictory(_) {
       expect not world.trees.any(tree => tree.agrees_with(survey.known.entries))
       return
     }
