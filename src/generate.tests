@@ -43,3 +43,22 @@ test "a survey finds the real cables, and any that it calls certain on the way i
     }
   }
 }
+
+test "few frames are sent, beyond those from hosts that no other frame could settle" {
+  office =
+    branch.parse(branch_file(Recipe { switches: 30, hosts: 300, hub_percent: 0, seed: each(1..4) }))
+  real = office.real_wiring else panic("a generated branch has cables")
+  learned = Set.of(office.evidence.entries.map(entry => (entry.switch, entry.device)))
+
+  // Unless a host's own switch has it, nothing shows which port it's in.
+  unavoidable = real.places.count(place => {
+    not real.inventory.is_switch(place.node)
+      and not learned.has((real.places[place.parent].node, place.node))
+  })
+
+  with Network = Simulator.new(real, office.evidence.entries) {
+    var survey = Survey.new(office.evidence)
+    _ = survey.run(max_frames: 1000, max_retries: 0)
+    expect unavoidable <= survey.senders.size <= unavoidable + 10
+  }
+}

@@ -34,7 +34,9 @@ pub fn next_senders(map: Wiring, knowledge: Knowledge) -> List<Device> {
     return [u32(doubts.find_min_by(count => count) else panic("no devices"))]
   }
 
-  cover(map, knowledge, unplaced)
+  // Each of these frames tends to place other switches too, so look again before sending them all.
+  senders = cover(map, knowledge, unplaced)
+  senders.first_items(senders.size.ceil_div(4)).list()
 }
 
 // Picks enough switches that every pair in doubt has one. Once a switch has been heard, it can
