@@ -94,9 +94,10 @@ fn Search.get_past(edit self, stuck: Stuck, edit retries: Retries) -> Outcome? {
   if retries.left == 0 { return :undecided }
 
   // Blaming the earliest guesses that will do keeps the most work.
-  suspects = stuck.switches.sorted_by(switch => @guess_of.get(switch) else -1)
-  culprits = shrink(suspects, kept => @is_stuck(kept))
+  var culprits = stuck.switches.sorted_by(switch => @guess_of.get(switch) else -1)
   loop {
+    // Each option gets its own narrowing, or every mix of the culprits' options might be tried.
+    culprits = shrink(culprits, kept => @is_stuck(kept))
     if @replace_one_of(culprits) is some(witnesses) { return :contradictory(witnesses) }
     retries.left -= 1
     if retries.left == 0 or not @is_stuck(culprits) { return none }

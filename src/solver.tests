@@ -56,3 +56,12 @@ test "a search that runs out of retries doesn't claim a contradiction" {
 test "hosts alone share a cable or a hub" {
   expect outcome_of(each("host a", "host a b", "host a b c"), 0) == "solved"
 }
+
+test "a long loop of switches that know only their neighbors is found out quickly" {
+  count = 30
+  lines = List.filled_by(count, at => {
+    "table s{at} 1 s{(at + count - 1) % count}\ntable s{at} 2 s{(at + 1) % count}"
+  })
+
+  expect outcome_of(lines.join("\n"), 1000) == "contradictory"
+}
