@@ -1,0 +1,78 @@
+#!/usr/bin/env python3
+# Maps a branch of 10,500 devices with the built program, and checks the printed text against the
+# branch file with code of its own.
+import collections, os, re, subprocess
+
+
+def run(arguments, text="", exit_code=0):
+    done = subprocess.run([os.environ["PROGRAM"], *arguments.split()], input=text, text=True,
+                          capture_output=True, timeout=120)
+    assert done.returncode == exit_code, (arguments, done.returncode, done.stderr)
+    return done.stdout
+
+
+def parse_cable(text):
+    """Returns the two ends, each a name and a port, which is empty for a host or a hub."""
+    ends = re.findall(r"(sw\d+) (\S+)|(pc\d+|hub\d+|\(hub \d+\))", text)
+    assert len(ends) == 2, text
+    return [(switch or other, port) for switch, port, other in ends]
+
+
+def printed_cables(output, marks):
+    return [parse_cable(line) for line in output.splitlines() if line.startswith(marks)]
+
+
+def segments(cables):
+    """Returns the sets of ends that one cable or one hub joins, so that hubs' names don't matter."""
+    joined = collections.defaultdict(set)
+    for index, ends in enumerate(cables):
+        hub = next((name for name, _ in ends if "hub" in name), index)
+        joined[hub].update(end for end in ends if end[0] != hub)
+    return {frozenset(ends) for ends in joined.values()}
+
+
+def check_tree_agrees(cables, tables):
+    neighbors = collections.defaultdict(list)
+    for (a, a_port), (b, b_port) in cables:
+        neighbors[a].append((b, a_port))
+        neighbors[b].append((a, b_port))
+    assert len(cables) == len(neighbors) - 1
+    for switch, entries in tables.items():
+        exits, pending = {switch: None}, list(neighbors[switch])
+        while pending:
+            node, port = pending.pop()
+            exits[node] = port
+            pending += [(other, port) for other, _ in neighbors[node] if other not in exits]
+        assert len(exits) == len(neighbors)
+        assert all(exits[device] == port for port, device in entries), switch
+
+
+branch = run("generate --switches 500 --hosts 10000 --kept-percent 95")
+lines = [line.split() for line in branch.splitlines()]
+real = segments([parse_cable(" ".join(words)) for words in lines if words[0] == "cable"])
+tables = collections.defaultdict(list)
+for words in lines:
+    if words[0] == "table":
+        tables[words[1]] += [(words[2], device) for device in words[3:]]
+
+# With test frames, the map is the real wiring, and under a tenth of the devices send one.
+output = run("map --list", branch)
+assert segments(printed_cables(output, "certain")) == real and not printed_cables(output, "guess")
+assert int(re.match(r"Sent ([\d,]+) test", output)[1].replace(",", "")) < 1050
+
+# With too few, it agrees with the tables, and what's certain is real.
+for max_frames in (0, 300):
+    output = run(f"map --list --max-frames {max_frames}", branch)
+    check_tree_agrees(printed_cables(output, ("certain", "guess")), tables)
+    assert segments(printed_cables(output, "certain")) <= real
+
+# Two switches that each have the other on one port, and the same host on another.
+loop = "table sw40 91 sw70\ntable sw40 92 pc0\ntable sw70 91 sw40\ntable sw70 92 pc0\n"
+tables_only = "".join(" ".join(words) + "\n" for words in lines if words[0] == "table")
+conflict = run("map", tables_only + loop, exit_code=1).splitlines()[1:]
+assert len(conflict) <= 12
+
+# The entries that were printed conflict by themselves, and each one is needed.
+run("map", "\n".join(conflict), exit_code=1)
+for spared in conflict:
+    run("map", "\n".join(line for line in conflict if line != spared))
