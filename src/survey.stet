@@ -16,6 +16,8 @@ pub fn Survey.run(edit self, max_frames: Size, max_retries: Size) -> Chart {
   }
 
   claim @senders.size <= max(max_frames, (old @senders).size)
+  claim Network.broadcast.calls.size == @senders.size - (old @senders).size
+  claim @known.entries.starts_with(old @known.entries)
 
   while @senders.size < max_frames {
     // One frame from the anchor makes guessing needless, so don't search while one can be sent.
@@ -45,6 +47,8 @@ fn Survey.anchor(self) -> Device {
 
 fn Survey.test(edit self, senders: [Device]) {
   claim @senders == old @senders + senders
+  claim Network.broadcast.calls.size == senders.size
+  claim @known.entries.starts_with(old @known.entries)
 
   for sender in senders { Network.broadcast(sender) }
   @senders.extend(senders)
