@@ -15,6 +15,25 @@
 3. A cable is marked certain only if every tree that agrees with the entries has that cable.
 4. Tables are only called contradictory if no tree agrees with them, and the entries that are shown
    are enough to rule out every tree.
-5. Given enough test frames, the map is the real wiring and every cable is certain.
-6. No frame is sent once nothing is in doubt, no device is asked twice, and the user's limit on
-   frames is kept.
+5. Given enough test frames and no stale entries, the map is the real wiring and every cable is
+   certain.
+6. Testing stops with the round of frames that makes every cable certain. No device is asked twice,
+   and the user's limit on frames is kept.
+
+## Other rules
+- The map is drawn from the first switch that the file declares, with each switch's cables in order
+  of port.
+- A host has one cable. A device that's missing from a table may still be behind any of its ports,
+  so a host that's in no table leaves every cable a guess until it sends a frame.
+- A hub's cables are certain together or not at all, and a cable in a `?` port is always a guess.
+- A forced cable is, rarely, marked as a guess. The reverse never happens.
+- A guess prefers a switch's unused port to a new hub.
+- One conflict is reported at a time. If the retries run out while it's narrowed down, it may list
+  more entries than it needs.
+- An address on two ports of one switch is a conflict, and so is a switch's own address in its
+  table. That includes an entry that a test frame replaces.
+- Names are compared exactly, so `AA:01` and `aa:01` are different devices. A name can't have a
+  control character, and a port can't be called `?`.
+- The `cable` lines must make one tree of all the devices, or the file is refused. They needn't
+  agree with the tables, which is how a stale entry is simulated.
+- The simulated switches forget nothing during a survey.
