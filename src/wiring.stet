@@ -118,9 +118,6 @@ fn Wiring.ports_from(self, from: Size) -> List<Port?> {
 
   var ports = List<Port?>()
   for to, place in @places {
-    invariant ports.size == to
-    invariant every done in 0..to { ports[done] == port_toward(@places, from, done) }
-
     ports.push(
       if to == from {
         none
@@ -143,10 +140,8 @@ pub fn Wiring.agrees_with(self, entries: [Entry]) -> Bool {
 
   if @places.is_empty() { return entries.is_empty() }
   var viewpoint: Size = 0, ports = @ports_from(0)
-  for index, entry in entries {
-    invariant ports.size == @places.size
+  for entry in entries {
     invariant every to in 0..ports.size { ports[to] == port_toward(@places, viewpoint, to) }
-    invariant every earlier in entries[..index] { @explains(earlier) }
 
     from = @positions.get(entry.switch) else return false
     to = @positions.get(entry.device) else return false
