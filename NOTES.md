@@ -1,14 +1,5 @@
 # Notes
 
-## Open questions about the spec
-- **What can a table say about hubs?** A hub with only two cables looks exactly like one cable, and
-  hubs that are plugged into each other look exactly like one hub. Read strictly, no cable could
-  ever be certain. So a hub on the map stands for one or more, and a cable may hide a repeater.
-- **Who sends a test frame?** We assume that any listed device, switches included, can be asked to
-  send one broadcast. A frame only teaches its sender's address, so a broadcast teaches the most.
-- **Can an entry be stale?** Every entry is believed. A stale one is reported if it conflicts with
-  others. If it doesn't, "certain" means that the entries force the cable, stale one included.
-
 ## Rules that must always hold
 1. The printed map agrees with every table entry that was collected, before or after a test frame.
 2. The map is one tree, with every device on it once and at most one cable in each port.
@@ -19,6 +10,11 @@
    certain.
 6. Testing stops with the round of frames that makes every cable certain. No device is asked twice,
    and the user's limit on frames is kept.
+7. A hub on the map stands for one or more, and a cable may hide a repeater, which is a hub with
+   only two cables. No table can tell those apart, so in rules 3 and 5 they count as the same tree.
+8. Any listed device, switches included, can be asked to send a test frame, which is one broadcast.
+9. Every entry is believed. A stale one is reported if it conflicts with others. If it doesn't,
+   "certain" means that the entries force the cable, stale one included.
 
 ## Other rules
 - The map is drawn from the first switch that the file declares, with each switch's cables in order

@@ -54,6 +54,17 @@ Tables that no tree agrees with are narrowed down to the entries that conflict:
 It exits with 0 for a map, 1 for a conflict, 2 for bad input, 3 if output was lost, and 4 if it gave
 up (see Speed).
 
+## Before you pull a "certain" cable
+"Certain" means that the table entries force the cable. That has limits:
+- **A hub on the map may be several,** plugged into each other. The cables between them aren't
+  shown, and two cables that are drawn to one hub may end at different boxes.
+- **A cable may hide a repeater,** or a hub with only two cables, so it may really be several cables
+  in a row. If that hub also serves a device that the file doesn't name, pulling the cable can cut
+  that device off too.
+- **Every entry is believed.** A stale one, such as that of a till which has since moved to another
+  port, is only reported if it conflicts with other entries. If it doesn't, a cable can be marked
+  certain and be wrong. No test frame is sent just to check an entry, so collect fresh tables first.
+
 ## The branch file
 | Line | Meaning |
 |-|-|

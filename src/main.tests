@@ -128,6 +128,47 @@ test "a test frame can show that an entry was stale" with scenarios {
   })
 }
 
+test "a certain cable may hide a repeater, and a hub may be several" with scenarios {
+  input = """
+    table sw 1 a
+    table sw 2 b c d
+    hub repeater near far
+    cable sw 1 repeater
+    cable repeater a
+    cable sw 2 near
+    cable near b
+    cable near far
+    cable far c
+    cable far d
+    """
+  expected = """
+    certain  sw 1 -- a
+    certain  sw 2 -- (hub 1)
+    certain  (hub 1) -- b
+    certain  (hub 1) -- c
+    certain  (hub 1) -- d
+
+    1 switch, 4 hosts and 1 hub, with 5 certain cables and 0 guesses.
+    """
+  with_tool(() => {
+    expect run_command("map --list", input: input) == CommandResult { stdout: "{expected}\n" }
+  })
+}
+
+test "a switch can send a test frame" with scenarios {
+  with_tool(() => {
+    result = run_command("map --list", input: "switch a b\ncable a 1 b 2")
+    expect result.stdout.starts_with("Sent 2 test frames, from: a b\n\ncertain  a 1 -- b 2\n")
+  })
+}
+
+test "a stale entry that conflicts with nothing is believed" with scenarios {
+  with_tool(() => {
+    result = run_command("map --list", input: "table sw 1 till\ncable sw 2 till")
+    expect result.stdout.starts_with("certain  sw 1 -- till\n")
+  })
+}
+
 test "a generated branch can be mapped" with scenarios {
   with_tool(() => {
     file = run_command("generate --switches 5 --hosts 30 --seed 7").stdout
