@@ -15,10 +15,22 @@
 8. Any listed device, switches included, can be asked to send a test frame, which is one broadcast.
 9. Every entry is believed. A stale one is reported if it conflicts with others. If it doesn't,
    "certain" means that the entries force the cable, stale one included.
+10. A switch's ports are printed in this order, whatever the order of the file's lines. That goes
+    for the drawing, for `--list`, and for each switch's entries in a conflict.
+    - A name is read as runs of the digits 0 to 9 and runs of other characters, and two names are
+      compared run by run, from the left.
+    - Two runs of digits go by value, however long. Two other runs go by character code, and one
+      that begins the other comes first. Digits come before other characters.
+    - A name whose runs end first comes first.
+    - Names that still tie, such as `01` and `1`, are different ports, and go by character code over
+      the whole name.
+    - `?` is last.
+11. The order of ports only decides the order on the page, and so the hubs' numbers. It has no say
+    in the cables, their marks, the test frames or the entries of a conflict.
 
 ## Other rules
-- The map is drawn from the first switch that the file declares, with each switch's cables in order
-  of port.
+- The map is drawn from the first switch that the file declares, and hubs are numbered as they're
+  drawn. A switch's cable toward the top is on the switch's own line, ahead of its other ports.
 - A host has one cable. A device that's missing from a table may still be behind any of its ports,
   so a host that's in no table leaves every cable a guess until it sends a frame.
 - A hub's cables are certain together or not at all, and a cable in a `?` port is always a guess.
