@@ -22,6 +22,9 @@ simulation of the branch.
     2 switches, 6 hosts and 2 hubs, with 9 certain cables and 0 guesses.
 
 Each line is a cable, with the port at each end that's a switch. `?` is a port that no table names.
+A switch's ports are in the order of its front panel, with the numbers in their names going by
+value: `Fa0/9`, `Fa0/10`, `Gi0/1`, and `?` last. NOTES.md has the whole rule.
+
 With no test frames, part of the same map is guessed, and it says which frames would help:
 
     $ tmp/wiremap map --list --max-frames 0 examples/branch.txt
@@ -105,4 +108,6 @@ any device makes the search needless.
   wiring.
 - **Tested against the real wiring** of generated branches, of up to 10,500 devices: the printed map
   agrees with the tables, certain cables are real, and few frames are sent.
+- **Tested against a slow model of the rule,** on made-up names in shuffled files: the order of a
+  switch's ports in the drawing, in the list and in a conflict.
 - Reading the file, printing the map and the simulator are only tested.

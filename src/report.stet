@@ -43,10 +43,26 @@ fn rows_of(branch: Branch, places: [Place]) -> List<Row> {
   rows
 }
 
-// Shorter names come first, so that 2 is before 10. Unknown ports come last.
-fn port_order(branch: Branch, port: Port?) -> (Bool, Int, Str) {
+// Names go run by run, so that Fa0/9 is before Fa0/10, and that's before Gi0/1. The whole name
+// breaks a tie, as between 01 and 1. Unknown ports come last.
+fn port_order(branch: Branch, port: Port?) -> (Bool, List<RunOrder>, Str) {
   name = port_name(branch, port)
-  (port is none, name.size, name)
+  (port is none, name.bytes.chunks_by(byte => byte.is_digit()).map(run_order), name)
+}
+
+// A run is all digits, or has none. UTF-8 bytes sort as their characters' codes do.
+data RunOrder { is_text: Bool, digit_count: Size, bytes: [u8] }
+
+RunOrder is Ordered
+
+// A number may be too long for any integer, but without its leading zeros, a longer one is larger.
+fn run_order(run: [u8]) -> RunOrder {
+  if not run[0].is_digit() {
+    return RunOrder { is_text: true, digit_count: 0, bytes: run }
+  }
+
+  digits = run[run.skip(0, "0")..]
+  RunOrder { is_text: false, digit_count: digits.size, bytes: digits }
 }
 
 fn port_name(branch: Branch, port: Port?) -> Str {
