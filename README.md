@@ -109,5 +109,6 @@ any device makes the search needless.
 - **Tested against the real wiring** of generated branches, of up to 10,500 devices: the printed map
   agrees with the tables, certain cables are real, and few frames are sent.
 - **Tested against a slow model of the rule,** on made-up names in shuffled files: the order of a
-  switch's ports in the drawing, in the list and in a conflict.
+  switch's ports in the drawing, in the list and in a conflict. It's also tested that reversing
+  that order changes no cable, mark, test frame or entry of a conflict.
 - Reading the file, printing the map and the simulator are only tested.

@@ -330,6 +330,42 @@ test "a lower switch's ports are in order too, after a test frame" with scenario
   })
 }
 
+fn map_words(text: Str, change: fn(Str) -> Text) -> List<Text> {
+  text.lines().map(line => line.words().map(word => change(word)).join(" "))
+}
+
+// Calls port 1 Gi0/999, port 2 Gi0/998, and so on, which reverses their order.
+fn with_ports_renamed(file: Str) -> Text {
+  map_words(file, word => if word.to_int() is some(port) { "Gi0/{1000 - port}" } else { word })
+    .join("\n")
+}
+
+// Returns the lines sorted, with the ports' first names back, and without the hubs' numbers.
+fn without_order(output: Str) -> List<Text> {
+  lines = map_words(output, word => {
+    if word.strip_prefix("Gi0/")?.to_int() is some(number) { return "{1000 - number}" }
+    if word.ends_with(")") { ")" } else { word }
+  })
+
+  lines.sorted()
+}
+
+test "the order of ports changes no cable, mark, frame or conflict" (seed: u32) with scenarios {
+  with_tool(() => {
+    file = run_command("generate --hub-percent 20 --seed {seed}").stdout
+    stale = "table sw2 90 sw3\ntable sw2 91 pc1\ntable sw3 90 sw2\ntable sw3 91 pc1\n"
+    for input in [file, file + stale] {
+      for command in ["map --list", "map --list --max-frames 0"] {
+        plain = run_command(command, input: input)
+        renamed = run_command(command, input: with_ports_renamed(input))
+        expect plain.exit_code == (if input == file { 0 } else { 1 })
+        expect renamed.exit_code == plain.exit_code
+        expect without_order(renamed.stdout) == without_order(plain.stdout)
+      }
+    }
+  })
+}
+
 test "a generated branch can be mapped" with scenarios {
   with_tool(() => {
     file = run_command("generate --switches 5 --hosts 30 --seed 7").stdout
