@@ -1,5 +1,7 @@
 // These tests run the real main on a simulated machine.
-import server/scenarios { CommandResult, run_command, start_command }
+import server/scenarios { CommandResult, run_command, start_command, write_file }
+import ./plain/mapper as plain
+import ./samples
 
 const tables = """
   table core 1 server
@@ -406,4 +408,54 @@ test "a reader that goes away ends the tool with 141" with scenarios {
     process.close_output()
     expect process.wait_for_exit(1m) == 141
   })
+}
+
+fn expect_plain_answer(file: [u8], options: plain.Options) {
+  var command = "map sample --max-retries {options.max_retries}"
+  if options.list { command.add(" --list") }
+  if options.max_frames is some(limit) { command.add(" --max-frames {limit}") }
+  write_file("sample", file)
+  result = run_command(command)
+  expected = plain.map(file, options)
+  expect result.exit_code == expected.exit_code and result.stdout == expected.output
+  expect result.stderr.trim_prefix("wiremap: ").starts_with(expected.problem)
+  expect result.stderr.is_empty() == expected.problem.is_empty()
+}
+
+fn expect_plain_answers(file: [u8], pick: u8) {
+  for max_frames in [none, some(0), some(1 + Int(pick) % 7)] {
+    max_retries = [0, 3, 200][Int(pick) % 3]
+    expect_plain_answer(file, plain.Options { list: pick % 2 == 0, max_frames, max_retries })
+  }
+}
+
+test "generated branches get the plain version's answers" (seed: u32, pick: u8) with scenarios {
+  recipe = Recipe {
+    switches: 1 + Int(seed) % 30,
+    hosts: Int(seed) % 97,
+    hub_percent: 5 + Int(seed) % 41,
+    kept_percent: 50 + Int(pick) % 51,
+    seed,
+  }
+
+  with_tool(() => expect_plain_answers(generate.branch_file(recipe), pick))
+}
+
+test "odd branches get the plain version's answers" (seed: u32, pick: u8) with scenarios {
+  with_tool(() => expect_plain_answers(samples.branch_file(seed, max_switches: 12), pick))
+}
+
+test "damaged files get the plain version's answers" (seed: u32) with scenarios {
+  options = plain.Options { list: true, max_frames: none, max_retries: 100 }
+  with_tool(() => {
+    for variant in 0..8 {
+      expect_plain_answer(samples.damaged_file(Int(seed) * 8 + variant), options)
+    }
+  })
+}
+
+test "branches of over 64 switches get the plain version's answers" with scenarios {
+  set_time_limit(120s)
+  recipe = Recipe { switches: 140, hosts: each(300, 1500), hub_percent: 15 }
+  with_tool(() => expect_plain_answers(generate.branch_file(recipe), 2))
 }

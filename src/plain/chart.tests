@@ -1,0 +1,29 @@
+// Turns evidence into the map that's printed.
+import ./certainty { Knowledge }
+import ./evidence { Device, Evidence }
+import ./plan
+import ./solver { Retries }
+import ./wiring { Wiring }
+
+pub type Chart {
+  pub readonly map: Wiring,
+  pub readonly is_certain: List<Bool>,      // For each position, the cable to its parent.
+  pub readonly next_senders: List<Device>,  // The frames to send next, if there are any guesses.
+}
+
+// It's undecided if the search ran out of retries before it found a tree or ruled them all out.
+pub type NoChart = contradictory(switches: List<Device>) | undecided
+
+pub fn Chart.new(known: Evidence, max_retries: Size) -> Chart {
+  var retries = Retries { left: max_retries }
+  map = match take solver.solve(known.inventory, known.entries, edit retries) {
+    :solved(found) => found
+    :contradictory(switches) => fail NoChart.contradictory(switches)
+    :undecided => fail NoChart.undecided
+  }
+
+  knowledge = Knowledge.new(map, known.entries)
+  is_certain = knowledge.certain_cables()
+  next_senders = plan.next_senders(map, knowledge)
+  Chart { map, is_certain, next_senders }
+}

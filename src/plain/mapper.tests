@@ -1,0 +1,40 @@
+// The plain version of `wiremap map`, which the real one has to match to the byte.
+//
+// This folder is the mapper as it was before it was tuned. It starts each round from nothing, and
+// shares no code with the real one. To change what the program does, change this first.
+import ./branch { Branch }
+import ./chart { Chart }
+import ./conflict
+import ./network { Network, Simulator }
+import ./report { Report }
+import ./survey { Survey }
+
+pub data Options { list: Bool, max_frames: Size?, max_retries: Size }
+
+// `problem` is how the message on standard error begins.
+pub data Answer { exit_code: u8, output: Text = "", problem: Text = "" }
+
+pub fn map(file: [u8], options: Options) -> Answer {
+  text = file.utf8() else return Answer { exit_code: 2, problem: "the file isn't UTF-8" }
+  office = branch.parse(text) catch e { return Answer { exit_code: 2, problem: "{e}" } }
+  var survey = Survey.new(office.evidence)
+  found = make_chart(office, edit survey, options) catch reason {
+    :contradictory(switches) = reason else return Answer { exit_code: 4, problem: "gave up" }
+    entries = conflict.find(survey.known, switches, options.max_retries)
+    output = report.frames_sent(office, survey.senders) + report.conflict_text(office, entries)
+    return Answer { exit_code: 1, output }
+  }
+
+  written = Report.new(office, found)
+  cables = if options.list { written.cable_list() } else { written.drawing() }
+  output = "{report.frames_sent(office, survey.senders)}{cables}\n{written.summary()}"
+  Answer { exit_code: 0, output }
+}
+
+fn make_chart(office: Branch, edit survey: Survey, options: Options) -> Chart {
+  real = office.real_wiring else return Chart.new(survey.known, options.max_retries)
+  max_frames = options.max_frames else office.evidence.inventory.device_count
+  with Network = Simulator.new(real, office.evidence.entries) {
+    survey.run(max_frames, options.max_retries)
+  }
+}
