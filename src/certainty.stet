@@ -25,7 +25,7 @@ data Facing { at: Size, beyond: Arc }
 
 // The map must agree with the entries.
 pub fn Knowledge.new(map: Wiring, entries: [Entry]) -> Knowledge {
-  switches = map.positions[..map.inventory.switch_count].sorted()
+  switches = map.positions[..map.inventory.switch_count].map(at => Size(at)).sorted()
   var known = List.filled(map.places.size, Bits.new(0))
   for at in switches {
     known[at] = Bits.new(map.places.size)

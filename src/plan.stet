@@ -19,7 +19,7 @@ pub fn next_senders(map: Wiring, knowledge: Knowledge) -> List<Device> {
   doubtful = List
     .filled_by(inventory.device_count, device => u32(device))
     .filter(device => doubts[device] > 0)
-    .sorted_by(device => (-doubts[device], -map.positions[device]))
+    .sorted_by(device => (-doubts[device], -Int(map.positions[device])))
   hosts = doubtful.filter(device => not inventory.is_switch(device))
 
   // A host that's in no table will need a frame anyway, and that may place some switches too.

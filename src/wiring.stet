@@ -4,6 +4,9 @@ import ./evidence { Device, Entry, Inventory, Port }
 // A device or a hub. Hubs are numbered after the devices.
 pub type Node = u32
 
+// Where a node comes in a walk of the tree.
+pub type Position = u32
+
 // Hosts and hubs have no ports. On a switch, none is a port that its table doesn't mention.
 pub data End { node: Node, port: Port? = none }
 pub data Cable { a: End, b: End }
@@ -11,10 +14,10 @@ pub data Cable { a: End, b: End }
 // A node, and the cable that joins it to its parent. The root has no cable, and is its own parent.
 pub data Place {
   node: Node,
-  parent: Size,
+  parent: Position,
   parent_port: Port?,
   own_port: Port?,
-  end: Size,  // The node's subtree is the places from its own up to this one.
+  end: Position,  // The node's subtree is the places from its own up to this one.
 }
 
 // The places are in depth-first order from node 0, so all that's behind a port is a run of
@@ -22,7 +25,7 @@ pub data Place {
 pub type Wiring {
   pub readonly inventory: Inventory,
   pub readonly places: List<Place>,
-  pub readonly positions: List<Size>,
+  pub readonly positions: List<Position>,
 }
   where positions.size == places.size,
     inventory.device_count <= places.size,
@@ -32,60 +35,93 @@ pub type Wiring {
 // Why some cables aren't a tree. A Size is a position in the list of cables.
 pub type NotATree = port_in_use(Size) | closes_loop(Size) | cut_off(Node)
 
-// A cable as it's seen from one of its ends.
-data Link { cable: Size, near: End, far: End }
+// A cable as it's seen from one end. It's twice the cable's index, and one more from its end b.
+type Link = u32
 
-fn links_by_node(inventory: Inventory, node_count: Size, cables: [Cable]) -> List<List<Link>> {
-  var links = List.filled(node_count, List<Link>()), in_use = Set<End>()
-  for index, cable in cables {
-    for (near, far) in [(cable.a, cable.b), (cable.b, cable.a)] {
-      is_host = inventory.switch_count <= near.node < inventory.device_count
-      takes_one_cable = is_host or near.port is not none
-      if takes_one_cable and not in_use.add(near) { fail NotATree.port_in_use(index) }
-      links[near.node].push(Link { cable: index, near, far })
+inline fn near_end(cables: [Cable], link: Link) -> End {
+  if link & 1 == 0 { cables[link >> 1].a } else { cables[link >> 1].b }
+}
+
+// Each node's links, in the order of their cables, are from its start up to the next node's.
+data Links { starts: List<u32>, items: List<Link> }
+
+fn Links.new(node_count: Size, cables: [Cable]) -> Links {
+  var starts = List.filled(node_count + 1, u32(0)), items = List.filled(2 * cables.size, u32(0))
+  for cable in cables {
+    starts[cable.a.node] += 1
+    starts[cable.b.node] += 1
+  }
+
+  for node in 0..node_count { starts[node + 1] += starts[node] }
+  for link in reverse 0..items.size {
+    edit start = starts[near_end(cables, u32(link)).node]
+    start -= 1
+    items[start] = u32(link)
+  }
+
+  Links { starts, items }
+}
+
+inline fn Links.of(self, node: Size) -> [Link] { @items[@starts[node]..@starts[node + 1]] }
+
+// Returns the first link that goes into a port or a host that already has one.
+fn Links.first_clash(self, inventory: Inventory, cables: [Cable]) -> Link? {
+  var clashes = List<Link>(), last_user = List<Int>()
+  for switch in 0..inventory.switch_count {
+    for link in @of(switch) {
+      port = near_end(cables, link).port else continue
+      if port >= last_user.size { last_user.grow_to(Int(port) + 1, -1) }
+      if replace(edit last_user[port], switch) == switch { clashes.push(link) }
     }
   }
 
-  links
+  for host in inventory.switch_count..inventory.device_count {
+    if @of(host).get(1) is some(second) { clashes.push(second) }
+  }
+
+  clashes.min()
 }
+
+// A node whose links are being followed. `back` is the one that leads to its parent.
+data Visit { at: Position, back: Link?, next: u32, stop: u32 }
 
 // A node's children keep the order of their cables.
 pub fn Wiring.new(inventory: Inventory, hub_count: Size, cables: [Cable]) -> Wiring {
   require inventory.device_count > 0
 
   node_count = inventory.device_count + hub_count
-  links = links_by_node(inventory, node_count, cables)
-  var places: List<Place> = [
-    Place { node: 0, parent: 0, parent_port: none, own_port: none, end: 1 },
-  ]
-  var positions: List<Size?> = List.filled(node_count, none)
-  positions[0] = 0
-  var pending: List<(Size, Link)> = links[0].reversed().map(link => (0, link))
-  while pending.pop() is some((parent, link)) {
-    node = link.far.node
-    if positions[node] is not none { fail NotATree.closes_loop(link.cable) }
-    at = places.size
-    positions[node] = at
-    places.push(Place {
-      node,
-      parent,
-      parent_port: link.near.port,
-      own_port: link.far.port,
-      end: at + 1,
-    })
+  links = Links.new(node_count, cables)
+  if links.first_clash(inventory, cables) is some(link) { fail NotATree.port_in_use(link >> 1) }
 
-    for next in reverse links[node] {
-      if next.cable != link.cable { pending.push((at, next)) }
+  // Apart from the root, a node at position 0 is one that hasn't been reached.
+  var positions = List.filled(node_count, u32(0)), places = List<Place>(), path = List<Visit>()
+  places.reserve_exact(node_count)
+  places.push(Place { node: 0, parent: 0, parent_port: none, own_port: none, end: 1 })
+  var visit = Visit { at: 0, back: none, next: links.starts[0], stop: links.starts[1] }
+  loop {
+    if visit.next == visit.stop {
+      places[visit.at].end = u32(places.size)
+      visit = path.pop() else break
+      continue
+    }
+
+    link = links.items[visit.next]
+    visit.next += 1
+    if link == visit.back { continue }
+    End { node, port: own_port } = near_end(cables, link ^ 1)
+    if node == 0 or positions[node] != 0 { fail NotATree.closes_loop(link >> 1) }
+    at = u32(places.size)
+    positions[node] = at
+    parent_port = near_end(cables, link).port
+    places.push(Place { node, parent: visit.at, parent_port, own_port, end: at + 1 })
+    if not inventory.is_host(node) {
+      path.push(visit)
+      visit = Visit { at, back: link ^ 1, next: links.starts[node], stop: links.starts[node + 1] }
     }
   }
 
-  for at in reverse 1..places.size {
-    parent = places[at].parent
-    places[parent].end = max(places[parent].end, places[at].end)
-  }
-
-  found = List.filled_by(node_count, node => positions[node] else fail NotATree.cut_off(u32(node)))
-  Wiring { inventory, places, positions: found }
+  if positions[1..].find(0) is some(index) { fail NotATree.cut_off(u32(index + 1)) }
+  Wiring { inventory, places, positions }
 }
 
 pub fn Wiring.is_switch_at(self, at: Size) -> Bool { @inventory.is_switch(@places[at].node) }
@@ -136,7 +172,7 @@ fn Wiring.ports_from(self, from: Size) -> List<Port?> {
 
 // This is quickest if each switch's entries are together.
 pub fn Wiring.agrees_with(self, entries: [Entry]) -> Bool {
-  claim result == every entry in entries { @explains(entry) }
+  tested claim result == every entry in entries { @explains(entry) }
 
   if @places.is_empty() { return entries.is_empty() }
   var viewpoint: Size = 0, ports = @ports_from(0)
