@@ -1,19 +1,8 @@
 // Reads a branch file. README.md describes its lines.
 import ./evidence { Device, Entry, Evidence, Inventory, Port }
+import ./names { Names }
 import ./wiring { Cable, End, Wiring }
-
-pub type Names { numbers: Map<Text, u32> = Map(), texts: List<Text> = [] }
-
-pub fn Names.text(self, number: u32) -> Str { @texts[number] }
-
-// Returns the name's number, which is the next one if the name is new.
-fn Names.number(edit self, name: Str) -> u32 {
-  if @numbers.get(name) is some(known) { return known }
-  number = u32(@texts.size)
-  @numbers[name] = number
-  @texts.push(name)
-  number
-}
+import ./words { Block, Splitter }
 
 pub data Branch {
   devices: Names,
@@ -30,87 +19,118 @@ pub InvalidBranch is Shown {
   }
 }
 
-data Line { number: Int, keyword: Str, words: List<Str> }
+// A word of the file, by its number in the vocabulary.
+type Word = u32
+
+type Keyword = table | cable | switch | host | hub
+
+// The words that Reader looks for. Each keyword's number is its position.
+pub fn new_splitter() -> Splitter {
+  Splitter.new(Keyword.all.map(keyword => "{keyword.name}") + ["?"])
+}
+
+const question_mark = Keyword.all.size
+
+data Line { number: Int, first: Word, words: [Word] }
+
+inline fn Line.keyword(self) -> Keyword? { try Keyword.all.get(@first) }
 
 fn Line.invalid(self, reason: Str) -> InvalidBranch {
   InvalidBranch { line_number: @number, reason }
 }
 
-// Returns the lines that say something, without their comments.
-fn split_lines(text: Str) -> List<Line> {
-  var lines = List<Line>()
-  for index, raw in text.trim_prefix("\u{feff}").lines() {
-    var words = raw.cut('#').0.words().list()
-    if words.is_empty() { continue }
-    line = Line { number: index + 1, keyword: words.remove(0), words }
-    if not (is_printable(line.keyword) and line.words.all(is_printable)) {
-      fail line.invalid("a name can't have a control character")
+// Passes on the lines that say something.
+inline fn for_each_line<E>(blocks: [Block], visit: fn(Line) fails E) {
+  var number = 0
+  for block in blocks {
+    var start: u32 = 0
+    for end in block.line_ends {
+      number += 1
+      if start < end {
+        visit(Line { number, first: block.words[start], words: block.words[start + 1..end] })
+      }
+
+      start = end
     }
-
-    lines.push(line)
   }
-
-  lines
 }
 
-fn is_printable(word: Str) -> Bool {
-  for char in word.chars {
-    if char.is_unsafe_to_print() { return false }
-  }
+// Numbers the words that play one part, in the order that they're met. `numbers` has one more than
+// each word's number, or 0.
+type Numbering { numbers: List<u32>, words: List<Word> = [] }
 
-  true
+fn Numbering.new(vocabulary: Names) -> Numbering {
+  Numbering { numbers: List.filled(vocabulary.size(), 0) }
+}
+
+inline fn Numbering.get(self, word: Word) -> u32? {
+  if @numbers[word] == 0 { none } else { @numbers[word] - 1 }
+}
+
+inline fn Numbering.number(edit self, word: Word) -> u32 {
+  if @get(word) is some(known) { return known }
+  @words.push(word)
+  @numbers[word] = u32(@words.size)
+  u32(@words.size - 1)
 }
 
 type Reader {
-  devices: Names,
-  hubs: Names,
+  vocabulary: read Names,
+  devices: Numbering,
+  hubs: Numbering,
+  ports: Numbering,
   switch_count: Size,
-  ports: Names = Names {},
   entries: List<Entry> = [],
+  cables: List<Cable> = [],  // Until the devices have been counted, hubs count down from last_node.
 }
+
+const last_node = u32.max_value()
 
 // Numbers the switches and hubs first, since a line may name one before it's declared.
-fn Reader.new(lines: [Line]) -> Reader {
-  var devices = Names {}, hubs = Names {}
-  for line in lines {
-    match line.keyword {
-      "switch" => for name in line.words { _ = devices.number(name) }
-      "table" => if line.words.first() is some(name) { _ = devices.number(name) }
-      "hub" => for name in line.words { _ = hubs.number(name) }
-      else => {}
-    }
-  }
+fn Reader.new(vocabulary: Names, blocks: [Block]) -> Reader {
+  var devices = Numbering.new(vocabulary), hubs = Numbering.new(vocabulary)
+  for_each_line(blocks, line => match line.keyword() {
+    some(:switch) => for name in line.words { _ = devices.number(name) }
+    some(:table) => if line.words.first() is some(name) { _ = devices.number(name) }
+    some(:hub) => for name in line.words { _ = hubs.number(name) }
+    else => {}
+  })
 
-  Reader { switch_count: devices.texts.size, devices, hubs }
+  ports = Numbering.new(vocabulary)
+  Reader { vocabulary, switch_count: devices.words.size, devices, hubs, ports }
 }
 
-fn Reader.is_switch(self, name: Str) -> Bool {
-  @devices.numbers.get(name) is some(device) and device < @switch_count
+inline fn Reader.is_switch(self, name: Word) -> Bool {
+  @devices.get(name) is some(device) and device < @switch_count
 }
 
 // Any name that isn't a switch's or a hub's is a host's.
-fn Reader.device(edit self, line: Line, name: Str) -> Device {
-  if @hubs.numbers.has(name) { fail line.invalid("{name} is a hub, which has no address") }
+inline fn Reader.device(edit self, line: Line, name: Word) -> Device {
+  if @hubs.get(name) is not none {
+    fail line.invalid("{@vocabulary.text(name)} is a hub, which has no address")
+  }
+
   @devices.number(name)
 }
 
-fn Reader.port(edit self, line: Line, name: Str) -> Port {
-  if name == "?" { fail line.invalid("a port can't be called ?") }
+inline fn Reader.port(edit self, line: Line, name: Word) -> Port {
+  if name == question_mark { fail line.invalid("a port can't be called ?") }
   @ports.number(name)
 }
 
 fn Reader.read(edit self, line: Line) {
-  match line.keyword {
-    "switch" | "host" | "hub" if line.words.is_empty() =>
-      fail line.invalid("expected {line.keyword} NAME...")
-    "switch" => {}
-    "host" | "hub" => for name in line.words {
-      if @is_switch(name) { fail line.invalid("{name} is a switch") }
-      if line.keyword == "host" { _ = @device(line, name) }
+  keyword =
+    line.keyword() else fail line.invalid("a line can't begin with {@vocabulary.text(line.first)}")
+  match keyword {
+    :switch | :host | :hub if line.words.is_empty() =>
+      fail line.invalid("expected {keyword.name} NAME...")
+    :switch => {}
+    :host | :hub => for name in line.words {
+      if @is_switch(name) { fail line.invalid("{@vocabulary.text(name)} is a switch") }
+      if keyword is :host { _ = @device(line, name) }
     }
-    "table" => @read_table(line)
-    "cable" => _ = @read_cable(line)
-    else => fail line.invalid("a line can't begin with {line.keyword}")
+    :table => @read_table(line)
+    :cable => @read_cable(line)
   }
 }
 
@@ -124,59 +144,87 @@ fn Reader.read_table(edit self, line: Line) {
   }
 }
 
-// Hubs are numbered after the devices, so the result is only right once every line has been read.
-fn Reader.read_cable(edit self, line: Line) -> Cable {
-  malformed = line.invalid("expected a cable's two ends, each SWITCH PORT, HOST or HUB")
-  var ends = List<End>(), next = 0
-  while line.words.get(next) is some(name) {
+const malformed_cable = "expected a cable's two ends, each SWITCH PORT, HOST or HUB"
+
+fn Reader.read_cable(edit self, line: Line) {
+  var ends = [End { node: 0 }; 2], count = 0, next = 0
+  while next < line.words.size {
+    name = line.words[next]
     next += 1
-    if @hubs.numbers.get(name) is some(hub) {
-      ends.push(End { node: u32(@devices.texts.size + hub) })
+    end = if @hubs.get(name) is some(hub) {
+      End { node: last_node - hub }
     } else if @is_switch(name) {
-      port_name = line.words.get(next) else fail malformed
+      if next == line.words.size { fail line.invalid(malformed_cable) }
       next += 1
-      ends.push(End { node: @device(line, name), port: @port(line, port_name) })
+      End { node: @device(line, name), port: @port(line, line.words[next - 1]) }
     } else {
-      ends.push(End { node: @device(line, name) })
+      End { node: @device(line, name) }
     }
+
+    if count < 2 { ends[count] = end }
+    count += 1
   }
 
-  [a, b] = ends else fail malformed
-  Cable { a, b }
+  if count != 2 { fail line.invalid(malformed_cable) }
+  @cables.push(Cable { a: ends[0], b: ends[1] })
 }
 
-fn Reader.read_wiring(edit self, inventory: Inventory, cable_lines: [Line]) -> Wiring {
-  cables = cable_lines.map(line => @read_cable(line))
-  Wiring.new(inventory, @hubs.texts.size, cables) catch problem {
+fn invalid_cable(blocks: [Block], index: Size, reason: Str) -> InvalidBranch {
+  var numbers = List<Int>()
+  for_each_line(blocks, line => if line.keyword() == :cable { numbers.push(line.number) })
+  InvalidBranch { line_number: numbers[index], reason }
+}
+
+fn Reader.take_wiring(edit self, inventory: Inventory, blocks: [Block]) -> Wiring? {
+  var cables = @cables.take()
+  if cables.is_empty() { return none }
+  count = u32(inventory.device_count)
+  for edit cable in cables {
+    if cable.a.node >= count { cable.a.node = count + (last_node - cable.a.node) }
+    if cable.b.node >= count { cable.b.node = count + (last_node - cable.b.node) }
+  }
+
+  Wiring.new(inventory, @hubs.words.size, cables) catch problem {
     fail match problem {
-      :port_in_use(index) => cable_lines[index].invalid("that port or host already has a cable")
-      :closes_loop(index) => cable_lines[index].invalid("this cable is part of a loop")
+      :port_in_use(index) => invalid_cable(blocks, index, "that port or host already has a cable")
+      :closes_loop(index) => invalid_cable(blocks, index, "this cable is part of a loop")
       :cut_off(node) => {
-        names = @devices.texts + @hubs.texts
-        InvalidBranch { reason: "no cables lead from {names[0]} to {names[node]}" }
+        nodes = @vocabulary.select(@devices.words + @hubs.words)
+        InvalidBranch { reason: "no cables lead from {nodes.text(0)} to {nodes.text(node)}" }
       }
     }
   }
 }
 
+// The splitter has to come from new_splitter, and to have been given the whole file.
+pub fn from_words(take splitter: Splitter) -> Branch {
+  (vocabulary, blocks) = splitter.finish() catch problem {
+    fail match problem {
+      :not_utf8 => InvalidBranch { reason: "the file isn't UTF-8" }
+      :control_character(line_number) => InvalidBranch {
+        line_number,
+        reason: "a name can't have a control character",
+      }
+    }
+  }
+
+  var reader = Reader.new(vocabulary, blocks)
+  for_each_line(blocks, line => reader.read(line))
+
+  device_count = reader.devices.words.size
+  if device_count == 0 { fail InvalidBranch { reason: "there are no devices" } }
+  inventory = Inventory { switch_count: reader.switch_count, device_count }
+  real_wiring = reader.take_wiring(inventory, blocks)
+  Branch {
+    devices: vocabulary.select(reader.devices.words),
+    ports: vocabulary.select(reader.ports.words),
+    evidence: Evidence { inventory, entries: reader.entries.take() },
+    real_wiring,
+  }
+}
+
 pub fn parse(text: Str) -> Branch {
-  lines = split_lines(text)
-  var reader = Reader.new(lines)
-  for line in lines { reader.read(line) }
-
-  if reader.devices.texts.is_empty() { fail InvalidBranch { reason: "there are no devices" } }
-  inventory = Inventory {
-    switch_count: reader.switch_count,
-    device_count: reader.devices.texts.size,
-  }
-
-  cable_lines = lines.filter(line => line.keyword == "cable")
-  real_wiring = if cable_lines.is_empty() {
-    none
-  } else {
-    some(reader.read_wiring(inventory, cable_lines))
-  }
-
-  Reader { devices, ports, entries, .. } = take reader
-  Branch { devices, ports, evidence: Evidence { inventory, entries }, real_wiring }
+  var splitter = new_splitter()
+  splitter.add(text)
+  from_words(splitter)
 }

@@ -3,10 +3,12 @@ fn problem(text: Str) -> Text {
   "none"
 }
 
+fn texts(names: Names) -> List<Text> { List.filled_by(names.size(), at => names.text(u32(at))) }
+
 test "switches are numbered first, wherever they're declared" {
   branch = parse("host atm\ntable core Gi0/1 till edge  # a comment\r\n\n  switch edge\n")
-  expect branch.devices.texts == ["core", "edge", "atm", "till"]
-  expect branch.ports.texts == ["Gi0/1"]
+  expect texts(branch.devices) == ["core", "edge", "atm", "till"]
+  expect texts(branch.ports) == ["Gi0/1"]
   expect branch.evidence.inventory == Inventory { switch_count: 2, device_count: 4 }
   expect branch.evidence.entries
     == [Entry { switch: 0, port: 0, device: 3 }, Entry { switch: 0, port: 0, device: 1 }]
@@ -27,7 +29,7 @@ test problem {
 
 test "cables join switches' ports, hosts and hubs" {
   branch = parse("cable h core 3\ncable h a\ncable b h\nswitch core\nhub h")
-  expect branch.devices.texts == ["core", "a", "b"]
+  expect texts(branch.devices) == ["core", "a", "b"]
   expect branch.real_wiring is some(real)
     and real.places.map(place => (place.node, place.parent)) == [(0, 0), (3, 0), (1, 1), (2, 1)]
   expect parse("switch core").real_wiring is none

@@ -5,7 +5,7 @@
 import cli
 import io
 import system
-import ./branch { Branch, InvalidBranch }
+import ./branch { Branch }
 import ./chart { Chart }
 import ./conflict
 import ./generate { Recipe }
@@ -51,10 +51,25 @@ fn print(text: Str, exit: Exit) -> Exit {
   exit
 }
 
+const batch_size = 256 * 1024
+
+// Only a batch of lines is in memory at a time.
 fn read_branch(file: cli.FileOrDash?) -> Branch {
-  bytes = io.reader_or_stdin(file?.path()).read_all()
-  text = bytes.utf8() else fail InvalidBranch { reason: "the file isn't UTF-8" }
-  branch.parse(text)
+  var input = io.reader_or_stdin(file?.path()), splitter = branch.new_splitter()
+  var wanted = batch_size
+  while input.fill(wanted) >= wanted {
+    last_feed = input.buffered().find_last('\n') else {
+      wanted *= 2
+      continue
+    }
+
+    splitter.add(input.buffered()[..last_feed + 1])
+    input.skip(last_feed + 1)
+    wanted = batch_size
+  }
+
+  splitter.add(input.buffered())
+  branch.from_words(splitter)
 }
 
 // Without a simulated branch, there's nowhere to send frames.

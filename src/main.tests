@@ -459,3 +459,10 @@ test "branches of over 64 switches get the plain version's answers" with scenari
   recipe = Recipe { switches: 140, hosts: each(300, 1500), hub_percent: 15 }
   with_tool(() => expect_plain_answers(generate.branch_file(recipe), 2))
 }
+
+test "a file of several batches, with a line that's longer than one, is read whole" with scenarios {
+  padding = " ".repeat(batch_size)
+  file = "table a 1 b{padding}{padding}c\n#{padding}\ntable a 2 d{padding}\n{each("", "oops")}"
+  options = plain.Options { list: true, max_frames: none, max_retries: 0 }
+  with_tool(() => expect_plain_answer(file, options))
+}

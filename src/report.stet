@@ -45,27 +45,27 @@ fn rows_of(branch: Branch, places: [Place]) -> List<Row> {
 
 // Names go run by run, so that Fa0/9 is before Fa0/10, and that's before Gi0/1. The whole name
 // breaks a tie, as between 01 and 1. Unknown ports come last.
-fn port_order(branch: Branch, port: Port?) -> (Bool, List<RunOrder>, Str) {
+fn port_order(branch: Branch, port: Port?) -> (Bool, List<RunOrder>, Text) {
   name = port_name(branch, port)
   (port is none, name.bytes.chunks_by(byte => byte.is_digit()).map(run_order), name)
 }
 
 // A run is all digits, or has none. UTF-8 bytes sort as their characters' codes do.
-data RunOrder { is_text: Bool, digit_count: Size, bytes: [u8] }
+data RunOrder { is_text: Bool, digit_count: Size, bytes: List<u8> }
 
 RunOrder is Ordered
 
 // A number may be too long for any integer, but without its leading zeros, a longer one is larger.
 fn run_order(run: [u8]) -> RunOrder {
   if not run[0].is_digit() {
-    return RunOrder { is_text: true, digit_count: 0, bytes: run }
+    return RunOrder { is_text: true, digit_count: 0, bytes: run.list() }
   }
 
   digits = run[run.skip(0, "0")..]
-  RunOrder { is_text: false, digit_count: digits.size, bytes: digits }
+  RunOrder { is_text: false, digit_count: digits.size, bytes: digits.list() }
 }
 
-fn port_name(branch: Branch, port: Port?) -> Str {
+fn port_name(branch: Branch, port: Port?) -> Text {
   if port is some(known) { branch.ports.text(known) } else { "?" }
 }
 

@@ -1,0 +1,208 @@
+// Splits a file into lines and words, on all cores, and replaces each word with a number.
+import masks
+import parallel
+import ./names { Dictionary, Key, Names }
+
+// Some whole lines. Each line's words end where the next one's begin.
+pub data Block { words: List<u32>, line_ends: List<u32> }
+
+pub type Problem = not_utf8 | control_character(line_number: Int)
+
+pub type Splitter {
+  dictionary: Dictionary,
+  blocks: List<Block> = [],
+  line_count: Size = 0,
+  problem: Problem? = none,
+}
+
+// These words get the first numbers.
+pub fn Splitter.new(keywords: [Text]) -> Splitter {
+  var dictionary = Dictionary.new()
+  for keyword in keywords { _ = dictionary.number(keyword) }
+  Splitter { dictionary }
+}
+
+pub fn Splitter.finish(take self) -> (Names, List<Block>) {
+  if @problem is some(problem) { fail problem }
+  Splitter { dictionary, blocks, .. } = take self
+  (dictionary.into_names(), blocks)
+}
+
+const byte_order_mark = "\u{feff}"
+
+// Takes the next lines of the file. Only the file's last line may lack its line feed.
+pub fn Splitter.add(edit self, lines: [u8]) {
+  var text = lines
+  if @blocks.is_empty() {
+    for _ in 0..2 { text = text.strip_prefix(byte_order_mark) else text }
+  }
+
+  pieces = measure_pieces(text)
+  if pieces.all(piece => piece.is_plain) { return @add_block(text, pieces) }
+  cleaned = clean(text, @line_count) catch problem {
+    if @problem is none or problem is :not_utf8 { @problem = problem }
+    return
+  }
+
+  @add_block(cleaned, measure_pieces(cleaned))
+}
+
+// Returns the lines without their comments. The only control characters left are white space.
+fn clean(lines: [u8], lines_before: Size) -> List<u8> {
+  text = lines.utf8() else fail Problem.not_utf8
+  var cleaned = List<u8>(), line_number = lines_before
+  for line in text.trim_suffix("\n").split('\n') {
+    line_number += 1
+    content = line.cut('#').0
+    if not is_printable(content) { fail Problem.control_character(line_number) }
+    cleaned.extend(content)
+    cleaned.push('\n')
+  }
+
+  cleaned
+}
+
+fn is_printable(text: Str) -> Bool {
+  if is_plain(text) { return true }
+  for char in text.chars {
+    if char.is_unsafe_to_print() and not (char is '\t' | '\r' | '\u{c}') { return false }
+  }
+
+  true
+}
+
+// Plain text is printable ASCII and white space, with no comments.
+simd fn is_plain(text: [u8]) -> Bool {
+  var odd: u8 = 0
+  for byte in text {
+    is_white = (byte == '\n') | (byte == '\t') | (byte == '\r') | (byte == 12)
+    odd |= u8(((byte < ' ') & (not is_white)) | (byte > '~') | (byte == '#'))
+  }
+
+  odd == 0
+}
+
+// A part of the text that doesn't cut a word in two.
+data Piece { from: Size, to: Size, word_count: Size, is_plain: Bool }
+
+const piece_size = 16 * 1024
+
+fn measure_pieces(text: [u8]) -> List<Piece> {
+  var bounds: List<Size> = [0], at: Size = 0
+  while at < text.size {
+    at = min(at + piece_size, text.size)
+    while at < text.size and text[at] > ' ' { at += 1 }
+    bounds.push(at)
+  }
+
+  parallel.filled_by(bounds.size - 1, index => {
+    (from, to) = (bounds[index], bounds[index + 1])
+    Piece { from, to, word_count: count_words(text[from..to]), is_plain: is_plain(text[from..to]) }
+  })
+}
+
+simd fn count_words(text: [u8]) -> Size {
+  var count: Size = 0
+  for_each_64(text, (_, starts, _) => { count += starts.count_ones() })
+  count
+}
+
+// Passes on the offset of each 64 bytes, and masks of those that begin a word and that end a line.
+inline fn for_each_64(text: [u8], visit: fn(Int, u64, u64)) {
+  var carry: u64 = 0, tail = [u8(' '); 64]
+  whole_size = text.size & ~63
+  tail[..text.size - whole_size].copy_from(text[whole_size..])
+  for at in 0..text.size by 64 {
+    bytes = if at < whole_size { text[at..at + 64] } else { tail[..] }
+    in_word = masks.bitmask_x64(lane => bytes[lane] > ' ')
+    visit(at, in_word & ~((in_word <<% 1) | carry), masks.bitmask_x64(lane => bytes[lane] == '\n'))
+    carry = in_word >> 63
+  }
+}
+
+// What's left to do for a piece. Threads can't add to the dictionary, so new words wait here.
+data Found { line_ends: List<u32> = [], new_words: List<NewWord> = [] }
+data NewWord { index: u32, offset: u32 }
+
+fn Splitter.add_block(edit self, text: [u8], pieces: [Piece]) {
+  var bounds: List<Int> = [0], line_ends = List<u32>()
+  for index, piece in pieces { bounds.push(bounds[index] + piece.word_count) }
+  var words = List.filled(bounds[pieces.size], u32(0))
+  results = parallel.map_parts(edit words, bounds, (index, edit part) => {
+    look_up_words(@dictionary, text[pieces[index].from..pieces[index].to], edit part)
+  })
+
+  for index, found in results {
+    piece = text[pieces[index].from..pieces[index].to]
+    for new in found.new_words {
+      words[bounds[index] + new.index] = if short_key(piece, new.offset) is some(key) {
+        @dictionary.number_short(key)
+      } else {
+        @dictionary.number(word_at(piece, new.offset))
+      }
+    }
+
+    for end in found.line_ends { line_ends.push(u32(bounds[index] + end)) }
+  }
+
+  if not (text.is_empty() or text.ends_with("\n")) { line_ends.push(u32(words.size)) }
+  @line_count += line_ends.size
+  @blocks.push(Block { words, line_ends })
+}
+
+simd fn look_up_words(dictionary: Dictionary, text: [u8], edit words: [u32]) -> Found {
+  var found = Found {}, count = 0
+  for_each_64(text, (at, starts, line_feeds) => {
+    var feeds = line_feeds, rest = starts
+    while feeds != 0 {
+      found.line_ends.push(u32(count + (starts & ~feeds & (feeds - 1)).count_ones()))
+      feeds &= feeds - 1
+    }
+
+    while rest != 0 {
+      offset = at + rest.trailing_zeros()
+      rest &= rest - 1
+      known = if short_key(text, offset) is some(key) {
+        dictionary.find_short(key)
+      } else {
+        dictionary.find_long(word_at(text, offset))
+      }
+
+      if known is some(number) {
+        words[count] = number
+      } else {
+        found.new_words.push(NewWord { index: u32(count), offset: u32(offset) })
+      }
+
+      count += 1
+    }
+  })
+
+  found
+}
+
+const low_bits: u64 = 0x0101_0101_0101_0101
+const high_bits: u64 = 0x8080_8080_8080_8080
+
+inline fn eight_bytes(text: [u8], at: Int) -> u64 {
+  if at <= text.size - 8 { text.load_le64(at) } else { text[at..].load_le64_padded() }
+}
+
+// Sets the top bit of each byte that can't be part of a word.
+inline fn word_breaks(bytes: u64) -> u64 {
+  ~(((bytes | high_bits) -% low_bits * u64('!')) | bytes) & high_bits
+}
+
+// Returns none if the word at this offset is a long one.
+inline fn short_key(text: [u8], at: Int) -> Key? {
+  bytes = eight_bytes(text, at)
+  breaks = word_breaks(bytes)
+  if breaks == 0 { return none }
+  bytes & ((breaks ^ (breaks - 1)) >> 8)
+}
+
+inline fn word_at(text: [u8], at: Int) -> [u8] {
+  var end = at
+  while word_breaks(eight_bytes(text, end)) == 0 { end += 8 }
+  text[at..end + word_breaks(eight_bytes(text, end)).trailing_zeros() / 8]
+}

@@ -1,0 +1,54 @@
+import random
+
+fn split(batches: [List<u8>]) -> List<List<Text>> {
+  var splitter = Splitter.new([]), lines = List<List<Text>>()
+  for batch in batches { splitter.add(batch) }
+  (vocabulary, blocks) = splitter.finish()
+  for block in blocks {
+    var start: u32 = 0
+    for end in block.line_ends {
+      lines.push(block.words[start..end].map(word => vocabulary.text(word)))
+      start = end
+    }
+  }
+
+  lines
+}
+
+fn check_split(seed: Int, size: Size, scraps: [Text]) {
+  var rng = random.new(seed), text = ""
+  while text.size < size { text.add(scraps[rng.below(scraps.size)]) }
+  text.add("end")
+  cut = (text.bytes[..rng.below(text.size)].find_last('\n') else -1) + 1
+  expect split([text.bytes[..cut].list(), text.bytes[cut..].list()])
+    == text.lines().map(line => line.cut('#').0.words().map(word => "{word}"))
+}
+
+const plain_scraps: List<Text> = [
+  "a",
+  "!",
+  "~",
+  "pc1",
+  "1234567",
+  " ",
+  " ",
+  "\t",
+  "\u{c}",
+  "\r\n",
+  "\n",
+]
+
+test "words are those that the library finds" (seed: Int, size: u8) {
+  check_split(seed, size, plain_scraps + ["é", "𝟘", "#"])
+}
+
+test "a text of several pieces loses no word where they meet" {
+  check_split(each(0..3), 5 * piece_size, each(plain_scraps, plain_scraps + ["é", "#"]))
+  check_split(1, 4 * piece_size, ["x".repeat(piece_size + 1), " y\n"])
+}
+
+test "bytes that aren't UTF-8 are reported ahead of an earlier control character" {
+  lines = [copy "a\n\n".bytes, copy "b # \u{0}\nc\u{7f}\n".bytes, copy "\u{1}\n".bytes]
+  expect split(lines) fails :control_character(4)
+  expect split(lines + [[0xff]]) fails :not_utf8
+}
