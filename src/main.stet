@@ -43,13 +43,15 @@ fn report_error(exit: Exit, message: Str) -> Exit {
   exit
 }
 
-fn print(text: Str, exit: Exit) -> Exit {
-  io.with_stdout(add => add(text)) catch e {
+fn print_with(exit: Exit, write: fn(fn([u8]) fails io.Error) fails io.Error) -> Exit {
+  io.with_stdout(write) catch e {
     return report_error(:lost_output, "the output is incomplete: {e.text()}")
   }
 
   exit
 }
+
+fn print(text: Str, exit: Exit) -> Exit { print_with(exit, add => add(text)) }
 
 const batch_size = 256 * 1024
 
@@ -98,8 +100,11 @@ fn run_map(file: cli.FileOrDash?, options: MapOptions) -> Exit {
   }
 
   written = Report.new(office, found)
-  cables = if options.list { written.cable_list() } else { written.drawing() }
-  print("{report.frames_sent(office, survey.senders)}{cables}\n{written.summary()}", :done)
+  print_with(:done, add => {
+    add(report.frames_sent(office, survey.senders))
+    written.write_cables(if options.list { :list } else { :drawing }, add)
+    add("\n{written.summary()}")
+  })
 }
 
 fn main() -> u8 {

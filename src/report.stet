@@ -2,108 +2,174 @@
 import ./branch { Branch }
 import ./chart { Chart }
 import ./evidence { Conflict, Device, Port }
-import ./wiring { Place }
+import ./wiring { Position }
 
-pub type Report { branch: read Branch, chart: read Chart, rows: List<Row>, names: List<Text> }
+pub type Style = drawing | list
 
-// The cable from a position to its parent, as a line of the drawing.
-data Row { at: Size, depth: Size, is_last_child: Bool }
-
-// Hubs are numbered as they're drawn. No device's name has a space, so none can clash with theirs.
-pub fn Report.new(branch: Branch, chart: Chart) -> Report {
-  rows = rows_of(branch, chart.map.places)
-  var names = List<Text>.filled(chart.map.places.size, ""), hub_count = 0
-  names[0] = branch.devices.text(chart.map.places[0].node)
-  for row in rows {
-    if chart.map.is_hub_at(row.at) {
-      hub_count += 1
-      names[row.at] = "(hub {hub_count})"
-    } else {
-      names[row.at] = branch.devices.text(chart.map.places[row.at].node)
-    }
-  }
-
-  Report { branch, chart, rows, names }
+pub type Report {
+  branch: read Branch,
+  chart: read Chart,
+  rows: List<Position>,       // The lower end of each cable, in the order that they're printed.
+  is_last_child: List<Bool>,  // For each position.
+  hub_numbers: List<u32>,     // Hubs are numbered as they're drawn.
 }
 
-// Returns every cable, depth first, with each switch's in the order of its ports.
-fn rows_of(branch: Branch, places: [Place]) -> List<Row> {
-  var children = List.filled(places.size, List<Size>())
-  for at in 1..places.size { children[places[at].parent].push(at) }
-
-  var rows = List<Row>(), pending: List<Row> = [Row { at: 0, depth: 0, is_last_child: true }]
-  while pending.pop() is some(row) {
-    if row.at != 0 { rows.push(row) }
-    ordered = children[row.at].sorted_by(at => port_order(branch, places[at].parent_port))
-    for index, at in reverse ordered {
-      pending.push(Row { at, depth: row.depth + 1, is_last_child: index == ordered.size - 1 })
+// The cables go depth first, with each switch's in the order of its ports.
+pub fn Report.new(branch: Branch, chart: Chart) -> Report {
+  map = chart.map
+  ranks = port_ranks(branch)
+  var rows = List<Position>(), is_last_child = List.filled(map.places.size, false)
+  var hub_numbers = List.filled(map.places.size - map.inventory.device_count, u32(0))
+  var pending: List<Position> = [0], children = List<u64>(), hub_count: u32 = 0
+  rows.reserve_exact(map.places.size)
+  while pending.pop() is some(at) {
+    if at != 0 { rows.push(at) }
+    place = map.places[at]
+    if place.end == at + 1 { continue }
+    if map.is_hub_at(at) {
+      hub_count += 1
+      hub_numbers[place.node - map.inventory.device_count] = hub_count
     }
+
+    // A child's rank is in the upper half, and its position in the lower.
+    children.clear()
+    map.for_each_child(at, child => {
+      rank = if map.places[child].parent_port is some(port) { ranks[port] } else { u32.max_value() }
+      children.push((u64(rank) << 32) | u64(child))
+    })
+
+    children.sort()
+    is_last_child[u32.wrap(children[children.size - 1])] = true
+    for child in reverse children { pending.push(u32.wrap(child)) }
   }
 
-  rows
+  Report { branch, chart, rows, is_last_child, hub_numbers }
+}
+
+// Returns each port's place in the printed order.
+fn port_ranks(branch: Branch) -> List<u32> {
+  names = List.filled_by(branch.ports.size(), port => branch.ports.text(u32(port)))
+  orders = names.map(name => port_order(name))
+  var ranks = List.filled(names.size, u32(0))
+  for rank, port in orders.sorted_indexes((a, b) => a < b) { ranks[port] = u32(rank) }
+  ranks
 }
 
 // Names go run by run, so that Fa0/9 is before Fa0/10, and that's before Gi0/1. The whole name
-// breaks a tie, as between 01 and 1. Unknown ports come last.
-fn port_order(branch: Branch, port: Port?) -> (Bool, List<RunOrder>, Text) {
-  name = port_name(branch, port)
-  (port is none, name.bytes.chunks_by(byte => byte.is_digit()).map(run_order), name)
+// breaks a tie, as between 01 and 1.
+fn port_order(name: Str) -> (List<RunOrder>, Str) {
+  (name.bytes.chunks_by(byte => byte.is_digit()).map(run_order), name)
 }
 
 // A run is all digits, or has none. UTF-8 bytes sort as their characters' codes do.
-data RunOrder { is_text: Bool, digit_count: Size, bytes: List<u8> }
+data RunOrder { is_text: Bool, digit_count: Size, bytes: [u8] }
 
 RunOrder is Ordered
 
 // A number may be too long for any integer, but without its leading zeros, a longer one is larger.
 fn run_order(run: [u8]) -> RunOrder {
   if not run[0].is_digit() {
-    return RunOrder { is_text: true, digit_count: 0, bytes: run.list() }
+    return RunOrder { is_text: true, digit_count: 0, bytes: run }
   }
 
   digits = run[run.skip(0, "0")..]
-  RunOrder { is_text: false, digit_count: digits.size, bytes: digits.list() }
+  RunOrder { is_text: false, digit_count: digits.size, bytes: digits }
 }
 
-fn port_name(branch: Branch, port: Port?) -> Text {
-  if port is some(known) { branch.ports.text(known) } else { "?" }
+// No device's name has a space, so none can clash with a hub's.
+inline fn Report.write_name(self, at: Position, edit out: List<u8>) {
+  node = @chart.map.places[at].node
+  device_count = @chart.map.inventory.device_count
+  if node < device_count { return @branch.devices.write(node, edit out) }
+  out.extend("(hub ")
+  out.extend_number(@hub_numbers[node - device_count], 10)
+  out.push(')')
 }
 
-// Returns the port with a space before it, or nothing for a host or a hub.
-fn Report.port_label(self, at: Size, port: Port?) -> Text {
-  if @chart.map.is_switch_at(at) { " {port_name(@branch, port)}" } else { "" }
+// Writes the port with a space before it, or nothing for a host or a hub.
+inline fn Report.write_port(self, at: Position, port: Port?, edit out: List<u8>) {
+  if not @chart.map.is_switch_at(at) { return }
+  out.push(' ')
+  if port is some(known) { @branch.ports.write(known, edit out) } else { out.push('?') }
 }
 
-fn Report.mark(self, at: Size) -> Str {
-  if @chart.is_certain[at] { "certain" } else { "guess  " }
+inline fn Report.write_mark(self, at: Position, edit out: List<u8>) {
+  if @chart.is_certain[at] { out.extend("certain  ") } else { out.extend("guess    ") }
 }
 
-pub fn Report.drawing(self) -> Text {
-  var text = "         {@names[0]}\n", margin = List<Text>()
-  for row in @rows {
-    place = @chart.map.places[row.at]
-    margin.truncate(row.depth - 1)
-    fork = if row.is_last_child { "└─" } else { "├─" }
-    var upper = @port_label(place.parent, place.parent_port)
-    if not upper.is_empty() { upper.push(' ') }
-    lower = @port_label(row.at, place.own_port)
-    text.add("{@mark(row.at)}  {margin.join("")}{fork}{upper}──{lower} {@names[row.at]}\n")
-    margin.push(if row.is_last_child { "      " } else { "│     " })
+inline fn Report.indent(self, at: Position) -> Str {
+  if @is_last_child[at] { "      " } else { "│     " }
+}
+
+fn Report.draw(self, rows: [Position], edit out: List<u8>) {
+  places = @chart.map.places
+
+  // The margin has an indent for each of a row's ancestors but the root. `open` is the lowest.
+  var open = places[rows[0]].parent, ancestors = List<Position>(), margin = List<u8>()
+  var above = open
+  while above != 0 {
+    ancestors.push(above)
+    above = places[above].parent
   }
 
-  text
+  for ancestor in reverse ancestors { margin.extend(@indent(ancestor)) }
+
+  for at in rows {
+    place = places[at]
+    while open != place.parent {
+      margin.truncate(margin.size - @indent(open).size)
+      open = places[open].parent
+    }
+
+    @write_mark(at, edit out)
+    out.extend(margin)
+    if @is_last_child[at] { out.extend("└─") } else { out.extend("├─") }
+    @write_port(place.parent, place.parent_port, edit out)
+    if @chart.map.is_switch_at(place.parent) { out.push(' ') }
+    out.extend("──")
+    @write_port(at, place.own_port, edit out)
+    out.push(' ')
+    @write_name(at, edit out)
+    out.push('\n')
+    if place.end > at + 1 {
+      margin.extend(@indent(at))
+      open = at
+    }
+  }
 }
 
-pub fn Report.cable_list(self) -> Text {
-  var text = ""
-  for row in @rows {
-    place = @chart.map.places[row.at]
-    upper = "{@names[place.parent]}{@port_label(place.parent, place.parent_port)}"
-    lower = "{@names[row.at]}{@port_label(row.at, place.own_port)}"
-    text.add("{@mark(row.at)}  {upper} -- {lower}\n")
+fn Report.list(self, rows: [Position], edit out: List<u8>) {
+  for at in rows {
+    place = @chart.map.places[at]
+    @write_mark(at, edit out)
+    @write_name(place.parent, edit out)
+    @write_port(place.parent, place.parent_port, edit out)
+    out.extend(" -- ")
+    @write_name(at, edit out)
+    @write_port(at, place.own_port, edit out)
+    out.push('\n')
   }
+}
 
-  text
+const rows_per_page = 512
+const pages_at_once = 8
+
+// Formats a few pages at a time, on all cores, so that the whole text is never in memory.
+pub fn Report.write_cables<E>(self, style: Style, add: fn([u8]) fails E) {
+  if style is :drawing { add("         {@branch.devices.text(0)}\n") }
+  var pages = List.filled(pages_at_once, List<u8>())
+  for rows in @rows.chunks(pages_at_once * rows_per_page) {
+    count = rows.size.ceil_div(rows_per_page)
+    pages[..count].parallel_each((index, edit page) => {
+      page.clear()
+      match style {
+        :drawing => @draw(rows.chunk_up_to(index, rows_per_page), edit page)
+        :list => @list(rows.chunk_up_to(index, rows_per_page), edit page)
+      }
+    })
+
+    for page in pages[..count] { add(page) }
+  }
 }
 
 pub fn Report.summary(self) -> Text {
@@ -126,7 +192,13 @@ pub fn frames_sent(branch: Branch, senders: [Device]) -> Text {
 }
 
 fn device_names(branch: Branch, devices: [Device]) -> Text {
-  devices.map(device => branch.devices.text(device)).join(" ")
+  var out = List<u8>()
+  for index, device in devices {
+    if index > 0 { out.push(' ') }
+    branch.devices.write(device, edit out)
+  }
+
+  out.into_text() else panic("names are UTF-8")
 }
 
 // Writes the entries as they'd be in a branch file.
@@ -134,8 +206,8 @@ pub fn conflict_text(branch: Branch, conflict: Conflict) -> Text {
   var text = "No tree of cables agrees with all of these entries:\n"
   in_conflict = Set.of(conflict.entries)
   at_start = Set.of(branch.evidence.entries.filter(entry => in_conflict.has(entry)))
-  ordered = conflict.entries.sorted_by(entry => (entry.switch, port_order(branch, entry.port)))
-  for entry in ordered {
+  ranks = port_ranks(branch)
+  for entry in conflict.entries.sorted_by(entry => (entry.switch, ranks[entry.port])) {
     switch = branch.devices.text(entry.switch)
     port = branch.ports.text(entry.port)
     origin = if at_start.has(entry) { "" } else { "  # learned from a test frame" }

@@ -27,6 +27,12 @@ fn comes_before(a: Str, b: Str) -> Bool {
   a.char_list() < b.char_list()
 }
 
+fn Report.text(self, style: Style) -> Text {
+  var bytes = List<u8>()
+  @write_cables(style, part => bytes.extend(part))
+  bytes.into_text() else panic("a report is UTF-8")
+}
+
 // Returns the upper port of each cable that's drawn just after this margin, which follows the mark.
 fn drawn_ports(drawing: Str, margin: Str) -> List<Text> {
   drawing.lines().filter_map(line => {
@@ -62,10 +68,10 @@ fn expect_printed_in_order(names: Set<Text>, edit rng: Rng) {
   written = Report.new(office, chart)
 
   ports.sort_with((a, b) => comes_before(a, b))
-  expect listed_ports(written.cable_list(), "core") == ports + ["?"]
-  expect listed_ports(written.cable_list(), "edge") == ports
-  expect drawn_ports(written.drawing(), "") == ports + ["?"]
-  expect drawn_ports(written.drawing(), "│     ") == ports
+  expect listed_ports(written.text(:list), "core") == ports + ["?"]
+  expect listed_ports(written.text(:list), "edge") == ports
+  expect drawn_ports(written.text(:drawing), "") == ports + ["?"]
+  expect drawn_ports(written.text(:drawing), "│     ") == ports
 
   conflict = conflict_text(office, Conflict { entries: office.evidence.entries })
   expect listed_ports(conflict, "core") == ports

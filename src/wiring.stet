@@ -128,6 +128,14 @@ pub fn Wiring.is_switch_at(self, at: Size) -> Bool { @inventory.is_switch(@place
 
 pub fn Wiring.is_hub_at(self, at: Size) -> Bool { @places[at].node >= @inventory.device_count }
 
+pub inline fn Wiring.for_each_child(self, at: Position, visit: fn(Position)) {
+  var child = at + 1
+  while child < @places[at].end {
+    visit(child)
+    child = @places[child].end
+  }
+}
+
 // The port by which a frame leaves one position for another. Climb from the destination: if that
 // reaches `from`, it's the port where it arrives, and otherwise it's the port toward the root.
 spec fn port_toward(places: [Place], from: Int, to: Int) -> Port? {
