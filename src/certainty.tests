@@ -2,11 +2,13 @@ import ./branch
 import ./evidence { Evidence }
 import ./model { Tree }
 import ./solver { Retries }
+import ./tables { Tables }
 import ./wiring { End }
 
 fn map_of(known: Evidence) -> Wiring {
   var retries = Retries { left: 10_000 }
-  :solved(map) = solver.solve(known.inventory, known.entries, edit retries) else panic("unsolved")
+  :solved(map) =
+    solver.solve(Tables.of(known.inventory, known.entries), edit retries) else panic("unsolved")
   map
 }
 

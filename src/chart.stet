@@ -3,6 +3,7 @@ import ./certainty { Knowledge }
 import ./evidence { Device, Evidence }
 import ./plan
 import ./solver { Retries }
+import ./tables { Tables }
 import ./wiring { Wiring }
 
 pub type Chart {
@@ -20,7 +21,7 @@ pub fn Chart.new(known: Evidence, max_retries: Size) -> Chart {
   }
 
   var retries = Retries { left: max_retries }
-  map = match take solver.solve(known.inventory, known.entries, edit retries) {
+  map = match take solver.solve(Tables.of(known.inventory, known.entries), edit retries) {
     :solved(found) => found
     :contradictory(switches) => fail NoChart.contradictory(switches)
     :undecided => fail NoChart.undecided

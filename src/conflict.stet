@@ -1,21 +1,41 @@
 // Picks out the entries that make tables contradictory.
-import ./evidence { Conflict, Device, Evidence }
+import ./evidence { Conflict, Device, Entry, Evidence, Port }
 import ./shrink { shrink }
 import ./solver { Retries }
-import ./tables { Tables }
+import ./tables { Census, Tables }
 
 // These switches' tables must be contradictory. No entry of the result can be left out, unless the
 // retries run out, and then any that might be needed is kept.
 pub fn find(known: Evidence, switches: [Device], max_retries: Size) -> Conflict {
   is_involved = Set.of(switches)
   entries = known.entries.filter(entry => is_involved.has(entry.switch))
-  tables = Tables.new(known.inventory, entries) catch conflict { return conflict }
+  census = Census.new(Tables.of(known.inventory, entries)) catch impossible {
+    return within_table(entries.filter(entry => entry.switch == impossible.switch))
+  }
 
   // The earliest entries are the last to go, and while the anchor's remain, less is guessed.
-  anchor = tables.anchor()
+  anchor = census.anchor(known.inventory)
   suspects = entries.sorted_by(entry => entry.device != anchor)
   var retries = Retries { left: max_retries }
-  needed =
-    shrink(suspects, kept => solver.solve(known.inventory, kept, edit retries) is :contradictory(_))
+  needed = shrink(suspects, kept => {
+    solver.solve(Tables.of(known.inventory, kept), edit retries) is :contradictory(_)
+  })
+
   Conflict { entries: needed }
+}
+
+// Goes through an impossible table port by port, to its own address or one that's on two ports.
+fn within_table(table: [Entry]) -> Conflict {
+  var ports = Map<Device, Port>()
+  for _, entries in table.group_by(entry => entry.port) {
+    for entry in entries {
+      if entry.device == entry.switch { return Conflict { entries: [entry] } }
+      port = ports.get_or_insert(entry.device, entry.port)
+      if port != entry.port {
+        return Conflict { entries: [Entry { ..entry, port }, entry] }
+      }
+    }
+  }
+
+  panic("the table is possible")
 }

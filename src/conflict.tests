@@ -4,7 +4,7 @@ import ./model
 
 fn conflict_in(known: Evidence, max_retries: Size) -> Conflict {
   var retries = Retries { left: 10_000 }
-  outcome = solver.solve(known.inventory, known.entries, edit retries)
+  outcome = solver.solve(Tables.of(known.inventory, known.entries), edit retries)
   :contradictory(switches) = outcome else panic("a contradiction was missed")
   find(known, switches, max_retries)
 }

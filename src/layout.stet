@@ -1,177 +1,353 @@
-// Builds a tree from the top down, given each switch's uplink.
+// Builds a tree, given each switch's uplink.
 //
 // Two switches that have a device below them in common must lie on one path from the top. So the
 // switches fall into clusters, each of which is a subtree with one of them at its head. Take the
 // head away, and the rest fall into clusters again, each behind one of the head's ports. Any head
 // that fits will do: if some tree agrees with a cluster's tables, then one agrees with any part of
 // them. So nothing is ever undone, and a cluster that has no head rules out these uplinks.
-import ./bits { Bits, Span }
-import ./evidence { Device, Port }
+//
+// The head is always the first switch that fits, in order of rank. To find all the clusters in one
+// pass, we guess the order in which the switches will be heads, and join them from the bottom up.
+// Each head is then checked from the top down, and a cluster is joined again if its head was wrong.
+import ./evidence { Device, Inventory, Port }
 import ./tables { Stance, Tables }
 import ./wiring { Cable, End, Wiring }
-
-pub type Layout {
-  seats: List<End?>,  // The port that each device hangs from. It's none at the top.
-  subtrees: Map<Device, Bits>,
-}
 
 // No tree gives these switches their uplinks, whatever the other switches' are.
 pub data Stuck { switches: List<Device> }
 
-data Cluster { switches: List<Device>, members: Bits }
+// A cluster, which is known by its head.
+data Cluster {
+  seat: End? = none,  // The port that it hangs from. It's none at the top.
+  size: u32 = 1,      // How many switches it has.
+  least_rank: Int = 0,
+  greatest_rank: Int = 0,
+  is_divided: Bool = false,  // The head has part of it on two ports, or is below another switch.
+}
 
-// Some switches' clusters, and a way to find the one that a device is in.
-data Split { clusters: List<Cluster>, claimed: Bits, cluster_of_claimant: List<Size> }
-
-type Builder {
+pub type Layout {
   tables: read Tables,
   stances: [Stance],
-  claimants: List<u32>,  // For each device that the last split claimed, which of its switches did.
-  layout: Layout,
+  nobody: Device,           // This is one more than the last switch, and has a place in the lists.
+  claimants: List<Device>,  // For each device, the lowest switch that has it below.
+  claimed_ports: List<Port>,
+  // From any switch, these lead to the head of all that it's been joined to.
+  leaders: List<Device>,
+  clusters: List<Cluster>,
+  tour: List<Device>,  // Each cluster is a slice of this, with its head first.
+  stops: List<u32>,    // Where each switch is in the tour.
+  joined: List<Device> = [],
 }
 
-// Uses only the tables of these switches, and places any others as if they were hosts.
-pub fn Layout.new(tables: Tables, stances: [Stance], switches: [Device]) -> Layout {
-  device_count = tables.inventory.device_count
-  layout = Layout { seats: List.filled(device_count, none), subtrees: Map() }
-  var builder = Builder { tables, stances, claimants: List.filled(device_count, u32(0)), layout }
-
-  // A cluster's head is most often the switch with the most below it, so that one is tried first.
-  var pending = builder.split(switches.sorted_by(switch => -stances[switch].below_count)).clusters
-  while pending.pop() is some(cluster) { pending.append(builder.take_head(cluster)) }
-
-  builder.layout
+// A cluster's head is most often the switch with the most below it, so that one is tried first.
+inline fn rank(stances: [Stance], switch: Device) -> Int {
+  Int(switch) - stances[switch].below_count * (1 << 32)
 }
 
-// Seats what hangs from the cluster's head, and returns the clusters under it.
-fn Builder.take_head(edit self, take cluster: Cluster) -> List<Cluster> {
-  // The switches that were passed over stay under any later head, so it can't divide their clusters
-  // either. That's much quicker to test than a new split of all the rest.
-  var passed_over: Split? = none
-  for index, head in cluster.switches {
-    if @stances[head].above.has_any(cluster.members) { continue }
-    if passed_over is some(earlier) and @ports_of_clusters(head, earlier) is none { continue }
-    if cluster.switches.any(other => other != head and @stances[other].below.has(head)) { continue }
-    split = @split(cluster.switches.filter(other => other != head))
-    ports = @ports_of_clusters(head, split) else {
-      passed_over = @split(cluster.switches[..index + 1])
-      continue
-    }
+// Guesses the order in which the switches will be heads. Near the top, each has most of the branch
+// below it, and aging blurs those counts more than the few that are above.
+pub fn likely_order(stances: [Stance], switches: [Device]) -> List<Device> {
+  var order = switches.list()
+  order.sort_by_int(switch => rank(stances, switch))
+  heavy_count = order.partition_point(switch => {
+    2 * stances[switch].below_count > stances[order[0]].below_count
+  })
 
-    @seat_under(head, split, ports)
-    @layout.subtrees[head] = take cluster.members
-    return split.clusters
+  order[..heavy_count].sort_by_int(switch => stances[switch].above_count)
+  order
+}
+
+// Every switch must be in `order`, which only affects how long this takes.
+pub fn Layout.new(tables: Tables, stances: [Stance], order: [Device]) -> Layout {
+  from tables, stances
+
+  var layout = Layout.draft(tables, stances, order)
+  for stop in 0..order.size {
+    head = layout.tour[stop]
+    if layout.fits(head) and layout.outranks_rivals(head) { continue }
+    if layout.replace_head(head) is some(switches) { fail Stuck { switches } }
   }
 
-  fail Stuck { switches: cluster.switches }
+  layout
 }
 
-// Joins the switches that have a device below them in common. Each cluster keeps their order.
-fn Builder.split(edit self, switches: [Device]) -> Split {
-  device_count = @tables.inventory.device_count
-  var claimed = Bits.new(device_count), leaders = List<Size>(), members = List<Bits>()
-  for index, switch in switches {
-    var mine = Bits.new(device_count), from: Size = 0
-    leaders.push(index)
+// Uses only the tables of these switches, and returns those of them that are in stuck clusters. A
+// subset of the switches is stuck just if its share of the result is.
+pub fn stuck_among(tables: Tables, stances: [Stance], switches: [Device]) -> List<Device> {
+  var layout = Layout.draft(tables, stances, likely_order(stances, switches))
+  var stuck = List<Device>(), stop = 0
+  while stop < switches.size {
+    head = layout.tour[stop]
+    if not layout.fits(head) and layout.replace_head(head) is some(cluster) {
+      stuck.extend(cluster)
+      stop += cluster.size
+    } else {
+      stop += 1
+    }
+  }
 
-    // Merging with a cluster skips all its members, so this stops once for each new device, and
-    // once for each cluster.
-    while @stances[switch].below.first_not_in(mine, Span { from, to: device_count })
-        is some(device) {
-      from = device + 1
-      if claimed.has(device) {
-        other = find_leader(edit leaders, @claimants[device])
-        leaders[other] = index
-        mine.add_all(replace(edit members[other], Bits.new(0)))
+  stuck
+}
+
+fn Layout.draft(tables: Tables, stances: [Stance], order: [Device]) -> Layout {
+  from tables, stances
+
+  Inventory { switch_count, device_count } = tables.inventory
+  nobody = u32(switch_count)
+  var layout = Layout {
+    tables,
+    stances,
+    nobody,
+    claimants: List.filled(device_count, nobody),
+    claimed_ports: List.filled(device_count, 0),
+    leaders: List.filled(switch_count + 1, nobody),
+    clusters: List.filled(switch_count, Cluster {}),
+    tour: order.list(),
+    stops: List.filled(switch_count + 1, u32.max_value()),
+  }
+
+  for switch in reverse order { layout.join(switch) }
+  layout.plan_tour(order, start: 0, seat: none)
+  layout
+}
+
+// Makes the switch the head of all that's below it, with the clusters that have any of that so far.
+fn Layout.join(edit self, head: Device) {
+  own_rank = rank(@stances, head)
+  @leaders[head] = head
+  @clusters[head] = Cluster { least_rank: own_rank, greatest_rank: own_rank }
+  if @claimants[head] == @nobody {
+    @claimants[head] = head
+  } else {
+    @clusters[head].is_divided = true
+    @hang(@leader_of(@claimants[head]), End { node: head })
+  }
+
+  for run in @tables.runs_of(head) {
+    if run.port == @stances[head].uplink { continue }
+    var last_hung = u32.max_value()
+    for device in @tables.devices(run) {
+      claimant = @claimants[device]
+      if @leaders[claimant] == last_hung { continue }
+      if claimant == @nobody {
+        @claimants[device] = head
+        @claimed_ports[device] = run.port
+      } else if claimant == head {
+        if @claimed_ports[device] != run.port { @clusters[head].is_divided = true }
       } else {
-        claimed.add(device)
-        @claimants[device] = u32(index)
-        mine.add(device)
+        last_hung = @leader_of(claimant)
+        @hang(last_hung, End { node: head, port: run.port })
       }
     }
-
-    members.push(mine)
   }
 
-  var clusters = List<Cluster>(), cluster_of_claimant: List<Size> = List.filled(switches.size, 0)
-  for index, set in take members {
-    if leaders[index] != index { continue }
-    cluster_of_claimant[index] = clusters.size
-    clusters.push(Cluster { switches: [], members: set })
+  while @joined.pop() is some(lower) {
+    @leaders[lower] = head
+    Cluster { size, least_rank, greatest_rank, .. } = @clusters[lower]
+    edit whole = @clusters[head]
+    whole.size += size
+    whole.least_rank = min(whole.least_rank, least_rank)
+    whole.greatest_rank = max(whole.greatest_rank, greatest_rank)
   }
-
-  for index, switch in switches {
-    cluster_of_claimant[index] = cluster_of_claimant[find_leader(edit leaders, index)]
-    clusters[cluster_of_claimant[index]].switches.push(switch)
-  }
-
-  Split { clusters, claimed, cluster_of_claimant }
 }
 
-fn find_leader(edit leaders: [Size], start: Size) -> Size {
-  var at = start
-  while leaders[at] != at {
-    leaders[at] = leaders[leaders[at]]
-    at = leaders[at]
+inline fn Layout.hang(edit self, lower: Device, seat: End) {
+  if @clusters[lower].seat is none {
+    @clusters[lower].seat = seat
+    @joined.push(lower)
+  } else if @clusters[lower].seat != seat {
+    @clusters[seat.node].is_divided = true
+  }
+}
+
+inline fn Layout.leader_of(edit self, switch: Device) -> Device {
+  var at = switch
+  while @leaders[at] != at {
+    @leaders[at] = @leaders[@leaders[at]]
+    at = @leaders[at]
   }
 
+  @leaders[switch] = at
   at
 }
 
-// Returns the head's port for each cluster that it has devices of, or none if it has one cluster's
-// on two ports. The split must be the latest.
-fn Builder.ports_of_clusters(self, head: Device, split: Split) -> List<Port?>? {
-  var ports: List<Port?> = List.filled(split.clusters.size, none)
-  for port, devices in @tables.by_switch[head] {
-    if port == @stances[head].uplink { continue }
-    for device in devices {
-      if not split.claimed.has(device) { continue }
-      edit known = ports[split.cluster_of_claimant[@claimants[device]]]
-      if known is not none and known != port { return none }
-      known = port
-    }
-  }
-
-  ports
-}
-
-// All of a cluster's switches get the seat, and all but its own head are moved down later.
-fn Builder.seat_under(edit self, head: Device, split: Split, ports: [Port?]) {
-  for index, cluster in split.clusters {
-    port = ports[index] else panic("only the head held these clusters together")
-    for switch in cluster.switches { @layout.seats[switch] = End { node: head, port } }
-  }
-
-  for port, devices in @tables.by_switch[head] {
-    if port == @stances[head].uplink { continue }
-    for device in devices {
-      if not split.claimed.has(device) { @layout.seats[device] = End { node: head, port } }
+// Undoes the joining of these switches, which no others may have been joined to.
+fn Layout.release(edit self, switches: [Device]) {
+  for switch in switches {
+    @claimants[switch] = @nobody
+    for run in @tables.runs_of(switch) {
+      if run.port == @stances[switch].uplink { continue }
+      for device in @tables.devices(run) { @claimants[device] = @nobody }
     }
   }
 }
 
-// Runs the cables, with a hub wherever a port has to lead to several things. The layout must have
-// used every switch's table.
-pub fn Layout.wiring(self, tables: Tables, stances: [Stance]) -> Wiring {
-  inventory = tables.inventory
-  var by_seat = Map<End?, List<Device>>(), cables = List<Cable>(), hub_count: Size = 0
-  for device, seat in @seats { by_seat.get_or_insert(seat, []).push(u32(device)) }
+// Puts switches that were just joined, from the last to the first, in the tour. Of the clusters
+// under one head, the one with the greatest rank comes first, which decides which is found stuck.
+fn Layout.plan_tour(edit self, order: [Device], start: u32, seat: End?) {
+  var siblings = order.list(), next_top = start
+  siblings.sort_by_int(switch => -@clusters[switch].greatest_rank)
 
-  for seat, devices in by_seat {
-    var ends: List<End> = if seat is some(upper) { [upper] } else { [] }
-    largest = devices
-      .filter(device => inventory.is_switch(device))
-      .max_by(switch => stances[switch].below_count)
-    for device in devices {
-      port = if inventory.is_switch(device) { stances[device].uplink } else { none }
-      end = End { node: device, port }
+  // Until its parent has a stop, a switch's is counted from there. `leaders` is free to count with.
+  for switch in order { @leaders[switch] = 1 }
+  for switch in siblings {
+    edit next = if @clusters[switch].seat is some(upper) { @leaders[upper.node] } else { next_top }
+    @stops[switch] = next
+    next += @clusters[switch].size
+  }
 
-      // A port that has learned nothing is a likelier place for it than a hub is.
-      if largest is some(switch) and device != switch and @may_hang_from(stances[switch], device) {
-        cables.push(Cable { a: End { node: switch }, b: end })
-      } else {
-        ends.push(end)
+  for switch in order {
+    if @clusters[switch].seat is some(upper) {
+      @stops[switch] += @stops[upper.node]
+    } else {
+      @clusters[switch].seat = seat
+    }
+
+    @tour[@stops[switch]] = switch
+  }
+}
+
+fn Layout.switches_of(self, head: Device) -> [Device] {
+  @tour[@stops[head]..@stops[head] + @clusters[head].size]
+}
+
+// Returns true if the switch has a device of the head's cluster on its uplink.
+fn Layout.is_under_part_of(self, switch: Device, head: Device) -> Bool {
+  (start, size) = (@stops[head], @clusters[head].size)
+  @tables.runs_of(switch).any(run => {
+    run.port == @stances[switch].uplink
+      and @tables.devices(run).any(device => @stops[@claimants[device]] -% start < size)
+  })
+}
+
+fn Layout.fits(self, head: Device) -> Bool {
+  not @clusters[head].is_divided and not @is_under_part_of(head, head)
+}
+
+// A quick test that no switch of a lesser rank fits. If it's false, there may still be none.
+fn Layout.outranks_rivals(self, head: Device) -> Bool {
+  own_rank = rank(@stances, head)
+  @clusters[head].least_rank == own_rank or @switches_of(head).all(other => {
+    rank(@stances, other) >= own_rank or not @might_head(other, head)
+  })
+}
+
+fn Layout.might_head(self, switch: Device, head: Device) -> Bool {
+  not @clusters[switch].is_divided and not @is_under_part_of(switch, head)
+}
+
+// Gives a cluster the first head that fits. If none does, returns its switches in order of rank.
+fn Layout.replace_head(edit self, wrong: Device) -> List<Device>? {
+  (start, seat) = (@stops[wrong], @clusters[wrong].seat)
+  switches = likely_order(@stances, @switches_of(wrong))
+  var candidates = List<Device>(), passed_over = List<Device>(), has_failed = false
+  for switch in switches {
+    if @might_head(switch, wrong) { candidates.push(switch) } else { passed_over.push(switch) }
+  }
+
+  for head in candidates.sorted_by(switch => rank(@stances, switch)) {
+    // The switches that were passed over stay under any later head, so it can't divide their
+    // clusters either. That's much quicker to test than joining all the rest.
+    if has_failed { @join(head) }
+    if not (has_failed and @clusters[head].is_divided) {
+      order = [head] + switches.filter(other => other != head)
+      @join_again(switches, order)
+      if not @clusters[head].is_divided {
+        @plan_tour(order, start, seat)
+        return none
       }
+
+      @join_again(switches, passed_over)
+      @join(head)
+      has_failed = true
+    }
+
+    passed_over.push(head)
+  }
+
+  switches.sorted_by(switch => rank(@stances, switch))
+}
+
+fn Layout.join_again(edit self, cluster: [Device], order: [Device]) {
+  @release(cluster)
+  for switch in reverse order { @join(switch) }
+}
+
+inline fn Layout.seat_of(self, device: Device) -> End? {
+  if device < @nobody { return @clusters[device].seat }
+  if @claimants[device] == @nobody { return none }
+  End { node: @claimants[device], port: @claimed_ports[device] }
+}
+
+// The devices in each seat, as a chain in rising order. No chain leads to device 0, so that ends
+// one.
+data Seating { is_first: List<Bool>, next: List<Device> }
+
+fn Layout.seating(self) -> Seating {
+  // The devices are chained by switch first, and each of those chains is then divided by port.
+  var next = List.filled(@claimants.size, u32(0)), is_first = List.filled(@claimants.size, false)
+  var firsts: List<Device?> = List.filled(@nobody + 1, none)
+  for device in reverse 0..u32(@claimants.size) {
+    next[device] = replace(edit firsts[@seat_of(device)?.node else @nobody], device) else 0
+  }
+
+  is_first[firsts[@nobody] else panic("something is at the top")] = true
+  var latest = List<(Device, Device)>()  // For each port, a switch and its latest device there.
+  for switch in 0..@nobody {
+    var device = firsts[switch] else continue
+    loop {
+      port = @seat_of(device)?.port else panic("only the head held these clusters together")
+      if port >= latest.size { latest.grow_to(Int(port) + 1, (@nobody, 0)) }
+      (user, previous) = replace(edit latest[port], (switch, device))
+      if user == switch { next[previous] = device } else { is_first[device] = true }
+      device = replace(edit next[device], 0)
+      if device == 0 { break }
+    }
+  }
+
+  Seating { is_first, next }
+}
+
+// Runs the cables, with a hub wherever a port has to lead to several things.
+pub fn Layout.wiring(self) -> Wiring {
+  inventory = @tables.inventory
+  seating = @seating()
+  var cables = List<Cable>(), hub_count: Size = 0, devices = List<Device>(), ends = List<End>()
+  var is_above = List.filled(inventory.device_count, false)
+  cables.reserve_exact(inventory.device_count + inventory.device_count / 2)
+  for first in 0..u32(inventory.device_count) {
+    if not seating.is_first[first] { continue }
+    seat = @seat_of(first)
+    if seating.next[first] == 0 {
+      if seat is some(upper) { cables.push(Cable { a: upper, b: @lower_end(first) }) }
+      continue
+    }
+
+    devices.clear()
+    devices.push(first)
+    while seating.next[devices[devices.size - 1]] != 0 {
+      devices.push(seating.next[devices[devices.size - 1]])
+    }
+
+    ends.clear()
+    if seat is some(upper) { ends.push(upper) }
+    switches = devices[..devices.partition_point(device => device < @nobody)]
+    if switches.max_by(switch => @stances[switch].below_count) is some(largest) {
+      // A port that has learned nothing is a likelier place for a device than a hub is.
+      @mark_above(largest, edit is_above, true)
+      for device in devices {
+        must_stay = device == largest
+          or if device < @nobody { @is_under_part_of(largest, device) } else { is_above[device] }
+        if must_stay {
+          ends.push(@lower_end(device))
+        } else {
+          cables.push(Cable { a: End { node: largest }, b: @lower_end(device) })
+        }
+      }
+
+      @mark_above(largest, edit is_above, false)
+    } else {
+      for host in devices { ends.push(End { node: host }) }
     }
 
     if ends.size == 2 { cables.push(Cable { a: ends[0], b: ends[1] }) }
@@ -185,10 +361,13 @@ pub fn Layout.wiring(self, tables: Tables, stances: [Stance]) -> Wiring {
   Wiring.new(inventory, hub_count, cables) catch _ { panic("a layout is a tree") }
 }
 
-fn Layout.may_hang_from(self, stance: Stance, device: Device) -> Bool {
-  if @subtrees.get(device) is some(subtree) {
-    not stance.above.has_any(subtree)
-  } else {
-    not stance.above.has(device)
+inline fn Layout.lower_end(self, device: Device) -> End {
+  End { node: device, port: if device < @nobody { @stances[device].uplink } else { none } }
+}
+
+fn Layout.mark_above(self, switch: Device, edit marks: [Bool], mark: Bool) {
+  for run in @tables.runs_of(switch) {
+    if run.port != @stances[switch].uplink { continue }
+    for device in @tables.devices(run) { marks[device] = mark }
   }
 }

@@ -1,19 +1,20 @@
 import ./branch
+import ./tables { Census }
 
 // Lays out tables in which every switch's uplink is the port called up, and lists the cables.
 fn cables_of(text: Str) -> List<Text> {
   parsed = branch.parse(text)
   inventory = parsed.evidence.inventory
-  tables = Tables.new(inventory, parsed.evidence.entries) catch _ { return ["impossible"] }
+  tables = Tables.of(inventory, parsed.evidence.entries)
+  census = Census.new(tables) catch _ { return ["impossible"] }
   switches = List.filled_by(inventory.switch_count, switch => u32(switch))
   stances = switches.map(switch => {
-    tables.stance(
-      switch,
-      tables.by_switch[switch].keys().first_where(p => parsed.ports.text(p) == "up"),
-    )
+    uplink = tables.runs_of(switch).first_where(run => parsed.ports.text(run.port) == "up")?.port
+    tables.stance(census, switch, uplink)
   })
 
-  tree = Layout.new(tables, stances, switches).wiring(tables, stances)
+  tree = Layout.new(tables, stances, switches).wiring()
+  expect Layout.new(tables, stances, switches.reversed()).wiring() == tree
   expect tree.agrees_with(parsed.evidence.entries)
   names = tree.places.map(place => {
     if place.node < inventory.device_count { "{parsed.devices.text(place.node)}" } else { "hub" }

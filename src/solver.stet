@@ -3,10 +3,10 @@
 // The address that the most switches know, the anchor, is put at the top. That gives those switches
 // their uplinks, and if it's all of them, one layout settles the matter. For the others the problem
 // is NP-hard, so their uplinks are guessed, and a guess that gets a layout stuck is replaced.
-import ./evidence { Device, Entry, Inventory, Port }
+import ./evidence { Device, Port }
 import ./layout { Layout, Stuck }
 import ./shrink { shrink }
-import ./tables { Stance, Table, Tables }
+import ./tables { Census, Stance, Tables }
 import ./wiring { Wiring }
 
 pub type Outcome =
@@ -28,59 +28,62 @@ type Guess {
 
 type Search {
   tables: read Tables,
+  census: read Census,
   stances: List<Stance>,
   guesses: List<Guess>,
   guess_of: Map<Device, Size>,
 }
 
-pub fn solve(inventory: Inventory, entries: [Entry], edit retries: Retries) -> Outcome {
-  tables = Tables.new(inventory, entries) catch conflict {
-    return :contradictory([conflict.entries[0].switch])
-  }
-
-  var search = Search.new(tables)
-  switches = List.filled_by(inventory.switch_count, switch => u32(switch))
+pub fn solve(tables: Tables, edit retries: Retries) -> Outcome {
+  census = Census.new(tables) catch impossible { return :contradictory([impossible.switch]) }
+  var search = Search.new(tables, census)
+  switches = List.filled_by(tables.inventory.switch_count, switch => u32(switch))
   loop {
-    layout = Layout.new(tables, search.stances, switches) catch stuck {
+    order = layout.likely_order(search.stances, switches)
+    map = Layout.new(tables, search.stances, order).wiring() catch stuck {
       if search.get_past(stuck, edit retries) is some(outcome) { return outcome }
       continue
     }
 
-    return :solved(layout.wiring(tables, search.stances))
+    return :solved(map)
   }
 }
 
-fn Search.new(tables: Tables) -> Search {
-  anchor = tables.anchor()
+fn Search.new(tables: Tables, census: Census) -> Search {
+  anchor = census.anchor(tables.inventory)
   var stances = List<Stance>(), guesses = List<Guess>()
-  for index, table in tables.by_switch {
-    switch = u32(index)
-    options: List<Port?> = if switch == anchor { [none] } else { uplink_options(table, anchor) }
-    stances.push(tables.stance(switch, options[0]))
-    if options.size > 1 { guesses.push(Guess { switch, options }) }
+  for switch in 0..u32(tables.inventory.switch_count) {
+    var uplink = tables.port_of(switch, anchor)
+    if uplink is none and switch != anchor {
+      options = uplink_options(tables, census, switch)
+      uplink = options[0]
+      if options.size > 1 { guesses.push(Guess { switch, options }) }
+    }
+
+    stances.push(tables.stance(census, switch, uplink))
   }
 
   // Later guesses are replaced first, so the ones with the least to go on come last.
-  guesses.sort_by(guess => -tables.by_switch[guess.switch].values().sum(devices => devices.size))
+  guesses.sort_by(guess => -stances[guess.switch].above_count - stances[guess.switch].below_count)
   var guess_of = Map<Device, Size>()
   for index, guess in guesses { guess_of[guess.switch] = index }
-  Search { tables, stances, guesses, guess_of }
+  Search { tables, census, stances, guesses, guess_of }
 }
 
-// Returns the likeliest first.
-fn uplink_options(table: Table, anchor: Device) -> List<Port?> {
-  for port, devices in table {
-    if devices.has(anchor) { return [port] }
-  }
+// Returns the likeliest first, for a switch that doesn't know the anchor.
+fn uplink_options(tables: Tables, census: Census, switch: Device) -> List<Port?> {
+  var sizes = Map<Port, Int>()
+  for run in tables.runs_of(switch) { sizes.get_or_insert(run.port, 0) += run.size() }
+  for entry in census.repeats_of(switch) { sizes[entry.port] -= 1 }
 
   // A switch that has used at most one port can always be a leaf.
-  var ports = table.keys()
-  if ports.size <= 1 { return [ports.first()] }
+  var ports = sizes.entry_list()
+  if ports.size <= 1 { return [ports.first()?.key] }
 
   // A port with one address probably leads to just that device, so an unused port is likelier.
-  ports.sort_by(port => -table[port].size)
-  var options: List<Port?> = ports.map(port => some(port))
-  options.insert(ports.count(port => table[port].size > 1), none)
+  ports.sort_by(port => -port.value)
+  var options: List<Port?> = ports.map(port => some(port.key))
+  options.insert(ports.count(port => port.value > 1), none)
   options
 }
 
@@ -105,8 +108,7 @@ fn Search.get_past(edit self, stuck: Stuck, edit retries: Retries) -> Outcome? {
 }
 
 fn Search.is_stuck(self, switches: [Device]) -> Bool {
-  _ = Layout.new(@tables, @stances, switches) catch _ { return true }
-  false
+  not layout.stuck_among(@tables, @stances, switches).is_empty()
 }
 
 // These switches' uplinks can't all be right. Moves the last guess among them to its next option,
@@ -148,5 +150,5 @@ fn Search.reopen_after(edit self, first_changed: Size) {
 fn Search.choose(edit self, index: Size, option: Size) {
   edit guess = @guesses[index]
   guess.chosen = option
-  @stances[guess.switch] = @tables.stance(guess.switch, guess.options[option])
+  @stances[guess.switch] = @tables.stance(@census, guess.switch, guess.options[option])
 }

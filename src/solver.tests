@@ -5,7 +5,7 @@ import ./model
 fn outcome_of(text: Str, retries: Size) -> Str {
   known = branch.parse(text).evidence
   var budget = Retries { left: retries }
-  match solve(known.inventory, known.entries, edit budget) {
+  match solve(Tables.of(known.inventory, known.entries), edit budget) {
     :solved(tree) => if tree.agrees_with(known.entries) { "solved" } else { "wrong" }
     :contradictory(_) => "contradictory"
     :undecided => "undecided"
@@ -16,7 +16,7 @@ test "finds a tree exactly when there is one" (seed: u32, stale_count: u8) {
   world = model.random_world(seed, Int(stale_count) % 8)
   entries = world.evidence.entries
   var retries = Retries { left: 10_000 }
-  outcome = solve(world.evidence.inventory, entries, edit retries)
+  outcome = solve(Tables.of(world.evidence.inventory, entries), edit retries)
   if world.trees.any(tree => tree.agrees_with(entries)) {
     expect outcome is :solved(tree) and tree.agrees_with(entries)
   } else {

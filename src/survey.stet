@@ -3,7 +3,7 @@
 import ./chart { Chart }
 import ./evidence { Device, Entry, Evidence }
 import ./network { Network }
-import ./tables { Tables }
+import ./tables { Census, Tables }
 
 // Entries are only ever added. If a frame shows that one was stale, the two are a conflict.
 pub type Survey { pub readonly known: Evidence, pub readonly senders: List<Device> = [] }
@@ -38,11 +38,11 @@ pub fn Survey.run(edit self, max_frames: Size, max_retries: Size) -> Chart {
 }
 
 fn Survey.anchor(self) -> Device {
-  tables = Tables.new(@known.inventory, @known.entries) catch _ {
+  census = Census.new(Tables.of(@known.inventory, @known.entries)) catch _ {
     panic("the solver would have called these contradictory")
   }
 
-  tables.anchor()
+  census.anchor(@known.inventory)
 }
 
 fn Survey.test(edit self, senders: [Device]) {
