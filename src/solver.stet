@@ -5,7 +5,6 @@
 // is NP-hard, so their uplinks are guessed, and a guess that gets a layout stuck is replaced.
 import ./evidence { Device, Port }
 import ./layout { Layout, Stuck }
-import ./shrink { shrink }
 import ./tables { Census, Stance, Tables }
 import ./wiring { Wiring }
 
@@ -100,11 +99,50 @@ fn Search.get_past(edit self, stuck: Stuck, edit retries: Retries) -> Outcome? {
   var culprits = stuck.switches.sorted_by(switch => @guess_of.get(switch) else -1)
   loop {
     // Each option gets its own narrowing, or every mix of the culprits' options might be tried.
-    culprits = shrink(culprits, kept => @is_stuck(kept))
+    culprits = @narrow(culprits)
     if @replace_one_of(culprits) is some(witnesses) { return :contradictory(witnesses) }
     retries.left -= 1
     if retries.left == 0 or not @is_stuck(culprits) { return none }
   }
+}
+
+// The suspects must be stuck together. Returns what `shrink` would, with far less laying out: the
+// last switch of the shortest start that's stuck is needed, and so on for those before it.
+fn Search.narrow(self, take suspects: List<Device>) -> List<Device> {
+  // The last one that's needed is most often among the first guesses, and the others come early.
+  var needed = List<Device>(), next = suspects.count(switch => not @guess_of.has(switch))
+  next = min(next, suspects.size - 1)
+  var is_stuck = List.filled(@stances.size, false)
+  while suspects.last() is some(last) {
+    var too_few = -1, stride = 1
+    while too_few + 1 < suspects.size {
+      var kept = suspects[..next].list()
+      kept.extend(needed)
+      stuck = layout.stuck_among(@tables, @stances, kept)
+      if stuck.is_empty() {
+        too_few = next
+      } else {
+        is_stuck.fill(false)
+        for switch in stuck { is_stuck[switch] = true }
+        if too_few > 0 {
+          too_few = suspects[..too_few].count(switch => is_stuck[switch])
+        }
+
+        suspects = suspects[..next].filter(switch => is_stuck[switch])
+      }
+
+      next = min(too_few + stride, (too_few + suspects.size) / 2)
+      stride *= 2
+    }
+
+    found = suspects.pop() else break
+    needed.insert(0, found)
+
+    // In a long run of needed switches, such as a ring, each then takes one test.
+    next = if found == last { suspects.size - 1 } else { 0 }
+  }
+
+  needed
 }
 
 fn Search.is_stuck(self, switches: [Device]) -> Bool {

@@ -1,6 +1,9 @@
+import random
 import ./branch
 import ./generate { Recipe }
 import ./model
+import ./samples
+import ./shrink { shrink }
 
 fn outcome_of(text: Str, retries: Size) -> Str {
   known = branch.parse(text).evidence
@@ -64,4 +67,20 @@ test "a long loop of switches that know only their neighbors is found out quickl
   })
 
   expect outcome_of(lines.join("\n"), 1000) == "contradictory"
+}
+
+test "narrowing a dead end picks the switches that shrink does" (seed: u32) {
+  known = branch.parse(samples.branch_file(seed, max_switches: 20)).evidence
+  tables = Tables.of(known.inventory, known.entries)
+  census = Census.new(tables) catch _ { return }
+  var search = Search.new(tables, census), rng = random.new(seed)
+  for index in 0..search.guesses.size {
+    search.choose(index, rng.below(search.guesses[index].options.size))
+  }
+
+  suspects = List
+    .filled_by(known.inventory.switch_count, switch => u32(switch))
+    .sorted_by(switch => search.guess_of.get(switch) else -1)
+  if search.guesses.is_empty() or not search.is_stuck(suspects) { return }
+  expect search.narrow(suspects) == shrink(suspects, kept => search.is_stuck(kept))
 }
