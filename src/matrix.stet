@@ -1,0 +1,177 @@
+// Sets of small numbers, compared 64 at a time, and matrices that have a set in each row. A set is
+// a slice of words, and sets that are used together must be the same size.
+
+// The numbers from `from` up to, but not including, `to`.
+pub data Span { from: u32, to: u32 }
+
+// Returns an empty set, with room for the numbers below the limit.
+pub fn new_set(limit: Size) -> List<u64> { List.filled(limit.ceil_div(64), u64(0)) }
+
+pub inline fn has(set: [u64], number: u32) -> Bool { (set[number >> 6] >> (number & 63)) & 1 == 1 }
+
+pub inline fn add(edit set: [u64], number: u32) { set[number >> 6] |= u64(1) << (number & 63) }
+
+pub inline fn remove(edit set: [u64], number: u32) {
+  set[number >> 6] &= ~(u64(1) << (number & 63))
+}
+
+pub simd fn count(set: [u64]) -> Int { set.sum(word => word.count_ones()) }
+
+// Returns the least number in the span whose bit is set in the words that `word_at` makes.
+pub inline fn first_in(span: Span, word_at: fn(Int) -> u64) -> u32? {
+  if span.from >= span.to { return none }
+  last = (span.to - 1) >> 6
+  var index = span.from >> 6
+  var word = word_at(index) & bits_from(span.from & 63)
+  while word == 0 {
+    if index == last { return none }
+    index += 1
+    word = word_at(index)
+  }
+
+  found = Int(index) * 64 + word.trailing_zeros()
+  if found < span.to { u32(found) } else { none }
+}
+
+// Adds the other set's numbers that are in the span, and returns true if any of them was new.
+pub inline fn add_span(edit set: [u64], other: [u64], span: Span) -> Bool {
+  var gained: u64 = 0
+  update_span(edit set, other, span, (own, others) => {
+    gained |= others & ~own
+    own | others
+  })
+
+  gained != 0
+}
+
+// Removes the other set's numbers that are in the span.
+pub inline fn remove_span(edit set: [u64], other: [u64], span: Span) {
+  update_span(edit set, other, span, (own, others) => own & ~others)
+}
+
+// Passes `update` each word of the set that the span touches, and the other's bits in the span.
+inline fn update_span(edit set: [u64], other: [u64], span: Span, update: fn(u64, u64) -> u64) {
+  if span.from >= span.to { return }
+  (first, last) = (Int(span.from >> 6), Int((span.to - 1) >> 6))
+  (head, tail) = (bits_from(span.from & 63), bits_through((span.to - 1) & 63))
+  if first == last {
+    set[first] = update(set[first], other[first] & head & tail)
+    return
+  }
+
+  set[first] = update(set[first], other[first] & head)
+  edit middle = set[first + 1..last]
+  others = other[first + 1..last]
+  for index in 0..middle.size { middle[index] = update(middle[index], others[index]) }
+  set[last] = update(set[last], other[last] & tail)
+}
+
+inline fn bits_from(low: Int) -> u64 {
+  require 0 <= low < 64
+  claim every bit in 0..64 { ((result >> bit) & 1 == 1) == (bit >= low) }
+
+  u64.max_value() <<% low
+}
+
+inline fn bits_through(high: Int) -> u64 {
+  require 0 <= high < 64
+  claim every bit in 0..64 { ((result >> bit) & 1 == 1) == (bit <= high) }
+
+  u64.max_value() >> (63 - high)
+}
+
+// The rows are padded with empty ones to a multiple of 64, so that it's made of square tiles.
+pub type Matrix { width: u32, tiles_down: u32, words: List<u64> }
+
+pub fn Matrix.new(row_count: Size, column_count: Size) -> Matrix {
+  (width, tiles_down) = (column_count.ceil_div(64), row_count.ceil_div(64))
+  Matrix {
+    width: u32(width),
+    tiles_down: u32(tiles_down),
+    words: new_set(width * tiles_down * 4096),
+  }
+}
+
+pub inline fn Matrix.row(self, row: u32) -> edit [u64] { @words.chunk(row, @width) }
+
+pub inline fn Matrix.has(self, row: u32, column: u32) -> Bool { has(@row(row), column) }
+
+pub inline fn Matrix.add(edit self, row: u32, column: u32) { add(edit @row(row), column) }
+
+// Adds to one row what another has in the span, and returns true if any of that was new.
+pub inline fn Matrix.add_span(edit self, to: u32, from: u32, span: Span) -> Bool {
+  width = Int(@width)
+  @words.edit_split(Int(max(to, from)) * width, (edit lower, edit upper) => {
+    if to < from {
+      add_span(edit lower.chunk(to, width), upper[..width], span)
+    } else {
+      add_span(edit upper[..width], lower.chunk(from, width), span)
+    }
+  })
+}
+
+pub fn Matrix.transposed(self) -> Matrix {
+  var flipped = Matrix.new(Int(@width) * 64, Int(@tiles_down) * 64)
+  flipped.fill_from(self, is_two_way: false)
+  flipped
+}
+
+// Keeps just the bits of a square matrix that its transpose has too.
+pub fn Matrix.set_to_two_way_part(edit self, of: Matrix) { @fill_from(of, is_two_way: true) }
+
+fn Matrix.fill_from(edit self, source: Matrix, is_two_way: Bool) {
+  if @words.is_empty() { return }
+  band_size = 64 * Int(@width)
+  @words.parallel_chunks(band_size, (start, edit band) => {
+    transpose_column(source, start / band_size, edit band)
+    if is_two_way {
+      keep_shared(edit band, source.words[start..start + band_size])
+    }
+  })
+}
+
+simd fn keep_shared(edit set: [u64], other: [u64]) {
+  require other.size == set.size
+
+  for index in 0..set.size { set[index] &= other[index] }
+}
+
+// Turns a column of tiles into a band of 64 rows.
+simd fn transpose_column(source: Matrix, column: Int, edit band: [u64]) {
+  (width, tiles_down) = (Int(source.width), Int(source.tiles_down))
+  var tile = [u64(0); 64]
+  for index in 0..tiles_down {
+    rows = source.words.chunk(index, 64 * width)
+    var in_any: u64 = 0, in_all = u64.max_value()
+    for row in 0..64 {
+      tile[row] = rows[row * width + column]
+      in_any |= tile[row]
+      in_all &= tile[row]
+    }
+
+    // Most tiles are empty or full.
+    if in_any != 0 and in_all != u64.max_value() { transpose_tile(edit tile) }
+    for row in 0..64 { band[row * tiles_down + index] = tile[row] }
+  }
+}
+
+inline fn transpose_tile(edit tile: [u64; 64]) {
+  swap_corners(edit tile, 32, 0x0000_0000_ffff_ffff)
+  swap_corners(edit tile, 16, 0x0000_ffff_0000_ffff)
+  swap_corners(edit tile, 8, 0x00ff_00ff_00ff_00ff)
+  swap_corners(edit tile, 4, 0x0f0f_0f0f_0f0f_0f0f)
+  swap_corners(edit tile, 2, 0x3333_3333_3333_3333)
+  swap_corners(edit tile, 1, 0x5555_5555_5555_5555)
+}
+
+// In each square of twice this size, swaps the two quarters that are off the diagonal.
+inline fn swap_corners(edit tile: [u64; 64], size: Int, low_halves: u64) {
+  require 1 <= size <= 32
+
+  for pair in 0..32 {
+    row = pair / size * 2 * size + pair % size
+    difference = ((tile[row] >> size) ^ tile[row + size]) & low_halves
+    tile[row] ^= difference <<% size
+    tile[row + size] ^= difference
+  }
+}
