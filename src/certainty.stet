@@ -1,148 +1,290 @@
 // Works out which parts of a map the entries force.
 //
 // A switch *knows* a device if every tree that agrees with the entries has the device behind the
-// same port. It knows what's in its table, and it can learn more by comparing what it knows with
-// what another switch does. The map is one of those trees, so it gives the port, and all that's
-// kept is one bit for each switch and position.
-import ./bits { Bits, Span }
-import ./evidence { Entry }
-import ./wiring { Wiring }
+// same port. It knows what's in its table, and it can learn more in two ways:
+// - If two switches know each other, each knows all that the other knows to be beyond it.
+// - A switch can locate another by the devices that they both know.
+// The map is one of those trees, so it gives the port, and all that's kept is whether it's known.
+import ./matrix { Matrix, Span }
+import ./sightings { Sightings, Witnesses }
+import ./skeleton { Arc, Columns, Rank, Skeleton }
+import ./tables { Tables }
+import ./wiring { Position, Wiring }
 
 pub type Knowledge {
-  map: read Wiring,
-  known: List<Bits>,  // For each switch's position, the positions that it knows, with its own.
+  pub readonly skeleton: Skeleton,
+  pub readonly known: Matrix,  // For each switch, the switches that it knows, with itself.
+  mutual: Matrix,              // The pairs of different switches that know each other.
+  sightings: Sightings,
 }
 
-// A run of positions, which wraps around from the last to the first if `to` is less than `from`.
-// All that's behind one port is an arc, and so is all that isn't.
-data Arc { from: Size, to: Size }
+// The map must agree with the tables.
+pub fn Knowledge.new(map: Wiring, tables: Tables) -> Knowledge {
+  from map
 
-fn Arc.opposite(self) -> Arc { Arc { from: @to, to: @from } }
+  skeleton = Skeleton.new(map)
+  var known = switches_in_tables(skeleton, tables)
+  var mutual = Matrix.new(skeleton.count(), skeleton.count())
+  share_all(edit known, edit mutual, skeleton)
 
-// A switch as another one sees it. What's beyond it is itself, and all that's behind its ports that
-// face away from the other.
-data Facing { at: Size, beyond: Arc }
+  var sightings = Sightings.new(skeleton, tables, mutual)
+  targets = locatable(skeleton, tables)
+  loop {
+    witnesses = sightings.review(skeleton, mutual)
+    var locator = Locator { skeleton, known, witnesses }
 
-// The map must agree with the entries.
-pub fn Knowledge.new(map: Wiring, entries: [Entry]) -> Knowledge {
-  switches = map.positions[..map.inventory.switch_count].map(at => Size(at)).sorted()
-  var known = List.filled(map.places.size, Bits.new(0))
-  for at in switches {
-    known[at] = Bits.new(map.places.size)
-    known[at].add(at)
+    // Where much is unknown, it's far quicker to let what neighbors find spread first.
+    var count = locator.locate_above()
+    if count < skeleton.count() / 32 + 1 { count += locator.locate_all(targets) }
+    known = take locator.known
+    if count == 0 { return Knowledge { skeleton, known, mutual, sightings } }
+    share_all(edit known, edit mutual, skeleton)
   }
-
-  for entry in entries {
-    known[map.positions[entry.switch]].add(map.positions[entry.device])
-  }
-
-  var knowledge = Knowledge { map, known }
-  while knowledge.compare_all(switches) {}
-  knowledge
 }
 
-// Compares each pair of switches, and returns true if any of them learned something.
-fn Knowledge.compare_all(edit self, switches: [Size]) -> Bool {
-  var has_learned = false
-  for index, first in reverse switches {
-    own = @subtree(first)
-    var child = first + 1
-    for second in switches[index + 1..] {
-      var beyond_first = own
-      if second < own.to {
-        child = @child_toward(second, first_child: child)
-        beyond_first = @subtree(child).opposite()
+simd fn switches_in_tables(skeleton: Skeleton, tables: Tables) -> Matrix {
+  var known = Matrix.new(skeleton.count(), skeleton.count())
+  for device in 0..skeleton.count() {
+    switch = skeleton.rank(device)
+    known.add(switch, switch)
+    for run in tables.runs_of(device) {
+      var least = u32.max_value()
+      for other in tables.devices(run) { least = min(least, other) }
+      if least >= skeleton.count() { continue }
+      for other in tables.devices(run) {
+        if other < skeleton.count() { known.add(switch, skeleton.rank(other)) }
       }
-
-      a = Facing { at: first, beyond: beyond_first }
-      if @compare(a, Facing { at: second, beyond: @subtree(second) }) { has_learned = true }
     }
   }
 
-  has_learned
+  known
 }
 
-fn Knowledge.compare(edit self, a: Facing, b: Facing) -> Bool {
-  has_located = @locate(a, b) | @locate(b, a)
-  if not (@knows(a.at, b.at) and @knows(b.at, a.at)) { return has_located }
+// A switch can only be located by devices on two of its ports, and it never learns of a new port.
+fn locatable(skeleton: Skeleton, tables: Tables) -> List<u64> {
+  var set = matrix.new_set(skeleton.count())
+  for device in 0..skeleton.count() {
+    runs = tables.runs_of(device)
+    if runs.any(run => run.port != runs[0].port) { matrix.add(edit set, skeleton.rank(device)) }
+  }
 
-  // All that one switch knows to be beyond it is behind the other's port that faces it.
-  has_located | @learn_from(a.at, b) | @learn_from(b.at, a)
+  set
+}
+
+// Two switches that know each other, with none between them that both know. The pupil isn't above
+// the teacher, and `beyond` is what's beyond the teacher.
+data Link { pupil: Rank, teacher: Rank, beyond: Arc }
+
+// Returns the links in order of pupil. All that switches can teach each other passes along them.
+simd fn find_links(skeleton: Skeleton, mutual: Matrix) -> List<Link> {
+  var links = List<Link>(), unlinked = matrix.new_set(skeleton.count())
+  for pupil in 0..skeleton.count() {
+    unlinked.copy_from(mutual.row(pupil))
+    matrix.remove_span(edit unlinked, mutual.row(pupil), Span {
+      from: pupil,
+      to: skeleton.ends[pupil],
+    })
+
+    // Nearer switches come first: those above from the lowest, and then the rest from the top.
+    var lower = pupil, rest = Span { from: 0, to: skeleton.count() }
+    while matrix.first_in(rest, index => unlinked[index]) is some(first) {
+      rest.from = first
+      while lower != 0 and not matrix.has(unlinked, skeleton.seats[lower].switch) {
+        lower = skeleton.seats[lower].switch
+      }
+
+      link = if lower == 0 {
+        Link { pupil, teacher: first, beyond: skeleton.subtree(skeleton.position(first)) }
+      } else {
+        seat = skeleton.seats[lower]
+        Link { pupil, teacher: seat.switch, beyond: skeleton.behind(seat).opposite() }
+      }
+
+      links.push(link)
+      matrix.remove(edit unlinked, link.teacher)
+      (head, tail) = skeleton.switches.spans(link.beyond)
+      matrix.remove_span(edit unlinked, mutual.row(link.teacher), head)
+      matrix.remove_span(edit unlinked, mutual.row(link.teacher), tail)
+    }
+  }
+
+  links
+}
+
+// Has switches that know each other share what they know of other switches, until nothing is new.
+simd fn share_all(edit known: Matrix, edit mutual: Matrix, skeleton: Skeleton) {
+  var has_learned = true
+  while has_learned {
+    mutual.set_to_two_way_part(known)
+    for switch in 0..skeleton.count() { matrix.remove(edit mutual.row(switch), switch) }
+    links = find_links(skeleton, mutual)
+    has_learned = false
+
+    // A path goes up, then perhaps across, and then down.
+    for link in reverse links {
+      if not skeleton.is_above(link.teacher, link.pupil) { continue }
+      subtree = Span { from: link.pupil, to: skeleton.ends[link.pupil] }
+      has_learned |= known.add_span(link.teacher, link.pupil, subtree)
+    }
+
+    for link in links { has_learned |= teach(edit known, skeleton.switches, link) }
+  }
+}
+
+inline fn teach(edit known: Matrix, columns: Columns, link: Link) -> Bool {
+  (head, tail) = columns.spans(link.beyond)
+  known.add_span(link.pupil, link.teacher, head) | known.add_span(link.pupil, link.teacher, tail)
+}
+
+type Locator { skeleton: read Skeleton, known: Matrix, witnesses: Witnesses }
+
+// Compares each switch with those above it, up to one that it's mutual with. Like locate_all, it
+// returns how many pairs learned something.
+fn Locator.locate_above(edit self) -> Int {
+  var count = 0
+  for lower in 0..@skeleton.count() {
+    var upper = lower
+    while upper != 0 {
+      upper = @skeleton.seats[upper].switch
+      count += Int(@locate(upper, lower) | @locate(lower, upper) | @locate(upper, lower))
+      if @known.has(upper, lower) and @known.has(lower, upper) { break }
+    }
+  }
+
+  count
+}
+
+simd fn Locator.locate_all(edit self, targets: [u64]) -> Int {
+  var count = 0
+  for viewer in 0..@skeleton.count() {
+    var rest = Span { from: 0, to: @skeleton.count() }
+    while matrix.first_in(rest, index => targets[index] & ~@known.row(viewer)[index])
+        is some(target) {
+      rest.from = target + 1
+      if not @skeleton.is_above(target, viewer)
+          and @first_shared(viewer, viewer, @skeleton.subtree(@skeleton.position(target))) is none {
+        rest.from = @skeleton.ends[target]
+        continue
+      }
+
+      if not @locate(viewer, target) { continue }
+      count += 1
+
+      // This saves locating all that's beyond the target.
+      if @known.has(target, viewer) or @locate(target, viewer) {
+        link = Link { pupil: viewer, teacher: target, beyond: @skeleton.beyond(target, viewer) }
+        _ = teach(edit @known, @skeleton.switches, link)
+        _ = teach(edit @witnesses.known, @witnesses.hosts, link)
+      }
+    }
+  }
+
+  count
 }
 
 // Has the viewer learn where the target is, if that's forced, and returns true if it's new.
-fn Knowledge.locate(edit self, viewer: Facing, target: Facing) -> Bool {
-  if @knows(viewer.at, target.at) { return false }
-  device = @first_shared(viewer.at, target.at, target.beyond) else return false
+fn Locator.locate(edit self, viewer: Rank, target: Rank) -> Bool {
+  if @known.has(viewer, target) { return false }
+  device = @first_shared(viewer, target, @skeleton.beyond(target, viewer)) else return false
 
   // The target is in the same direction as that device if it's known to lie between the device and
   // either the viewer, or another device that the viewer has on the same port.
-  if not @knows(target.at, viewer.at) {
-    behind = @behind_port(target.at, toward: device)
-    others = [
-      Arc { from: behind.to, to: viewer.beyond.from },
-      Arc { from: viewer.beyond.to, to: behind.from },
-    ]
-
-    if others.all(arc => @first_shared(viewer.at, target.at, arc) is none) { return false }
+  if not @known.has(target, viewer) {
+    behind = @skeleton.behind(@skeleton.side_toward_position(target, device))
+    beyond = @skeleton.beyond(viewer, target)
+    others = [Arc { from: behind.to, to: beyond.from }, Arc { from: beyond.to, to: behind.from }]
+    if others.all(arc => @first_shared(viewer, target, arc) is none) { return false }
   }
 
-  @known[viewer.at].add(target.at)
+  @known.add(viewer, target)
   true
 }
 
-fn Knowledge.first_shared(self, a: Size, b: Size, arc: Arc) -> Size? {
-  (head, tail) = @spans(arc)
-  @known[a].first_shared(@known[b], head) else @known[a].first_shared(@known[b], tail)
+// Returns some switch or witness in the arc that both switches know.
+inline fn Locator.first_shared(self, a: Rank, b: Rank, arc: Arc) -> Position? {
+  first_shared_in(@known, @skeleton.switches, a, b, arc)
+    else first_shared_in(@witnesses.known, @witnesses.hosts, a, b, arc)
 }
 
-fn Knowledge.learn_from(edit self, learner: Size, teacher: Facing) -> Bool {
-  (head, tail) = @spans(teacher.beyond)
-  @known.edit_two(learner, teacher.at, (edit learned, edit taught) => {
-    learned.add_span_of(taught, head) | learned.add_span_of(taught, tail)
-  })
+fn first_shared_in(known: Matrix, columns: Columns, a: Rank, b: Rank, arc: Arc) -> Position? {
+  (of_a, of_b) = (known.row(a), known.row(b))
+  (head, tail) = columns.spans(arc)
+  column = try (matrix.first_in(head, index => of_a[index] & of_b[index])
+    else matrix.first_in(tail, index => of_a[index] & of_b[index]))
+  columns.positions[column]
 }
 
-fn Knowledge.spans(self, arc: Arc) -> (Span, Span) {
-  if arc.from <= arc.to {
-    return (Span { from: arc.from, to: arc.to }, Span { from: 0, to: 0 })
+// How far the switches are from knowing everything.
+pub data Doubts {
+  counts: List<u32>,       // For each device, how many switches don't know it.
+  all_knowing: List<u64>,  // The switches that know every device.
+}
+
+// `knowers` has to be the transpose of `known`.
+pub simd fn Knowledge.doubts(self, knowers: Matrix) -> Doubts {
+  skeleton = @skeleton
+  uncounted = u32.max_value()
+  var doubts = Doubts {
+    counts: List.filled(skeleton.map.inventory.device_count, uncounted),
+    all_knowing: matrix.new_set(skeleton.count()),
   }
 
-  (Span { from: 0, to: arc.to }, Span { from: arc.from, to: @map.places.size })
+  for switch in 0..skeleton.count() { matrix.add(edit doubts.all_knowing, switch) }
+  for device in 0..skeleton.count() {
+    doubts.counts[device] = doubts.note(knowers.row(skeleton.rank(device)), skeleton)
+  }
+
+  @sightings.for_each_scattered(skeleton, @mutual, (host, set) => {
+    doubts.counts[host] = doubts.note(set, skeleton)
+  })
+
+  // A switch's hosts all have the same knowers, if there's no other switch behind their ports.
+  var set = matrix.new_set(skeleton.count())
+  var usual_counts = List.filled(skeleton.count(), uncounted)
+  for host in skeleton.count()..u32(doubts.counts.size) {
+    if doubts.counts[host] != uncounted { continue }
+    home = @sightings.home(skeleton, host) else {
+      set.fill(0)
+      doubts.counts[host] = doubts.note(set, skeleton)
+      continue
+    }
+
+    (behind, _) = skeleton.switches.spans(skeleton.subtree(home.branch))
+    is_usual = behind.from == behind.to
+    if is_usual and usual_counts[home.switch] != uncounted {
+      doubts.counts[host] = usual_counts[home.switch]
+      continue
+    }
+
+    set.fill(0)
+    sightings.add_pupils(edit set, skeleton, @mutual, home)
+    matrix.add(edit set, home.switch)
+    doubts.counts[host] = doubts.note(set, skeleton)
+    if is_usual { usual_counts[home.switch] = doubts.counts[host] }
+  }
+
+  doubts
 }
 
-fn Knowledge.subtree(self, at: Size) -> Arc { Arc { from: at, to: @map.places[at].end } }
-
-fn Knowledge.behind_port(self, switch: Size, toward: Size) -> Arc {
-  own = @subtree(switch)
-  if not own.from < toward < own.to { return own.opposite() }
-  @subtree(@child_toward(toward, first_child: switch + 1))
+// Takes the switches that know a device, and returns how many don't.
+inline fn Doubts.note(edit self, knowers: [u64], skeleton: Skeleton) -> u32 {
+  matrix.keep_shared(edit @all_knowing, knowers)
+  skeleton.count() - u32(matrix.count(knowers))
 }
-
-// Looks along a row of siblings for the one whose subtree has the position.
-fn Knowledge.child_toward(self, at: Size, first_child: Size) -> Size {
-  var child = first_child
-  while @map.places[child].end <= at { child = @map.places[child].end }
-  child
-}
-
-pub fn Knowledge.knows(self, switch: Size, at: Size) -> Bool { @known[switch].has(at) }
 
 // Returns, for each position, whether the cable to its parent is certain.
 //
 // A cable is certain if the switches at its ends know every device, and a hub's cables are if all
 // the switches on that hub do. Each other device is then known to be behind one of their other
 // ports, so it can't be in between or on the hub.
-pub fn Knowledge.certain_cables(self) -> List<Bool> {
-  map = @map
-  var is_settled = List.filled_by(map.places.size, at => {
-    not map.is_switch_at(at) or @known[at].count() == map.inventory.device_count
-  })
-
-  for at in 1..map.places.size {
-    parent = map.places[at].parent
-    if map.is_hub_at(at) and not is_settled[parent] { is_settled[at] = false }
-    if map.is_hub_at(parent) and not is_settled[at] { is_settled[parent] = false }
+pub fn Doubts.certain_cables(self, skeleton: Skeleton) -> List<Bool> {
+  map = skeleton.map
+  var is_settled = List.filled(map.places.size, true)
+  for switch, at in skeleton.switches.positions {
+    if matrix.has(@all_knowing, u32(switch)) { continue }
+    is_settled[at] = false
+    if map.is_hub_at(map.places[at].parent) { is_settled[map.places[at].parent] = false }
+    map.for_each_child(at, child => if map.is_hub_at(child) { is_settled[child] = false })
   }
 
   List.filled_by(map.places.size, at => is_settled[at] and is_settled[map.places[at].parent])

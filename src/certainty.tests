@@ -1,16 +1,10 @@
 import ./branch
+import ./chart { Chart }
 import ./evidence { Evidence }
 import ./model { Tree }
-import ./solver { Retries }
-import ./tables { Tables }
 import ./wiring { End }
 
-fn map_of(known: Evidence) -> Wiring {
-  var retries = Retries { left: 10_000 }
-  :solved(map) =
-    solver.solve(Tables.of(known.inventory, known.entries), edit retries) else panic("unsolved")
-  map
-}
+fn chart_of(known: Evidence) -> Chart { Chart.new(known, max_retries: 10_000) }
 
 fn Tree.has_segment(self, ends: [End], known: Evidence) -> Bool {
   index = @segments.find_where(segment => segment.sorted() == ends.map(end => Int(end.node)))
@@ -26,10 +20,10 @@ fn marks_and_facts(seed: Int, stale_count: Int) -> List<(Bool, Bool)> {
   world = model.random_world(seed, stale_count)
   possible = world.trees.filter(tree => tree.agrees_with(world.evidence.entries))
   if possible.is_empty() { return [] }
-  map = map_of(world.evidence)
-  marks = Knowledge.new(map, world.evidence.entries).certain_cables()
+  chart = chart_of(world.evidence)
+  marks = chart.is_certain
   List.filled_by(marks.size - 1, index => {
-    ends = model.segment_at(map, index + 1)
+    ends = model.segment_at(chart.map, index + 1)
     (marks[index + 1], possible.all(tree => tree.has_segment(ends, world.evidence)))
   })
 }
@@ -41,9 +35,7 @@ test "a certain cable is in every tree that agrees with the entries" (seed: u32,
 }
 
 fn certain_count(text: Str) -> Int {
-  known = branch.parse(text).evidence
-  map = map_of(known)
-  Knowledge.new(map, known.entries).certain_cables()[1..].count(mark => mark)
+  chart_of(branch.parse(text).evidence).is_certain[1..].count(mark => mark)
 }
 
 const two_levels = "table core up r\ntable core 1 a b\ntable edge up r\ntable edge 1 a\n"

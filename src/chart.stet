@@ -21,7 +21,8 @@ pub fn Chart.new(known: Evidence, max_retries: Size) -> Chart {
   }
 
   var retries = Retries { left: max_retries }
-  map = match take solver.solve(Tables.of(known.inventory, known.entries), edit retries) {
+  tables = Tables.of(known.inventory, known.entries)
+  map = match take solver.solve(tables, edit retries) {
     :solved(found) => found
     :contradictory(switches) => fail NoChart.contradictory(switches)
     :undecided => fail NoChart.undecided
@@ -31,8 +32,10 @@ pub fn Chart.new(known: Evidence, max_retries: Size) -> Chart {
     panic("the map that was found disagrees with a table")
   }
 
-  knowledge = Knowledge.new(map, known.entries)
-  is_certain = knowledge.certain_cables()
-  next_senders = plan.next_senders(map, knowledge)
+  knowledge = Knowledge.new(map, tables)
+  knowers = knowledge.known.transposed()
+  doubts = knowledge.doubts(knowers)
+  is_certain = doubts.certain_cables(knowledge.skeleton)
+  next_senders = plan.next_senders(knowledge.skeleton, doubts.counts, knowers)
   Chart { map, is_certain, next_senders }
 }

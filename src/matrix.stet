@@ -84,12 +84,18 @@ inline fn bits_through(high: Int) -> u64 {
 pub type Matrix { width: u32, tiles_down: u32, words: List<u64> }
 
 pub fn Matrix.new(row_count: Size, column_count: Size) -> Matrix {
+  Matrix.of_rows(
+    row_count,
+    column_count,
+    new_set(row_count.round_up(64) * column_count.round_up(64)),
+  )
+}
+
+// Takes the rows' words, one row after another.
+pub fn Matrix.of_rows(row_count: Size, column_count: Size, take words: List<u64>) -> Matrix {
   (width, tiles_down) = (column_count.ceil_div(64), row_count.ceil_div(64))
-  Matrix {
-    width: u32(width),
-    tiles_down: u32(tiles_down),
-    words: new_set(width * tiles_down * 4096),
-  }
+  words.grow_to(width * tiles_down * 64, 0)
+  Matrix { width: u32(width), tiles_down: u32(tiles_down), words }
 }
 
 pub inline fn Matrix.row(self, row: u32) -> edit [u64] { @words.chunk(row, @width) }
@@ -130,7 +136,7 @@ fn Matrix.fill_from(edit self, source: Matrix, is_two_way: Bool) {
   })
 }
 
-simd fn keep_shared(edit set: [u64], other: [u64]) {
+pub simd fn keep_shared(edit set: [u64], other: [u64]) {
   require other.size == set.size
 
   for index in 0..set.size { set[index] &= other[index] }

@@ -136,6 +136,39 @@ pub inline fn Wiring.for_each_child(self, at: Position, visit: fn(Position)) {
   }
 }
 
+// Finds the cable in each port of one switch at a time.
+pub type Sockets { switch: Position?, by_port: List<Socket> }
+
+// `branch` is the lower end of the cable, which for the uplink is the switch itself.
+data Socket { switch: Position, branch: Position }
+
+pub fn Sockets.new() -> Sockets { Sockets { switch: none, by_port: [] } }
+
+// Sockets can only be used with one map.
+pub inline fn Sockets.look_at(edit self, map: Wiring, switch: Position) {
+  if @switch == switch { return }
+  @switch = switch
+  @plug(map.places[switch].own_port, Socket { switch, branch: switch })
+  map.for_each_child(switch, branch => @plug(map.places[branch].parent_port, Socket {
+    switch,
+    branch,
+  }))
+}
+
+inline fn Sockets.plug(edit self, port: Port?, socket: Socket) {
+  named = port else return
+  if named >= @by_port.size {
+    @by_port.grow_to(Int(named) + 1, Socket { switch: u32.max_value(), branch: 0 })
+  }
+
+  @by_port[named] = socket
+}
+
+pub inline fn Sockets.branch(self, port: Port) -> Position? {
+  socket = try @by_port.get(port)
+  if socket.switch == @switch { socket.branch } else { none }
+}
+
 // The port by which a frame leaves one position for another. Climb from the destination: if that
 // reaches `from`, it's the port where it arrives, and otherwise it's the port toward the root.
 spec fn port_toward(places: [Place], from: Int, to: Int) -> Port? {
