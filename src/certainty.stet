@@ -6,6 +6,7 @@
 // - A switch can locate another by the devices that they both know.
 // The map is one of those trees, so it gives the port, and all that's kept is whether it's known.
 import ./matrix { Matrix, Span }
+import ./neighbors
 import ./sightings { Sightings, Witnesses }
 import ./skeleton { Arc, Columns, Rank, Skeleton }
 import ./tables { Tables }
@@ -24,6 +25,11 @@ pub fn Knowledge.new(map: Wiring, tables: Tables) -> Knowledge {
 
   skeleton = Skeleton.new(map)
   var known = switches_in_tables(skeleton, tables)
+  for (a, b) in neighbors.mutual_pairs(skeleton, tables, known) {
+    known.add(a, b)
+    known.add(b, a)
+  }
+
   var mutual = Matrix.new(skeleton.count(), skeleton.count())
   share_all(edit known, edit mutual, skeleton)
 

@@ -1,0 +1,20 @@
+import ./branch
+import ./chart { Chart }
+
+fn pair_count(text: Str) -> Int {
+  known = branch.parse(text).evidence
+  chart = Chart.new(known, max_retries: 100) catch _ { return -1 }
+  tables = Tables.of(known.inventory, known.entries)
+  count = known.inventory.switch_count
+  mutual_pairs(Skeleton.new(chart.map), tables, Matrix.new(count, count)).size
+}
+
+const row = "table core 1 r\ntable core 2 a\ntable edge 1 r\ntable edge 2 a\n"
+
+test "two devices at the ends of a row aren't enough, and a third in another direction is" {
+  expect pair_count(row) == 0
+  expect pair_count("{row}table core 2 b\ntable edge 2 b") == 0
+  expect pair_count("{row}table core 2 b\ntable edge 3 b") == 1
+  expect pair_count("{row}table core 3 b\ntable edge 1 b") == 1
+  expect pair_count("{row}table core 2 b\ntable edge 1 b\ntable edge 1 core") == 1
+}
