@@ -1,13 +1,14 @@
 // Reads a branch file. README.md describes its lines.
-import ./evidence { Device, Entry, Evidence, Inventory, Port }
+import ./evidence { Device, Inventory, Port }
 import ./names { Names }
+import ./tables { Run, Tables }
 import ./wiring { Cable, End, Wiring }
 import ./words { Block, Splitter }
 
 pub data Branch {
   devices: Names,
   ports: Names,
-  evidence: Evidence,
+  tables: Tables,
   real_wiring: Wiring?,  // This is only for the simulator, and the mapper never sees it.
 }
 
@@ -31,23 +32,17 @@ pub fn new_splitter() -> Splitter {
 
 const question_mark = Keyword.all.size
 
-data Line { number: Int, first: Word, words: [Word] }
+inline fn keyword_of(word: Word) -> Keyword? { try Keyword.all.get(word) }
 
-inline fn Line.keyword(self) -> Keyword? { try Keyword.all.get(@first) }
-
-fn Line.invalid(self, reason: Str) -> InvalidBranch {
-  InvalidBranch { line_number: @number, reason }
-}
-
-// Passes on the lines that say something.
-inline fn for_each_line<E>(blocks: [Block], visit: fn(Line) fails E) {
+// Passes on the number, the keyword and the other words of each line that has a keyword.
+inline fn for_each_line(blocks: [Block], visit: fn(Int, Keyword, [Word])) {
   var number = 0
   for block in blocks {
     var start: u32 = 0
     for end in block.line_ends {
       number += 1
-      if start < end {
-        visit(Line { number, first: block.words[start], words: block.words[start + 1..end] })
+      if start < end and keyword_of(block.words[start]) is some(keyword) {
+        visit(number, keyword, block.words[start + 1..end])
       }
 
       start = end
@@ -80,7 +75,9 @@ type Reader {
   hubs: Numbering,
   ports: Numbering,
   switch_count: Size,
-  entries: List<Entry> = [],
+  is_a_switch_a_hub: Bool,
+  line_number: Int = 0,
+  runs: List<Run> = [],
   cables: List<Cable> = [],  // Until the devices have been counted, hubs count down from last_node.
 }
 
@@ -88,16 +85,39 @@ const last_node = u32.max_value()
 
 // Numbers the switches and hubs first, since a line may name one before it's declared.
 fn Reader.new(vocabulary: Names, blocks: [Block]) -> Reader {
+  from vocabulary
+
   var devices = Numbering.new(vocabulary), hubs = Numbering.new(vocabulary)
-  for_each_line(blocks, line => match line.keyword() {
-    some(:switch) => for name in line.words { _ = devices.number(name) }
-    some(:table) => if line.words.first() is some(name) { _ = devices.number(name) }
-    some(:hub) => for name in line.words { _ = hubs.number(name) }
-    else => {}
+  var table_count: Size = 0, cable_count: Size = 0
+  for_each_line(blocks, (_, keyword, words) => match keyword {
+    :switch => for name in words { _ = devices.number(name) }
+    :table => {
+      table_count += 1
+      if words.first() is some(name) { _ = devices.number(name) }
+    }
+    :hub => for name in words { _ = hubs.number(name) }
+    :cable => cable_count += 1
+    :host => {}
   })
 
+  is_a_switch_a_hub = hubs.words.any(name => devices.get(name) is not none)
   ports = Numbering.new(vocabulary)
-  Reader { vocabulary, switch_count: devices.words.size, devices, hubs, ports }
+  var reader = Reader {
+    vocabulary,
+    switch_count: devices.words.size,
+    is_a_switch_a_hub,
+    devices,
+    hubs,
+    ports,
+  }
+
+  reader.runs.reserve_exact(table_count)
+  reader.cables.reserve_exact(cable_count)
+  reader
+}
+
+fn Reader.invalid(self, reason: Str) -> InvalidBranch {
+  InvalidBranch { line_number: @line_number, reason }
 }
 
 inline fn Reader.is_switch(self, name: Word) -> Bool {
@@ -105,74 +125,93 @@ inline fn Reader.is_switch(self, name: Word) -> Bool {
 }
 
 // Any name that isn't a switch's or a hub's is a host's.
-inline fn Reader.device(edit self, line: Line, name: Word) -> Device {
+inline fn Reader.device(edit self, name: Word) -> Device {
+  if @devices.get(name) is some(device) and not @is_a_switch_a_hub { return device }
   if @hubs.get(name) is not none {
-    fail line.invalid("{@vocabulary.text(name)} is a hub, which has no address")
+    fail @invalid("{@vocabulary.text(name)} is a hub, which has no address")
   }
 
   @devices.number(name)
 }
 
-inline fn Reader.port(edit self, line: Line, name: Word) -> Port {
-  if name == question_mark { fail line.invalid("a port can't be called ?") }
+inline fn Reader.port(edit self, name: Word) -> Port {
+  if name == question_mark { fail @invalid("a port can't be called ?") }
   @ports.number(name)
 }
 
-fn Reader.read(edit self, line: Line) {
-  keyword =
-    line.keyword() else fail line.invalid("a line can't begin with {@vocabulary.text(line.first)}")
-  match keyword {
-    :switch | :host | :hub if line.words.is_empty() =>
-      fail line.invalid("expected {keyword.name} NAME...")
-    :switch => {}
-    :host | :hub => for name in line.words {
-      if @is_switch(name) { fail line.invalid("{@vocabulary.text(name)} is a switch") }
-      if keyword is :host { _ = @device(line, name) }
+// The words that are a table's addresses are replaced with the devices' numbers, where they lie.
+fn Reader.read_block(edit self, index: u32, edit block: Block) {
+  var from: u32 = 0
+  for to in block.line_ends {
+    @line_number += 1
+    start = replace(edit from, to)
+    if start == to { continue }
+    keyword = keyword_of(block.words[start])
+      else fail @invalid("a line can't begin with {@vocabulary.text(block.words[start])}")
+    edit words = block.words[start + 1..to]
+    match keyword {
+      :switch | :host | :hub => @read_names(keyword, words)
+      :cable => @read_cable(words)
+      :table => {
+        if words.size < 2 { fail @invalid("expected table SWITCH PORT ADDRESS...") }
+        switch = @device(words[0])
+        run = Run { switch, port: @port(words[1]), block: index, from: start + 3, to }
+        if words.size > 2 { @runs.push(run) }
+        for edit word in words[2..] { word = @device(word) }
+      }
     }
-    :table => @read_table(line)
-    :cable => @read_cable(line)
   }
 }
 
-fn Reader.read_table(edit self, line: Line) {
-  if line.words.size < 2 { fail line.invalid("expected table SWITCH PORT ADDRESS...") }
-  switch = @device(line, line.words[0])
-  port = @port(line, line.words[1])
-  for name in line.words[2..] {
-    device = @device(line, name)
-    @entries.push(Entry { switch, port, device })
+fn Reader.read_names(edit self, keyword: Keyword, names: [Word]) {
+  if names.is_empty() { fail @invalid("expected {keyword.name} NAME...") }
+  if keyword is :switch { return }
+  for name in names {
+    if @is_switch(name) { fail @invalid("{@vocabulary.text(name)} is a switch") }
+    if keyword is :host { _ = @device(name) }
   }
 }
 
 const malformed_cable = "expected a cable's two ends, each SWITCH PORT, HOST or HUB"
 
-fn Reader.read_cable(edit self, line: Line) {
+inline fn Reader.read_cable(edit self, words: [Word]) {
   var ends = [End { node: 0 }; 2], count = 0, next = 0
-  while next < line.words.size {
-    name = line.words[next]
+  while next < words.size {
+    name = words[next]
     next += 1
     end = if @hubs.get(name) is some(hub) {
       End { node: last_node - hub }
     } else if @is_switch(name) {
-      if next == line.words.size { fail line.invalid(malformed_cable) }
+      if next == words.size { fail @invalid(malformed_cable) }
       next += 1
-      End { node: @device(line, name), port: @port(line, line.words[next - 1]) }
+      End { node: @device(name), port: @port(words[next - 1]) }
     } else {
-      End { node: @device(line, name) }
+      End { node: @device(name) }
     }
 
     if count < 2 { ends[count] = end }
     count += 1
   }
 
-  if count != 2 { fail line.invalid(malformed_cable) }
+  if count != 2 { fail @invalid(malformed_cable) }
   @cables.push(Cable { a: ends[0], b: ends[1] })
 }
 
 fn invalid_cable(blocks: [Block], index: Size, reason: Str) -> InvalidBranch {
   var numbers = List<Int>()
-  for_each_line(blocks, line => if line.keyword() == :cable { numbers.push(line.number) })
+  for_each_line(blocks, (number, keyword, _) => if keyword is :cable { numbers.push(number) })
   InvalidBranch { line_number: numbers[index], reason }
+}
+
+// Keeps the words of just the blocks that have entries.
+fn Reader.take_tables(edit self, inventory: Inventory, take blocks: List<Block>) -> Tables {
+  var is_used = List.filled(blocks.size, false), kept = List<Frozen<List<Device>>>()
+  for run in @runs { is_used[run.block] = true }
+  for index, block in take blocks {
+    kept.push(Frozen.of(if is_used[index] { take block.words } else { [] }))
+  }
+
+  Tables.new(inventory, kept, @runs.take())
 }
 
 fn Reader.take_wiring(edit self, inventory: Inventory, blocks: [Block]) -> Wiring? {
@@ -198,7 +237,7 @@ fn Reader.take_wiring(edit self, inventory: Inventory, blocks: [Block]) -> Wirin
 
 // The splitter has to come from new_splitter, and to have been given the whole file.
 pub fn from_words(take splitter: Splitter) -> Branch {
-  (vocabulary, blocks) = splitter.finish() catch problem {
+  var (vocabulary, blocks) = splitter.finish() catch problem {
     fail match problem {
       :not_utf8 => InvalidBranch { reason: "the file isn't UTF-8" }
       :control_character(line_number) => InvalidBranch {
@@ -209,7 +248,7 @@ pub fn from_words(take splitter: Splitter) -> Branch {
   }
 
   var reader = Reader.new(vocabulary, blocks)
-  for_each_line(blocks, line => reader.read(line))
+  for index, edit block in blocks { reader.read_block(u32(index), edit block) }
 
   device_count = reader.devices.words.size
   if device_count == 0 { fail InvalidBranch { reason: "there are no devices" } }
@@ -218,7 +257,7 @@ pub fn from_words(take splitter: Splitter) -> Branch {
   Branch {
     devices: vocabulary.select(reader.devices.words),
     ports: vocabulary.select(reader.ports.words),
-    evidence: Evidence { inventory, entries: reader.entries.take() },
+    tables: reader.take_tables(inventory, blocks),
     real_wiring,
   }
 }

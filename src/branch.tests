@@ -1,3 +1,5 @@
+import ./evidence { Entry }
+
 fn problem(text: Str) -> Text {
   _ = parse(text) catch e { return "{e.line_number else 0}: {e.reason}" }
   "none"
@@ -9,8 +11,8 @@ test "switches are numbered first, wherever they're declared" {
   branch = parse("host atm\ntable core Gi0/1 till edge  # a comment\r\n\n  switch edge\n")
   expect texts(branch.devices) == ["core", "edge", "atm", "till"]
   expect texts(branch.ports) == ["Gi0/1"]
-  expect branch.evidence.inventory == Inventory { switch_count: 2, device_count: 4 }
-  expect branch.evidence.entries
+  expect branch.tables.inventory == Inventory { switch_count: 2, device_count: 4 }
+  expect branch.tables.entries()
     == [Entry { switch: 0, port: 0, device: 3 }, Entry { switch: 0, port: 0, device: 1 }]
 }
 

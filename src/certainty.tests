@@ -1,10 +1,9 @@
 import ./branch
 import ./chart { Chart }
-import ./evidence { Evidence }
-import ./model { Tree }
+import ./model { Evidence, Tree }
 import ./wiring { End }
 
-fn chart_of(known: Evidence) -> Chart { Chart.new(known, max_retries: 10_000) }
+fn chart_of(tables: Tables) -> Chart { Chart.new(tables, max_retries: 10_000) }
 
 fn Tree.has_segment(self, ends: [End], known: Evidence) -> Bool {
   index = @segments.find_where(segment => segment.sorted() == ends.map(end => Int(end.node)))
@@ -20,7 +19,7 @@ fn marks_and_facts(seed: Int, stale_count: Int) -> List<(Bool, Bool)> {
   world = model.random_world(seed, stale_count)
   possible = world.trees.filter(tree => tree.agrees_with(world.evidence.entries))
   if possible.is_empty() { return [] }
-  chart = chart_of(world.evidence)
+  chart = chart_of(world.evidence.tables())
   marks = chart.is_certain
   List.filled_by(marks.size - 1, index => {
     ends = model.segment_at(chart.map, index + 1)
@@ -35,7 +34,7 @@ test "a certain cable is in every tree that agrees with the entries" (seed: u32,
 }
 
 fn certain_count(text: Str) -> Int {
-  chart_of(branch.parse(text).evidence).is_certain[1..].count(mark => mark)
+  chart_of(branch.parse(text).tables).is_certain[1..].count(mark => mark)
 }
 
 const two_levels = "table core up r\ntable core 1 a b\ntable edge up r\ntable edge 1 a\n"

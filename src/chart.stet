@@ -1,6 +1,6 @@
 // Turns evidence into the map that's printed.
 import ./certainty { Knowledge }
-import ./evidence { Device, Evidence }
+import ./evidence { Device }
 import ./plan
 import ./solver { Retries }
 import ./tables { Tables }
@@ -15,22 +15,17 @@ pub type Chart {
 // It's undecided if the search ran out of retries before it found a tree or ruled them all out.
 pub type NoChart = contradictory(switches: List<Device>) | undecided
 
-pub fn Chart.new(known: Evidence, max_retries: Size) -> Chart {
-  claim if succeeds {
-    every entry in known.entries { result.map.explains(entry) }
-  }
+pub fn Chart.new(tables: Tables, max_retries: Size) -> Chart {
+  tested claim if succeeds { result.map.explains_all(tables) }
 
   var retries = Retries { left: max_retries }
-  tables = Tables.of(known.inventory, known.entries)
   map = match take solver.solve(tables, edit retries) {
     :solved(found) => found
     :contradictory(switches) => fail NoChart.contradictory(switches)
     :undecided => fail NoChart.undecided
   }
 
-  if not map.agrees_with(known.entries.sorted_by(entry => entry.switch)) {
-    panic("the map that was found disagrees with a table")
-  }
+  if not map.agrees_with(tables) { panic("the map that was found disagrees with a table") }
 
   knowledge = Knowledge.new(map, tables)
   knowers = knowledge.known.transposed()

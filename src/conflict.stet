@@ -1,24 +1,22 @@
 // Picks out the entries that make tables contradictory.
-import ./evidence { Conflict, Device, Entry, Evidence, Port }
+import ./evidence { Conflict, Device, Entry, Inventory, Port }
 import ./shrink { shrink }
 import ./solver { Retries }
 import ./tables { Census, Tables }
 
-// These switches' tables must be contradictory. No entry of the result can be left out, unless the
-// retries run out, and then any that might be needed is kept.
-pub fn find(known: Evidence, switches: [Device], max_retries: Size) -> Conflict {
-  is_involved = Set.of(switches)
-  entries = known.entries.filter(entry => is_involved.has(entry.switch))
-  census = Census.new(Tables.of(known.inventory, entries)) catch impossible {
+// The entries must be contradictory. No entry of the result can be left out, unless the retries run
+// out, and then any that might be needed is kept.
+pub fn find(inventory: Inventory, entries: [Entry], max_retries: Size) -> Conflict {
+  census = Census.new(Tables.of(inventory, entries)) catch impossible {
     return within_table(entries.filter(entry => entry.switch == impossible.switch))
   }
 
   // The earliest entries are the last to go, and while the anchor's remain, less is guessed.
-  anchor = census.anchor(known.inventory)
+  anchor = census.anchor(inventory)
   suspects = entries.sorted_by(entry => entry.device != anchor)
   var retries = Retries { left: max_retries }
   needed = shrink(suspects, kept => {
-    solver.solve(Tables.of(known.inventory, kept), edit retries) is :contradictory(_)
+    solver.solve(Tables.of(inventory, kept), edit retries) is :contradictory(_)
   })
 
   Conflict { entries: needed }

@@ -2,17 +2,17 @@ import ./branch
 import ./generate { Recipe }
 import ./model
 
-fn conflict_in(known: Evidence, max_retries: Size) -> Conflict {
+fn conflict_in(tables: Tables, max_retries: Size) -> Conflict {
   var retries = Retries { left: 10_000 }
-  outcome = solver.solve(Tables.of(known.inventory, known.entries), edit retries)
+  outcome = solver.solve(tables, edit retries)
   :contradictory(switches) = outcome else panic("a contradiction was missed")
-  find(known, switches, max_retries)
+  find(tables.inventory, tables.entries_of(switch => switches.has(switch)), max_retries)
 }
 
 test "a conflict rules out every tree, and needs each of its entries" (seed: u32) {
   world = model.random_world(seed, stale_count: 6)
   if world.trees.any(tree => tree.agrees_with(world.evidence.entries)) { return }
-  entries = conflict_in(world.evidence, max_retries: 10_000).entries
+  entries = conflict_in(world.evidence.tables(), max_retries: 10_000).entries
   expect entries.all(entry => world.evidence.entries.has(entry))
   expect not world.trees.any(tree => tree.agrees_with(entries))
   for spared in entries {
@@ -24,13 +24,13 @@ test "a conflict rules out every tree, and needs each of its entries" (seed: u32
 test "with no retries left, a conflict still rules out every tree" (seed: u32) {
   world = model.random_world(seed, stale_count: 6)
   if world.trees.any(tree => tree.agrees_with(world.evidence.entries)) { return }
-  entries = conflict_in(world.evidence, max_retries: 0).entries
+  entries = conflict_in(world.evidence.tables(), max_retries: 0).entries
   expect not world.trees.any(tree => tree.agrees_with(entries))
 }
 
 test "a conflict among many thin tables is still narrowed down to a few entries" {
   recipe = Recipe { switches: 40, hosts: 400, kept_percent: 30, seed: each(1..4) }
   ring = "table sw7 91 sw8\ntable sw7 92 x\ntable sw8 91 sw7\ntable sw8 92 x\n"
-  known = branch.parse(generate.branch_file(recipe) + "cable sw1 99 x\n" + ring).evidence
+  known = branch.parse(generate.branch_file(recipe) + "cable sw1 99 x\n" + ring).tables
   expect conflict_in(known, max_retries: 100).entries.size <= 6
 }

@@ -17,5 +17,3 @@ pub data Inventory { switch_count: Size, device_count: Size } where switch_count
 pub fn Inventory.is_switch(self, device: Device) -> Bool { device < @switch_count }
 
 pub fn Inventory.is_host(self, node: u32) -> Bool { @switch_count <= node < @device_count }
-
-pub data Evidence { inventory: Inventory, entries: List<Entry> }

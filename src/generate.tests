@@ -16,9 +16,9 @@ fn recipe_of(seed: u32, switches: u8, hosts: u8, kept: u8) -> Recipe {
 test "the tables agree with the cables" (seed: u32, switches: u8, hosts: u8, kept: u8) {
   recipe = recipe_of(seed, switches, hosts, kept)
   office = branch.parse(branch_file(recipe))
-  expect office.evidence.inventory.switch_count == recipe.switches
-  expect office.evidence.inventory.device_count == recipe.switches + recipe.hosts
-  if office.real_wiring is some(real) { expect real.agrees_with(office.evidence.entries) }
+  expect office.tables.inventory.switch_count == recipe.switches
+  expect office.tables.inventory.device_count == recipe.switches + recipe.hosts
+  if office.real_wiring is some(real) { expect real.agrees_with(office.tables) }
 }
 
 // These branches are too large for the model, and their sets take more than one word.
@@ -32,8 +32,8 @@ test "a survey finds the real cables, and any that it calls certain on the way i
   office = branch.parse(branch_file(recipe_of(seed, switches, hosts, kept)))
   real = office.real_wiring else return
   real_segments = Set.of(List.filled_by(real.places.size - 1, at => model.segment_at(real, at + 1)))
-  with Network = Simulator.new(real, office.evidence.entries) {
-    var survey = Survey.new(office.evidence)
+  with Network = Simulator.new(real, office.tables.entries()) {
+    var survey = Survey.new(office.tables)
     for limit in [1 + Int(max_frames) % 40, 1000] {
       chart = survey.run(limit, max_retries: 0)
       for at in 1..chart.map.places.size {
@@ -48,7 +48,7 @@ test "few frames are sent, beyond those from hosts that no other frame could set
   office =
     branch.parse(branch_file(Recipe { switches: 30, hosts: 300, hub_percent: 0, seed: each(1..4) }))
   real = office.real_wiring else panic("a generated branch has cables")
-  learned = Set.of(office.evidence.entries.map(entry => (entry.switch, entry.device)))
+  learned = Set.of(office.tables.entries().map(entry => (entry.switch, entry.device)))
 
   // Unless a host's own switch has it, nothing shows which port it's in.
   unavoidable = real.places.count(place => {
@@ -56,8 +56,8 @@ test "few frames are sent, beyond those from hosts that no other frame could set
       and not learned.has((real.places[place.parent].node, place.node))
   })
 
-  with Network = Simulator.new(real, office.evidence.entries) {
-    var survey = Survey.new(office.evidence)
+  with Network = Simulator.new(real, office.tables.entries()) {
+    var survey = Survey.new(office.tables)
     _ = survey.run(max_frames: 1000, max_retries: 0)
     expect unavoidable <= survey.senders.size <= unavoidable + 10
   }

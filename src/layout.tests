@@ -4,8 +4,8 @@ import ./tables { Census }
 // Lays out tables in which every switch's uplink is the port called up, and lists the cables.
 fn cables_of(text: Str) -> List<Text> {
   parsed = branch.parse(text)
-  inventory = parsed.evidence.inventory
-  tables = Tables.of(inventory, parsed.evidence.entries)
+  inventory = parsed.tables.inventory
+  tables = parsed.tables
   census = Census.new(tables) catch _ { return ["impossible"] }
   switches = List.filled_by(inventory.switch_count, switch => u32(switch))
   stances = switches.map(switch => {
@@ -15,7 +15,7 @@ fn cables_of(text: Str) -> List<Text> {
 
   tree = Layout.new(tables, stances, switches).wiring()
   expect Layout.new(tables, stances, switches.reversed()).wiring() == tree
-  expect tree.agrees_with(parsed.evidence.entries)
+  expect tree.agrees_with(tables)
   names = tree.places.map(place => {
     if place.node < inventory.device_count { "{parsed.devices.text(place.node)}" } else { "hub" }
   })

@@ -76,20 +76,21 @@ fn read_branch(file: cli.FileOrDash?) -> Branch {
 
 // Without a simulated branch, there's nowhere to send frames.
 fn make_chart(office: Branch, edit survey: Survey, options: MapOptions) -> Chart {
-  real = office.real_wiring else return Chart.new(survey.known, options.max_retries)
-  max_frames = options.max_frames else office.evidence.inventory.device_count
-  with Network = Simulator.new(real, office.evidence.entries) {
+  real = office.real_wiring else return Chart.new(office.tables, options.max_retries)
+  max_frames = options.max_frames else office.tables.inventory.device_count
+  with Network = Simulator.new(real, office.tables.entries()) {
     survey.run(max_frames, options.max_retries)
   }
 }
 
 fn run_map(file: cli.FileOrDash?, options: MapOptions) -> Exit {
   office = read_branch(file) catch e { return report_error(:bad_input, "{e}") }
-  var survey = Survey.new(office.evidence)
+  var survey = Survey.new(office.tables)
   found = make_chart(office, edit survey, options) catch reason {
     return match reason {
       :contradictory(switches) => {
-        entries = conflict.find(survey.known, switches, options.max_retries)
+        entries =
+          conflict.find(office.tables.inventory, survey.entries_of(switches), options.max_retries)
         print(
           report.frames_sent(office, survey.senders) + report.conflict_text(office, entries),
           :conflict,

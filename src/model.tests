@@ -1,7 +1,8 @@
 // A slow and obvious account of small branches, which lists every tree. It calls none of the
-// mapper's code, except to hand a tree to the simulator.
+// mapper's code, except to hand it the tables, and to hand a tree to the simulator.
 import random
-import ./evidence { Entry, Evidence, Inventory }
+import ./evidence { Entry, Inventory }
+import ./tables { Tables }
 import ./wiring { Cable, End, Wiring }
 
 // A segment is the devices that one cable or one hub joins. `toward[switch][device]` is the segment
@@ -63,6 +64,10 @@ pub fn Tree.agrees_with(self, entries: [Entry]) -> Bool {
       and entries.all(b => a.switch != b.switch or (a.port == b.port) == (@exit(a) == @exit(b)))
   })
 }
+
+pub data Evidence { inventory: Inventory, entries: List<Entry> }
+
+pub fn Evidence.tables(self) -> Tables { Tables.of(@inventory, @entries) }
 
 pub data World { evidence: Evidence, trees: List<Tree>, real: Tree }
 

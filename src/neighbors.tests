@@ -2,10 +2,9 @@ import ./branch
 import ./chart { Chart }
 
 fn pair_count(text: Str) -> Int {
-  known = branch.parse(text).evidence
-  chart = Chart.new(known, max_retries: 100) catch _ { return -1 }
-  tables = Tables.of(known.inventory, known.entries)
-  count = known.inventory.switch_count
+  tables = branch.parse(text).tables
+  chart = Chart.new(tables, max_retries: 100) catch _ { return -1 }
+  count = tables.inventory.switch_count
   mutual_pairs(Skeleton.new(chart.map), tables, Matrix.new(count, count)).size
 }
 

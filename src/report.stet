@@ -204,13 +204,11 @@ fn device_names(branch: Branch, devices: [Device]) -> Text {
 // Writes the entries as they'd be in a branch file.
 pub fn conflict_text(branch: Branch, conflict: Conflict) -> Text {
   var text = "No tree of cables agrees with all of these entries:\n"
-  in_conflict = Set.of(conflict.entries)
-  at_start = Set.of(branch.evidence.entries.filter(entry => in_conflict.has(entry)))
   ranks = port_ranks(branch)
   for entry in conflict.entries.sorted_by(entry => (entry.switch, ranks[entry.port])) {
     switch = branch.devices.text(entry.switch)
     port = branch.ports.text(entry.port)
-    origin = if at_start.has(entry) { "" } else { "  # learned from a test frame" }
+    origin = if branch.tables.has(entry) { "" } else { "  # learned from a test frame" }
     text.add("  table {switch} {port} {branch.devices.text(entry.device)}{origin}\n")
   }
 

@@ -64,7 +64,7 @@ fn expect_printed_in_order(names: Set<Text>, edit rng: Rng) {
   lines.push("table edge uplink core\nhost lost")
   rng.shuffle(edit lines)
   office = branch.parse("switch core edge\n{lines.join("\n")}")
-  chart = Chart.new(office.evidence, max_retries: 100)
+  chart = Chart.new(office.tables, max_retries: 100)
   written = Report.new(office, chart)
 
   ports.sort_with((a, b) => comes_before(a, b))
@@ -73,7 +73,7 @@ fn expect_printed_in_order(names: Set<Text>, edit rng: Rng) {
   expect drawn_ports(written.text(:drawing), "") == ports + ["?"]
   expect drawn_ports(written.text(:drawing), "│     ") == ports
 
-  conflict = conflict_text(office, Conflict { entries: office.evidence.entries })
+  conflict = conflict_text(office, Conflict { entries: office.tables.entries() })
   expect listed_ports(conflict, "core") == ports
   ports.push("uplink")
   ports.sort_with((a, b) => comes_before(a, b))

@@ -6,10 +6,10 @@ import ./samples
 import ./shrink { shrink }
 
 fn outcome_of(text: Str, retries: Size) -> Str {
-  known = branch.parse(text).evidence
+  tables = branch.parse(text).tables
   var budget = Retries { left: retries }
-  match solve(Tables.of(known.inventory, known.entries), edit budget) {
-    :solved(tree) => if tree.agrees_with(known.entries) { "solved" } else { "wrong" }
+  match solve(tables, edit budget) {
+    :solved(tree) => if tree.agrees_with(tables) { "solved" } else { "wrong" }
     :contradictory(_) => "contradictory"
     :undecided => "undecided"
   }
@@ -19,9 +19,9 @@ test "finds a tree exactly when there is one" (seed: u32, stale_count: u8) {
   world = model.random_world(seed, Int(stale_count) % 8)
   entries = world.evidence.entries
   var retries = Retries { left: 10_000 }
-  outcome = solve(Tables.of(world.evidence.inventory, entries), edit retries)
+  outcome = solve(world.evidence.tables(), edit retries)
   if world.trees.any(tree => tree.agrees_with(entries)) {
-    expect outcome is :solved(tree) and tree.agrees_with(entries)
+    expect outcome is :solved(tree) and tree.agrees_with(world.evidence.tables())
   } else {
     :contradictory(switches) = outcome else panic("a contradiction was missed")
     involved = entries.filter(entry => switches.has(entry.switch))
@@ -70,8 +70,7 @@ test "a long loop of switches that know only their neighbors is found out quickl
 }
 
 test "narrowing a dead end picks the switches that shrink does" (seed: u32) {
-  known = branch.parse(samples.branch_file(seed, max_switches: 20)).evidence
-  tables = Tables.of(known.inventory, known.entries)
+  tables = branch.parse(samples.branch_file(seed, max_switches: 20)).tables
   census = Census.new(tables) catch _ { return }
   var search = Search.new(tables, census), rng = random.new(seed)
   for index in 0..search.guesses.size {
@@ -79,7 +78,7 @@ test "narrowing a dead end picks the switches that shrink does" (seed: u32) {
   }
 
   suspects = List
-    .filled_by(known.inventory.switch_count, switch => u32(switch))
+    .filled_by(tables.inventory.switch_count, switch => u32(switch))
     .sorted_by(switch => search.guess_of.get(switch) else -1)
   if search.guesses.is_empty() or not search.is_stuck(suspects) { return }
   expect search.narrow(suspects) == shrink(suspects, kept => search.is_stuck(kept))

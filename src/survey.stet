@@ -1,27 +1,39 @@
 // Maps a branch in rounds: deduce what's possible, send the frames that will teach the most, and
 // collect what the switches learned.
 import ./chart { Chart }
-import ./evidence { Device, Entry, Evidence }
+import ./evidence { Device, Entry }
 import ./network { Network }
 import ./tables { Census, Tables }
 
 // Entries are only ever added. If a frame shows that one was stale, the two are a conflict.
-pub type Survey { pub readonly known: Evidence, pub readonly senders: List<Device> = [] }
+pub type Survey {
+  pub readonly tables: read Tables,
+  pub readonly learned: List<Entry> = [],
+  pub readonly senders: List<Device> = [],
+}
 
-pub fn Survey.new(take known: Evidence) -> Survey { Survey { known } }
+pub fn Survey.new(tables: Tables) -> Survey { Survey { tables } }
+
+// Returns all that these switches are known to have learned, in the order that it was collected.
+pub fn Survey.entries_of(self, switches: [Device]) -> List<Entry> {
+  is_wanted = Set.of(switches)
+  @tables.entries_of(switch => is_wanted.has(switch))
+    + @learned.filter(entry => is_wanted.has(entry.switch))
+}
 
 pub fn Survey.run(edit self, max_frames: Size, max_retries: Size) -> Chart {
-  claim if succeeds {
-    every entry in @known.entries { result.map.explains(entry) }
+  tested claim if succeeds { result.map.explains_all(@tables) }
+  tested claim if succeeds {
+    every entry in @learned { result.map.explains(entry) }
   }
 
-  claim @senders.size <= max(max_frames, (old @senders).size)
-  claim Network.broadcast.calls.size == @senders.size - (old @senders).size
-  claim @known.entries.starts_with(old @known.entries)
+  tested claim @senders.size <= max(max_frames, (old @senders).size)
+  tested claim Network.broadcast.calls.size == @senders.size - (old @senders).size
+  tested claim @learned.starts_with(old @learned)
 
   while @senders.size < max_frames {
     // One frame from the anchor makes guessing needless, so don't search while one can be sent.
-    chart = Chart.new(@known, max_retries: 0) catch :undecided {
+    chart = Chart.new(@tables.plus(@learned), max_retries: 0) catch :undecided {
       anchor = @anchor()
       if @senders.has(anchor) { break }
       @test([anchor])
@@ -34,33 +46,33 @@ pub fn Survey.run(edit self, max_frames: Size, max_retries: Size) -> Chart {
     @test(senders.first_items(max_frames - @senders.size))
   }
 
-  Chart.new(@known, max_retries)
+  Chart.new(@tables.plus(@learned), max_retries)
 }
 
 fn Survey.anchor(self) -> Device {
-  census = Census.new(Tables.of(@known.inventory, @known.entries)) catch _ {
+  census = Census.new(@tables.plus(@learned)) catch _ {
     panic("the solver would have called these contradictory")
   }
 
-  census.anchor(@known.inventory)
+  census.anchor(@tables.inventory)
 }
 
 fn Survey.test(edit self, senders: [Device]) {
-  claim @senders == old @senders + senders
-  claim Network.broadcast.calls.size == senders.size
-  claim @known.entries.starts_with(old @known.entries)
+  tested claim @senders == old @senders + senders
+  tested claim Network.broadcast.calls.size == senders.size
+  tested claim @learned.starts_with(old @learned)
 
   for sender in senders { Network.broadcast(sender) }
   @senders.extend(senders)
 
   is_sender = Set.of(senders)
-  collected = Set.of(@known.entries.filter(entry => is_sender.has(entry.device)))
-  for index in 0..@known.inventory.switch_count {
+  collected = Set.of(@tables.entries().filter(entry => is_sender.has(entry.device)))
+  for index in 0..@tables.inventory.switch_count {
     switch = u32(index)
     for device in senders {
       port = Network.look_up(switch, device) else continue
       entry = Entry { switch, port, device }
-      if not collected.has(entry) { @known.entries.push(entry) }
+      if not collected.has(entry) { @learned.push(entry) }
     }
   }
 }

@@ -3,7 +3,7 @@ import ./network { Simulator }
 import ./wiring { Wiring }
 
 // Every entry that the switches of the model's real tree could learn.
-fn full_tables(world: model.World) -> List<Entry> {
+fn full_tables(world: model.World) -> Tables {
   var entries = List<Entry>()
   for switch, exits in world.real.toward {
     for device, exit in exits {
@@ -12,7 +12,7 @@ fn full_tables(world: model.World) -> List<Entry> {
     }
   }
 
-  entries
+  Tables.of(world.evidence.inventory, entries)
 }
 
 fn is_real(map: Wiring, world: model.World) -> Bool {
@@ -22,7 +22,8 @@ fn is_real(map: Wiring, world: model.World) -> Bool {
 test "with enough frames, the map is the real wiring and all of it is certain" (seed: u32) {
   world = model.random_world(seed)
   with Network = Simulator.new(world.real_wiring(), world.evidence.entries) {
-    var survey = Survey.new(world.evidence)
+    tables = world.evidence.tables()
+    var survey = Survey.new(tables)
     chart = survey.run(max_frames: 100, max_retries: 0)
     expect is_real(chart.map, world) and not chart.is_certain[1..].has(false)
     expect Network.broadcast.calls.map(call => call.args.sender) == survey.senders
@@ -34,10 +35,11 @@ test "the limit on frames is kept, and what's certain by then is real" (seed: u3
   world = model.random_world(seed)
   max_frames = Int(pick) % 3
   with Network = Simulator.new(world.real_wiring(), world.evidence.entries) {
-    var survey = Survey.new(world.evidence)
+    tables = world.evidence.tables()
+    var survey = Survey.new(tables)
     chart = survey.run(max_frames, max_retries: 10_000)
     expect Network.broadcast.calls.size <= max_frames
-    expect chart.map.agrees_with(world.evidence.entries)
+    expect chart.map.agrees_with(tables)
     if chart.is_certain[1..].has(false) {
       expect survey.senders.size == max_frames and not chart.next_senders.is_empty()
     } else {
@@ -49,7 +51,8 @@ test "the limit on frames is kept, and what's certain by then is real" (seed: u3
 test "full tables need no frames" (seed: u32) {
   world = model.random_world(seed)
   with Network = Simulator.new(world.real_wiring(), []) {
-    var survey = Survey.new(Evidence { ..world.evidence, entries: full_tables(world) })
+    tables = full_tables(world)
+    var survey = Survey.new(tables)
     expect is_real(survey.run(max_frames: 100, max_retries: 0).map, world)
     expect Network.broadcast never called
   }
@@ -58,13 +61,14 @@ test "full tables need no frames" (seed: u32) {
 test "a stale entry is kept, so it's either on the map or in a conflict" (seed: u32) {
   world = model.random_world(seed, stale_count: 1)
   with Network = Simulator.new(world.real_wiring(), world.evidence.entries) {
-    var survey = Survey.new(world.evidence)
-    chart = survey.run(max_frames: 100, max_retries: 0) catch :contradictory(_) {
-      expect not world.trees.any(tree => tree.agrees_with(survey.known.entries))
+    tables = world.evidence.tables()
+    var survey = Survey.new(tables)
+    chart = survey.run(max_frames: 100, max_retries: 0) catch :contradictory(switches) {
+      expect not world.trees.any(tree => tree.agrees_with(survey.entries_of(switches)))
       return
     }
 
-    expect chart.map.agrees_with(world.evidence.entries)
+    expect chart.map.agrees_with(tables)
   }
 }
 
@@ -76,7 +80,8 @@ Deaf is Network {
 }
 
 test "if the switches learn nothing, nobody is asked twice" (seed: u32) with Network = Deaf {} {
-  var survey = Survey.new(model.random_world(seed).evidence)
+  tables = model.random_world(seed).evidence.tables()
+  var survey = Survey.new(tables)
   _ = survey.run(max_frames: 100, max_retries: 10_000)
   expect Set.of(survey.senders).size == Network.broadcast.calls.size
 }

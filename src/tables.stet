@@ -7,11 +7,11 @@ pub data Run { switch: Device, port: Port, block: u32, from: u32, to: u32 }
 
 pub fn Run.size(self) -> Int { @to - @from }
 
-// A port may have several runs, and an entry may be repeated. The blocks have the entries in the
-// order that they were collected, and may have other numbers between the runs.
+// A port may have several runs, and an entry may be repeated. A switch's runs are in the order that
+// they were collected. The blocks may have other numbers between the runs.
 pub type Tables {
   pub readonly inventory: Inventory,
-  blocks: List<List<Device>>,
+  blocks: List<Frozen<List<Device>>>,
   runs: List<Run>,
   starts: List<u32>,  // Each switch's runs are from its start up to the next switch's.
 }
@@ -19,7 +19,7 @@ pub type Tables {
 // No run may be empty.
 pub fn Tables.new(
   inventory: Inventory,
-  take blocks: List<List<Device>>,
+  take blocks: List<Frozen<List<Device>>>,
   take runs: List<Run>,
 ) -> Tables {
   if not runs.is_sorted_by(run => run.switch) { runs.sort_by_int(run => run.switch) }
@@ -30,18 +30,57 @@ pub fn Tables.new(
 }
 
 pub fn Tables.of(inventory: Inventory, entries: [Entry]) -> Tables {
-  var runs = List<Run>()
-  for index, entry in entries {
-    if edit runs.last() is some(run) and run.switch == entry.switch and run.port == entry.port {
-      run.to += 1
-    } else {
-      from = u32(index)
-      runs.push(Run { switch: entry.switch, port: entry.port, block: 0, from, to: from + 1 })
+  var ends = List.filled(inventory.switch_count, u32(0)), total: u32 = 0
+  for entry in entries { ends[entry.switch] += 1 }
+  for edit end in ends { total += replace(edit end, total) }
+
+  var devices = List.filled(entries.size, u32(0)), ports = List.filled(entries.size, u32(0))
+  for entry in entries {
+    edit end = ends[entry.switch]
+    (devices[end], ports[end]) = (entry.device, entry.port)
+    end += 1
+  }
+
+  var runs = List<Run>(), from: u32 = 0
+  runs.reserve_exact(entries.size)
+  for switch, end in ends {
+    while from < end {
+      var to = from + 1
+      while to < end and ports[to] == ports[from] { to += 1 }
+      runs.push(Run { switch: u32(switch), port: ports[from], block: 0, from, to })
+      from = to
     }
   }
 
-  Tables.new(inventory, [entries.map(entry => entry.device)], runs)
+  Tables.new(inventory, [Frozen.of(devices)], runs)
 }
+
+// Returns these tables with more entries. The two share the addresses that they have in common.
+pub fn Tables.plus(self, entries: [Entry]) -> Tables {
+  more = Tables.of(@inventory, entries)
+  var runs = List<Run>()
+  runs.reserve_exact(@runs.size + more.runs.size)
+  for switch in 0..@inventory.switch_count {
+    runs.extend(@runs_of(switch))
+    for run in more.runs_of(switch) { runs.push(Run { ..run, block: u32(@blocks.size) }) }
+  }
+
+  Tables.new(@inventory, @blocks + more.blocks, runs)
+}
+
+// Returns the wanted switches' entries. If the tables came from a file, they're in its order.
+pub fn Tables.entries_of(self, is_wanted: fn(Device) -> Bool) -> List<Entry> {
+  var entries = List<Entry>()
+  for run in @runs.filter(run => is_wanted(run.switch)).sorted_by(run => (run.block, run.from)) {
+    for device in @devices(run) {
+      entries.push(Entry { switch: run.switch, port: run.port, device })
+    }
+  }
+
+  entries
+}
+
+pub fn Tables.entries(self) -> List<Entry> { @entries_of(_ => true) }
 
 pub inline fn Tables.runs_of(self, switch: Size) -> [Run] {
   @runs[@starts[switch]..@starts[switch + 1]]
@@ -51,6 +90,10 @@ pub inline fn Tables.devices(self, run: Run) -> [Device] {
   from self
 
   @blocks[run.block][run.from..run.to]
+}
+
+pub fn Tables.has(self, entry: Entry) -> Bool {
+  @runs_of(entry.switch).any(run => run.port == entry.port and @devices(run).has(entry.device))
 }
 
 pub fn Tables.port_of(self, switch: Size, device: Device) -> Port? {

@@ -1,5 +1,7 @@
 // A tree of cables, and the check that one agrees with the switches' tables.
+import parallel
 import ./evidence { Device, Entry, Inventory, Port }
+import ./tables { Share, Tables }
 
 // A device or a hub. Hubs are numbered after the devices.
 pub type Node = u32
@@ -29,8 +31,21 @@ pub type Wiring {
 }
   where positions.size == places.size,
     inventory.device_count <= places.size,
-    every at in 1..places.size { places[at].parent < at },
+    places.size > 0 and places[0].end == places.size,
+    every at in 0..places.size { is_nested(places, at) },
     every node, at in positions { at < places.size and places[at].node == node }
+
+// A subtree lies within its parent's, and is followed by its next sibling's if there's room. If it
+// has more than one place, the second is a child.
+inline fn is_nested(places: [Place], at: Size) -> Bool {
+  Place { parent, end, .. } = places.get(at) else return false
+  if not at < end <= places.size { return false }
+  if end > at + 1 and places[at + 1].parent != at { return false }
+  if at == 0 { return true }
+  parent < at
+    and end <= places[parent].end <= places.size
+    and (end == places[parent].end or places[end].parent == parent)
+}
 
 // Why some cables aren't a tree. A Size is a position in the list of cables.
 pub type NotATree = port_in_use(Size) | closes_loop(Size) | cut_off(Node)
@@ -187,47 +202,36 @@ pub spec fn Wiring.explains(self, entry: Entry) -> Bool {
     and port_toward(@places, from, to) == entry.port
 }
 
-// Returns the port that leads from one position to each of the others.
-fn Wiring.ports_from(self, from: Size) -> List<Port?> {
-  require from < @places.size
-  claim result.size == @places.size
-  claim every to in 0..result.size { result[to] == port_toward(@places, from, to) }
-
-  var ports = List<Port?>()
-  for to, place in @places {
-    ports.push(
-      if to == from {
-        none
-      } else if to == 0 {
-        @places[from].own_port
-      } else if place.parent == from {
-        place.parent_port
-      } else {
-        ports[place.parent]
+pub spec fn Wiring.explains_all(self, tables: Tables) -> Bool {
+  every switch in 0..tables.inventory.switch_count {
+    every run in tables.runs_of(switch) {
+      every device in tables.devices(run) {
+        @explains(Entry { switch: u32(switch), port: run.port, device })
       }
-    )
+    }
   }
-
-  ports
 }
 
-// This is quickest if each switch's entries are together.
-pub fn Wiring.agrees_with(self, entries: [Entry]) -> Bool {
-  tested claim result == every entry in entries { @explains(entry) }
+pub fn Wiring.agrees_with(self, tables: Tables) -> Bool {
+  tested claim if result { @explains_all(tables) }
 
-  if @places.is_empty() { return entries.is_empty() }
-  var viewpoint: Size = 0, ports = @ports_from(0)
-  for entry in entries {
-    invariant every to in 0..ports.size { ports[to] == port_toward(@places, viewpoint, to) }
+  not parallel.map(tables.shares(), share => @agrees_with_share(tables, share)).has(false)
+}
 
-    from = @positions.get(entry.switch) else return false
-    to = @positions.get(entry.device) else return false
-    if from != viewpoint {
-      viewpoint = from
-      ports = @ports_from(from)
+fn Wiring.agrees_with_share(self, tables: Tables, share: Share) -> Bool {
+  var sockets = Sockets.new()
+  for switch in share.from..share.to {
+    at = @positions[switch]
+    sockets.look_at(self, at)
+    for run in tables.runs_of(switch) {
+      branch = sockets.branch(run.port) else return false
+
+      // The uplink leads to all that's outside the switch's subtree, and any other port to its own.
+      size = @places[branch].end - branch
+      var inside = 0
+      for device in tables.devices(run) { inside += Int(@positions[device] -% branch < size) }
+      if inside != (if branch == at { 0 } else { run.size() }) { return false }
     }
-
-    if ports[to] != entry.port { return false }
   }
 
   true

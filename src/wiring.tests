@@ -21,7 +21,7 @@ test "a wiring agrees with exactly the entries that its switches could learn" {
   entry = (each(0..2), each(7..10), each(0..4))
   learnable = [(0, 7, 1), (0, 7, 2), (0, 7, 3), (1, 8, 0), (1, 8, 2), (1, 9, 3)]
   entries = [Entry { switch: u32(entry.0), port: u32(entry.1), device: u32(entry.2) }]
-  expect wiring.agrees_with(entries) == learnable.has(entry)
+  expect wiring.agrees_with(Tables.of(inventory, entries)) == learnable.has(entry)
 }
 
 test "cables that aren't a tree are refused" {
