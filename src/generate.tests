@@ -32,7 +32,7 @@ test "a survey finds the real cables, and any that it calls certain on the way i
   office = branch.parse(branch_file(recipe_of(seed, switches, hosts, kept)))
   real = office.real_wiring else return
   real_segments = Set.of(List.filled_by(real.places.size - 1, at => model.segment_at(real, at + 1)))
-  with Network = Simulator.new(real, office.tables.entries()) {
+  with Network = Simulator.new(real) {
     var survey = Survey.new(office.tables)
     for limit in [1 + Int(max_frames) % 40, 1000] {
       chart = survey.run(limit, max_retries: 0)
@@ -56,7 +56,7 @@ test "few frames are sent, beyond those from hosts that no other frame could set
       and not learned.has((real.places[place.parent].node, place.node))
   })
 
-  with Network = Simulator.new(real, office.tables.entries()) {
+  with Network = Simulator.new(real) {
     var survey = Survey.new(office.tables)
     _ = survey.run(max_frames: 1000, max_retries: 0)
     expect unavoidable <= survey.senders.size <= unavoidable + 10

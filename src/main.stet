@@ -12,6 +12,7 @@ import ./generate { Recipe }
 import ./network { Network, Simulator }
 import ./report { Report }
 import ./survey { Survey }
+import ./wiring { Wiring }
 
 // Works out how a branch's switches are cabled, from their address tables.
 type Command =
@@ -75,18 +76,17 @@ fn read_branch(file: cli.FileOrDash?) -> Branch {
 }
 
 // Without a simulated branch, there's nowhere to send frames.
-fn make_chart(office: Branch, edit survey: Survey, options: MapOptions) -> Chart {
-  real = office.real_wiring else return Chart.new(office.tables, options.max_retries)
-  max_frames = options.max_frames else office.tables.inventory.device_count
-  with Network = Simulator.new(real, office.tables.entries()) {
-    survey.run(max_frames, options.max_retries)
-  }
+fn make_chart(take real_wiring: Wiring?, edit survey: Survey, options: MapOptions) -> Chart {
+  real = take real_wiring else return Chart.new(survey.tables, options.max_retries)
+  max_frames = options.max_frames else real.inventory.device_count
+  with Network = Simulator.new(real) { survey.run(max_frames, options.max_retries) }
 }
 
 fn run_map(file: cli.FileOrDash?, options: MapOptions) -> Exit {
-  office = read_branch(file) catch e { return report_error(:bad_input, "{e}") }
+  var office = read_branch(file) catch e { return report_error(:bad_input, "{e}") }
+  real_wiring = office.real_wiring.take()
   var survey = Survey.new(office.tables)
-  found = make_chart(office, edit survey, options) catch reason {
+  found = make_chart(real_wiring, edit survey, options) catch reason {
     return match reason {
       :contradictory(switches) => {
         entries =

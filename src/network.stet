@@ -1,42 +1,38 @@
 // All that the mapper can do to a branch, and a simulated branch to do it to.
-import ./evidence { Device, Entry, Port }
-import ./wiring { Wiring }
+import ./evidence { Device, Port }
+import ./wiring { Turn, Wiring }
 
+// A broadcast reaches every switch, or is lost. The questions are about a device that has sent one.
 pub port Network {
   // Has the device send one frame to the broadcast address.
   broadcast(sender: Device)
 
-  // Asks a switch which port it has the device's address on.
-  look_up(switch: Device, device: Device) -> Port?
+  // Asks each switch which port it has the sender on. A switch has no port for itself.
+  look_up(sender: Device) -> List<Port?>?
+
+  // Asks the same, but only adds the answers that differ from those about an earlier sender, which
+  // are few. Returns false if the frame was lost.
+  compare(sender: Device, earlier: Device, edit turns: List<Turn>) -> Bool
 }
 
-pub type Simulator { real: Wiring, tables: List<Map<Device, Port>> }
+// A switch learns the port that a frame came in by, in place of any that it had. So the real cables
+// say what it has learned of each sender, and no tables need to be kept.
+pub type Simulator { real: Wiring, has_sent: List<Bool> }
 
-pub fn Simulator.new(take real: Wiring, learned: [Entry]) -> Simulator {
-  var tables = List.filled(real.inventory.switch_count, Map<Device, Port>())
-  for entry in learned { tables[entry.switch][entry.device] = entry.port }
-  Simulator { real, tables }
+pub fn Simulator.new(take real: Wiring) -> Simulator {
+  Simulator { has_sent: List.filled(real.inventory.device_count, false), real }
 }
 
 pub Simulator is Network {
-  // The frame climbs from the sender to the root, and reaches every other switch from above. Each
-  // learns the port that it came in by, in place of any that it had.
-  fn broadcast(edit self, sender: Device) {
-    source = @real.positions[sender]
-    var at = source
-    while at != 0 {
-      place = @real.places[at]
-      at = place.parent
-      if place.parent_port is some(port) { @tables[@real.places[at].node][sender] = port }
-    }
+  fn broadcast(edit self, sender: Device) { @has_sent[sender] = true }
 
-    for switch in 0..@tables.size {
-      position = @real.positions[switch]
-      if position <= source < @real.places[position].end { continue }
-      port = @real.places[position].own_port else panic("a real cable is in a named port")
-      @tables[switch][sender] = port
-    }
+  fn look_up(self, sender: Device) -> List<Port?>? {
+    if @has_sent[sender] { @real.ports_toward(sender) } else { none }
   }
 
-  fn look_up(self, switch: Device, device: Device) -> Port? { try @tables[switch].get(device) }
+  fn compare(self, sender: Device, earlier: Device, edit turns: List<Turn>) -> Bool {
+    if not (@has_sent[sender] and @has_sent[earlier]) { return false }
+    @real.for_each_turn(earlier, sender, turn => turns.push(turn))
+    true
+  }
 }

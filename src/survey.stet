@@ -2,13 +2,14 @@
 // collect what the switches learned.
 import ./chart { Chart }
 import ./evidence { Device, Entry }
+import ./frames { Frames }
 import ./network { Network }
 import ./tables { Census, Tables }
 
 // Entries are only ever added. If a frame shows that one was stale, the two are a conflict.
 pub type Survey {
   pub readonly tables: read Tables,
-  pub readonly learned: List<Entry> = [],
+  pub readonly frames: Frames = Frames.new(),
   pub readonly senders: List<Device> = [],
 }
 
@@ -17,23 +18,29 @@ pub fn Survey.new(tables: Tables) -> Survey { Survey { tables } }
 // Returns all that these switches are known to have learned, in the order that it was collected.
 pub fn Survey.entries_of(self, switches: [Device]) -> List<Entry> {
   is_wanted = Set.of(switches)
-  @tables.entries_of(switch => is_wanted.has(switch))
-    + @learned.filter(entry => is_wanted.has(entry.switch))
+  var entries = @tables.entries_of(switch => is_wanted.has(switch))
+  is_sender = Set.of(@frames.senders)
+  collected = Set.of(entries.filter(entry => is_sender.has(entry.device)))
+  for entry in @frames.entries_of(switch => is_wanted.has(switch)) {
+    if not collected.has(entry) { entries.push(entry) }
+  }
+
+  entries
 }
 
 pub fn Survey.run(edit self, max_frames: Size, max_retries: Size) -> Chart {
   tested claim if succeeds { result.map.explains_all(@tables) }
   tested claim if succeeds {
-    every entry in @learned { result.map.explains(entry) }
+    every entry in @frames.entries() { result.map.explains(entry) }
   }
 
   tested claim @senders.size <= max(max_frames, (old @senders).size)
   tested claim Network.broadcast.calls.size == @senders.size - (old @senders).size
-  tested claim @learned.starts_with(old @learned)
+  tested claim @frames.senders.starts_with(old @frames.senders)
 
   while @senders.size < max_frames {
     // One frame from the anchor makes guessing needless, so don't search while one can be sent.
-    chart = Chart.new(@tables.plus(@learned), max_retries: 0) catch :undecided {
+    chart = Chart.new(@tables.plus(@frames.entries()), max_retries: 0) catch :undecided {
       anchor = @anchor()
       if @senders.has(anchor) { break }
       @test([anchor])
@@ -46,11 +53,11 @@ pub fn Survey.run(edit self, max_frames: Size, max_retries: Size) -> Chart {
     @test(senders.first_items(max_frames - @senders.size))
   }
 
-  Chart.new(@tables.plus(@learned), max_retries)
+  Chart.new(@tables.plus(@frames.entries()), max_retries)
 }
 
 fn Survey.anchor(self) -> Device {
-  census = Census.new(@tables.plus(@learned)) catch _ {
+  census = Census.new(@tables.plus(@frames.entries())) catch _ {
     panic("the solver would have called these contradictory")
   }
 
@@ -60,19 +67,9 @@ fn Survey.anchor(self) -> Device {
 fn Survey.test(edit self, senders: [Device]) {
   tested claim @senders == old @senders + senders
   tested claim Network.broadcast.calls.size == senders.size
-  tested claim @learned.starts_with(old @learned)
+  tested claim @frames.senders.starts_with(old @frames.senders)
 
   for sender in senders { Network.broadcast(sender) }
   @senders.extend(senders)
-
-  is_sender = Set.of(senders)
-  collected = Set.of(@tables.entries().filter(entry => is_sender.has(entry.device)))
-  for index in 0..@tables.inventory.switch_count {
-    switch = u32(index)
-    for device in senders {
-      port = Network.look_up(switch, device) else continue
-      entry = Entry { switch, port, device }
-      if not collected.has(entry) { @learned.push(entry) }
-    }
-  }
+  @frames.collect(senders)
 }

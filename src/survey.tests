@@ -1,6 +1,6 @@
 import ./model
 import ./network { Simulator }
-import ./wiring { Wiring }
+import ./wiring { Turn, Wiring }
 
 // Every entry that the switches of the model's real tree could learn.
 fn full_tables(world: model.World) -> Tables {
@@ -21,7 +21,8 @@ fn is_real(map: Wiring, world: model.World) -> Bool {
 
 test "with enough frames, the map is the real wiring and all of it is certain" (seed: u32) {
   world = model.random_world(seed)
-  with Network = Simulator.new(world.real_wiring(), world.evidence.entries) {
+  real = world.real_wiring()
+  with Network = Simulator.new(real) {
     tables = world.evidence.tables()
     var survey = Survey.new(tables)
     chart = survey.run(max_frames: 100, max_retries: 0)
@@ -34,12 +35,13 @@ test "with enough frames, the map is the real wiring and all of it is certain" (
 test "the limit on frames is kept, and what's certain by then is real" (seed: u32, pick: u8) {
   world = model.random_world(seed)
   max_frames = Int(pick) % 3
-  with Network = Simulator.new(world.real_wiring(), world.evidence.entries) {
+  real = world.real_wiring()
+  with Network = Simulator.new(real) {
     tables = world.evidence.tables()
     var survey = Survey.new(tables)
     chart = survey.run(max_frames, max_retries: 10_000)
     expect Network.broadcast.calls.size <= max_frames
-    expect chart.map.agrees_with(tables)
+    expect chart.map.agrees_with(tables.plus(survey.frames.entries()))
     if chart.is_certain[1..].has(false) {
       expect survey.senders.size == max_frames and not chart.next_senders.is_empty()
     } else {
@@ -50,7 +52,8 @@ test "the limit on frames is kept, and what's certain by then is real" (seed: u3
 
 test "full tables need no frames" (seed: u32) {
   world = model.random_world(seed)
-  with Network = Simulator.new(world.real_wiring(), []) {
+  real = world.real_wiring()
+  with Network = Simulator.new(real) {
     tables = full_tables(world)
     var survey = Survey.new(tables)
     expect is_real(survey.run(max_frames: 100, max_retries: 0).map, world)
@@ -60,7 +63,8 @@ test "full tables need no frames" (seed: u32) {
 
 test "a stale entry is kept, so it's either on the map or in a conflict" (seed: u32) {
   world = model.random_world(seed, stale_count: 1)
-  with Network = Simulator.new(world.real_wiring(), world.evidence.entries) {
+  real = world.real_wiring()
+  with Network = Simulator.new(real) {
     tables = world.evidence.tables()
     var survey = Survey.new(tables)
     chart = survey.run(max_frames: 100, max_retries: 0) catch :contradictory(switches) {
@@ -68,7 +72,7 @@ test "a stale entry is kept, so it's either on the map or in a conflict" (seed: 
       return
     }
 
-    expect chart.map.agrees_with(tables)
+    expect chart.map.agrees_with(tables.plus(survey.frames.entries()))
   }
 }
 
@@ -76,7 +80,8 @@ type Deaf {}
 
 Deaf is Network {
   fn broadcast(edit self, _sender: Device) {}
-  fn look_up(self, _switch: Device, _device: Device) -> u32? { none }
+  fn look_up(self, _sender: Device) -> List<u32?>? { none }
+  fn compare(self, _sender: Device, _earlier: Device, edit _turns: List<Turn>) -> Bool { false }
 }
 
 test "if the switches learn nothing, nobody is asked twice" (seed: u32) with Network = Deaf {} {

@@ -151,6 +151,43 @@ pub inline fn Wiring.for_each_child(self, at: Position, visit: fn(Position)) {
   }
 }
 
+// Returns each switch's port toward the device. A switch has none toward itself.
+pub fn Wiring.ports_toward(self, device: Device) -> List<Port?> {
+  var ports = @positions[..@inventory.switch_count].map(at => @places[at].own_port)
+  if @inventory.is_switch(device) { ports[device] = none }
+  @climb(@positions[device], top: 0, turn => { ports[turn.switch] = turn.port })
+  ports
+}
+
+// A switch on the path from one device to another, and its port toward the second, if it isn't
+// that.
+pub data Turn { switch: Device, port: Port? }
+
+// Passes on just the switches that have the two devices on different ports.
+pub inline fn Wiring.for_each_turn(self, from: Device, to: Device, visit: fn(Turn)) {
+  if from == to { return }
+  target = @positions[to]
+  var top = @positions[from]
+  while not top <= target < @places[top].end {
+    place = @places[top]
+    if @inventory.is_switch(place.node) { visit(Turn { switch: place.node, port: place.own_port }) }
+    top = place.parent
+  }
+
+  @climb(target, top, visit)
+  if @inventory.is_switch(to) { visit(Turn { switch: to, port: none }) }
+}
+
+// Passes on each switch above a position, up to and including the top, with its port toward it.
+inline fn Wiring.climb(self, start: Position, top: Position, visit: fn(Turn)) {
+  var at = start
+  while at != top {
+    port = @places[at].parent_port
+    at = @places[at].parent
+    if @is_switch_at(at) { visit(Turn { switch: @places[at].node, port }) }
+  }
+}
+
 // Finds the cable in each port of one switch at a time.
 pub type Sockets { switch: Position?, by_port: List<Socket> }
 

@@ -1,0 +1,69 @@
+// What the switches learned from test frames.
+//
+// Each frame gives every switch an entry. Only the first frame's are stored in full, and for the
+// others, just the few that differ from those.
+import ./evidence { Device, Entry, Port }
+import ./network { Network }
+import ./wiring { Turn }
+
+// Frames are numbered in the order that they were heard.
+pub type Frames {
+  pub readonly senders: List<Device> = [],
+  pub readonly first_ports: List<Port?> = [],
+  turns: List<Turn> = [],
+  turn_starts: List<Size> = [0],  // Each frame's turns are from its start up to the next frame's.
+  round_ends: List<Size> = [],
+}
+
+pub fn Frames.new() -> Frames { Frames {} }
+
+// Collects what the switches learned from a round of broadcasts.
+pub fn Frames.collect(edit self, senders: [Device]) {
+  for sender in senders {
+    if @senders.first() is some(first) {
+      if not Network.compare(sender, first, edit @turns) { continue }
+    } else {
+      @first_ports = Network.look_up(sender) else continue
+    }
+
+    @senders.push(sender)
+    @turn_starts.push(@turns.size)
+  }
+
+  @round_ends.push(@senders.size)
+}
+
+pub inline fn Frames.turns_of(self, frame: Size) -> [Turn] {
+  @turns[@turn_starts[frame]..@turn_starts[frame + 1]]
+}
+
+// Returns the port on which each switch has this frame's sender.
+pub fn Frames.ports_of(self, frame: Size) -> List<Port?> {
+  var ports = copy @first_ports
+  for turn in @turns_of(frame) { ports[turn.switch] = turn.port }
+  ports
+}
+
+// Returns the wanted switches' entries. In each round, they go switch by switch.
+pub fn Frames.entries_of(self, is_wanted: fn(Device) -> Bool) -> List<Entry> {
+  var entries = List<Entry>(), start: Size = 0
+  for end in @round_ends {
+    var round = List<Entry>()
+    for frame in start..end {
+      for index, port in @ports_of(frame) {
+        switch = u32(index)
+        if is_wanted(switch) and port is some(known) {
+          round.push(Entry { switch, port: known, device: @senders[frame] })
+        }
+      }
+    }
+
+    round.sort_by_int(entry => entry.switch)
+    entries.append(round)
+    start = end
+  }
+
+  entries
+}
+
+pub fn Frames.entries(self) -> List<Entry> { @entries_of(_ => true) }
