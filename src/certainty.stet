@@ -16,7 +16,7 @@ pub type Knowledge {
   pub readonly skeleton: Skeleton,
   pub readonly known: Matrix,  // For each switch, the switches that it knows, with itself.
   mutual: Matrix,              // The pairs of different switches that know each other.
-  sightings: Sightings,
+  pub readonly sightings: Sightings,
 }
 
 // The map must agree with the tables.
@@ -140,6 +140,35 @@ simd fn share_all(edit known: Matrix, edit mutual: Matrix, skeleton: Skeleton) {
 inline fn teach(edit known: Matrix, columns: Columns, link: Link) -> Bool {
   (head, tail) = columns.spans(link.beyond)
   known.add_span(link.pupil, link.teacher, head) | known.add_span(link.pupil, link.teacher, tail)
+}
+
+// Passes on each switch with the others that it knows, apart from those that a link teaches it.
+pub simd fn Knowledge.for_each_untaught(self, visit: fn(Rank, Rank)) {
+  skeleton = @skeleton
+  links = find_links(skeleton, @mutual)
+  var untaught = copy @known
+  for Link { pupil, teacher, beyond } in links {
+    (head, tail) = skeleton.switches.spans(beyond)
+    matrix.remove_span(edit untaught.row(pupil), @known.row(teacher), head)
+    matrix.remove_span(edit untaught.row(pupil), @known.row(teacher), tail)
+    subtree = Span { from: pupil, to: skeleton.ends[pupil] }
+    if skeleton.is_above(teacher, pupil) {
+      matrix.remove_span(edit untaught.row(teacher), @known.row(pupil), subtree)
+    }
+  }
+
+  for link in links {
+    untaught.add(link.pupil, link.teacher)
+    untaught.add(link.teacher, link.pupil)
+  }
+
+  for viewer in 0..skeleton.count() {
+    var rest = Span { from: 0, to: skeleton.count() }
+    while matrix.first_in(rest, index => untaught.row(viewer)[index]) is some(target) {
+      rest.from = target + 1
+      if target != viewer { visit(viewer, target) }
+    }
+  }
 }
 
 type Locator { skeleton: read Skeleton, known: Matrix, witnesses: Witnesses }

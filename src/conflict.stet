@@ -12,8 +12,7 @@ pub fn find(inventory: Inventory, entries: [Entry], max_retries: Size) -> Confli
   }
 
   // The earliest entries are the last to go, and while the anchor's remain, less is guessed.
-  anchor = census.anchor(inventory)
-  suspects = entries.sorted_by(entry => entry.device != anchor)
+  suspects = entries.sorted_by(entry => entry.device != census.anchor)
   var retries = Retries { left: max_retries }
   needed = shrink(suspects, kept => {
     solver.solve(Tables.of(inventory, kept), edit retries) is :contradictory(_)

@@ -2,9 +2,10 @@
 //
 // Each frame gives every switch an entry. Only the first frame's are stored in full, and for the
 // others, just the few that differ from those.
+import parallel
 import ./evidence { Device, Entry, Port }
 import ./network { Network }
-import ./wiring { Turn }
+import ./wiring { Turn, Wiring }
 
 // Frames are numbered in the order that they were heard.
 pub type Frames {
@@ -67,3 +68,28 @@ pub fn Frames.entries_of(self, is_wanted: fn(Device) -> Bool) -> List<Entry> {
 }
 
 pub fn Frames.entries(self) -> List<Entry> { @entries_of(_ => true) }
+
+const frames_per_batch = 1024
+
+// Returns true if the map has each sender behind the port on which each switch heard it.
+pub fn Frames.agree_with(self, map: Wiring) -> Bool {
+  first = @senders.first() else return true
+  if map.ports_toward(first) != @first_ports { return false }
+  verdicts = parallel.filled_by(@senders.size.ceil_div(frames_per_batch), batch => {
+    var ports = copy @first_ports, agrees = true
+    for frame in batch * frames_per_batch..min((batch + 1) * frames_per_batch, @senders.size) {
+      for turn in @turns_of(frame) { ports[turn.switch] = turn.port }
+
+      // The map's turns have to undo just those.
+      map.for_each_turn(first, @senders[frame], turn => {
+        agrees &= replace(edit ports[turn.switch], @first_ports[turn.switch]) == turn.port
+      })
+
+      for turn in @turns_of(frame) { agrees &= ports[turn.switch] == @first_ports[turn.switch] }
+    }
+
+    agrees
+  })
+
+  not verdicts.has(false)
+}

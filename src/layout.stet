@@ -239,7 +239,7 @@ fn Layout.might_head(self, switch: Device, head: Device) -> Bool {
 // Gives a cluster the first head that fits. If none does, returns its switches in order of rank.
 fn Layout.replace_head(edit self, wrong: Device) -> List<Device>? {
   (start, seat) = (@stops[wrong], @clusters[wrong].seat)
-  switches = likely_order(@stances, @switches_of(wrong))
+  switches = @switches_of(wrong).list()
   var candidates = List<Device>(), passed_over = List<Device>(), has_failed = false
   for switch in switches {
     if @might_head(switch, wrong) { candidates.push(switch) } else { passed_over.push(switch) }

@@ -15,9 +15,9 @@ pub data Sighting { host: Device, side: Side }
 // A host's home is the lowest switch above it that has it in its table. That's the only entry that
 // most hosts need. The lists have the others, with each host's together, in order of position.
 pub type Sightings {
-  homes: List<Side>,          // If a host has no home, this names one more than the last switch.
-  witnessed: List<Sighting>,  // These hosts may yet show one switch where another is.
-  spent: List<Sighting> = [],
+  homes: List<Side>,  // If a host has no home, this names one more than the last switch.
+  pub readonly witnessed: List<Sighting>,  // These hosts may yet show one switch where another is.
+  pub readonly spent: List<Sighting> = [],
 }
 
 // `mutual` has the pairs of switches that know each other.

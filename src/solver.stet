@@ -35,6 +35,10 @@ type Search {
 
 pub fn solve(tables: Tables, edit retries: Retries) -> Outcome {
   census = Census.new(tables) catch impossible { return :contradictory([impossible.switch]) }
+  search_for_tree(tables, census, edit retries)
+}
+
+pub fn search_for_tree(tables: Tables, census: Census, edit retries: Retries) -> Outcome {
   var search = Search.new(tables, census)
   switches = List.filled_by(tables.inventory.switch_count, switch => u32(switch))
   loop {
@@ -49,7 +53,7 @@ pub fn solve(tables: Tables, edit retries: Retries) -> Outcome {
 }
 
 fn Search.new(tables: Tables, census: Census) -> Search {
-  anchor = census.anchor(tables.inventory)
+  anchor = census.anchor
   var stances = List<Stance>(), guesses = List<Guess>()
   for switch in 0..u32(tables.inventory.switch_count) {
     var uplink = tables.port_of(switch, anchor)

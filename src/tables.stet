@@ -129,25 +129,35 @@ pub fn Tables.shares(self) -> List<Share> {
 // This switch's table has an address on two ports, or the switch's own.
 pub data ImpossibleTable { switch: Device }
 
-// What it takes to count entries without their repeats.
+// What a pass over all the entries shows.
 pub type Census {
-  pub readonly table_counts: List<u32>,  // How many tables each device is in.
-  repeats: List<Entry>,                  // These are in order of switch.
+  pub readonly anchor: Device,  // The device that the most switches know. A switch knows itself.
+  pub readonly is_anchor_in_every_table: Bool,
+  repeats: List<Entry>,  // These are in order of switch.
 }
+
+// How many tables each device is in, and the entries that weren't counted as they're repeats.
+data Tally { table_counts: List<u32>, repeats: List<Entry> }
 
 // Fails with the first switch whose table is impossible.
 pub fn Census.new(tables: Tables) -> Census {
-  var parts = parallel.map(tables.shares(), share => census_of(tables, share))
+  var parts = parallel.map(tables.shares(), share => tally(tables, share))
   var whole = parts.remove(0)
   for part in parts {
     for device, count in part.table_counts { whole.table_counts[device] += count }
     whole.repeats.extend(part.repeats)
   }
 
-  whole
+  for edit count in whole.table_counts[..tables.inventory.switch_count] { count += 1 }
+  anchor = whole.table_counts.find_max_by(count => count) else panic("a branch has a device")
+  Census {
+    anchor: u32(anchor),
+    is_anchor_in_every_table: whole.table_counts[anchor] == tables.inventory.switch_count,
+    repeats: take whole.repeats,
+  }
 }
 
-fn census_of(tables: Tables, share: Share) -> Census {
+fn tally(tables: Tables, share: Share) -> Tally {
   device_count = tables.inventory.device_count
   var table_counts = List.filled(device_count, u32(0)), repeats = List<Entry>()
 
@@ -172,23 +182,12 @@ fn census_of(tables: Tables, share: Share) -> Census {
     if seen_in[switch] > start { fail ImpossibleTable { switch } }
   }
 
-  Census { table_counts, repeats }
+  Tally { table_counts, repeats }
 }
 
 pub fn Census.repeats_of(self, switch: Size) -> [Entry] {
   start = @repeats.partition_point(entry => entry.switch < switch)
   @repeats[start..@repeats.partition_point(entry => entry.switch <= switch)]
-}
-
-// Returns the device that the most switches know. A switch counts as knowing itself.
-pub fn Census.anchor(self, inventory: Inventory) -> Device {
-  var anchor = 0, most = 0
-  for device, count in @table_counts {
-    knowers = Int(count) + Int(device < inventory.switch_count)
-    if knowers > most { (anchor, most) = (device, knowers) }
-  }
-
-  u32(anchor)
 }
 
 // Where a switch's entries lie, once one of its ports is taken to lead toward the top of the tree.

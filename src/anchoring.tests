@@ -1,0 +1,24 @@
+import random
+import ./branch
+import ./network { Network, Simulator }
+import ./samples
+
+test "stances are those of tables that have every frame's entries" (seed: u32) {
+  office = branch.parse(samples.branch_file(seed, max_switches: 10))
+  real = office.real_wiring else return
+  var rng = random.new(seed), frames = Frames.new()
+  var senders = List.filled_by(real.inventory.device_count, device => u32(device))
+  rng.shuffle(edit senders)
+  senders.truncate(1 + rng.below(6))
+  with Network = Simulator.new(real) {
+    for sender in senders { Network.broadcast(sender) }
+    frames.collect(senders)
+  }
+
+  whole = office.tables.plus(frames.entries())
+  census = Census.new(whole) catch _ { return }
+  for switch, stance in stances(office.tables, Census.new(office.tables), frames) {
+    expected = whole.stance(census, switch, whole.port_of(switch, census.anchor))
+    expect (stance.uplink, stance.below_count) == (expected.uplink, expected.below_count)
+  }
+}
