@@ -25,15 +25,23 @@ pub fn map_of(take outcome: Outcome) -> Wiring {
 }
 
 // How sure a map is.
-pub data Verdict { is_certain: List<Bool>, next_senders: List<Device> }
+pub data Verdict {
+  doubts: List<u32>,  // For each device, how many switches don't know it.
+  is_certain: List<Bool>,
+  next_senders: List<Device>,
+}
 
-pub fn Verdict.new(knowledge: Knowledge) -> Verdict {
+pub fn Verdict.new(knowledge: Knowledge, has_heard_a_frame: Bool) -> Verdict {
   knowers = knowledge.known.transposed()
-  doubts = knowledge.doubts(knowers)
-  Verdict {
-    is_certain: doubts.certain_cables(knowledge.skeleton),
-    next_senders: plan.next_senders(knowledge.skeleton, doubts.counts, knowers),
-  }
+  var doubts = knowledge.doubts(knowers)
+  is_certain = doubts.certain_cables(knowledge.skeleton)
+  next_senders = plan.next_senders(knowledge.skeleton, doubts.counts, knowers, has_heard_a_frame)
+  Verdict { doubts: take doubts.counts, is_certain, next_senders }
+}
+
+// For a map of which every switch is known to know every device.
+pub fn Verdict.settled(map: Wiring) -> Verdict {
+  Verdict { doubts: [], is_certain: List.filled(map.places.size, true), next_senders: [] }
 }
 
 // Every chart is made here, so none is printed without a check against all that was collected.
@@ -49,7 +57,7 @@ pub fn Chart.checked(
     panic("the map that was found disagrees with a table")
   }
 
-  Verdict { is_certain, next_senders } = take verdict
+  Verdict { is_certain, next_senders, .. } = take verdict
   Chart { map, is_certain, next_senders }
 }
 
@@ -59,6 +67,6 @@ pub fn Chart.new(tables: Tables, max_retries: Size) -> Chart {
 
   var retries = Retries { left: max_retries }
   map = map_of(solver.solve(tables, edit retries))
-  verdict = Verdict.new(Knowledge.new(map, tables))
+  verdict = Verdict.new(Knowledge.new(map, tables), has_heard_a_frame: false)
   Chart.checked(map, verdict, tables, Frames.new())
 }

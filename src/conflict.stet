@@ -7,7 +7,7 @@ import ./tables { Census, Tables }
 // The entries must be contradictory. No entry of the result can be left out, unless the retries run
 // out, and then any that might be needed is kept.
 pub fn find(inventory: Inventory, entries: [Entry], max_retries: Size) -> Conflict {
-  census = Census.new(Tables.of(inventory, entries)) catch impossible {
+  census = Census.new(Tables.of(inventory, entries.list())) catch impossible {
     return within_table(entries.filter(entry => entry.switch == impossible.switch))
   }
 
@@ -15,7 +15,7 @@ pub fn find(inventory: Inventory, entries: [Entry], max_retries: Size) -> Confli
   suspects = entries.sorted_by(entry => entry.device != census.anchor)
   var retries = Retries { left: max_retries }
   needed = shrink(suspects, kept => {
-    solver.solve(Tables.of(inventory, kept), edit retries) is :contradictory(_)
+    solver.solve(Tables.of(inventory, kept.list()), edit retries) is :contradictory(_)
   })
 
   Conflict { entries: needed }

@@ -10,7 +10,12 @@ import ./skeleton { Skeleton }
 // Returns frames that can be sent together, the most useful first. It's empty just when every
 // switch knows every device. For each device, `doubts` has how many switches don't know it, and for
 // each switch, `knowers` has those that do.
-pub fn next_senders(skeleton: Skeleton, doubts: [u32], knowers: Matrix) -> List<Device> {
+pub fn next_senders(
+  skeleton: Skeleton,
+  doubts: [u32],
+  knowers: Matrix,
+  has_heard_a_frame: Bool,
+) -> List<Device> {
   switch_count = skeleton.count()
   hosts = Span { from: switch_count, to: u32(doubts.size) }
 
@@ -22,7 +27,7 @@ pub fn next_senders(skeleton: Skeleton, doubts: [u32], knowers: Matrix) -> List<
   if unplaced.is_empty() { return most_doubtful(skeleton, doubts, hosts, _ => true) }
 
   // Switches compare what they know by way of an address that they share.
-  if not doubts.has(0) {
+  if not (has_heard_a_frame or doubts.has(0)) {
     return [u32(doubts.find_min_by(count => count) else panic("no devices"))]
   }
 

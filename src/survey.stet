@@ -3,7 +3,7 @@
 import ./anchoring
 import ./certainty { Knowledge }
 import ./chart { Chart, NoChart, Verdict }
-import ./digest { Digest }
+import ./digest { Digest, Excerpt, Scope }
 import ./evidence { Device, Entry }
 import ./frames { Frames }
 import ./layout { Layout }
@@ -45,15 +45,19 @@ pub fn Survey.run(edit self, max_frames: Size, max_retries: Size) -> Chart {
   tested claim @frames.senders.starts_with(old @frames.senders)
 
   census = Census.new(@tables) catch impossible { fail NoChart.contradictory([impossible.switch]) }
-  var latest: Digest? = none
   loop {
     // One frame from the anchor makes guessing needless, so don't search while one can be sent.
     may_ask_anchor = @senders.size < max_frames and not @senders.has(census.anchor)
-    tables = latest?.tables() else @tables.plus(@frames.entries())
-    map = @find_map(
+    with_frames = if @frames.senders.is_empty() {
+      none
+    } else {
+      some(@tables.plus(@frames.entries()))
+    }
+
+    tables = with_frames else @tables
+    map = @first_map(
       tables,
       census,
-      latest,
       if may_ask_anchor { 0 } else { max_retries },
     ) catch :undecided {
       if not may_ask_anchor { fail NoChart.undecided }
@@ -62,39 +66,88 @@ pub fn Survey.run(edit self, max_frames: Size, max_retries: Size) -> Chart {
     }
 
     knowledge = Knowledge.new(map, tables)
-    verdict = Verdict.new(knowledge)
-    asked = Set.of(@senders)
-    senders = verdict.next_senders.filter(sender => not asked.has(sender))
-    if senders.is_empty() or @senders.size >= max_frames {
-      return Chart.checked(map, verdict, @tables, @frames)
-    }
+    verdict = Verdict.new(knowledge, not @frames.senders.is_empty())
+    senders = @not_yet_asked(verdict.next_senders, max_frames)
+    if senders.is_empty() { return Chart.checked(map, verdict, @tables, @frames) }
 
-    var next = Digest.new(knowledge)
-    heard_count = @frames.senders.size
-    @test(senders.first_items(max_frames - @senders.size))
-    next.add_frames(@frames, from: heard_count)
-    latest = next
+    var digest = Digest.new(knowledge, verdict.doubts)
+    scope = @test_and_digest(senders, verdict, edit digest)
+    if not @frames.senders.is_empty() { return @continue_from(digest, scope, census, max_frames) }
   }
 }
 
-// `tables` has to imply all that was collected.
-fn Survey.find_map(
-  self,
-  tables: Tables,
+// Runs the later rounds, each on as few devices as it can. No scope means that nothing's in doubt.
+fn Survey.continue_from(
+  edit self,
+  take digest: Digest,
+  first_scope: Scope?,
   census: Census,
-  latest: Digest?,
-  max_retries: Size,
-) -> Wiring {
-  var retries = Retries { left: max_retries }
-  if @frames.senders.is_empty() {
-    return chart.map_of(solver.search_for_tree(@tables, census, edit retries))
+  max_frames: Size,
+) -> Chart {
+  var next_scope = first_scope
+  while next_scope is some(wanted) {
+    scope: Scope = if @senders.size < max_frames { wanted } else { :whole }
+    excerpt = digest.excerpt(scope)
+    map = @anchored_map(excerpt.tables, census, digest)
+    knowledge = Knowledge.new(map, excerpt.tables)
+    verdict = Verdict.new(knowledge, has_heard_a_frame: true)
+    senders =
+      @not_yet_asked(verdict.next_senders.map(sender => excerpt.devices[sender]), max_frames)
+    if scope is :switches and not senders.any(sender => @tables.inventory.is_switch(sender)) {
+      next_scope = :doubts
+    } else if senders.is_empty() {
+      if scope is :whole { return Chart.checked(map, verdict, @tables, @frames) }
+      next_scope = if verdict.next_senders.is_empty() { none } else { :whole }
+    } else {
+      digest.update(excerpt, knowledge, verdict.doubts)
+      next_scope = @test_and_digest(senders, verdict, edit digest)
+        else if scope is :switches { :doubts } else { none }
+    }
   }
 
+  map = @anchored_map(digest.excerpt(:whole).tables, census, digest)
+  Chart.checked(map, Verdict.settled(map), @tables, @frames)
+}
+
+fn Survey.not_yet_asked(self, wanted: [Device], max_frames: Size) -> List<Device> {
+  asked = Set.of(@senders)
+  var senders = wanted.filter(sender => not asked.has(sender))
+  senders.truncate(max(max_frames - @senders.size, 0))
+  senders
+}
+
+// Returns the next round's scope, or none if every device that the verdict doubts has been heard.
+fn Survey.test_and_digest(
+  edit self,
+  senders: [Device],
+  verdict: Verdict,
+  edit digest: Digest,
+) -> Scope? {
+  earlier_count = @frames.senders.size
+  @test(senders)
+  digest.add_frames(@frames, from: earlier_count)
+  if @frames.senders.size - earlier_count == verdict.doubts.count(count => count > 0) {
+    return none
+  }
+
+  if @tables.inventory.is_switch(senders[0]) { :switches } else { :doubts }
+}
+
+// The tables have to hold all that was collected.
+fn Survey.first_map(self, tables: Tables, census: Census, max_retries: Size) -> Wiring {
+  if not @frames.senders.is_empty() { return @anchored_map(tables, census, none) }
+  var retries = Retries { left: max_retries }
+  chart.map_of(solver.search_for_tree(tables, census, edit retries))
+}
+
+// A frame has to have been heard. The tables have to imply all that was collected of their devices.
+fn Survey.anchored_map(self, tables: Tables, census: Census, digest: read Digest?) -> Wiring {
   stances = anchoring.stances(@tables, census, @frames)
-  order = latest?.likely_order(stances)
+  order = digest?.likely_order(stances)
     else layout.likely_order(stances, List.filled_by(stances.size, switch => u32(switch)))
   Layout.new(tables, stances, order).wiring() catch _ {
     // Which switches are blamed depends on the entries themselves, and not just what they imply.
+    var retries = Retries { left: 0 }
     _ = chart.map_of(solver.solve(@tables.plus(@frames.entries()), edit retries))
     panic("entries that imply a contradiction are contradictory")
   }

@@ -29,20 +29,34 @@ pub fn Tables.new(
   Tables { inventory, blocks, runs, starts }
 }
 
-pub fn Tables.of(inventory: Inventory, entries: [Entry]) -> Tables {
+pub fn Tables.of(inventory: Inventory, take entries: List<Entry>) -> Tables {
+  Tables.of_parts(inventory, [entries], device => device)
+}
+
+// Switches have to keep their numbers.
+pub fn Tables.of_parts(
+  inventory: Inventory,
+  parts: [List<Entry>],
+  renumber: fn(Device) -> Device,
+) -> Tables {
   var ends = List.filled(inventory.switch_count, u32(0)), total: u32 = 0
-  for entry in entries { ends[entry.switch] += 1 }
+  for part in parts {
+    for entry in part { ends[entry.switch] += 1 }
+  }
+
   for edit end in ends { total += replace(edit end, total) }
 
-  var devices = List.filled(entries.size, u32(0)), ports = List.filled(entries.size, u32(0))
-  for entry in entries {
-    edit end = ends[entry.switch]
-    (devices[end], ports[end]) = (entry.device, entry.port)
-    end += 1
+  var devices = List.filled(total, u32(0)), ports = List.filled(total, u32(0))
+  for part in parts {
+    for entry in part {
+      edit end = ends[entry.switch]
+      (devices[end], ports[end]) = (renumber(entry.device), entry.port)
+      end += 1
+    }
   }
 
   var runs = List<Run>(), from: u32 = 0
-  runs.reserve_exact(entries.size)
+  runs.reserve_exact(total)
   for switch, end in ends {
     while from < end {
       var to = from + 1
@@ -56,7 +70,7 @@ pub fn Tables.of(inventory: Inventory, entries: [Entry]) -> Tables {
 }
 
 // Returns these tables with more entries. The two share the addresses that they have in common.
-pub fn Tables.plus(self, entries: [Entry]) -> Tables {
+pub fn Tables.plus(self, take entries: List<Entry>) -> Tables {
   more = Tables.of(@inventory, entries)
   var runs = List<Run>()
   runs.reserve_exact(@runs.size + more.runs.size)
