@@ -1,33 +1,44 @@
 // Finds the switches' stances once a frame has been heard, when none of them has to be guessed.
 // They're the ones that the solver would find if the frames' entries were all in the tables.
-import parallel
 import ./evidence { Port }
 import ./frames { Frames }
 import ./tables { Census, Stance, Tables }
 
-pub fn stances(tables: Tables, census: Census, frames: Frames) -> List<Stance> {
+pub type Anchoring {
+  tables: read Tables,
+  census: read Census,
+  is_sender: List<Bool>,
+  counted: List<Stance?>,  // Each switch's last stance, by its entries that aren't about a sender.
+}
+
+pub fn Anchoring.new(tables: Tables, census: Census) -> Anchoring {
+  is_sender = List.filled(tables.inventory.device_count, false)
+  Anchoring { tables, census, is_sender, counted: List.filled(tables.inventory.switch_count, none) }
+}
+
+// The frames have to begin with those of any earlier call.
+pub fn Anchoring.stances(edit self, frames: Frames) -> List<Stance> {
   require not frames.senders.is_empty()
 
-  var is_sender = List.filled(tables.inventory.device_count, false)
-  for sender in frames.senders { is_sender[sender] = true }
-  uplinks = find_uplinks(tables, census, frames)
-  var found = parallel.filled_by(uplinks.size, switch => {
-    var stance = tables.stance(census, switch, uplinks[switch])
+  var is_stale = false
+  for sender in frames.senders {
+    is_stale |= not replace(edit @is_sender[sender], true) and @census.is_in_a_table[sender]
+  }
 
-    // A sender is counted below, with the frames, whether or not it was in the table.
-    for run in tables.runs_of(switch) {
-      if run.port == stance.uplink { continue }
-      stance.below_count -= tables.devices(run).sum(device => Int(is_sender[device]))
-    }
+  uplinks = find_uplinks(@tables, @census, frames)
+  var counted = @counted.take()
+  counted.parallel_each((switch, edit stance) => {
+    if not is_stale and stance is some(known) and known.uplink == uplinks[switch] { return }
+    stance = @stance_without_senders(switch, uplinks[switch])
+  })
 
-    for entry in census.repeats_of(switch) {
-      stance.below_count += Int(entry.port != stance.uplink and is_sender[entry.device])
-    }
-
+  var found = List.filled_by(counted.size, switch => {
+    var stance = counted[switch] else panic("they were all counted")
     stance.below_count += frames.senders.size * count_below(frames.first_ports[switch], stance)
     stance
   })
 
+  @counted = counted
   for frame in 0..frames.senders.size {
     for turn in frames.turns_of(frame) {
       edit stance = found[turn.switch]
@@ -37,6 +48,20 @@ pub fn stances(tables: Tables, census: Census, frames: Frames) -> List<Stance> {
   }
 
   found
+}
+
+fn Anchoring.stance_without_senders(self, switch: Size, uplink: Port?) -> Stance {
+  var stance = @tables.stance(@census, switch, uplink)
+  for run in @tables.runs_of(switch) {
+    if run.port == uplink { continue }
+    stance.below_count -= @tables.devices(run).count(device => @is_sender[device])
+  }
+
+  for entry in @census.repeats_of(switch) {
+    stance.below_count += Int(entry.port != uplink and @is_sender[entry.device])
+  }
+
+  stance
 }
 
 inline fn count_below(port: Port?, stance: Stance) -> Int {

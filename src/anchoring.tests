@@ -9,16 +9,18 @@ test "stances are those of tables that have every frame's entries" (seed: u32) {
   var rng = random.new(seed), frames = Frames.new()
   var senders = List.filled_by(real.inventory.device_count, device => u32(device))
   rng.shuffle(edit senders)
-  senders.truncate(1 + rng.below(6))
+  first_census = Census.new(office.tables) catch _ { return }
+  var anchoring = Anchoring.new(office.tables, first_census)
   with Network = Simulator.new(real) {
-    for sender in senders { Network.broadcast(sender) }
-    frames.collect(senders)
-  }
-
-  whole = office.tables.plus(frames.entries())
-  census = Census.new(whole) catch _ { return }
-  for switch, stance in stances(office.tables, Census.new(office.tables), frames) {
-    expected = whole.stance(census, switch, whole.port_of(switch, census.anchor))
-    expect (stance.uplink, stance.below_count) == (expected.uplink, expected.below_count)
+    for round in senders.first_items(6).chunks(1 + rng.below(3)) {
+      for sender in round { Network.broadcast(sender) }
+      frames.collect(round)
+      whole = office.tables.plus(frames.entries())
+      census = Census.new(whole) catch _ { return }
+      for switch, stance in anchoring.stances(frames) {
+        expected = whole.stance(census, switch, whole.port_of(switch, census.anchor))
+        expect (stance.uplink, stance.below_count) == (expected.uplink, expected.below_count)
+      }
+    }
   }
 }

@@ -142,6 +142,11 @@ inline fn teach(edit known: Matrix, columns: Columns, link: Link) -> Bool {
   known.add_span(link.pupil, link.teacher, head) | known.add_span(link.pupil, link.teacher, tail)
 }
 
+// Returns true if the switch knows all the others, and they all know it.
+pub fn Knowledge.is_sure(self, switch: Rank) -> Bool {
+  matrix.count(@mutual.row(switch)) + 1 == @skeleton.count()
+}
+
 // Passes on each switch with the others that it knows, apart from those that a link teaches it.
 pub simd fn Knowledge.for_each_untaught(self, visit: fn(Rank, Rank)) {
   skeleton = @skeleton

@@ -5,26 +5,40 @@
 import ./certainty { Knowledge }
 import ./evidence { Device, Entry, Inventory, Port }
 import ./frames { Frames }
+import ./sightings { Sighting }
 import ./skeleton { Side, Skeleton }
 import ./tables { Stance, Tables }
+import ./wiring { Position }
 
 // Which devices a round works with. Leaving out the others changes nothing about these, not even
 // their order on the map.
 pub type Scope =
-  | switches  // The switches, and the hosts that may yet show where one is.
-  | doubts    // Those, and any other hosts that some switch doesn't know.
+  | placing  // The switches around those that aren't placed, and the hosts that may help with that.
+  | doubts   // Those, the other switches, and any other hosts that some switch doesn't know.
   | whole
+
+pub fn Scope.or_wider(self, other: Scope) -> Scope {
+  if Int(self) < Int(other) { other } else { self }
+}
 
 pub type Digest {
   inventory: Inventory,
   scopes: List<Scope>,                   // For each device, the narrowest that it's in.
   entries: List<List<Entry>>,            // For each scope, the entries that the last one lacks.
   neighbors: List<List<Neighbor>> = [],  // For each switch.
-  last_map: List<Uplink> = [],           // The switches of the last map, from the top down.
+
+  // The switches of the last map of each kind, from the top down.
+  last_full_map: List<Uplink> = [],
+  last_map: List<Uplink> = [],
 }
 
 // The tables of a scope, whose devices are numbered afresh, in the same order.
-pub data Excerpt { scope: Scope, tables: Tables, devices: List<Device> }
+pub type Excerpt {
+  pub readonly scope: Scope,
+  pub readonly tables: Tables,
+  pub readonly devices: List<Device>,
+  last_map: List<Uplink>,
+}
 
 // A switch that another has on `port`, and that has the other on `port_back`.
 data Neighbor { switch: Device, port: Port, port_back: Port }
@@ -40,7 +54,7 @@ pub fn Digest.new(knowledge: Knowledge, doubts: [u32]) -> Digest {
   inventory = knowledge.skeleton.map.inventory
   var digest = Digest {
     inventory,
-    scopes: List.filled(inventory.device_count, :switches),
+    scopes: List.filled(inventory.device_count, :placing),
     entries: List.filled(Scope.all.size, []),
   }
 
@@ -60,60 +74,103 @@ inline fn Digest.replace(
   doubts: [u32],
   full_number: fn(Device) -> Device,
 ) {
-  for edit entries in @entries[..Int(scope) + 1] { entries.clear() }
-  @note_switches(knowledge)
-
   skeleton = knowledge.skeleton
   sightings = knowledge.sightings
+  for edit entries in @entries[..Int(scope) + 1] { entries.clear() }
+  @neighbors.grow_to(@inventory.switch_count, [])
+  for switch in 0..skeleton.count() {
+    @neighbors[full_number(switch)].retain(neighbor => Int(@scopes[neighbor.switch]) > Int(scope))
+  }
+
+  for rank, is_needed in needed_for_placing(knowledge) {
+    @scopes[full_number(skeleton.device(u32(rank)))] = if is_needed { :placing } else { :doubts }
+  }
+
+  // Without all the switches, there's no telling that a host is beyond doubt.
   for host in skeleton.count()..u32(doubts.size) {
-    @scopes[full_number(host)] = if doubts[host] > 0 { :doubts } else { :whole }
+    @scopes[full_number(host)] = if doubts[host] > 0 or scope is :placing {
+      :doubts
+    } else {
+      :whole
+    }
   }
 
-  for sighting in sightings.witnessed { @scopes[full_number(sighting.host)] = :switches }
-  for host in skeleton.count()..u32(doubts.size) {
-    if sightings.home(skeleton, host) is some(side) { @note(skeleton, side, full_number(host)) }
-  }
+  for sighting in sightings.witnessed { @scopes[full_number(sighting.host)] = :placing }
 
-  for list in [sightings.witnessed[..], sightings.spent[..]] {
-    for sighting in list { @note(skeleton, sighting.side, full_number(sighting.host)) }
-  }
-}
-
-fn Digest.note_switches(edit self, knowledge: Knowledge) {
-  skeleton = knowledge.skeleton
-  @neighbors.grow_to(skeleton.count(), [])
-  for edit neighbors in @neighbors { neighbors.clear() }
-  knowledge.for_each_untaught((viewer, target) => {
-    side = skeleton.side_toward(viewer, target)
-    switch = skeleton.device(target)
-    @note(skeleton, side, switch)
-    if knowledge.known.has(target, viewer) {
-      port_back = port_of(skeleton, skeleton.side_toward(target, viewer))
-      neighbor = Neighbor { switch, port: port_of(skeleton, side), port_back }
-      @neighbors[skeleton.device(viewer)].push(neighbor)
+  last_map = skeleton.switches.positions.map(at => {
+    Uplink {
+      switch: full_number(skeleton.map.places[at].node),
+      port: skeleton.map.places[at].own_port,
     }
   })
 
-  @last_map = skeleton.switches.positions.map(at => {
-    Uplink { switch: skeleton.map.places[at].node, port: skeleton.map.places[at].own_port }
+  knowledge.for_each_untaught((viewer, target) => {
+    port = port_of(skeleton, skeleton.side_toward(viewer, target))
+    (switch, device) = (last_map[viewer].switch, last_map[target].switch)
+    _ = add(edit @entries, @scopes, Entry { switch, port, device })
+    if knowledge.known.has(target, viewer) {
+      port_back = port_of(skeleton, skeleton.side_toward(target, viewer))
+      @neighbors[switch].push(Neighbor { switch: device, port, port_back })
+    }
+  })
+
+  sightings.for_each(skeleton, (host, side) => {
+    entry = Entry {
+      switch: last_map[side.switch].switch,
+      port: port_of(skeleton, side),
+      device: full_number(host),
+    }
+
+    _ = add(edit @entries, @scopes, entry)
+  })
+
+  if scope is not :placing { @last_full_map = copy last_map }
+  @last_map = last_map
+}
+
+// An entry belongs to the narrowest scope that has both its devices, which is returned.
+inline fn add(edit entries: [List<Entry>], scopes: [Scope], entry: Entry) -> Scope {
+  scope = scopes[entry.switch].or_wider(scopes[entry.device])
+  entries[Int(scope)].push(entry)
+  scope
+}
+
+// A switch that knows all the others, and that they all know, is as good a witness as any beyond
+// it. So placing the rest only takes their neighbors, the switches that have a witness, and those
+// on the way from the root. A hub's switches stay together, since they decide its place in the
+// order.
+fn needed_for_placing(knowledge: Knowledge) -> List<Bool> {
+  skeleton = knowledge.skeleton
+  is_unsure = List.filled_by(skeleton.count(), switch => not knowledge.is_sure(u32(switch)))
+  var is_on_the_way = copy is_unsure, branches = Set<Position>()
+  for Sighting { host, side } in knowledge.sightings.witnessed {
+    is_on_the_way[side.switch] = true
+    if knowledge.sightings.home(skeleton, host) is some(home) { is_on_the_way[home.switch] = true }
+  }
+
+  for switch in reverse 1..is_unsure.size {
+    if not is_on_the_way[switch] { continue }
+    seat = skeleton.seats[switch]
+    is_on_the_way[seat.switch] = true
+    if skeleton.map.is_hub_at(seat.branch) { _ = branches.add(seat.branch) }
+  }
+
+  List.filled_by(is_unsure.size, switch => {
+    seat = skeleton.seats[switch]
+    switch == 0 or is_on_the_way[switch] or is_unsure[seat.switch] or branches.has(seat.branch)
   })
 }
 
-inline fn Digest.note(edit self, skeleton: Skeleton, side: Side, device: Device) {
-  entry = Entry { switch: skeleton.device(side.switch), port: port_of(skeleton, side), device }
-  @entries[Int(@scopes[device])].push(entry)
-}
-
-// Adds what these frames showed, leaving out most entries that a neighbor's imply.
-pub fn Digest.add_frames(edit self, frames: Frames, from: Size) {
-  if from == frames.senders.size { return }
+// Adds what these frames showed, leaving out most entries that a neighbor's imply. Returns the
+// narrowest scope that has all that was added.
+pub fn Digest.add_frames(edit self, frames: Frames, from: Size) -> Scope {
+  var scope = Scope.placing, found = List<Entry>()
   var ports = copy frames.first_ports
   untaught = List
     .filled_by(ports.size, switch => u32(switch))
     .filter(switch => not is_taught(@neighbors[switch], ports[switch], ports))
   for frame in from..frames.senders.size {
     device = frames.senders[frame]
-    edit entries = @entries[Int(@scopes[device])]
     for turn in frames.turns_of(frame) { ports[turn.switch] = turn.port }
 
     // Since the first frame, only a switch that has turned, or one that it faces, can have lost
@@ -126,22 +183,25 @@ pub fn Digest.add_frames(edit self, frames: Frames, from: Size) {
         if ports[neighbor.switch] != neighbor.port_back {
           has_teacher = true
         } else if not is_taught(@neighbors[neighbor.switch], neighbor.port_back, ports) {
-          entries.push(Entry { switch: neighbor.switch, port: neighbor.port_back, device })
+          found.push(Entry { switch: neighbor.switch, port: neighbor.port_back, device })
         }
       }
 
-      if not has_teacher { entries.push(Entry { switch: turn.switch, port, device }) }
+      if not has_teacher { found.push(Entry { switch: turn.switch, port, device }) }
     }
 
     for switch in untaught {
       port = ports[switch] else continue
       if port == frames.first_ports[switch] and not is_taught(@neighbors[switch], port, ports) {
-        entries.push(Entry { switch, port, device })
+        found.push(Entry { switch, port, device })
       }
     }
 
     for turn in frames.turns_of(frame) { ports[turn.switch] = frames.first_ports[turn.switch] }
+    while found.pop() is some(entry) { scope = scope.or_wider(add(edit @entries, @scopes, entry)) }
   }
+
+  scope
 }
 
 // Returns true if a neighbor on the port has the sender on one of its far ports, or is the sender.
@@ -157,13 +217,19 @@ pub fn Digest.excerpt(self, scope: Scope) -> Excerpt {
     devices.push(u32(device))
   }
 
-  inventory = Inventory { ..@inventory, device_count: devices.size }
+  switch_count = devices.partition_point(device => @inventory.is_switch(device))
+  inventory = Inventory { switch_count, device_count: devices.size }
   tables = Tables.of_parts(inventory, @entries[..Int(scope) + 1], device => numbers[device])
-  Excerpt { scope, tables, devices }
+
+  // Only switches that haven't been left out since can be in the excerpt.
+  last_map = (if scope is :placing { @last_map[..] } else { @last_full_map[..] })
+    .filter(uplink => Int(@scopes[uplink.switch]) <= Int(scope))
+    .map(uplink => Uplink { ..uplink, switch: numbers[uplink.switch] })
+  Excerpt { scope, tables, devices, last_map }
 }
 
 // Guesses the order of a layout's heads. It's that of the last map, turned to hang from the anchor.
-pub fn Digest.likely_order(self, stances: [Stance]) -> List<Device> {
+pub fn Excerpt.likely_order(self, stances: [Stance]) -> List<Device> {
   var turned = List<Device>(), rest = List<Device>()
   for rank, Uplink { switch, port } in @last_map {
     is_turned = rank == 0 or (port is not none and port != stances[switch].uplink)

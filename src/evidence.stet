@@ -16,4 +16,8 @@ pub data Inventory { switch_count: Size, device_count: Size } where switch_count
 
 pub fn Inventory.is_switch(self, device: Device) -> Bool { device < @switch_count }
 
+pub fn Inventory.switches(self) -> List<Device> {
+  List.filled_by(@switch_count, switch => u32(switch))
+}
+
 pub fn Inventory.is_host(self, node: u32) -> Bool { @switch_count <= node < @device_count }

@@ -92,6 +92,16 @@ pub inline fn Sightings.home(self, skeleton: Skeleton, host: Device) -> Side? {
   if @homes[host].switch < skeleton.count() { @homes[host] } else { none }
 }
 
+// Passes on all that's been kept, which implies every entry about a host.
+pub inline fn Sightings.for_each(self, skeleton: Skeleton, visit: fn(Device, Side)) {
+  for host in skeleton.count()..u32(@homes.size) {
+    if @home(skeleton, host) is some(side) { visit(host, side) }
+  }
+
+  for sighting in @witnessed { visit(sighting.host, sighting.side) }
+  for sighting in @spent { visit(sighting.host, sighting.side) }
+}
+
 inline fn for_each_host(sightings: [Sighting], visit: fn(Device, [Sighting])) {
   var start = 0
   for end in 1..=sightings.size {

@@ -40,7 +40,7 @@ pub fn solve(tables: Tables, edit retries: Retries) -> Outcome {
 
 pub fn search_for_tree(tables: Tables, census: Census, edit retries: Retries) -> Outcome {
   var search = Search.new(tables, census)
-  switches = List.filled_by(tables.inventory.switch_count, switch => u32(switch))
+  switches = tables.inventory.switches()
   loop {
     order = layout.likely_order(search.stances, switches)
     map = Layout.new(tables, search.stances, order).wiring() catch stuck {

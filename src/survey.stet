@@ -1,6 +1,6 @@
 // Maps a branch in rounds: deduce what's possible, send the frames that will teach the most, and
 // collect what the switches learned.
-import ./anchoring
+import ./anchoring { Anchoring }
 import ./certainty { Knowledge }
 import ./chart { Chart, NoChart, Verdict }
 import ./digest { Digest, Excerpt, Scope }
@@ -9,7 +9,7 @@ import ./frames { Frames }
 import ./layout { Layout }
 import ./network { Network }
 import ./solver { Retries }
-import ./tables { Census, Tables }
+import ./tables { Census, Stance, Tables }
 import ./wiring { Wiring }
 
 // Entries are only ever added. If a frame shows that one was stale, the two are a conflict.
@@ -45,55 +45,80 @@ pub fn Survey.run(edit self, max_frames: Size, max_retries: Size) -> Chart {
   tested claim @frames.senders.starts_with(old @frames.senders)
 
   census = Census.new(@tables) catch impossible { fail NoChart.contradictory([impossible.switch]) }
-  loop {
-    // One frame from the anchor makes guessing needless, so don't search while one can be sent.
-    may_ask_anchor = @senders.size < max_frames and not @senders.has(census.anchor)
-    with_frames = if @frames.senders.is_empty() {
-      none
-    } else {
-      some(@tables.plus(@frames.entries()))
-    }
-
-    tables = with_frames else @tables
-    map = @first_map(
-      tables,
-      census,
-      if may_ask_anchor { 0 } else { max_retries },
-    ) catch :undecided {
-      if not may_ask_anchor { fail NoChart.undecided }
-      @test([census.anchor])
-      continue
-    }
-
-    knowledge = Knowledge.new(map, tables)
-    verdict = Verdict.new(knowledge, not @frames.senders.is_empty())
-    senders = @not_yet_asked(verdict.next_senders, max_frames)
-    if senders.is_empty() { return Chart.checked(map, verdict, @tables, @frames) }
-
-    var digest = Digest.new(knowledge, verdict.doubts)
-    scope = @test_and_digest(senders, verdict, edit digest)
-    if not @frames.senders.is_empty() { return @continue_from(digest, scope, census, max_frames) }
+  match take @run_first_round(census, max_frames, max_retries) {
+    :finished(found) => found
+    :digested(digest, scope) => @run_later_rounds(digest, scope, census, max_frames)
   }
 }
 
-// Runs the later rounds, each on as few devices as it can. No scope means that nothing's in doubt.
-fn Survey.continue_from(
+// No scope means that nothing is in doubt any more.
+type Progress = finished(Chart) | digested(Digest, Scope?)
+
+// This is the only round that sees every entry.
+fn Survey.run_first_round(
+  edit self,
+  census: Census,
+  max_frames: Size,
+  max_retries: Size,
+) -> Progress {
+  // One frame from the anchor makes guessing needless, so don't search while one can be sent.
+  var first_map: Wiring? = none
+  if @frames.senders.is_empty() {
+    may_ask = @senders.size < max_frames
+    first_map = @search(census, if may_ask { 0 } else { max_retries }) catch :undecided {
+      if not may_ask { fail NoChart.undecided }
+      if not @senders.has(census.anchor) { @test([census.anchor]) }
+      if @frames.senders.is_empty() { some(@search(census, max_retries)) } else { none }
+    }
+  }
+
+  with_frames = if first_map is none { some(@tables.plus(@frames.entries())) } else { none }
+  tables = with_frames else @tables
+  map = take first_map else {
+    var anchoring = Anchoring.new(@tables, census)
+    stances = anchoring.stances(@frames)
+    @lay_out(tables, stances, layout.likely_order(stances, tables.inventory.switches()))
+  }
+
+  knowledge = Knowledge.new(map, tables)
+  verdict = Verdict.new(knowledge, not @frames.senders.is_empty())
+  senders = @not_yet_asked(verdict.next_senders, max_frames)
+  if senders.is_empty() {
+    return :finished(Chart.checked(map, verdict, @tables, @frames))
+  }
+
+  var digest = Digest.new(knowledge, verdict.doubts)
+  scope = @test_and_digest(senders, verdict, edit digest)
+  if @frames.senders.is_empty() {
+    return :finished(Chart.checked(map, verdict, @tables, @frames))
+  }
+
+  :digested(digest, scope)
+}
+
+fn Survey.search(self, census: Census, max_retries: Size) -> Wiring {
+  var retries = Retries { left: max_retries }
+  chart.map_of(solver.search_for_tree(@tables, census, edit retries))
+}
+
+// Each round works with as few devices as it can.
+fn Survey.run_later_rounds(
   edit self,
   take digest: Digest,
   first_scope: Scope?,
   census: Census,
   max_frames: Size,
 ) -> Chart {
-  var next_scope = first_scope
+  var next_scope = first_scope, anchoring = Anchoring.new(@tables, census)
   while next_scope is some(wanted) {
     scope: Scope = if @senders.size < max_frames { wanted } else { :whole }
     excerpt = digest.excerpt(scope)
-    map = @anchored_map(excerpt.tables, census, digest)
+    map = @lay_out_excerpt(excerpt, edit anchoring)
     knowledge = Knowledge.new(map, excerpt.tables)
     verdict = Verdict.new(knowledge, has_heard_a_frame: true)
     senders =
       @not_yet_asked(verdict.next_senders.map(sender => excerpt.devices[sender]), max_frames)
-    if scope is :switches and not senders.any(sender => @tables.inventory.is_switch(sender)) {
+    if scope is :placing and not senders.any(sender => @tables.inventory.is_switch(sender)) {
       next_scope = :doubts
     } else if senders.is_empty() {
       if scope is :whole { return Chart.checked(map, verdict, @tables, @frames) }
@@ -101,11 +126,11 @@ fn Survey.continue_from(
     } else {
       digest.update(excerpt, knowledge, verdict.doubts)
       next_scope = @test_and_digest(senders, verdict, edit digest)
-        else if scope is :switches { :doubts } else { none }
+        else if scope is :placing { :doubts } else { none }
     }
   }
 
-  map = @anchored_map(digest.excerpt(:whole).tables, census, digest)
+  map = @lay_out_excerpt(digest.excerpt(:whole), edit anchoring)
   Chart.checked(map, Verdict.settled(map), @tables, @frames)
 }
 
@@ -125,26 +150,23 @@ fn Survey.test_and_digest(
 ) -> Scope? {
   earlier_count = @frames.senders.size
   @test(senders)
-  digest.add_frames(@frames, from: earlier_count)
+  scope = digest.add_frames(@frames, from: earlier_count)
   if @frames.senders.size - earlier_count == verdict.doubts.count(count => count > 0) {
     return none
   }
 
-  if @tables.inventory.is_switch(senders[0]) { :switches } else { :doubts }
+  if @tables.inventory.is_switch(senders[0]) { scope } else { scope.or_wider(:doubts) }
 }
 
-// The tables have to hold all that was collected.
-fn Survey.first_map(self, tables: Tables, census: Census, max_retries: Size) -> Wiring {
-  if not @frames.senders.is_empty() { return @anchored_map(tables, census, none) }
-  var retries = Retries { left: max_retries }
-  chart.map_of(solver.search_for_tree(tables, census, edit retries))
+fn Survey.lay_out_excerpt(self, excerpt: Excerpt, edit anchoring: Anchoring) -> Wiring {
+  every_stance = anchoring.stances(@frames)
+  stances =
+    excerpt.devices[..excerpt.tables.inventory.switch_count].map(switch => every_stance[switch])
+  @lay_out(excerpt.tables, stances, excerpt.likely_order(stances))
 }
 
-// A frame has to have been heard. The tables have to imply all that was collected of their devices.
-fn Survey.anchored_map(self, tables: Tables, census: Census, digest: read Digest?) -> Wiring {
-  stances = anchoring.stances(@tables, census, @frames)
-  order = digest?.likely_order(stances)
-    else layout.likely_order(stances, List.filled_by(stances.size, switch => u32(switch)))
+// The tables have to imply all that was collected about their devices.
+fn Survey.lay_out(self, tables: Tables, stances: [Stance], order: [Device]) -> Wiring {
   Layout.new(tables, stances, order).wiring() catch _ {
     // Which switches are blamed depends on the entries themselves, and not just what they imply.
     var retries = Retries { left: 0 }

@@ -33,7 +33,6 @@ pub fn Tables.of(inventory: Inventory, take entries: List<Entry>) -> Tables {
   Tables.of_parts(inventory, [entries], device => device)
 }
 
-// Switches have to keep their numbers.
 pub fn Tables.of_parts(
   inventory: Inventory,
   parts: [List<Entry>],
@@ -41,7 +40,7 @@ pub fn Tables.of_parts(
 ) -> Tables {
   var ends = List.filled(inventory.switch_count, u32(0)), total: u32 = 0
   for part in parts {
-    for entry in part { ends[entry.switch] += 1 }
+    for entry in part { ends[renumber(entry.switch)] += 1 }
   }
 
   for edit end in ends { total += replace(edit end, total) }
@@ -49,7 +48,7 @@ pub fn Tables.of_parts(
   var devices = List.filled(total, u32(0)), ports = List.filled(total, u32(0))
   for part in parts {
     for entry in part {
-      edit end = ends[entry.switch]
+      edit end = ends[renumber(entry.switch)]
       (devices[end], ports[end]) = (renumber(entry.device), entry.port)
       end += 1
     }
@@ -147,6 +146,7 @@ pub data ImpossibleTable { switch: Device }
 pub type Census {
   pub readonly anchor: Device,  // The device that the most switches know. A switch knows itself.
   pub readonly is_anchor_in_every_table: Bool,
+  pub readonly is_in_a_table: List<Bool>,
   repeats: List<Entry>,  // These are in order of switch.
 }
 
@@ -162,11 +162,13 @@ pub fn Census.new(tables: Tables) -> Census {
     whole.repeats.extend(part.repeats)
   }
 
+  is_in_a_table = whole.table_counts.map(count => count > 0)
   for edit count in whole.table_counts[..tables.inventory.switch_count] { count += 1 }
   anchor = whole.table_counts.find_max_by(count => count) else panic("a branch has a device")
   Census {
     anchor: u32(anchor),
     is_anchor_in_every_table: whole.table_counts[anchor] == tables.inventory.switch_count,
+    is_in_a_table,
     repeats: take whole.repeats,
   }
 }
