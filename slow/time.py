@@ -1,22 +1,25 @@
 #!/usr/bin/env python3
 # Times builds on generated branches, and checks that they all print the same.
 #   slow/time.py PROGRAM...
-import hashlib, os, subprocess, sys, tempfile, time
+import os, statistics, subprocess, sys, tempfile, time
 
 SIZES = [(200, 5000), (1000, 20000), (2000, 50000), (2000, 5000)]
 SEEDS = [1, 2, 3]
 
 
-def measure(command):
-    """Returns the median time in ms, the peak memory in MB, and a hash of the output."""
-    done = subprocess.run(["/usr/bin/time", "-f", "%M", *command], capture_output=True, check=True)
-    times = []
-    while sum(times) < 0.5:
-        start = time.perf_counter()
-        subprocess.run(command, stdout=subprocess.DEVNULL, check=True)
-        times.append(time.perf_counter() - start)
-    median = sorted(times)[len(times) // 2]
-    return median * 1000, int(done.stderr) / 1024, hashlib.sha256(done.stdout).digest()
+def measure(programs, arguments):
+    """Returns each program's median time in ms and peak memory in MB. They take turns, since the
+    machine's speed drifts."""
+    runs = [subprocess.run(["/usr/bin/time", "-f", "%M", program, *arguments], capture_output=True,
+                           check=True) for program in programs]
+    assert len({run.stdout for run in runs}) == 1, "the outputs differ"
+    times = [[] for _ in programs]
+    while sum(map(sum, times)) < 0.5 * len(programs):
+        for program, own in zip(programs, times):
+            start = time.perf_counter()
+            subprocess.run([program, *arguments], stdout=subprocess.DEVNULL, check=True)
+            own.append(time.perf_counter() - start)
+    return [(statistics.median(own) * 1000, int(run.stderr) / 1024) for own, run in zip(times, runs)]
 
 
 programs = sys.argv[1:] or [os.environ["PROGRAM"]]
@@ -28,10 +31,8 @@ with tempfile.TemporaryDirectory() as folder:
                 recipe = f"generate --switches {switches} --hosts {hosts} --seed {seed}"
                 subprocess.run([programs[0], *recipe.split()], stdout=out, check=True)
         for title, options in [("frames", []), ("tables", ["--max-frames", "0"])]:
-            line, outputs = f"{switches:5} x {hosts:5} {title}", set()
-            for program in programs:
-                times, peaks, hashes = zip(*(measure([program, "map", *options, f]) for f in files))
-                line += f" | {sum(times) / len(times):7.1f} ms {max(peaks):6.1f} MB"
-                outputs.add(hashes)
+            line = f"{switches:5} x {hosts:5} {title}"
+            for results in zip(*(measure(programs, ["map", *options, file]) for file in files)):
+                times, peaks = zip(*results)
+                line += f" | {statistics.mean(times):7.1f} ms {max(peaks):6.1f} MB"
             print(line, flush=True)
-            assert len(outputs) == 1, "the outputs differ"

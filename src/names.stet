@@ -39,11 +39,15 @@ pub fn Names.select(self, numbers: [u32]) -> Names {
   Names { keys, long_names }
 }
 
-// A hash table of names. A slot has one more than a name's number, or 0 if it's free.
+// A hash table of names. A slot has a name's number. A free one has 0, so a search for the first
+// name finds it where any other search gives up, and that name needs no slot of its own.
 pub type Dictionary { pub readonly names: Names, slots: List<u32>, shift: Int where 0 <= it < 64 }
 
-pub fn Dictionary.new() -> Dictionary {
-  Dictionary { names: Names {}, slots: List.filled(1 << 10, 0), shift: 64 - 10 }
+pub fn Dictionary.new(first_name: [u8]) -> Dictionary {
+  require 0 < first_name.size <= max_short_size
+
+  names = Names { keys: [first_name.load_le64_padded()] }
+  Dictionary { names, slots: List.filled(1 << 10, 0), shift: 64 - 10 }
 }
 
 const odd_multiplier: u64 = 0x9e37_79b9_7f4a_7c15
@@ -62,13 +66,18 @@ inline fn Dictionary.first_slot(self, hash: u64) -> Int { Int((hash *% odd_multi
 
 inline fn Dictionary.search(self, hash: u64, matches: fn(Key) -> Bool) -> u32? {
   var slot = @first_slot(hash)
-  while @slots[slot] != 0 {
-    number = @slots[slot] - 1
+  loop {
+    number = @slots[slot]
     if matches(@names.keys[number]) { return number }
+    if number == 0 { return none }
     slot = (slot + 1) & (@slots.size - 1)
   }
+}
 
-  none
+// Looks in just one slot, with no branch. Returns a number, and whether it's this short name's.
+pub inline fn Dictionary.guess(self, key: Key) -> (u32, Bool) {
+  number = @slots[@first_slot(key)]
+  (number, @names.keys[number] == key)
 }
 
 pub inline fn Dictionary.find_short(self, key: Key) -> u32? { @search(key, other => other == key) }
@@ -98,7 +107,7 @@ fn Dictionary.add(edit self, key: Key) -> u32 {
   } else {
     @slots = List.filled(4 * @slots.size, 0)
     @shift -= 2
-    for each_number in 0..=number { @place(each_number) }
+    for each_number in 1..=number { @place(each_number) }
   }
 
   number
@@ -108,7 +117,7 @@ inline fn Dictionary.place(edit self, number: u32) {
   key = @names.keys[number]
   var slot = @first_slot(if key < long_flag { key } else { key & ~index_bits })
   while @slots[slot] != 0 { slot = (slot + 1) & (@slots.size - 1) }
-  @slots[slot] = number + 1
+  @slots[slot] = number
 }
 
 pub fn Dictionary.into_names(take self) -> Names { take @names }

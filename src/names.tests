@@ -1,7 +1,8 @@
 import random
 
 test "names of every size are numbered in order, and can be read back" (seed: Int) {
-  var rng = random.new(seed), dictionary = Dictionary.new(), plain = Map<Text, u32>()
+  var rng = random.new(seed), dictionary = Dictionary.new("7"), plain = Map<Text, u32>()
+  plain["7"] = 0
   for _ in 0..1500 {
     name = "{"é".repeat(rng.below(3))}{"x".repeat(rng.below(3) * 6)}{rng.below(300)}"
     next = u32(plain.size)

@@ -15,9 +15,9 @@ pub type Splitter {
   problem: Problem? = none,
 }
 
-// These words get the first numbers.
+// These words get the first numbers. There has to be one, and the first has to be a short one.
 pub fn Splitter.new(keywords: [Text]) -> Splitter {
-  var dictionary = Dictionary.new()
+  var dictionary = Dictionary.new(keywords[0])
   for keyword in keywords { _ = dictionary.number(keyword) }
   Splitter { dictionary }
 }
@@ -150,18 +150,15 @@ fn Splitter.add_block(edit self, text: [u8], pieces: [Piece]) {
   @blocks.push(Block { words, line_ends })
 }
 
-simd fn look_up_words(dictionary: Dictionary, text: [u8], edit words: [u32]) -> Found {
-  var found = Found {}, count = 0
-  for_each_64(text, (at, starts, line_feeds) => {
-    var feeds = line_feeds, rest = starts
-    while feeds != 0 {
-      found.line_ends.push(u32(count + (starts & ~feeds & (feeds - 1)).count_ones()))
-      feeds &= feeds - 1
-    }
-
-    while rest != 0 {
-      offset = at + rest.trailing_zeros()
-      rest &= rest - 1
+fn look_up_words(dictionary: Dictionary, text: [u8], edit words: [u32]) -> Found {
+  var found = Found { line_ends: find_words(text, edit words) }
+  for start in 0..words.size by 64 {
+    edit batch = words[start..min(start + 64, words.size)]
+    var missed = guess_words(dictionary, text, edit batch)
+    while missed != 0 {
+      index = missed.trailing_zeros()
+      missed &= missed - 1
+      offset = batch[index]
       known = if short_key(text, offset) is some(key) {
         dictionary.find_short(key)
       } else {
@@ -169,16 +166,63 @@ simd fn look_up_words(dictionary: Dictionary, text: [u8], edit words: [u32]) -> 
       }
 
       if known is some(number) {
-        words[count] = number
+        batch[index] = number
       } else {
-        found.new_words.push(NewWord { index: u32(count), offset: u32(offset) })
+        found.new_words.push(NewWord { index: u32(start + index), offset })
       }
-
-      count += 1
     }
-  })
+  }
 
   found
+}
+
+// Fills in where each word begins, and returns how many words come before each line feed.
+simd fn find_words(text: [u8], edit offsets: [u32]) -> List<u32> {
+  require text.size < 1 << 32
+
+  var line_ends = List<u32>(), count = 0
+  for_each_64(text, (at, starts, line_feeds) => {
+    var feeds = line_feeds, rest = starts, next = count
+    while feeds != 0 {
+      line_ends.push(u32(count + (starts & ~feeds & (feeds - 1)).count_ones()))
+      feeds &= feeds - 1
+    }
+
+    // A loop that stops at the last word would be mispredicted, so write a dozen whatever there
+    // are. The spare ones are overwritten.
+    if next <= offsets.size - 12 {
+      for edit offset in offsets[next..next + 12] {
+        offset = u32.wrap(at + rest.trailing_zeros())
+        rest &= rest -% 1
+      }
+
+      next += 12
+    }
+
+    while rest != 0 {
+      offsets[next] = u32(at + rest.trailing_zeros())
+      rest &= rest - 1
+      next += 1
+    }
+
+    count += starts.count_ones()
+  })
+
+  line_ends
+}
+
+// Replaces most words' offsets with their numbers, and returns a mask of the others.
+simd fn guess_words(dictionary: Dictionary, text: [u8], edit words: [u32]) -> u64 {
+  require words.size <= 64
+
+  var missed: u64 = 0
+  for index, edit word in words {
+    (number, is_right) = dictionary.guess(short_key(text, word) else 0)
+    word = if is_right { number } else { word }
+    missed |= u64(not is_right) << index
+  }
+
+  missed
 }
 
 const low_bits: u64 = 0x0101_0101_0101_0101

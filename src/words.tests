@@ -1,7 +1,7 @@
 import random
 
 fn split(batches: [List<u8>]) -> List<List<Text>> {
-  var splitter = Splitter.new([]), lines = List<List<Text>>()
+  var splitter = Splitter.new(["a"]), lines = List<List<Text>>()
   for batch in batches { splitter.add(batch) }
   (vocabulary, blocks) = splitter.finish()
   for block in blocks {
