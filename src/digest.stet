@@ -230,11 +230,16 @@ pub fn Digest.excerpt(self, scope: Scope) -> Excerpt {
 
 // Guesses the order of a layout's heads. It's that of the last map, turned to hang from the anchor.
 pub fn Excerpt.likely_order(self, stances: [Stance]) -> List<Device> {
-  var turned = List<Device>(), rest = List<Device>()
+  var turned = List<Device>(), rest = List<Device>(), leaves = List<Device>()
   for rank, Uplink { switch, port } in @last_map {
-    is_turned = rank == 0 or (port is not none and port != stances[switch].uplink)
-    if is_turned { turned.push(switch) } else { rest.push(switch) }
+    if stances[switch].below_count == 1 {
+      leaves.push(switch)
+    } else if rank == 0 or (port is not none and port != stances[switch].uplink) {
+      turned.push(switch)
+    } else {
+      rest.push(switch)
+    }
   }
 
-  turned.reversed() + rest
+  turned.reversed() + rest + leaves
 }

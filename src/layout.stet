@@ -37,6 +37,8 @@ pub type Layout {
   tour: List<Device>,  // Each cluster is a slice of this, with its head first.
   stops: List<u32>,    // Where each switch is in the tour.
   joined: List<Device> = [],
+  last_wrong_head: Device? = none,
+  is_peeling: Bool = false,
 }
 
 // A cluster's head is most often the switch with the most below it, so that one is tried first.
@@ -61,11 +63,20 @@ pub fn likely_order(stances: [Stance], switches: [Device]) -> List<Device> {
 pub fn Layout.new(tables: Tables, stances: [Stance], order: [Device]) -> Layout {
   from tables, stances
 
-  var layout = Layout.draft(tables, stances, order)
+  var layout = Layout.draft(tables, stances, order), explored_until = 0
   for stop in 0..order.size {
     head = layout.tour[stop]
     if layout.fits(head) and layout.outranks_rivals(head) { continue }
+    end = stop + layout.clusters[head].size
     if layout.replace_head(head) is some(switches) { fail Stuck { switches } }
+
+    // Peeling in order of rank is slow. The same clusters end up stuck in any order, so it only
+    // matters if there are several, or none.
+    if layout.is_peeling and stop >= explored_until {
+      var trial = copy layout
+      if trial.stuck_clusters(stop, end) is [switches] { fail Stuck { switches } }
+      explored_until = end
+    }
   }
 
   layout
@@ -75,12 +86,17 @@ pub fn Layout.new(tables: Tables, stances: [Stance], order: [Device]) -> Layout 
 // subset of the switches is stuck just if its share of the result is.
 pub fn stuck_among(tables: Tables, stances: [Stance], switches: [Device]) -> List<Device> {
   var layout = Layout.draft(tables, stances, likely_order(stances, switches))
-  var stuck = List<Device>(), stop = 0
-  while stop < switches.size {
-    head = layout.tour[stop]
-    if not layout.fits(head) and layout.replace_head(head) is some(cluster) {
-      stuck.extend(cluster)
+  layout.stuck_clusters(0, switches.size).flatten()
+}
+
+// Goes through part of the tour, taking any head that fits.
+fn Layout.stuck_clusters(edit self, start: Int, end: Int) -> List<List<Device>> {
+  var stuck = List<List<Device>>(), stop = start
+  while stop < end {
+    head = @tour[stop]
+    if not @fits(head) and @replace_head(head) is some(cluster) {
       stop += cluster.size
+      stuck.push(cluster)
     } else {
       stop += 1
     }
@@ -240,37 +256,36 @@ fn Layout.might_head(self, switch: Device, head: Device) -> Bool {
 fn Layout.replace_head(edit self, wrong: Device) -> List<Device>? {
   (start, seat) = (@stops[wrong], @clusters[wrong].seat)
   switches = @switches_of(wrong).list()
-  var candidates = List<Device>(), passed_over = List<Device>(), has_failed = false
+  var candidates = List<Device>(), passed_over = List<Device>()
   for switch in switches {
     if @might_head(switch, wrong) { candidates.push(switch) } else { passed_over.push(switch) }
   }
 
-  for head in candidates.sorted_by(switch => rank(@stances, switch)) {
-    // The switches that were passed over stay under any later head, so it can't divide their
-    // clusters either. That's much quicker to test than joining all the rest.
-    if has_failed { @join(head) }
-    if not (has_failed and @clusters[head].is_divided) {
-      order = [head] + switches.filter(other => other != head)
-      @join_again(switches, order)
-      if not @clusters[head].is_divided {
-        @plan_tour(order, start, seat)
-        return none
-      }
-
-      @join_again(switches, passed_over)
-      @join(head)
-      has_failed = true
+  // If one head is put back time after time, others are being peeled off a cluster that's probably
+  // stuck. Guess that all the candidates will be. That also tests them all at once.
+  @is_peeling = replace(edit @last_wrong_head, wrong) == wrong
+  candidates.sort_by(switch => rank(@stances, switch))
+  while candidates.first() is some(head) {
+    var order = if @is_peeling { copy candidates } else { [head] }
+    if @is_peeling {
+      order.extend(passed_over)
+    } else {
+      order.append(switches.filter(other => other != head))
     }
 
-    passed_over.push(head)
+    @release(switches)
+    for switch in reverse order { @join(switch) }
+    if not @clusters[head].is_divided {
+      @plan_tour(order, start, seat)
+      return none
+    }
+
+    passed_over.replace_range(0, 0, candidates.filter(switch => @clusters[switch].is_divided))
+    candidates.retain(switch => not @clusters[switch].is_divided)
+    @is_peeling = true
   }
 
   switches.sorted_by(switch => rank(@stances, switch))
-}
-
-fn Layout.join_again(edit self, cluster: [Device], order: [Device]) {
-  @release(cluster)
-  for switch in reverse order { @join(switch) }
 }
 
 inline fn Layout.seat_of(self, device: Device) -> End? {

@@ -3,6 +3,7 @@
 // The address that the most switches know, the anchor, is put at the top. That gives those switches
 // their uplinks, and if it's all of them, one layout settles the matter. For the others the problem
 // is NP-hard, so their uplinks are guessed, and a guess that gets a layout stuck is replaced.
+import parallel
 import ./evidence { Device, Port }
 import ./layout { Layout, Stuck }
 import ./tables { Census, Stance, Tables }
@@ -114,39 +115,52 @@ fn Search.get_past(edit self, stuck: Stuck, edit retries: Retries) -> Outcome? {
 // last switch of the shortest start that's stuck is needed, and so on for those before it.
 fn Search.narrow(self, take suspects: List<Device>) -> List<Device> {
   // The last one that's needed is most often among the first guesses, and the others come early.
-  var needed = List<Device>(), next = suspects.count(switch => not @guess_of.has(switch))
-  next = min(next, suspects.size - 1)
-  var is_stuck = List.filled(@stances.size, false)
+  var needed = List<Device>(), is_stuck = List.filled(@stances.size, false)
+  var least = min(suspects.count(switch => not @guess_of.has(switch)), suspects.size - 1)
   while suspects.last() is some(last) {
     var too_few = -1, stride = 1
     while too_few + 1 < suspects.size {
-      var kept = suspects[..next].list()
-      kept.extend(needed)
-      stuck = layout.stuck_among(@tables, @stances, kept)
-      if stuck.is_empty() {
-        too_few = next
-      } else {
+      counts = counts_to_try(least, suspects.size, stride)
+      results = parallel.map(counts, count => {
+        var kept = suspects[..count].list()
+        kept.extend(needed)
+        layout.stuck_among(@tables, @stances, kept)
+      })
+
+      first_stuck = results.find_where(stuck => not stuck.is_empty()) else results.size
+      if first_stuck > 0 { too_few = counts[first_stuck - 1] }
+      if results.get(first_stuck) is some(stuck) {
         is_stuck.fill(false)
         for switch in stuck { is_stuck[switch] = true }
         if too_few > 0 {
           too_few = suspects[..too_few].count(switch => is_stuck[switch])
         }
 
-        suspects = suspects[..next].filter(switch => is_stuck[switch])
+        suspects = suspects[..counts[first_stuck]].filter(switch => is_stuck[switch])
       }
 
-      next = min(too_few + stride, (too_few + suspects.size) / 2)
-      stride *= 2
+      least = too_few + 1
+      stride = min(stride * 16, suspects.size)
     }
 
     found = suspects.pop() else break
     needed.insert(0, found)
 
     // In a long run of needed switches, such as a ring, each then takes one test.
-    next = if found == last { suspects.size - 1 } else { 0 }
+    least = if found == last { suspects.size - 1 } else { 0 }
   }
 
   needed
+}
+
+// Picks a few numbers from `least` up to `limit`. They're spread evenly once the stride is long.
+fn counts_to_try(least: Int, limit: Int, stride: Int) -> List<Int> {
+  var counts = List.filled_by(4, index => {
+    least + min(stride * [1, 2, 6, 16][index] - 1, (limit - least) * (index + 1) / 5)
+  })
+
+  counts.dedup()
+  counts
 }
 
 fn Search.is_stuck(self, switches: [Device]) -> Bool {
