@@ -264,6 +264,6 @@ pub fn from_words(take splitter: Splitter) -> Branch {
 
 pub fn parse(text: Str) -> Branch {
   var splitter = new_splitter()
-  splitter.add(text)
+  splitter.begin(text)
   from_words(splitter)
 }

@@ -3,6 +3,7 @@
 //
 // Reads a branch's address tables, and prints how its switches are cabled.
 import cli
+import cores
 import io
 import system
 import ./branch { Branch }
@@ -13,6 +14,7 @@ import ./network { Network, Simulator }
 import ./report { Report }
 import ./survey { Survey }
 import ./wiring { Wiring }
+import ./words { Draft }
 
 // Works out how a branch's switches are cabled, from their address tables.
 type Command =
@@ -54,24 +56,52 @@ fn print_with(exit: Exit, write: fn(fn([u8]) fails io.Error) fails io.Error) -> 
 
 fn print(text: Str, exit: Exit) -> Exit { print_with(exit, add => add(text)) }
 
-const batch_size = 256 * 1024
+const batch_size = 48 * 1024
 
-// Only a batch of lines is in memory at a time.
-fn read_branch(file: cli.FileOrDash?) -> Branch {
-  var input = io.reader_or_stdin(file?.path()), splitter = branch.new_splitter()
+// Gives out a file in batches of whole lines, until its allowance of them is used up.
+type Batches { input: io.Reader, allowance: Int = 1, has_ended: Bool = false }
+
+fn Batches.next(edit self) -> List<u8>? {
+  if @has_ended or @allowance == 0 { return none }
+  @allowance -= 1
   var wanted = batch_size
-  while input.fill(wanted) >= wanted {
-    last_feed = input.buffered().find_last('\n') else {
-      wanted *= 2
-      continue
+  while @input.fill(wanted) >= wanted {
+    if @input.buffered()[..wanted].find_last('\n') is some(last) {
+      batch = @input.buffered()[..last + 1].list()
+      @input.skip(last + 1)
+      return batch
     }
 
-    splitter.add(input.buffered()[..last_feed + 1])
-    input.skip(last_feed + 1)
-    wanted = batch_size
+    wanted *= 2
   }
 
-  splitter.add(input.buffered())
+  @has_ended = true
+  @input.buffered().list()
+}
+
+// Splits the batches on all cores. New words are numbered between spells of that, which grow longer
+// once few of the words are new.
+fn read_branch(file: cli.FileOrDash?) -> Branch {
+  var batches = Batches { input: io.reader_or_stdin(file?.path()) }
+  var splitter = branch.new_splitter()
+  splitter.begin(batches.next() else [])
+  var allowance = 4
+  while not batches.has_ended {
+    batches.allowance = allowance
+    (drafts, rest) = cores.fold_stream(
+      batches,
+      Batches.next,
+      :in_order,
+      List<Draft>(),
+      batch => splitter.draft(batch),
+      (edit drafts, take draft) => drafts.push(draft),
+    )
+
+    batches = rest
+    allowance = if drafts.last()?.has_many_new_words() == true { 4 } else { allowance * 16 }
+    for draft in take drafts { splitter.add(draft) }
+  }
+
   branch.from_words(splitter)
 }
 

@@ -74,6 +74,8 @@ inline fn Dictionary.search(self, hash: u64, matches: fn(Key) -> Bool) -> u32? {
   }
 }
 
+pub inline fn Dictionary.prefetch(self, key: Key) { @slots.prefetch(@first_slot(key)) }
+
 // Looks in just one slot, with no branch. Returns a number, and whether it's this short name's.
 pub inline fn Dictionary.guess(self, key: Key) -> (u32, Bool) {
   number = @slots[@first_slot(key)]

@@ -1,6 +1,5 @@
-// Splits a file into lines and words, on all cores, and replaces each word with a number.
+// Splits a file into lines and words, and replaces each word with a number.
 import masks
-import parallel
 import ./names { Dictionary, Key, Names }
 
 // Some whole lines. Each line's words end where the next one's begin.
@@ -30,27 +29,57 @@ pub fn Splitter.finish(take self) -> (Names, List<Block>) {
 
 const byte_order_mark = "\u{feff}"
 
-// Takes the next lines of the file. Only the file's last line may lack its line feed.
-pub fn Splitter.add(edit self, lines: [u8]) {
+// Takes the first lines of the file. Here and below, only the last line of the file may lack its
+// line feed.
+pub fn Splitter.begin(edit self, lines: [u8]) {
   var text = lines
-  if @blocks.is_empty() {
-    for _ in 0..2 { text = text.strip_prefix(byte_order_mark) else text }
+  for _ in 0..2 { text = text.strip_prefix(byte_order_mark) else text }
+  @add(@draft(text))
+}
+
+// A block that lacks the words that weren't in the dictionary. Many can be drafted at once.
+pub type Draft {
+  block: Block = Block { words: [], line_ends: [] },
+  new_words: List<(u32, Key)> = [],  // Each has its index in the block.
+  new_long_words: List<u8> = [],     // These have the key 0, and each ends with a space.
+  problem: Problem? = none,          // Its line is counted from the start of the block.
+}
+
+pub fn Draft.has_many_new_words(self) -> Bool { @new_words.size * 16 > @block.words.size }
+
+pub fn Splitter.draft(self, lines: [u8]) -> Draft {
+  if is_plain(lines) { return look_up_words(@dictionary, lines) }
+  cleaned = clean(lines) catch problem { return Draft { problem } }
+  look_up_words(@dictionary, cleaned)
+}
+
+// Drafts have to be added in the order of the file.
+pub fn Splitter.add(edit self, take draft: Draft) {
+  match draft.problem {
+    some(:not_utf8) => @problem = :not_utf8
+    some(:control_character(line)) =>
+      @problem = @problem else :control_character(@line_count + line)
+    none => {}
   }
 
-  pieces = measure_pieces(text)
-  if pieces.all(piece => piece.is_plain) { return @add_block(text, pieces) }
-  cleaned = clean(text, @line_count) catch problem {
-    if @problem is none or problem is :not_utf8 { @problem = problem }
-    return
+  var long_words = draft.new_long_words.words()
+  for next, (index, key) in draft.new_words {
+    if draft.new_words.get(next + 8) is some((_, later)) { @dictionary.prefetch(later) }
+    draft.block.words[index] = if key != 0 {
+      @dictionary.number_short(key)
+    } else {
+      @dictionary.number(long_words.next() else panic("each long word was kept"))
+    }
   }
 
-  @add_block(cleaned, measure_pieces(cleaned))
+  @line_count += draft.block.line_ends.size
+  @blocks.push(take draft.block)
 }
 
 // Returns the lines without their comments. The only control characters left are white space.
-fn clean(lines: [u8], lines_before: Size) -> List<u8> {
+fn clean(lines: [u8]) -> List<u8> {
   text = lines.utf8() else fail Problem.not_utf8
-  var cleaned = List<u8>(), line_number = lines_before
+  var cleaned = List<u8>(), line_number = 0
   for line in text.trim_suffix("\n").split('\n') {
     line_number += 1
     content = line.cut('#').0
@@ -82,25 +111,6 @@ simd fn is_plain(text: [u8]) -> Bool {
   odd == 0
 }
 
-// A part of the text that doesn't cut a word in two.
-data Piece { from: Size, to: Size, word_count: Size, is_plain: Bool }
-
-const piece_size = 16 * 1024
-
-fn measure_pieces(text: [u8]) -> List<Piece> {
-  var bounds: List<Size> = [0], at: Size = 0
-  while at < text.size {
-    at = min(at + piece_size, text.size)
-    while at < text.size and text[at] > ' ' { at += 1 }
-    bounds.push(at)
-  }
-
-  parallel.filled_by(bounds.size - 1, index => {
-    (from, to) = (bounds[index], bounds[index + 1])
-    Piece { from, to, word_count: count_words(text[from..to]), is_plain: is_plain(text[from..to]) }
-  })
-}
-
 simd fn count_words(text: [u8]) -> Size {
   var count: Size = 0
   for_each_64(text, (_, starts, _) => { count += starts.count_ones() })
@@ -120,38 +130,11 @@ inline fn for_each_64(text: [u8], visit: fn(Int, u64, u64)) {
   }
 }
 
-// What's left to do for a piece. Threads can't add to the dictionary, so new words wait here.
-data Found { line_ends: List<u32> = [], new_words: List<NewWord> = [] }
-data NewWord { index: u32, offset: u32 }
-
-fn Splitter.add_block(edit self, text: [u8], pieces: [Piece]) {
-  var bounds: List<Int> = [0], line_ends = List<u32>()
-  for index, piece in pieces { bounds.push(bounds[index] + piece.word_count) }
-  var words = List.filled(bounds[pieces.size], u32(0))
-  results = parallel.map_parts(edit words, bounds, (index, edit part) => {
-    look_up_words(@dictionary, text[pieces[index].from..pieces[index].to], edit part)
-  })
-
-  for index, found in results {
-    piece = text[pieces[index].from..pieces[index].to]
-    for new in found.new_words {
-      words[bounds[index] + new.index] = if short_key(piece, new.offset) is some(key) {
-        @dictionary.number_short(key)
-      } else {
-        @dictionary.number(word_at(piece, new.offset))
-      }
-    }
-
-    for end in found.line_ends { line_ends.push(u32(bounds[index] + end)) }
-  }
-
+// The text must be clean.
+fn look_up_words(dictionary: Dictionary, text: [u8]) -> Draft {
+  var words = List.filled(count_words(text), u32(0)), draft = Draft {}
+  var line_ends = find_words(text, edit words)
   if not (text.is_empty() or text.ends_with("\n")) { line_ends.push(u32(words.size)) }
-  @line_count += line_ends.size
-  @blocks.push(Block { words, line_ends })
-}
-
-fn look_up_words(dictionary: Dictionary, text: [u8], edit words: [u32]) -> Found {
-  var found = Found { line_ends: find_words(text, edit words) }
   for start in 0..words.size by 64 {
     edit batch = words[start..min(start + 64, words.size)]
     var missed = guess_words(dictionary, text, edit batch)
@@ -159,7 +142,8 @@ fn look_up_words(dictionary: Dictionary, text: [u8], edit words: [u32]) -> Found
       index = missed.trailing_zeros()
       missed &= missed - 1
       offset = batch[index]
-      known = if short_key(text, offset) is some(key) {
+      key = short_key(text, offset) else 0
+      known = if key != 0 {
         dictionary.find_short(key)
       } else {
         dictionary.find_long(word_at(text, offset))
@@ -167,13 +151,19 @@ fn look_up_words(dictionary: Dictionary, text: [u8], edit words: [u32]) -> Found
 
       if known is some(number) {
         batch[index] = number
-      } else {
-        found.new_words.push(NewWord { index: u32(start + index), offset })
+        continue
+      }
+
+      draft.new_words.push((u32(start + index), key))
+      if key == 0 {
+        draft.new_long_words.extend(word_at(text, offset))
+        draft.new_long_words.push(' ')
       }
     }
   }
 
-  found
+  draft.block = Block { words, line_ends }
+  draft
 }
 
 // Fills in where each word begins, and returns how many words come before each line feed.

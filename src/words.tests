@@ -2,7 +2,7 @@ import random
 
 fn split(batches: [List<u8>]) -> List<List<Text>> {
   var splitter = Splitter.new(["a"]), lines = List<List<Text>>()
-  for batch in batches { splitter.add(batch) }
+  for batch in batches { splitter.add(splitter.draft(batch)) }
   (vocabulary, blocks) = splitter.finish()
   for block in blocks {
     var start: u32 = 0
@@ -42,9 +42,9 @@ test "words are those that the library finds" (seed: Int, size: u8) {
   check_split(seed, size, plain_scraps + ["é", "𝟘", "#"])
 }
 
-test "a text of several pieces loses no word where they meet" {
-  check_split(each(0..3), 5 * piece_size, each(plain_scraps, plain_scraps + ["é", "#"]))
-  check_split(1, 4 * piece_size, ["x".repeat(piece_size + 1), " y\n"])
+test "long texts and long words are split the same way" {
+  check_split(each(0..3), 20_000, each(plain_scraps, plain_scraps + ["é", "#"]))
+  check_split(1, 5000, ["x".repeat(1001), " y\n"])
 }
 
 test "bytes that aren't UTF-8 are reported ahead of an earlier control character" {
