@@ -14,8 +14,8 @@ import ./wiring { Position, Wiring }
 
 pub type Knowledge {
   pub readonly skeleton: Skeleton,
-  pub readonly known: Matrix,  // For each switch, the switches that it knows, with itself.
-  mutual: Matrix,              // The pairs of different switches that know each other.
+  pub readonly known: Matrix,   // For each switch, the switches that it knows, with itself.
+  pub readonly mutual: Matrix,  // The pairs of different switches that know each other.
   pub readonly sightings: Sightings,
 }
 
@@ -252,80 +252,4 @@ fn first_shared_in(known: Matrix, columns: Columns, a: Rank, b: Rank, arc: Arc) 
   column = try (matrix.first_in(head, index => of_a[index] & of_b[index])
     else matrix.first_in(tail, index => of_a[index] & of_b[index]))
   columns.positions[column]
-}
-
-// How far the switches are from knowing everything.
-pub data Doubts {
-  counts: List<u32>,       // For each device, how many switches don't know it.
-  all_knowing: List<u64>,  // The switches that know every device.
-}
-
-// `knowers` has to be the transpose of `known`.
-pub simd fn Knowledge.doubts(self, knowers: Matrix) -> Doubts {
-  skeleton = @skeleton
-  uncounted = u32.max_value()
-  var doubts = Doubts {
-    counts: List.filled(skeleton.map.inventory.device_count, uncounted),
-    all_knowing: matrix.new_set(skeleton.count()),
-  }
-
-  for switch in 0..skeleton.count() { matrix.add(edit doubts.all_knowing, switch) }
-  for device in 0..skeleton.count() {
-    doubts.counts[device] = doubts.note(knowers.row(skeleton.rank(device)), skeleton)
-  }
-
-  @sightings.for_each_scattered(skeleton, @mutual, (host, set) => {
-    doubts.counts[host] = doubts.note(set, skeleton)
-  })
-
-  // A switch's hosts all have the same knowers, if there's no other switch behind their ports.
-  var set = matrix.new_set(skeleton.count())
-  var usual_counts = List.filled(skeleton.count(), uncounted)
-  for host in skeleton.count()..u32(doubts.counts.size) {
-    if doubts.counts[host] != uncounted { continue }
-    home = @sightings.home(skeleton, host) else {
-      set.fill(0)
-      doubts.counts[host] = doubts.note(set, skeleton)
-      continue
-    }
-
-    (behind, _) = skeleton.switches.spans(skeleton.subtree(home.branch))
-    is_usual = behind.from == behind.to
-    if is_usual and usual_counts[home.switch] != uncounted {
-      doubts.counts[host] = usual_counts[home.switch]
-      continue
-    }
-
-    set.fill(0)
-    sightings.add_pupils(edit set, skeleton, @mutual, home)
-    matrix.add(edit set, home.switch)
-    doubts.counts[host] = doubts.note(set, skeleton)
-    if is_usual { usual_counts[home.switch] = doubts.counts[host] }
-  }
-
-  doubts
-}
-
-// Takes the switches that know a device, and returns how many don't.
-inline fn Doubts.note(edit self, knowers: [u64], skeleton: Skeleton) -> u32 {
-  matrix.keep_shared(edit @all_knowing, knowers)
-  skeleton.count() - u32(matrix.count(knowers))
-}
-
-// Returns, for each position, whether the cable to its parent is certain.
-//
-// A cable is certain if the switches at its ends know every device, and a hub's cables are if all
-// the switches on that hub do. Each other device is then known to be behind one of their other
-// ports, so it can't be in between or on the hub.
-pub fn Doubts.certain_cables(self, skeleton: Skeleton) -> List<Bool> {
-  map = skeleton.map
-  var is_settled = List.filled(map.places.size, true)
-  for switch, at in skeleton.switches.positions {
-    if matrix.has(@all_knowing, u32(switch)) { continue }
-    is_settled[at] = false
-    if map.is_hub_at(map.places[at].parent) { is_settled[map.places[at].parent] = false }
-    map.for_each_child(at, child => if map.is_hub_at(child) { is_settled[child] = false })
-  }
-
-  List.filled_by(map.places.size, at => is_settled[at] and is_settled[map.places[at].parent])
 }

@@ -1,5 +1,6 @@
 // Turns evidence into the map that's printed.
 import ./certainty { Knowledge }
+import ./doubts { Doubts }
 import ./evidence { Device }
 import ./frames { Frames }
 import ./plan
@@ -33,7 +34,7 @@ pub data Verdict {
 
 pub fn Verdict.new(knowledge: Knowledge, has_heard_a_frame: Bool) -> Verdict {
   knowers = knowledge.known.transposed()
-  var doubts = knowledge.doubts(knowers)
+  var doubts = Doubts.new(knowledge, knowers)
   is_certain = doubts.certain_cables(knowledge.skeleton)
   next_senders = plan.next_senders(knowledge.skeleton, doubts.counts, knowers, has_heard_a_frame)
   Verdict { doubts: take doubts.counts, is_certain, next_senders }

@@ -164,12 +164,31 @@ fn needed_for_placing(knowledge: Knowledge) -> List<Bool> {
 // Adds what these frames showed, leaving out most entries that a neighbor's imply. Returns the
 // narrowest scope that has all that was added.
 pub fn Digest.add_frames(edit self, frames: Frames, from: Size) -> Scope {
-  var scope = Scope.placing, found = List<Entry>()
-  var ports = copy frames.first_ports
-  untaught = List
-    .filled_by(ports.size, switch => u32(switch))
-    .filter(switch => not is_taught(@neighbors[switch], ports[switch], ports))
-  for frame in from..frames.senders.size {
+  if from == frames.senders.size { return :placing }
+  first_ports = frames.first_ports
+  untaught = @inventory.switches()
+    .filter(switch => not is_taught(@neighbors[switch], first_ports[switch], first_ports))
+  var scope = Scope.placing
+  for entries in frames.map_batches(
+    from,
+    (start, end) => @new_entries(frames, start, end, untaught),
+  ) {
+    for entry in entries { scope = scope.or_wider(add(edit @entries, @scopes, entry)) }
+  }
+
+  scope
+}
+
+// `untaught` has the switches that no neighbor told where the first sender is.
+fn Digest.new_entries(
+  self,
+  frames: Frames,
+  start: Size,
+  end: Size,
+  untaught: [Device],
+) -> List<Entry> {
+  var ports = copy frames.first_ports, found = List<Entry>()
+  for frame in start..end {
     device = frames.senders[frame]
     for turn in frames.turns_of(frame) { ports[turn.switch] = turn.port }
 
@@ -198,10 +217,9 @@ pub fn Digest.add_frames(edit self, frames: Frames, from: Size) -> Scope {
     }
 
     for turn in frames.turns_of(frame) { ports[turn.switch] = frames.first_ports[turn.switch] }
-    while found.pop() is some(entry) { scope = scope.or_wider(add(edit @entries, @scopes, entry)) }
   }
 
-  scope
+  found
 }
 
 // Returns true if a neighbor on the port has the sender on one of its far ports, or is the sender.

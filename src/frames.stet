@@ -69,15 +69,23 @@ pub fn Frames.entries_of(self, is_wanted: fn(Device) -> Bool) -> List<Entry> {
 
 pub fn Frames.entries(self) -> List<Entry> { @entries_of(_ => true) }
 
-const frames_per_batch = 1024
+const frames_per_batch = 256
+
+// Divides the frames from this one on into batches, and passes each one's bounds to some core.
+pub inline fn Frames.map_batches<T>(self, from: Size, work: pure fn(Size, Size) -> T) -> List<T> {
+  parallel.filled_by((@senders.size - from).ceil_div(frames_per_batch), batch => {
+    start = from + batch * frames_per_batch
+    work(start, min(start + frames_per_batch, @senders.size))
+  })
+}
 
 // Returns true if the map has each sender behind the port on which each switch heard it.
 pub fn Frames.agree_with(self, map: Wiring) -> Bool {
   first = @senders.first() else return true
   if map.ports_toward(first) != @first_ports { return false }
-  verdicts = parallel.filled_by(@senders.size.ceil_div(frames_per_batch), batch => {
+  verdicts = @map_batches(0, (start, end) => {
     var ports = copy @first_ports, agrees = true
-    for frame in batch * frames_per_batch..min((batch + 1) * frames_per_batch, @senders.size) {
+    for frame in start..end {
       for turn in @turns_of(frame) { ports[turn.switch] = turn.port }
 
       // The map's turns have to undo just those.

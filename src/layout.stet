@@ -329,7 +329,7 @@ pub fn Layout.wiring(self) -> Wiring {
   seating = @seating()
   var cables = List<Cable>(), hub_count: Size = 0, devices = List<Device>(), ends = List<End>()
   var is_above = List.filled(inventory.device_count, false)
-  cables.reserve_exact(inventory.device_count + inventory.device_count / 2)
+  cables.reserve_exact(inventory.device_count + inventory.device_count / 8)
   for first in 0..u32(inventory.device_count) {
     if not seating.is_first[first] { continue }
     seat = @seat_of(first)
@@ -349,7 +349,7 @@ pub fn Layout.wiring(self) -> Wiring {
     switches = devices[..devices.partition_point(device => device < @nobody)]
     if switches.max_by(switch => @stances[switch].below_count) is some(largest) {
       // A port that has learned nothing is a likelier place for a device than a hub is.
-      @mark_above(largest, edit is_above, true)
+      if switches.size < devices.size { @mark_hosts_above(largest, edit is_above) }
       for device in devices {
         must_stay = device == largest
           or if device < @nobody { @is_under_part_of(largest, device) } else { is_above[device] }
@@ -359,8 +359,6 @@ pub fn Layout.wiring(self) -> Wiring {
           cables.push(Cable { a: End { node: largest }, b: @lower_end(device) })
         }
       }
-
-      @mark_above(largest, edit is_above, false)
     } else {
       for host in devices { ends.push(End { node: host }) }
     }
@@ -380,9 +378,14 @@ inline fn Layout.lower_end(self, device: Device) -> End {
   End { node: device, port: if device < @nobody { @stances[device].uplink } else { none } }
 }
 
-fn Layout.mark_above(self, switch: Device, edit marks: [Bool], mark: Bool) {
+// Marks the hosts that share the switch's seat, and that it has on its uplink.
+fn Layout.mark_hosts_above(self, switch: Device, edit marks: [Bool]) {
+  seat = @clusters[switch].seat
+  upper = seat?.node else @nobody
   for run in @tables.runs_of(switch) {
     if run.port != @stances[switch].uplink { continue }
-    for device in @tables.devices(run) { marks[device] = mark }
+    for device in @tables.devices(run) {
+      if @claimants[device] == upper and @seat_of(device) == seat { marks[device] = true }
+    }
   }
 }

@@ -107,13 +107,14 @@ fn read_branch(file: cli.FileOrDash?) -> Branch {
 
 // Without a simulated branch, there's nowhere to send frames.
 fn make_chart(take real_wiring: Wiring?, edit survey: Survey, options: MapOptions) -> Chart {
+  max_frames = options.max_frames else survey.tables.inventory.device_count
   real = take real_wiring else return Chart.new(survey.tables, options.max_retries)
-  max_frames = options.max_frames else real.inventory.device_count
   with Network = Simulator.new(real) { survey.run(max_frames, options.max_retries) }
 }
 
 fn run_map(file: cli.FileOrDash?, options: MapOptions) -> Exit {
   var office = read_branch(file) catch e { return report_error(:bad_input, "{e}") }
+  if options.max_frames == 0 { office.real_wiring = none }
   real_wiring = office.real_wiring.take()
   var survey = Survey.new(office.tables)
   found = make_chart(real_wiring, edit survey, options) catch reason {

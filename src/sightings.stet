@@ -3,7 +3,7 @@
 // If two switches know each other, one learns all that the other has on its far ports. So most
 // entries say nothing that one nearer to the host doesn't, and only the rest are kept.
 import parallel
-import ./evidence { Device }
+import ./evidence { Device, Port }
 import ./matrix { Matrix }
 import ./skeleton { Columns, Rank, Side, Skeleton }
 import ./tables { Share, Tables }
@@ -35,15 +35,21 @@ fn find_homes(skeleton: Skeleton, tables: Tables) -> List<Side> {
     List.filled(tables.inventory.device_count, Side { switch: skeleton.count(), branch: 0 })
   var sockets = Sockets.new()
   for switch in 0..skeleton.count() {
-    sockets.look_at(skeleton.map, skeleton.position(switch))
     for run in tables.runs_of(skeleton.device(switch)) {
-      branch = sockets.branch(run.port) else panic("the map agrees with the tables")
-      if branch == skeleton.position(switch) { continue }
-      for device in tables.devices(run) { homes[device] = Side { switch, branch } }
+      side = side_of(skeleton, switch, run.port, edit sockets)
+      if side.branch == skeleton.position(switch) { continue }
+      for device in tables.devices(run) { homes[device] = side }
     }
   }
 
   homes
+}
+
+inline fn side_of(skeleton: Skeleton, switch: Rank, port: Port, edit sockets: Sockets) -> Side {
+  at = skeleton.position(switch)
+  if port == skeleton.map.places[at].own_port { return Side { switch, branch: at } }
+  sockets.look_at(skeleton.map, at)
+  Side { switch, branch: sockets.branch(port) else panic("the map agrees with the tables") }
 }
 
 // Returns the entries that a switch couldn't learn from the host's home.
@@ -78,9 +84,7 @@ fn far_sightings(
           and mutual.has(switch, home.switch)
           and not home.branch <= at < skeleton.map.places[home.branch].end
         if is_taught { continue }
-        sockets.look_at(skeleton.map, at)
-        branch = sockets.branch(run.port) else panic("the map agrees with the tables")
-        found.push(Sighting { host, side: Side { switch, branch } })
+        found.push(Sighting { host, side: side_of(skeleton, switch, run.port, edit sockets) })
       }
     }
   }
@@ -112,14 +116,14 @@ inline fn for_each_host(sightings: [Sighting], visit: fn(Device, [Sighting])) {
 }
 
 // Adds the switches that learn, from this one, where a host behind this port is.
-pub inline fn add_pupils(edit set: [u64], skeleton: Skeleton, mutual: Matrix, side: Side) {
+inline fn add_pupils(edit set: [u64], skeleton: Skeleton, mutual: Matrix, side: Side) {
   (head, tail) = skeleton.switches.spans(skeleton.behind(side).opposite())
   _ = matrix.add_span(edit set, mutual.row(side.switch), head)
   _ = matrix.add_span(edit set, mutual.row(side.switch), tail)
 }
 
 // Sets `knowers` to the switches that know a host. Passes on the sightings that this needed.
-inline fn find_knowers(
+pub inline fn find_knowers(
   edit knowers: [u64],
   skeleton: Skeleton,
   mutual: Matrix,
@@ -180,18 +184,33 @@ inline fn is_clique(switches: [Rank], mutual: Matrix) -> Bool {
   true
 }
 
-// Passes on the switches that know each host that has more to it than a home.
-pub simd fn Sightings.for_each_scattered(
+// Divides the hosts that have more to them than a home into parts, for a core to work on each.
+pub fn Sightings.scattered_parts(self) -> List<[Sighting]> {
+  var parts = List<[Sighting]>()
+  for sightings in [@witnessed[..], @spent[..]] {
+    var start = 0
+    while start < sightings.size {
+      var end = min(start + 1024, sightings.size)
+      while end < sightings.size and sightings[end].host == sightings[end - 1].host { end += 1 }
+      parts.push(sightings[start..end])
+      start = end
+    }
+  }
+
+  parts
+}
+
+// Passes on the switches that know each host of one of those parts.
+pub inline fn Sightings.for_each_knowers(
   self,
+  part: [Sighting],
   skeleton: Skeleton,
   mutual: Matrix,
   visit: fn(Device, [u64]),
 ) {
   var knowers = matrix.new_set(skeleton.count())
-  for sightings in [@witnessed[..], @spent[..]] {
-    for_each_host(sightings, (host, others) => {
-      find_knowers(edit knowers, skeleton, mutual, @home(skeleton, host), others, _ => {})
-      visit(host, knowers)
-    })
-  }
+  for_each_host(part, (host, others) => {
+    find_knowers(edit knowers, skeleton, mutual, @home(skeleton, host), others, _ => {})
+    visit(host, knowers)
+  })
 }

@@ -81,6 +81,11 @@ pub inline fn Skeleton.behind(self, side: Side) -> Arc {
   if side.branch == @position(side.switch) { subtree.opposite() } else { subtree }
 }
 
+// The port mustn't be the uplink.
+pub inline fn Skeleton.has_switch_behind(self, side: Side) -> Bool {
+  @switches.before[side.branch] < @switches.before[@map.places[side.branch].end]
+}
+
 pub fn Skeleton.port(self, side: Side) -> Port? {
   place = @map.places[side.branch]
   if side.branch == @position(side.switch) { place.own_port } else { place.parent_port }

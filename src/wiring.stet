@@ -68,10 +68,11 @@ fn Links.new(node_count: Size, cables: [Cable]) -> Links {
   }
 
   for node in 0..node_count { starts[node + 1] += starts[node] }
-  for link in reverse 0..items.size {
-    edit start = starts[near_end(cables, u32(link)).node]
-    start -= 1
-    items[start] = u32(link)
+  for index, cable in reverse cables {
+    starts[cable.b.node] -= 1
+    items[starts[cable.b.node]] = u32(2 * index + 1)
+    starts[cable.a.node] -= 1
+    items[starts[cable.a.node]] = u32(2 * index)
   }
 
   Links { starts, items }
@@ -147,7 +148,9 @@ pub inline fn Wiring.for_each_child(self, at: Position, visit: fn(Position)) {
   var child = at + 1
   while child < @places[at].end {
     visit(child)
-    child = @places[child].end
+
+    // Most children are hosts, and this way the processor needn't wait to learn where they end.
+    if @inventory.is_host(@places[child].node) { child += 1 } else { child = @places[child].end }
   }
 }
 
