@@ -1,3 +1,7 @@
+import random
+import ./plain/evidence as plain_evidence
+import ./plain/wiring as plain
+
 // Switches 0 and 1, hosts 2 and 3, and hub 4.
 const inventory = Inventory { switch_count: 2, device_count: 4 }
 
@@ -31,4 +35,57 @@ test "cables that aren't a tree are refused" {
   expect Wiring.new(inventory, 1, cables + [cable(4, none, 4, none)]) fails :closes_loop(4)
   expect Wiring.new(inventory, 1, cables + [cable(0, 1, 3, none)]) fails :port_in_use(4)
   expect Wiring.new(inventory, 1, cables[..3] + [cable(1, 8, 3, none)]) fails :port_in_use(3)
+}
+
+fn random_end(edit rng: random.Rng, switch_count: Size, node: Int) -> End {
+  End { node: u32(node), port: if node < switch_count { u32(rng.below(12)) } else { none } }
+}
+
+// Most of these are a tree but for a cable or two, and some have no switch.
+test "any cables give the plain version's places, or its reason" (seed: Int) {
+  var rng = random.new(seed), cables = List<Cable>()
+  (switch_count, host_count, hub_count) = (rng.below(4), 1 + rng.below(4), rng.below(3))
+  device_count = switch_count + host_count
+  nodes = List
+    .filled_by(device_count + hub_count, node => node)
+    .sorted_by(node => switch_count <= node < device_count)
+  for index in 1..nodes.size + rng.below(6) / 4 {
+    if rng.below(15) == 0 { continue }
+    upper = nodes[
+      rng.below(
+        if rng.below(15) == 0 { nodes.size } else { min(index, max(switch_count + hub_count, 1)) }
+      )
+    ]
+    var ends = [upper, nodes.get(index) else rng.below(nodes.size)]
+    rng.shuffle(edit ends)
+    cables.push(Cable {
+      a: random_end(edit rng, switch_count, ends[0]),
+      b: random_end(edit rng, switch_count, ends[1]),
+    })
+  }
+
+  rng.shuffle(edit cables)
+  plain_cables = cables.map(cable => plain.Cable {
+    a: plain.End { node: cable.a.node, port: cable.a.port },
+    b: plain.End { node: cable.b.node, port: cable.b.port },
+  })
+
+  expected = plain.Wiring.new(
+    plain_evidence.Inventory { switch_count, device_count },
+    hub_count,
+    plain_cables,
+  ).places
+      .map(
+        place => "{place.node} {place.parent} {place.end} {place.parent_port else 99} {place.own_port else 99}"
+      ) catch problem {
+    ["{problem}"]
+  }
+
+  found = Wiring.new(Inventory { switch_count, device_count }, hub_count, cables).places.map(
+    place => "{place.node} {place.parent} {place.end} {place.parent_port else 99} {place.own_port else 99}"
+  ) catch problem {
+    ["{problem}"]
+  }
+
+  expect found == expected
 }
