@@ -48,32 +48,40 @@ pub fn Report.new(branch: Branch, chart: Chart) -> Report {
 
 // Returns each port's place in the printed order.
 fn port_ranks(branch: Branch) -> List<u32> {
-  names = List.filled_by(branch.ports.size(), port => branch.ports.text(u32(port)))
-  orders = names.map(name => port_order(name))
-  var ranks = List.filled(names.size, u32(0))
-  for rank, port in orders.sorted_indexes((a, b) => a < b) { ranks[port] = u32(rank) }
+  keys = List.filled_by(branch.ports.size(), port => sort_key(branch.ports.text(u32(port))))
+  var ports = List.filled_by(keys.size, port => u32(port)), ranks = List.filled(keys.size, u32(0))
+  ports.sort_by(port => keys[port][..])
+  for rank, port in ports { ranks[port] = u32(rank) }
   ranks
 }
 
-// Names go run by run, so that Fa0/9 is before Fa0/10, and that's before Gi0/1. The whole name
-// breaks a tie, as between 01 and 1.
-fn port_order(name: Str) -> (List<RunOrder>, Str) {
-  (name.bytes.chunks_by(byte => byte.is_digit()).map(run_order), name)
-}
+// These begin each part of a key, and are less than any byte of a name.
+const end_mark: u8 = 0
+const digits_mark: u8 = 1
+const text_mark: u8 = 2
 
-// A run is all digits, or has none. UTF-8 bytes sort as their characters' codes do.
-data RunOrder { is_text: Bool, digit_count: Size, bytes: [u8] }
-
-RunOrder is Ordered
-
-// A number may be too long for any integer, but without its leading zeros, a longer one is larger.
-fn run_order(run: [u8]) -> RunOrder {
-  if not run[0].is_digit() {
-    return RunOrder { is_text: true, digit_count: 0, bytes: run }
+// Names go run by run, so that Fa0/9 is before Fa0/10, and that's before Gi0/1. A run is all
+// digits, or has none. The whole name breaks a tie, as between 01 and 1.
+fn sort_key(name: Str) -> List<u8> {
+  var key = List<u8>()
+  for run in name.bytes.chunks_by(byte => byte.is_digit()) {
+    if run[0].is_digit() {
+      // A number may be too long for any integer, but without its leading zeros, a longer one is
+      // larger.
+      digits = run[run.skip(0, "0")..]
+      key.push(digits_mark)
+      key.put_be32(u32(digits.size))
+      key.extend(digits)
+    } else {
+      // UTF-8 bytes sort as their characters' codes do.
+      key.push(text_mark)
+      key.extend(run)
+    }
   }
 
-  digits = run[run.skip(0, "0")..]
-  RunOrder { is_text: false, digit_count: digits.size, bytes: digits }
+  key.push(end_mark)
+  key.extend(name)
+  key
 }
 
 // No device's name has a space, so none can clash with a hub's.
