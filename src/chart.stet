@@ -52,7 +52,7 @@ pub fn Chart.checked(
   tables: Tables,
   frames: Frames,
 ) -> Chart {
-  tested claim result.map.explains_all(tables)
+  claim result.map.explains_all(tables)
 
   if not (map.agrees_with(tables) and frames.agree_with(map)) {
     panic("the map that was found disagrees with a table")
@@ -64,7 +64,7 @@ pub fn Chart.checked(
 
 // Maps a branch from its tables alone.
 pub fn Chart.new(tables: Tables, max_retries: Size) -> Chart {
-  tested claim if succeeds { result.map.explains_all(tables) }
+  claim if succeeds { result.map.explains_all(tables) }
 
   var retries = Retries { left: max_retries }
   map = map_of(solver.solve(tables, edit retries))

@@ -18,11 +18,24 @@ pub type Frames {
 
 pub fn Frames.new() -> Frames { Frames {} }
 
+// All that the earlier frames showed is still here, unchanged.
+pub spec fn Frames.has_kept(self, earlier: Frames) -> Bool {
+  @senders.starts_with(earlier.senders)
+    and @turns.starts_with(earlier.turns)
+    and @turn_starts.starts_with(earlier.turn_starts)
+    and (earlier.senders.is_empty() or @first_ports == earlier.first_ports)
+}
+
 // Collects what the switches learned from a round of broadcasts.
 pub fn Frames.collect(edit self, senders: [Device]) {
+  claim @has_kept(old self)
+
+  var turns = List<Turn>()
   for sender in senders {
     if @senders.first() is some(first) {
-      if not Network.compare(sender, first, edit @turns) { continue }
+      turns.clear()
+      if not Network.compare(sender, first, edit turns) { continue }
+      @turns.extend(turns)
     } else {
       @first_ports = Network.look_up(sender) else continue
     }

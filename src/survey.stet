@@ -35,14 +35,10 @@ pub fn Survey.entries_of(self, switches: [Device]) -> List<Entry> {
 }
 
 pub fn Survey.run(edit self, max_frames: Size, max_retries: Size) -> Chart {
-  tested claim if succeeds { result.map.explains_all(@tables) }
-  tested claim if succeeds {
-    every entry in @frames.entries() { result.map.explains(entry) }
-  }
-
-  tested claim @senders.size <= max(max_frames, (old @senders).size)
-  tested claim Network.broadcast.calls.size == @senders.size - (old @senders).size
-  tested claim @frames.senders.starts_with(old @frames.senders)
+  claim if succeeds { result.map.explains_all(@tables) }
+  claim @senders.size <= max(max_frames, (old @senders).size)
+  claim Network.broadcast.calls.size == @senders.size - (old @senders).size
+  claim @frames.has_kept(old @frames)
 
   census = Census.new(@tables) catch impossible { fail NoChart.contradictory([impossible.switch]) }
   match take @run_first_round(census, max_frames, max_retries) {
@@ -176,9 +172,9 @@ fn Survey.lay_out(self, tables: Tables, stances: [Stance], order: [Device]) -> W
 }
 
 fn Survey.test(edit self, senders: [Device]) {
-  tested claim @senders == old @senders + senders
-  tested claim Network.broadcast.calls.size == senders.size
-  tested claim @frames.senders.starts_with(old @frames.senders)
+  claim @senders == old @senders + senders
+  claim Network.broadcast.calls.size == senders.size
+  claim @frames.has_kept(old @frames)
 
   for sender in senders { Network.broadcast(sender) }
   @senders.extend(senders)

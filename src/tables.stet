@@ -95,12 +95,25 @@ pub fn Tables.entries_of(self, is_wanted: fn(Device) -> Bool) -> List<Entry> {
 
 pub fn Tables.entries(self) -> List<Entry> { @entries_of(_ => true) }
 
+// These two say what's in the tables, for claims.
+pub spec fn Tables.listed_runs(self, switch: Int) -> [Run] {
+  @runs.slice(@starts.get(switch) else 0, @starts.get(switch + 1) else 0) else []
+}
+
+pub spec fn Tables.listed_devices(self, run: Run) -> [Device] {
+  block = @blocks.get(run.block) else return []
+  block.slice(run.from, run.to) else []
+}
+
 pub inline fn Tables.runs_of(self, switch: Size) -> [Run] {
+  claim result == @listed_runs(switch)
+
   @runs[@starts[switch]..@starts[switch + 1]]
 }
 
 pub inline fn Tables.devices(self, run: Run) -> [Device] {
   from self
+  claim result == @listed_devices(run)
 
   @blocks[run.block][run.from..run.to]
 }
@@ -121,11 +134,20 @@ const min_entries_per_share = 16_384
 
 // Divides the switches into a few shares with about as many entries, for a core to work on each.
 pub fn Tables.shares(self) -> List<Share> {
+  claim every switch in 0..@inventory.switch_count {
+    any share in result { share.from <= switch < share.to }
+  }
+
   total = @blocks.sum(block => block.size)
   target = max(total / max_shares, min_entries_per_share)
   var shares = List<Share>(), from: Size = 0, size = 0
   if total > target {
     for switch in 0..@inventory.switch_count {
+      invariant from <= switch
+      invariant every done in 0..from {
+        any share in shares { share.from <= done < share.to }
+      }
+
       if size >= target * (shares.size + 1) {
         shares.push(Share { from, to: switch })
         from = switch

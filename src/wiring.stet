@@ -1,7 +1,7 @@
 // A tree of cables, and the check that one agrees with the switches' tables.
 import parallel
-import ./evidence { Device, Entry, Inventory, Port }
-import ./tables { Share, Tables }
+import ./evidence { Device, Inventory, Port }
+import ./tables { Run, Share, Tables }
 
 // A device or a hub. Hubs are numbered after the devices.
 pub type Node = u32
@@ -236,43 +236,124 @@ spec fn port_toward(places: [Place], from: Int, to: Int) -> Port? {
   if place.parent < to { port_toward(places, from, place.parent) } else { none }
 }
 
-pub spec fn Wiring.explains(self, entry: Entry) -> Bool {
-  @positions.get(entry.switch) is some(from)
-    and @positions.get(entry.device) is some(to)
-    and port_toward(@places, from, to) == entry.port
+spec fn Wiring.explains_run(self, tables: Tables, switch: Int, run: Run) -> Bool {
+  @positions.get(switch) is some(from) and every device in tables.listed_devices(run) {
+    @positions.get(device) is some(to) and port_toward(@places, from, to) == run.port
+  }
 }
 
+// Following the cables from each switch to each address in its table leaves by that entry's port.
 pub spec fn Wiring.explains_all(self, tables: Tables) -> Bool {
   every switch in 0..tables.inventory.switch_count {
-    every run in tables.runs_of(switch) {
-      every device in tables.devices(run) {
-        @explains(Entry { switch: u32(switch), port: run.port, device })
-      }
+    every run in tables.listed_runs(switch) { @explains_run(tables, switch, run) }
+  }
+}
+
+// Walks along the children of `top`, from this one, to the one whose subtree has the position.
+proof fn parent_is_inside(map: Wiring, top: Int, child: Int, at: Int) {
+  require 0 <= top < child <= at < map.places.size
+  require at < map.places[top].end, map.places[child].parent == top
+  claim map.places[at].parent >= top
+  decreases at - child
+
+  prove is_nested(map.places, child)
+
+  if at >= map.places[child].end {
+    parent_is_inside(map, top, map.places[child].end, at)
+  } else if at > child {
+    parent_is_inside(map, child, child + 1, at)
+  }
+}
+
+// All of a subtree is behind the port that it hangs from, and has its own subtree inside it.
+proof fn inside_is_behind_port(map: Wiring, top: Int, at: Int) {
+  require 0 <= top <= at < map.places.size, at < map.places[top].end
+  claim map.places[at].end <= map.places[top].end
+  claim if top > 0 {
+    port_toward(map.places, map.places[top].parent, at) == map.places[top].parent_port
+  }
+
+  decreases at
+
+  prove is_nested(map.places, top) and is_nested(map.places, at)
+
+  if at > top {
+    parent_is_inside(map, top, top + 1, at)
+    inside_is_behind_port(map, top, map.places[at].parent)
+  }
+}
+
+proof fn outside_is_behind_uplink(map: Wiring, top: Int, at: Int) {
+  require 0 <= top < map.places.size, 0 <= at < map.places.size, not top <= at < map.places[top].end
+  claim port_toward(map.places, top, at) == map.places[top].own_port
+  decreases at
+
+  prove is_nested(map.places, top) and is_nested(map.places, at)
+
+  if at > 0 {
+    parent = map.places[at].parent
+    if top <= parent < map.places[top].end {
+      inside_is_behind_port(map, top, parent)
+    } else {
+      outside_is_behind_uplink(map, top, parent)
     }
   }
 }
 
 pub fn Wiring.agrees_with(self, tables: Tables) -> Bool {
-  tested claim if result { @explains_all(tables) }
+  claim if result { @explains_all(tables) }
 
-  not parallel.map(tables.shares(), share => @agrees_with_share(tables, share)).has(false)
+  verdicts = parallel.map(tables.shares(), share => @agrees_with_share(tables, share))
+  verdicts.all(agrees => agrees)
 }
 
 fn Wiring.agrees_with_share(self, tables: Tables, share: Share) -> Bool {
+  claim if result {
+    every switch in share.from..share.to {
+      every run in tables.listed_runs(switch) { @explains_run(tables, switch, run) }
+    }
+  }
+
   var sockets = Sockets.new()
   for switch in share.from..share.to {
-    at = @positions[switch]
-    sockets.look_at(self, at)
+    sockets.look_at(self, @positions[switch])
     for run in tables.runs_of(switch) {
       branch = sockets.branch(run.port) else return false
-
-      // The uplink leads to all that's outside the switch's subtree, and any other port to its own.
-      size = @places[branch].end - branch
-      var inside = 0
-      for device in tables.devices(run) { inside += Int(@positions[device] -% branch < size) }
-      if inside != (if branch == at { 0 } else { run.size() }) { return false }
+      if not @agrees_with_run(tables, switch, run, branch) { return false }
     }
   }
 
   true
+}
+
+// `branch` is only a hint at which cable is in the run's port.
+inline fn Wiring.agrees_with_run(
+  self,
+  tables: Tables,
+  switch: Size,
+  run: Run,
+  branch: Position,
+) -> Bool {
+  claim if result { @explains_run(tables, switch, run) }
+
+  at = @positions[switch]
+  Place { parent, parent_port, own_port, end, .. } = @places[branch]
+  if branch == at {
+    prove every to in 0..@places.size {
+      if not at <= to < end { port_toward(@places, at, to) == own_port }
+    } by {
+      if not at <= to < end { outside_is_behind_uplink(self, at, to) }
+    }
+
+    own_port == run.port
+      and tables.devices(run).all(device => (@positions[device] < at) | (@positions[device] >= end))
+  } else {
+    if branch == 0 or parent != at or parent_port != run.port { return false }
+    prove is_nested(@places, branch)
+    prove every to in branch..end { port_toward(@places, at, to) == parent_port } by {
+      inside_is_behind_port(self, branch, to)
+    }
+
+    tables.devices(run).all(device => (@positions[device] >= branch) & (@positions[device] < end))
+  }
 }

@@ -1,4 +1,5 @@
 import random
+import ./evidence { Entry }
 import ./plain/evidence as plain_evidence
 import ./plain/wiring as plain
 
