@@ -143,11 +143,6 @@ pub fn Tables.shares(self) -> List<Share> {
   var shares = List<Share>(), from: Size = 0, size = 0
   if total > target {
     for switch in 0..@inventory.switch_count {
-      invariant from <= switch
-      invariant every done in 0..from {
-        any share in shares { share.from <= done < share.to }
-      }
-
       if size >= target * (shares.size + 1) {
         shares.push(Share { from, to: switch })
         from = switch

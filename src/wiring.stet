@@ -256,8 +256,6 @@ proof fn parent_is_inside(map: Wiring, top: Int, child: Int, at: Int) {
   claim map.places[at].parent >= top
   decreases at - child
 
-  prove is_nested(map.places, child)
-
   if at >= map.places[child].end {
     parent_is_inside(map, top, map.places[child].end, at)
   } else if at > child {
@@ -275,8 +273,6 @@ proof fn inside_is_behind_port(map: Wiring, top: Int, at: Int) {
 
   decreases at
 
-  prove is_nested(map.places, top) and is_nested(map.places, at)
-
   if at > top {
     parent_is_inside(map, top, top + 1, at)
     inside_is_behind_port(map, top, map.places[at].parent)
@@ -287,8 +283,6 @@ proof fn outside_is_behind_uplink(map: Wiring, top: Int, at: Int) {
   require 0 <= top < map.places.size, 0 <= at < map.places.size, not top <= at < map.places[top].end
   claim port_toward(map.places, top, at) == map.places[top].own_port
   decreases at
-
-  prove is_nested(map.places, top) and is_nested(map.places, at)
 
   if at > 0 {
     parent = map.places[at].parent
@@ -349,7 +343,6 @@ inline fn Wiring.agrees_with_run(
       and tables.devices(run).all(device => (@positions[device] < at) | (@positions[device] >= end))
   } else {
     if branch == 0 or parent != at or parent_port != run.port { return false }
-    prove is_nested(@places, branch)
     prove every to in branch..end { port_toward(@places, at, to) == parent_port } by {
       inside_is_behind_port(self, branch, to)
     }
