@@ -1,4 +1,5 @@
 // Reads a branch file. README.md describes its lines.
+import parallel
 import ./evidence { Device, Inventory, Port }
 import ./names { Names }
 import ./tables { Run, Tables }
@@ -140,7 +141,40 @@ inline fn Reader.port(edit self, name: Word) -> Port {
 }
 
 // The words that are a table's addresses are replaced with the devices' numbers, where they lie.
-fn Reader.read_block(edit self, index: u32, edit block: Block) {
+fn Reader.read_blocks(edit self, edit blocks: [Block]) {
+  var done = List.filled(blocks.size, u32(0)), has_run_ahead = @is_a_switch_a_hub
+  for index in 0..blocks.size {
+    (device_count, run_count) = (@devices.words.size, @runs.size)
+    @read_block(u32(index), edit blocks[index], done[index])
+
+    // Devices are numbered as they're met. Once that seems to be over, all cores can go ahead.
+    if not has_run_ahead and @devices.words.size == device_count and @runs.size > run_count {
+      has_run_ahead = true
+      parallel.each_index(blocks.size, later => {
+        if later > index {
+          done[later] = number_known_addresses(@devices, edit blocks[later])
+        }
+      })
+    }
+  }
+}
+
+// Replaces a block's addresses up to the first that has no number, and returns where it stopped.
+fn number_known_addresses(devices: Numbering, edit block: Block) -> u32 {
+  var from: u32 = 0
+  for to in block.line_ends {
+    start = replace(edit from, to)
+    if to - start < 4 or keyword_of(block.words[start]) != :table { continue }
+    for offset, edit word in block.words[start + 3..to] {
+      word = devices.get(word) else return start + 3 + u32(offset)
+    }
+  }
+
+  from
+}
+
+// The addresses before `done` have been replaced already.
+fn Reader.read_block(edit self, index: u32, edit block: Block, done: u32) {
   var from: u32 = 0
   for to in block.line_ends {
     @line_number += 1
@@ -148,7 +182,7 @@ fn Reader.read_block(edit self, index: u32, edit block: Block) {
     if start == to { continue }
     keyword = keyword_of(block.words[start])
       else fail @invalid("a line can't begin with {@vocabulary.text(block.words[start])}")
-    edit words = block.words[start + 1..to]
+    words = block.words[start + 1..to]
     match keyword {
       :switch | :host | :hub => @read_names(keyword, words)
       :cable => @read_cable(words)
@@ -157,7 +191,8 @@ fn Reader.read_block(edit self, index: u32, edit block: Block) {
         switch = @device(words[0])
         run = Run { switch, port: @port(words[1]), block: index, from: start + 3, to }
         if words.size > 2 { @runs.push(run) }
-        for edit word in words[2..] { word = @device(word) }
+        if done >= to { continue }
+        for edit word in block.words[max(run.from, done)..to] { word = @device(word) }
       }
     }
   }
@@ -248,7 +283,7 @@ pub fn from_words(take splitter: Splitter) -> Branch {
   }
 
   var reader = Reader.new(vocabulary, blocks)
-  for index, edit block in blocks { reader.read_block(u32(index), edit block) }
+  reader.read_blocks(edit blocks)
 
   device_count = reader.devices.words.size
   if device_count == 0 { fail InvalidBranch { reason: "there are no devices" } }

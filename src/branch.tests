@@ -47,3 +47,19 @@ test "cables have to make a tree" {
   expect problem("table s 1 a\ncable s 1 b") == "0: no cables lead from s to a"
   expect problem("switch s\nhub h\ncable s 1 b") == "0: no cables lead from s to h"
 }
+
+test "hosts are numbered as they're met, even after blocks that had no new ones" {
+  var splitter = new_splitter()
+  for lines in [
+    "table s 1 a\n",
+    "table s 1 a\n",
+    "table s 1 a\nhost b\ntable s 2 s c b a\n",
+    "table s 3 a d c",
+  ] {
+    splitter.add(splitter.draft(lines))
+  }
+
+  branch = from_words(splitter)
+  expect texts(branch.devices) == ["s", "a", "b", "c", "d"]
+  expect branch.tables.entries().map(entry => entry.device) == [1, 1, 1, 0, 3, 2, 1, 1, 4, 3]
+}

@@ -5,6 +5,7 @@
 // - If two switches know each other, each knows all that the other knows to be beyond it.
 // - A switch can locate another by the devices that they both know.
 // The map is one of those trees, so it gives the port, and all that's kept is whether it's known.
+import parallel
 import ./matrix { Matrix, Span }
 import ./neighbors
 import ./sightings { Sightings, Witnesses }
@@ -24,28 +25,40 @@ pub fn Knowledge.new(map: Wiring, tables: Tables) -> Knowledge {
   from map
 
   skeleton = Skeleton.new(map)
-  var known = switches_in_tables(skeleton, tables)
-  for (a, b) in neighbors.mutual_pairs(skeleton, tables, known) {
-    known.add(a, b)
-    known.add(b, a)
-  }
-
   var mutual = Matrix.new(skeleton.count(), skeleton.count())
-  share_all(edit known, edit mutual, skeleton)
+  var (known, homes) = parallel.both_complete(
+    () => first_knowledge(skeleton, tables, edit mutual),
+    () => sightings.find_homes(skeleton, tables),
+  )
 
-  var sightings = Sightings.new(skeleton, tables, mutual)
+  var hosts = Sightings.new(skeleton, tables, mutual, homes)
   targets = locatable(skeleton, tables)
   loop {
-    witnesses = sightings.review(skeleton, mutual)
+    witnesses = hosts.review(skeleton, mutual)
     var locator = Locator { skeleton, known, witnesses }
 
     // Where much is unknown, it's far quicker to let what neighbors find spread first.
     var count = locator.locate_above()
     if count < skeleton.count() / 32 + 1 { count += locator.locate_all(targets) }
     known = take locator.known
-    if count == 0 { return Knowledge { skeleton, known, mutual, sightings } }
+    if count == 0 {
+      return Knowledge { skeleton, known, mutual, sightings: hosts }
+    }
+
     share_all(edit known, edit mutual, skeleton)
   }
+}
+
+// Returns what the switches know of each other by the quickest means.
+fn first_knowledge(skeleton: Skeleton, tables: Tables, edit mutual: Matrix) -> Matrix {
+  var known = switches_in_tables(skeleton, tables)
+  for (a, b) in neighbors.mutual_pairs(skeleton, tables, known) {
+    known.add(a, b)
+    known.add(b, a)
+  }
+
+  share_all(edit known, edit mutual, skeleton)
+  known
 }
 
 simd fn switches_in_tables(skeleton: Skeleton, tables: Tables) -> Matrix {

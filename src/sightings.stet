@@ -21,8 +21,12 @@ pub type Sightings {
 }
 
 // `mutual` has the pairs of switches that know each other.
-pub fn Sightings.new(skeleton: Skeleton, tables: Tables, mutual: Matrix) -> Sightings {
-  homes = find_homes(skeleton, tables)
+pub fn Sightings.new(
+  skeleton: Skeleton,
+  tables: Tables,
+  mutual: Matrix,
+  take homes: List<Side>,
+) -> Sightings {
   var witnessed = parallel
     .map(tables.shares(), share => far_sightings(skeleton, tables, mutual, homes, share))
     .flatten()
@@ -30,7 +34,7 @@ pub fn Sightings.new(skeleton: Skeleton, tables: Tables, mutual: Matrix) -> Sigh
   Sightings { homes, witnessed }
 }
 
-fn find_homes(skeleton: Skeleton, tables: Tables) -> List<Side> {
+pub fn find_homes(skeleton: Skeleton, tables: Tables) -> List<Side> {
   var homes =
     List.filled(tables.inventory.device_count, Side { switch: skeleton.count(), branch: 0 })
   var sockets = Sockets.new()
