@@ -130,47 +130,64 @@ inline fn for_each_64(text: [u8], visit: fn(Int, u64, u64)) {
   }
 }
 
-// The text must be clean.
+const piece_size = 16 * 1024
+
+// The text must be clean. It's taken a piece at a time, so that offsets are small however long a
+// line is.
 fn look_up_words(dictionary: Dictionary, text: [u8]) -> Draft {
-  var words = List.filled(count_words(text), u32(0)), draft = Draft {}
-  var line_ends = find_words(text, edit words)
-  if not (text.is_empty() or text.ends_with("\n")) { line_ends.push(u32(words.size)) }
-  for start in 0..words.size by 64 {
-    edit batch = words[start..min(start + 64, words.size)]
-    var missed = guess_words(dictionary, text, edit batch)
-    while missed != 0 {
-      index = missed.trailing_zeros()
-      missed &= missed - 1
-      offset = batch[index]
-      key = short_key(text, offset) else 0
-      known = if key != 0 {
-        dictionary.find_short(key)
-      } else {
-        dictionary.find_long(word_at(text, offset))
-      }
-
-      if known is some(number) {
-        batch[index] = number
-        continue
-      }
-
-      draft.new_words.push((u32(start + index), key))
-      if key == 0 {
-        draft.new_long_words.extend(word_at(text, offset))
-        draft.new_long_words.push(' ')
-      }
+  var words = List.filled(count_words(text), u32(0)), draft = Draft {}, from = 0, count = 0
+  while from < text.size {
+    var to = min(from + piece_size, text.size)
+    while to < text.size and text[to] > ' ' { to += 1 }
+    end = find_words(text[from..to], count, edit words, edit draft.block.line_ends)
+    for start in count..end by 64 {
+      draft.look_up(dictionary, text[from..], start, edit words[start..min(start + 64, end)])
     }
+
+    (from, count) = (to, end)
   }
 
-  draft.block = Block { words, line_ends }
+  if not (text.is_empty() or text.ends_with("\n")) { draft.block.line_ends.push(u32(words.size)) }
+  draft.block.words = words
   draft
 }
 
-// Fills in where each word begins, and returns how many words come before each line feed.
-simd fn find_words(text: [u8], edit offsets: [u32]) -> List<u32> {
-  require text.size < 1 << 32
+// Replaces some words' offsets with their numbers. `start` is the first one's index in the block.
+inline fn Draft.look_up(
+  edit self,
+  dictionary: Dictionary,
+  text: [u8],
+  start: Int,
+  edit words: [u32],
+) {
+  var missed = guess_words(dictionary, text, edit words)
+  while missed != 0 {
+    index = missed.trailing_zeros()
+    missed &= missed - 1
+    offset = words[index]
+    key = short_key(text, offset) else 0
+    known = if key != 0 {
+      dictionary.find_short(key)
+    } else {
+      dictionary.find_long(word_at(text, offset))
+    }
 
-  var line_ends = List<u32>(), count = 0
+    if known is some(number) {
+      words[index] = number
+      continue
+    }
+
+    @new_words.push((u32(start + index), key))
+    if key == 0 {
+      @new_long_words.extend(word_at(text, offset))
+      @new_long_words.push(' ')
+    }
+  }
+}
+
+// Fills in where each word begins, from index `first`, and returns the index after the last one.
+simd fn find_words(text: [u8], first: Int, edit offsets: [u32], edit line_ends: List<u32>) -> Int {
+  var count = first
   for_each_64(text, (at, starts, line_feeds) => {
     var feeds = line_feeds, rest = starts, next = count
     while feeds != 0 {
@@ -198,7 +215,7 @@ simd fn find_words(text: [u8], edit offsets: [u32]) -> List<u32> {
     count += starts.count_ones()
   })
 
-  line_ends
+  count
 }
 
 // Replaces most words' offsets with their numbers, and returns a mask of the others.

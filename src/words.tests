@@ -43,8 +43,8 @@ test "words are those that the library finds" (seed: Int, size: u8) {
 }
 
 test "long texts and long words are split the same way" {
-  check_split(each(0..3), 20_000, each(plain_scraps, plain_scraps + ["é", "#"]))
-  check_split(1, 5000, ["x".repeat(1001), " y\n"])
+  check_split(each(0..3), 3 * piece_size, each(plain_scraps, plain_scraps + ["é", "#"]))
+  check_split(1, 4 * piece_size, ["x".repeat(piece_size + 1), " y\n"])
 }
 
 test "bytes that aren't UTF-8 are reported ahead of an earlier control character" {

@@ -1,5 +1,5 @@
 #!/usr/bin/env python3
-# Maps a branch of 10,500 devices with the built program, and checks the printed text against the
+# Maps branches of 10,500 and 52,000 devices with the built program, and checks the printed text against the
 # branch file with code of its own.
 import collections, os, re, subprocess
 
@@ -76,3 +76,9 @@ assert len(conflict) <= 12
 run("map", "\n".join(conflict), exit_code=1)
 for spared in conflict:
     run("map", "\n".join(line for line in conflict if line != spared))
+
+# The largest branch is the real wiring too, given test frames.
+branch = run("generate --switches 2000 --hosts 50000 --seed 2")
+real = segments([parse_cable(line) for line in branch.splitlines() if line.startswith("cable")])
+output = run("map --list", branch)
+assert segments(printed_cables(output, "certain")) == real and not printed_cables(output, "guess")
