@@ -82,33 +82,44 @@ a comment. The `cable` lines are optional, and are hidden from the mapper. Witho
 simulation, so no frames are sent.
 
 ## Speed
-| Generated branch | Test frames | Time |
-|-|-:|-:|
-| 200 switches and 5,000 hosts, with nothing aged out | 34 | 0.1 s |
-| The same, with a fifth of the entries aged out | 1,020 | 0.1 s |
-| 1,000 switches and 20,000 hosts, likewise | 4,256 | 2 s |
-| 2,000 switches and 50,000 hosts, likewise | 10,635 | 7 s, in 2 GB |
+| Generated branch, with a fifth of the entries aged out | Test frames | With them | Tables alone |
+|-|-:|-:|-:|
+| 200 switches and 5,000 hosts | 1,020 | 8 ms, in 5 MB | 7 ms, in 5 MB |
+| 1,000 switches and 20,000 hosts | 4,256 | 29 ms, in 12 MB | 19 ms, in 10 MB |
+| 2,000 switches and 50,000 hosts | 10,635 | 65 ms, in 25 MB | 53 ms, in 19 MB |
+| 2,000 switches and 5,000 hosts | 1,967 | 78 ms, in 13 MB | 164 ms, in 12 MB |
+
+The frames are for seed 1. The rest is from `slow/time.py tmp/wiremap`, over three seeds, on four
+cores of a shared machine. With nothing aged out, the first branch takes 34 frames.
 
 Most of those frames can't be avoided: if a host's own switch has forgotten it, only a frame from
 that host shows which port it's in.
 
 If no frame can be sent and no address is in every table, finding a tree is NP-hard, and takes a
-search. That's usually quick, but took 20 s for 3,000 switches with thin tables, and can take many
-minutes for a chain of hundreds. It gives up after `--max-retries` wrong guesses. One broadcast from
+search. That's usually quick, but took 3 s for 3,000 switches with thin tables, and can take far
+longer for a chain of hundreds. It gives up after `--max-retries` wrong guesses. One broadcast from
 any device makes the search needless.
 
+Only the first round reads every entry. It leaves a digest of the few that imply the rest
+(src/digest.stet), and later rounds work with just the devices that are still in doubt.
+
 ## What's proved and what's tested
-- **Checked on every run:** the map is one tree that has each device once, and it agrees with every
-  entry collected. The check of the entries is proved to match following the cables from each
-  switch.
-- **Proved:** a survey never drops an entry, and never sends more frames than its limit.
+- **Checked on every run:** the printed map is one tree that has each device once, and it agrees
+  with every entry collected. It's proved that if a map passes the check of the file's tables, then
+  following its cables from a switch to an address leaves by the port that the table gives. The
+  check of the entries from test frames is only tested, and so is that a good map passes both.
+- **Proved:** a survey never sends more frames than its limit, and never drops or changes what it
+  has collected. Collecting a frame's entries is only tested.
+- **Tested against the plain version** in src/plain, which is the mapper before it was tuned: the
+  same output and exit code, on generated, odd and damaged files of up to 140 switches.
 - **Tested against a list of every possible tree,** on branches of up to six devices: a tree is
   found just when there is one, a certain cable is in every tree that agrees with the entries, a
   conflict rules out every tree and needs each of its entries, and enough frames reveal the real
   wiring.
 - **Tested against the real wiring** of generated branches, of up to 10,500 devices: the printed map
-  agrees with the tables, certain cables are real, and few frames are sent.
+  agrees with the tables, certain cables are real, and few frames are sent. With 52,000 devices and
+  test frames, the map is the real wiring.
 - **Tested against a slow model of the rule,** on made-up names in shuffled files: the order of a
   switch's ports in the drawing, in the list and in a conflict. It's also tested that reversing
   that order changes no cable, mark, test frame or entry of a conflict.
-- Reading the file, printing the map and the simulator are only tested.
+- Reading the file into tables, printing the map and the simulator are only tested.

@@ -19,7 +19,8 @@ def measure(programs, arguments):
             start = time.perf_counter()
             subprocess.run([program, *arguments], stdout=subprocess.DEVNULL, check=True)
             own.append(time.perf_counter() - start)
-    return [(statistics.median(own) * 1000, int(run.stderr) / 1024) for own, run in zip(times, runs)]
+    peaks = [int(run.stderr) / 1024 for run in runs]
+    return [(statistics.median(own) * 1000, peak) for own, peak in zip(times, peaks)]
 
 
 programs = sys.argv[1:] or [os.environ["PROGRAM"]]

@@ -42,6 +42,10 @@ fn random_end(edit rng: random.Rng, switch_count: Size, node: Int) -> End {
   End { node: u32(node), port: if node < switch_count { u32(rng.below(12)) } else { none } }
 }
 
+fn describe(numbers: [Int], parent_port: Port?, own_port: Port?) -> Text {
+  "{numbers} {parent_port else 99} {own_port else 99}"
+}
+
 // Most of these are a tree but for a cable or two, and some have no switch.
 test "any cables give the plain version's places, or its reason" (seed: Int) {
   var rng = random.new(seed), cables = List<Cable>()
@@ -77,13 +81,13 @@ test "any cables give the plain version's places, or its reason" (seed: Int) {
     plain_cables,
   ).places
       .map(
-        place => "{place.node} {place.parent} {place.end} {place.parent_port else 99} {place.own_port else 99}"
+        place => describe([place.node, place.parent, place.end], place.parent_port, place.own_port)
       ) catch problem {
     ["{problem}"]
   }
 
   found = Wiring.new(Inventory { switch_count, device_count }, hub_count, cables).places.map(
-    place => "{place.node} {place.parent} {place.end} {place.parent_port else 99} {place.own_port else 99}"
+    place => describe([place.node, place.parent, place.end], place.parent_port, place.own_port)
   ) catch problem {
     ["{problem}"]
   }

@@ -1,6 +1,6 @@
 #!/usr/bin/env python3
-# Maps branches of 10,500 and 52,000 devices with the built program, and checks the printed text against the
-# branch file with code of its own.
+# Maps branches of 10,500 and 52,000 devices with the built program, and checks the printed text
+# against the branch file with code of its own.
 import collections, os, re, subprocess
 
 
