@@ -18,6 +18,11 @@ pub type Survey {
   pub readonly frames: Frames = Frames.new(),
   pub readonly senders: List<Device> = [],
 }
+  // No device is asked twice.
+  claim @senders.all_distinct(sender => sender)
+
+// The devices that have been asked to broadcast during the call that a claim is about, in order.
+spec fn broadcasters() -> [Device] { Network.broadcast.calls.map(call => call.args.sender) }
 
 pub fn Survey.new(tables: Tables) -> Survey { Survey { tables } }
 
@@ -37,7 +42,7 @@ pub fn Survey.entries_of(self, switches: [Device]) -> List<Entry> {
 pub fn Survey.run(edit self, max_frames: Size, max_retries: Size) -> Chart {
   claim if succeeds { result.map.explains_all(@tables) }
   claim @senders.size <= max(max_frames, (old @senders).size)
-  claim Network.broadcast.calls.size == @senders.size - (old @senders).size
+  claim @senders == old @senders + broadcasters()
   claim @frames.has_kept(old @frames)
 
   census = Census.new(@tables) catch impossible { fail NoChart.contradictory([impossible.switch]) }
@@ -57,6 +62,8 @@ fn Survey.run_first_round(
   max_frames: Size,
   max_retries: Size,
 ) -> Progress {
+  claim @senders == old @senders + broadcasters()
+
   // One frame from the anchor makes guessing needless, so don't search while one can be sent.
   var first_map: Wiring? = none
   if @frames.senders.is_empty() {
@@ -105,6 +112,8 @@ fn Survey.run_later_rounds(
   census: Census,
   max_frames: Size,
 ) -> Chart {
+  claim @senders == old @senders + broadcasters()
+
   var next_scope = first_scope, anchoring = Anchoring.new(@tables, census)
   while next_scope is some(wanted) {
     scope: Scope = if @senders.size < max_frames { wanted } else { :whole }
@@ -131,9 +140,19 @@ fn Survey.run_later_rounds(
 }
 
 fn Survey.not_yet_asked(self, wanted: [Device], max_frames: Size) -> List<Device> {
-  asked = Set.of(@senders)
-  var senders = wanted.filter(sender => not asked.has(sender))
-  senders.truncate(max(max_frames - @senders.size, 0))
+  claim (@senders + result).all_distinct(sender => sender)
+  claim @senders.size + result.size <= max(max_frames, @senders.size)
+
+  // Only the limit keeps a wanted device from being asked.
+  claim @senders.size + result.size >= max_frames
+    or every sender in wanted { @senders.has(sender) or result.has(sender) }
+
+  var asked = Set.of(@senders), senders = List<Device>()
+  for sender in wanted {
+    if @senders.size + senders.size >= max_frames { break }
+    if asked.add(sender) { senders.push(sender) }
+  }
+
   senders
 }
 
@@ -144,6 +163,9 @@ fn Survey.test_and_digest(
   verdict: Verdict,
   edit digest: Digest,
 ) -> Scope? {
+  proved require (@senders + senders).all_distinct(sender => sender)
+  claim @senders == old @senders + senders and broadcasters() == senders
+
   earlier_count = @frames.senders.size
   @test(senders)
   scope = digest.add_frames(@frames, from: earlier_count)
@@ -172,8 +194,9 @@ fn Survey.lay_out(self, tables: Tables, stances: [Stance], order: [Device]) -> W
 }
 
 fn Survey.test(edit self, senders: [Device]) {
+  proved require (@senders + senders).all_distinct(sender => sender)
   claim @senders == old @senders + senders
-  claim Network.broadcast.calls.size == senders.size
+  claim broadcasters() == senders
   claim @frames.has_kept(old @frames)
 
   for sender in senders { Network.broadcast(sender) }

@@ -90,3 +90,10 @@ test "if the switches learn nothing, nobody is asked twice" (seed: u32) with Net
   _ = survey.run(max_frames: 100, max_retries: 10_000)
   expect Set.of(survey.senders).size == Network.broadcast.calls.size
 }
+
+test "a device that's wanted twice is asked once" with Network = Deaf {} {
+  tables = model.random_world(1).evidence.tables()
+  var survey = Survey.new(tables)
+  survey.test([2])
+  expect survey.not_yet_asked([1, 2, 1, 0, 3], max_frames: 3) == [1, 0]
+}
