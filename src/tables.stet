@@ -138,6 +138,8 @@ pub fn Tables.shares(self) -> List<Share> {
     any share in result { share.from <= switch < share.to }
   }
 
+  claim every share in result { share.to <= @inventory.switch_count }
+
   total = @blocks.sum(block => block.size)
   target = max(total / max_shares, min_entries_per_share)
   var shares = List<Share>(), from: Size = 0, size = 0

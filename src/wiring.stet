@@ -1,4 +1,6 @@
 // A tree of cables, and the check that one agrees with the switches' tables.
+part proofs/wiring
+
 import parallel
 import ./evidence { Device, Inventory, Port }
 import ./tables { Run, Share, Tables }
@@ -33,7 +35,12 @@ pub type Wiring {
     inventory.device_count <= places.size,
     places.size > 0 and places[0].end == places.size,
     every at in 0..places.size { is_nested(places, at) },
-    every node, at in positions { at < places.size and places[at].node == node }
+    every node, at in positions { at < places.size and places[at].node == node },
+    every at in 1..places.size {
+      places[at].end == at + 1 or not inventory.is_host(places[at].node)
+    },
+    ports_are_distinct(places)
+  claim has_one_cable_per_port(@places)
 
 // A subtree lies within its parent's, and is followed by its next sibling's if there's room. If it
 // has more than one place, the second is a child.
@@ -45,6 +52,72 @@ inline fn is_nested(places: [Place], at: Size) -> Bool {
   parent < at
     and end <= places[parent].end <= places.size
     and (end == places[parent].end or places[end].parent == parent)
+}
+
+// The cable above this position is in this port of the switch.
+spec fn is_plugged(places: [Place], cable: Int, switch: Int, port: Port) -> Bool {
+  place = places.get(cable) else return false
+  if cable == switch { return place.own_port == port }
+  cable > 0 and place.parent == switch and place.parent_port == port
+}
+
+spec fn has_one_cable_in_each(places: [Place], switch: Int, below: Int) -> Bool {
+  every a in 0..below {
+    every b in 0..below {
+      every port: Port {
+        if is_plugged(places, a, switch, port) and is_plugged(places, b, switch, port) { a == b }
+      }
+    }
+  }
+}
+
+spec fn has_one_cable_per_port(places: [Place]) -> Bool {
+  every switch in 0..places.size { has_one_cable_in_each(places, switch, places.size) }
+}
+
+spec fn is_tree(places: [Place]) -> Bool {
+  places.size > 0
+    and places[0].end == places.size
+    and every at in 0..places.size { is_nested(places, at) }
+}
+
+fn ports_are_distinct(places: [Place]) -> Bool {
+  require places.size > 0 and places[0].end == places.size
+  require every at in 0..places.size { is_nested(places, at) }
+  claim if result { has_one_cable_per_port(places) }
+
+  var users = List<Int>()  // For each port, the last position that has a cable in it.
+  for at, place in places {
+    invariant every switch in 0..at { has_one_cable_in_each(places, switch, places.size) }
+
+    if place.end == at + 1 { continue }
+    if place.own_port is some(port) { _ = note_use(edit users, port, at) }
+    var child = at + 1
+    while child < place.end {
+      invariant at < child <= place.end and (child == place.end or places[child].parent == at)
+      invariant has_one_cable_in_each(places, at, child)
+      invariant every cable in 0..child {
+        every port: Port {
+          if is_plugged(places, cable, at, port) { users.get(port) == at }
+        }
+      }
+
+      if places[child].parent_port is some(port) and not note_use(edit users, port, at) {
+        return false
+      }
+
+      proof subtree_is_closed(places, child)
+      child = places[child].end
+    }
+  }
+
+  true
+}
+
+// Returns false if the position was already the port's last user.
+inline fn note_use(edit users: List<Int>, port: Port, at: Size) -> Bool {
+  if port >= users.size { users.grow_to(Int(port) + 1, -1) }
+  replace(edit users[port], at) != at
 }
 
 // Why some cables aren't a tree. A Size is a position in the list of cables.
@@ -148,10 +221,15 @@ pub inline fn Wiring.for_each_child(self, at: Position, visit: fn(Position)) {
   var child = at + 1
   while child < @places[at].end {
     visit(child)
-
-    // Most children are hosts, and this way the processor needn't wait to learn where they end.
-    if @inventory.is_host(@places[child].node) { child += 1 } else { child = @places[child].end }
+    child = @after_subtree(child)
   }
+}
+
+// Most children are hosts, and this way the processor needn't wait to learn where they end.
+inline fn Wiring.after_subtree(self, child: Position) -> Position {
+  claim if child > 0 { result == @places[child].end }
+
+  if @inventory.is_host(@places[child].node) { child + 1 } else { @places[child].end }
 }
 
 // Returns each switch's port toward the device. A switch has none toward itself.
@@ -201,13 +279,32 @@ pub fn Sockets.new() -> Sockets { Sockets { switch: none, by_port: [] } }
 
 // Sockets can only be used with one map.
 pub inline fn Sockets.look_at(edit self, map: Wiring, switch: Position) {
+  claim @switch == switch
+  claim if (old @switch) != switch { @has_cables_below(map, switch, map.places.size) }
+
   if @switch == switch { return }
   @switch = switch
   @plug(map.places[switch].own_port, Socket { switch, branch: switch })
-  map.for_each_child(switch, branch => @plug(map.places[branch].parent_port, Socket {
-    switch,
-    branch,
-  }))
+  var branch = switch + 1
+  while branch < map.places[switch].end {
+    invariant switch < branch <= map.places[switch].end
+    invariant branch == map.places[switch].end or map.places[branch].parent == switch
+    invariant @switch == switch and @has_cables_below(map, switch, branch)
+
+    @plug(map.places[branch].parent_port, Socket { switch, branch })
+    proof subtree_is_closed(map.places, branch)
+    branch = map.after_subtree(branch)
+  }
+}
+
+spec fn Sockets.has_cables_below(self, map: Wiring, switch: Position, below: Int) -> Bool {
+  every cable in 0..below {
+    every port: Port {
+      if is_plugged(map.places, cable, switch, port) {
+        @by_port.get(port) is some(socket) and socket.switch == switch and socket.branch == cable
+      }
+    }
+  }
 }
 
 inline fn Sockets.plug(edit self, port: Port?, socket: Socket) {
@@ -236,6 +333,17 @@ spec fn port_toward(places: [Place], from: Int, to: Int) -> Port? {
   if place.parent < to { port_toward(places, from, place.parent) } else { none }
 }
 
+// The same climb, for the cable that the frame leaves by. It's known by its lower end, and is -1
+// from a position to itself.
+spec fn cable_toward(places: [Place], from: Int, to: Int) -> Int {
+  decreases max(to, 0)
+
+  if from == to { return -1 }
+  place = places.get(to) else return from
+  if to == 0 or place.parent >= to { return from }
+  if place.parent == from { to } else { cable_toward(places, from, place.parent) }
+}
+
 spec fn Wiring.explains_run(self, tables: Tables, switch: Int, run: Run) -> Bool {
   @positions.get(switch) is some(from) and every device in tables.listed_devices(run) {
     @positions.get(device) is some(to) and port_toward(@places, from, to) == run.port
@@ -249,78 +357,36 @@ pub spec fn Wiring.explains_all(self, tables: Tables) -> Bool {
   }
 }
 
-// Walks along the children of `top`, from this one, to the one whose subtree has the position.
-proof fn parent_is_inside(map: Wiring, top: Int, child: Int, at: Int) {
-  require 0 <= top < child <= at < map.places.size
-  require at < map.places[top].end, map.places[child].parent == top
-  claim map.places[at].parent >= top
-  decreases at - child
-
-  if at >= map.places[child].end {
-    parent_is_inside(map, top, map.places[child].end, at)
-  } else if at > child {
-    parent_is_inside(map, child, child + 1, at)
-  }
-}
-
-// All of a subtree is behind the port that it hangs from, and has its own subtree inside it.
-proof fn inside_is_behind_port(map: Wiring, top: Int, at: Int) {
-  require 0 <= top <= at < map.places.size, at < map.places[top].end
-  claim map.places[at].end <= map.places[top].end
-  claim if top > 0 {
-    port_toward(map.places, map.places[top].parent, at) == map.places[top].parent_port
-  }
-
-  decreases at
-
-  if at > top {
-    parent_is_inside(map, top, top + 1, at)
-    inside_is_behind_port(map, top, map.places[at].parent)
-  }
-}
-
-proof fn outside_is_behind_uplink(map: Wiring, top: Int, at: Int) {
-  require 0 <= top < map.places.size, 0 <= at < map.places.size, not top <= at < map.places[top].end
-  claim port_toward(map.places, top, at) == map.places[top].own_port
-  decreases at
-
-  if at > 0 {
-    parent = map.places[at].parent
-    if top <= parent < map.places[top].end {
-      inside_is_behind_port(map, top, parent)
-    } else {
-      outside_is_behind_uplink(map, top, parent)
-    }
-  }
-}
-
 pub fn Wiring.agrees_with(self, tables: Tables) -> Bool {
-  claim if result { @explains_all(tables) }
+  claim result == @explains_all(tables)
 
   verdicts = parallel.map(tables.shares(), share => @agrees_with_share(tables, share))
   verdicts.all(agrees => agrees)
 }
 
 fn Wiring.agrees_with_share(self, tables: Tables, share: Share) -> Bool {
-  claim if result {
-    every switch in share.from..share.to {
-      every run in tables.listed_runs(switch) { @explains_run(tables, switch, run) }
-    }
+  claim result == every switch in share.from..share.to {
+    every run in tables.listed_runs(switch) { @explains_run(tables, switch, run) }
   }
 
   var sockets = Sockets.new()
   for switch in share.from..share.to {
-    sockets.look_at(self, @positions[switch])
+    invariant sockets.switch is none
+      or (switch > share.from and sockets.switch == @positions[switch - 1])
+
+    at = @positions[switch]
+    sockets.look_at(self, at)
     for run in tables.runs_of(switch) {
-      branch = sockets.branch(run.port) else return false
-      if not @agrees_with_run(tables, switch, run, branch) { return false }
+      if not @agrees_with_run(tables, switch, run, sockets.branch(run.port) else at) {
+        return false
+      }
     }
   }
 
   true
 }
 
-// `branch` is only a hint at which cable is in the run's port.
+// `branch` is the cable in the run's port. If the port has none, it can be any.
 inline fn Wiring.agrees_with_run(
   self,
   tables: Tables,
@@ -328,25 +394,31 @@ inline fn Wiring.agrees_with_run(
   run: Run,
   branch: Position,
 ) -> Bool {
-  claim if result { @explains_run(tables, switch, run) }
+  proved require switch < @positions.size and every cable in 0..@places.size {
+    if is_plugged(@places, cable, @positions[switch], run.port) { cable == branch }
+  }
+
+  claim result == @explains_run(tables, switch, run)
 
   at = @positions[switch]
+  devices = tables.devices(run)
   Place { parent, parent_port, own_port, end, .. } = @places[branch]
+  prove every to in 0..@places.size {
+    (port_toward(@places, at, to) == run.port)
+      == (is_plugged(@places, branch, at, run.port)
+        and if branch == at { not at <= to < end } else { branch <= to < end })
+  } by {
+    port_leads_behind(@places, at, to)
+    if is_plugged(@places, branch, at, run.port) and branch != at and branch <= to < end {
+      inside_is_behind_port(@places, branch, to)
+    }
+  }
+
   if branch == at {
-    prove every to in 0..@places.size {
-      if not at <= to < end { port_toward(@places, at, to) == own_port }
-    } by {
-      if not at <= to < end { outside_is_behind_uplink(self, at, to) }
-    }
-
-    own_port == run.port
-      and tables.devices(run).all(device => (@positions[device] < at) | (@positions[device] >= end))
+    if own_port != run.port { return devices.is_empty() }
+    devices.all(device => (@positions[device] < at) | (@positions[device] >= end))
   } else {
-    if branch == 0 or parent != at or parent_port != run.port { return false }
-    prove every to in branch..end { port_toward(@places, at, to) == parent_port } by {
-      inside_is_behind_port(self, branch, to)
-    }
-
-    tables.devices(run).all(device => (@positions[device] >= branch) & (@positions[device] < end))
+    if branch == 0 or parent != at or parent_port != run.port { return devices.is_empty() }
+    devices.all(device => (@positions[device] >= branch) & (@positions[device] < end))
   }
 }

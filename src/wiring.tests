@@ -94,3 +94,10 @@ test "any cables give the plain version's places, or its reason" (seed: Int) {
 
   expect found == expected
 }
+
+test "places that have two cables in one port aren't a wiring" {
+  var places = copy Wiring.new(inventory, 1, sample_cables()).places
+  expect ports_are_distinct(places)
+  places[3].parent_port = places[2].own_port
+  expect not ports_are_distinct(places)
+}

@@ -1,0 +1,70 @@
+// Lemmas about the shape of a tree of places.
+part of wiring
+
+// Walks along the children of `top`, from this one, to the one whose subtree has the position.
+proof fn parent_is_inside(places: [Place], top: Int, child: Int, at: Int) {
+  require is_tree(places)
+  require 0 <= top < child <= at < places.size
+  require at < places[top].end, places[child].parent == top
+  claim places[at].parent >= top
+  decreases at - child
+
+  if at >= places[child].end {
+    parent_is_inside(places, top, places[child].end, at)
+  } else if at > child {
+    parent_is_inside(places, child, child + 1, at)
+  }
+}
+
+// All of a subtree is behind the port that it hangs from, and has its own subtree inside it.
+proof fn inside_is_behind_port(places: [Place], top: Int, at: Int) {
+  require is_tree(places)
+  require 0 <= top <= at < places.size, at < places[top].end
+  claim places[at].end <= places[top].end
+  claim if top > 0 {
+    port_toward(places, places[top].parent, at) == places[top].parent_port
+  }
+
+  decreases at
+
+  if at > top {
+    parent_is_inside(places, top, top + 1, at)
+    inside_is_behind_port(places, top, places[at].parent)
+  }
+}
+
+// All that's below a position has its parent in that subtree too.
+proof fn subtree_is_closed(places: [Place], top: Int) {
+  require is_tree(places), 0 <= top < places.size
+  claim every at in top + 1..places[top].end { places[at].parent >= top } by {
+    parent_is_inside(places, top, top + 1, at)
+  }
+}
+
+// A frame leaves by the cable of the child whose subtree has its destination, or else by the
+// uplink.
+proof fn port_leads_behind(places: [Place], from: Int, to: Int) {
+  require is_tree(places), 0 <= from < places.size, 0 <= to < places.size
+
+  spec cable = cable_toward(places, from, to)
+  claim if from < to < places[from].end {
+    from < cable <= to
+      and to < places[cable].end
+      and places[cable].parent == from
+      and port_toward(places, from, to) == places[cable].parent_port
+  } else if from != to {
+    cable == from and port_toward(places, from, to) == places[from].own_port
+  }
+
+  decreases to
+
+  if to > 0 and from != to {
+    parent = places[to].parent
+    subtree_is_closed(places, from)
+    if from <= parent < places[from].end { inside_is_behind_port(places, from, parent) }
+    port_leads_behind(places, from, parent)
+    if from < parent < places[from].end {
+      inside_is_behind_port(places, cable_toward(places, from, parent), parent)
+    }
+  }
+}
