@@ -52,7 +52,7 @@ pub fn Chart.checked(
   tables: Tables,
   frames: Frames,
 ) -> Chart {
-  claim result.map.explains_all(tables)
+  claim result.map.explains_all(tables) and frames.are_explained_by(result.map)
 
   if not (map.agrees_with(tables) and frames.agree_with(map)) {
     panic("the map that was found disagrees with a table")

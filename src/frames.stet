@@ -5,7 +5,7 @@
 import parallel
 import ./evidence { Device, Entry, Port }
 import ./network { Network }
-import ./wiring { Turn, Wiring }
+import ./wiring { Turn, Wiring, has_turn }
 
 // Frames are numbered in the order that they were heard.
 pub type Frames {
@@ -15,6 +15,10 @@ pub type Frames {
   turn_starts: List<Size> = [0],  // Each frame's turns are from its start up to the next frame's.
   round_ends: List<Size> = [],
 }
+  claim @turn_starts.size == @senders.size + 1
+
+  // The first frame has no turns.
+  claim if @senders.is_empty() { @turns.is_empty() } else { @turn_starts[1] == 0 }
 
 pub fn Frames.new() -> Frames { Frames {} }
 
@@ -33,7 +37,6 @@ pub fn Frames.collect(edit self, senders: [Device]) {
   var turns = List<Turn>()
   for sender in senders {
     if @senders.first() is some(first) {
-      turns.clear()
       if not Network.compare(sender, first, edit turns) { continue }
       @turns.extend(turns)
     } else {
@@ -47,15 +50,53 @@ pub fn Frames.collect(edit self, senders: [Device]) {
   @round_ends.push(@senders.size)
 }
 
+spec fn Frames.listed_turns(self, frame: Int) -> [Turn] {
+  @turns.slice(@turn_starts.get(frame) else 0, @turn_starts.get(frame + 1) else 0) else []
+}
+
+// The port that a switch has after these turns.
+spec fn port_after(turns: [Turn], switch: Int, before: Port?) -> Port? {
+  claim result == before or has_turn(turns, switch)
+
+  last = turns.last() else return before
+  if last.switch == switch {
+    last.port
+  } else {
+    port_after(turns[..turns.size - 1], switch, before)
+  }
+}
+
+// The port on which a switch heard a frame. A switch has none for its own.
+pub spec fn Frames.heard_on(self, frame: Int, switch: Int) -> Port? {
+  port_after(@listed_turns(frame), switch, try @first_ports.get(switch))
+}
+
 pub inline fn Frames.turns_of(self, frame: Size) -> [Turn] {
+  claim result == @listed_turns(frame)
+
   @turns[@turn_starts[frame]..@turn_starts[frame + 1]]
 }
 
 // Returns the port on which each switch has this frame's sender.
 pub fn Frames.ports_of(self, frame: Size) -> List<Port?> {
+  claim result.size == @first_ports.size
+  claim every switch, port in result { port == @heard_on(frame, switch) }
+
   var ports = copy @first_ports
-  for turn in @turns_of(frame) { ports[turn.switch] = turn.port }
+  apply(@turns_of(frame), edit ports)
   ports
+}
+
+inline fn apply(turns: [Turn], edit ports: [Port?]) {
+  claim every switch, port in ports { port == port_after(turns, switch, (old ports)[switch]) }
+
+  for index, turn in turns {
+    invariant every switch, port in ports {
+      port == port_after(turns[..index], switch, (old ports)[switch])
+    }
+
+    ports[turn.switch] = turn.port
+  }
 }
 
 // Returns the wanted switches' entries. In each round, they go switch by switch.
@@ -92,25 +133,90 @@ pub inline fn Frames.map_batches<T>(self, from: Size, work: pure fn(Size, Size) 
   })
 }
 
-// Returns true if the map has each sender behind the port on which each switch heard it.
+spec fn Frames.is_explained(self, frame: Int, map: Wiring) -> Bool {
+  @senders.get(frame) is some(sender) and every switch in 0..map.inventory.switch_count {
+    map.port_between(switch, sender) == @heard_on(frame, switch)
+  }
+}
+
+// Following the cables from each switch to each sender leaves by the port that heard its frame.
+pub spec fn Frames.are_explained_by(self, map: Wiring) -> Bool {
+  (@senders.is_empty() or @first_ports.size == map.inventory.switch_count)
+    and every frame in 0..@senders.size { @is_explained(frame, map) }
+}
+
 pub fn Frames.agree_with(self, map: Wiring) -> Bool {
+  claim result == @are_explained_by(map)
+
   first = @senders.first() else return true
-  if map.ports_toward(first) != @first_ports { return false }
-  verdicts = @map_batches(0, (start, end) => {
-    var ports = copy @first_ports, agrees = true
-    for frame in start..end {
-      for turn in @turns_of(frame) { ports[turn.switch] = turn.port }
+  first_ports = map.ports_toward(first)
+  prove every switch, port in @first_ports { port == @heard_on(0, switch) }
+  if first_ports != @first_ports {
+    prove if first_ports.size == @first_ports.size { not @is_explained(0, map) }
+    return false
+  }
 
-      // The map's turns have to undo just those.
-      map.for_each_turn(first, @senders[frame], turn => {
-        agrees &= replace(edit ports[turn.switch], @first_ports[turn.switch]) == turn.port
-      })
-
-      for turn in @turns_of(frame) { agrees &= ports[turn.switch] == @first_ports[turn.switch] }
-    }
-
-    agrees
-  })
+  verdicts = @map_batches(0, (start, end) => @batch_agrees_with(map, start, end))
+  prove every frame in 0..@senders.size {
+    verdicts[frame / frames_per_batch] == false or @is_explained(frame, map)
+  }
 
   not verdicts.has(false)
+}
+
+fn Frames.batch_agrees_with(self, map: Wiring, start: Size, end: Size) -> Bool {
+  claim if @first_is_explained(map) {
+    result == every frame in start..end { @is_explained(frame, map) }
+  }
+
+  var ports = copy @first_ports, expected = List<Turn>()
+  for frame in start..end {
+    invariant ports == @first_ports
+    invariant if @first_is_explained(map) {
+      every earlier in start..frame { @is_explained(earlier, map) }
+    }
+
+    map.find_turns(@senders[0], @senders[frame], edit expected)
+    if not @has_turns(frame, expected, edit ports) { return false }
+  }
+
+  true
+}
+
+spec fn Frames.first_is_explained(self, map: Wiring) -> Bool {
+  @senders.first() is some(first)
+    and @first_ports.size == map.inventory.switch_count
+    and every switch, port in @first_ports { port == map.port_between(switch, first) }
+}
+
+// Returns true if the frame differs from the first by just these turns. `ports` has to be a copy of
+// the first frame's, and is again if this returns true.
+inline fn Frames.has_turns(self, frame: Size, expected: [Turn], edit ports: [Port?]) -> Bool {
+  proved require ports == @first_ports
+  claim if result { ports == @first_ports }
+  claim result
+    == (every turn in expected { @heard_on(frame, turn.switch) == turn.port }
+      and every switch, port in @first_ports {
+        has_turn(expected, switch) or @heard_on(frame, switch) == port
+      })
+
+  turns = @turns_of(frame)
+  apply(turns, edit ports)
+  if not expected.all(turn => ports[turn.switch] == turn.port) { return false }
+
+  // Undoing those has to leave no others.
+  for index, turn in expected {
+    invariant every switch, port in ports {
+      port
+        == if has_turn(expected[..index], switch) {
+          @first_ports[switch]
+        } else {
+          @heard_on(frame, switch)
+        }
+    }
+
+    ports[turn.switch] = @first_ports[turn.switch]
+  }
+
+  turns.all(turn => ports[turn.switch] == @first_ports[turn.switch])
 }

@@ -10,8 +10,8 @@ pub port Network {
   // Asks each switch which port it has the sender on. A switch has no port for itself.
   look_up(sender: Device) -> List<Port?>?
 
-  // Asks the same, but only adds the answers that differ from those about an earlier sender, which
-  // are few. Returns false if the frame was lost.
+  // Asks the same, but sets `turns` to just the answers that differ from those about an earlier
+  // sender, which are few. Returns false if the frame was lost.
   compare(sender: Device, earlier: Device, edit turns: List<Turn>) -> Bool
 }
 
@@ -32,7 +32,7 @@ pub Simulator is Network {
 
   fn compare(self, sender: Device, earlier: Device, edit turns: List<Turn>) -> Bool {
     if not (@has_sent[sender] and @has_sent[earlier]) { return false }
-    @real.for_each_turn(earlier, sender, turn => turns.push(turn))
+    @real.find_turns(earlier, sender, edit turns)
     true
   }
 }

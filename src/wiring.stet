@@ -36,6 +36,7 @@ pub type Wiring {
     places.size > 0 and places[0].end == places.size,
     every at in 0..places.size { is_nested(places, at) },
     every node, at in positions { at < places.size and places[at].node == node },
+    every at, place in places { positions.get(place.node) == at },
     every at in 1..places.size {
       places[at].end == at + 1 or not inventory.is_host(places[at].node)
     },
@@ -234,9 +235,29 @@ inline fn Wiring.after_subtree(self, child: Position) -> Position {
 
 // Returns each switch's port toward the device. A switch has none toward itself.
 pub fn Wiring.ports_toward(self, device: Device) -> List<Port?> {
+  claim result.size == @inventory.switch_count
+  claim every switch, port in result { port == @port_between(switch, device) }
+
   var ports = @positions[..@inventory.switch_count].map(at => @places[at].own_port)
   if @inventory.is_switch(device) { ports[device] = none }
-  @climb(@positions[device], top: 0, turn => { ports[turn.switch] = turn.port })
+  var turns = List<Turn>()
+  @climb(device, top: 0, edit turns)
+  prove every switch in 0..ports.size {
+    has_turn(turns, switch) or ports[switch] == @port_between(switch, device)
+  } by {
+    port_leads_behind(@places, @positions[switch], @positions[device])
+  }
+
+  for index, turn in turns {
+    invariant ports.size == @inventory.switch_count
+    invariant every switch in 0..ports.size {
+      ports[switch] == @port_between(switch, device)
+        or any later in index..turns.size { turns[later].switch == switch }
+    }
+
+    ports[turn.switch] = turn.port
+  }
+
   ports
 }
 
@@ -244,28 +265,88 @@ pub fn Wiring.ports_toward(self, device: Device) -> List<Port?> {
 // that.
 pub data Turn { switch: Device, port: Port? }
 
-// Passes on just the switches that have the two devices on different ports.
-pub inline fn Wiring.for_each_turn(self, from: Device, to: Device, visit: fn(Turn)) {
+pub spec fn has_turn(turns: [Turn], switch: Int) -> Bool {
+  any turn in turns { turn.switch == switch }
+}
+
+pub spec fn Wiring.all_lead_to(self, turns: [Turn], device: Int) -> Bool {
+  every turn in turns {
+    turn.switch < @inventory.switch_count and turn.port == @port_between(turn.switch, device)
+  }
+}
+
+// Sets `turns` to just the switches that have the two devices on different ports.
+pub fn Wiring.find_turns(self, from: Device, to: Device, edit turns: List<Turn>) {
+  claim @all_lead_to(turns, to)
+  claim every switch in 0..@inventory.switch_count {
+    has_turn(turns, switch) or @port_between(switch, from) == @port_between(switch, to)
+  }
+
+  turns.clear()
   if from == to { return }
-  target = @positions[to]
-  var top = @positions[from]
+  (source, target) = (@positions[from], @positions[to])
+  var top = source
   while not top <= target < @places[top].end {
+    invariant top <= source < @places[top].end and @all_lead_to(turns, to)
+    invariant every switch in 0..@inventory.switch_count {
+      if top < @positions[switch] <= source < @places[@positions[switch]].end {
+        has_turn(turns, switch)
+      }
+    }
+
     place = @places[top]
-    if @inventory.is_switch(place.node) { visit(Turn { switch: place.node, port: place.own_port }) }
+    proof port_leads_behind(@places, top, target)
+    proof parent_is_nearest(@places, top)
+    if @inventory.is_switch(place.node) {
+      turns.push(Turn { switch: place.node, port: place.own_port })
+    }
+
     top = place.parent
   }
 
-  @climb(target, top, visit)
-  if @inventory.is_switch(to) { visit(Turn { switch: to, port: none }) }
+  @climb(to, top, edit turns)
+  if @inventory.is_switch(to) { turns.push(Turn { switch: to, port: none }) }
+  prove every switch in 0..@inventory.switch_count {
+    has_turn(turns, switch) or @port_between(switch, from) == @port_between(switch, to)
+  } by {
+    port_leads_behind(@places, @positions[switch], source)
+    port_leads_behind(@places, @positions[switch], target)
+    if @positions[switch] < top {
+      subtree_is_one_way(@places, @positions[switch], top, source)
+      subtree_is_one_way(@places, @positions[switch], top, target)
+    }
+  }
 }
 
-// Passes on each switch above a position, up to and including the top, with its port toward it.
-inline fn Wiring.climb(self, start: Position, top: Position, visit: fn(Turn)) {
+// Adds each switch above a device, up to and including the top, with its port toward the device.
+inline fn Wiring.climb(self, device: Device, top: Position, edit turns: List<Turn>) {
+  proved require top < @places.size
+    and if device < @positions.size { top <= @positions[device] < @places[top].end }
+  proved require @all_lead_to(turns, device)
+  claim device < @positions.size and @all_lead_to(turns, device)
+  claim every switch in 0..@inventory.switch_count {
+    if has_turn(old turns, switch)
+        or top <= @positions[switch] < @positions[device] < @places[@positions[switch]].end {
+      has_turn(turns, switch)
+    }
+  }
+
+  start = @positions[device]
   var at = start
   while at != top {
+    invariant top <= at <= start < @places[at].end and @all_lead_to(turns, device)
+    invariant every switch in 0..@inventory.switch_count {
+      if has_turn(old turns, switch)
+          or at <= @positions[switch] < start < @places[@positions[switch]].end {
+        has_turn(turns, switch)
+      }
+    }
+
+    proof inside_is_behind_port(@places, at, start)
+    proof parent_is_nearest(@places, at)
     port = @places[at].parent_port
     at = @places[at].parent
-    if @is_switch_at(at) { visit(Turn { switch: @places[at].node, port }) }
+    if @is_switch_at(at) { turns.push(Turn { switch: @places[at].node, port }) }
   }
 }
 
@@ -344,10 +425,13 @@ spec fn cable_toward(places: [Place], from: Int, to: Int) -> Int {
   if place.parent == from { to } else { cable_toward(places, from, place.parent) }
 }
 
+// The port by which a frame leaves a switch for a device.
+pub spec fn Wiring.port_between(self, switch: Int, device: Int) -> Port? {
+  port_toward(@places, try @positions.get(switch), try @positions.get(device))
+}
+
 spec fn Wiring.explains_run(self, tables: Tables, switch: Int, run: Run) -> Bool {
-  @positions.get(switch) is some(from) and every device in tables.listed_devices(run) {
-    @positions.get(device) is some(to) and port_toward(@places, from, to) == run.port
-  }
+  every device in tables.listed_devices(run) { @port_between(switch, device) == run.port }
 }
 
 // Following the cables from each switch to each address in its table leaves by that entry's port.

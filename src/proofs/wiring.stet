@@ -68,3 +68,27 @@ proof fn port_leads_behind(places: [Place], from: Int, to: Int) {
     }
   }
 }
+
+// No position between a place and its parent has that place below it.
+proof fn parent_is_nearest(places: [Place], at: Int) {
+  require is_tree(places), 0 <= at < places.size
+  claim every top in 0..at {
+    if at < places[top].end { top <= places[at].parent }
+  } by {
+    subtree_is_closed(places, top)
+  }
+}
+
+// From outside a subtree, all of it lies the same way.
+proof fn subtree_is_one_way(places: [Place], from: Int, top: Int, to: Int) {
+  require is_tree(places), 0 <= from < places.size, 0 <= top <= to < places.size
+  require to < places[top].end, not top <= from < places[top].end
+  claim port_toward(places, from, to) == port_toward(places, from, top)
+  claim cable_toward(places, from, to) == cable_toward(places, from, top)
+  decreases to
+
+  if to > top {
+    subtree_is_closed(places, top)
+    subtree_is_one_way(places, from, top, places[to].parent)
+  }
+}
