@@ -4,14 +4,31 @@
 // The numbers from `from` up to, but not including, `to`.
 pub data Span { from: u32, to: u32 }
 
+spec fn Span.contains(self, number: Int) -> Bool { @from <= number < @to }
+
+// What the bits mean, for claims.
+pub spec fn holds(set: [u64], number: Int) -> Bool {
+  number >= 0 and has_bit(set.get(number / 64) else 0, number % 64)
+}
+
 // Returns an empty set, with room for the numbers below the limit.
 pub fn new_set(limit: Size) -> List<u64> { List.filled(limit.ceil_div(64), u64(0)) }
 
-pub inline fn has(set: [u64], number: u32) -> Bool { (set[number >> 6] >> (number & 63)) & 1 == 1 }
+pub inline fn has(set: [u64], number: u32) -> Bool {
+  claim result == holds(set, number)
 
-pub inline fn add(edit set: [u64], number: u32) { set[number >> 6] |= u64(1) << (number & 63) }
+  (set[number >> 6] >> (number & 63)) & 1 == 1
+}
+
+pub inline fn add(edit set: [u64], number: u32) {
+  claim every n in 0..64 * set.size { holds(set, n) == (holds(old set, n) or n == number) }
+
+  set[number >> 6] |= u64(1) << (number & 63)
+}
 
 pub inline fn remove(edit set: [u64], number: u32) {
+  claim every n in 0..64 * set.size { holds(set, n) == (holds(old set, n) and n != number) }
+
   set[number >> 6] &= ~(u64(1) << (number & 63))
 }
 
@@ -19,11 +36,23 @@ pub simd fn count(set: [u64]) -> Int { set.sum(word => word.count_ones()) }
 
 // Returns the least number in the span whose bit is set in the words that `word_at` makes.
 pub inline fn first_in(span: Span, word_at: fn(Int) -> u64) -> u32? {
+  claim if result is some(found) {
+    span.contains(found) and has_bit(word_at(found / 64), found % 64)
+  }
+
+  claim every n in span.from..(result else span.to) { not has_bit(word_at(n / 64), n % 64) }
+
   if span.from >= span.to { return none }
   last = (span.to - 1) >> 6
   var index = span.from >> 6
   var word = word_at(index) & bits_from(span.from & 63)
   while word == 0 {
+    invariant span.from / 64 <= index <= last
+    invariant every n in span.from..64 * index { not has_bit(word_at(n / 64), n % 64) }
+    invariant every bit in 0..64 {
+      has_bit(word, bit) == (has_bit(word_at(index), bit) and 64 * index + bit >= span.from)
+    }
+
     if index == last { return none }
     index += 1
     word = word_at(index)
@@ -35,53 +64,99 @@ pub inline fn first_in(span: Span, word_at: fn(Int) -> u64) -> u32? {
 
 // Adds the other set's numbers that are in the span, and returns true if any of them was new.
 pub inline fn add_span(edit set: [u64], other: [u64], span: Span) -> Bool {
-  var gained: u64 = 0
-  update_span(edit set, other, span, (own, others) => {
-    gained |= others & ~own
-    own | others
-  })
+  claim every n in 0..64 * set.size {
+    holds(set, n) == (holds(old set, n) or (span.contains(n) and holds(other, n)))
+  }
 
-  gained != 0
+  claim result == (set != old set)
+
+  update_span(edit set, other, span, is_adding: true)
 }
 
 // Removes the other set's numbers that are in the span.
 pub inline fn remove_span(edit set: [u64], other: [u64], span: Span) {
-  update_span(edit set, other, span, (own, others) => own & ~others)
+  claim every n in 0..64 * set.size {
+    holds(set, n) == (holds(old set, n) and not (span.contains(n) and holds(other, n)))
+  }
+
+  _ = update_span(edit set, other, span, is_adding: false)
 }
 
-// Passes `update` each word of the set that the span touches, and the other's bits in the span.
-inline fn update_span(edit set: [u64], other: [u64], span: Span, update: fn(u64, u64) -> u64) {
-  if span.from >= span.to { return }
+inline fn update_span(edit set: [u64], other: [u64], span: Span, is_adding: Bool) -> Bool {
+  claim every n in 0..64 * set.size {
+    holds(set, n)
+      == if span.contains(n) and holds(other, n) { is_adding } else { holds(old set, n) }
+  }
+
+  claim result == (set != old set)
+
+  if span.from >= span.to { return false }
   (first, last) = (Int(span.from >> 6), Int((span.to - 1) >> 6))
   (head, tail) = (bits_from(span.from & 63), bits_through((span.to - 1) & 63))
   if first == last {
-    set[first] = update(set[first], other[first] & head & tail)
-    return
+    return update_word(edit set[first], other[first] & head & tail, is_adding) != 0
   }
 
-  set[first] = update(set[first], other[first] & head)
+  var changed = update_word(edit set[first], other[first] & head, is_adding)
   edit middle = set[first + 1..last]
   others = other[first + 1..last]
-  for index in 0..middle.size { middle[index] = update(middle[index], others[index]) }
-  set[last] = update(set[last], other[last] & tail)
+  spec before = middle
+  spec is_changed = changed != 0
+  for index in 0..middle.size {
+    invariant every at, word in middle {
+      word == if at < index { updated(before[at], others[at], is_adding) } else { before[at] }
+    }
+
+    invariant (changed != 0) == (is_changed or any at in 0..index { middle[at] != before[at] })
+
+    changed |= update_word(edit middle[index], others[index], is_adding)
+  }
+
+  (changed | update_word(edit set[last], other[last] & tail, is_adding)) != 0
+}
+
+inline fn updated(word: u64, bits: u64, is_adding: Bool) -> u64 {
+  claim every bit in 0..64 {
+    has_bit(result, bit) == if has_bit(bits, bit) { is_adding } else { has_bit(word, bit) }
+  }
+
+  if is_adding { word | bits } else { word & ~bits }
+}
+
+// Returns the bits that changed.
+inline fn update_word(edit word: u64, bits: u64, is_adding: Bool) -> u64 {
+  claim word == updated(old word, bits, is_adding) and (result != 0) == (word != old word)
+
+  replace(edit word, updated(word, bits, is_adding)) ^ word
 }
 
 inline fn bits_from(low: Int) -> u64 {
   require 0 <= low < 64
-  claim every bit in 0..64 { ((result >> bit) & 1 == 1) == (bit >= low) }
+  claim every bit in 0..64 { has_bit(result, bit) == (bit >= low) }
 
   u64.max_value() <<% low
 }
 
 inline fn bits_through(high: Int) -> u64 {
   require 0 <= high < 64
-  claim every bit in 0..64 { ((result >> bit) & 1 == 1) == (bit <= high) }
+  claim every bit in 0..64 { has_bit(result, bit) == (bit <= high) }
 
   u64.max_value() >> (63 - high)
 }
 
 // The rows are padded with empty ones to a multiple of 64, so that it's made of square tiles.
 pub type Matrix { width: u32, tiles_down: u32, words: List<u64> }
+  where words.size == 64 * Int(tiles_down) * width
+
+pub spec fn Matrix.row_count(self) -> Int { 64 * @tiles_down }
+
+pub spec fn Matrix.column_count(self) -> Int { 64 * @width }
+
+spec fn Matrix.word(self, row: Int, index: Int) -> u64 { @words.get(row * @width + index) else 0 }
+
+pub spec fn Matrix.holds(self, row: Int, column: Int) -> Bool {
+  0 <= column < @column_count() and has_bit(@word(row, column / 64), column % 64)
+}
 
 pub fn Matrix.new(row_count: Size, column_count: Size) -> Matrix {
   Matrix.of_rows(
@@ -100,12 +175,26 @@ pub fn Matrix.of_rows(row_count: Size, column_count: Size, take words: List<u64>
 
 pub inline fn Matrix.row(self, row: u32) -> edit [u64] { @words.chunk(row, @width) }
 
-pub inline fn Matrix.has(self, row: u32, column: u32) -> Bool { has(@row(row), column) }
+pub inline fn Matrix.has(self, row: u32, column: u32) -> Bool {
+  claim result == @holds(row, column)
+
+  has(@row(row), column)
+}
 
 pub inline fn Matrix.add(edit self, row: u32, column: u32) { add(edit @row(row), column) }
 
 // Adds to one row what another has in the span, and returns true if any of that was new.
 pub inline fn Matrix.add_span(edit self, to: u32, from: u32, span: Span) -> Bool {
+  claim every row in 0..@row_count() {
+    every column in 0..@column_count() {
+      @holds(row, column)
+        == ((old self).holds(row, column)
+          or (row == to and span.contains(column) and (old self).holds(from, column)))
+    }
+  }
+
+  claim result == (self != old self)
+
   width = Int(@width)
   @words.edit_split(Int(max(to, from)) * width, (edit lower, edit upper) => {
     if to < from {
@@ -138,6 +227,7 @@ fn Matrix.fill_from(edit self, source: Matrix, is_two_way: Bool) {
 
 pub simd fn keep_shared(edit set: [u64], other: [u64]) {
   require other.size == set.size
+  claim every n in 0..64 * set.size { holds(set, n) == (holds(old set, n) and holds(other, n)) }
 
   for index in 0..set.size { set[index] &= other[index] }
 }
