@@ -206,52 +206,155 @@ pub inline fn Matrix.add_span(edit self, to: u32, from: u32, span: Span) -> Bool
 }
 
 pub fn Matrix.transposed(self) -> Matrix {
+  claim result.row_count() == @column_count() and result.column_count() == @row_count()
+  claim every row in 0..@row_count() {
+    every column in 0..@column_count() { result.holds(column, row) == @holds(row, column) }
+  }
+
   var flipped = Matrix.new(Int(@width) * 64, Int(@tiles_down) * 64)
   flipped.fill_from(self, is_two_way: false)
   flipped
 }
 
 // Keeps just the bits of a square matrix that its transpose has too.
-pub fn Matrix.set_to_two_way_part(edit self, of: Matrix) { @fill_from(of, is_two_way: true) }
+pub fn Matrix.set_to_two_way_part(edit self, of: Matrix) {
+  require of.width == of.tiles_down, @width == of.width, @tiles_down == of.tiles_down
+  claim every row in 0..@row_count() {
+    every column in 0..@column_count() {
+      @holds(row, column) == (of.holds(row, column) and of.holds(column, row))
+    }
+  }
+
+  @fill_from(of, is_two_way: true)
+}
 
 fn Matrix.fill_from(edit self, source: Matrix, is_two_way: Bool) {
-  if @words.is_empty() { return }
-  band_size = 64 * Int(@width)
-  @words.parallel_chunks(band_size, (start, edit band) => {
-    transpose_column(source, start / band_size, edit band)
-    if is_two_way {
-      keep_shared(edit band, source.words[start..start + band_size])
+  proved require @width == source.tiles_down, @tiles_down == source.width
+  proved require not is_two_way or source.width == source.tiles_down
+  claim every row in 0..@row_count() {
+    every column in 0..@column_count() {
+      @holds(row, column)
+        == (source.holds(column, row) and (not is_two_way or source.holds(row, column)))
     }
+  }
+
+  if @words.is_empty() { return }
+  width = Int(@width)
+  band_size = 64 * width
+  @words.parallel_chunks(band_size, (start, edit band) => {
+    invariant every row in 0..64 * source.width {
+      every index in 0..width {
+        if row * width + index < start {
+          is_filled(@words[row * width + index], source, row, index, is_two_way)
+        }
+      }
+    }
+
+    fill_band(source, start / band_size, is_two_way, edit band)
   })
+}
+
+// The word is what fill_from has to put at this index of a row.
+spec fn is_filled(word: u64, source: Matrix, row: Int, index: Int, is_two_way: Bool) -> Bool {
+  every bit in 0..64 {
+    has_bit(word, bit)
+      == (source.holds(64 * index + bit, row)
+        and (not is_two_way or source.holds(row, 64 * index + bit)))
+  }
+}
+
+inline fn fill_band(source: Matrix, column: Int, is_two_way: Bool, edit band: [u64]) {
+  proved require 0 <= column < source.width, band.size == source.row_count()
+  proved require not is_two_way or source.width == source.tiles_down
+  claim every row in 0..64 {
+    every index in 0..source.tiles_down {
+      is_filled(band[row * source.tiles_down + index], source, 64 * column + row, index, is_two_way)
+    }
+  }
+
+  transpose_column(source, column, edit band)
+  if is_two_way {
+    keep_shared(edit band, source.words.chunk(column, band.size))
+  }
 }
 
 pub simd fn keep_shared(edit set: [u64], other: [u64]) {
   require other.size == set.size
-  claim every n in 0..64 * set.size { holds(set, n) == (holds(old set, n) and holds(other, n)) }
+  claim every index, word in set { word == (old set)[index] & other[index] }
 
   for index in 0..set.size { set[index] &= other[index] }
 }
 
 // Turns a column of tiles into a band of 64 rows.
 simd fn transpose_column(source: Matrix, column: Int, edit band: [u64]) {
-  (width, tiles_down) = (Int(source.width), Int(source.tiles_down))
+  proved require 0 <= column < source.width, band.size == source.row_count()
+  claim every row in 0..64 {
+    every index in 0..source.tiles_down {
+      source.has_column_word(index, 64 * column + row, band[row * source.tiles_down + index])
+    }
+  }
+
+  tiles_down = Int(source.tiles_down)
   var tile = [u64(0); 64]
   for index in 0..tiles_down {
-    rows = source.words.chunk(index, 64 * width)
-    var in_any: u64 = 0, in_all = u64.max_value()
-    for row in 0..64 {
-      tile[row] = rows[row * width + column]
-      in_any |= tile[row]
-      in_all &= tile[row]
+    invariant every row in 0..64 {
+      every done in 0..index {
+        source.has_column_word(done, 64 * column + row, band[row * tiles_down + done])
+      }
     }
 
-    // Most tiles are empty or full.
-    if in_any != 0 and in_all != u64.max_value() { transpose_tile(edit tile) }
-    for row in 0..64 { band[row * tiles_down + index] = tile[row] }
+    read_transposed(source, index, column, edit tile)
+    spec before = band
+    for row in 0..64 {
+      invariant every other in 0..64 {
+        every at in 0..tiles_down {
+          band[other * tiles_down + at]
+            == if at == index and other < row {
+              tile[other]
+            } else {
+              before[other * tiles_down + at]
+            }
+        }
+      }
+
+      band[row * tiles_down + index] = tile[row]
+    }
   }
 }
 
+// The word has a column's bits from one band of 64 rows.
+spec fn Matrix.has_column_word(self, band: Int, column: Int, word: u64) -> Bool {
+  every bit in 0..64 { has_bit(word, bit) == @holds(64 * band + bit, column) }
+}
+
+inline fn read_transposed(source: Matrix, band: Int, column: Int, edit tile: [u64; 64]) {
+  proved require 0 <= column < source.width
+  claim every row in 0..64 { source.has_column_word(band, 64 * column + row, tile[row]) }
+
+  width = Int(source.width)
+  rows = source.words.chunk(band, 64 * width)
+  var in_any: u64 = 0, in_all = u64.max_value()
+  for row in 0..64 {
+    invariant every done in 0..row { tile[done] == source.word(64 * band + done, column) }
+    invariant every done in 0..row {
+      (in_any != 0 or tile[done] == 0)
+        and (in_all != u64.max_value() or tile[done] == u64.max_value())
+    }
+
+    tile[row] = rows[row * width + column]
+    in_any |= tile[row]
+    in_all &= tile[row]
+  }
+
+  // Most tiles are empty or full.
+  if in_any != 0 and in_all != u64.max_value() { transpose_tile(edit tile) }
+}
+
 inline fn transpose_tile(edit tile: [u64; 64]) {
+  claim every row in 0..64 {
+    every bit in 0..64 { has_bit(tile[row], bit) == has_bit((old tile)[bit], row) }
+  }
+
   swap_corners(edit tile, 32, 0x0000_0000_ffff_ffff)
   swap_corners(edit tile, 16, 0x0000_ffff_0000_ffff)
   swap_corners(edit tile, 8, 0x00ff_00ff_00ff_00ff)
