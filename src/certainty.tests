@@ -1,30 +1,16 @@
 import ./branch
 import ./chart { Chart }
-import ./model { Evidence, Tree }
-import ./wiring { End }
+import ./model
 
 fn chart_of(tables: Tables) -> Chart { Chart.new(tables, max_retries: 10_000) }
-
-fn Tree.has_segment(self, ends: [End], known: Evidence) -> Bool {
-  index = @segments.find_where(segment => segment.sorted() == ends.map(end => Int(end.node)))
-  index is not none and ends.all(end => {
-    not known.inventory.is_switch(end.node) or known.entries.any(entry => {
-      entry.switch == end.node and entry.port == end.port and @exit(entry) == index
-    })
-  })
-}
 
 // Returns, for each cable, whether it's marked certain and whether every possible tree has it.
 fn marks_and_facts(seed: Int, stale_count: Int) -> List<(Bool, Bool)> {
   world = model.random_world(seed, stale_count)
-  possible = world.trees.filter(tree => tree.agrees_with(world.evidence.entries))
-  if possible.is_empty() { return [] }
+  if not world.trees.any(tree => tree.agrees_with(world.evidence.entries)) { return [] }
   chart = chart_of(world.evidence.tables())
-  marks = chart.is_certain
-  List.filled_by(marks.size - 1, index => {
-    ends = model.segment_at(chart.map, index + 1)
-    (marks[index + 1], possible.all(tree => tree.has_segment(ends, world.evidence)))
-  })
+  forced = world.forced_cables(chart.map, world.evidence)
+  List.filled_by(forced.size - 1, index => (chart.is_certain[index + 1], forced[index + 1]))
 }
 
 test "a certain cable is in every tree that agrees with the entries" (seed: u32, is_stale: Bool) {

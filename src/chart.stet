@@ -1,4 +1,5 @@
 // Turns evidence into the map that's printed.
+import ./audit
 import ./certainty { Knowledge }
 import ./doubts { Doubts }
 import ./evidence { Device }
@@ -45,7 +46,8 @@ pub fn Verdict.settled(map: Wiring) -> Verdict {
   Verdict { doubts: [], is_certain: List.filled(map.places.size, true), next_senders: [] }
 }
 
-// Every chart is made here, so none is printed without a check against all that was collected.
+// Every chart is made here, so no map or mark is printed without a check against all that was
+// collected.
 pub fn Chart.checked(
   take map: Wiring,
   take verdict: Verdict,
@@ -59,6 +61,10 @@ pub fn Chart.checked(
   }
 
   Verdict { is_certain, next_senders, .. } = take verdict
+  if not audit.passes(map, is_certain, tables, frames) {
+    panic("a cable that was marked certain isn't forced")
+  }
+
   Chart { map, is_certain, next_senders }
 }
 

@@ -137,6 +137,26 @@ pub fn segment_at(map: Wiring, at: Size) -> List<End> {
   ends.filter(end => end.node < map.inventory.device_count).sorted_by(end => end.node)
 }
 
+// Returns true if the tree joins just these ends, by the ports that the entries name.
+pub fn Tree.has_segment(self, ends: [End], known: Evidence) -> Bool {
+  index = @segments.find_where(segment => segment.sorted() == ends.map(end => Int(end.node)))
+  index is not none and ends.all(end => {
+    not known.inventory.is_switch(end.node) or known.entries.any(entry => {
+      entry.switch == end.node and entry.port == end.port and @exit(entry) == index
+    })
+  })
+}
+
+// Returns, for each position, whether every tree that agrees with the entries has the cable to its
+// parent. The root has no cable, and gets true.
+pub fn World.forced_cables(self, map: Wiring, known: Evidence) -> List<Bool> {
+  possible = @trees.filter(tree => tree.agrees_with(known.entries))
+  List.filled_by(map.places.size, at => {
+    ends = segment_at(map, at)
+    at == 0 or possible.all(tree => tree.has_segment(ends, known))
+  })
+}
+
 test "lists each tree once" {
   // Four trees join three devices if all are switches: three chains and a hub.
   expect all_trees(Inventory { switch_count: 3, device_count: 3 }).size == 4

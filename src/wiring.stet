@@ -226,6 +226,13 @@ pub inline fn Wiring.for_each_child(self, at: Position, visit: fn(Position)) {
   }
 }
 
+// Sets `attached` to the positions that have a cable to this one, in order.
+pub fn Wiring.find_attached(self, at: Position, edit attached: List<Position>) {
+  attached.clear()
+  if at > 0 { attached.push(@places[at].parent) }
+  @for_each_child(at, child => attached.push(child))
+}
+
 // Most children are hosts, and this way the processor needn't wait to learn where they end.
 inline fn Wiring.after_subtree(self, child: Position) -> Position {
   claim if child > 0 { result == @places[child].end }
