@@ -226,6 +226,23 @@ pub inline fn Wiring.for_each_child(self, at: Position, visit: fn(Position)) {
   }
 }
 
+// A cable joins these two positions.
+pub spec fn Wiring.is_attached(self, a: Int, b: Int) -> Bool {
+  0 <= min(a, b) < max(a, b) < @places.size and @places[max(a, b)].parent == min(a, b)
+}
+
+// A cable or a hub joins these two devices.
+pub spec fn Wiring.are_neighbors(self, a: Int, b: Int) -> Bool {
+  opaque
+
+  at = @positions.get(a) else return false
+  other = @positions.get(b) else return false
+  a != b
+    and (@is_attached(at, other) or any hub in 0..@places.size {
+      @is_hub_at(hub) and @is_attached(at, hub) and @is_attached(hub, other)
+    })
+}
+
 // Sets `attached` to the positions that have a cable to this one, in order.
 pub fn Wiring.find_attached(self, at: Position, edit attached: List<Position>) {
   attached.clear()
@@ -434,6 +451,10 @@ spec fn cable_toward(places: [Place], from: Int, to: Int) -> Int {
 
 // The port by which a frame leaves a switch for a device.
 pub spec fn Wiring.port_between(self, switch: Int, device: Int) -> Port? {
+  opaque
+
+  claim if switch == device { result is none }
+
   port_toward(@places, try @positions.get(switch), try @positions.get(device))
 }
 

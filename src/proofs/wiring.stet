@@ -92,3 +92,28 @@ proof fn subtree_is_one_way(places: [Place], from: Int, top: Int, to: Int) {
     subtree_is_one_way(places, from, top, places[to].parent)
   }
 }
+
+// The near node has all that's beyond the far one on the same port as the far one.
+pub proof fn far_side_is_one_way(map: Wiring, near: Int, far: Int, node: Int) {
+  spec count = map.positions.size
+
+  require 0 <= near < count, 0 <= far < count, 0 <= node < count, near != far
+
+  claim if map.port_between(far, node) != map.port_between(far, near) {
+    map.port_between(near, node) == map.port_between(near, far)
+  }
+
+  (places, from, top, to) =
+    (map.places, map.positions[near], map.positions[far], map.positions[node])
+  port_leads_behind(places, top, from)
+  port_leads_behind(places, top, to)
+  if top < from < places[top].end {
+    cable = cable_toward(places, top, from)
+    inside_is_behind_port(places, cable, from)
+    if cable <= to < places[cable].end { inside_is_behind_port(places, cable, to) }
+    port_leads_behind(places, from, top)
+    port_leads_behind(places, from, to)
+  } else if top <= to < places[top].end {
+    subtree_is_one_way(places, from, top, to)
+  }
+}
