@@ -12,106 +12,263 @@ import ./tables { Share, Tables }
 import ./wiring { Position, Wiring }
 
 // The map must agree with the entries. For each position, `is_certain` has the cable to its parent.
-pub fn passes(map: Wiring, is_certain: [Bool], tables: Tables, frames: Frames) -> Bool {
-  require is_certain.size == map.places.size, tables.inventory == map.inventory
+pub data Audit { map: read Wiring, is_certain: [Bool], tables: read Tables, frames: read Frames }
+  where is_certain.size == map.places.size, tables.inventory == map.inventory
 
-  if not hubs_are_whole(map, is_certain) { return false }
-  var senders = matrix.new_set(map.places.size)
-  add_devices(edit senders, map, frames.senders)
-  audit = Audit { map, is_certain, tables, senders }
-  verdicts = parallel.map(tables.shares(), share => audit.passes_share(share))
-  verdicts.all(has_passed => has_passed)
+// The switch at one position has an entry for the device at the other.
+spec fn Audit.has_seen(self, viewer: Int, at: Int) -> Bool {
+  switch = @map.places.get(viewer)?.node else return false
+  device = @map.places.get(at)?.node else return false
+  device < @map.inventory.device_count
+    and (@frames.senders.has(device) or @tables.lists(switch, device))
+}
+
+spec fn Audit.sees_past(self, viewer: Int, near: Int, far: Int) -> Bool {
+  any at in 0..@map.places.size { @has_seen(viewer, at) and @map.is_past(near, far, at) }
+}
+
+// The cable's port has a name, and the switch has seen something at or beyond each device that the
+// cable leads to.
+spec fn Audit.holds(self, at: Position, other: Position) -> Bool {
+  require @map.is_attached(at, other)
+
+  @map.port_at(at, other) is not none
+    and if @map.is_hub_at(other) {
+      every member in 0..@map.places.size {
+        if member != at and @map.is_attached(other, member) { @sees_past(at, other, member) }
+      }
+    } else {
+      @sees_past(at, at, other)
+    }
+}
+
+spec fn Audit.sees_way(self, viewer: Int, target: Int, way: Int) -> Bool {
+  way != viewer and @map.is_attached(target, way) and @sees_past(viewer, target, way)
+}
+
+// The viewer has seen the target, or what's behind two of the target's far ports.
+spec fn Audit.sees_fork(self, viewer: Int, target: Int) -> Bool {
+  @has_seen(viewer, target) or any a in 0..@map.places.size {
+    any b in 0..a {
+      @sees_way(viewer, target, a) and @sees_way(viewer, target, b)
+    }
+  }
+}
+
+spec fn Audit.is_pinned(self, at: Position, other: Position) -> Bool {
+  require @map.is_attached(at, other)
+
+  @holds(at, other)
+    and if at < other and @is_certain[other] and @map.is_switch_at(other) {
+      @sees_fork(at, other) or @sees_fork(other, at)
+    }
+}
+
+// If a switch has a certain cable, all of its cables are pinned.
+spec fn Audit.is_backed(self, at: Position) -> Bool {
+  if any other in 0..@map.places.size {
+    @map.is_attached(at, other) and @is_certain[max(at, other)]
+  } {
+    every other in 0..@map.places.size {
+      if @map.is_attached(at, other) { @is_pinned(at, u32(other)) }
+    }
+  }
 }
 
 // A hub joins three or more devices, and its cables all have the same mark.
-fn hubs_are_whole(map: Wiring, is_certain: [Bool]) -> Bool {
-  var members = List<Position>()
-  for hub in map.positions[map.inventory.device_count..] {
-    map.find_attached(hub, edit members)
-    if members.size < 3 or members.any(member => map.is_hub_at(member)) { return false }
-    if members.any(member => is_certain[max(hub, member)] != is_certain[hub]) { return false }
+spec fn Audit.is_whole(self, hub: Int) -> Bool {
+  has_three = any a in 0..@map.places.size {
+    any b in 0..a {
+      any c in 0..b {
+        @map.is_attached(hub, a) and @map.is_attached(hub, b) and @map.is_attached(hub, c)
+      }
+    }
   }
 
-  true
+  has_three and every member in 0..@map.places.size {
+    if @map.is_attached(hub, member) {
+      not @map.is_hub_at(member) and @is_certain[max(hub, member)] == @is_certain[hub]
+    }
+  }
 }
 
-// `senders` has the positions of the devices that every switch has heard.
-type Audit { map: read Wiring, is_certain: [Bool], tables: read Tables, senders: List<u64> }
+pub spec fn Audit.backs_every_mark(self) -> Bool {
+  every at in @map.positions[..@map.inventory.switch_count] { @is_backed(at) }
+    and every hub in @map.positions[@map.inventory.device_count..] { @is_whole(hub) }
+}
+
+pub fn Audit.passes(self) -> Bool {
+  claim if result { @backs_every_mark() }
+
+  var members = List<Position>(), heard = matrix.new_set(@map.places.size)
+  for index, hub in @map.positions[@map.inventory.device_count..] {
+    invariant every done in @map.positions[@map.inventory.device_count..][..index] {
+      @is_whole(done)
+    }
+
+    if not @check_hub(hub, edit members) { return false }
+  }
+
+  @add_devices(edit heard, @frames.senders)
+  verdicts = parallel.map(@tables.shares(), share => @check_share(share, heard))
+  verdicts.all(has_passed => has_passed)
+}
+
+inline fn Audit.check_hub(self, hub: Position, edit members: List<Position>) -> Bool {
+  claim if result { @is_whole(hub) }
+
+  @map.find_attached(hub, edit members)
+  if members.size < 3 { return false }
+  prove members[0] < members[1] < members[2]
+  members.all(
+    member => not @map.is_hub_at(member) and @is_certain[max(hub, member)] == @is_certain[hub]
+  )
+}
+
+// Adds the devices' positions to a set.
+inline fn Audit.add_devices(self, edit set: [u64], devices: [Device]) {
+  claim every at, place in @map.places {
+    if matrix.holds(set, at) {
+      matrix.holds(old set, at)
+        or (place.node < @map.inventory.device_count and devices.has(place.node))
+    }
+  }
+
+  positions = @map.positions[..@map.inventory.device_count]
+  for device in devices { matrix.add(edit set, positions[device]) }
+}
 
 // A switch, the positions of the devices that it has seen, and the far ends of its cables.
 data View { at: Position = 0, seen: List<u64> = [], attached: List<Position> = [] }
 
-inline fn add_devices(edit set: [u64], map: Wiring, devices: [Device]) {
-  positions = map.positions[..map.inventory.device_count]
-  for device in devices { matrix.add(edit set, positions[device]) }
+spec fn Audit.has_only_seen(self, viewer: Int, set: [u64]) -> Bool {
+  every at in 0..@map.places.size {
+    if matrix.holds(set, at) { @has_seen(viewer, at) }
+  }
 }
 
-fn Audit.find_seen(self, switch: Device, edit seen: List<u64>) {
-  seen.clear()
-  seen.extend(@senders)
-  for run in @tables.runs_of(switch) { add_devices(edit seen, @map, @tables.devices(run)) }
-}
-
-fn Audit.passes_share(self, share: Share) -> Bool {
-  var near = View {}, far = View {}, members = List<Position>()
-  for switch in u32(share.from)..u32(share.to) {
-    at = @map.positions[switch]
-    near.at = at
-    @map.find_attached(at, edit near.attached)
-    if not near.attached.any(other => @is_certain[max(at, other)]) { continue }
-    @find_seen(switch, edit near.seen)
-    for other in near.attached {
-      if not @holds_cable(near, other, edit members) { return false }
-      if other < at or not @is_certain[other] or not @map.is_switch_at(other) { continue }
-      if not @cannot_swap(near, other, edit far) { return false }
+// The set has only the positions of senders, which every switch has seen.
+spec fn Audit.has_only_heard(self, set: [u64]) -> Bool {
+  every at, place in @map.places {
+    if matrix.holds(set, at) {
+      place.node < @map.inventory.device_count and @frames.senders.has(place.node)
     }
+  }
+}
+
+fn Audit.find_seen(self, viewer: Position, heard: [u64], edit seen: List<u64>) {
+  proved require @has_only_heard(heard)
+  claim @has_only_seen(viewer, seen)
+
+  seen.clear()
+  seen.extend(heard)
+  for run in @tables.runs_of(@map.places[viewer].node) {
+    invariant @has_only_seen(viewer, seen)
+
+    @add_devices(edit seen, @tables.devices(run))
+  }
+}
+
+fn Audit.check_share(self, share: Share, heard: [u64]) -> Bool {
+  proved require @has_only_heard(heard), share.to <= @map.positions.size
+  claim if result {
+    every switch in share.from..share.to { @is_backed(@map.positions[switch]) }
+  }
+
+  var near = View {}, far = View {}
+  for switch in share.from..share.to {
+    if not @check_switch(@map.positions[switch], heard, edit near, edit far) { return false }
   }
 
   true
 }
 
-// Returns true if the switch has seen something at or beyond each device that this cable leads to.
-inline fn Audit.holds_cable(
+// The views are scratch space.
+inline fn Audit.check_switch(
+  self,
+  at: Position,
+  heard: [u64],
+  edit near: View,
+  edit far: View,
+) -> Bool {
+  proved require @has_only_heard(heard)
+  claim if result { @is_backed(at) }
+
+  near.at = at
+  @map.find_attached(at, edit near.attached)
+  if not near.attached.any(other => @is_certain[max(at, other)]) { return true }
+  @find_seen(at, heard, edit near.seen)
+  for index, other in near.attached {
+    invariant every done in near.attached[..index] { @is_pinned(at, done) }
+
+    if not @check_cable(near, other, edit far.attached) { return false }
+    if other < at or not @is_certain[other] or not @map.is_switch_at(other) { continue }
+    far.at = other
+    @map.find_attached(other, edit far.attached)
+    if @check_fork(near, far) { continue }
+    @find_seen(other, heard, edit far.seen)
+    if not @check_fork(far, near) { return false }
+  }
+
+  true
+}
+
+inline fn Audit.check_cable(
   self,
   view: View,
   other: Position,
   edit members: List<Position>,
 ) -> Bool {
-  map = @map
-  port = if other < view.at { map.places[view.at].own_port } else { map.places[other].parent_port }
-  if port is none { return false }
-  if not map.is_hub_at(other) { return has_any_past(view.seen, map, view.at, other) }
+  proved require @has_only_seen(view.at, view.seen), @map.is_attached(view.at, other)
+  claim if result { @holds(view.at, other) }
 
-  map.find_attached(other, edit members)
-  members.all(member => member == view.at or has_any_past(view.seen, map, other, member))
+  if @map.port_at(view.at, other) is none { return false }
+  if not @map.is_hub_at(other) { return @check_past(view, view.at, other) }
+  @map.find_attached(other, edit members)
+  members.all(member => member == view.at or @check_past(view, other, member))
 }
 
-// `far` is scratch space, for the other switch.
-fn Audit.cannot_swap(self, near: View, other: Position, edit far: View) -> Bool {
-  far.at = other
-  @map.find_attached(other, edit far.attached)
-  if sees_fork(@map, near, far) { return true }
-  @find_seen(@map.places[other].node, edit far.seen)
-  sees_fork(@map, far, near)
-}
+fn Audit.check_fork(self, viewer: View, target: View) -> Bool {
+  proved require @has_only_seen(viewer.at, viewer.seen), target.at < @map.places.size
+  proved require every way in target.attached { @map.is_attached(target.at, way) }
+  proved require every a in 0..target.attached.size {
+    every b in 0..a { target.attached[b] < target.attached[a] }
+  }
 
-// Returns true if the viewer has seen the target, or what's behind two of the target's far ports.
-fn sees_fork(map: Wiring, viewer: View, target: View) -> Bool {
+  claim if result { @sees_fork(viewer.at, target.at) }
+
   if matrix.has(viewer.seen, target.at) { return true }
-  first = target.attached.find_where(way => sees_way(map, viewer, target.at, way)) else return false
-  target.attached[first + 1..].any(way => sees_way(map, viewer, target.at, way))
+  var first: Position? = none
+  for index, way in target.attached {
+    invariant if first is some(found) {
+      target.attached[..index].has(found) and @sees_way(viewer.at, target.at, found)
+    }
+
+    if way == viewer.at or not @check_past(viewer, target.at, way) { continue }
+    if first is not none { return true }
+    first = way
+  }
+
+  false
 }
 
-inline fn sees_way(map: Wiring, viewer: View, target: Position, way: Position) -> Bool {
-  way != viewer.at and has_any_past(viewer.seen, map, target, way)
+inline fn Audit.check_past(self, view: View, near: Position, far: Position) -> Bool {
+  proved require @has_only_seen(view.at, view.seen), @map.is_attached(near, far)
+  claim if result { @sees_past(view.at, near, far) }
+
+  places = @map.places
+  found = if far > near {
+    first_in(view.seen, far, places[far].end)
+  } else {
+    first_in(view.seen, 0, near) else first_in(view.seen, places[near].end, u32(places.size))
+  }
+
+  prove if found is some(at) { @has_seen(view.at, at) and @map.is_past(near, far, at) }
+  found is not none
 }
 
-// Returns true if the set has a position on the far side of the cable between these two.
-inline fn has_any_past(set: [u64], map: Wiring, near: Position, far: Position) -> Bool {
-  if far > near { return has_any_in(set, far, map.places[far].end) }
-  has_any_in(set, 0, near) or has_any_in(set, map.places[near].end, u32(map.places.size))
-}
+inline fn first_in(set: [u64], from: Position, to: Position) -> Position? {
+  claim if result is some(at) { from <= at < to and matrix.holds(set, at) }
 
-inline fn has_any_in(set: [u64], from: Position, to: Position) -> Bool {
-  matrix.first_in(Span { from, to }, index => set[index]) is not none
+  matrix.first_in(Span { from, to }, index => set[index])
 }

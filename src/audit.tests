@@ -3,6 +3,10 @@ import ./chart { Chart, Verdict }
 import ./model { Evidence, World }
 import ./network { Network, Simulator }
 
+fn passes(map: Wiring, is_certain: [Bool], tables: Tables, frames: Frames) -> Bool {
+  Audit { map, is_certain, tables, frames }.passes()
+}
+
 fn frames_from(world: World, senders: [Device]) -> Frames {
   var frames = Frames.new()
   with Network = Simulator.new(world.real_wiring()) {

@@ -1,5 +1,5 @@
 // Turns evidence into the map that's printed.
-import ./audit
+import ./audit { Audit }
 import ./certainty { Knowledge }
 import ./doubts { Doubts }
 import ./evidence { Device }
@@ -61,7 +61,7 @@ pub fn Chart.checked(
   }
 
   Verdict { is_certain, next_senders, .. } = take verdict
-  if not audit.passes(map, is_certain, tables, frames) {
+  if not (Audit { map, is_certain, tables, frames }).passes() {
     panic("a cable that was marked certain isn't forced")
   }
 

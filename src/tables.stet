@@ -95,7 +95,7 @@ pub fn Tables.entries_of(self, is_wanted: fn(Device) -> Bool) -> List<Entry> {
 
 pub fn Tables.entries(self) -> List<Entry> { @entries_of(_ => true) }
 
-// These two say what's in the tables, for claims.
+// These three say what's in the tables, for claims.
 pub spec fn Tables.listed_runs(self, switch: Int) -> [Run] {
   @runs.slice(@starts.get(switch) else 0, @starts.get(switch + 1) else 0) else []
 }
@@ -103,6 +103,10 @@ pub spec fn Tables.listed_runs(self, switch: Int) -> [Run] {
 pub spec fn Tables.listed_devices(self, run: Run) -> [Device] {
   block = @blocks.get(run.block) else return []
   block.slice(run.from, run.to) else []
+}
+
+pub spec fn Tables.lists(self, switch: Int, device: Device) -> Bool {
+  any run in @listed_runs(switch) { @listed_devices(run).has(device) }
 }
 
 pub inline fn Tables.runs_of(self, switch: Size) -> [Run] {

@@ -33,7 +33,7 @@ pub type Wiring {
 }
   where positions.size == places.size,
     inventory.device_count <= places.size,
-    places.size > 0 and places[0].end == places.size,
+    places.size > 0 and places[0].end == places.size and places[0].node == 0,
     every at in 0..places.size { is_nested(places, at) },
     every node, at in positions { at < places.size and places[at].node == node },
     every at, place in places { positions.get(place.node) == at },
@@ -231,6 +231,17 @@ pub spec fn Wiring.is_attached(self, a: Int, b: Int) -> Bool {
   0 <= min(a, b) < max(a, b) < @places.size and @places[max(a, b)].parent == min(a, b)
 }
 
+// The position is on the far side of the cable between the first two.
+pub spec fn Wiring.is_past(self, near: Int, far: Int, at: Int) -> Bool {
+  lower = @places.get(max(near, far)) else return false
+  0 <= at < @places.size and (max(near, far) <= at < lower.end) == (far > near)
+}
+
+// The port at the near end of the cable between two positions.
+pub inline fn Wiring.port_at(self, near: Position, far: Position) -> Port? {
+  if far < near { @places[near].own_port } else { @places[far].parent_port }
+}
+
 // A cable or a hub joins these two devices.
 pub spec fn Wiring.are_neighbors(self, a: Int, b: Int) -> Bool {
   opaque
@@ -245,9 +256,34 @@ pub spec fn Wiring.are_neighbors(self, a: Int, b: Int) -> Bool {
 
 // Sets `attached` to the positions that have a cable to this one, in order.
 pub fn Wiring.find_attached(self, at: Position, edit attached: List<Position>) {
+  claim every other in attached { @is_attached(at, other) }
+  claim every other in 0..@places.size {
+    if @is_attached(at, other) { attached.has(u32(other)) }
+  }
+
+  claim every a in 0..attached.size {
+    every b in 0..a { attached[b] < attached[a] }
+  }
+
   attached.clear()
   if at > 0 { attached.push(@places[at].parent) }
-  @for_each_child(at, child => attached.push(child))
+  var child = at + 1
+  while child < @places[at].end {
+    invariant at < child <= @places[at].end
+    invariant child == @places[at].end or @places[child].parent == at
+    invariant every other in attached { other < child and @is_attached(at, other) }
+    invariant every other in 0..child {
+      if @is_attached(at, other) { attached.has(u32(other)) }
+    }
+
+    invariant every a in 0..attached.size {
+      every b in 0..a { attached[b] < attached[a] }
+    }
+
+    attached.push(child)
+    proof subtree_is_closed(@places, child)
+    child = @after_subtree(child)
+  }
 }
 
 // Most children are hosts, and this way the processor needn't wait to learn where they end.
