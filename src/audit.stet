@@ -4,16 +4,36 @@
 //   be on one of its unused ports, or on a hub in any of its cables.
 // - If two switches have a cable between them, and each has only seen what's behind one of the
 //   other's ports, they could be the other way around.
+part proofs/audit
+
 import parallel
 import ./evidence { Device }
 import ./frames { Frames }
 import ./matrix { Span }
 import ./tables { Share, Tables }
+import ./uniqueness { Contest, is_beyond }
 import ./wiring { Position, Wiring }
 
 // The map must agree with the entries. For each position, `is_certain` has the cable to its parent.
 pub data Audit { map: read Wiring, is_certain: [Bool], tables: read Tables, frames: read Frames }
   where is_certain.size == map.places.size, tables.inventory == map.inventory
+
+// The tree has the same devices as the tables, and agrees with every entry.
+pub spec fn explains(tree: Wiring, tables: Tables, frames: Frames) -> Bool {
+  tree.inventory == tables.inventory and tree.explains_all(tables) and frames.are_explained_by(tree)
+}
+
+// Every switch has an entry for the device, or is the device.
+spec fn is_anchor(device: Device, tables: Tables, frames: Frames) -> Bool {
+  device < tables.inventory.device_count and every switch in 0..tables.inventory.switch_count {
+    switch == device or frames.senders.has(device) or tables.lists(switch, device)
+  }
+}
+
+// A frame has been heard, or some address is in every table.
+pub spec fn has_anchor(tables: Tables, frames: Frames) -> Bool {
+  not frames.senders.is_empty() or any device: Device { is_anchor(device, tables, frames) }
+}
 
 // The switch at one position has an entry for the device at the other.
 spec fn Audit.has_seen(self, viewer: Int, at: Int) -> Bool {
@@ -99,6 +119,9 @@ pub spec fn Audit.backs_every_mark(self) -> Bool {
 
 pub fn Audit.passes(self) -> Bool {
   claim if result { @backs_every_mark() }
+  claim if result {
+    every sender in @frames.senders { sender < @map.inventory.device_count }
+  }
 
   var members = List<Position>(), heard = matrix.new_set(@map.places.size)
   for index, hub in @map.positions[@map.inventory.device_count..] {

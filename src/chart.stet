@@ -1,5 +1,5 @@
 // Turns evidence into the map that's printed.
-import ./audit { Audit }
+import ./audit { Audit, explains, has_anchor }
 import ./certainty { Knowledge }
 import ./doubts { Doubts }
 import ./evidence { Device }
@@ -13,6 +13,19 @@ pub type Chart {
   pub readonly map: Wiring,
   pub readonly is_certain: List<Bool>,      // For each position, the cable to its parent.
   pub readonly next_senders: List<Device>,  // The frames to send next, if there are any guesses.
+}
+
+// The map agrees with every entry, and each mark has passed the audit. If every cable is certain
+// and the switches have an address in common, no other tree agrees with the entries.
+pub spec fn Chart.follows_from(self, tables: Tables, frames: Frames) -> Bool {
+  explains(@map, tables, frames)
+    and @is_certain.size == @map.places.size
+    and Audit { map: @map, is_certain: @is_certain, tables, frames }.backs_every_mark()
+    and if has_anchor(tables, frames) and not @is_certain[1..].has(false) {
+      every rival: Wiring {
+        if explains(rival, tables, frames) { @map.has_same_ports(rival) }
+      }
+    }
 }
 
 // It's undecided if the search ran out of retries before it found a tree or ruled them all out.
@@ -54,23 +67,22 @@ pub fn Chart.checked(
   tables: Tables,
   frames: Frames,
 ) -> Chart {
-  claim result.map.explains_all(tables) and frames.are_explained_by(result.map)
+  claim result.follows_from(tables, frames)
 
   if not (map.agrees_with(tables) and frames.agree_with(map)) {
     panic("the map that was found disagrees with a table")
   }
 
   Verdict { is_certain, next_senders, .. } = take verdict
-  if not (Audit { map, is_certain, tables, frames }).passes() {
-    panic("a cable that was marked certain isn't forced")
-  }
-
+  marks = Audit { map, is_certain, tables, frames }
+  if not marks.passes() { panic("a cable that was marked certain isn't forced") }
+  proof audit.no_other_tree_agrees(marks)
   Chart { map, is_certain, next_senders }
 }
 
 // Maps a branch from its tables alone.
 pub fn Chart.new(tables: Tables, max_retries: Size) -> Chart {
-  claim if succeeds { result.map.explains_all(tables) }
+  claim if succeeds { result.follows_from(tables, Frames.new()) }
 
   var retries = Retries { left: max_retries }
   map = map_of(solver.solve(tables, edit retries))

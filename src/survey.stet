@@ -40,10 +40,7 @@ pub fn Survey.entries_of(self, switches: [Device]) -> List<Entry> {
 }
 
 pub fn Survey.run(edit self, max_frames: Size, max_retries: Size) -> Chart {
-  claim if succeeds {
-    result.map.explains_all(@tables) and @frames.are_explained_by(result.map)
-  }
-
+  claim if succeeds { result.follows_from(@tables, @frames) }
   claim @senders.size <= max(max_frames, (old @senders).size)
   claim @senders == old @senders + broadcasters()
   claim @frames.has_kept(old @frames)

@@ -494,6 +494,18 @@ pub spec fn Wiring.port_between(self, switch: Int, device: Int) -> Port? {
   port_toward(@places, try @positions.get(switch), try @positions.get(device))
 }
 
+// In both trees, each switch has each other device behind the same named port. They can then only
+// differ by hubs that no table could show.
+pub spec fn Wiring.has_same_ports(self, other: Wiring) -> Bool {
+  every switch in 0..@inventory.switch_count {
+    every device in 0..@inventory.device_count {
+      device == switch
+        or (@port_between(switch, device) is some(port)
+          and other.port_between(switch, device) == port)
+    }
+  }
+}
+
 spec fn Wiring.explains_run(self, tables: Tables, switch: Int, run: Run) -> Bool {
   every device in tables.listed_devices(run) { @port_between(switch, device) == run.port }
 }

@@ -117,3 +117,42 @@ pub proof fn far_side_is_one_way(map: Wiring, near: Int, far: Int, node: Int) {
     subtree_is_one_way(places, from, top, to)
   }
 }
+
+// All that's past a cable is behind its near end's port, and nothing else is if that has a name.
+pub proof fn past_is_behind_port(map: Wiring, near: Position, far: Position, at: Int) {
+  require map.is_attached(near, far), 0 <= at < map.places.size
+
+  spec port = map.port_between(map.places[near].node, map.places[at].node)
+  claim if map.is_past(near, far, at) { port == map.port_at(near, far) }
+  claim if port is not none and port == map.port_at(near, far) { map.is_past(near, far, at) }
+
+  unfold map.port_between(map.places[near].node, map.places[at].node)
+  port_leads_behind(map.places, near, at)
+  if far > near and map.is_past(near, far, at) { inside_is_behind_port(map.places, far, at) }
+  if port is some(named) {
+    prove is_plugged(map.places, cable_toward(map.places, near, at), near, named)
+    prove port != map.port_at(near, far) or is_plugged(map.places, max(near, far), near, named)
+  }
+}
+
+// The position at the far end of the first cable on the way from one to another.
+pub spec fn Wiring.step_toward(self, from: Position, to: Int) -> Position {
+  opaque
+
+  require from < @places.size, 0 <= to < @places.size, from != to
+  claim @is_attached(from, result) and @is_past(from, result, to)
+
+  proof port_leads_behind(@places, from, to)
+
+  cable = cable_toward(@places, from, to)
+  if cable == from { @places[from].parent } else { u32(cable) }
+}
+
+// What's past one of a position's cables isn't past another.
+pub proof fn cables_lead_apart(map: Wiring, from: Int, a: Int, b: Int, at: Int) {
+  require map.is_attached(from, a), map.is_attached(from, b), a != b, map.is_past(from, a, at)
+  claim map.is_past(b, from, at) and not map.is_past(from, b, at)
+
+  subtree_is_closed(map.places, a)
+  subtree_is_closed(map.places, b)
+}
