@@ -76,6 +76,61 @@ test "a stale entry is kept, so it's either on the map or in a conflict" (seed: 
   }
 }
 
+// Loses the frames of some devices.
+type Lossy { simulator: Simulator, is_lost: List<Bool> }
+
+Lossy is Network {
+  fn broadcast(edit self, sender: Device) {
+    if @is_lost[sender] { return }
+    with Network = edit @simulator { Network.broadcast(sender) }
+  }
+
+  fn look_up(self, sender: Device) -> List<u32?>? {
+    with Network = copy @simulator { Network.look_up(sender) }
+  }
+
+  fn compare(self, sender: Device, earlier: Device, edit turns: List<Turn>) -> Bool {
+    with Network = copy @simulator { Network.compare(sender, earlier, edit turns) }
+  }
+}
+
+// Stops the survey after each number of frames. The entries that count are worked out from the
+// model's real tree, and not taken from the survey.
+fn expect_only_forced_marks(world: model.World, is_lost: [Bool]) {
+  tables = world.evidence.tables()
+  for max_frames in 1..=tables.inventory.device_count {
+    var survey = Survey.new(tables)
+    lossy = Lossy { simulator: Simulator.new(world.real_wiring()), is_lost: is_lost.list() }
+    chart = with Network = take lossy {
+      some(survey.run(max_frames, max_retries: 10_000)) catch :contradictory(_) { none }
+    }
+
+    heard = full_tables(world).entries().filter(entry => {
+      survey.senders.has(entry.device) and not is_lost[entry.device]
+    })
+
+    known = model.Evidence { ..world.evidence, entries: world.evidence.entries + heard }
+    expect (chart is not none) == world.trees.any(tree => tree.agrees_with(known.entries))
+    found = chart else return
+    for at, is_forced in world.forced_cables(found.map, known) {
+      expect is_forced or not found.is_certain[at]
+    }
+
+    if survey.senders.size < max_frames { return }
+  }
+}
+
+test "after any number of frames, a certain cable is in every tree that agrees" (
+  seed: u32,
+  is_stale: Bool,
+) {
+  expect_only_forced_marks(model.random_world(seed, Int(is_stale)), [false; 6])
+}
+
+test "a frame that's lost makes no cable certain" (seed: u32, is_lost: [Bool; 6]) {
+  expect_only_forced_marks(model.random_world(seed), is_lost)
+}
+
 type Deaf {}
 
 Deaf is Network {
