@@ -1,6 +1,9 @@
+import random
 import ./branch
 import ./generate { Recipe }
 import ./model
+import ./network { Network, Simulator }
+import ./survey { Survey }
 
 fn conflict_in(tables: Tables, max_retries: Size) -> Conflict {
   var retries = Retries { left: 10_000 }
@@ -33,4 +36,43 @@ test "a conflict among many thin tables is still narrowed down to a few entries"
   ring = "table sw7 91 sw8\ntable sw7 92 x\ntable sw8 91 sw7\ntable sw8 92 x\n"
   known = branch.parse(generate.branch_file(recipe) + "cable sw1 99 x\n" + ring).tables
   expect conflict_in(known, max_retries: 100).entries.size <= 6
+}
+
+// Moves a few entries to another of their switch's ports.
+fn with_stale_entries(tables: Tables, edit rng: random.Rng) -> Tables {
+  var entries = tables.entries()
+  for _ in 0..3 {
+    edit entry = entries[rng.below(entries.size)]
+    runs = tables.runs_of(entry.switch)
+    entry.port = runs[rng.below(runs.size)].port
+  }
+
+  Tables.of(tables.inventory, entries)
+}
+
+test "among over 64 switches, a conflict rules out every tree and needs each entry" (seed: u32) {
+  set_time_limit(120s)
+  var rng = random.new(seed)
+  recipe = Recipe {
+    switches: 65 + rng.below(70),
+    hosts: 300,
+    kept_percent: 70 + rng.below(31),
+    seed,
+  }
+
+  office = branch.parse(generate.branch_file(recipe))
+  tables = with_stale_entries(office.tables, edit rng)
+  for max_frames in [0, 1, tables.inventory.device_count] {
+    var survey = Survey.new(tables)
+    real = office.real_wiring else panic("a generated branch has cables")
+    _ = with Network = Simulator.new(real) {
+      survey.run(max_frames, max_retries: 10_000) catch :contradictory(switches) {
+        entries = find(tables.inventory, survey.entries_of(switches), max_retries: 10_000).entries
+        expect entries.all(entry => tables.has(entry) or survey.frames.entries().has(entry))
+        expect not model.has_tree(entries)
+        expect entries.all(spared => model.has_tree(entries.filter(entry => entry != spared)))
+        continue
+      }
+    }
+  }
 }

@@ -1,7 +1,7 @@
 // A slow and obvious account of small branches, which lists every tree. It calls none of the
 // mapper's code, except to hand it the tables, and to hand a tree to the simulator.
 import random
-import ./evidence { Entry, Inventory }
+import ./evidence { Device, Entry, Inventory }
 import ./tables { Tables }
 import ./wiring { Cable, End, Wiring }
 
@@ -155,6 +155,56 @@ pub fn World.forced_cables(self, map: Wiring, known: Evidence) -> List<Bool> {
     ends = segment_at(map, at)
     at == 0 or possible.all(tree => tree.has_segment(ends, known))
   })
+}
+
+// Returns true if some tree agrees with the entries, which can be about any number of devices but
+// only a few switches. Hung from above, each switch has some port as its uplink, perhaps an unused
+// one, so this tries every mix of those.
+pub fn has_tree(entries: [Entry]) -> Bool {
+  if entries.any(entry => entry.switch == entry.device) { return false }
+  var mixes: List<List<Entry>> = [[]]  // Each is the entries that aren't on an uplink.
+  for _, table in entries.group_by(entry => entry.switch) {
+    uplinks = Set.of(table.map(entry => Int(entry.port))).keys() + [-1]
+    mixes = mixes.flat_map(mix => uplinks.map(uplink => mix + table.filter(e => e.port != uplink)))
+  }
+
+  devices = Set.of(entries.flat_map(entry => [entry.switch, entry.device])).keys()
+  mixes.any(below => groups_of(devices, below).all(group => can_hang(group, entries, below)))
+}
+
+// Devices that are linked by one being below another have to be in one subtree.
+fn groups_of(devices: [Device], below: [Entry]) -> List<List<Device>> {
+  var groups: List<List<Device>> = devices.map(device => [device])
+  for entry in below {
+    upper = groups.find_where(group => group.has(entry.switch)) else continue
+    lower = groups.find_where(group => group.has(entry.device)) else continue
+    if upper == lower { continue }
+    groups[upper] = groups[upper] + groups[lower]
+    _ = groups.remove(lower)
+  }
+
+  groups
+}
+
+// One of the group has to be at its top, with each group of the others behind a single port.
+fn can_hang(group: [Device], entries: [Entry], below: [Entry]) -> Bool {
+  group.any(top => {
+    own = entries.filter(entry => entry.switch == top and group.has(entry.device))
+    is_under_top = own.all(entry => below.has(entry))
+    is_over_top = below.any(entry => entry.device == top and group.has(entry.switch))
+    is_under_top
+      and not is_over_top
+      and groups_of(group.filter(device => device != top), below).all(part => {
+        ports = own.filter(entry => part.has(entry.device)).map(entry => entry.port)
+        Set.of(ports).size <= 1 and can_hang(part, entries, below)
+      })
+  })
+}
+
+test "has_tree agrees with the list of all trees" (seed: u32, stale_count: u8) {
+  world = random_world(seed, Int(stale_count) % 8)
+  entries = world.evidence.entries
+  expect has_tree(entries) == world.trees.any(tree => tree.agrees_with(entries))
 }
 
 test "lists each tree once" {
