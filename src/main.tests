@@ -1,6 +1,7 @@
 // These tests run the real main on a simulated machine.
 import server/scenarios { CommandResult, run_command, start_command, write_file }
 import ./plain/mapper as plain
+import ./readback
 import ./samples
 
 const tables = """
@@ -408,6 +409,27 @@ test "a reader that goes away ends the tool with 141" with scenarios {
     process.close_output()
     expect process.wait_for_exit(1m) == 141
   })
+}
+
+fn expect_true_drawings(file: Str) {
+  for limit in ["", " --max-frames 0", " --max-frames 3"] {
+    drawing = run_command("map{limit}", input: file)
+    list = run_command("map --list{limit}", input: file)
+    expect drawing.exit_code == list.exit_code
+    if drawing.exit_code == 0 {
+      readback.expect_true_drawing(file, drawing.stdout, list.stdout)
+    }
+  }
+}
+
+test "the drawing reads back as cables that agree with every entry" (seed: u32) with scenarios {
+  with_tool(() => expect_true_drawings(samples.branch_file(seed, max_switches: 12)))
+}
+
+test "a drawing of several pages reads back too" with scenarios {
+  set_time_limit(120s)
+  file = generate.branch_file(Recipe { switches: 25, hosts: 1200, hub_percent: 15 })
+  with_tool(() => expect_true_drawings(file))
 }
 
 fn expect_plain_answer(file: [u8], options: plain.Options) {

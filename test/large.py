@@ -22,6 +22,23 @@ def printed_cables(output, marks):
     return [parse_cable(line) for line in output.splitlines() if line.startswith(marks)]
 
 
+def drawn_cables(output, marks):
+    """Reads the drawing back. A row hangs from the last one before it that has a smaller margin."""
+    lines = output.splitlines()
+    path, cables = [next(line for line in lines if line.startswith(" ")).strip()], []
+    for line in lines:
+        row = re.fullmatch(r"(certain  |guess    )((?:[│ ] {5})*)[├└]─(.*?)── (.*)", line)
+        if not row:
+            continue
+        mark, margin, upper_port, lower = row.groups()
+        lower_port, name = lower.split() if " sw" in lower else ("", lower)
+        depth = len(margin) // 6
+        if mark.startswith(marks):
+            cables.append([(path[depth], upper_port.strip()), (name, lower_port)])
+        path[depth + 1:] = [name]
+    return cables
+
+
 def segments(cables):
     """Returns the sets of ends that one cable or one hub joins, so that hubs' names don't matter."""
     joined = collections.defaultdict(set)
@@ -66,6 +83,11 @@ for max_frames in (0, 300):
     check_tree_agrees(printed_cables(output, ("certain", "guess")), tables)
     assert segments(printed_cables(output, "certain")) <= real
 
+    # The drawing has the same cables and marks, so it agrees with the tables too.
+    drawing = run(f"map --max-frames {max_frames}", branch)
+    for mark in ("certain", "guess"):
+        assert drawn_cables(drawing, mark) == printed_cables(output, mark)
+
 # Two switches that each have the other on one port, and the same host on another.
 loop = "table sw40 91 sw70\ntable sw40 92 pc0\ntable sw70 91 sw40\ntable sw70 92 pc0\n"
 tables_only = "".join(" ".join(words) + "\n" for words in lines if words[0] == "table")
@@ -82,3 +104,5 @@ branch = run("generate --switches 2000 --hosts 50000 --seed 2")
 real = segments([parse_cable(line) for line in branch.splitlines() if line.startswith("cable")])
 output = run("map --list", branch)
 assert segments(printed_cables(output, "certain")) == real and not printed_cables(output, "guess")
+drawing = run("map", branch)
+assert segments(drawn_cables(drawing, "certain")) == real and not drawn_cables(drawing, "guess")
