@@ -36,12 +36,11 @@ pub type Wiring {
     places.size > 0 and places[0].end == places.size and places[0].node == 0,
     every at in 0..places.size { is_nested(places, at) },
     every node, at in positions { at < places.size and places[at].node == node },
-    every at, place in places { positions.get(place.node) == at },
-    every at in 1..places.size {
-      places[at].end == at + 1 or not inventory.is_host(places[at].node)
-    },
-    ports_are_distinct(places)
-  claim has_one_cable_per_port(@places)
+    has_room_for_cables(inventory, places)
+  claim has_one_cable_per_port(@places) and has_hosts_at_ends(@inventory, @places, @places.size)
+  claim every at, place in @places { @positions.get(place.node) == at } by {
+    every_place_has_a_node(@places, @positions, at)
+  }
 
 // A subtree lies within its parent's, and is followed by its next sibling's if there's room. If it
 // has more than one place, the second is a child.
@@ -82,34 +81,59 @@ spec fn is_tree(places: [Place]) -> Bool {
     and every at in 0..places.size { is_nested(places, at) }
 }
 
-fn ports_are_distinct(places: [Place]) -> Bool {
-  require places.size > 0 and places[0].end == places.size
-  require every at in 0..places.size { is_nested(places, at) }
-  claim if result { has_one_cable_per_port(places) }
+spec fn has_hosts_at_ends(inventory: Inventory, places: [Place], below: Int) -> Bool {
+  every at in 1..min(below, places.size) {
+    places[at].end == at + 1 or not inventory.is_host(places[at].node)
+  }
+}
+
+// Returns true if no port or host has two cables. A host that's the root isn't checked.
+fn has_room_for_cables(inventory: Inventory, places: [Place]) -> Bool {
+  claim if result { has_hosts_at_ends(inventory, places, places.size) }
+  claim if result and is_tree(places) { has_one_cable_per_port(places) }
 
   var users = List<Int>()  // For each port, the last position that has a cable in it.
   for at, place in places {
-    invariant every switch in 0..at { has_one_cable_in_each(places, switch, places.size) }
+    invariant has_hosts_at_ends(inventory, places, at)
+    invariant if is_tree(places) {
+      every switch in 0..at { has_one_cable_in_each(places, switch, places.size) }
+    }
 
     if place.end == at + 1 { continue }
-    if place.own_port is some(port) { _ = note_use(edit users, port, at) }
-    var child = at + 1
-    while child < place.end {
-      invariant at < child <= place.end and (child == place.end or places[child].parent == at)
-      invariant has_one_cable_in_each(places, at, child)
-      invariant every cable in 0..child {
-        every port: Port {
-          if is_plugged(places, cable, at, port) { users.get(port) == at }
+    if at > 0 and inventory.is_host(place.node) { return false }
+    if not ports_are_distinct(places, at, edit users) { return false }
+  }
+
+  true
+}
+
+inline fn ports_are_distinct(places: [Place], at: Size, edit users: List<Int>) -> Bool {
+  require at < places.size
+  claim if result and is_tree(places) { has_one_cable_in_each(places, at, places.size) }
+
+  Place { own_port, end, .. } = places[at]
+  if end > places.size { return false }
+  if own_port is some(port) { _ = note_use(edit users, port, at) }
+  var child = at + 1
+  while child < end {
+    invariant if is_tree(places) {
+      at < child <= end
+        and (child == end or places[child].parent == at)
+        and has_one_cable_in_each(places, at, child)
+        and every cable in 0..child {
+          every port: Port {
+            if is_plugged(places, cable, at, port) { users.get(port) == at }
+          }
         }
-      }
-
-      if places[child].parent_port is some(port) and not note_use(edit users, port, at) {
-        return false
-      }
-
-      proof subtree_is_closed(places, child)
-      child = places[child].end
     }
+
+    if places[child].parent_port is some(port) and not note_use(edit users, port, at) {
+      return false
+    }
+
+    proof if is_tree(places) { subtree_is_closed(places, child) }
+    if places[child].end <= child { return false }
+    child = places[child].end
   }
 
   true

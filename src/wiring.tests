@@ -97,7 +97,12 @@ test "any cables give the plain version's places, or its reason" (seed: Int) {
 
 test "places that have two cables in one port aren't a wiring" {
   var places = copy Wiring.new(inventory, 1, sample_cables()).places
-  expect ports_are_distinct(places)
+  expect has_room_for_cables(inventory, places)
   places[3].parent_port = places[2].own_port
-  expect not ports_are_distinct(places)
+  expect not has_room_for_cables(inventory, places)
+
+  // Nor can a host have a second cable.
+  places[3].parent_port = none
+  places[2].node = 2
+  expect not has_room_for_cables(inventory, places)
 }

@@ -156,3 +156,14 @@ pub proof fn cables_lead_apart(map: Wiring, from: Int, a: Int, b: Int, at: Int) 
   subtree_is_closed(map.places, a)
   subtree_is_closed(map.places, b)
 }
+
+// There are as many nodes as places, and no two share one, so none is left over.
+proof fn every_place_has_a_node(places: [Place], positions: [Position], at: Int) {
+  require positions.size == places.size, 0 <= at < places.size
+  require every node, own in positions { own < places.size and places[own].node == node }
+  claim positions.get(places[at].node) == at
+
+  if positions.get(places[at].node) != at {
+    pigeonhole_in_range(positions.map(own => Int(own)) + [at], own => own, 0, places.size)
+  }
+}
