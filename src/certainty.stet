@@ -22,9 +22,9 @@ pub type Knowledge {
 
 // The map must agree with the tables.
 pub fn Knowledge.new(map: Wiring, tables: Tables) -> Knowledge {
-  from map
+  from map, tables
 
-  skeleton = Skeleton.new(map)
+  skeleton = Skeleton.new(map, tables)
   var mutual = Matrix.new(skeleton.count(), skeleton.count())
   var (known, homes) = parallel.both_complete(
     () => first_knowledge(skeleton, tables, edit mutual),

@@ -4,7 +4,7 @@
 // The numbers from `from` up to, but not including, `to`.
 pub data Span { from: u32, to: u32 }
 
-spec fn Span.contains(self, number: Int) -> Bool { @from <= number < @to }
+pub spec fn Span.contains(self, number: Int) -> Bool { @from <= number < @to }
 
 // What the bits mean, for claims.
 pub spec fn holds(set: [u64], number: Int) -> Bool {

@@ -75,7 +75,7 @@ spec fn has_one_cable_per_port(places: [Place]) -> Bool {
   every switch in 0..places.size { has_one_cable_in_each(places, switch, places.size) }
 }
 
-spec fn is_tree(places: [Place]) -> Bool {
+pub spec fn is_tree(places: [Place]) -> Bool {
   places.size > 0
     and places[0].end == places.size
     and every at in 0..places.size { is_nested(places, at) }
@@ -488,7 +488,7 @@ pub inline fn Sockets.branch(self, port: Port) -> Position? {
 
 // The port by which a frame leaves one position for another. Climb from the destination: if that
 // reaches `from`, it's the port where it arrives, and otherwise it's the port toward the root.
-spec fn port_toward(places: [Place], from: Int, to: Int) -> Port? {
+pub spec fn port_toward(places: [Place], from: Int, to: Int) -> Port? {
   decreases max(to, 0)
 
   if from == to { return none }

@@ -17,7 +17,7 @@ proof fn parent_is_inside(places: [Place], top: Int, child: Int, at: Int) {
 }
 
 // All of a subtree is behind the port that it hangs from, and has its own subtree inside it.
-proof fn inside_is_behind_port(places: [Place], top: Int, at: Int) {
+pub proof fn inside_is_behind_port(places: [Place], top: Int, at: Int) {
   require is_tree(places)
   require 0 <= top <= at < places.size, at < places[top].end
   claim places[at].end <= places[top].end
@@ -70,7 +70,7 @@ proof fn port_leads_behind(places: [Place], from: Int, to: Int) {
 }
 
 // No position between a place and its parent has that place below it.
-proof fn parent_is_nearest(places: [Place], at: Int) {
+pub proof fn parent_is_nearest(places: [Place], at: Int) {
   require is_tree(places), 0 <= at < places.size
   claim every top in 0..at {
     if at < places[top].end { top <= places[at].parent }

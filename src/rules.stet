@@ -1,0 +1,99 @@
+// What it means for a switch to know where a device is, and proofs of the rules by which it learns.
+// None of this runs.
+import ./tables { Run, Tables }
+import ./wiring { Wiring }
+
+pub spec fn fits(tree: Wiring, tables: Tables) -> Bool {
+  tree.inventory == tables.inventory and tree.explains_all(tables)
+}
+
+// Every tree that agrees with the tables has the device behind the same named port of the switch,
+// or it's the switch itself. This says nothing if the map doesn't agree with them.
+pub spec fn knows(map: Wiring, tables: Tables, switch: Int, device: Int) -> Bool {
+  opaque
+  spec count = map.inventory.device_count
+  claim if result { 0 <= switch < count and 0 <= device < count }
+  claim if 0 <= switch < count
+      and 0 <= device < count
+      and (switch == device or not fits(map, tables)) {
+    result
+  }
+
+  claim if result and fits(map, tables) and switch != device {
+    map.port_between(switch, device) is not none
+  }
+
+  0 <= switch < map.inventory.device_count
+    and 0 <= device < map.inventory.device_count
+    and if fits(map, tables) and switch != device {
+      map.port_between(switch, device) is not none and every rival: Wiring {
+        if fits(rival, tables) {
+          rival.port_between(switch, device) == map.port_between(switch, device)
+        }
+      }
+    }
+}
+
+pub proof fn by_entry(map: Wiring, tables: Tables, switch: Int, run: Run, device: u32) {
+  require 0 <= switch < tables.inventory.switch_count, device < map.inventory.device_count
+  require map.inventory == tables.inventory
+  require tables.listed_runs(switch).has(run), tables.listed_devices(run).has(device)
+  claim knows(map, tables, switch, device)
+  claim if fits(map, tables) { map.port_between(switch, device) == run.port }
+
+  unfold knows(map, tables, switch, device)
+}
+
+// If a switch knows another and a device beyond it, the other has them both in one direction. So
+// once it knows either, it knows both.
+pub proof fn by_teaching(map: Wiring, tables: Tables, pupil: Int, teacher: Int, device: Int) {
+  require pupil != teacher, knows(map, tables, teacher, pupil), knows(map, tables, teacher, device)
+  require if fits(map, tables) {
+    map.port_between(teacher, device) != map.port_between(teacher, pupil)
+  }
+
+  claim knows(map, tables, pupil, teacher) == knows(map, tables, pupil, device)
+
+  unfold knows(map, tables, teacher, pupil)
+  unfold knows(map, tables, teacher, device)
+  unfold knows(map, tables, pupil, teacher)
+  unfold knows(map, tables, pupil, device)
+  wiring.far_side_is_one_way(map, pupil, teacher, device)
+  prove every rival: Wiring {
+    if fits(map, tables) and fits(rival, tables) {
+      rival.port_between(pupil, device) == rival.port_between(pupil, teacher)
+    }
+  } by {
+    wiring.far_side_is_one_way(rival, pupil, teacher, device)
+  }
+}
+
+// If the target lies between two devices that the viewer has on one port, it's on that port too.
+pub proof fn by_locating(map: Wiring, tables: Tables, viewer: Int, target: Int, a: Int, b: Int) {
+  require knows(map, tables, viewer, a), knows(map, tables, target, a)
+  require knows(map, tables, viewer, b), knows(map, tables, target, b)
+  require if fits(map, tables) {
+    map.port_between(viewer, a) == map.port_between(viewer, b)
+      and map.port_between(target, a) != map.port_between(target, b)
+  }
+
+  claim knows(map, tables, viewer, target)
+
+  if viewer != target and fits(map, tables) {
+    unfold knows(map, tables, viewer, a)
+    unfold knows(map, tables, viewer, b)
+    unfold knows(map, tables, target, a)
+    unfold knows(map, tables, target, b)
+    unfold knows(map, tables, viewer, target)
+    prove every tree: Wiring {
+      if fits(tree, tables) {
+        tree.port_between(viewer, target) == map.port_between(viewer, a)
+      }
+    } by {
+      wiring.far_side_is_one_way(tree, viewer, target, a)
+      wiring.far_side_is_one_way(tree, viewer, target, b)
+    }
+
+    prove map.port_between(viewer, target) == map.port_between(viewer, a)
+  }
+}
