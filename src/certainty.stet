@@ -8,8 +8,9 @@
 import parallel
 import ./matrix { Matrix, Span }
 import ./neighbors
+import ./rules
 import ./sightings { Sightings, Witnesses }
-import ./skeleton { Arc, Columns, Rank, Skeleton }
+import ./skeleton as skeletons { Arc, Columns, Rank, Skeleton }
 import ./tables { Tables }
 import ./wiring { Position, Wiring }
 
@@ -18,6 +19,11 @@ pub type Knowledge {
   pub readonly known: Matrix,   // For each switch, the switches that it knows, with itself.
   pub readonly mutual: Matrix,  // The pairs of different switches that know each other.
   pub readonly sightings: Sightings,
+}
+
+// Each switch knows the switches in its row.
+pub spec fn is_sound(skeleton: Skeleton, known: Matrix) -> Bool {
+  skeleton.vouches_for(known, skeleton.switches.positions)
 }
 
 // The map must agree with the tables.
@@ -51,7 +57,7 @@ pub fn Knowledge.new(map: Wiring, tables: Tables) -> Knowledge {
 
 // Returns what the switches know of each other by the quickest means.
 fn first_knowledge(skeleton: Skeleton, tables: Tables, edit mutual: Matrix) -> Matrix {
-  var known = switches_in_tables(skeleton, tables)
+  var known = switches_in_tables(skeleton)
   for (a, b) in neighbors.mutual_pairs(skeleton, tables, known) {
     known.add(a, b)
     known.add(b, a)
@@ -61,17 +67,28 @@ fn first_knowledge(skeleton: Skeleton, tables: Tables, edit mutual: Matrix) -> M
   known
 }
 
-simd fn switches_in_tables(skeleton: Skeleton, tables: Tables) -> Matrix {
+simd fn switches_in_tables(skeleton: Skeleton) -> Matrix {
+  claim is_sound(skeleton, result)
+
+  tables = skeleton.tables
   var known = Matrix.new(skeleton.count(), skeleton.count())
   for device in 0..skeleton.count() {
+    invariant is_sound(skeleton, known)
+
     switch = skeleton.rank(device)
     known.add(switch, switch)
     for run in tables.runs_of(device) {
+      invariant is_sound(skeleton, known)
+
       var least = u32.max_value()
       for other in tables.devices(run) { least = min(least, other) }
       if least >= skeleton.count() { continue }
       for other in tables.devices(run) {
-        if other < skeleton.count() { known.add(switch, skeleton.rank(other)) }
+        invariant is_sound(skeleton, known)
+
+        if other >= skeleton.count() { continue }
+        proof rules.by_entry(skeleton.map, tables, device, run, other)
+        known.add(switch, skeleton.rank(other))
       }
     }
   }
@@ -94,10 +111,23 @@ fn locatable(skeleton: Skeleton, tables: Tables) -> List<u64> {
 // the teacher, and `beyond` is what's beyond the teacher.
 data Link { pupil: Rank, teacher: Rank, beyond: Arc }
 
+spec fn Link.is_sound(self, skeleton: Skeleton) -> Bool {
+  skeleton.are_mutual(@pupil, @teacher) and skeleton.can_teach(@pupil, @teacher, @beyond)
+}
+
 // Returns the links in order of pupil. All that switches can teach each other passes along them.
 simd fn find_links(skeleton: Skeleton, mutual: Matrix) -> List<Link> {
+  spec is_given = skeleton.vouches_for_pairs(mutual)
+  claim if is_given {
+    every link in result { link.is_sound(skeleton) }
+  }
+
   var links = List<Link>(), unlinked = matrix.new_set(skeleton.count())
   for pupil in 0..skeleton.count() {
+    invariant if is_given {
+      every link in links { link.is_sound(skeleton) }
+    }
+
     unlinked.copy_from(mutual.row(pupil))
     matrix.remove_span(edit unlinked, mutual.row(pupil), Span {
       from: pupil,
@@ -107,15 +137,27 @@ simd fn find_links(skeleton: Skeleton, mutual: Matrix) -> List<Link> {
     // Nearer switches come first: those above from the lowest, and then the rest from the top.
     var lower = pupil, rest = Span { from: 0, to: skeleton.count() }
     while matrix.first_in(rest, index => unlinked[index]) is some(first) {
+      invariant if is_given {
+        every link in links { link.is_sound(skeleton) }
+      }
+
+      invariant rest.to == skeleton.count() and are_left(skeleton, mutual, unlinked, pupil, lower)
+
       rest.from = first
       while lower != 0 and not matrix.has(unlinked, skeleton.seats[lower].switch) {
+        invariant are_left(skeleton, mutual, unlinked, pupil, lower)
+
+        proof skeletons.climbs_past_no_switch(skeleton, pupil, lower)
         lower = skeleton.seats[lower].switch
       }
 
       link = if lower == 0 {
+        proof skeletons.teaches_its_subtree(skeleton, first, pupil)
         Link { pupil, teacher: first, beyond: skeleton.subtree(skeleton.position(first)) }
       } else {
         seat = skeleton.seats[lower]
+        proof skeletons.climbs_past_no_switch(skeleton, pupil, lower)
+        proof skeletons.teaches_what_is_beyond(skeleton, seat, pupil)
         Link { pupil, teacher: seat.switch, beyond: skeleton.behind(seat).opposite() }
       }
 
@@ -130,27 +172,65 @@ simd fn find_links(skeleton: Skeleton, mutual: Matrix) -> List<Link> {
   links
 }
 
+// The set only has switches that the pupil is mutual with. None is on the way up from it to
+// `lower`.
+spec fn are_left(skeleton: Skeleton, mutual: Matrix, set: [u64], pupil: Int, lower: Int) -> Bool {
+  0 <= lower <= pupil < (skeleton.ends.get(lower) else 0) and every other, end in skeleton.ends {
+    if matrix.holds(set, other) {
+      mutual.holds(pupil, other) and not lower <= other <= pupil < end
+    }
+  }
+}
+
 // Has switches that know each other share what they know of other switches, until nothing is new.
 simd fn share_all(edit known: Matrix, edit mutual: Matrix, skeleton: Skeleton) {
+  spec is_given = is_sound(skeleton, old known)
+  claim if is_given {
+    is_sound(skeleton, known) and skeleton.vouches_for_pairs(mutual)
+  }
+
   var has_learned = true
   while has_learned {
+    invariant if is_given {
+      is_sound(skeleton, known) and (has_learned or skeleton.vouches_for_pairs(mutual))
+    }
+
     mutual.set_to_two_way_part(known)
-    for switch in 0..skeleton.count() { matrix.remove(edit mutual.row(switch), switch) }
+    for switch in 0..skeleton.count() {
+      invariant if is_given { skeleton.vouches_for_pairs(mutual) }
+
+      mutual.remove(switch, switch)
+    }
+
     links = find_links(skeleton, mutual)
     has_learned = false
 
     // A path goes up, then perhaps across, and then down.
     for link in reverse links {
+      invariant if is_given { is_sound(skeleton, known) }
+
       if not skeleton.is_above(link.teacher, link.pupil) { continue }
+      proof if is_given {
+        skeletons.teaches_its_subtree(skeleton, link.pupil, link.teacher)
+      }
+
       subtree = Span { from: link.pupil, to: skeleton.ends[link.pupil] }
       has_learned |= known.add_span(link.teacher, link.pupil, subtree)
     }
 
-    for link in links { has_learned |= teach(edit known, skeleton.switches, link) }
+    for link in links {
+      invariant if is_given { is_sound(skeleton, known) }
+
+      has_learned |= teach(edit known, skeleton, skeleton.switches, link)
+    }
   }
 }
 
-inline fn teach(edit known: Matrix, columns: Columns, link: Link) -> Bool {
+inline fn teach(edit known: Matrix, skeleton: Skeleton, columns: Columns, link: Link) -> Bool {
+  claim if link.is_sound(skeleton) and skeleton.vouches_for(old known, columns.positions) {
+    skeleton.vouches_for(known, columns.positions)
+  }
+
   (head, tail) = columns.spans(link.beyond)
   known.add_span(link.pupil, link.teacher, head) | known.add_span(link.pupil, link.teacher, tail)
 }
@@ -226,8 +306,8 @@ simd fn Locator.locate_all(edit self, targets: [u64]) -> Int {
       // This saves locating all that's beyond the target.
       if @known.has(target, viewer) or @locate(target, viewer) {
         link = Link { pupil: viewer, teacher: target, beyond: @skeleton.beyond(target, viewer) }
-        _ = teach(edit @known, @skeleton.switches, link)
-        _ = teach(edit @witnesses.known, @witnesses.hosts, link)
+        _ = teach(edit @known, @skeleton, @skeleton.switches, link)
+        _ = teach(edit @witnesses.known, @skeleton, @witnesses.hosts, link)
       }
     }
   }

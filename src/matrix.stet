@@ -155,10 +155,16 @@ pub spec fn Matrix.column_count(self) -> Int { 64 * @width }
 spec fn Matrix.word(self, row: Int, index: Int) -> u64 { @words.get(row * @width + index) else 0 }
 
 pub spec fn Matrix.holds(self, row: Int, column: Int) -> Bool {
-  0 <= column < @column_count() and has_bit(@word(row, column / 64), column % 64)
+  0 <= row < @row_count()
+    and 0 <= column < @column_count()
+    and has_bit(@word(row, column / 64), column % 64)
 }
 
 pub fn Matrix.new(row_count: Size, column_count: Size) -> Matrix {
+  claim every row in 0..result.row_count() {
+    every column in 0..result.column_count() { not result.holds(row, column) }
+  }
+
   Matrix.of_rows(
     row_count,
     column_count,
@@ -181,7 +187,25 @@ pub inline fn Matrix.has(self, row: u32, column: u32) -> Bool {
   has(@row(row), column)
 }
 
-pub inline fn Matrix.add(edit self, row: u32, column: u32) { add(edit @row(row), column) }
+pub inline fn Matrix.add(edit self, row: u32, column: u32) {
+  claim every r in 0..@row_count() {
+    every c in 0..@column_count() {
+      @holds(r, c) == ((old self).holds(r, c) or (r == row and c == column))
+    }
+  }
+
+  add(edit @row(row), column)
+}
+
+pub inline fn Matrix.remove(edit self, row: u32, column: u32) {
+  claim every r in 0..@row_count() {
+    every c in 0..@column_count() {
+      @holds(r, c) == ((old self).holds(r, c) and not (r == row and c == column))
+    }
+  }
+
+  remove(edit @row(row), column)
+}
 
 // Adds to one row what another has in the span, and returns true if any of that was new.
 pub inline fn Matrix.add_span(edit self, to: u32, from: u32, span: Span) -> Bool {

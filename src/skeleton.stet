@@ -2,7 +2,8 @@
 part proofs/skeleton
 
 import ./evidence { Device, Port }
-import ./matrix { Span }
+import ./matrix { Matrix, Span }
+import ./rules
 import ./tables { Tables }
 import ./wiring { Position, Wiring }
 
@@ -246,4 +247,55 @@ pub fn Skeleton.side_toward_position(self, from: Rank, to: Position) -> Side {
 // Returns the target, and all that's behind its ports that face away from the viewer.
 pub fn Skeleton.beyond(self, target: Rank, viewer: Rank) -> Arc {
   @behind(@side_toward(target, viewer)).opposite()
+}
+
+// The rest of this file is words for claims about what's known.
+
+pub spec fn Skeleton.is_true(self) -> Bool { rules.fits(@map, @tables) }
+
+pub spec fn Skeleton.node(self, at: Int) -> Int {
+  if @map.places.get(at) is some(place) { place.node } else { -1 }
+}
+
+// A switch's position, or -1 if there's no such rank.
+pub spec fn Skeleton.at(self, switch: Int) -> Int {
+  if @switches.positions.get(switch) is some(at) { at } else { -1 }
+}
+
+pub spec fn Skeleton.port_to(self, switch: Int, at: Int) -> Port? {
+  @map.port_between(@node(@at(switch)), @node(at))
+}
+
+// The tables force the port of a switch behind which the device at this position is.
+pub spec fn Skeleton.knows(self, switch: Int, at: Int) -> Bool {
+  rules.knows(@map, @tables, @node(@at(switch)), @node(at))
+}
+
+pub spec fn Skeleton.are_mutual(self, a: Int, b: Int) -> Bool {
+  @knows(a, @at(b)) and @knows(b, @at(a))
+}
+
+// Each switch knows all that its row has. The columns stand for these positions.
+pub spec fn Skeleton.vouches_for(self, known: Matrix, columns: [Position]) -> Bool {
+  every switch in 0..@ends.size {
+    every column, at in columns {
+      if known.holds(switch, column) { @knows(switch, at) }
+    }
+  }
+}
+
+// Each pair in the matrix knows each other.
+pub spec fn Skeleton.vouches_for_pairs(self, mutual: Matrix) -> Bool {
+  every a in 0..@ends.size {
+    every b in 0..@ends.size {
+      if mutual.holds(a, b) { @are_mutual(a, b) }
+    }
+  }
+}
+
+// The pupil knows all that the teacher does within the arc.
+pub spec fn Skeleton.can_teach(self, pupil: Int, teacher: Int, arc: Arc) -> Bool {
+  0 <= teacher < @ends.size and every at in 0..@map.places.size {
+    if arc.contains(at) and @knows(teacher, at) { @knows(pupil, at) }
+  }
 }

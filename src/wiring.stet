@@ -33,7 +33,8 @@ pub type Wiring {
 }
   where positions.size == places.size,
     inventory.device_count <= places.size,
-    places.size > 0 and places[0].end == places.size and places[0].node == 0,
+    places.size > 0 and places[0].end == places.size,
+    places[0].node == 0 and places[0].own_port is none,
     every at in 0..places.size { is_nested(places, at) },
     every node, at in positions { at < places.size and places[at].node == node },
     has_room_for_cables(inventory, places)

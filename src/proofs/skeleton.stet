@@ -23,3 +23,85 @@ pub proof fn seat_is_nearest(skeleton: Skeleton, lower: Int, upper: Int) {
   claim seat.branch != positions[seat.switch]
   claim if upper < lower < ends[upper] { upper <= seat.switch }
 }
+
+// What a cable leads to is behind its port, and nothing else is if that has a name.
+pub proof fn side_is_a_port(skeleton: Skeleton, side: Side, at: Int) {
+  require skeleton.has_side(side), 0 <= at < skeleton.map.places.size
+
+  spec (port, own) = (skeleton.port_to(side.switch, at), skeleton.switches.positions[side.switch])
+  claim if skeleton.leads_to(side, at) { port == skeleton.port(side) }
+  claim if port is not none and port == skeleton.port(side) { skeleton.leads_to(side, at) }
+
+  far = if side.branch == own { skeleton.map.places[own].parent } else { side.branch }
+  if side.branch > 0 { wiring.past_is_behind_port(skeleton.map, own, far, at) }
+}
+
+// A switch's cable leads to just one of a device and another switch, and it knows both. So if the
+// other switch knows either it or the device, that one knows both.
+pub proof fn learns_across(skeleton: Skeleton, side: Side, pupil: Int, at: Int) {
+  spec (teacher, pupil_at) = (side.switch, skeleton.at(pupil))
+
+  require skeleton.has_side(side), skeleton.knows(teacher, pupil_at), skeleton.knows(teacher, at)
+  require if skeleton.is_true() {
+    skeleton.leads_to(side, pupil_at) != skeleton.leads_to(side, at)
+  }
+
+  claim skeleton.knows(pupil, skeleton.at(teacher)) == skeleton.knows(pupil, at)
+
+  side_is_a_port(skeleton, side, at)
+  side_is_a_port(skeleton, side, pupil_at)
+  if pupil != teacher {
+    (a, b) = (skeleton.node(pupil_at), skeleton.node(skeleton.at(teacher)))
+    rules.by_teaching(skeleton.map, skeleton.tables, a, b, skeleton.node(at))
+  }
+}
+
+// Of two switches that know each other, one learns all that's behind the other's far ports.
+pub proof fn teaches_what_is_beyond(skeleton: Skeleton, side: Side, pupil: Int) {
+  require skeleton.leads_to(side, skeleton.at(pupil))
+  claim if skeleton.are_mutual(side.switch, pupil) {
+    skeleton.can_teach(pupil, side.switch, skeleton.behind(side).opposite())
+  }
+
+  prove every at in 0..skeleton.map.places.size {
+    if skeleton.are_mutual(side.switch, pupil)
+        and not skeleton.leads_to(side, at)
+        and skeleton.knows(side.switch, at) {
+      skeleton.knows(pupil, at)
+    }
+  } by {
+    learns_across(skeleton, side, pupil, at)
+  }
+}
+
+// That's its whole subtree, if it isn't above the pupil.
+pub proof fn teaches_its_subtree(skeleton: Skeleton, teacher: Rank, pupil: Int) {
+  require teacher < skeleton.ends.size, 0 <= pupil < skeleton.ends.size
+  require not teacher <= pupil < skeleton.ends[teacher]
+
+  spec at = skeleton.switches.positions[teacher]
+  claim if skeleton.are_mutual(teacher, pupil) {
+    skeleton.can_teach(pupil, teacher, skeleton.subtree(at))
+  }
+
+  teaches_what_is_beyond(skeleton, Side { switch: teacher, branch: at }, pupil)
+}
+
+// Going up from a switch to its seat passes no other switch that has this one below.
+pub proof fn climbs_past_no_switch(skeleton: Skeleton, start: Int, lower: Int) {
+  spec ends = skeleton.ends
+
+  require 0 < lower <= start, lower < ends.size, start < ends[lower]
+
+  spec seat = skeleton.seats[lower]
+  claim seat.switch < lower
+    and start < ends[seat.switch]
+    and skeleton.leads_to(seat, skeleton.at(start))
+  claim every other in seat.switch + 1..lower { ends[other] <= start } by {
+    seat_is_nearest(skeleton, lower, other)
+  }
+
+  seat_is_nearest(skeleton, lower, lower)
+  subtrees_nest(skeleton, seat.switch)
+  wiring.inside_is_behind_port(skeleton.map.places, seat.branch, skeleton.at(lower))
+}
