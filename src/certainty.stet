@@ -33,7 +33,7 @@ pub fn Knowledge.new(map: Wiring, tables: Tables) -> Knowledge {
   skeleton = Skeleton.new(map, tables)
   var mutual = Matrix.new(skeleton.count(), skeleton.count())
   var (known, homes) = parallel.both_complete(
-    () => first_knowledge(skeleton, tables, edit mutual),
+    () => first_knowledge(skeleton, edit mutual),
     () => sightings.find_homes(skeleton, tables),
   )
 
@@ -56,9 +56,13 @@ pub fn Knowledge.new(map: Wiring, tables: Tables) -> Knowledge {
 }
 
 // Returns what the switches know of each other by the quickest means.
-fn first_knowledge(skeleton: Skeleton, tables: Tables, edit mutual: Matrix) -> Matrix {
+fn first_knowledge(skeleton: Skeleton, edit mutual: Matrix) -> Matrix {
+  claim is_sound(skeleton, result) and skeleton.vouches_for_pairs(mutual)
+
   var known = switches_in_tables(skeleton)
-  for (a, b) in neighbors.mutual_pairs(skeleton, tables, known) {
+  for (a, b) in neighbors.mutual_pairs(skeleton, known) {
+    invariant is_sound(skeleton, known)
+
     known.add(a, b)
     known.add(b, a)
   }

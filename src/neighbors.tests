@@ -5,7 +5,7 @@ fn pair_count(text: Str) -> Int {
   tables = branch.parse(text).tables
   chart = Chart.new(tables, max_retries: 100) catch _ { return -1 }
   count = tables.inventory.switch_count
-  mutual_pairs(Skeleton.new(chart.map, tables), tables, Matrix.new(count, count)).size
+  mutual_pairs(Skeleton.new(chart.map, tables), Matrix.new(count, count)).size
 }
 
 const row = "table core 1 r\ntable core 2 a\ntable edge 1 r\ntable edge 2 a\n"

@@ -4,7 +4,7 @@ part proofs/skeleton
 import ./evidence { Device, Port }
 import ./matrix { Matrix, Span }
 import ./rules
-import ./tables { Tables }
+import ./tables { Run, Tables }
 import ./wiring { Position, Wiring }
 
 // A switch's number, in order of position. The switches of a subtree are a span of these.
@@ -269,6 +269,12 @@ pub spec fn Skeleton.port_to(self, switch: Int, at: Int) -> Port? {
 // The tables force the port of a switch behind which the device at this position is.
 pub spec fn Skeleton.knows(self, switch: Int, at: Int) -> Bool {
   rules.knows(@map, @tables, @node(@at(switch)), @node(at))
+}
+
+// The switch knows the device, and has it on this port.
+pub spec fn Skeleton.knows_on(self, switch: Int, port: Port, device: Int) -> Bool {
+  at = @map.positions.get(device) else return false
+  @knows(switch, at) and if @is_true() { @port_to(switch, at) == port }
 }
 
 pub spec fn Skeleton.are_mutual(self, a: Int, b: Int) -> Bool {

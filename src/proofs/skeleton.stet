@@ -105,3 +105,62 @@ pub proof fn climbs_past_no_switch(skeleton: Skeleton, start: Int, lower: Int) {
   subtrees_nest(skeleton, seat.switch)
   wiring.inside_is_behind_port(skeleton.map.places, seat.branch, skeleton.at(lower))
 }
+
+pub proof fn knows_its_entry(skeleton: Skeleton, switch: Rank, run: Run, device: Device) {
+  spec (map, tables) = (skeleton.map, skeleton.tables)
+
+  require switch < skeleton.ends.size, device < map.inventory.device_count
+  require tables.listed_runs(skeleton.node(skeleton.at(switch))).has(run),
+    tables.listed_devices(run).has(device)
+
+  claim skeleton.knows_on(switch, run.port, device)
+
+  rules.by_entry(map, tables, skeleton.node(skeleton.at(switch)), run, device)
+}
+
+// Both switches know a position that's beyond the target.
+pub spec fn Skeleton.share_beyond(self, viewer: Int, target: Int, at: Int) -> Bool {
+  0 <= viewer < @ends.size
+    and 0 <= target < @ends.size
+    and @knows(viewer, at)
+    and @knows(target, at)
+    and if @is_true() { @port_to(target, at) != @port_to(target, @at(viewer)) }
+}
+
+pub proof fn knows_in_return(skeleton: Skeleton, viewer: Int, target: Int, at: Int) {
+  require skeleton.share_beyond(viewer, target, at)
+  claim if skeleton.knows(target, skeleton.at(viewer)) {
+    skeleton.knows(viewer, skeleton.at(target))
+  }
+
+  (a, b) = (skeleton.node(skeleton.at(viewer)), skeleton.node(skeleton.at(target)))
+  if viewer != target and skeleton.knows(target, skeleton.at(viewer)) {
+    rules.by_teaching(skeleton.map, skeleton.tables, a, b, skeleton.node(at))
+  }
+}
+
+// They also both know another, which is on a different port of the target, and isn't beyond the
+// viewer.
+pub proof fn locates(skeleton: Skeleton, viewer: Int, target: Int, at: Int, other: Int) {
+  require skeleton.share_beyond(viewer, target, at)
+  require skeleton.knows(viewer, other), skeleton.knows(target, other)
+
+  spec toward_target = skeleton.port_to(viewer, skeleton.at(target))
+  claim if not skeleton.is_true()
+      or (skeleton.port_to(target, other) != skeleton.port_to(target, at)
+        and (skeleton.port_to(viewer, other) == toward_target
+          or skeleton.share_beyond(viewer, target, other))) {
+    skeleton.knows(viewer, skeleton.at(target))
+  }
+
+  (map, a, b) =
+    (skeleton.map, skeleton.node(skeleton.at(viewer)), skeleton.node(skeleton.at(target)))
+  if viewer != target and skeleton.is_true() {
+    wiring.far_side_is_one_way(map, a, b, skeleton.node(at))
+    wiring.far_side_is_one_way(map, a, b, skeleton.node(other))
+    if skeleton.port_to(viewer, other) == toward_target
+        and skeleton.port_to(target, other) != skeleton.port_to(target, at) {
+      rules.by_locating(map, skeleton.tables, a, b, skeleton.node(at), skeleton.node(other))
+    }
+  }
+}
