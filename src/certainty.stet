@@ -34,10 +34,10 @@ pub fn Knowledge.new(map: Wiring, tables: Tables) -> Knowledge {
   var mutual = Matrix.new(skeleton.count(), skeleton.count())
   var (known, homes) = parallel.both_complete(
     () => first_knowledge(skeleton, edit mutual),
-    () => sightings.find_homes(skeleton, tables),
+    () => sightings.find_homes(skeleton),
   )
 
-  var hosts = Sightings.new(skeleton, tables, mutual, homes)
+  var hosts = Sightings.new(skeleton, mutual, homes)
   targets = locatable(skeleton, tables)
   loop {
     witnesses = hosts.review(skeleton, mutual)

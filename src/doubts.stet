@@ -29,7 +29,7 @@ pub simd fn Doubts.new(knowledge: Knowledge, knowers: Matrix) -> Doubts {
   }
 
   // A switch's hosts all have the same knowers, if there's no other switch behind their ports.
-  var set = matrix.new_set(skeleton.count())
+  var set = matrix.new_set(skeleton.count()), needed = List<Sighting>()
   var usual_counts = List.filled(skeleton.count(), uncounted)
   for host in skeleton.count()..u32(counts.size) {
     if counts[host] != uncounted { continue }
@@ -40,7 +40,7 @@ pub simd fn Doubts.new(knowledge: Knowledge, knowers: Matrix) -> Doubts {
       continue
     }
 
-    sightings.find_knowers(edit set, skeleton, knowledge.mutual, home, [], _ => {})
+    knowledge.sightings.find_knowers(skeleton, knowledge.mutual, host, [], edit set, edit needed)
     counts[host] = note(set, edit all_knowing, skeleton)
     if is_usual and home is some(side) { usual_counts[side.switch] = counts[host] }
   }
@@ -58,9 +58,21 @@ fn every_switch(skeleton: Skeleton) -> List<u64> {
 simd fn count_part(knowledge: Knowledge, part: [Sighting]) -> (List<(Device, u32)>, List<u64>) {
   skeleton = knowledge.skeleton
   var counts = List<(Device, u32)>(), all_knowing = every_switch(skeleton)
-  knowledge.sightings.for_each_knowers(part, skeleton, knowledge.mutual, (host, knowers) => {
+  var knowers = matrix.new_set(skeleton.count()), needed = List<Sighting>(), start: Size = 0
+  while start < part.size {
+    others = sightings.of_first_host(part[start..])
+    start += others.size
+    host = others[0].host
+    knowledge.sightings.find_knowers(
+      skeleton,
+      knowledge.mutual,
+      host,
+      others,
+      edit knowers,
+      edit needed,
+    )
     counts.push((host, note(knowers, edit all_knowing, skeleton)))
-  })
+  }
 
   (counts, all_knowing)
 }

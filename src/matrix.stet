@@ -172,8 +172,19 @@ pub fn Matrix.new(row_count: Size, column_count: Size) -> Matrix {
   )
 }
 
+// The words are rows of this width, one after another, and one of those has the column.
+pub spec fn row_holds(words: [u64], width: Int, row: Int, column: Int) -> Bool {
+  has_bit(words.get(row * width + column / 64) else 0, column % 64)
+}
+
 // Takes the rows' words, one row after another.
 pub fn Matrix.of_rows(row_count: Size, column_count: Size, take words: List<u64>) -> Matrix {
+  claim every row in 0..result.row_count() {
+    every column in 0..result.column_count() {
+      result.holds(row, column) == row_holds(old words, column_count.ceil_div(64), row, column)
+    }
+  }
+
   (width, tiles_down) = (column_count.ceil_div(64), row_count.ceil_div(64))
   words.grow_to(width * tiles_down * 64, 0)
   Matrix { width: u32(width), tiles_down: u32(tiles_down), words }

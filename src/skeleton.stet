@@ -277,6 +277,20 @@ pub spec fn Skeleton.knows_on(self, switch: Int, port: Port, device: Int) -> Boo
   @knows(switch, at) and if @is_true() { @port_to(switch, at) == port }
 }
 
+// The switch knows the device, and this cable leads to it.
+pub spec fn Skeleton.sees(self, side: Side, device: Int) -> Bool {
+  at = @map.positions.get(device) else return false
+  @has_side(side) and @knows(side.switch, at) and if @is_true() { @leads_to(side, at) }
+}
+
+// Every switch in the set knows the device.
+pub spec fn Skeleton.all_know(self, set: [u64], device: Int) -> Bool {
+  at = @map.positions.get(device) else return false
+  every switch in 0..@ends.size {
+    if matrix.holds(set, switch) { @knows(switch, at) }
+  }
+}
+
 pub spec fn Skeleton.are_mutual(self, a: Int, b: Int) -> Bool {
   @knows(a, @at(b)) and @knows(b, @at(a))
 }

@@ -164,3 +164,32 @@ pub proof fn locates(skeleton: Skeleton, viewer: Int, target: Int, at: Int, othe
     }
   }
 }
+
+pub proof fn sees_its_entry(skeleton: Skeleton, side: Side, run: Run, device: Device) {
+  spec (map, tables) = (skeleton.map, skeleton.tables)
+
+  require skeleton.has_side(side),
+    skeleton.port(side) == run.port,
+    device < map.inventory.device_count
+  require tables.listed_runs(skeleton.node(skeleton.at(side.switch))).has(run)
+  require tables.listed_devices(run).has(device)
+
+  claim skeleton.sees(side, device)
+
+  knows_its_entry(skeleton, side.switch, run, device)
+  side_is_a_port(skeleton, side, map.positions[device])
+}
+
+// A switch teaches what it sees to those that it's mutual with on its other cables.
+pub proof fn passes_on(skeleton: Skeleton, side: Side, device: Int) {
+  require skeleton.sees(side, device)
+
+  spec at = skeleton.map.positions[device]
+  claim every pupil, own in skeleton.switches.positions {
+    if skeleton.are_mutual(side.switch, pupil) and not skeleton.leads_to(side, own) {
+      skeleton.knows(pupil, at)
+    }
+  } by {
+    learns_across(skeleton, side, pupil, at)
+  }
+}
