@@ -20,6 +20,8 @@ pub type Knowledge {
   pub readonly mutual: Matrix,  // The pairs of different switches that know each other.
   pub readonly sightings: Sightings,
 }
+  claim is_sound(@skeleton, @known) and @skeleton.vouches_for_pairs(@mutual)
+  claim @sightings.are_sound(@skeleton)
 
 // Each switch knows the switches in its row.
 pub spec fn is_sound(skeleton: Skeleton, known: Matrix) -> Bool {
@@ -29,6 +31,7 @@ pub spec fn is_sound(skeleton: Skeleton, known: Matrix) -> Bool {
 // The map must agree with the tables.
 pub fn Knowledge.new(map: Wiring, tables: Tables) -> Knowledge {
   from map, tables
+  claim identical(result.skeleton.map, map) and identical(result.skeleton.tables, tables)
 
   skeleton = Skeleton.new(map, tables)
   var mutual = Matrix.new(skeleton.count(), skeleton.count())
@@ -40,6 +43,9 @@ pub fn Knowledge.new(map: Wiring, tables: Tables) -> Knowledge {
   var hosts = Sightings.new(skeleton, mutual, homes)
   targets = locatable(skeleton, tables)
   loop {
+    invariant is_sound(skeleton, known) and skeleton.vouches_for_pairs(mutual)
+    invariant hosts.are_sound(skeleton)
+
     witnesses = hosts.review(skeleton, mutual)
     var locator = Locator { skeleton, known, witnesses }
 
@@ -274,6 +280,8 @@ pub simd fn Knowledge.for_each_untaught(self, visit: fn(Rank, Rank)) {
 }
 
 type Locator { skeleton: read Skeleton, known: Matrix, witnesses: Witnesses }
+  claim is_sound(@skeleton, @known)
+  claim @skeleton.vouches_for(@witnesses.known, @witnesses.hosts.positions)
 
 // Compares each switch with those above it, up to one that it's mutual with. Like locate_all, it
 // returns how many pairs learned something.
@@ -309,7 +317,9 @@ simd fn Locator.locate_all(edit self, targets: [u64]) -> Int {
 
       // This saves locating all that's beyond the target.
       if @known.has(target, viewer) or @locate(target, viewer) {
-        link = Link { pupil: viewer, teacher: target, beyond: @skeleton.beyond(target, viewer) }
+        back = @skeleton.side_toward(target, viewer)
+        link = Link { pupil: viewer, teacher: target, beyond: @skeleton.behind(back).opposite() }
+        proof if viewer != target { skeletons.teaches_what_is_beyond(@skeleton, back, viewer) }
         _ = teach(edit @known, @skeleton, @skeleton.switches, link)
         _ = teach(edit @witnesses.known, @skeleton, @witnesses.hosts, link)
       }
@@ -321,29 +331,62 @@ simd fn Locator.locate_all(edit self, targets: [u64]) -> Int {
 
 // Has the viewer learn where the target is, if that's forced, and returns true if it's new.
 fn Locator.locate(edit self, viewer: Rank, target: Rank) -> Bool {
-  if @known.has(viewer, target) { return false }
-  device = @first_shared(viewer, target, @skeleton.beyond(target, viewer)) else return false
+  claim if result and max(viewer, target) < @skeleton.ends.size {
+    @skeleton.knows(viewer, @skeleton.at(target))
+  }
+
+  if @known.has(viewer, target) or not @is_forced(viewer, target) { return false }
+  @known.add(viewer, target)
+  true
+}
+
+inline fn Locator.is_forced(self, viewer: Rank, target: Rank) -> Bool {
+  claim if result and viewer < @skeleton.ends.size { @skeleton.knows(viewer, @skeleton.at(target)) }
+
+  skeleton = @skeleton
+  back = skeleton.side_toward(target, viewer)
+  device = @first_shared(viewer, target, skeleton.behind(back).opposite()) else return false
+  spec is_open = viewer != target and viewer < skeleton.ends.size and device != skeleton.at(target)
+  proof if is_open { skeletons.shares_beyond(skeleton, back, viewer, device) }
 
   // The target is in the same direction as that device if it's known to lie between the device and
   // either the viewer, or another device that the viewer has on the same port.
-  if not @known.has(target, viewer) {
-    behind = @skeleton.behind(@skeleton.side_toward_position(target, device))
-    beyond = @skeleton.beyond(viewer, target)
-    others = [Arc { from: behind.to, to: beyond.from }, Arc { from: beyond.to, to: behind.from }]
-    if others.all(arc => @first_shared(viewer, target, arc) is none) { return false }
+  if @known.has(target, viewer) {
+    proof if is_open { skeletons.knows_in_return(skeleton, viewer, target, device) }
+    return true
   }
 
-  @known.add(viewer, target)
+  (far, forth) =
+    (skeleton.side_toward_position(target, device), skeleton.side_toward(viewer, target))
+  (behind, beyond) = (skeleton.behind(far), skeleton.behind(forth).opposite())
+  other = @first_shared(viewer, target, Arc { from: behind.to, to: beyond.from })
+    else @first_shared(viewer, target, Arc { from: beyond.to, to: behind.from })
+    else return false
+  proof if is_open {
+    skeletons.gaps_are_between(skeleton, forth, back, far)
+    skeletons.locates_by_sides(skeleton, forth, far, device, other)
+  }
+
   true
 }
 
 // Returns some switch or witness in the arc that both switches know.
 inline fn Locator.first_shared(self, a: Rank, b: Rank, arc: Arc) -> Position? {
+  claim if result is some(at) and max(a, b) < @skeleton.ends.size {
+    arc.contains(at) and @skeleton.knows(a, at) and @skeleton.knows(b, at)
+  }
+
   first_shared_in(@known, @skeleton.switches, a, b, arc)
     else first_shared_in(@witnesses.known, @witnesses.hosts, a, b, arc)
 }
 
 fn first_shared_in(known: Matrix, columns: Columns, a: Rank, b: Rank, arc: Arc) -> Position? {
+  claim if result is some(at) {
+    arc.contains(at) and any column, own in columns.positions {
+      own == at and known.holds(a, column) and known.holds(b, column)
+    }
+  }
+
   (of_a, of_b) = (known.row(a), known.row(b))
   (head, tail) = columns.spans(arc)
   column = try (matrix.first_in(head, index => of_a[index] & of_b[index])

@@ -244,11 +244,6 @@ pub fn Skeleton.side_toward_position(self, from: Rank, to: Position) -> Side {
   Side { switch: from, branch }
 }
 
-// Returns the target, and all that's behind its ports that face away from the viewer.
-pub fn Skeleton.beyond(self, target: Rank, viewer: Rank) -> Arc {
-  @behind(@side_toward(target, viewer)).opposite()
-}
-
 // The rest of this file is words for claims about what's known.
 
 pub spec fn Skeleton.is_true(self) -> Bool { rules.fits(@map, @tables) }

@@ -193,3 +193,64 @@ pub proof fn passes_on(skeleton: Skeleton, side: Side, device: Int) {
     learns_across(skeleton, side, pupil, at)
   }
 }
+
+// The target's cable toward the viewer doesn't lead to a position that they both know.
+pub proof fn shares_beyond(skeleton: Skeleton, back: Side, viewer: Int, at: Int) {
+  require skeleton.leads_to(back, skeleton.at(viewer)), not skeleton.leads_to(back, at)
+  require skeleton.knows(viewer, at),
+    skeleton.knows(back.switch, at),
+    at != skeleton.at(back.switch)
+  claim skeleton.share_beyond(viewer, back.switch, at)
+
+  side_is_a_port(skeleton, back, at)
+  side_is_a_port(skeleton, back, skeleton.at(viewer))
+}
+
+// Two switches face each other by `forth` and `back`, and `far` is another cable of the second.
+pub proof fn gaps_are_between(skeleton: Skeleton, forth: Side, back: Side, far: Side) {
+  require skeleton.leads_to(forth, skeleton.at(back.switch)),
+    skeleton.leads_to(back, skeleton.at(forth.switch))
+  require skeleton.has_side(far), far.switch == back.switch, far != back, far.branch > 0
+
+  spec (behind, beyond) = (skeleton.behind(far), skeleton.behind(forth).opposite())
+  claim every at in 0..skeleton.map.places.size {
+    if Arc { from: behind.to, to: beyond.from }.contains(at)
+        or Arc { from: beyond.to, to: behind.from }.contains(at) {
+      skeleton.leads_to(forth, at) and not skeleton.leads_to(far, at)
+    }
+  }
+
+  (places, viewer, target) =
+    (skeleton.map.places, skeleton.at(forth.switch), skeleton.at(back.switch))
+  wiring.subtree_is_closed(places, far.branch)
+  wiring.subtree_is_closed(places, back.branch)
+  wiring.subtree_is_closed(places, viewer)
+  if target <= viewer < places[target].end { wiring.inside_is_behind_port(places, target, viewer) }
+  if forth.branch <= target < places[forth.branch].end {
+    wiring.inside_is_behind_port(places, forth.branch, target)
+  }
+
+  if back.branch <= viewer < places[back.branch].end {
+    wiring.inside_is_behind_port(places, back.branch, viewer)
+  }
+}
+
+// The viewer's cable toward the target leads to both positions, but one of the target's leads to
+// just the first.
+pub proof fn locates_by_sides(skeleton: Skeleton, forth: Side, far: Side, at: Int, other: Int) {
+  spec (viewer, target) = (forth.switch, far.switch)
+
+  require skeleton.share_beyond(viewer, target, at), skeleton.leads_to(far, at)
+  require skeleton.knows(viewer, other),
+    skeleton.knows(target, other),
+    not skeleton.leads_to(far, other)
+  require skeleton.leads_to(forth, skeleton.at(target)), skeleton.leads_to(forth, other)
+
+  claim skeleton.knows(viewer, skeleton.at(target))
+
+  side_is_a_port(skeleton, far, at)
+  side_is_a_port(skeleton, far, other)
+  side_is_a_port(skeleton, forth, other)
+  side_is_a_port(skeleton, forth, skeleton.at(target))
+  locates(skeleton, viewer, target, at, other)
+}

@@ -34,7 +34,7 @@ pub proof fn inside_is_behind_port(places: [Place], top: Int, at: Int) {
 }
 
 // All that's below a position has its parent in that subtree too.
-proof fn subtree_is_closed(places: [Place], top: Int) {
+pub proof fn subtree_is_closed(places: [Place], top: Int) {
   require is_tree(places), 0 <= top < places.size
   claim every at in top + 1..places[top].end { places[at].parent >= top } by {
     parent_is_inside(places, top, top + 1, at)
