@@ -5,6 +5,7 @@ import ./doubts { Doubts }
 import ./evidence { Device }
 import ./frames { Frames }
 import ./plan
+import ./rules
 import ./solver { Outcome, Retries }
 import ./tables { Tables }
 import ./wiring { Wiring }
@@ -15,12 +16,14 @@ pub type Chart {
   pub readonly next_senders: List<Device>,  // The frames to send next, if there are any guesses.
 }
 
-// The map agrees with every entry, and each mark has passed the audit. If every cable is certain
-// and the switches have an address in common, no other tree agrees with the entries.
+// The map agrees with every entry, and each mark has passed the audit. If no frame was heard, each
+// certain cable is forced. If every cable is certain and the switches have an address in common, as
+// they do after a frame, no other tree agrees with the entries.
 pub spec fn Chart.follows_from(self, tables: Tables, frames: Frames) -> Bool {
   explains(@map, tables, frames)
     and @is_certain.size == @map.places.size
     and Audit { map: @map, is_certain: @is_certain, tables, frames }.backs_every_mark()
+    and (not frames.senders.is_empty() or rules.force_the_marks(@map, tables, @is_certain))
     and if has_anchor(tables, frames) and not @is_certain[1..].has(false) {
       every rival: Wiring {
         if explains(rival, tables, frames) { @map.has_same_ports(rival) }
@@ -47,6 +50,8 @@ pub data Verdict {
 }
 
 pub fn Verdict.new(knowledge: Knowledge, has_heard_a_frame: Bool) -> Verdict {
+  claim rules.force_the_marks(knowledge.skeleton.map, knowledge.skeleton.tables, result.is_certain)
+
   knowers = knowledge.known.transposed()
   var doubts = Doubts.new(knowledge, knowers)
   is_certain = doubts.certain_cables(knowledge.skeleton)
@@ -67,6 +72,10 @@ pub fn Chart.checked(
   tables: Tables,
   frames: Frames,
 ) -> Chart {
+  proved require if frames.senders.is_empty() {
+    rules.force_the_marks(map, tables, verdict.is_certain)
+  }
+
   claim result.follows_from(tables, frames)
 
   if not (map.agrees_with(tables) and frames.agree_with(map)) {

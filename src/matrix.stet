@@ -316,6 +316,7 @@ inline fn fill_band(source: Matrix, column: Int, is_two_way: Bool, edit band: [u
 pub simd fn keep_shared(edit set: [u64], other: [u64]) {
   require other.size == set.size
   claim every index, word in set { word == (old set)[index] & other[index] }
+  claim every n in 0..64 * set.size { holds(set, n) == (holds(old set, n) and holds(other, n)) }
 
   for index in 0..set.size { set[index] &= other[index] }
 }

@@ -34,6 +34,27 @@ pub spec fn knows(map: Wiring, tables: Tables, switch: Int, device: Int) -> Bool
     }
 }
 
+// The switch is at one of the ends of the cable above a position, or is on a hub that is.
+spec fn is_on_cable(map: Wiring, switch: Int, cable: Int) -> Bool {
+  require 0 <= cable < map.places.size
+
+  [cable, map.places[cable].parent].any(end => {
+    end == switch or (map.is_hub_at(end) and map.is_attached(end, switch))
+  })
+}
+
+// Each switch on a certain cable knows where every device is. So every tree that agrees with the
+// tables has the same devices on that cable or its hub, in the same ports.
+pub spec fn force_the_marks(map: Wiring, tables: Tables, is_certain: [Bool]) -> Bool {
+  is_certain.size == map.places.size and every cable in 1..is_certain.size {
+    every switch in 0..map.inventory.switch_count {
+      if is_certain[cable] and is_on_cable(map, map.positions[switch], cable) {
+        every device in 0..map.inventory.device_count { knows(map, tables, switch, device) }
+      }
+    }
+  }
+}
+
 pub proof fn by_entry(map: Wiring, tables: Tables, switch: Int, run: Run, device: u32) {
   require 0 <= switch < tables.inventory.switch_count, device < map.inventory.device_count
   require map.inventory == tables.inventory

@@ -62,6 +62,8 @@ fn Survey.run_first_round(
   max_frames: Size,
   max_retries: Size,
 ) -> Progress {
+  claim if succeeds and result is :finished(found) { found.follows_from(@tables, @frames) }
+  claim if succeeds and result is :digested(_, _) { not @frames.senders.is_empty() }
   claim @senders == old @senders + broadcasters()
 
   // One frame from the anchor makes guessing needless, so don't search while one can be sent.
@@ -112,6 +114,7 @@ fn Survey.run_later_rounds(
   census: Census,
   max_frames: Size,
 ) -> Chart {
+  proved require not @frames.senders.is_empty()
   claim @senders == old @senders + broadcasters()
 
   var next_scope = first_scope, anchoring = Anchoring.new(@tables, census)
