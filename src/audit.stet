@@ -186,8 +186,6 @@ fn Audit.find_seen(self, viewer: Position, heard: [u64], edit seen: List<u64>) {
   seen.clear()
   seen.extend(heard)
   for run in @tables.runs_of(@map.places[viewer].node) {
-    invariant @has_only_seen(viewer, seen)
-
     @add_devices(edit seen, @tables.devices(run))
   }
 }
@@ -286,7 +284,6 @@ inline fn Audit.check_past(self, view: View, near: Position, far: Position) -> B
     first_in(view.seen, 0, near) else first_in(view.seen, places[near].end, u32(places.size))
   }
 
-  prove if found is some(at) { @has_seen(view.at, at) and @map.is_past(near, far, at) }
   found is not none
 }
 

@@ -134,10 +134,6 @@ simd fn find_links(skeleton: Skeleton, mutual: Matrix) -> List<Link> {
 
   var links = List<Link>(), unlinked = matrix.new_set(skeleton.count())
   for pupil in 0..skeleton.count() {
-    invariant if is_given {
-      every link in links { link.is_sound(skeleton) }
-    }
-
     unlinked.copy_from(mutual.row(pupil))
     matrix.remove_span(edit unlinked, mutual.row(pupil), Span {
       from: pupil,
@@ -229,8 +225,6 @@ simd fn share_all(edit known: Matrix, edit mutual: Matrix, skeleton: Skeleton) {
     }
 
     for link in links {
-      invariant if is_given { is_sound(skeleton, known) }
-
       has_learned |= teach(edit known, skeleton, skeleton.switches, link)
     }
   }

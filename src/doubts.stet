@@ -112,10 +112,6 @@ simd fn count_part(knowledge: Knowledge, part: [Sighting]) -> (List<(Device, u32
   var counts = List<(Device, u32)>(), all_knowing = every_switch(skeleton)
   var knowers = matrix.new_set(skeleton.count()), needed = List<Sighting>(), start: Size = 0
   while start < part.size {
-    invariant if sightings.are_seen(skeleton, part) {
-      every found in counts { skeleton.all_know(all_knowing, found.0) }
-    }
-
     others = sightings.of_first_host(part[start..])
     start += others.size
     host = others[0].host

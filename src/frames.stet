@@ -90,13 +90,7 @@ pub fn Frames.ports_of(self, frame: Size) -> List<Port?> {
 inline fn apply(turns: [Turn], edit ports: [Port?]) {
   claim every switch, port in ports { port == port_after(turns, switch, (old ports)[switch]) }
 
-  for index, turn in turns {
-    invariant every switch, port in ports {
-      port == port_after(turns[..index], switch, (old ports)[switch])
-    }
-
-    ports[turn.switch] = turn.port
-  }
+  for turn in turns { ports[turn.switch] = turn.port }
 }
 
 // Returns the wanted switches' entries. In each round, they go switch by switch.
@@ -150,11 +144,7 @@ pub fn Frames.agree_with(self, map: Wiring) -> Bool {
 
   first = @senders.first() else return true
   first_ports = map.ports_toward(first)
-  prove every switch, port in @first_ports { port == @heard_on(0, switch) }
-  if first_ports != @first_ports {
-    prove if first_ports.size == @first_ports.size { not @is_explained(0, map) }
-    return false
-  }
+  if first_ports != @first_ports { return false }
 
   verdicts = @map_batches(0, (start, end) => @batch_agrees_with(map, start, end))
   prove every frame in 0..@senders.size {
@@ -171,11 +161,6 @@ fn Frames.batch_agrees_with(self, map: Wiring, start: Size, end: Size) -> Bool {
 
   var ports = copy @first_ports, expected = List<Turn>()
   for frame in start..end {
-    invariant ports == @first_ports
-    invariant if @first_is_explained(map) {
-      every earlier in start..frame { @is_explained(earlier, map) }
-    }
-
     map.find_turns(@senders[0], @senders[frame], edit expected)
     if not @has_turns(frame, expected, edit ports) { return false }
   }

@@ -101,13 +101,10 @@ inline fn update_span(edit set: [u64], other: [u64], span: Span, is_adding: Bool
   edit middle = set[first + 1..last]
   others = other[first + 1..last]
   spec before = middle
-  spec is_changed = changed != 0
   for index in 0..middle.size {
     invariant every at, word in middle {
       word == if at < index { updated(before[at], others[at], is_adding) } else { before[at] }
     }
-
-    invariant (changed != 0) == (is_changed or any at in 0..index { middle[at] != before[at] })
 
     changed |= update_word(edit middle[index], others[index], is_adding)
   }

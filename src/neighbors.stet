@@ -43,8 +43,6 @@ fn pairs_in(skeleton: Skeleton, known: Matrix, share: Share) -> List<(Rank, Rank
 
     mark_table(skeleton, switch, edit marks)
     for other in others {
-      invariant every pair in pairs { skeleton.are_mutual(pair.0, pair.1) }
-
       if are_mutual(skeleton, marks, switch, other) { pairs.push((switch, other)) }
     }
   }
@@ -59,11 +57,7 @@ inline fn mark_table(skeleton: Skeleton, switch: Rank, edit marks: List<Mark>) {
   tables = skeleton.tables
   marks.grow_to(tables.inventory.device_count, Mark { switch: skeleton.count(), port: 0 })
   for run in tables.runs_of(skeleton.device(switch)) {
-    invariant are_true(skeleton, marks)
-
     for seen in tables.devices(run) {
-      invariant are_true(skeleton, marks)
-
       marks[seen] = Mark { switch, port: run.port }
       proof skeletons.knows_its_entry(skeleton, switch, run, seen)
     }

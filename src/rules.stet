@@ -61,8 +61,6 @@ pub proof fn by_entry(map: Wiring, tables: Tables, switch: Int, run: Run, device
   require tables.listed_runs(switch).has(run), tables.listed_devices(run).has(device)
   claim knows(map, tables, switch, device)
   claim if fits(map, tables) { map.port_between(switch, device) == run.port }
-
-  unfold knows(map, tables, switch, device)
 }
 
 // If a switch knows another and a device beyond it, the other has them both in one direction. So
@@ -75,11 +73,6 @@ pub proof fn by_teaching(map: Wiring, tables: Tables, pupil: Int, teacher: Int, 
 
   claim knows(map, tables, pupil, teacher) == knows(map, tables, pupil, device)
 
-  unfold knows(map, tables, teacher, pupil)
-  unfold knows(map, tables, teacher, device)
-  unfold knows(map, tables, pupil, teacher)
-  unfold knows(map, tables, pupil, device)
-  wiring.far_side_is_one_way(map, pupil, teacher, device)
   prove every rival: Wiring {
     if fits(map, tables) and fits(rival, tables) {
       rival.port_between(pupil, device) == rival.port_between(pupil, teacher)
@@ -101,11 +94,6 @@ pub proof fn by_locating(map: Wiring, tables: Tables, viewer: Int, target: Int, 
   claim knows(map, tables, viewer, target)
 
   if viewer != target and fits(map, tables) {
-    unfold knows(map, tables, viewer, a)
-    unfold knows(map, tables, viewer, b)
-    unfold knows(map, tables, target, a)
-    unfold knows(map, tables, target, b)
-    unfold knows(map, tables, viewer, target)
     prove every tree: Wiring {
       if fits(tree, tables) {
         tree.port_between(viewer, target) == map.port_between(viewer, a)
@@ -114,7 +102,5 @@ pub proof fn by_locating(map: Wiring, tables: Tables, viewer: Int, target: Int, 
       wiring.far_side_is_one_way(tree, viewer, target, a)
       wiring.far_side_is_one_way(tree, viewer, target, b)
     }
-
-    prove map.port_between(viewer, target) == map.port_between(viewer, a)
   }
 }

@@ -55,16 +55,10 @@ pub fn find_homes(skeleton: Skeleton) -> List<Side> {
     List.filled(tables.inventory.device_count, Side { switch: skeleton.count(), branch: 0 })
   var sockets = Sockets.new()
   for switch in 0..skeleton.count() {
-    invariant are_homes(skeleton, homes)
-
     for run in tables.runs_of(skeleton.device(switch)) {
-      invariant are_homes(skeleton, homes)
-
       side = side_of(skeleton, switch, run.port, edit sockets)
       if side.branch == skeleton.position(switch) { continue }
       for device in tables.devices(run) {
-        invariant are_homes(skeleton, homes)
-
         homes[device] = side
         proof skeletons.sees_its_entry(skeleton, side, run, device)
       }
@@ -104,8 +98,6 @@ fn far_sightings(
   var found = List<Sighting>(), sockets = Sockets.new()
   var teachers = matrix.new_set(Int(skeleton.count()) + 1)
   for device in u32(share.from)..u32(share.to) {
-    invariant are_seen(skeleton, found)
-
     switch = skeleton.rank(device)
     at = skeleton.position(switch)
 
@@ -119,11 +111,7 @@ fn far_sightings(
     }
 
     for run in tables.runs_of(device) {
-      invariant are_seen(skeleton, found)
-
       for host in tables.devices(run) {
-        invariant are_seen(skeleton, found)
-
         home = homes[host]
         if matrix.has(teachers, home.switch) { continue }
         if host < skeleton.count() { continue }
@@ -218,18 +206,11 @@ pub inline fn Sightings.find_knowers(
   }
 
   spec from_home = knowers
-  for other in others {
-    invariant if is_given { skeleton.all_know(knowers, host) }
-    invariant if others.is_empty() { knowers == from_home }
-
-    proof if is_given { skeletons.passes_on(skeleton, other.side, host) }
-    add_pupils(edit knowers, skeleton, mutual, other.side)
-  }
+  for other in others { add_pupils(edit knowers, skeleton, mutual, other.side) }
 
   for other in others {
     invariant if is_given { skeleton.all_know(knowers, host) }
     invariant if others.is_empty() { knowers == from_home }
-    invariant every sighting in needed { others.has(sighting) }
 
     if matrix.has(knowers, other.side.switch) { continue }
     matrix.add(edit knowers, other.side.switch)

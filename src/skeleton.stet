@@ -138,12 +138,7 @@ inline fn branch_above(map: Wiring, at: Position) -> Position {
 
   var branch = at
   proof wiring.parent_is_nearest(map.places, at)
-  while map.is_hub_at(map.places[branch].parent) {
-    invariant if at > 0 { hangs_from(map, at, map.places[branch].parent, branch) }
-
-    proof wiring.parent_is_nearest(map.places, map.places[branch].parent)
-    branch = map.places[branch].parent
-  }
+  while map.is_hub_at(map.places[branch].parent) { branch = map.places[branch].parent }
 
   branch
 }

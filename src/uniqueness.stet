@@ -111,7 +111,6 @@ proof fn under_is_an_order(tree: Wiring, anchor: Int, a: Int, b: Int, device: In
 
   if a != b {
     wiring.far_side_is_one_way(tree, a, b, device)
-    wiring.far_side_is_one_way(tree, b, a, device)
     wiring.far_side_is_one_way(tree, b, a, anchor)
   }
 }
@@ -225,7 +224,6 @@ proof fn child_is_not_above(contest: Contest, switch: Int, child: Int) {
   if contest.on_rival(child, switch) {
     prove contest.is_pinned_at(child, switch)
     under_is_an_order(map, anchor, switch, child, child)
-    under_is_an_order(rival, anchor, child, switch, switch)
 
     // The child has seen nothing else that's under the switch.
     prove every device in 0..count {
@@ -258,6 +256,7 @@ proof fn child_is_not_above(contest: Contest, switch: Int, child: Int) {
       under_is_an_order(rival, anchor, child, switch, device)
     }
 
+    // So nothing tells the two apart, from either side.
     prove not contest.sees_fork(switch, child)
     prove every device in 0..count {
       if contest.agree_beyond(child, switch, device) { not contest.on_map(switch, device) }
@@ -303,8 +302,6 @@ proof fn sibling_is_not_under(contest: Contest, switch: Int, sibling: Int) {
   require contest.map.are_neighbors(switch, sibling)
   require not contest.on_map(switch, sibling), not contest.on_map(sibling, switch)
   claim not contest.on_rival(switch, sibling)
-
-  prove contest.is_pinned_at(switch, sibling) and contest.is_pinned_at(sibling, switch)
 
   witness = contest.witness(switch, sibling)
   agree_on_all_below(contest, sibling)

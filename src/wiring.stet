@@ -95,7 +95,6 @@ fn has_room_for_cables(inventory: Inventory, places: [Place]) -> Bool {
 
   var users = List<Int>()  // For each port, the last position that has a cable in it.
   for at, place in places {
-    invariant has_hosts_at_ends(inventory, places, at)
     invariant if is_tree(places) {
       every switch in 0..at { has_one_cable_in_each(places, switch, places.size) }
     }
@@ -301,10 +300,6 @@ pub fn Wiring.find_attached(self, at: Position, edit attached: List<Position>) {
       if @is_attached(at, other) { attached.has(u32(other)) }
     }
 
-    invariant every a in 0..attached.size {
-      every b in 0..a { attached[b] < attached[a] }
-    }
-
     attached.push(child)
     proof subtree_is_closed(@places, child)
     child = @after_subtree(child)
@@ -334,7 +329,6 @@ pub fn Wiring.ports_toward(self, device: Device) -> List<Port?> {
   }
 
   for index, turn in turns {
-    invariant ports.size == @inventory.switch_count
     invariant every switch in 0..ports.size {
       ports[switch] == @port_between(switch, device)
         or any later in index..turns.size { turns[later].switch == switch }
@@ -381,7 +375,6 @@ pub fn Wiring.find_turns(self, from: Device, to: Device, edit turns: List<Turn>)
 
     place = @places[top]
     proof port_leads_behind(@places, top, target)
-    proof parent_is_nearest(@places, top)
     if @inventory.is_switch(place.node) {
       turns.push(Turn { switch: place.node, port: place.own_port })
     }
@@ -594,9 +587,6 @@ inline fn Wiring.agrees_with_run(
         and if branch == at { not at <= to < end } else { branch <= to < end })
   } by {
     port_leads_behind(@places, at, to)
-    if is_plugged(@places, branch, at, run.port) and branch != at and branch <= to < end {
-      inside_is_behind_port(@places, branch, to)
-    }
   }
 
   if branch == at {

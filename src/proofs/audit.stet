@@ -33,11 +33,6 @@ proof fn cable_is_pinned(audit: Audit, rival: Wiring, at: Position, other: Posit
   require audit.is_contested_by(rival), audit.is_switch(at), audit.map.is_attached(at, other)
   claim audit.is_certain[max(at, other)] and audit.is_pinned(at, other)
   claim if audit.map.is_hub_at(other) { audit.is_whole(other) }
-
-  spec (positions, count) = (audit.map.positions, audit.map.inventory.device_count)
-  prove audit.is_certain[1..][max(at, other) - 1]
-  prove positions[..audit.map.inventory.switch_count][audit.node(at)] == at and audit.is_backed(at)
-  prove if audit.map.is_hub_at(other) { positions[count..][audit.node(other) - count] == other }
 }
 
 proof fn trees_agree_on_seen(audit: Audit, rival: Wiring, viewer: Int, at: Int) {
@@ -85,8 +80,6 @@ proof fn neighbor_is_toward(audit: Audit, rival: Wiring, anchor: Int, at: Positi
   wiring.past_is_behind_port(map, at, step, to)
   (near, far) = if map.is_hub_at(step) { (step, map.step_toward(step, to)) } else { (at, step) }
   past_is_beyond(audit, rival, at, near, far, to)
-  unfold map.are_neighbors(audit.node(at), audit.node(far))
-  prove map.are_neighbors(audit.node(at), audit.node(far))
 }
 
 // Returns a position that the viewer has seen past a cable.
@@ -119,7 +112,6 @@ proof fn neighbor_is_held(
   seen = audit.seen_past(at, near, far)
   trees_agree_on_seen(audit, rival, at, seen)
   past_is_beyond(audit, rival, at, near, far, seen)
-  prove contest.agree_beyond(audit.node(at), audit.node(far), audit.node(seen))
 }
 
 proof fn way_is_agreed(
@@ -220,6 +212,8 @@ proof fn neighbor_is_pinned(
   neighbor_is_held(audit, rival, anchor, at, near, far)
   if audit.is_switch(far) and near == at {
     cable_is_pinned(audit, rival, min(at, far), max(at, far))
+
+    // Either switch may be the one that sees the fork.
     fork_is_agreed(audit, rival, anchor, at, far)
     fork_is_agreed(audit, rival, anchor, far, at)
   } else if audit.is_switch(far) {
@@ -240,7 +234,6 @@ proof fn pair_is_pinned(audit: Audit, rival: Wiring, anchor: Device, switch: Int
   (at, far) = (map.positions[switch], map.positions[other])
   if switch != anchor { trees_agree_on_seen(audit, rival, at, map.positions[anchor]) }
   if switch != other { neighbor_is_toward(audit, rival, anchor, at, far) }
-  unfold map.are_neighbors(switch, other)
   prove every near in 0..map.places.size {
     if audit.reaches(at, near, far) {
       contest.holds(switch, other)
@@ -249,8 +242,6 @@ proof fn pair_is_pinned(audit: Audit, rival: Wiring, anchor: Device, switch: Int
   } by {
     neighbor_is_pinned(audit, rival, anchor, at, u32(near), far)
   }
-
-  prove if map.is_attached(at, far) { audit.reaches(at, at, far) }
 }
 
 proof fn rival_is_the_same(audit: Audit, rival: Wiring, anchor: Device) {
@@ -269,14 +260,6 @@ proof fn rival_is_the_same(audit: Audit, rival: Wiring, anchor: Device) {
     every device in 0..inventory.device_count { contest.agree(switch, device) }
   } by {
     uniqueness.agree_on_all(contest, switch, device)
-  }
-
-  prove every switch in 0..inventory.switch_count {
-    every device in 0..inventory.device_count {
-      switch == device or audit.map.port_between(switch, device) is not none
-    }
-  } by {
-    prove contest.is_pinned_at(switch, device)
   }
 }
 

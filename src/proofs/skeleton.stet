@@ -97,12 +97,8 @@ pub proof fn climbs_past_no_switch(skeleton: Skeleton, start: Int, lower: Int) {
   claim seat.switch < lower
     and start < ends[seat.switch]
     and skeleton.leads_to(seat, skeleton.at(start))
-  claim every other in seat.switch + 1..lower { ends[other] <= start } by {
-    seat_is_nearest(skeleton, lower, other)
-  }
+  claim every other in seat.switch + 1..lower { ends[other] <= start }
 
-  seat_is_nearest(skeleton, lower, lower)
-  subtrees_nest(skeleton, seat.switch)
   wiring.inside_is_behind_port(skeleton.map.places, seat.branch, skeleton.at(lower))
 }
 
@@ -225,7 +221,6 @@ pub proof fn gaps_are_between(skeleton: Skeleton, forth: Side, back: Side, far: 
   wiring.subtree_is_closed(places, far.branch)
   wiring.subtree_is_closed(places, back.branch)
   wiring.subtree_is_closed(places, viewer)
-  if target <= viewer < places[target].end { wiring.inside_is_behind_port(places, target, viewer) }
   if forth.branch <= target < places[forth.branch].end {
     wiring.inside_is_behind_port(places, forth.branch, target)
   }

@@ -63,9 +63,6 @@ proof fn port_leads_behind(places: [Place], from: Int, to: Int) {
     subtree_is_closed(places, from)
     if from <= parent < places[from].end { inside_is_behind_port(places, from, parent) }
     port_leads_behind(places, from, parent)
-    if from < parent < places[from].end {
-      inside_is_behind_port(places, cable_toward(places, from, parent), parent)
-    }
   }
 }
 
@@ -111,8 +108,6 @@ pub proof fn far_side_is_one_way(map: Wiring, near: Int, far: Int, node: Int) {
     cable = cable_toward(places, top, from)
     inside_is_behind_port(places, cable, from)
     if cable <= to < places[cable].end { inside_is_behind_port(places, cable, to) }
-    port_leads_behind(places, from, top)
-    port_leads_behind(places, from, to)
   } else if top <= to < places[top].end {
     subtree_is_one_way(places, from, top, to)
   }
@@ -128,9 +123,7 @@ pub proof fn past_is_behind_port(map: Wiring, near: Position, far: Position, at:
 
   unfold map.port_between(map.places[near].node, map.places[at].node)
   port_leads_behind(map.places, near, at)
-  if far > near and map.is_past(near, far, at) { inside_is_behind_port(map.places, far, at) }
   if port is some(named) {
-    prove is_plugged(map.places, cable_toward(map.places, near, at), near, named)
     prove port != map.port_at(near, far) or is_plugged(map.places, max(near, far), near, named)
   }
 }
@@ -154,7 +147,6 @@ pub proof fn cables_lead_apart(map: Wiring, from: Int, a: Int, b: Int, at: Int) 
   claim map.is_past(b, from, at) and not map.is_past(from, b, at)
 
   subtree_is_closed(map.places, a)
-  subtree_is_closed(map.places, b)
 }
 
 // There are as many nodes as places, and no two share one, so none is left over.
