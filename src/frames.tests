@@ -1,5 +1,8 @@
+import ./branch
 import ./model
 import ./network { Simulator }
+import ./samples
+import ./survey { Survey }
 
 test "frames agree with just the trees that explain all their entries" (seed: u32, picks: [u8; 3]) {
   world = model.random_world(seed)
@@ -18,5 +21,21 @@ test "frames agree with just the trees that explain all their entries" (seed: u3
   for tree in world.trees.first_items(40) {
     other = model.World { evidence: heard, trees: [], real: tree }.real_wiring()
     expect frames.agree_with(other) == other.agrees_with(heard.tables())
+  }
+}
+
+test "no round is sent once every cable is certain" (seed: u32) {
+  office = branch.parse(samples.branch_file(seed, max_switches: 12))
+  real = office.real_wiring else return
+  var whole = Survey.new(office.tables)
+  _ = with Network = Simulator.new(real) {
+    whole.run(max_frames: 1000, max_retries: 10_000) catch :contradictory(_) { return }
+  }
+
+  // A survey that is stopped after any round but the last has to be left with a guess.
+  for max_frames in whole.frames.round_ends.filter(end => end < whole.senders.size) {
+    var survey = Survey.new(office.tables)
+    chart = with Network = Simulator.new(real) { survey.run(max_frames, max_retries: 10_000) }
+    expect chart.is_certain[1..].has(false)
   }
 }
