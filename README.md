@@ -101,25 +101,61 @@ longer for a chain of hundreds. It gives up after `--max-retries` wrong guesses.
 any device makes the search needless.
 
 Only the first round reads every entry. It leaves a digest of the few that imply the rest
-(src/digest.stet), and later rounds work with just the devices that are still in doubt.
+(src/digest.stet), and later rounds work with just the devices that are still in doubt. The checks
+at the end read every entry again.
 
 ## What's proved and what's tested
-- **Checked on every run:** the printed map is one tree that has each device once, and it agrees
-  with every entry collected. It's proved that if a map passes the check of the file's tables, then
-  following its cables from a switch to an address leaves by the port that the table gives. The
-  check of the entries from test frames is only tested, and so is that a good map passes both.
-- **Proved:** a survey never sends more frames than its limit, and never drops or changes what it
-  has collected. Collecting a frame's entries is only tested.
-- **Tested against the plain version** in src/plain, which is the mapper before it was tuned: the
-  same output and exit code, on generated, odd and damaged files of up to 140 switches.
-- **Tested against a list of every possible tree,** on branches of up to six devices: a tree is
-  found just when there is one, a certain cable is in every tree that agrees with the entries, a
-  conflict rules out every tree and needs each of its entries, and enough frames reveal the real
-  wiring.
-- **Tested against the real wiring** of generated branches, of up to 10,500 devices: the printed map
-  agrees with the tables, certain cables are real, and few frames are sent. With 52,000 devices and
-  test frames, the map is the real wiring.
-- **Tested against a slow model of the rule,** on made-up names in shuffled files: the order of a
-  switch's ports in the drawing, in the list and in a conflict. It's also tested that reversing
-  that order changes no cable, mark, test frame or entry of a conflict.
-- Reading the file into tables, printing the map and the simulator are only tested.
+The proofs begin at the tables in memory, and end at the map and its marks (`Chart.follows_from` in
+src/chart.stet). Reading the file, collecting a frame's entries and printing are only tested.
+
+### The map
+- **Checked on every run:** it's one tree, with each device once and at most one cable in a port,
+  and it agrees with every entry, from the file or from a test frame. If a check fails, the program
+  panics and prints no map.
+- **Proved:** no map skips those checks. The check of the entries passes a map just when following
+  its cables from each switch to each address leaves by the entry's port, so it refuses no good map.
+- That the search finds a tree whenever there's one is only tested.
+
+### "Certain"
+| The map | What stands behind its certain cables |
+|-|-|
+| No test frame was heard | **Proved:** each switch on the cable, or on its hub, has every device behind the same port in every tree that agrees with the tables. |
+| Frames were heard, and every cable is certain | **Checked on every run,** by the audit below. It's proved that if that passes, every tree that agrees with the entries has every device behind the same port of every switch. |
+| Frames were heard, and guesses are left, as with a low `--max-frames` | **Partly checked,** by the same audit, and otherwise only tested. |
+
+The audit (src/audit.stet) reads the entries themselves, and not the digest. It makes sure that a
+switch with a certain cable has seen something at or beyond each of its neighbors, and that two
+switches on a certain cable couldn't be swapped. On a map with guesses, it wouldn't notice that a
+device further off could move.
+
+Both proofs are about ports. That the same ports mean the same cable, within the limits under
+"Before you pull a certain cable", is only tested. So is that forced cables do get marked, and that
+the audit passes right marks.
+
+### Also proved
+- A survey asks no device twice, sends no more frames than its limit, and lists as senders exactly
+  the devices that it asked. It never drops or changes what it has collected.
+- Finding, adding and removing the numbers in a span of a bit set, and the transpose of a bit
+  matrix, give the right bits at any size.
+
+### Only tested
+- **Against the plain version** in src/plain, which is the mapper before it was tuned: the same
+  output and exit code, on generated, odd and damaged files of up to 140 switches.
+- **Against a list of every possible tree,** on branches of up to six devices: a tree is found just
+  when there is one, a conflict rules out every tree and needs each of its entries, and enough
+  frames reveal the real wiring. A certain cable is in every tree that agrees with the entries,
+  after any number of frames, even if some are lost or an entry is stale.
+- **Against a search for other trees,** on branches of up to 135 switches, with no frames, some or
+  all: the solver finds no tree that moves a device as seen from a certain cable.
+- **Against a slow model,** on branches of 65 to 134 switches with stale entries: a conflict rules
+  out every tree and needs each of its entries.
+- **Against the real wiring** of generated branches, of up to 10,500 devices: the printed map agrees
+  with the tables, certain cables are real, and few frames are sent. With 52,000 devices and test
+  frames, the map is the real wiring.
+- **By reading the drawing back** into cables: they agree with the file's entries and the frames',
+  and have the marks that `--list` gives. That's on odd branches and on one of several pages. The
+  drawings of the two large branches above are read back too.
+- **Against a slow model of the rule,** on made-up names in shuffled files: the order of a switch's
+  ports in the drawing, in the list and in a conflict. It's also tested that reversing that order
+  changes no cable, mark, test frame or entry of a conflict.
+- **On small branches:** the simulator, and that no round is sent once every cable is certain.

@@ -4,6 +4,8 @@
 //   be on one of its unused ports, or on a hub in any of its cables.
 // - If two switches have a cable between them, and each has only seen what's behind one of the
 //   other's ports, they could be the other way around.
+// If every cable is certain and a frame has been heard, that rules out all other trees too, as
+// uniqueness.stet proves.
 part proofs/audit
 
 import parallel
