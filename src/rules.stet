@@ -39,7 +39,7 @@ spec fn is_on_cable(map: Wiring, switch: Int, cable: Int) -> Bool {
   require 0 <= cable < map.places.size
 
   [cable, map.places[cable].parent].any(end => {
-    end == switch or (map.is_hub_at(end) and map.is_attached(end, switch))
+    end == switch or (map.is_attached(end, switch) and map.is_hub_at(end))
   })
 }
 
