@@ -403,6 +403,15 @@ test "input that can't be used exits with 2" with scenarios {
   })
 }
 
+test "lines that end with just CR aren't mapped as one long line" with scenarios {
+  with_tool(() => {
+    expect run_command("map", input: "table core 1 atm\rtable edge 2 till\r") == CommandResult {
+      exit_code: 2,
+      stderr: "wiremap: line 1: a line has to end with LF or CR LF\n",
+    }
+  })
+}
+
 test "a reader that goes away ends the tool with 141" with scenarios {
   with_tool(() => {
     process = start_command("map in")
