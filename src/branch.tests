@@ -1,4 +1,6 @@
+import random
 import ./evidence { Entry }
+import ./samples
 
 fn problem(text: Str) -> Text {
   _ = parse(text) catch e { return "{e.line_number else 0}: {e.reason}" }
@@ -62,4 +64,31 @@ test "hosts are numbered as they're met, even after blocks that had no new ones"
   branch = from_words(splitter)
   expect texts(branch.devices) == ["s", "a", "b", "c", "d"]
   expect branch.tables.entries().map(entry => entry.device) == [1, 1, 1, 0, 3, 2, 1, 1, 4, 3]
+}
+
+// Unicode's characters that end a line, apart from LF.
+const other_breaks: List<Text> = ["\r", "\u{b}", "\u{c}", "\u{85}", "\u{2028}", "\u{2029}"]
+
+test "no line is read as part of the one before, or of its comment" (seed: u32) {
+  var rng = random.new(seed)
+  lines = samples.branch_file(seed, max_switches: 6).lines().map(line => "{line}") + ["switch sw0"]
+  count = 1 + rng.below(lines.size - 1)
+  (before, after) = (lines[..count].join("\r\n"), lines[count..].join("\n"))
+  for comment in ["", " ", " # a note"] {
+    for line_break in other_breaks {
+      expect problem("{before}{comment}{line_break}{after}").starts_with("{count}: ")
+    }
+  }
+}
+
+// A terminal's log may have spare CRs, and a printed listing has form feeds between its pages.
+test "a CR or a form feed beside a line feed changes nothing" (seed: u32) {
+  file = samples.branch_file(seed, max_switches: 6)
+  expected = parse(file)
+  for line_end in ["\r\n", "\r\r\n", "\n\r", "\n\u{c}", "\r\n\u{c}\r\n", " # a note\r \r\n"] {
+    branch = parse(file.replace("\n", line_end))
+    expect texts(branch.devices) == texts(expected.devices)
+    expect texts(branch.ports) == texts(expected.ports)
+    expect branch.tables.entries() == expected.tables.entries()
+  }
 }
