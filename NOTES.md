@@ -42,6 +42,8 @@
   table. That includes an entry that a test frame replaces.
 - Names are compared exactly, so `AA:01` and `aa:01` are different devices. A name can't have a
   control character, and a port can't be called `?`.
+- A line ends with LF. A CR or a form feed at either end of a line is ignored. Any other line break,
+  even in a comment, gets the file refused, so that two lines are never read as one.
 - The `cable` lines must make one tree of all the devices, or the file is refused. They needn't
   agree with the tables, which is how a stale entry is simulated.
 - The simulated switches forget nothing during a survey.

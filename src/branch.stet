@@ -275,10 +275,7 @@ pub fn from_words(take splitter: Splitter) -> Branch {
   var (vocabulary, blocks) = splitter.finish() catch problem {
     fail match problem {
       :not_utf8 => InvalidBranch { reason: "the file isn't UTF-8" }
-      :control_character(line_number) => InvalidBranch {
-        line_number,
-        reason: "a name can't have a control character",
-      }
+      :flawed(line_number, flaw) => InvalidBranch { line_number, reason: flaw.message }
     }
   }
 

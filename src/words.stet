@@ -5,7 +5,12 @@ import ./names { Dictionary, Key, Names }
 // Some whole lines. Each line's words end where the next one's begin.
 pub data Block { words: List<u32>, line_ends: List<u32> }
 
-pub type Problem = not_utf8 | control_character(line_number: Int)
+pub table Flaw      | message: Str {
+  control_character | "a name can't have a control character"
+  inner_break       | "a line has to end with LF or CR LF"
+}
+
+pub type Problem = not_utf8 | flawed(line_number: Int, flaw: Flaw)
 
 pub type Splitter {
   dictionary: Dictionary,
@@ -57,8 +62,7 @@ pub fn Splitter.draft(self, lines: [u8]) -> Draft {
 pub fn Splitter.add(edit self, take draft: Draft) {
   match draft.problem {
     some(:not_utf8) => @problem = :not_utf8
-    some(:control_character(line)) =>
-      @problem = @problem else :control_character(@line_count + line)
+    some(:flawed(line, flaw)) => @problem = @problem else :flawed(@line_count + line, flaw)
     none => {}
   }
 
@@ -83,7 +87,8 @@ fn clean(lines: [u8]) -> List<u8> {
   for line in text.trim_suffix("\n").split('\n') {
     line_number += 1
     content = line.cut('#').0
-    if not is_printable(content) { fail Problem.control_character(line_number) }
+    if not is_printable(content) { fail Problem.flawed(line_number, :control_character) }
+    if has_inner_break(line) { fail Problem.flawed(line_number, :inner_break) }
     cleaned.extend(content)
     cleaned.push('\n')
   }
@@ -100,13 +105,25 @@ fn is_printable(text: Str) -> Bool {
   true
 }
 
-// Plain text is printable ASCII and white space, with no comments.
+// What looks like the next line would be taken for more words, or for more of a comment.
+fn has_inner_break(line: Str) -> Bool {
+  if is_plain(line) { return false }
+  for char in line.trim().chars {
+    if char is '\r' | '\u{b}' | '\u{c}' | '\u{85}' | '\u{2028}' | '\u{2029}' { return true }
+  }
+
+  false
+}
+
+// Plain text is printable ASCII, tabs, LF and CR LF, with no comments.
 simd fn is_plain(text: [u8]) -> Bool {
   var odd: u8 = 0
   for byte in text {
-    is_white = (byte == '\n') | (byte == '\t') | (byte == '\r') | (byte == 12)
+    is_white = (byte == '\n') | (byte == '\t') | (byte == '\r')
     odd |= u8(((byte < ' ') & (not is_white)) | (byte > '~') | (byte == '#'))
   }
+
+  for at in 1..text.size { odd |= u8((text[at - 1] == '\r') & (text[at] != '\n')) }
 
   odd == 0
 }

@@ -33,7 +33,7 @@ const plain_scraps: List<Text> = [
   " ",
   " ",
   "\t",
-  "\u{c}",
+  "\u{c}\n",
   "\r\n",
   "\n",
 ]
@@ -49,6 +49,6 @@ test "long texts and long words are split the same way" {
 
 test "bytes that aren't UTF-8 are reported ahead of an earlier control character" {
   lines = [copy "a\n\n".bytes, copy "b # \u{0}\nc\u{7f}\n".bytes, copy "\u{1}\n".bytes]
-  expect split(lines) fails :control_character(4)
+  expect split(lines) fails :flawed(4, :control_character)
   expect split(lines + [[0xff]]) fails :not_utf8
 }

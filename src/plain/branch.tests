@@ -41,13 +41,16 @@ fn split_lines(text: Str) -> List<Line> {
   var lines = List<Line>()
   for index, raw in text.trim_prefix("\u{feff}").lines() {
     var words = raw.cut('#').0.words().list()
-    if words.is_empty() { continue }
-    line = Line { number: index + 1, keyword: words.remove(0), words }
-    if not (is_printable(line.keyword) and line.words.all(is_printable)) {
-      fail line.invalid("a name can't have a control character")
+    number = index + 1
+    if not words.all(is_printable) {
+      fail InvalidBranch { line_number: number, reason: "a name can't have a control character" }
     }
 
-    lines.push(line)
+    if "\r\u{b}\u{c}\u{85}\u{2028}\u{2029}".char_list().any(end => raw.trim().contains("{end}")) {
+      fail InvalidBranch { line_number: number, reason: "a line has to end with LF or CR LF" }
+    }
+
+    if not words.is_empty() { lines.push(Line { number, keyword: words.remove(0), words }) }
   }
 
   lines
