@@ -412,6 +412,16 @@ test "lines that end with just CR aren't mapped as one long line" with scenarios
   })
 }
 
+test "a no-break space doesn't make one name of two" with scenarios {
+  with_tool(() => {
+    expect run_command("map", input: "table core 1 safe\ntable core 2 atm\u{a0}till")
+      == CommandResult {
+        exit_code: 2,
+        stderr: "wiremap: line 2: only plain spaces and tabs can separate words\n",
+      }
+  })
+}
+
 test "a reader that goes away ends the tool with 141" with scenarios {
   with_tool(() => {
     process = start_command("map in")
