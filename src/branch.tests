@@ -92,3 +92,16 @@ test "a CR or a form feed beside a line feed changes nothing" (seed: u32) {
     expect branch.tables.entries() == expected.tables.entries()
   }
 }
+
+test "white space of any kind either parts two names or is refused" {
+  for code in u32(0)..=0x10ffff {
+    space = Char.of(code) else continue
+    if not space.is_space() or space == '\n' { continue }
+    file = "host a{space}b"
+    if space is ' ' | '\t' {
+      expect texts(parse(file).devices) == ["a", "b"]
+    } else {
+      expect problem(file).starts_with("1: ")
+    }
+  }
+}
