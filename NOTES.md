@@ -41,7 +41,7 @@
 - An address on two ports of one switch is a conflict, and so is a switch's own address in its
   table. That includes an entry that a test frame replaces.
 - Names are compared exactly, so `AA:01` and `aa:01` are different devices. A name can't have a
-  control character, and a port can't be called `?`.
+  control character or any kind of space, such as a no-break one, and a port can't be called `?`.
 - A line ends with LF. A CR or a form feed at either end of a line is ignored. Any other line break,
   even in a comment, gets the file refused, so that two lines are never read as one.
 - The `cable` lines must make one tree of all the devices, or the file is refused. They needn't

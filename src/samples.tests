@@ -105,6 +105,7 @@ const scraps: List<Text> = [
   "\u{0}",
   "\u{7f}",
   "\u{85}",
+  "\u{a0}",
   "\u{feff}",
   "\u{202e}",
   "é",

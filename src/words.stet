@@ -7,6 +7,7 @@ pub data Block { words: List<u32>, line_ends: List<u32> }
 
 pub table Flaw      | message: Str {
   control_character | "a name can't have a control character"
+  odd_space         | "only plain spaces and tabs can separate words"
   inner_break       | "a line has to end with LF or CR LF"
 }
 
@@ -86,33 +87,28 @@ fn clean(lines: [u8]) -> List<u8> {
   var cleaned = List<u8>(), line_number = 0
   for line in text.trim_suffix("\n").split('\n') {
     line_number += 1
-    content = line.cut('#').0
-    if not is_printable(content) { fail Problem.flawed(line_number, :control_character) }
-    if has_inner_break(line) { fail Problem.flawed(line_number, :inner_break) }
-    cleaned.extend(content)
+    if find_flaw(line) is some(flaw) { fail Problem.flawed(line_number, flaw) }
+    cleaned.extend(line.cut('#').0)
     cleaned.push('\n')
   }
 
   cleaned
 }
 
-fn is_printable(text: Str) -> Bool {
-  if is_plain(text) { return true }
-  for char in text.chars {
-    if char.is_unsafe_to_print() and not (char is '\t' | '\r' | '\u{c}') { return false }
+// Finds what isn't safe to print, or makes a line look like more words or lines than it's read as.
+fn find_flaw(line: Str) -> Flaw? {
+  if is_plain(line) { return none }
+  for char in line.cut('#').0.chars {
+    if char is ' ' | '\t' | '\r' | '\u{c}' { continue }
+    if char.is_unsafe_to_print() { return :control_character }
+    if char.is_space() { return :odd_space }
   }
 
-  true
-}
-
-// What looks like the next line would be taken for more words, or for more of a comment.
-fn has_inner_break(line: Str) -> Bool {
-  if is_plain(line) { return false }
   for char in line.trim().chars {
-    if char is '\r' | '\u{b}' | '\u{c}' | '\u{85}' | '\u{2028}' | '\u{2029}' { return true }
+    if char is '\r' | '\u{b}' | '\u{c}' | '\u{85}' | '\u{2028}' | '\u{2029}' { return :inner_break }
   }
 
-  false
+  none
 }
 
 // Plain text is printable ASCII, tabs, LF and CR LF, with no comments.

@@ -42,10 +42,7 @@ fn split_lines(text: Str) -> List<Line> {
   for index, raw in text.trim_prefix("\u{feff}").lines() {
     var words = raw.cut('#').0.words().list()
     number = index + 1
-    if not words.all(is_printable) {
-      fail InvalidBranch { line_number: number, reason: "a name can't have a control character" }
-    }
-
+    for word in words { check_word(word, number) }
     if "\r\u{b}\u{c}\u{85}\u{2028}\u{2029}".char_list().any(end => raw.trim().contains("{end}")) {
       fail InvalidBranch { line_number: number, reason: "a line has to end with LF or CR LF" }
     }
@@ -56,12 +53,16 @@ fn split_lines(text: Str) -> List<Line> {
   lines
 }
 
-fn is_printable(word: Str) -> Bool {
+fn check_word(word: Str, line_number: Int) {
   for char in word.chars {
-    if char.is_unsafe_to_print() { return false }
-  }
+    if char.is_unsafe_to_print() {
+      fail InvalidBranch { line_number, reason: "a name can't have a control character" }
+    }
 
-  true
+    if char.is_space() {
+      fail InvalidBranch { line_number, reason: "only plain spaces and tabs can separate words" }
+    }
+  }
 }
 
 type Reader {
