@@ -389,6 +389,38 @@ test "says so when it gives up" with scenarios {
   })
 }
 
+// Twelve switches in a row or a loop, not listed in that order. Each has learned its own 22 hosts
+// and the switches next to it.
+fn twelve_neighbors(is_loop: Bool) -> Text {
+  var file = ""
+  for index in 0..12 {
+    at = index * 5 % 12
+    for port in 1..=22 { file.add("table s{at} {port} pc{at}-{port}\n") }
+    if at > 0 or is_loop { file.add("table s{at} 23 s{(at + 11) % 12}\n") }
+    if at < 11 or is_loop { file.add("table s{at} 24 s{(at + 1) % 12}\n") }
+  }
+
+  file
+}
+
+test "a row of switches that know only their neighbors is mapped" with scenarios {
+  with_tool(() => {
+    result = run_command("map --list", input: twelve_neighbors(is_loop: false))
+    expect result.exit_code == 0
+    expect result.stdout.ends_with("0 hubs, with 275 certain cables and 0 guesses.\n")
+    for at in 0..11 {
+      expect result.stdout.contains("certain  s{at} 24 -- s{at + 1} 23\n")
+    }
+  })
+}
+
+test "a loop of switches that know only their neighbors is a conflict" with scenarios {
+  with_tool(() => {
+    result = run_command("map", input: twelve_neighbors(is_loop: true))
+    expect result.exit_code == 1 and not result.stdout.contains("pc")
+  })
+}
+
 test "input that can't be used exits with 2" with scenarios {
   with_tool(() => {
     expect run_command("map x")
