@@ -30,11 +30,11 @@ fn Site.port_toward(self, switch: Size, node: Size) -> Int {
   0
 }
 
-fn random_site(edit rng: Rng, max_switches: Size) -> Site {
+fn random_site(edit rng: Rng, max_switches: Size, hosts_per_switch: Size = 4) -> Site {
   switch_count = 1 + rng.below(max_switches)
   hub_count = rng.below(1 + switch_count / 2)
   inner_count = switch_count + hub_count
-  node_count = inner_count + rng.below(1 + 4 * switch_count)
+  node_count = inner_count + rng.below(1 + hosts_per_switch * switch_count)
   var uplinks = List.filled(node_count, Uplink { parent: 0, parent_port: 0 })
   var joined = List.filled_by(inner_count, node => node)
   rng.shuffle(edit joined[1..])
@@ -89,6 +89,41 @@ pub fn branch_file(seed: Int, max_switches: Size) -> Text {
   }
 
   if rng.below(3) > 0 { rng.shuffle(edit lines) }
+  lines.join("\n")
+}
+
+// Returns the devices that a frame from the switch reaches by way of at most `hops` other switches.
+fn Site.devices_near(self, switch: Size, hops: Size) -> List<Size> {
+  var found = List<Size>(), pending: List<(Size, Size, Int)> = [(switch, switch, hops)]
+  while pending.pop() is some((from, at, left)) {
+    for node, uplink in @uplinks {
+      if node == at or node == from { continue }
+      if uplink.parent != at and node != @uplinks[at].parent { continue }
+      if @is_hub(node) { pending.push((at, node, left)) } else { found.push(node) }
+      if node < @switch_count and left > 0 { pending.push((at, node, left - 1)) }
+    }
+  }
+
+  found
+}
+
+// Each switch has only heard from what's near it, so no address is in many tables. None is stale.
+pub fn nearby_tables(seed: Int, max_switches: Size) -> Text {
+  var rng = random.new(seed), lines = List<Text>()
+  site = random_site(edit rng, max_switches, hosts_per_switch: 24)
+  hops = rng.below(4)
+  hosts_kept = [30, 80, 100][rng.below(3)]
+  switches_kept = [0, 80, 100][rng.below(3)]
+  for switch in 0..site.switch_count {
+    lines.push("switch sw{switch}")
+    for node in site.devices_near(switch, hops) {
+      percent = if node < site.switch_count { switches_kept } else { hosts_kept }
+      if rng.below(100) >= percent { continue }
+      lines.push("table sw{switch} {site.port_toward(switch, node)} {site.name(node)}")
+    }
+  }
+
+  rng.shuffle(edit lines)
   lines.join("\n")
 }
 

@@ -41,6 +41,11 @@ test "tables from a real tree are never called contradictory" (seed: u32, hosts:
   expect outcome_of(generate.branch_file(recipe), 10_000) == "solved"
 }
 
+test "a tree is found when each switch has only heard from what's near it" (seed: u32) {
+  set_time_limit(120s)
+  expect outcome_of(samples.nearby_tables(seed, max_switches: 80), 10_000) == "solved"
+}
+
 // Each switch has the other two on different ports, so each is between the others.
 const ring = "table a 1 b\ntable a 2 c\ntable b 1 a\ntable b 2 c\ntable c 1 a\ntable c 2 b\n"
 
