@@ -518,6 +518,12 @@ test "odd branches get the plain version's answers" (seed: u32, pick: u8) with s
   with_tool(() => expect_plain_answers(samples.branch_file(seed, max_switches: 12), pick))
 }
 
+test "tables of what's nearby get the plain version's answers" (seed: u32, pick: u8)
+    with scenarios {
+  options = plain.Options { list: true, max_frames: none, max_retries: [0, 3, 200][Int(pick) % 3] }
+  with_tool(() => expect_plain_answer(samples.nearby_tables(seed, max_switches: 20), options))
+}
+
 test "damaged files get the plain version's answers" (seed: u32) with scenarios {
   options = plain.Options { list: true, max_frames: none, max_retries: 100 }
   with_tool(() => {

@@ -54,41 +54,105 @@ pub fn search_for_tree(tables: Tables, census: Census, edit retries: Retries) ->
 }
 
 fn Search.new(tables: Tables, census: Census) -> Search {
-  anchor = census.anchor
-  var stances = List<Stance>(), guesses = List<Guess>()
+  var uplinks = List<Port?>(), anchored = List<Device>(), unsure = List<Device>()
   for switch in 0..u32(tables.inventory.switch_count) {
-    var uplink = tables.port_of(switch, anchor)
-    if uplink is none and switch != anchor {
-      options = uplink_options(tables, census, switch)
-      uplink = options[0]
-      if options.size > 1 { guesses.push(Guess { switch, options }) }
+    runs = tables.runs_of(switch)
+    var uplink = tables.port_of(switch, census.anchor)
+    if uplink is not none or switch == census.anchor {
+      anchored.push(switch)
+    } else if runs.any(run => run.port != runs[0].port) {
+      unsure.push(switch)
+    } else {
+      uplink = runs.first()?.port  // A switch that has used at most one port can always be a leaf.
     }
 
-    stances.push(tables.stance(census, switch, uplink))
+    uplinks.push(uplink)
   }
 
-  // Later guesses are replaced first, so the ones with the least to go on come last.
-  guesses.sort_by(guess => -stances[guess.switch].above_count - stances[guess.switch].below_count)
+  guesses = plan_guesses(tables, census, anchored, unsure)
   var guess_of = Map<Device, Size>()
-  for index, guess in guesses { guess_of[guess.switch] = index }
+  for index, guess in guesses {
+    guess_of[guess.switch] = index
+    uplinks[guess.switch] = guess.options[0]
+  }
+
+  stances = List.filled_by(uplinks.size, switch => tables.stance(census, switch, uplinks[switch]))
   Search { tables, census, stances, guesses, guess_of }
 }
 
-// Returns the likeliest first, for a switch that doesn't know the anchor.
-fn uplink_options(tables: Tables, census: Census, switch: Device) -> List<Port?> {
-  var sizes = Map<Port, Int>()
-  for run in tables.runs_of(switch) { sizes.get_or_insert(run.port, 0) += run.size() }
-  for entry in census.repeats_of(switch) { sizes[entry.port] -= 1 }
+// Later guesses are replaced first, so they go outward from the anchor, and a wrong one is soon
+// stuck with those before it. A device is *met* once an earlier switch knows it, and the next guess
+// is for the switch that knows the most of those.
+fn plan_guesses(
+  tables: Tables,
+  census: Census,
+  anchored: [Device],
+  take unsure: List<Device>,
+) -> List<Guess> {
+  if unsure.is_empty() { return [] }
+  var is_met = List.filled(tables.inventory.device_count, false)
+  for switch in anchored {
+    for_each_known(tables, switch, device => is_met[device] = true)
+  }
 
-  // A switch that has used at most one port can always be a leaf.
-  var ports = sizes.entry_list()
-  if ports.size <= 1 { return [ports.first()?.key] }
+  var met_counts = List.filled(tables.inventory.switch_count, 0)
+  var knowers_of_unmet = Map<Device, Set<Device>>()
+  for switch in unsure {
+    for_each_known(tables, switch, device => {
+      if is_met[device] {
+        met_counts[switch] += 1
+      } else {
+        _ = knowers_of_unmet.get_or_insert(device, Set()).add(switch)
+      }
+    })
 
-  // A port with one address probably leads to just that device, so an unused port is likelier.
-  ports.sort_by(port => -port.value)
+    met_counts[switch] -= census.repeats_of(switch).count(entry => is_met[entry.device])
+  }
+
+  var guesses = List<Guess>()
+  while unsure.find_max_by(switch => met_counts[switch]) is some(next) {
+    switch = unsure.remove(next)
+    guesses.push(Guess { switch, options: uplink_options(tables, census, switch, is_met) })
+    for_each_known(tables, switch, device => {
+      if replace(edit is_met[device], true) { return }
+      for knower in knowers_of_unmet[device] { met_counts[knower] += 1 }
+    })
+  }
+
+  guesses
+}
+
+// Passes on the switch itself, and each address in its table.
+inline fn for_each_known(tables: Tables, switch: Device, visit: fn(Device)) {
+  visit(switch)
+  for run in tables.runs_of(switch) {
+    for device in tables.devices(run) { visit(device) }
+  }
+}
+
+// Returns the likeliest first. Devices that have been met tend to lie toward the anchor.
+fn uplink_options(tables: Tables, census: Census, switch: Device, is_met: [Bool]) -> List<Port?> {
+  var weights = Map<Port, Int>()
+  for run in tables.runs_of(switch) {
+    total = tables.devices(run).sum(device => weight(tables, is_met, device))
+    weights.get_or_insert(run.port, 0) += total
+  }
+
+  for entry in census.repeats_of(switch) {
+    weights[entry.port] -= weight(tables, is_met, entry.device)
+  }
+
+  ports = weights.entry_list().sorted_by(port => -port.value)
   var options: List<Port?> = ports.map(port => some(port.key))
   options.insert(ports.count(port => port.value > 1), none)
   options
+}
+
+// A port with one host probably leads to just that, so an unused port is likelier to be the uplink.
+// One with a switch may lead anywhere.
+inline fn weight(tables: Tables, is_met: [Bool], device: Device) -> Int {
+  if not is_met[device] { return 0 }
+  if tables.inventory.is_switch(device) { 2 } else { 1 }
 }
 
 // Replaces guesses until the ones that caused this dead end fit. Returns an outcome if the search

@@ -52,35 +52,52 @@ pub fn solve(inventory: Inventory, entries: [Entry], edit retries: Retries) -> O
 
 fn Search.new(tables: Tables) -> Search {
   anchor = tables.anchor()
-  var stances = List<Stance>(), guesses = List<Guess>()
+  var stances = List<Stance>(), unsure = List<Device>(), met = Set<Device>()
   for index, table in tables.by_switch {
     switch = u32(index)
-    options: List<Port?> = if switch == anchor { [none] } else { uplink_options(table, anchor) }
-    stances.push(tables.stance(switch, options[0]))
-    if options.size > 1 { guesses.push(Guess { switch, options }) }
+    var uplink = table.keys().first_where(port => table[port].has(anchor))
+    if known_to(tables, switch).has(anchor) {
+      met.extend(known_to(tables, switch))
+    } else if table.size > 1 {
+      unsure.push(switch)
+    } else {
+      // A switch that has used at most one port can always be a leaf.
+      uplink = table.keys().first()
+    }
+
+    stances.push(tables.stance(switch, uplink))
   }
 
-  // Later guesses are replaced first, so the ones with the least to go on come last.
-  guesses.sort_by(guess => -tables.by_switch[guess.switch].values().sum(devices => devices.size))
-  var guess_of = Map<Device, Size>()
-  for index, guess in guesses { guess_of[guess.switch] = index }
+  // Later guesses are replaced first, so they go outward from the anchor.
+  var guesses = List<Guess>(), guess_of = Map<Device, Size>()
+  while unsure.find_max_by(switch => known_to(tables, switch).count(device => met.has(device)))
+      is some(next) {
+    switch = unsure.remove(next)
+    options = uplink_options(tables, switch, met)
+    stances[switch] = tables.stance(switch, options[0])
+    guess_of[switch] = guesses.size
+    guesses.push(Guess { switch, options })
+    met.extend(known_to(tables, switch))
+  }
+
   Search { tables, stances, guesses, guess_of }
 }
 
-// Returns the likeliest first.
-fn uplink_options(table: Table, anchor: Device) -> List<Port?> {
-  for port, devices in table {
-    if devices.has(anchor) { return [port] }
-  }
+fn known_to(tables: Tables, switch: Device) -> List<Device> {
+  tables.by_switch[switch].values().flatten() + [switch]
+}
 
-  // A switch that has used at most one port can always be a leaf.
-  var ports = table.keys()
-  if ports.size <= 1 { return [ports.first()] }
+// Returns the likeliest first, going by the devices that earlier switches know.
+fn uplink_options(tables: Tables, switch: Device, met: Set<Device>) -> List<Port?> {
+  var weights = tables.by_switch[switch].map((port, devices) => {
+    shared = devices.filter(device => met.has(device))
+    (port, shared.size + shared.count(device => tables.inventory.is_switch(device)))
+  })
 
-  // A port with one address probably leads to just that device, so an unused port is likelier.
-  ports.sort_by(port => -table[port].size)
-  var options: List<Port?> = ports.map(port => some(port))
-  options.insert(ports.count(port => table[port].size > 1), none)
+  // A port with one host probably leads to just that, so an unused port is likelier.
+  weights.sort_by(((_, weight)) => -weight)
+  var options: List<Port?> = weights.map(((port, _)) => some(port))
+  options.insert(weights.count(((_, weight)) => weight > 1), none)
   options
 }
 
