@@ -78,8 +78,11 @@ up (see Speed).
 | `hub NAME...` | These are the hubs that `cable` lines name. |
 
 A name is any word, such as `Gi0/1` or a MAC address, and a device's name is its address. `#` begins
-a comment. The `cable` lines are optional, and are hidden from the mapper. Without them there's no
-simulation, so no frames are sent.
+a comment, even inside a word, so `ATM#1` is read as `ATM` and the rest of its line is ignored.
+Spaces and tabs separate words, and lines end with LF or CR LF.
+
+The `cable` lines are optional, and are hidden from the mapper. Without them there's no simulation,
+so no frames are sent.
 
 ## Speed
 | Generated branch, with a fifth of the entries aged out | Test frames | With them | Tables alone |
@@ -96,9 +99,10 @@ Most of those frames can't be avoided: if a host's own switch has forgotten it, 
 that host shows which port it's in.
 
 If no frame can be sent and no address is in every table, finding a tree is NP-hard, and takes a
-search. That's usually quick, but took 3 s for 3,000 switches with thin tables, and can take far
-longer for a chain of hundreds. It gives up after `--max-retries` wrong guesses. One broadcast from
-any device makes the search needless.
+search. That's usually quick, but took about 6 s for 3,000 switches with thin tables, and 40 s for a
+chain of 600. It gives up after `--max-retries` wrong guesses. Narrowing a conflict down has the
+same limit, so a loop of a dozen switches can be reported with hundreds of entries where 33 would
+do. One broadcast from any device makes the search needless.
 
 Only the first round reads every entry. It leaves a digest of the few that imply the rest
 (src/digest.stet), and later rounds work with just the devices that are still in doubt. The checks
@@ -114,7 +118,8 @@ src/chart.stet). Reading the file, collecting a frame's entries and printing are
   panics and prints no map.
 - **Proved:** no map skips those checks. The check of the entries passes a map just when following
   its cables from each switch to each address leaves by the entry's port, so it refuses no good map.
-- That the search finds a tree whenever there's one is only tested.
+- **Only tested:** that there's a map when there should be. No proof or check stands behind a report
+  of a conflict, and the search may give up on tables that do have a tree.
 
 ### "Certain"
 | The map | What stands behind its certain cables |
@@ -147,6 +152,9 @@ the audit passes right marks.
   after any number of frames, even if some are lost or an entry is stale.
 - **Against a search for other trees,** on branches of up to 135 switches, with no frames, some or
   all: the solver finds no tree that moves a device as seen from a certain cable.
+- **On tables of just what's nearby,** of up to 80 switches: the search finds a tree, and doesn't
+  give up.
+- **With every kind of line break and white space:** two lines or two names are never read as one.
 - **Against a slow model,** on branches of 65 to 134 switches with stale entries: a conflict rules
   out every tree and needs each of its entries.
 - **Against the real wiring** of generated branches, of up to 10,500 devices: the printed map agrees
