@@ -454,6 +454,41 @@ test "a no-break space doesn't make one name of two" with scenarios {
   })
 }
 
+test "a # inside a name or a port is part of it" with scenarios {
+  input = "table core 1 ATM#1 ATM#2\ntable core Port#2 till #3 spare\n"
+  expected = """
+    certain  core 1 -- (hub 1)
+    certain  (hub 1) -- ATM#1
+    certain  (hub 1) -- ATM#2
+    certain  core Port#2 -- till
+
+    1 switch, 3 hosts and 1 hub, with 4 certain cables and 0 guesses.
+    """
+  with_tool(() => {
+    expect run_command("map --list", input: input) == CommandResult { stdout: "{expected}\n" }
+  })
+}
+
+test "a # begins a comment at the start of any word" with scenarios {
+  file = "\u{feff}# High Street\r\n  #lobby\r\n"
+    + "table sw#1 1 ATM#1\t#by the door\r\ntable sw#1 2 ATM#2\r\n"
+    + "cable sw#1 1 ATM#1\r\ncable sw#1 2 ATM#2\r\ncable sw#1 3 safe# #\r\n"
+  expected = """
+    Sent 1 test frame, from: safe#
+
+             sw#1
+    certain  ├─ 1 ── ATM#1
+    certain  ├─ 2 ── ATM#2
+    certain  └─ 3 ── safe#
+
+    1 switch, 3 hosts and 0 hubs, with 3 certain cables and 0 guesses.
+    """
+  with_tool(() => {
+    write_file("branch.txt", file)
+    expect run_command("map branch.txt") == CommandResult { stdout: "{expected}\n" }
+  })
+}
+
 test "a reader that goes away ends the tool with 141" with scenarios {
   with_tool(() => {
     process = start_command("map in")
