@@ -105,3 +105,50 @@ test "white space of any kind either parts two names or is refused" {
     }
   }
 }
+
+// Any printable ASCII but a space, with # far more often than its share.
+fn random_word(edit rng: random.Rng) -> Text {
+  var word = ""
+  for _ in 0..1 + rng.below(12) {
+    word.push_char(if rng.below(4) == 0 { '#' } else { Char(u8(33 + rng.below(94))) })
+  }
+
+  word
+}
+
+test "every word outside a comment is read whole, in every kind of line" (seed: u32) {
+  var rng = random.new(seed)
+  script = each("", "é")
+  [core, edge, hub, till, atm, safe, port, uplink] =
+    List.filled_by(8, index => "{index}{script}{random_word(edit rng)}") else panic("there are 8")
+  lines = [
+    "",
+    "switch {core} {edge}",
+    "host {till}",
+    "hub {hub}",
+    "table {core} {port} {atm} {till}",
+    "cable {core} {port} {hub}",
+    "cable {hub} {edge} {uplink}",
+    "cable {hub} {atm}",
+    "cable {hub} {till}",
+    "cable {edge} {port} {safe}",
+  ]
+
+  var file = each("", "\u{feff}")
+  has_comments = each(false, true)
+  for line in lines {
+    file.add(["", " ", "\t", "\u{c}"][rng.below(if has_comments { 4 } else { 3 })] + line)
+    if has_comments and rng.below(3) > 0 {
+      if not line.is_empty() { file.add([" ", "\t"][rng.below(2)]) }
+      file.add("#{random_word(edit rng)} {random_word(edit rng)}")
+    }
+
+    file.add(["\n", "\r\n"][rng.below(2)])
+  }
+
+  expect problem(file) == "none"
+  branch = parse(file)
+  expect texts(branch.devices) == [core, edge, till, atm, safe]
+  expect texts(branch.ports) == [port, uplink]
+  expect branch.tables.entries().map(entry => entry.device) == [3, 2]
+}

@@ -15,13 +15,18 @@ fn split(batches: [List<u8>]) -> List<List<Text>> {
   lines
 }
 
+fn words_before_comment(line: Str) -> List<Text> {
+  words = line.words().map(word => "{word}")
+  words[..words.find_where(word => word.starts_with("#")) else words.size].list()
+}
+
 fn check_split(seed: Int, size: Size, scraps: [Text]) {
   var rng = random.new(seed), text = ""
   while text.size < size { text.add(scraps[rng.below(scraps.size)]) }
   text.add("end")
   cut = (text.bytes[..rng.below(text.size)].find_last('\n') else -1) + 1
   expect split([text.bytes[..cut].list(), text.bytes[cut..].list()])
-    == text.lines().map(line => line.cut('#').0.words().map(word => "{word}"))
+    == text.lines().map(line => words_before_comment(line))
 }
 
 const plain_scraps: List<Text> = [
@@ -29,6 +34,7 @@ const plain_scraps: List<Text> = [
   "!",
   "~",
   "pc1",
+  "ATM#",
   "1234567",
   " ",
   " ",

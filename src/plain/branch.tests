@@ -40,7 +40,8 @@ fn Line.invalid(self, reason: Str) -> InvalidBranch {
 fn split_lines(text: Str) -> List<Line> {
   var lines = List<Line>()
   for index, raw in text.trim_prefix("\u{feff}").lines() {
-    var words = raw.cut('#').0.words().list()
+    var words = raw.words().list()
+    if words.find_where(word => word.starts_with("#")) is some(comment) { words.truncate(comment) }
     number = index + 1
     for word in words { check_word(word, number) }
     if "\r\u{b}\u{c}\u{85}\u{2028}\u{2029}".char_list().any(end => raw.trim().contains("{end}")) {
