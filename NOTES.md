@@ -4,11 +4,9 @@
 1. Should test frames also check the entries? Today they only settle doubt. If two tills have
    swapped ports since the tables were learned, both cables are marked certain and are wrong. To
    catch that, every device would have to send a frame.
-2. Can a name have `#` in it? Today `table core 1 ATM#1 ATM#2` is one host called `ATM`, on a certain
-   cable. A comment could instead begin only at the start of a word.
-3. Should names that look alike be one device, or be refused? Today `AA:01` and `aa:01` are two, and
+2. Should names that look alike be one device, or be refused? Today `AA:01` and `aa:01` are two, and
    so are names that differ by a zero-width character, which can hide a conflict between them.
-4. Should a conflict say when it couldn't be narrowed down? Today it's just longer, as for a loop of
+3. Should a conflict say when it couldn't be narrowed down? Today it's just longer, as for a loop of
    a dozen or more switches with no address in common.
 
 ## Rules that must always hold
@@ -38,6 +36,7 @@
     - `?` is last.
 11. The order of ports only decides the order on the page, and so the hubs' numbers. It has no say
     in the cables, their marks, the test frames or the entries of a conflict.
+12. Every word outside a comment is read whole, or the file is refused.
 
 ## Other rules
 - The map is drawn from the first switch that the file declares, and hubs are numbered as they're

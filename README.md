@@ -78,8 +78,8 @@ up (see Speed).
 | `hub NAME...` | These are the hubs that `cable` lines name. |
 
 A name is any word, such as `Gi0/1` or a MAC address, and a device's name is its address. `#` begins
-a comment, even inside a word, so `ATM#1` is read as `ATM` and the rest of its line is ignored.
-Spaces and tabs separate words, and lines end with LF or CR LF.
+a comment only at the start of a word, so `till#3` is one name, and `till #3` is `till` and a
+comment. Spaces and tabs separate words, and lines end with LF or CR LF.
 
 The `cable` lines are optional, and are hidden from the mapper. Without them there's no simulation,
 so no frames are sent.
@@ -155,6 +155,7 @@ the audit passes right marks.
 - **On tables of just what's nearby,** of up to 80 switches: the search finds a tree, and doesn't
   give up.
 - **With every kind of line break and white space:** two lines or two names are never read as one.
+- **On made-up names and ports,** in every kind of line: each word outside a comment is read whole.
 - **Against a slow model,** on branches of 65 to 134 switches with stale entries: a conflict rules
   out every tree and needs each of its entries.
 - **Against the real wiring** of generated branches, of up to 10,500 devices: the printed map agrees

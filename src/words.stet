@@ -88,17 +88,29 @@ fn clean(lines: [u8]) -> List<u8> {
   for line in text.trim_suffix("\n").split('\n') {
     line_number += 1
     if find_flaw(line) is some(flaw) { fail Problem.flawed(line_number, flaw) }
-    cleaned.extend(line.cut('#').0)
+    cleaned.extend(without_comment(line))
     cleaned.push('\n')
   }
 
   cleaned
 }
 
+// A # only begins a comment at the start of a word.
+fn without_comment(line: Str) -> Str {
+  var from = 0
+  while line.bytes[from..].find('#') is some(offset) {
+    at = from + offset
+    if at == 0 or line[at - 1].is_space() { return line[..at] }
+    from = at + 1
+  }
+
+  line
+}
+
 // Finds what isn't safe to print, or makes a line look like more words or lines than it's read as.
 fn find_flaw(line: Str) -> Flaw? {
   if is_plain(line) { return none }
-  for char in line.cut('#').0.chars {
+  for char in without_comment(line).chars {
     if char is ' ' | '\t' | '\r' | '\u{c}' { continue }
     if char.is_unsafe_to_print() { return :control_character }
     if char.is_space() { return :odd_space }
@@ -113,13 +125,16 @@ fn find_flaw(line: Str) -> Flaw? {
 
 // Plain text is printable ASCII, tabs, LF and CR LF, with no comments.
 simd fn is_plain(text: [u8]) -> Bool {
-  var odd: u8 = 0
+  var odd = u8(text.starts_with("#"))
   for byte in text {
     is_white = (byte == '\n') | (byte == '\t') | (byte == '\r')
-    odd |= u8(((byte < ' ') & (not is_white)) | (byte > '~') | (byte == '#'))
+    odd |= u8(((byte < ' ') & (not is_white)) | (byte > '~'))
   }
 
-  for at in 1..text.size { odd |= u8((text[at - 1] == '\r') & (text[at] != '\n')) }
+  for at in 1..text.size {
+    (before, byte) = (text[at - 1], text[at])
+    odd |= u8(((before == '\r') & (byte != '\n')) | ((before <= ' ') & (byte == '#')))
+  }
 
   odd == 0
 }
