@@ -489,6 +489,47 @@ test "a # begins a comment at the start of any word" with scenarios {
   })
 }
 
+test "one device in two cases is refused, and can't hide a conflict" with scenarios {
+  address = "table a 1 b\ntable a 2 AA:01\ntable b 1 a\ntable b 2 aa:01\n"
+  (upper, lower) = ("Branch-Edge-Switch-Upstairs", "branch-edge-switch-upstairs")
+  with_tool(() => {
+    expect run_command("map", input: address) == CommandResult {
+      exit_code: 2,
+      stderr: "wiremap: the names AA:01 and aa:01 differ only in case\n",
+    }
+
+    expect run_command("map", input: "table core 1 {upper}\ntable {lower} 24 core\n")
+      == CommandResult {
+        exit_code: 2,
+        stderr: "wiremap: the names {lower} and {upper} differ only in case\n",
+      }
+  })
+}
+
+test "a zero-width space is refused, and can't hide a conflict" with scenarios {
+  input = "table a 1 b\ntable a 2 pc\ntable b 1 a\ntable b 2 pc\u{200b}\n"
+  with_tool(() => {
+    expect run_command("map", input: input) == CommandResult {
+      exit_code: 2,
+      stderr: "wiremap: line 4: a word can't have the invisible character U+200B\n",
+    }
+  })
+}
+
+test "ports, keywords, comments and other look-alikes clash with no device" with scenarios {
+  input = "table SW a Table\ntable SW A aa:01 # once AA:01, or pc\u{200b}\ntable SW sw aa-01\n"
+  expected = """
+    certain  SW A -- aa:01
+    certain  SW a -- Table
+    certain  SW sw -- aa-01
+
+    1 switch, 3 hosts and 0 hubs, with 3 certain cables and 0 guesses.
+    """
+  with_tool(() => {
+    expect run_command("map --list", input: input) == CommandResult { stdout: "{expected}\n" }
+  })
+}
+
 test "a reader that goes away ends the tool with 141" with scenarios {
   with_tool(() => {
     process = start_command("map in")
