@@ -152,3 +152,75 @@ test "every word outside a comment is read whole, in every kind of line" (seed: 
   expect texts(branch.ports) == [port, uplink]
   expect branch.tables.entries().map(entry => entry.device) == [3, 2]
 }
+
+// Puts some of the name's letters in capitals, and always its first.
+fn respelled(name: Str, edit rng: random.Rng) -> Text {
+  var spelling = ""
+  for at in 0..name.size {
+    letter = name[at..at + 1]
+    is_capital = spelling == name[..at] or rng.below(2) == 0
+    spelling.add(if is_capital { letter.upper_ascii() } else { letter })
+  }
+
+  spelling
+}
+
+test "a device that's respelled anywhere is refused, with both spellings" (seed: u32) {
+  var rng = random.new(seed)
+  file = samples.branch_file(seed, max_switches: 4)
+  lines = file.lines().map(line => line.words().map(word => "{word}"))
+  for row, words in lines {
+    for column in 1..words.size {
+      name = words[column]
+      is_port = name.to_int() is not none
+      if is_port or lines.sum(line => line.count(word => word == name)) == 1 { continue }
+      spelling = respelled(name, edit rng)
+      var changed = copy lines
+      changed[row][column] = spelling
+      message = problem(changed.map(line => line.join(" ")).join("\n"))
+      expect message.words().has(name) and message.words().has(spelling)
+    }
+  }
+}
+
+test "two names clash just when they differ by the case of A to Z" {
+  // After ASCII come two accented letters, two Cyrillic ones and the Kelvin sign.
+  chars = List.filled_by(94, index => Char(u8(33 + index))) + "éÉаА\u{212a}".char_list()
+  (small, capitals) = ("abcdefghijklmnopqrstuvwxyz", "ABCDEFGHIJKLMNOPQRSTUVWXYZ")
+  pairs = List.filled_by(26, at => (Char(capitals[at]), Char(small[at])))
+  stem = each("X", "a-long-Name-")
+  for index, first in chars {
+    for second in chars[index + 1..] {
+      (one, other) = ("{stem}{first}", "{stem}{second}")
+      clash = "0: the names {one} and {other} differ only in case"
+      expect problem("host {one} {other}")
+        == if pairs.has((first, second)) { clash } else { "none" }
+    }
+  }
+}
+
+const invisible_codes: List<Text> = [
+  "00AD", "200B", "200C", "200D", "2060", "2061", "2062", "2063", "2064", "FEFF",
+]
+
+test "an invisible character is refused anywhere but in a comment" {
+  code = each(invisible_codes)
+  char = Char.of(u32(code.parse_digits(16) else panic("it's hex"))) else panic("it's a character")
+  line = each("table s 1 a#1", "cable s 1 a", "switch t", "host a", "hub h", "")
+  for at in 0..=line.size {
+    changed = "{line[..at]}{char}{line[at..]}{each("", " # a note", "#")}"
+    refusal = "a word can't have the invisible character U+{code}"
+    expect problem("switch s\n{changed}") == "2: {refusal}"
+    expect problem("\u{feff}{changed}\nswitch s") == "1: {refusal}"
+  }
+
+  expect problem("switch s\n{line} #{char} a{char}") == "none"
+}
+
+test "no other character is called invisible" {
+  for code in u32(0x80)..=0xffff {
+    char = Char.of(code) else continue
+    is_refused = problem("host a{char}").contains("invisible")
+    expect is_refused == invisible_codes.has(Int(code).hex(4).upper_ascii())
+  }
+}

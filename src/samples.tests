@@ -143,11 +143,15 @@ const scraps: List<Text> = [
   "\u{a0}",
   "\u{feff}",
   "\u{202e}",
+  "\u{200b}",
   "é",
   " sw0",
   " sw1 ",
   " hub2",
   " pc4",
+  " SW0 ",
+  " Hub2",
+  " PC4",
   " 1",
   "\ntable ",
   "\ncable ",

@@ -39,7 +39,9 @@ fn Line.invalid(self, reason: Str) -> InvalidBranch {
 // Returns the lines that say something, without their comments.
 fn split_lines(text: Str) -> List<Line> {
   var lines = List<Line>()
-  for index, raw in text.trim_prefix("\u{feff}").lines() {
+
+  // `lines` drops a byte order mark from the start.
+  for index, raw in text.lines() {
     var words = raw.words().list()
     if words.find_where(word => word.starts_with("#")) is some(comment) { words.truncate(comment) }
     number = index + 1
@@ -54,6 +56,8 @@ fn split_lines(text: Str) -> List<Line> {
   lines
 }
 
+const invisible = "\u{ad}\u{200b}\u{200c}\u{200d}\u{2060}\u{2061}\u{2062}\u{2063}\u{2064}\u{feff}"
+
 fn check_word(word: Str, line_number: Int) {
   for char in word.chars {
     if char.is_unsafe_to_print() {
@@ -62,6 +66,14 @@ fn check_word(word: Str, line_number: Int) {
 
     if char.is_space() {
       fail InvalidBranch { line_number, reason: "only plain spaces and tabs can separate words" }
+    }
+
+    if invisible.contains("{char}") {
+      code = Int(char).hex(4).upper_ascii()
+      fail InvalidBranch {
+        line_number,
+        reason: "a word can't have the invisible character U+{code}",
+      }
     }
   }
 }
@@ -164,11 +176,27 @@ fn Reader.read_wiring(edit self, inventory: Inventory, cable_lines: [Line]) -> W
   }
 }
 
+fn Reader.check_spellings(self) {
+  var spellings = Map<Text, Text>()
+  for name in @devices.texts + @hubs.texts {
+    first = spellings.get_or_insert(name.lower_ascii(), name)
+    if first != name {
+      fail InvalidBranch { reason: "the names {first} and {name} differ only in case" }
+    }
+  }
+}
+
 pub fn parse(text: Str) -> Branch {
   lines = split_lines(text)
   var reader = Reader.new(lines)
-  for line in lines { reader.read(line) }
+  for line in lines {
+    reader.read(line) catch problem {
+      reader.check_spellings()
+      fail problem
+    }
+  }
 
+  reader.check_spellings()
   if reader.devices.texts.is_empty() { fail InvalidBranch { reason: "there are no devices" } }
   inventory = Inventory {
     switch_count: reader.switch_count,
