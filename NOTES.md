@@ -4,9 +4,7 @@
 1. Should test frames also check the entries? Today they only settle doubt. If two tills have
    swapped ports since the tables were learned, both cables are marked certain and are wrong. To
    catch that, every device would have to send a frame.
-2. Should names that look alike be one device, or be refused? Today `AA:01` and `aa:01` are two, and
-   so are names that differ by a zero-width character, which can hide a conflict between them.
-3. Should a conflict say when it couldn't be narrowed down? Today it's just longer, as for a loop of
+2. Should a conflict say when it couldn't be narrowed down? Today it's just longer, as for a loop of
    a dozen or more switches with no address in common.
 
 ## Rules that must always hold
@@ -37,6 +35,8 @@
 11. The order of ports only decides the order on the page, and so the hubs' numbers. It has no say
     in the cables, their marks, the test frames or the entries of a conflict.
 12. Every word outside a comment is read whole, or the file is refused.
+13. No map or conflict comes from a file with two devices whose names differ only by the case of A
+    to Z, or by the invisible characters that README.md lists.
 
 ## Other rules
 - The map is drawn from the first switch that the file declares, and hubs are numbered as they're
@@ -50,8 +50,11 @@
   more entries than it needs.
 - An address on two ports of one switch is a conflict, and so is a switch's own address in its
   table. That includes an entry that a test frame replaces.
-- Names are compared exactly, so `AA:01` and `aa:01` are different devices. A name can't have a
-  control character or any kind of space, such as a no-break one, and a port can't be called `?`.
+- A name can't have a control character or any kind of space, such as a no-break one, and a port
+  can't be called `?`.
+- Only the file's first character can be a byte order mark, so a second one gets it refused.
+- Two names that differ only in case are reported ahead of a malformed line that they may have
+  caused, as `cable core 1 atm` is when the switch is `Core`.
 - A line ends with LF. A CR or a form feed at either end of a line is ignored. Any other line break,
   even in a comment, gets the file refused, so that two lines are never read as one.
 - The `cable` lines must make one tree of all the devices, or the file is refused. They needn't

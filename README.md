@@ -81,6 +81,15 @@ A name is any word, such as `Gi0/1` or a MAC address, and a device's name is its
 a comment only at the start of a word, so `till#3` is one name, and `till #3` is `till` and a
 comment. Spaces and tabs separate words, and lines end with LF or CR LF.
 
+One device under two spellings could hide a conflict, so the file is refused if:
+- Two switches, hosts or hubs have names that differ only in the case of A to Z, as `AA:01` and
+  `aa:01` do. Ports are compared exactly, so `A` and `a` are two ports.
+- A word outside a comment has one of the invisible characters U+00AD, U+200B to U+200D, U+2060 to
+  U+2064, or U+FEFF. The file may still begin with a byte order mark.
+
+**Other look-alikes are different devices,** such as `aa:01` and `aa-01`, `É` and `é`, or a Latin and
+a Cyrillic letter. They can still hide a conflict, so spell each device one way.
+
 The `cable` lines are optional, and are hidden from the mapper. Without them there's no simulation,
 so no frames are sent.
 
@@ -156,6 +165,7 @@ the audit passes right marks.
   give up.
 - **With every kind of line break and white space:** two lines or two names are never read as one.
 - **On made-up names and ports,** in every kind of line: each word outside a comment is read whole.
+- **With a device in another case, or an invisible character, anywhere in a file:** it's refused.
 - **Against a slow model,** on branches of 65 to 134 switches with stale entries: a conflict rules
   out every tree and needs each of its entries.
 - **Against the real wiring** of generated branches, of up to 10,500 devices: the printed map agrees

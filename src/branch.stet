@@ -232,6 +232,12 @@ inline fn Reader.read_cable(edit self, words: [Word]) {
   @cables.push(Cable { a: ends[0], b: ends[1] })
 }
 
+fn Reader.check_spellings(self) {
+  (first, second) = @vocabulary.find_case_clash(@devices.words + @hubs.words) else return
+  names = "{@vocabulary.text(first)} and {@vocabulary.text(second)}"
+  fail InvalidBranch { reason: "the names {names} differ only in case" }
+}
+
 fn invalid_cable(blocks: [Block], index: Size, reason: Str) -> InvalidBranch {
   var numbers = List<Int>()
   for_each_line(blocks, (number, keyword, _) => if keyword is :cable { numbers.push(number) })
@@ -275,13 +281,18 @@ pub fn from_words(take splitter: Splitter) -> Branch {
   var (vocabulary, blocks) = splitter.finish() catch problem {
     fail match problem {
       :not_utf8 => InvalidBranch { reason: "the file isn't UTF-8" }
-      :flawed(line_number, flaw) => InvalidBranch { line_number, reason: flaw.message }
+      :flawed(line_number, flaw) => InvalidBranch { line_number, reason: flaw.message() }
     }
   }
 
   var reader = Reader.new(vocabulary, blocks)
-  reader.read_blocks(edit blocks)
+  reader.read_blocks(edit blocks) catch problem {
+    // A switch that's in the wrong case is taken for a host, which makes its cable look malformed.
+    reader.check_spellings()
+    fail problem
+  }
 
+  reader.check_spellings()
   device_count = reader.devices.words.size
   if device_count == 0 { fail InvalidBranch { reason: "there are no devices" } }
   inventory = Inventory { switch_count: reader.switch_count, device_count }

@@ -207,8 +207,9 @@ test "an invisible character is refused anywhere but in a comment" {
   code = each(invisible_codes)
   char = Char.of(u32(code.parse_digits(16) else panic("it's hex"))) else panic("it's a character")
   line = each("table s 1 a#1", "cable s 1 a", "switch t", "host a", "hub h", "")
+  ending = each("", " # a note", "#")
   for at in 0..=line.size {
-    changed = "{line[..at]}{char}{line[at..]}{each("", " # a note", "#")}"
+    changed = "{line[..at]}{char}{line[at..]}{ending}"
     refusal = "a word can't have the invisible character U+{code}"
     expect problem("switch s\n{changed}") == "2: {refusal}"
     expect problem("\u{feff}{changed}\nswitch s") == "1: {refusal}"

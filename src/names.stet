@@ -39,6 +39,50 @@ pub fn Names.select(self, numbers: [u32]) -> Names {
   Names { keys, long_names }
 }
 
+// Returns the first two of these names that differ only in the case of A to Z.
+pub fn Names.find_case_clash(self, numbers: [u32]) -> (u32, u32)? {
+  // `spellings` has the first name that gave each lowercase one. A dictionary can't be empty, so it
+  // begins with a space, which no name is.
+  var lowercase = Dictionary.new(" "), spellings: List<u32> = [0], name = List<u8>()
+  for number in @might_clash(numbers) {
+    name.clear()
+    @write(number, edit name)
+    for edit byte in name { byte = byte.lower_ascii() }
+    index = lowercase.number(name)
+    if index == spellings.size { spellings.push(number) }
+    if spellings[index] != number { return (spellings[index], number) }
+  }
+
+  none
+}
+
+// A capital differs from its small letter by just this bit, which is here in each of eight bytes.
+const case_bits: u64 = 0x2020_2020_2020_2020
+
+// Rules out most names cheaply. Those that clash have the same hash once their case is ignored, so
+// one that's alone in its bucket clashes with nothing.
+fn Names.might_clash(self, numbers: [u32]) -> List<u32> {
+  bucket_bits = u64(numbers.size).bit_width() + 3
+  buckets = numbers.map(number => {
+    key = @keys[number]
+    hash = if key < long_flag {
+      key | case_bits
+    } else {
+      long_hash(@long_names[key & index_bits], case_bits)
+    }
+
+    Int((hash *% odd_multiplier) >> (64 - bucket_bits))
+  })
+
+  var counts = List.filled(1 << bucket_bits, u8(0)), suspects = List<u32>()
+  for bucket in buckets { counts[bucket] = min(counts[bucket] + 1, 2) }
+  for index, bucket in buckets {
+    if counts[bucket] > 1 { suspects.push(numbers[index]) }
+  }
+
+  suspects
+}
+
 // A hash table of names. A slot has a name's number. A free one has 0, so a search for the first
 // name finds it where any other search gives up, and that name needs no slot of its own.
 pub type Dictionary { pub readonly names: Names, slots: List<u32>, shift: Int where 0 <= it < 64 }
@@ -53,10 +97,10 @@ pub fn Dictionary.new(first_name: [u8]) -> Dictionary {
 const odd_multiplier: u64 = 0x9e37_79b9_7f4a_7c15
 
 // Returns a long name's key, without its index.
-fn long_hash(name: [u8]) -> u64 {
-  var hash = name.load_le64(name.size - 8) *% odd_multiplier
+fn long_hash(name: [u8], ignored_bits: u64 = 0) -> u64 {
+  var hash = (name.load_le64(name.size - 8) | ignored_bits) *% odd_multiplier
   for at in 0..name.size - 8 by 8 {
-    hash = (hash.rotate_left(29) ^ name.load_le64(at)) *% odd_multiplier
+    hash = (hash.rotate_left(29) ^ (name.load_le64(at) | ignored_bits)) *% odd_multiplier
   }
 
   (long_flag | (hash >> 1)) & ~index_bits

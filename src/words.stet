@@ -5,10 +5,16 @@ import ./names { Dictionary, Key, Names }
 // Some whole lines. Each line's words end where the next one's begin.
 pub data Block { words: List<u32>, line_ends: List<u32> }
 
-pub table Flaw      | message: Str {
-  control_character | "a name can't have a control character"
-  odd_space         | "only plain spaces and tabs can separate words"
-  inner_break       | "a line has to end with LF or CR LF"
+pub type Flaw = control_character | odd_space | invisible(Char) | inner_break
+
+pub fn Flaw.message(self) -> Text {
+  match self {
+    :control_character => "a name can't have a control character"
+    :odd_space => "only plain spaces and tabs can separate words"
+    :invisible(char) =>
+      "a word can't have the invisible character U+{Int(char).hex(4).upper_ascii()}"
+    :inner_break => "a line has to end with LF or CR LF"
+  }
 }
 
 pub type Problem = not_utf8 | flawed(line_number: Int, flaw: Flaw)
@@ -38,9 +44,7 @@ const byte_order_mark = "\u{feff}"
 // Takes the first lines of the file. Here and below, only the last line of the file may lack its
 // line feed.
 pub fn Splitter.begin(edit self, lines: [u8]) {
-  var text = lines
-  for _ in 0..2 { text = text.strip_prefix(byte_order_mark) else text }
-  @add(@draft(text))
+  @add(@draft(lines.strip_prefix(byte_order_mark) else lines))
 }
 
 // A block that lacks the words that weren't in the dictionary. Many can be drafted at once.
@@ -107,13 +111,19 @@ fn without_comment(line: Str) -> Str {
   line
 }
 
-// Finds what isn't safe to print, or makes a line look like more words or lines than it's read as.
+fn is_invisible(char: Char) -> Bool {
+  char is '\u{ad}' | '\u{200b}'..='\u{200d}' | '\u{2060}'..='\u{2064}' | '\u{feff}'
+}
+
+// Finds what isn't safe to print, makes two words look like the same one, or makes a line look like
+// more words or lines than it's read as.
 fn find_flaw(line: Str) -> Flaw? {
   if is_plain(line) { return none }
   for char in without_comment(line).chars {
     if char is ' ' | '\t' | '\r' | '\u{c}' { continue }
     if char.is_unsafe_to_print() { return :control_character }
     if char.is_space() { return :odd_space }
+    if is_invisible(char) { return :invisible(char) }
   }
 
   for char in line.trim().chars {
