@@ -389,6 +389,47 @@ test "says so when it gives up" with scenarios {
   })
 }
 
+const ran_out =
+  "The retries ran out, so some of these may not be needed. Try a higher --max-retries."
+
+test "a conflict says so when the retries ran out before it was narrowed down" with scenarios {
+  input = "switch a b c\ntable b 1 a c\ntable b 2 x\ntable c 1 x\ntable c 2 a b\n"
+  unfinished = """
+    No tree of cables agrees with all of these entries:
+      table b 1 a
+      table b 1 c
+      table b 2 x
+      table c 1 x
+      table c 2 a
+      table c 2 b
+    """
+  finished = """
+    No tree of cables agrees with all of these entries:
+      table b 1 c
+      table b 2 x
+      table c 1 x
+      table c 2 b
+    """
+  with_tool(() => {
+    expect run_command("map", input: input)
+      == CommandResult { exit_code: 1, stdout: "{finished}\n" }
+    expect run_command("map --max-retries 0", input: input)
+      == CommandResult { exit_code: 1, stdout: "{unfinished}\n{ran_out}\n" }
+  })
+}
+
+test "retries that weren't needed didn't run out, even if there were none" with scenarios {
+  input = each(
+    "table a 1 a",
+    "table a 1 x\ntable a 2 x",
+    "table a 1 b\ntable a 2 x\ntable b 1 a\ntable b 2 x",
+  )
+  with_tool(() => {
+    result = run_command("map --max-retries 0", input: input)
+    expect result.exit_code == 1 and not result.stdout.contains(ran_out)
+  })
+}
+
 // Twelve switches in a row or a loop, not listed in that order. Each has learned its own 22 hosts
 // and the switches next to it.
 fn twelve_neighbors(is_loop: Bool) -> Text {
