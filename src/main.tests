@@ -1,5 +1,8 @@
 // These tests run the real main on a simulated machine.
+import random
 import server/scenarios { CommandResult, run_command, start_command, write_file }
+import ./evidence { Entry }
+import ./model
 import ./plain/mapper as plain
 import ./readback
 import ./samples
@@ -427,6 +430,41 @@ test "retries that weren't needed didn't run out, even if there were none" with 
   with_tool(() => {
     result = run_command("map --max-retries 0", input: input)
     expect result.exit_code == 1 and not result.stdout.contains(ran_out)
+  })
+}
+
+// Three or four switches have each learned some of six addresses, on any of three ports.
+fn random_entries(edit rng: random.Rng) -> List<Entry> {
+  var entries = List<Entry>()
+  for switch in 0..u32(3 + rng.below(2)) {
+    for device in u32(0)..6 {
+      if device == switch or rng.below(5) < 2 { continue }
+      entries.push(Entry { switch, port: u32(rng.below(3)), device })
+    }
+  }
+
+  entries
+}
+
+fn line_of(entry: Entry) -> Text { "  table d{entry.switch} {entry.port} d{entry.device}" }
+
+test "a conflict needs each of its entries, or says that it may not" (seed: u32) with scenarios {
+  var rng = random.new(seed), entries = random_entries(edit rng)
+  while model.has_tree(entries) { entries = random_entries(edit rng) }
+  input = entries.map(line_of).join("\n")
+  with_tool(() => {
+    for max_retries in [0, 1, 2, 3, 5, 8, 10_000] {
+      result = run_command("map --max-retries {max_retries}", input: input)
+      if max_retries < 10_000 and result.exit_code == 4 { continue }
+      lines = result.stdout.lines()
+      listed = entries.filter(entry => lines.has(line_of(entry)))
+      expect result.exit_code == 1 and not model.has_tree(listed)
+      if lines.last() == ran_out {
+        expect max_retries < 10_000
+      } else {
+        expect listed.all(spared => model.has_tree(listed.filter(entry => entry != spared)))
+      }
+    }
   })
 }
 

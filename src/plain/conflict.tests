@@ -14,8 +14,12 @@ pub fn find(known: Evidence, switches: [Device], max_retries: Size) -> Conflict 
   // The earliest entries are the last to go, and while the anchor's remain, less is guessed.
   anchor = tables.anchor()
   suspects = entries.sorted_by(entry => entry.device != anchor)
-  var retries = Retries { left: max_retries }
-  needed =
-    shrink(suspects, kept => solver.solve(known.inventory, kept, edit retries) is :contradictory(_))
-  Conflict { entries: needed }
+  var retries = Retries { left: max_retries }, undecided_count = 0
+  needed = shrink(suspects, kept => {
+    outcome = solver.solve(known.inventory, kept, edit retries)
+    if outcome is :undecided { undecided_count += 1 }
+    outcome is :contradictory(_)
+  })
+
+  Conflict { entries: needed, ran_out_of_retries: undecided_count > 0 }
 }

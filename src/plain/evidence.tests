@@ -10,7 +10,7 @@ pub type Port = u32
 pub data Entry { switch: Device, port: Port, device: Device }
 
 // No tree agrees with all of these.
-pub data Conflict { entries: List<Entry> }
+pub data Conflict { entries: List<Entry>, ran_out_of_retries: Bool = false }
 
 pub data Inventory { switch_count: Size, device_count: Size } where switch_count <= device_count
 

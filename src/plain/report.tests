@@ -142,5 +142,10 @@ pub fn conflict_text(branch: Branch, conflict: Conflict) -> Text {
     text.add("  table {switch} {port} {branch.devices.text(entry.device)}{origin}\n")
   }
 
+  if conflict.ran_out_of_retries {
+    text.add("The retries ran out, so some of these may not be needed. ")
+    text.add("Try a higher --max-retries.\n")
+  }
+
   text
 }
