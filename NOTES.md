@@ -1,12 +1,5 @@
 # Notes
 
-## Open questions for the owner
-1. Should test frames also check the entries? Today they only settle doubt. If two tills have
-   swapped ports since the tables were learned, both cables are marked certain and are wrong. To
-   catch that, every device would have to send a frame.
-2. Should a conflict say when it couldn't be narrowed down? Today it's just longer, as for a loop of
-   a dozen or more switches with no address in common.
-
 ## Rules that must always hold
 1. The printed map agrees with every table entry that was collected, before or after a test frame.
 2. The map is one tree, with every device on it once and at most one cable in each port.
@@ -21,7 +14,8 @@
    only two cables. No table can tell those apart, so in rules 3 and 5 they count as the same tree.
 8. Any listed device, switches included, can be asked to send a test frame, which is one broadcast.
 9. Every entry is believed. A stale one is reported if it conflicts with others. If it doesn't,
-   "certain" means that the entries force the cable, stale one included.
+   "certain" means that the entries force the cable, stale one included. Test frames only
+   settle doubt, and don't check entries.
 10. A switch's ports are printed in this order, whatever the order of the file's lines. That goes
     for the drawing, for `--list`, and for each switch's entries in a conflict.
     - A name is read as runs of the digits 0 to 9 and runs of other characters, and two names are
@@ -37,6 +31,8 @@
 12. Every word outside a comment is read whole, or the file is refused.
 13. No map or conflict comes from a file with two devices whose names differ only by the case of A
     to Z, or by the invisible characters that README.md lists.
+14. A conflict that doesn't say that the retries ran out needs every entry that it lists: leave any
+    one out, and some tree agrees with the rest.
 
 ## Other rules
 - The map is drawn from the first switch that the file declares, and hubs are numbered as they're
@@ -46,8 +42,8 @@
 - A hub's cables are certain together or not at all, and a cable in a `?` port is always a guess.
 - A forced cable is, rarely, marked as a guess. The reverse never happens.
 - A guess prefers a switch's unused port to a new hub.
-- One conflict is reported at a time. If the retries run out while it's narrowed down, it may list
-  more entries than it needs.
+- One conflict is reported at a time. It says that the retries ran out only if narrowing it down
+  needed more than `--max-retries` allows. Needing exactly that many, even 0, isn't running out.
 - An address on two ports of one switch is a conflict, and so is a switch's own address in its
   table. That includes an entry that a test frame replaces.
 - A name can't have a control character or any kind of space, such as a no-break one, and a port

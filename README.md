@@ -49,6 +49,10 @@ Tables that no tree agrees with are narrowed down to the entries that conflict:
       table b 1 a
       table b 2 pc1
 
+Each of those entries is needed, unless this line follows them (see Speed):
+
+    The retries ran out, so some of these may not be needed. Try a higher --max-retries.
+
 `generate` makes up a branch of any size:
 
     $ tmp/wiremap generate --switches 200 --hosts 5000 | tmp/wiremap map | tail -1
@@ -87,8 +91,8 @@ One device under two spellings could hide a conflict, so the file is refused if:
 - A word outside a comment has one of the invisible characters U+00AD, U+200B to U+200D, U+2060 to
   U+2064, or U+FEFF. The file may still begin with a byte order mark.
 
-**Other look-alikes are different devices,** such as `aa:01` and `aa-01`, `É` and `é`, or a Latin and
-a Cyrillic letter. They can still hide a conflict, so spell each device one way.
+**Other look-alikes are different devices,** such as `aa:01` and `aa-01`, `É` and `é`, or a Latin
+and a Cyrillic letter. They can still hide a conflict, so spell each device one way.
 
 The `cable` lines are optional, and are hidden from the mapper. Without them there's no simulation,
 so no frames are sent.
@@ -111,7 +115,8 @@ If no frame can be sent and no address is in every table, finding a tree is NP-h
 search. That's usually quick, but took about 6 s for 3,000 switches with thin tables, and 40 s for a
 chain of 600. It gives up after `--max-retries` wrong guesses. Narrowing a conflict down has the
 same limit, so a loop of a dozen switches can be reported with hundreds of entries where 33 would
-do. One broadcast from any device makes the search needless.
+do, and a line that says the retries ran out. One broadcast from any device makes the search
+needless.
 
 Only the first round reads every entry. It leaves a digest of the few that imply the rest
 (src/digest.stet), and later rounds work with just the devices that are still in doubt. The checks
@@ -167,7 +172,8 @@ the audit passes right marks.
 - **On made-up names and ports,** in every kind of line: each word outside a comment is read whole.
 - **With a device in another case, or an invisible character, anywhere in a file:** it's refused.
 - **Against a slow model,** on branches of 65 to 134 switches with stale entries: a conflict rules
-  out every tree and needs each of its entries.
+  out every tree and needs each of its entries. On three or four switches with few retries, it needs
+  each entry or says that the retries ran out.
 - **Against the real wiring** of generated branches, of up to 10,500 devices: the printed map agrees
   with the tables, certain cables are real, and few frames are sent. With 52,000 devices and test
   frames, the map is the real wiring.

@@ -13,12 +13,16 @@ pub fn find(inventory: Inventory, entries: [Entry], max_retries: Size) -> Confli
 
   // The earliest entries are the last to go, and while the anchor's remain, less is guessed.
   suspects = entries.sorted_by(entry => entry.device != census.anchor)
-  var retries = Retries { left: max_retries }
+  var retries = Retries { left: max_retries }, ran_out_of_retries = false
   needed = shrink(suspects, kept => {
-    solver.solve(Tables.of(inventory, kept.list()), edit retries) is :contradictory(_)
+    outcome = solver.solve(Tables.of(inventory, kept.list()), edit retries)
+
+    // Having none left isn't running out, unless a search needed another.
+    if outcome is :undecided { ran_out_of_retries = true }
+    outcome is :contradictory(_)
   })
 
-  Conflict { entries: needed }
+  Conflict { entries: needed, ran_out_of_retries }
 }
 
 // Goes through an impossible table port by port, to its own address or one that's on two ports.

@@ -9,8 +9,8 @@ pub type Port = u32
 // The switch has learned the device's address on the port.
 pub data Entry { switch: Device, port: Port, device: Device }
 
-// No tree agrees with all of these.
-pub data Conflict { entries: List<Entry> }
+// No tree agrees with all of these. Each one is needed for that, unless the retries ran out.
+pub data Conflict { entries: List<Entry>, ran_out_of_retries: Bool = false }
 
 pub data Inventory { switch_count: Size, device_count: Size } where switch_count <= device_count
 

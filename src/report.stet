@@ -209,6 +209,9 @@ fn device_names(branch: Branch, devices: [Device]) -> Text {
   out.into_text() else panic("names are UTF-8")
 }
 
+const retries_ran_out =
+  "The retries ran out, so some of these may not be needed. Try a higher --max-retries.\n"
+
 // Writes the entries as they'd be in a branch file.
 pub fn conflict_text(branch: Branch, conflict: Conflict) -> Text {
   var text = "No tree of cables agrees with all of these entries:\n"
@@ -220,5 +223,6 @@ pub fn conflict_text(branch: Branch, conflict: Conflict) -> Text {
     text.add("  table {switch} {port} {branch.devices.text(entry.device)}{origin}\n")
   }
 
+  if conflict.ran_out_of_retries { text.add(retries_ran_out) }
   text
 }
