@@ -106,3 +106,7 @@ output = run("map --list", branch)
 assert segments(printed_cables(output, "certain")) == real and not printed_cables(output, "guess")
 drawing = run("map", branch)
 assert segments(drawn_cables(drawing, "certain")) == real and not drawn_cables(drawing, "guess")
+
+# A # in each host's name changes only the names, and one address in capitals gets the file refused.
+assert run("map --list", branch.replace("pc", "pc#")) == output.replace("pc", "pc#")
+assert run("map", branch.replace(" pc49999 ", " PC49999 ", 1), exit_code=2) == ""
