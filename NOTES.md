@@ -2,20 +2,23 @@
 
 ## Rules that must always hold
 1. The printed map agrees with every table entry that was collected, before or after a test frame.
-2. The map is one tree, with every device on it once and at most one cable in each port.
-3. A cable is marked certain only if every tree that agrees with the entries has that cable.
+   The one exception is the file's entries for an address that's in a `Set aside` line.
+2. The map is one tree, with at most one cable in each port. Every device is on it once, or is in
+   the `Left off` line, and never both.
+3. A cable is marked certain only if every tree that agrees with the entries has that cable. With
+   `--keep-going`, that's the entries that were kept, and trees of the devices on the map.
 4. Tables are only called contradictory if no tree agrees with them, and the entries that are shown
    are enough to rule out every tree.
 5. Given enough test frames and no stale entries, the map is the real wiring and every cable is
    certain.
 6. Testing stops with the round of frames that makes every cable certain. No device is asked twice,
-   and the user's limit on frames is kept.
+   and the user's limit on frames is kept, over the whole run, however many conflicts it meets.
 7. A hub on the map stands for one or more, and a cable may hide a repeater, which is a hub with
    only two cables. No table can tell those apart, so in rules 3 and 5 they count as the same tree.
 8. Any listed device, switches included, can be asked to send a test frame, which is one broadcast.
-9. Every entry is believed. A stale one is reported if it conflicts with others. If it doesn't,
-   "certain" means that the entries force the cable, stale one included. Test frames only
-   settle doubt, and don't check entries.
+9. Every entry is believed until its address is set aside. A stale one is reported if it conflicts
+   with others. If it doesn't, "certain" means that the entries force the cable, stale one
+   included. Test frames only settle doubt, and don't check entries.
 10. A switch's ports are printed in this order, whatever the order of the file's lines. That goes
     for the drawing, for `--list`, and for each switch's entries in a conflict.
     - A name is read as runs of the digits 0 to 9 and runs of other characters, and two names are
@@ -33,17 +36,30 @@
     to Z, or by the invisible characters that README.md lists.
 14. A conflict that doesn't say that the retries ran out needs every entry that it lists: leave any
     one out, and some tree agrees with the rest.
+15. With `--keep-going`, a conflict sets aside the address of each of its entries from the file, and
+    nobody else. The run goes on as if the file had named the same devices, but had no entry for
+    those addresses. Entries from test frames are never dropped, and the retries start afresh.
+16. No device is set aside twice. So by rule 4, if only K devices have stale entries, at most K
+    conflicts are printed.
+17. With `--keep-going`, a host is left off just if it has no entry when testing ends, and the file
+    has a switch. The map and the lines under it are then those of a branch without that host.
 
 ## Other rules
 - The map is drawn from the first switch that the file declares, and hubs are numbered as they're
   drawn. A switch's cable toward the top is on the switch's own line, ahead of its other ports.
 - A host has one cable. A device that's missing from a table may still be behind any of its ports,
-  so a host that's in no table leaves every cable a guess until it sends a frame.
+  so a host that's in no table leaves every cable a guess until it sends a frame or is left off.
 - A hub's cables are certain together or not at all, and a cable in a `?` port is always a guess.
 - A forced cable is, rarely, marked as a guess. The reverse never happens.
 - A guess prefers a switch's unused port to a new hub.
-- One conflict is reported at a time. It says that the retries ran out only if narrowing it down
-  needed more than `--max-retries` allows. Needing exactly that many, even 0, isn't running out.
+- Without `--keep-going`, the first conflict ends the run.
+- A conflict says that the retries ran out only if narrowing it down needed more than
+  `--max-retries` allows. Needing exactly that many, even 0, isn't running out.
+- An entry that both the file and a test frame give counts as the file's, so in a conflict it sets
+  its address aside. From then on it's the frame's, and a later conflict marks it so.
+- A sender has moved if a switch learned it on another port than any one of those that the file
+  gives for that switch, dropped entries included. A switch never learns its own frame, so its own
+  address in its table doesn't show that it moved.
 - An address on two ports of one switch is a conflict, and so is a switch's own address in its
   table. That includes an entry that a test frame replaces.
 - A name can't have a control character or any kind of space, such as a no-break one, and a port
