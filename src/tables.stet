@@ -81,6 +81,24 @@ pub fn Tables.plus(self, take entries: List<Entry>) -> Tables {
   Tables.new(@inventory, @blocks + more.blocks, runs)
 }
 
+// Returns these tables with no entry for any of the addresses. The rest keep their order.
+pub fn Tables.without(self, addresses: [Device]) -> Tables {
+  var is_dropped = List.filled(@inventory.device_count, false)
+  for address in addresses { is_dropped[address] = true }
+
+  var kept = List<Device>(), runs = List<Run>()
+  for run in @runs.sorted_by(run => (run.block, run.from)) {
+    from = u32(kept.size)
+    for device in @devices(run) {
+      if not is_dropped[device] { kept.push(device) }
+    }
+
+    if kept.size > from { runs.push(Run { ..run, block: 0, from, to: u32(kept.size) }) }
+  }
+
+  Tables.new(@inventory, [Frozen.of(kept)], runs)
+}
+
 // Returns the wanted switches' entries. If the tables came from a file, they're in its order.
 pub fn Tables.entries_of(self, is_wanted: fn(Device) -> Bool) -> List<Entry> {
   var entries = List<Entry>()
