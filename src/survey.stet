@@ -26,6 +26,13 @@ spec fn broadcasters() -> [Device] { Network.broadcast.calls.map(call => call.ar
 
 pub fn Survey.new(tables: Tables) -> Survey { Survey { tables } }
 
+// Goes on from an earlier survey's frames, with tables that may not be the same.
+pub fn Survey.resume(tables: Tables, take frames: Frames, take senders: List<Device>) -> Survey {
+  proved require senders.all_distinct(sender => sender)
+
+  Survey { tables, frames, senders }
+}
+
 // Returns all that these switches are known to have learned, in the order that it was collected.
 pub fn Survey.entries_of(self, switches: [Device]) -> List<Entry> {
   is_wanted = Set.of(switches)

@@ -1,0 +1,59 @@
+// Follows a run on a small branch, against the list of every tree. The entries that count are
+// worked out from the model's real tree, and not taken from the run.
+import ./evidence { Entry }
+import ./model { Evidence, World }
+import ./network { Network, Simulator }
+
+fn has_tree(world: World, entries: [Entry]) -> Bool {
+  world.trees.any(tree => tree.agrees_with(entries))
+}
+
+fn are_distinct(devices: [Device]) -> Bool { Set.of(devices).size == devices.size }
+
+fn entries_from(world: World, senders: [Device]) -> List<Entry> {
+  world.evidence.inventory.switches().flat_map(switch => senders.filter_map(device => {
+    Entry { switch, port: try u32.of(world.real.toward[switch][device]), device }
+  }))
+}
+
+// Returns the file's entries that are left.
+fn expect_true_findings(world: World, findings: [Finding], heard: [Entry]) -> List<Entry> {
+  var kept = copy world.evidence.entries
+  stale = kept.filter(entry => world.real.exit(entry) != entry.port)
+  expect findings.size <= Set.of(stale.map(entry => entry.device)).size
+  expect are_distinct(findings.flat_map(finding => finding.set_aside))
+  for Finding { conflict: Conflict { entries, .. }, set_aside } in findings {
+    expect entries.all(entry => kept.has(entry) or heard.has(entry))
+    expect not has_tree(world, entries)
+    expect entries.all(spared => has_tree(world, entries.filter(entry => entry != spared)))
+    expect Set.of(set_aside)
+      == Set.of(entries.filter(entry => kept.has(entry)).map(entry => entry.device))
+    kept.retain(entry => not set_aside.has(entry.device))
+  }
+
+  kept
+}
+
+fn expect_true_chart(world: World, found: Chart, known: Evidence) {
+  expect found.map.agrees_with(known.tables())
+  for at, is_forced in world.forced_cables(found.map, known) {
+    expect is_forced or not found.is_certain[at]
+  }
+}
+
+test "each conflict is real, and the map follows from all that's left" (seed: u32, pick: u8) {
+  world = model.random_world(seed, stale_count: 1 + Int(pick) % 8)
+  tables = world.evidence.tables()
+  for max_frames in [0, 1, 2, 3, 6] {
+    var triage = Triage.new(tables)
+    found = with Network = Simulator.new(world.real_wiring()) {
+      triage.run(max_frames, max_retries: 10_000)
+    }
+
+    expect triage.senders.size <= max_frames and are_distinct(triage.senders)
+    expect triage.senders.size == max_frames or not found.is_certain[1..].has(false)
+    heard = entries_from(world, triage.senders)
+    kept = expect_true_findings(world, triage.findings, heard)
+    expect_true_chart(world, found, Evidence { ..world.evidence, entries: kept + heard })
+  }
+}
