@@ -10,9 +10,10 @@ import ./branch { Branch }
 import ./chart { Chart }
 import ./conflict
 import ./generate { Recipe }
-import ./network { Network, Simulator }
+import ./network { Deaf, Network, Simulator }
 import ./report { Report }
 import ./survey { Survey }
+import ./triage { GaveUp, Triage }
 import ./wiring { Wiring }
 import ./words { Draft }
 
@@ -23,6 +24,7 @@ type Command =
 
 data MapOptions {
   list: Bool,                  // list the cables instead of drawing a tree
+  keep_going: Bool,            // set aside the devices in each conflict, and map the rest
   max_frames: Size?,           // send at most N test frames
   max_retries: Size = 10_000,  // give up after N wrong guesses at which way a switch faces
 }
@@ -112,10 +114,41 @@ fn make_chart(take real_wiring: Wiring?, edit survey: Survey, options: MapOption
   with Network = Simulator.new(real) { survey.run(max_frames, options.max_retries) }
 }
 
+fn MapOptions.style(self) -> report.Style {
+  if @list { :list } else { :drawing }
+}
+
+fn run_triage(take real_wiring: Wiring?, edit triage: Triage, options: MapOptions) -> Chart {
+  real = take real_wiring else return with Network = Deaf {} { triage.run(0, options.max_retries) }
+
+  max_frames = options.max_frames else real.inventory.device_count
+  with Network = Simulator.new(real) { triage.run(max_frames, options.max_retries) }
+}
+
+fn map_past_conflicts(office: Branch, take real_wiring: Wiring?, options: MapOptions) -> Exit {
+  var triage = Triage.new(office.tables)
+  outcome = some(run_triage(real_wiring, edit triage, options)) catch GaveUp(_) { none }
+  opening =
+    report.frames_sent(office, triage.senders) + report.findings_text(office, triage.findings)
+  has_conflict = not triage.findings.is_empty()
+  found = outcome else {
+    if has_conflict and print(opening, :conflict) is :lost_output { return :lost_output }
+    return report_error(:undecided, gave_up)
+  }
+
+  written = Report.new(office, found)
+  print_with(if has_conflict { :conflict } else { :done }, add => {
+    add(opening)
+    written.write_cables(options.style(), add)
+    add("\n{written.summary()}")
+  })
+}
+
 fn run_map(file: cli.FileOrDash?, options: MapOptions) -> Exit {
   var office = read_branch(file) catch e { return report_error(:bad_input, "{e}") }
   if options.max_frames == 0 { office.real_wiring = none }
   real_wiring = office.real_wiring.take()
+  if options.keep_going { return map_past_conflicts(office, real_wiring, options) }
   var survey = Survey.new(office.tables)
   found = make_chart(real_wiring, edit survey, options) catch reason {
     return match reason {
@@ -134,7 +167,7 @@ fn run_map(file: cli.FileOrDash?, options: MapOptions) -> Exit {
   written = Report.new(office, found)
   print_with(:done, add => {
     add(report.frames_sent(office, survey.senders))
-    written.write_cables(if options.list { :list } else { :drawing }, add)
+    written.write_cables(options.style(), add)
     add("\n{written.summary()}")
   })
 }

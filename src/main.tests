@@ -609,6 +609,41 @@ test "ports, keywords, comments and other look-alikes clash with no device" with
   })
 }
 
+test "a switch that's set aside keeps the rest of its table" with scenarios {
+  input = """
+    table sw 1 sw atm
+    """
+  expected = """
+    No tree of cables agrees with all of these entries:
+      table sw 1 sw
+    Set aside: sw
+
+    certain  sw 1 -- atm
+
+    1 switch, 1 host and 0 hubs, with 1 certain cable and 0 guesses.
+    """
+  with_tool(() => {
+    expect run_command("map --keep-going --list", input: input)
+      == CommandResult { exit_code: 1, stdout: "{expected}\n" }
+  })
+}
+
+test "if --keep-going gives up, it still prints the conflicts so far" with scenarios {
+  hard = "table a 1 b\ntable a 2 c\ntable b 1 a\ntable b 2 c\ntable c 1 a\ntable c 2 b\n"
+    + "table d 1 x\ntable e 1 x\ntable f 1 x\ntable g 1 x\n"
+  expected = """
+    No tree of cables agrees with all of these entries:
+      table g 2 g
+    Set aside: g
+    """
+  with_tool(() => {
+    without = run_command("map --max-retries 1", input: hard)
+    expect run_command("map --keep-going --max-retries 1", input: hard) == without
+    expect run_command("map --keep-going --max-retries 1", input: "{hard}table g 2 g")
+      == CommandResult { exit_code: 4, stdout: "{expected}\n\n", stderr: without.stderr }
+  })
+}
+
 test "a reader that goes away ends the tool with 141" with scenarios {
   with_tool(() => {
     process = start_command("map in")
@@ -641,6 +676,7 @@ test "a drawing of several pages reads back too" with scenarios {
 fn expect_plain_answer(file: [u8], options: plain.Options) {
   var command = "map sample --max-retries {options.max_retries}"
   if options.list { command.add(" --list") }
+  if options.keep_going { command.add(" --keep-going") }
   if options.max_frames is some(limit) { command.add(" --max-frames {limit}") }
   write_file("sample", file)
   result = run_command(command)
@@ -650,10 +686,15 @@ fn expect_plain_answer(file: [u8], options: plain.Options) {
   expect result.stderr.is_empty() == expected.problem.is_empty()
 }
 
-fn expect_plain_answers(file: [u8], pick: u8) {
+fn expect_plain_answers(file: [u8], pick: u8, keep_going: Bool = false) {
   for max_frames in [none, some(0), some(1 + Int(pick) % 7)] {
     max_retries = [0, 3, 200][Int(pick) % 3]
-    expect_plain_answer(file, plain.Options { list: pick % 2 == 0, max_frames, max_retries })
+    expect_plain_answer(file, plain.Options {
+      list: pick % 2 == 0,
+      max_frames,
+      max_retries,
+      keep_going,
+    })
   }
 }
 
@@ -671,6 +712,11 @@ test "generated branches get the plain version's answers" (seed: u32, pick: u8) 
 
 test "odd branches get the plain version's answers" (seed: u32, pick: u8) with scenarios {
   with_tool(() => expect_plain_answers(samples.branch_file(seed, max_switches: 12), pick))
+}
+
+test "--keep-going gets the plain version's answers" (seed: u32, pick: u8) with scenarios {
+  file = samples.branch_file(seed, max_switches: 12, moved_count: Int(pick) % 5)
+  with_tool(() => expect_plain_answers(file, pick, keep_going: true))
 }
 
 test "tables of what's nearby get the plain version's answers" (seed: u32, pick: u8)

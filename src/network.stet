@@ -36,3 +36,12 @@ pub Simulator is Network {
     true
   }
 }
+
+// A branch in which no frame is ever heard.
+pub data Deaf {}
+
+pub Deaf is Network {
+  fn broadcast(edit self, _sender: Device) {}
+  fn look_up(self, _sender: Device) -> List<Port?>? { none }
+  fn compare(self, _sender: Device, _earlier: Device, edit _turns: List<Turn>) -> Bool { false }
+}

@@ -1,7 +1,8 @@
 // Writes what was found, for people to read.
 import ./branch { Branch }
 import ./chart { Chart }
-import ./evidence { Conflict, Device, Port }
+import ./evidence { Conflict, Device, Entry, Port }
+import ./triage { Finding }
 import ./wiring { Position }
 
 pub type Style = drawing | list
@@ -199,6 +200,12 @@ pub fn frames_sent(branch: Branch, senders: [Device]) -> Text {
   "Sent {frames}, from: {device_names(branch, senders)}\n\n"
 }
 
+fn name_key(branch: Branch, device: Device) -> List<u8> { sort_key(branch.devices.text(device)) }
+
+fn in_name_order(branch: Branch, devices: [Device]) -> List<Device> {
+  devices.map(device => (name_key(branch, device), device)).sorted().map(((_, device)) => device)
+}
+
 fn device_names(branch: Branch, devices: [Device]) -> Text {
   var out = List<u8>()
   for index, device in devices {
@@ -212,14 +219,33 @@ fn device_names(branch: Branch, devices: [Device]) -> Text {
 const retries_ran_out =
   "The retries ran out, so some of these may not be needed. Try a higher --max-retries.\n"
 
-// Writes the entries as they'd be in a branch file.
 pub fn conflict_text(branch: Branch, conflict: Conflict) -> Text {
+  entries_text(branch, conflict, entry => branch.tables.has(entry))
+}
+
+// The conflicts are in order of the first name that each set aside.
+pub fn findings_text(branch: Branch, findings: [Finding]) -> Text {
+  paragraphs = findings.map(finding => {
+    // If the file has an entry whose address this didn't set aside, it had been dropped already.
+    entries = entries_text(branch, finding.conflict, entry => {
+      branch.tables.has(entry) and finding.set_aside.has(entry.device)
+    })
+
+    devices = in_name_order(branch, finding.set_aside)
+    (name_key(branch, devices[0]), "{entries}Set aside: {device_names(branch, devices)}\n\n")
+  })
+
+  paragraphs.sorted().map(((_, text)) => text).join("")
+}
+
+// Writes the entries as they'd be in a branch file.
+fn entries_text(branch: Branch, conflict: Conflict, is_from_file: fn(Entry) -> Bool) -> Text {
   var text = "No tree of cables agrees with all of these entries:\n"
   ranks = port_ranks(branch)
   for entry in conflict.entries.sorted_by(entry => (entry.switch, ranks[entry.port])) {
     switch = branch.devices.text(entry.switch)
     port = branch.ports.text(entry.port)
-    origin = if branch.tables.has(entry) { "" } else { "  # learned from a test frame" }
+    origin = if is_from_file(entry) { "" } else { "  # learned from a test frame" }
     text.add("  table {switch} {port} {branch.devices.text(entry.device)}{origin}\n")
   }
 

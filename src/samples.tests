@@ -53,7 +53,8 @@ fn random_site(edit rng: Rng, max_switches: Size, hosts_per_switch: Size = 4) ->
   Site { switch_count, hub_count, uplinks }
 }
 
-pub fn branch_file(seed: Int, max_switches: Size) -> Text {
+// Up to `moved_count` devices were once somewhere else, and half of the tables still show that.
+pub fn branch_file(seed: Int, max_switches: Size, moved_count: Size = 0) -> Text {
   var rng = random.new(seed), lines = List<Text>()
   site = random_site(edit rng, max_switches)
   has_cables = rng.below(5) > 0
@@ -74,13 +75,19 @@ pub fn branch_file(seed: Int, max_switches: Size) -> Text {
   hosts_kept = [5, 30, 60, 90, 100][rng.below(5)]
   switches_kept = [0, 0, 10, 50, 100][rng.below(5)]
   stale_per_thousand = [0, 0, 0, 2, 20][rng.below(5)]
+  var old_places = Map<Size, Size>()
+  for _ in 0..moved_count {
+    old_places.put(rng.below(site.uplinks.size), rng.below(site.uplinks.size))
+  }
+
   for switch in 0..site.switch_count {
     var by_port = Map<Int, List<Text>>()
     for node in 0..site.uplinks.size {
       percent = if node < site.switch_count { switches_kept } else { hosts_kept }
       if node == switch or site.is_hub(node) or rng.below(100) >= percent { continue }
       is_stale = rng.below(1000) < stale_per_thousand
-      port = site.port_toward(switch, if is_stale { rng.below(site.uplinks.size) } else { node })
+      place = if switch % 2 == 0 { old_places.get(node) else node } else { node }
+      port = site.port_toward(switch, if is_stale { rng.below(site.uplinks.size) } else { place })
       by_port.get_or_insert(port, []).push(site.name(node))
       if rng.below(20) == 0 { lines.push("table sw{switch} {port} {site.name(node)}") }
     }

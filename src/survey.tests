@@ -1,5 +1,5 @@
 import ./model
-import ./network { Simulator }
+import ./network { Deaf, Simulator }
 import ./wiring { Turn, Wiring }
 
 // Every entry that the switches of the model's real tree could learn.
@@ -129,14 +129,6 @@ test "after any number of frames, a certain cable is in every tree that agrees" 
 
 test "a frame that's lost makes no cable certain" (seed: u32, is_lost: [Bool; 6]) {
   expect_only_forced_marks(model.random_world(seed), is_lost)
-}
-
-type Deaf {}
-
-Deaf is Network {
-  fn broadcast(edit self, _sender: Device) {}
-  fn look_up(self, _sender: Device) -> List<u32?>? { none }
-  fn compare(self, _sender: Device, _earlier: Device, edit _turns: List<Turn>) -> Bool { false }
 }
 
 test "if the switches learn nothing, nobody is asked twice" (seed: u32) with Network = Deaf {} {

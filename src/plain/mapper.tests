@@ -8,8 +8,9 @@ import ./conflict
 import ./network { Network, Simulator }
 import ./report { Report }
 import ./survey { Survey }
+import ./triage
 
-pub data Options { list: Bool, max_frames: Size?, max_retries: Size }
+pub data Options { list: Bool, max_frames: Size?, max_retries: Size, keep_going: Bool = false }
 
 // `problem` is how the message on standard error begins.
 pub data Answer { exit_code: u8, output: Text = "", problem: Text = "" }
@@ -17,6 +18,7 @@ pub data Answer { exit_code: u8, output: Text = "", problem: Text = "" }
 pub fn map(file: [u8], options: Options) -> Answer {
   text = file.utf8() else return Answer { exit_code: 2, problem: "the file isn't UTF-8" }
   office = branch.parse(text) catch e { return Answer { exit_code: 2, problem: "{e}" } }
+  if options.keep_going { return triage.map(office, options) }
   var survey = Survey.new(office.evidence)
   found = make_chart(office, edit survey, options) catch reason {
     :contradictory(switches) = reason else return Answer { exit_code: 4, problem: "gave up" }

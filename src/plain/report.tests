@@ -47,13 +47,22 @@ fn rows_of(branch: Branch, places: [Place]) -> List<Row> {
 // breaks a tie, as between 01 and 1. Unknown ports come last.
 fn port_order(branch: Branch, port: Port?) -> (Bool, List<RunOrder>, Str) {
   name = port_name(branch, port)
-  (port is none, name.bytes.chunks_by(byte => byte.is_digit()).map(run_order), name)
+  (port is none, runs_of(name), name)
+}
+
+pub fn device_order(branch: Branch, device: Device) -> (List<RunOrder>, Str) {
+  name = branch.devices.text(device)
+  (runs_of(name), name)
+}
+
+fn runs_of(name: Str) -> List<RunOrder> {
+  name.bytes.chunks_by(byte => byte.is_digit()).map(run_order)
 }
 
 // A run is all digits, or has none. UTF-8 bytes sort as their characters' codes do.
-data RunOrder { is_text: Bool, digit_count: Size, bytes: [u8] }
+pub data RunOrder { is_text: Bool, digit_count: Size, bytes: [u8] }
 
-RunOrder is Ordered
+pub RunOrder is Ordered
 
 // A number may be too long for any integer, but without its leading zeros, a longer one is larger.
 fn run_order(run: [u8]) -> RunOrder {
@@ -125,7 +134,7 @@ pub fn frames_sent(branch: Branch, senders: [Device]) -> Text {
   "Sent {frames}, from: {device_names(branch, senders)}\n\n"
 }
 
-fn device_names(branch: Branch, devices: [Device]) -> Text {
+pub fn device_names(branch: Branch, devices: [Device]) -> Text {
   devices.map(device => branch.devices.text(device)).join(" ")
 }
 

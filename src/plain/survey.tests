@@ -5,10 +5,20 @@ import ./evidence { Device, Entry, Evidence }
 import ./network { Network }
 import ./tables { Tables }
 
-// Entries are only ever added. If a frame shows that one was stale, the two are a conflict.
-pub type Survey { pub readonly known: Evidence, pub readonly senders: List<Device> = [] }
+// A run only ever adds entries. If a frame shows that one was stale, the two are a conflict.
+pub type Survey {
+  pub readonly known: Evidence,
+  pub readonly senders: List<Device> = [],
+  pub readonly heard: List<Entry> = [],  // Every entry from a frame, even if it was known before.
+}
 
 pub fn Survey.new(take known: Evidence) -> Survey { Survey { known } }
+
+// Makes it as if the file had had just these entries.
+pub fn Survey.replace_file(edit self, entries: [Entry]) {
+  in_file = Set.of(entries)
+  @known.entries = entries.list() + @heard.filter(entry => not in_file.has(entry))
+}
 
 pub fn Survey.run(edit self, max_frames: Size, max_retries: Size) -> Chart {
   while @senders.size < max_frames {
@@ -48,6 +58,7 @@ fn Survey.test(edit self, senders: [Device]) {
     for device in senders {
       port = Network.look_up(switch, device) else continue
       entry = Entry { switch, port, device }
+      @heard.push(entry)
       if not collected.has(entry) { @known.entries.push(entry) }
     }
   }
