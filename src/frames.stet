@@ -50,6 +50,11 @@ pub fn Frames.collect(edit self, senders: [Device]) {
   @round_ends.push(@senders.size)
 }
 
+// `numbers` has each sender's new number. A switch has to keep its own.
+pub fn Frames.with_hosts_renumbered(self, numbers: [Device]) -> Frames {
+  Frames { ..self, senders: @senders.map(sender => numbers[sender]) }
+}
+
 spec fn Frames.listed_turns(self, frame: Int) -> [Turn] {
   @turns.slice(@turn_starts.get(frame) else 0, @turn_starts.get(frame + 1) else 0) else []
 }

@@ -13,7 +13,7 @@ import ./generate { Recipe }
 import ./network { Deaf, Network, Simulator }
 import ./report { Report }
 import ./survey { Survey }
-import ./triage { GaveUp, Triage }
+import ./triage { GaveUp, Placement, Triage }
 import ./wiring { Wiring }
 import ./words { Draft }
 
@@ -118,7 +118,7 @@ fn MapOptions.style(self) -> report.Style {
   if @list { :list } else { :drawing }
 }
 
-fn run_triage(take real_wiring: Wiring?, edit triage: Triage, options: MapOptions) -> Chart {
+fn run_triage(take real_wiring: Wiring?, edit triage: Triage, options: MapOptions) -> Placement {
   real = take real_wiring else return with Network = Deaf {} { triage.run(0, options.max_retries) }
 
   max_frames = options.max_frames else real.inventory.device_count
@@ -131,16 +131,19 @@ fn map_past_conflicts(office: Branch, take real_wiring: Wiring?, options: MapOpt
   opening =
     report.frames_sent(office, triage.senders) + report.findings_text(office, triage.findings)
   has_conflict = not triage.findings.is_empty()
-  found = outcome else {
+  found = take outcome else {
     if has_conflict and print(opening, :conflict) is :lost_output { return :lost_output }
     return report_error(:undecided, gave_up)
   }
 
-  written = Report.new(office, found)
+  devices = office.devices.select(found.roster.placed)
+  placed = Branch { devices, ports: office.ports, tables: found.tables, real_wiring: none }
+  written = Report.new(placed, found.chart)
   print_with(if has_conflict { :conflict } else { :done }, add => {
     add(opening)
     written.write_cables(options.style(), add)
     add("\n{written.summary()}")
+    add(report.left_off_line(office, found.roster.left_off))
   })
 }
 

@@ -644,6 +644,143 @@ test "if --keep-going gives up, it still prints the conflicts so far" with scena
   })
 }
 
+test "a host that's set aside is left off, if it can't send a frame" with scenarios {
+  input = """
+    table sw 1 atm
+    table sw 2 till
+    table sw 3 till
+    table sw 4 safe
+    """
+  expected = """
+    No tree of cables agrees with all of these entries:
+      table sw 2 till
+      table sw 3 till
+    Set aside: till
+
+             sw
+    certain  ├─ 1 ── atm
+    certain  └─ 4 ── safe
+
+    1 switch, 2 hosts and 0 hubs, with 2 certain cables and 0 guesses.
+    Left off the map: till
+    """
+  with_tool(() => {
+    expect run_command("map --keep-going", input: input)
+      == CommandResult { exit_code: 1, stdout: "{expected}\n" }
+  })
+}
+
+test "conflicts and names are sorted as ports are" with scenarios {
+  input = """
+    table sw 1 till-10 atm
+    table sw 2 till-10
+    table sw 3 till-9
+    table sw 4 till-9
+    table sw 5 safe
+    hub shelf
+    cable sw 1 shelf
+    cable shelf atm
+    cable shelf till-10
+    cable sw 4 till-9
+    cable sw 5 safe
+    cable sw 6 spare
+    """
+  expected = """
+    No tree of cables agrees with all of these entries:
+      table sw 3 till-9
+      table sw 4 till-9
+    Set aside: till-9
+
+    No tree of cables agrees with all of these entries:
+      table sw 1 till-10
+      table sw 2 till-10
+    Set aside: till-10
+
+    certain  sw 1 -- atm
+    certain  sw 5 -- safe
+
+    1 switch, 2 hosts and 0 hubs, with 2 certain cables and 0 guesses.
+    Left off the map: spare till-9 till-10
+    """
+  with_tool(() => {
+    expect run_command("map --keep-going --list --max-frames 0", input: input)
+      == CommandResult { exit_code: 1, stdout: "{expected}\n" }
+  })
+}
+
+test "a host that's in no table is left off, and makes no cable a guess" with scenarios {
+  input = """
+    host spare
+    table core 1 server
+    table core 2 edge till
+    table edge 1 core server
+    table edge 2 till
+    """
+  expected = """
+    certain  core 1 -- server
+    certain  core 2 -- edge 1
+    certain  edge 2 -- till
+
+    2 switches, 2 hosts and 0 hubs, with 3 certain cables and 0 guesses.
+    Left off the map: spare
+    """
+  with_tool(() => {
+    expect run_command("map --keep-going --list", input: input)
+      == CommandResult { stdout: "{expected}\n" }
+  })
+}
+
+test "switches that are set aside stay on the map" with scenarios {
+  input = """
+    table a 1 b pc2
+    table a 2 pc1
+    table b 1 a
+    table b 2 pc1
+    """
+  expected = """
+    No tree of cables agrees with all of these entries:
+      table a 1 b
+      table a 2 pc1
+      table b 1 a
+      table b 2 pc1
+    Set aside: a b pc1
+
+    guess    a 1 -- pc2
+    guess    a ? -- b ?
+
+    2 switches, 1 host and 0 hubs, with 0 certain cables and 2 guesses.
+    To settle more, send a broadcast from: a
+    Left off the map: pc1
+    """
+  with_tool(() => {
+    expect run_command("map --keep-going --list", input: input)
+      == CommandResult { exit_code: 1, stdout: "{expected}\n" }
+  })
+}
+
+test "--keep-going leaves nobody off a file with no switch" with scenarios {
+  input = each("host a", "host a b c", "cable a b")
+  with_tool(() => {
+    expect run_command("map --keep-going", input: input) == run_command("map", input: input)
+  })
+}
+
+test "--keep-going may leave just a switch" with scenarios {
+  input = """
+    switch sw
+    host b a
+    """
+  expected = """
+             sw
+
+    1 switch, 0 hosts and 0 hubs, with 0 certain cables and 0 guesses.
+    Left off the map: a b
+    """
+  with_tool(() => {
+    expect run_command("map --keep-going", input: input) == CommandResult { stdout: "{expected}\n" }
+  })
+}
+
 test "a reader that goes away ends the tool with 141" with scenarios {
   with_tool(() => {
     process = start_command("map in")

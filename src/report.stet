@@ -200,6 +200,11 @@ pub fn frames_sent(branch: Branch, senders: [Device]) -> Text {
   "Sent {frames}, from: {device_names(branch, senders)}\n\n"
 }
 
+pub fn left_off_line(branch: Branch, hosts: [Device]) -> Text {
+  if hosts.is_empty() { return "" }
+  "Left off the map: {device_names(branch, in_name_order(branch, hosts))}\n"
+}
+
 fn name_key(branch: Branch, device: Device) -> List<u8> { sort_key(branch.devices.text(device)) }
 
 fn in_name_order(branch: Branch, devices: [Device]) -> List<Device> {

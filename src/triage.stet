@@ -4,10 +4,14 @@ import ./chart { Chart, NoChart }
 import ./conflict
 import ./evidence { Conflict, Device }
 import ./frames { Frames }
+import ./roster { Roster }
 import ./survey { Survey }
 import ./tables { Tables }
 
 pub data Finding { conflict: Conflict, set_aside: List<Device> }
+
+// The branch without the hosts that were left off, and its map.
+pub data Placement { roster: Roster, tables: Tables, frames: Frames, chart: Chart }
 
 // The search ran out of retries before it found a tree or ruled them all out.
 pub data GaveUp {}
@@ -25,10 +29,10 @@ pub type Triage {
 pub fn Triage.new(file: Tables) -> Triage { Triage { file, kept: file } }
 
 // The limit on frames is for the whole run, and the retries start afresh after each conflict.
-pub fn Triage.run(edit self, max_frames: Size, max_retries: Size) -> Chart {
+pub fn Triage.run(edit self, max_frames: Size, max_retries: Size) -> Placement {
   loop {
     match take @resume_survey(max_frames, max_retries) {
-      :charted(found) => return found
+      :charted(found) => return @place(found, max_retries)
       :conflicting(found) => @set_aside(found)
       :undecided => fail GaveUp {}
     }
@@ -65,4 +69,20 @@ fn Triage.set_aside(edit self, take found: Conflict) {
   if addresses.is_empty() { panic("the test frames conflict with each other") }
   @kept = @kept.without(addresses)
   @findings.push(Finding { conflict: found, set_aside: addresses })
+}
+
+// Testing has ended, with this chart of every device.
+fn Triage.place(self, take whole: Chart, max_retries: Size) -> Placement {
+  devices = Roster.new(@kept, @frames)
+  if devices.left_off.is_empty() {
+    return Placement { roster: devices, tables: @kept, frames: @frames, chart: whole }
+  }
+
+  (tables, frames) = devices.renumber(@kept, @frames)
+  var survey = Survey.resume(tables, frames, senders: [])
+  found = survey.run(0, max_retries) catch _ {
+    panic("hosts with no entry have no say in the search")
+  }
+
+  Placement { roster: devices, tables, frames: survey.frames, chart: found }
 }

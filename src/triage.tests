@@ -1,6 +1,6 @@
 // Follows a run on a small branch, against the list of every tree. The entries that count are
 // worked out from the model's real tree, and not taken from the run.
-import ./evidence { Entry }
+import ./evidence { Entry, Inventory }
 import ./model { Evidence, World }
 import ./network { Network, Simulator }
 
@@ -34,10 +34,27 @@ fn expect_true_findings(world: World, findings: [Finding], heard: [Entry]) -> Li
   kept
 }
 
-fn expect_true_chart(world: World, found: Chart, known: Evidence) {
-  expect found.map.agrees_with(known.tables())
-  for at, is_forced in world.forced_cables(found.map, known) {
-    expect is_forced or not found.is_certain[at]
+fn expect_true_placement(world: World, found: Placement, entries: [Entry]) {
+  Roster { placed, left_off } = found.roster
+  whole = world.evidence.inventory
+  expect (placed + left_off).sorted() == List.filled_by(whole.device_count, device => u32(device))
+  for device in placed + left_off {
+    expect placed.has(device)
+      == (whole.is_switch(device) or entries.any(entry => entry.device == device))
+  }
+
+  known = Evidence {
+    inventory: Inventory { ..whole, device_count: placed.size },
+    entries: entries.map(entry => {
+      Entry { ..entry, device: u32(placed.count(device => device < entry.device)) }
+    }),
+  }
+
+  expect found.chart.map.inventory == known.inventory
+    and found.chart.map.agrees_with(known.tables())
+  smaller = World { ..world, trees: model.all_trees(known.inventory) }
+  for at, is_forced in smaller.forced_cables(found.chart.map, known) {
+    expect is_forced or not found.chart.is_certain[at]
   }
 }
 
@@ -51,9 +68,10 @@ test "each conflict is real, and the map follows from all that's left" (seed: u3
     }
 
     expect triage.senders.size <= max_frames and are_distinct(triage.senders)
-    expect triage.senders.size == max_frames or not found.is_certain[1..].has(false)
+    expect triage.senders.size == max_frames or not found.chart.is_certain[1..].has(false)
+    expect triage.senders.size == max_frames or found.roster.left_off.is_empty()
     heard = entries_from(world, triage.senders)
     kept = expect_true_findings(world, triage.findings, heard)
-    expect_true_chart(world, found, Evidence { ..world.evidence, entries: kept + heard })
+    expect_true_placement(world, found, kept + heard)
   }
 }

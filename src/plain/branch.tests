@@ -15,6 +15,12 @@ fn Names.number(edit self, name: Str) -> u32 {
   number
 }
 
+pub fn Names.select(self, numbers: [u32]) -> Names {
+  var names = Names {}
+  for number in numbers { _ = names.number(@text(number)) }
+  names
+}
+
 pub data Branch {
   devices: Names,
   ports: Names,

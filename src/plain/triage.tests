@@ -3,7 +3,7 @@
 import ./branch { Branch }
 import ./chart { Chart }
 import ./conflict
-import ./evidence { Device, Entry }
+import ./evidence { Device, Entry, Evidence, Inventory }
 import ./mapper { Answer, Options }
 import ./network { Network, Simulator }
 import ./report { Report }
@@ -15,7 +15,7 @@ pub fn map(original: Branch, options: Options) -> Answer {
   var office = copy original, survey = Survey.new(original.evidence), paragraphs = List<Paragraph>()
   var simulator = original.real_wiring.map(real => Simulator.new(real, []))
   loop {
-    found = make_chart(edit simulator, edit survey, options) catch reason {
+    _ = make_chart(edit simulator, edit survey, options) catch reason {
       :contradictory(switches) = reason else {
         output = if paragraphs.is_empty() { "" } else { opening(office, survey, paragraphs) }
         return Answer { exit_code: 4, output, problem: "gave up" }
@@ -32,9 +32,7 @@ pub fn map(original: Branch, options: Options) -> Answer {
       continue
     }
 
-    written = Report.new(office, found)
-    cables = if options.list { written.cable_list() } else { written.drawing() }
-    output = "{opening(office, survey, paragraphs)}{cables}\n{written.summary()}"
+    output = opening(office, survey, paragraphs) + map_text(office, survey.known, options)
     return Answer { exit_code: if paragraphs.is_empty() { 0 } else { 1 }, output }
   }
 }
@@ -43,6 +41,37 @@ fn make_chart(edit simulator: Simulator?, edit survey: Survey, options: Options)
   edit network = simulator else return Chart.new(survey.known, options.max_retries)
   max_frames = options.max_frames else survey.known.inventory.device_count
   with Network = edit network { survey.run(max_frames, options.max_retries) }
+}
+
+// Maps a branch that has all that's known in its file, and none of the hosts that have no entry.
+fn map_text(office: Branch, known: Evidence, options: Options) -> Text {
+  Inventory { switch_count, device_count } = known.inventory
+  everyone = List.filled_by(device_count, device => u32(device))
+  learned = Set.of(known.entries.map(entry => entry.device))
+  placed =
+    everyone.filter(device => switch_count == 0 or device < switch_count or learned.has(device))
+  entries = known.entries.map(entry => {
+    Entry { ..entry, device: u32(placed.partition_point(device => device < entry.device)) }
+  })
+
+  rest = Evidence { inventory: Inventory { switch_count, device_count: placed.size }, entries }
+  smaller = Branch {
+    devices: office.devices.select(placed),
+    ports: office.ports,
+    evidence: rest,
+    real_wiring: none,
+  }
+
+  found = Chart.new(rest, options.max_retries) catch _ { panic("the whole branch had a map") }
+  written = Report.new(smaller, found)
+  cables = if options.list { written.cable_list() } else { written.drawing() }
+  left_off = everyone.filter(device => not placed.has(device))
+  "{cables}\n{written.summary()}{line_of_names(office, "Left off the map", left_off)}"
+}
+
+fn line_of_names(office: Branch, title: Str, devices: [Device]) -> Text {
+  sorted = devices.sorted_by(device => report.device_order(office, device))
+  if sorted.is_empty() { "" } else { "{title}: {report.device_names(office, sorted)}\n" }
 }
 
 // Returns each address once, sorted as ports are.
