@@ -143,7 +143,7 @@ fn map_past_conflicts(office: Branch, take real_wiring: Wiring?, options: MapOpt
     add(opening)
     written.write_cables(options.style(), add)
     add("\n{written.summary()}")
-    add(report.left_off_line(office, found.roster.left_off))
+    add(report.closing_lines(office, found.roster.left_off, triage.moved()))
   })
 }
 

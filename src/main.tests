@@ -781,6 +781,172 @@ test "--keep-going may leave just a switch" with scenarios {
   })
 }
 
+test "a host that's set aside is asked for a frame, which shows that it moved" with scenarios {
+  input = """
+    table sw 1 atm
+    table sw 2 till
+    table sw 3 till
+    table sw 4 safe
+    cable sw 1 atm
+    cable sw 3 till
+    cable sw 4 safe
+    """
+  expected = """
+    Sent 1 test frame, from: till
+
+    No tree of cables agrees with all of these entries:
+      table sw 2 till
+      table sw 3 till
+    Set aside: till
+
+             sw
+    certain  ├─ 1 ── atm
+    certain  ├─ 3 ── till
+    certain  └─ 4 ── safe
+
+    1 switch, 3 hosts and 0 hubs, with 3 certain cables and 0 guesses.
+    Test frames show that these have moved: till
+    """
+  with_tool(() => {
+    expect run_command("map --keep-going", input: input)
+      == CommandResult { exit_code: 1, stdout: "{expected}\n" }
+  })
+}
+
+test "a frame that shows a conflict is kept, and not sent again" with scenarios {
+  input = """
+    table core 1 server
+    table core 2 edge till printer
+    table edge 1 core server
+    table edge 2 till
+    cable core 1 server
+    cable core 2 edge 1
+    cable edge 2 till
+    cable core 3 printer
+    """
+  expected = """
+    Sent 1 test frame, from: printer
+
+    No tree of cables agrees with all of these entries:
+      table core 2 printer
+      table core 3 printer  # learned from a test frame
+    Set aside: printer
+
+             core
+    certain  ├─ 1 ── server
+    certain  ├─ 2 ── 1 edge
+    certain  │     └─ 2 ── till
+    certain  └─ 3 ── printer
+
+    2 switches, 3 hosts and 0 hubs, with 4 certain cables and 0 guesses.
+    Test frames show that these have moved: printer
+    """
+  with_tool(() => {
+    expect run_command("map --keep-going", input: input)
+      == CommandResult { exit_code: 1, stdout: "{expected}\n" }
+  })
+}
+
+test "of the devices that were set aside, only some have moved" with scenarios {
+  input = """
+    table a 1 b
+    table a 2 pc1
+    table b 1 a
+    table b 2 pc1
+    cable a 1 b 1
+    cable b 2 pc1
+    """
+  expected = """
+    Sent 3 test frames, from: pc1 b a
+
+    No tree of cables agrees with all of these entries:
+      table a 1 b
+      table a 2 pc1
+      table b 1 a
+      table b 2 pc1
+    Set aside: a b pc1
+
+    certain  a 1 -- b 1
+    certain  b 2 -- pc1
+
+    2 switches, 1 host and 0 hubs, with 2 certain cables and 0 guesses.
+    Test frames show that these have moved: pc1
+    """
+  with_tool(() => {
+    expect run_command("map --keep-going --list", input: input)
+      == CommandResult { exit_code: 1, stdout: "{expected}\n" }
+  })
+}
+
+test "a switch's own address in its table doesn't show that it moved" with scenarios {
+  input = """
+    table a 1 a b
+    table b 1 a
+    cable a 1 b 1
+    """
+  expected = """
+    Sent 1 test frame, from: a
+
+    No tree of cables agrees with all of these entries:
+      table a 1 a
+    Set aside: a
+
+    certain  a 1 -- b 1
+
+    2 switches, 0 hosts and 0 hubs, with 1 certain cable and 0 guesses.
+    """
+  with_tool(() => {
+    expect run_command("map --keep-going --list", input: input)
+      == CommandResult { exit_code: 1, stdout: "{expected}\n" }
+  })
+}
+
+test "an entry that was dropped, and then learned from a frame, sets nobody aside" with scenarios {
+  input = """
+    switch s0 s1
+    host h0
+    host h1
+    host h2
+    table s1 2 s0
+    table s0 1 h1
+    table s1 2 h2
+    table s0 1 s1
+    table s0 3 h1
+    table s1 1 h0
+    cable s1 1 s0 1
+    cable s0 2 h0 
+    cable s0 3 h1 
+    cable s1 2 h2 
+    """
+  expected = """
+    Sent 3 test frames, from: h1 s1 h0
+
+    No tree of cables agrees with all of these entries:
+      table s0 1 h1
+      table s0 3 h1
+    Set aside: h1
+
+    No tree of cables agrees with all of these entries:
+      table s0 1 s1
+      table s0 3 h1  # learned from a test frame
+      table s1 1 h1  # learned from a test frame
+      table s1 2 s0
+    Set aside: s0 s1
+
+    certain  s0 1 -- s1 1
+    certain  s1 2 -- h2
+    certain  s0 2 -- h0
+    certain  s0 3 -- h1
+
+    2 switches, 3 hosts and 0 hubs, with 4 certain cables and 0 guesses.
+    Test frames show that these have moved: h1
+    """
+  with_tool(() => {
+    expect run_command("map --keep-going --list", input: input)
+      == CommandResult { exit_code: 1, stdout: "{expected}\n" }
+  })
+}
+
 test "a reader that goes away ends the tool with 141" with scenarios {
   with_tool(() => {
     process = start_command("map in")

@@ -200,9 +200,14 @@ pub fn frames_sent(branch: Branch, senders: [Device]) -> Text {
   "Sent {frames}, from: {device_names(branch, senders)}\n\n"
 }
 
-pub fn left_off_line(branch: Branch, hosts: [Device]) -> Text {
-  if hosts.is_empty() { return "" }
-  "Left off the map: {device_names(branch, in_name_order(branch, hosts))}\n"
+pub fn closing_lines(branch: Branch, left_off: [Device], moved: [Device]) -> Text {
+  line_of_names(branch, "Left off the map", left_off)
+    + line_of_names(branch, "Test frames show that these have moved", moved)
+}
+
+fn line_of_names(branch: Branch, title: Str, devices: [Device]) -> Text {
+  if devices.is_empty() { return "" }
+  "{title}: {device_names(branch, in_name_order(branch, devices))}\n"
 }
 
 fn name_key(branch: Branch, device: Device) -> List<u8> { sort_key(branch.devices.text(device)) }

@@ -2,7 +2,7 @@
 // every device that may be to blame, and the survey is resumed without the file's entries for them.
 import ./chart { Chart, NoChart }
 import ./conflict
-import ./evidence { Conflict, Device }
+import ./evidence { Conflict, Device, Port }
 import ./frames { Frames }
 import ./roster { Roster }
 import ./survey { Survey }
@@ -85,4 +85,24 @@ fn Triage.place(self, take whole: Chart, max_retries: Size) -> Placement {
   }
 
   Placement { roster: devices, tables, frames: survey.frames, chart: found }
+}
+
+// Returns the senders that some switch learned on another port than one that the file gives. The
+// run has to have found a map, and then they've all been set aside.
+pub fn Triage.moved(self) -> List<Device> {
+  var heard = Map<Device, List<Port?>>(), moved = Set<Device>()
+  for frame, sender in @frames.senders {
+    if @is_set_aside(sender) { heard[sender] = @frames.ports_of(frame) }
+  }
+
+  for switch in 0..@file.inventory.switch_count {
+    for run in @file.runs_of(switch) {
+      for device in @file.devices(run) {
+        ports = heard.get(device) else continue
+        if ports[switch] is some(port) and port != run.port { _ = moved.add(device) }
+      }
+    }
+  }
+
+  moved.keys()
 }

@@ -32,7 +32,13 @@ pub fn map(original: Branch, options: Options) -> Answer {
       continue
     }
 
-    output = opening(office, survey, paragraphs) + map_text(office, survey.known, options)
+    output = opening(office, survey, paragraphs)
+      + map_text(office, survey.known, options)
+      + line_of_names(
+        office,
+        "Test frames show that these have moved",
+        moved(original, survey.heard),
+      )
     return Answer { exit_code: if paragraphs.is_empty() { 0 } else { 1 }, output }
   }
 }
@@ -67,6 +73,13 @@ fn map_text(office: Branch, known: Evidence, options: Options) -> Text {
   cables = if options.list { written.cable_list() } else { written.drawing() }
   left_off = everyone.filter(device => not placed.has(device))
   "{cables}\n{written.summary()}{line_of_names(office, "Left off the map", left_off)}"
+}
+
+fn moved(original: Branch, heard: [Entry]) -> List<Device> {
+  ports = Map.of(heard, entry => ((entry.switch, entry.device), entry.port))
+  addresses(original, original.evidence.entries.filter(entry => {
+    ports.get((entry.switch, entry.device)) is some(port) and port != entry.port
+  }))
 }
 
 fn line_of_names(office: Branch, title: Str, devices: [Device]) -> Text {
