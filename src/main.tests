@@ -970,6 +970,18 @@ test "the drawing reads back as cables that agree with every entry" (seed: u32) 
   with_tool(() => expect_true_drawings(samples.branch_file(seed, max_switches: 12)))
 }
 
+test "--keep-going drops no entry or device without naming it" (seed: u32) with scenarios {
+  file = samples.branch_file(seed, max_switches: 12, moved_count: 3)
+  with_tool(() => {
+    for limit in ["", " --max-frames 0", " --max-frames 3"] {
+      drawing = run_command("map --keep-going{limit}", input: file)
+      list = run_command("map --keep-going --list{limit}", input: file)
+      expect drawing.exit_code == Int(drawing.stdout.contains("Set aside: "))
+      readback.expect_nothing_dropped_silently(file, drawing.stdout, list.stdout)
+    }
+  })
+}
+
 test "a drawing of several pages reads back too" with scenarios {
   set_time_limit(120s)
   file = generate.branch_file(Recipe { switches: 25, hosts: 1200, hub_percent: 15 })

@@ -113,3 +113,31 @@ pub fn expect_true_drawing(file: Str, drawing: Str, list: Str) {
     .filter(end => end.port != "" and end.port != "?")
   expect Set.of(ports.map(end => end.text())).size == ports.size
 }
+
+fn names_after(output: Str, title: Str) -> List<Str> {
+  output.lines().flat_map(line => (line.strip_prefix(title) else "").words().list())
+}
+
+// The same for `--keep-going`, which is only let off what its output names.
+pub fn expect_nothing_dropped_silently(file: Str, drawing: Str, list: Str) {
+  set_aside = names_after(drawing, "Set aside: ")
+  left_off = names_after(drawing, "Left off the map: ")
+  expect Set.of(set_aside.map(name => "{name}")).size == set_aside.size
+  for line in list.lines().filter(line => line.contains(" -- ")) {
+    expect not line.words().any(word => left_off.has(word))
+  }
+
+  var rest = ""
+  for line in file.lines() {
+    words = line.words().list()
+    if words[0] == "host" and left_off.has(words[1]) { continue }
+    for index, word in words {
+      if not (words[0] == "table" and index >= 3 and set_aside.has(word)) { rest.add("{word} ") }
+    }
+
+    rest.push('\n')
+  }
+
+  paragraphs = drawing.split_text("\n\n").filter(paragraph => not paragraph.starts_with("No tree"))
+  expect_true_drawing(rest, paragraphs.join("\n\n"), list)
+}

@@ -1,7 +1,7 @@
 #!/usr/bin/env python3
-# Maps branches of 10,500 and 52,000 devices with the built program, and checks the printed text
+# Maps branches of 5,200 to 52,000 devices with the built program, and checks the printed text
 # against the branch file with code of its own.
-import collections, os, re, subprocess
+import collections, os, random, re, subprocess
 
 
 def run(arguments, text="", exit_code=0):
@@ -110,3 +110,45 @@ assert segments(drawn_cables(drawing, "certain")) == real and not drawn_cables(d
 # A # in each host's name changes only the names, and one address in capitals gets the file refused.
 assert run("map --list", branch.replace("pc", "pc#")) == output.replace("pc", "pc#")
 assert run("map", branch.replace(" pc49999 ", " PC49999 ", 1), exit_code=2) == ""
+
+
+def names_after(title, output):
+    return " ".join(re.findall(f"^{title}: (.*)", output, re.MULTILINE)).split()
+
+
+def check_keep_going(switch_count, host_count, moved_count, limits):
+    """Moves some hosts to spare ports, where only their new switches have learned them."""
+    rng = random.Random(1)
+    moved = {f"pc{host}": [f"sw{rng.randint(1, switch_count)}", f"spare{host}"]
+             for host in rng.sample(range(1, host_count + 1), moved_count)}
+    generated = run(f"generate --switches {switch_count} --hosts {host_count}")
+    lines = [words for words in map(str.split, generated.splitlines())
+             if not (words[0] == "cable" and words[-1] in moved)]
+    lines += [[kind, *end, host] for host, end in moved.items() for kind in ("cable", "table")]
+    branch = "".join(" ".join(words) + "\n" for words in lines)
+    real = segments([parse_cable(" ".join(words)) for words in lines if words[0] == "cable"])
+    for limit in limits:
+        output = run(f"map --keep-going --list {limit}", branch, exit_code=1)
+        set_aside = names_after("Set aside", output)
+        assert len(set(set_aside)) == len(set_aside)
+        for names in re.findall("^Set aside: (.*)", output, re.MULTILINE):
+            assert moved.keys() & names.split()
+
+        cables = printed_cables(output, ("certain", "guess"))
+        hosts = [name for ends in cables for name, _ in ends if name.startswith("pc")]
+        hosts += names_after("Left off the map", output)
+        assert len(hosts) == len(set(hosts)) == host_count
+        if limit:
+            kept = collections.defaultdict(list)
+            for words in lines:
+                if words[0] == "table":
+                    kept[words[1]] += [(words[2], pc) for pc in words[3:] if pc not in set_aside]
+            check_tree_agrees(cables, kept)
+        else:
+            assert segments(cables) == real and not printed_cables(output, "guess")
+            shown = names_after("Test frames show that these have moved", output)
+            assert set(shown) == moved.keys() & set_aside
+
+
+check_keep_going(200, 5000, 20, ["", "--max-frames 0", "--max-frames 30"])
+check_keep_going(2000, 50000, 3, [""])
