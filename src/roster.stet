@@ -7,12 +7,42 @@ import ./tables { Tables }
 // In the branch without those hosts, a device's number is its position in `placed`.
 pub data Roster { placed: List<Device>, left_off: List<Device> }
 
+// The device's frame was heard, or it's in one of the first few tables.
+spec fn is_learned(device: Device, tables: Tables, frames: Frames, table_count: Int) -> Bool {
+  frames.senders.has(device) or any switch in 0..table_count { tables.lists(switch, device) }
+}
+
+// A switch always stays on the map. So does a host that has an entry, or has no switch to learn it.
+spec fn must_stay(device: Device, tables: Tables, frames: Frames) -> Bool {
+  tables.inventory.is_switch(device)
+    or tables.inventory.switch_count == 0
+    or is_learned(device, tables, frames, tables.inventory.switch_count)
+}
+
+// Every device is placed once, or is left off, and never both. No entry is lost with a host.
+pub spec fn Roster.is_right_for(self, tables: Tables, frames: Frames) -> Bool {
+  @placed.size + @left_off.size == tables.inventory.device_count and every device: Device {
+    if device < tables.inventory.device_count {
+      @placed.has(device) == must_stay(device, tables, frames)
+        and @left_off.has(device) != @placed.has(device)
+    }
+  }
+}
+
 // With no switch there can be no entries, and nobody is left off.
 pub fn Roster.new(tables: Tables, frames: Frames) -> Roster {
+  claim result.is_right_for(tables, frames)
+
   Inventory { switch_count, device_count } = tables.inventory
   has_entry = find_addresses(tables, frames)
   var placed = List<Device>(), left_off = List<Device>()
   for device in 0..u32(device_count) {
+    invariant placed.size + left_off.size == device
+    invariant every other: Device {
+      placed.has(other) == (other < device and must_stay(other, tables, frames))
+        and left_off.has(other) == (other < device and not must_stay(other, tables, frames))
+    }
+
     if 0 < switch_count <= device and not has_entry[device] {
       left_off.push(device)
     } else {
@@ -25,19 +55,52 @@ pub fn Roster.new(tables: Tables, frames: Frames) -> Roster {
 
 // Returns, for each device, whether some switch has learned it.
 fn find_addresses(tables: Tables, frames: Frames) -> List<Bool> {
-  var has_entry = List.filled(tables.inventory.device_count, false)
-  for sender in frames.senders { has_entry[sender] = true }
-  for switch in 0..tables.inventory.switch_count {
-    for run in tables.runs_of(switch) {
-      for device in tables.devices(run) { has_entry[device] = true }
+  claim result.size == tables.inventory.device_count
+  claim every device: Device {
+    if device < result.size {
+      result[device] == is_learned(device, tables, frames, tables.inventory.switch_count)
     }
+  }
+
+  var has_entry = List.filled(tables.inventory.device_count, false)
+  mark(frames.senders, edit has_entry)
+  for switch in 0..tables.inventory.switch_count {
+    invariant every device: Device {
+      if device < has_entry.size {
+        has_entry[device] == is_learned(device, tables, frames, switch)
+      }
+    }
+
+    mark_table(tables, switch, edit has_entry)
   }
 
   has_entry
 }
 
+fn mark_table(tables: Tables, switch: Size, edit marks: [Bool]) {
+  claim every device: Device {
+    if device < marks.size {
+      marks[device] == ((old marks)[device] or tables.lists(switch, device))
+    }
+  }
+
+  for run in tables.runs_of(switch) { mark(tables.devices(run), edit marks) }
+}
+
+fn mark(devices: [Device], edit marks: [Bool]) {
+  claim every device: Device {
+    if device < marks.size {
+      marks[device] == ((old marks)[device] or devices.has(device))
+    }
+  }
+
+  for device in devices { marks[device] = true }
+}
+
 // Returns the same entries, in a branch of just the placed devices.
 pub fn Roster.renumber(self, tables: Tables, frames: Frames) -> (Tables, Frames) {
+  claim result.0.inventory.device_count == @placed.size
+
   var numbers = List.filled(tables.inventory.device_count, u32(0))
   for number, device in @placed { numbers[device] = u32(number) }
   inventory = Inventory { ..tables.inventory, device_count: @placed.size }

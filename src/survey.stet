@@ -22,7 +22,7 @@ pub type Survey {
   claim @senders.all_distinct(sender => sender)
 
 // The devices that have been asked to broadcast during the call that a claim is about, in order.
-spec fn broadcasters() -> [Device] { Network.broadcast.calls.map(call => call.args.sender) }
+pub spec fn broadcasters() -> [Device] { Network.broadcast.calls.map(call => call.args.sender) }
 
 pub fn Survey.new(tables: Tables) -> Survey { Survey { tables } }
 

@@ -5,7 +5,7 @@ import ./conflict
 import ./evidence { Conflict, Device, Port }
 import ./frames { Frames }
 import ./roster { Roster }
-import ./survey { Survey }
+import ./survey { Survey, broadcasters }
 import ./tables { Tables }
 
 pub data Finding { conflict: Conflict, set_aside: List<Device> }
@@ -26,10 +26,27 @@ pub type Triage {
   // No device is asked twice.
   claim @senders.all_distinct(sender => sender)
 
+  // No device is set aside twice.
+  claim every later in 0..@findings.size {
+    every earlier in 0..later {
+      every device in @findings[later].set_aside { not @findings[earlier].set_aside.has(device) }
+    }
+  }
+
 pub fn Triage.new(file: Tables) -> Triage { Triage { file, kept: file } }
 
 // The limit on frames is for the whole run, and the retries start afresh after each conflict.
 pub fn Triage.run(edit self, max_frames: Size, max_retries: Size) -> Placement {
+  claim if succeeds { result.chart.follows_from(result.tables, result.frames) }
+  claim if succeeds { result.roster.is_right_for(@kept, @frames) }
+  claim if succeeds {
+    result.chart.map.inventory.device_count == result.roster.placed.size
+  }
+
+  claim @senders.size <= max(max_frames, (old @senders).size)
+  claim @senders == old @senders + broadcasters()
+  claim @frames.has_kept(old @frames)
+
   loop {
     match take @resume_survey(max_frames, max_retries) {
       :charted(found) => return @place(found, max_retries)
@@ -42,6 +59,11 @@ pub fn Triage.run(edit self, max_frames: Size, max_retries: Size) -> Placement {
 type Attempt = charted(Chart) | conflicting(Conflict) | undecided
 
 fn Triage.resume_survey(edit self, max_frames: Size, max_retries: Size) -> Attempt {
+  claim if result is :charted(found) { found.follows_from(@kept, @frames) }
+  claim @senders.size <= max(max_frames, (old @senders).size)
+  claim @senders == old @senders + broadcasters()
+  claim @frames.has_kept(old @frames)
+
   var survey = Survey.resume(@kept, @frames, @senders)
   attempt = Attempt.charted(survey.run(max_frames, max_retries)) catch reason {
     match reason {
@@ -73,6 +95,12 @@ fn Triage.set_aside(edit self, take found: Conflict) {
 
 // Testing has ended, with this chart of every device.
 fn Triage.place(self, take whole: Chart, max_retries: Size) -> Placement {
+  proved require whole.follows_from(@kept, @frames)
+  claim result.chart.follows_from(result.tables, result.frames)
+  claim result.roster.is_right_for(@kept, @frames)
+  claim result.chart.map.inventory.device_count == result.roster.placed.size
+  claim broadcasters().is_empty()
+
   devices = Roster.new(@kept, @frames)
   if devices.left_off.is_empty() {
     return Placement { roster: devices, tables: @kept, frames: @frames, chart: whole }
