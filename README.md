@@ -61,6 +61,37 @@ Each of those entries is needed, unless this line follows them (see Speed):
 It exits with 0 for a map, 1 for a conflict, 2 for bad input, 3 if output was lost, and 4 if it gave
 up (see Speed).
 
+## When devices have moved
+With `--keep-going`, a conflict doesn't end the run. It can't show which entry is stale, so each
+address in its entries from the file is *set aside*: the file's entries for that address are dropped
+from every table. The device may then be asked for a test frame, whose entries are never dropped. A
+host that has no entry when testing ends is left off the map, unless the file has no switch.
+
+    $ printf 'table sw 1 atm\ntable sw 2 till\ntable sw 3 till\n' | tmp/wiremap map --keep-going
+    No tree of cables agrees with all of these entries:
+      table sw 2 till
+      table sw 3 till
+    Set aside: till
+
+             sw
+    certain  └─ 1 ── atm
+
+    1 switch, 1 host and 0 hubs, with 1 certain cable and 0 guesses.
+    Left off the map: till
+
+If a switch learns a sender on another port than one that the file gives, a last line names it:
+
+    Test frames show that these have moved: till
+
+`--max-frames` covers the whole run, and `--max-retries` starts afresh after each conflict. It exits
+with 1 if there was a conflict, and else with 0, even with hosts left off. If it gives up, it still
+prints the conflicts so far, and exits with 4. The limits are:
+- **Devices that never moved may be set aside too,** and dozens of them if a conflict is long.
+- **A stale entry that conflicts with nothing is still believed.** That includes one whose conflict
+  went away when another device was set aside.
+- **"Certain" speaks only of the entries that were kept and the devices on the map.** So a host
+  that's left off may hang on a certain cable.
+
 ## Before you pull a "certain" cable
 "Certain" means that the table entries force the cable. That has limits:
 - **A hub on the map may be several,** plugged into each other. The cables between them aren't
@@ -118,6 +149,11 @@ same limit, so a loop of a dozen switches can be reported with hundreds of entri
 do, and a line that says the retries ran out. One broadcast from any device makes the search
 needless.
 
+With `--keep-going`, each conflict is narrowed down in turn, and the survey is then taken up again.
+With 20 hosts moved, the first branch above takes up to 0.6 s, and the one of 50,000 hosts up to 10 s
+and 620 MB. Long chains with thin tables are slower, since their conflicts are long: 200 switches in
+one row took 5 s with a fifth of the entries, and 35 s when each knew only what's within three hops.
+
 Only the first round reads every entry. It leaves a digest of the few that imply the rest
 (src/digest.stet), and later rounds work with just the devices that are still in doubt. The checks
 at the end read every entry again.
@@ -129,7 +165,9 @@ src/chart.stet). Reading the file, collecting a frame's entries and printing are
 ### The map
 - **Checked on every run:** it's one tree, with each device once and at most one cable in a port,
   and it agrees with every entry, from the file or from a test frame. If a check fails, the program
-  panics and prints no map.
+  panics and prints no map. With `--keep-going`, the checks here and under "Certain" are of the
+  entries that were kept and the devices on the map. Dropping the other entries, and numbering the
+  devices that are left, are only tested.
 - **Proved:** no map skips those checks. The check of the entries passes a map just when following
   its cables from each switch to each address leaves by the entry's port, so it refuses no good map.
 - **Only tested:** that there's a map when there should be. No proof or check stands behind a report
@@ -154,12 +192,16 @@ the audit passes right marks.
 ### Also proved
 - A survey asks no device twice, sends no more frames than its limit, and lists as senders exactly
   the devices that it asked. It never drops or changes what it has collected.
+- With `--keep-going`, those rules on frames hold over the whole run, and no frame is lost at a
+  conflict. No device is set aside twice. The devices that are left off are just the hosts that have
+  no entry among those kept, if there's a switch, and the map has as many devices as remain.
 - Finding, adding and removing the numbers in a span of a bit set, and the transpose of a bit
   matrix, give the right bits at any size.
 
 ### Only tested
 - **Against the plain version** in src/plain, which is the mapper before it was tuned: the same
-  output and exit code, on generated, odd and damaged files of up to 140 switches.
+  output and exit code, on generated, odd and damaged files of up to 140 switches, and with
+  `--keep-going` on odd ones of up to 12.
 - **Against a list of every possible tree,** on branches of up to six devices: a tree is found just
   when there is one, a conflict rules out every tree and needs each of its entries, and enough
   frames reveal the real wiring. A certain cable is in every tree that agrees with the entries,
@@ -183,4 +225,8 @@ the audit passes right marks.
 - **Against a slow model of the rule,** on made-up names in shuffled files: the order of a switch's
   ports in the drawing, in the list and in a conflict. It's also tested that reversing that order
   changes no cable, mark, test frame or entry of a conflict.
+- **With `--keep-going` and devices that have moved:** on up to six devices, each conflict rules out
+  every tree, there are no more of them than stale devices, and a certain cable is forced by what
+  was kept. On up to 5,200, the printed map agrees with each entry that wasn't set aside, and has
+  each device that wasn't left off. Which devices are said to have moved is tested too.
 - **On small branches:** the simulator, and that no round is sent once every cable is certain.
