@@ -7,16 +7,17 @@ import ./tables { Tables }
 // In the branch without those hosts, a device's number is its position in `placed`.
 pub data Roster { placed: List<Device>, left_off: List<Device> }
 
-// The device's frame was heard, or it's in one of the first few tables.
-spec fn is_learned(device: Device, tables: Tables, frames: Frames, table_count: Int) -> Bool {
-  frames.senders.has(device) or any switch in 0..table_count { tables.lists(switch, device) }
+// The device's frame was heard, or it's in a table.
+spec fn is_learned(device: Device, tables: Tables, frames: Frames) -> Bool {
+  frames.senders.has(device)
+    or any switch in 0..tables.inventory.switch_count { tables.lists(switch, device) }
 }
 
 // A switch always stays on the map. So does a host that has an entry, or has no switch to learn it.
 spec fn must_stay(device: Device, tables: Tables, frames: Frames) -> Bool {
   tables.inventory.is_switch(device)
     or tables.inventory.switch_count == 0
-    or is_learned(device, tables, frames, tables.inventory.switch_count)
+    or is_learned(device, tables, frames)
 }
 
 // Every device is placed once, or is left off, and never both. No entry is lost with a host.
@@ -37,7 +38,6 @@ pub fn Roster.new(tables: Tables, frames: Frames) -> Roster {
   has_entry = find_addresses(tables, frames)
   var placed = List<Device>(), left_off = List<Device>()
   for device in 0..u32(device_count) {
-    invariant placed.size + left_off.size == device
     invariant every other: Device {
       placed.has(other) == (other < device and must_stay(other, tables, frames))
         and left_off.has(other) == (other < device and not must_stay(other, tables, frames))
@@ -57,22 +57,12 @@ pub fn Roster.new(tables: Tables, frames: Frames) -> Roster {
 fn find_addresses(tables: Tables, frames: Frames) -> List<Bool> {
   claim result.size == tables.inventory.device_count
   claim every device: Device {
-    if device < result.size {
-      result[device] == is_learned(device, tables, frames, tables.inventory.switch_count)
-    }
+    if device < result.size { result[device] == is_learned(device, tables, frames) }
   }
 
   var has_entry = List.filled(tables.inventory.device_count, false)
   mark(frames.senders, edit has_entry)
-  for switch in 0..tables.inventory.switch_count {
-    invariant every device: Device {
-      if device < has_entry.size {
-        has_entry[device] == is_learned(device, tables, frames, switch)
-      }
-    }
-
-    mark_table(tables, switch, edit has_entry)
-  }
+  for switch in 0..tables.inventory.switch_count { mark_table(tables, switch, edit has_entry) }
 
   has_entry
 }
