@@ -1,5 +1,10 @@
 # Notes
 
+## Open question
+- What should happen when `--check` names more devices than `--max-frames` allows? Sending them all
+  would break rule 6, and sending only some would break rule 19. For now the command is refused,
+  with exit code 2, before any frame is sent.
+
 ## Rules that must always hold
 1. The printed map agrees with every table entry that was collected, before or after a test frame.
    The one exception is the file's entries for an address that's in a `Set aside` line.
@@ -13,12 +18,13 @@
    certain.
 6. Testing stops with the round of frames that makes every cable certain. No device is asked twice,
    and the user's limit on frames is kept, over the whole run, however many conflicts it meets.
+   The frames of `--check` count toward that limit.
 7. A hub on the map stands for one or more, and a cable may hide a repeater, which is a hub with
    only two cables. No table can tell those apart, so in rules 3 and 5 they count as the same tree.
 8. Any listed device, switches included, can be asked to send a test frame, which is one broadcast.
 9. Every entry is believed until its address is set aside. A stale one is reported if it conflicts
    with others. If it doesn't, "certain" means that the entries force the cable, stale one
-   included. Test frames only settle doubt, and don't check entries.
+   included. Apart from those of `--check`, test frames are only sent to settle doubt.
 10. A switch's ports are printed in this order, whatever the order of the file's lines. That goes
     for the drawing, for `--list`, and for each switch's entries in a conflict.
     - A name is read as runs of the digits 0 to 9 and runs of other characters, and two names are
@@ -43,6 +49,11 @@
     conflicts are printed.
 17. With `--keep-going`, a host is left off just if it has no entry when testing ends, and the file
     has a switch. The map and the lines under it are then those of a branch without that host.
+18. Each device that `--check` names sends a frame, even if its cable is certain or the tables
+    conflict. Those frames are the first round, in the order given.
+19. On any map that's printed, every switch has each checked device behind the port that really
+    leads to it.
+20. If no entry is stale, checking never causes a conflict.
 
 ## Other rules
 - The map is drawn from the first switch that the file declares, and hubs are numbered as they're
@@ -52,7 +63,11 @@
 - A hub's cables are certain together or not at all, and a cable in a `?` port is always a guess.
 - A forced cable is, rarely, marked as a guess. The reverse never happens.
 - A guess prefers a switch's unused port to a new hub.
-- Without `--keep-going`, the first conflict ends the run.
+- Without `--keep-going`, the first conflict ends the run. If the tables already conflict, that one
+  needn't be about a checked device, even one that has moved.
+- A device that `--check` names more than once sends one frame, in the place where it's first named.
+- A bad file is reported ahead of a bad `--check`. Then comes the first name that isn't a device's,
+  then the lack of `cable` lines, and then too low a `--max-frames`.
 - A conflict says that the retries ran out only if narrowing it down needed more than
   `--max-retries` allows. Needing exactly that many, even 0, isn't running out.
 - An entry that both the file and a test frame give counts as the file's, so in a conflict it sets
