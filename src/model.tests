@@ -100,6 +100,15 @@ pub fn random_world(seed: Int, stale_count: Int = 0) -> World {
   World { evidence: Evidence { inventory, entries }, trees, real }
 }
 
+// Picks one or more of the devices, in any order.
+pub fn World.random_devices(self, seed: Int) -> List<Device> {
+  var rng = random.new(seed)
+  var devices = List.filled_by(@evidence.inventory.device_count, device => u32(device))
+  rng.shuffle(edit devices)
+  devices.truncate(1 + rng.below(devices.size))
+  devices
+}
+
 pub fn World.real_wiring(self) -> Wiring {
   inventory = @evidence.inventory
   var cables = List<Cable>(), hub_count = 0

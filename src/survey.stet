@@ -46,12 +46,15 @@ pub fn Survey.entries_of(self, switches: [Device]) -> List<Entry> {
   entries
 }
 
-pub fn Survey.run(edit self, max_frames: Size, max_retries: Size) -> Chart {
+// The devices in `checks` are asked first, whatever the tables say, unless they've been asked
+// before.
+pub fn Survey.run(edit self, max_frames: Size, max_retries: Size, checks: [Device] = []) -> Chart {
   claim if succeeds { result.follows_from(@tables, @frames) }
   claim @senders.size <= max(max_frames, (old @senders).size)
   claim @senders == old @senders + broadcasters()
   claim @frames.has_kept(old @frames)
 
+  if not checks.is_empty() { @test(@not_yet_asked(checks, max_frames)) }
   census = Census.new(@tables) catch impossible { fail NoChart.contradictory([impossible.switch]) }
   match take @run_first_round(census, max_frames, max_retries) {
     :finished(found) => found

@@ -76,6 +76,39 @@ test "a stale entry is kept, so it's either on the map or in a conflict" (seed: 
   }
 }
 
+test "with no stale entry, checks go first and cause no conflict" (seed: u32, pick: u32) {
+  world = model.random_world(seed)
+  checks = world.random_devices(pick)
+  for tables in [world.evidence.tables(), full_tables(world)] {
+    var survey = Survey.new(tables)
+    chart = with Network = Simulator.new(world.real_wiring()) {
+      survey.run(max_frames: 100, max_retries: 0, checks: checks)
+    }
+
+    expect survey.senders.starts_with(checks)
+    expect is_real(chart.map, world) and not chart.is_certain[1..].has(false)
+  }
+}
+
+test "a checked device is where it really is, or there's a conflict" (seed: u32, pick: u32) {
+  world = model.random_world(seed, stale_count: 1 + Int(pick) % 3)
+  checks = world.random_devices(pick)
+  tables = world.evidence.tables()
+  heard = full_tables(world).entries().filter(entry => checks.has(entry.device))
+  for max_frames in [checks.size, 100] {
+    var survey = Survey.new(tables)
+    chart = with Network = Simulator.new(world.real_wiring()) {
+      some(survey.run(max_frames, max_retries: 0, checks: checks)) catch :contradictory(switches) {
+        expect not world.trees.any(tree => tree.agrees_with(survey.entries_of(switches)))
+        none
+      }
+    }
+
+    expect survey.senders.starts_with(checks)
+    if chart is some(found) { expect found.map.agrees_with(tables.plus(heard)) }
+  }
+}
+
 // Loses the frames of some devices.
 type Lossy { simulator: Simulator, is_lost: List<Bool> }
 

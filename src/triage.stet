@@ -36,7 +36,12 @@ pub type Triage {
 pub fn Triage.new(file: Tables) -> Triage { Triage { file, kept: file } }
 
 // The limit on frames is for the whole run, and the retries start afresh after each conflict.
-pub fn Triage.run(edit self, max_frames: Size, max_retries: Size) -> Placement {
+pub fn Triage.run(
+  edit self,
+  max_frames: Size,
+  max_retries: Size,
+  checks: [Device] = [],
+) -> Placement {
   claim if succeeds { result.chart.follows_from(result.tables, result.frames) }
   claim if succeeds { result.roster.is_right_for(@kept, @frames) }
   claim if succeeds {
@@ -48,7 +53,7 @@ pub fn Triage.run(edit self, max_frames: Size, max_retries: Size) -> Placement {
   claim @frames.has_kept(old @frames)
 
   loop {
-    match take @resume_survey(max_frames, max_retries) {
+    match take @resume_survey(max_frames, max_retries, checks) {
       :charted(found) => return @place(found, max_retries)
       :conflicting(found) => @set_aside(found)
       :undecided => fail GaveUp {}
@@ -58,14 +63,19 @@ pub fn Triage.run(edit self, max_frames: Size, max_retries: Size) -> Placement {
 
 type Attempt = charted(Chart) | conflicting(Conflict) | undecided
 
-fn Triage.resume_survey(edit self, max_frames: Size, max_retries: Size) -> Attempt {
+fn Triage.resume_survey(
+  edit self,
+  max_frames: Size,
+  max_retries: Size,
+  checks: [Device],
+) -> Attempt {
   claim if result is :charted(found) { found.follows_from(@kept, @frames) }
   claim @senders.size <= max(max_frames, (old @senders).size)
   claim @senders == old @senders + broadcasters()
   claim @frames.has_kept(old @frames)
 
   var survey = Survey.resume(@kept, @frames, @senders)
-  attempt = Attempt.charted(survey.run(max_frames, max_retries)) catch reason {
+  attempt = Attempt.charted(survey.run(max_frames, max_retries, checks)) catch reason {
     match reason {
       :contradictory(switches) =>
         :conflicting(conflict.find(@kept.inventory, survey.entries_of(switches), max_retries))

@@ -75,3 +75,25 @@ test "each conflict is real, and the map follows from all that's left" (seed: u3
     expect_true_placement(world, found, kept + heard)
   }
 }
+
+test "a checked device is placed by its frame, and named if it moved" (seed: u32, pick: u32) {
+  world = model.random_world(seed, stale_count: Int(pick) % 8)
+  checks = world.random_devices(pick)
+  tables = world.evidence.tables()
+  stale = world.evidence.entries.filter(entry => world.real.exit(entry) != entry.port)
+  for max_frames in [checks.size, 6] {
+    var triage = Triage.new(tables)
+    found = with Network = Simulator.new(world.real_wiring()) {
+      triage.run(max_frames, max_retries: 10_000, checks: checks)
+    }
+
+    expect triage.senders.starts_with(checks)
+    expect triage.senders.size <= max_frames and are_distinct(triage.senders)
+    heard = entries_from(world, triage.senders)
+    kept = expect_true_findings(world, triage.findings, heard)
+    expect_true_placement(world, found, kept + heard)
+    for device in checks {
+      expect triage.moved().has(device) == stale.any(entry => entry.device == device)
+    }
+  }
+}
