@@ -8,7 +8,9 @@ import io
 import system
 import ./branch { Branch }
 import ./chart { Chart }
+import ./checks
 import ./conflict
+import ./evidence { Device }
 import ./generate { Recipe }
 import ./network { Deaf, Network, Simulator }
 import ./report { Report }
@@ -25,12 +27,13 @@ type Command =
 data MapOptions {
   list: Bool,                  // list the cables instead of drawing a tree
   keep_going: Bool,            // set aside the devices in each conflict, and map the rest
+  check: List<Text>,           // first send a test frame from this switch or host
   max_frames: Size?,           // send at most N test frames
   max_retries: Size = 10_000,  // give up after N wrong guesses at which way a switch faces
 }
 
 Command is cli.Cli
-MapOptions is cli.Cli
+MapOptions is cli.Cli { check as "--check NAME" }
 
 table Exit    | code: u8 {
   done        | 0
@@ -108,26 +111,41 @@ fn read_branch(file: cli.FileOrDash?) -> Branch {
 }
 
 // Without a simulated branch, there's nowhere to send frames.
-fn make_chart(take real_wiring: Wiring?, edit survey: Survey, options: MapOptions) -> Chart {
+fn make_chart(
+  take real_wiring: Wiring?,
+  edit survey: Survey,
+  checked: [Device],
+  options: MapOptions,
+) -> Chart {
   max_frames = options.max_frames else survey.tables.inventory.device_count
   real = take real_wiring else return Chart.new(survey.tables, options.max_retries)
-  with Network = Simulator.new(real) { survey.run(max_frames, options.max_retries) }
+  with Network = Simulator.new(real) { survey.run(max_frames, options.max_retries, checked) }
 }
 
 fn MapOptions.style(self) -> report.Style {
   if @list { :list } else { :drawing }
 }
 
-fn run_triage(take real_wiring: Wiring?, edit triage: Triage, options: MapOptions) -> Placement {
+fn run_triage(
+  take real_wiring: Wiring?,
+  edit triage: Triage,
+  checked: [Device],
+  options: MapOptions,
+) -> Placement {
   real = take real_wiring else return with Network = Deaf {} { triage.run(0, options.max_retries) }
 
   max_frames = options.max_frames else real.inventory.device_count
-  with Network = Simulator.new(real) { triage.run(max_frames, options.max_retries) }
+  with Network = Simulator.new(real) { triage.run(max_frames, options.max_retries, checked) }
 }
 
-fn map_past_conflicts(office: Branch, take real_wiring: Wiring?, options: MapOptions) -> Exit {
+fn map_past_conflicts(
+  office: Branch,
+  take real_wiring: Wiring?,
+  checked: [Device],
+  options: MapOptions,
+) -> Exit {
   var triage = Triage.new(office.tables)
-  outcome = some(run_triage(real_wiring, edit triage, options)) catch GaveUp(_) { none }
+  outcome = some(run_triage(real_wiring, edit triage, checked, options)) catch GaveUp(_) { none }
   opening =
     report.frames_sent(office, triage.senders) + report.findings_text(office, triage.findings)
   has_conflict = not triage.findings.is_empty()
@@ -149,11 +167,18 @@ fn map_past_conflicts(office: Branch, take real_wiring: Wiring?, options: MapOpt
 
 fn run_map(file: cli.FileOrDash?, options: MapOptions) -> Exit {
   var office = read_branch(file) catch e { return report_error(:bad_input, "{e}") }
+  checked = checks.find_devices(office, options.check, options.max_frames) catch refusal {
+    return report_error(:bad_input, refusal.message())
+  }
+
   if options.max_frames == 0 { office.real_wiring = none }
   real_wiring = office.real_wiring.take()
-  if options.keep_going { return map_past_conflicts(office, real_wiring, options) }
+  if options.keep_going {
+    return map_past_conflicts(office, real_wiring, checked, options)
+  }
+
   var survey = Survey.new(office.tables)
-  found = make_chart(real_wiring, edit survey, options) catch reason {
+  found = make_chart(real_wiring, edit survey, checked, options) catch reason {
     return match reason {
       :contradictory(switches) => {
         entries =

@@ -947,6 +947,208 @@ test "an entry that was dropped, and then learned from a frame, sets nobody asid
   })
 }
 
+const tills = """
+  table sw 1 atm
+  table sw 2 till-1
+  table sw 3 till-2
+  cable sw 1 atm
+  cable sw 2 till-1
+  cable sw 3 till-2
+  """
+
+const swapped_tills = """
+  table sw 1 atm
+  table sw 2 till-1
+  table sw 3 till-2
+  cable sw 1 atm
+  cable sw 2 till-2
+  cable sw 3 till-1
+  """
+
+test "a device is checked even if its cable is certain" with scenarios {
+  expected = """
+    Sent 1 test frame, from: till-1
+
+             sw
+    certain  ├─ 1 ── atm
+    certain  ├─ 2 ── till-1
+    certain  └─ 3 ── till-2
+
+    1 switch, 3 hosts and 0 hubs, with 3 certain cables and 0 guesses.
+    """
+  with_tool(() => {
+    expect run_command("map --check till-1", input: tills)
+      == CommandResult { stdout: "{expected}\n" }
+  })
+}
+
+test "a check that finds a device on another port is a conflict" with scenarios {
+  expected = """
+    Sent 1 test frame, from: till-1
+
+    No tree of cables agrees with all of these entries:
+      table sw 2 till-1
+      table sw 3 till-1  # learned from a test frame
+    """
+  with_tool(() => {
+    expect run_command("map --check till-1", input: swapped_tills)
+      == CommandResult { exit_code: 1, stdout: "{expected}\n" }
+  })
+}
+
+test "checking both swapped tills puts them where they are" with scenarios {
+  expected = """
+    Sent 2 test frames, from: till-2 till-1
+
+    No tree of cables agrees with all of these entries:
+      table sw 2 till-1
+      table sw 3 till-1  # learned from a test frame
+    Set aside: till-1
+
+    No tree of cables agrees with all of these entries:
+      table sw 2 till-2  # learned from a test frame
+      table sw 3 till-2
+    Set aside: till-2
+
+    certain  sw 1 -- atm
+    certain  sw 2 -- till-2
+    certain  sw 3 -- till-1
+
+    1 switch, 3 hosts and 0 hubs, with 3 certain cables and 0 guesses.
+    Test frames show that these have moved: till-1 till-2
+    """
+  with_tool(() => {
+    expect run_command(
+      "map --keep-going --list --check till-2 --check till-1",
+      input: swapped_tills,
+    ) == CommandResult { exit_code: 1, stdout: "{expected}\n" }
+  })
+}
+
+test "checking one swapped till puts both on a hub that isn't there" with scenarios {
+  expected = """
+    Sent 1 test frame, from: till-1
+
+    No tree of cables agrees with all of these entries:
+      table sw 2 till-1
+      table sw 3 till-1  # learned from a test frame
+    Set aside: till-1
+
+    certain  sw 1 -- atm
+    certain  sw 3 -- (hub 1)
+    certain  (hub 1) -- till-1
+    certain  (hub 1) -- till-2
+
+    1 switch, 3 hosts and 1 hub, with 4 certain cables and 0 guesses.
+    Test frames show that these have moved: till-1
+    """
+  with_tool(() => {
+    expect run_command("map --keep-going --list --check till-1", input: swapped_tills)
+      == CommandResult { exit_code: 1, stdout: "{expected}\n" }
+  })
+}
+
+test "more frames follow the checks, if doubt remains" with scenarios {
+  expected = """
+    Sent 2 test frames, from: till-2 spare
+
+    certain  sw 1 -- atm
+    certain  sw 2 -- till-1
+    certain  sw 3 -- till-2
+    certain  sw 4 -- spare
+
+    1 switch, 4 hosts and 0 hubs, with 4 certain cables and 0 guesses.
+    """
+  with_tool(() => {
+    expect run_command("map --list --check till-2", input: "{tills}\ncable sw 4 spare")
+      == CommandResult { stdout: "{expected}\n" }
+  })
+}
+
+test "a switch can be checked, and the checks go out together" with scenarios {
+  input = """
+    table core 1 server
+    table core 2 edge
+    table edge 1 core server
+    cable core 1 server
+    cable core 10 edge 1
+    """
+  expected = """
+    Sent 2 test frames, from: edge server
+
+    No tree of cables agrees with all of these entries:
+      table core 2 edge
+      table core 10 edge  # learned from a test frame
+    """
+  with_tool(() => {
+    expect run_command("map --check edge --check server", input: input)
+      == CommandResult { exit_code: 1, stdout: "{expected}\n" }
+  })
+}
+
+test "checks are sent even if the tables already conflict" with scenarios {
+  expected = """
+    Sent 1 test frame, from: atm
+
+    No tree of cables agrees with all of these entries:
+      table sw 3 till-2
+      table sw 4 till-2
+    """
+  with_tool(() => {
+    expect run_command("map --check atm", input: "{tills}\ntable sw 4 till-2")
+      == CommandResult { exit_code: 1, stdout: "{expected}\n" }
+  })
+}
+
+test "a device can be checked even if no other switch hears it" with scenarios {
+  input = each("cable a b", "hub h\ncable a h", "switch a\nhub h\ncable a 1 h")
+  command = each("map", "map --keep-going")
+  with_tool(() => {
+    without = run_command(command, input: input)
+    expect run_command("{command} --check a", input: input)
+      == CommandResult { stdout: "Sent 1 test frame, from: a\n\n{without.stdout}" }
+  })
+}
+
+fn refused(message: Str) -> CommandResult {
+  CommandResult { exit_code: 2, stderr: "wiremap: {message}\n" }
+}
+
+test "only a switch or a host can be checked, by its exact name" with scenarios {
+  name = each("cupboard", "Till-1", "till", "till-1,till-2", "24", "table", "?")
+  with_tool(() => {
+    expect run_command("map --check till-1 --check {name}", input: "{tables}\n{cables}")
+      == refused("can't check {name}: the file has no switch or host of that name")
+  })
+}
+
+test "a check needs cable lines" with scenarios {
+  command = each("map", "map --keep-going", "map --max-frames 0")
+  input = "table sw 1 atm\ntable sw 2 till-1\ntable sw 3 till-2\n"
+  with_tool(() => {
+    expect run_command("{command} --check till-1", input: input)
+      == refused("--check needs cable lines, since without them there's nowhere to send a frame")
+  })
+}
+
+test "checks that --max-frames has no room for are refused, and not skipped" with scenarios {
+  command = "{each("map", "map --keep-going")} --max-frames {each(0, 1)}"
+  with_tool(() => {
+    expect run_command("{command} --check atm --check till-1", input: swapped_tills)
+      == refused("--check needs 2 test frames, so raise --max-frames")
+  })
+}
+
+test "each checked device counts once toward --max-frames" with scenarios {
+  command = "map --max-frames 2 --check till-2 --check atm --check till-2"
+  with_tool(() => {
+    result = run_command(command, input: "{tills}\ncable sw 4 spare")
+    expect result.exit_code == 0
+    expect result.stdout.starts_with("Sent 2 test frames, from: till-2 atm\n")
+    expect result.stdout.ends_with("To settle more, send a broadcast from: spare\n")
+  })
+}
+
 test "a reader that goes away ends the tool with 141" with scenarios {
   with_tool(() => {
     process = start_command("map in")
