@@ -1184,6 +1184,26 @@ test "--keep-going drops no entry or device without naming it" (seed: u32) with 
   })
 }
 
+fn check_options(names: [Text]) -> Text { names.map(name => " --check {name}").join("") }
+
+test "the drawing has each checked device where it really is" (seed: u32, pick: u8) with scenarios {
+  file = samples.branch_file(seed, max_switches: 12, moved_count: Int(pick) % 5)
+  if not file.contains("cable ") { return }
+  names = samples.names_to_check(pick, file)
+  with_tool(() => {
+    for command in ["map", "map --keep-going"] {
+      drawing = run_command("{command}{check_options(names)}", input: file)
+      list = run_command("{command} --list{check_options(names)}", input: file)
+      senders = drawing.stdout.lines()[0].words().list()
+      expect names.all(name => senders.has(name))
+      if command == "map" and drawing.exit_code == 1 { continue }
+
+      // This compares the way to each sender with the file's `cable` lines.
+      readback.expect_nothing_dropped_silently(file, drawing.stdout, list.stdout)
+    }
+  })
+}
+
 test "a drawing of several pages reads back too" with scenarios {
   set_time_limit(120s)
   file = generate.branch_file(Recipe { switches: 25, hosts: 1200, hub_percent: 15 })
@@ -1191,7 +1211,7 @@ test "a drawing of several pages reads back too" with scenarios {
 }
 
 fn expect_plain_answer(file: [u8], options: plain.Options) {
-  var command = "map sample --max-retries {options.max_retries}"
+  var command = "map sample --max-retries {options.max_retries}{check_options(options.check)}"
   if options.list { command.add(" --list") }
   if options.keep_going { command.add(" --keep-going") }
   if options.max_frames is some(limit) { command.add(" --max-frames {limit}") }
@@ -1203,7 +1223,7 @@ fn expect_plain_answer(file: [u8], options: plain.Options) {
   expect result.stderr.is_empty() == expected.problem.is_empty()
 }
 
-fn expect_plain_answers(file: [u8], pick: u8, keep_going: Bool = false) {
+fn expect_plain_answers(file: [u8], pick: u8, keep_going: Bool = false, check: [Text] = []) {
   for max_frames in [none, some(0), some(1 + Int(pick) % 7)] {
     max_retries = [0, 3, 200][Int(pick) % 3]
     expect_plain_answer(file, plain.Options {
@@ -1211,6 +1231,7 @@ fn expect_plain_answers(file: [u8], pick: u8, keep_going: Bool = false) {
       max_frames,
       max_retries,
       keep_going,
+      check,
     })
   }
 }
@@ -1234,6 +1255,12 @@ test "odd branches get the plain version's answers" (seed: u32, pick: u8) with s
 test "--keep-going gets the plain version's answers" (seed: u32, pick: u8) with scenarios {
   file = samples.branch_file(seed, max_switches: 12, moved_count: Int(pick) % 5)
   with_tool(() => expect_plain_answers(file, pick, keep_going: true))
+}
+
+test "--check gets the plain version's answers" (seed: u32, pick: u8, keep_going: Bool)
+    with scenarios {
+  file = samples.branch_file(seed, max_switches: 12, moved_count: Int(pick) % 5)
+  with_tool(() => expect_plain_answers(file, pick, keep_going, samples.names_to_check(pick, file)))
 }
 
 test "tables of what's nearby get the plain version's answers" (seed: u32, pick: u8)

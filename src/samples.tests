@@ -99,6 +99,15 @@ pub fn branch_file(seed: Int, max_switches: Size, moved_count: Size = 0) -> Text
   lines.join("\n")
 }
 
+// Picks a few or many of the devices in one of those files, perhaps some of them twice.
+pub fn names_to_check(seed: Int, file: Str) -> List<Text> {
+  var rng = random.new(seed)
+  names =
+    file.lines().filter_map(line => line.strip_prefix("switch ") else line.strip_prefix("host "))
+  count = 1 + rng.below([2, 6, 2 * names.size][rng.below(3)])
+  List.filled_by(count, _ => "{names[rng.below(names.size)]}")
+}
+
 // Returns the devices that a frame from the switch reaches by way of at most `hops` other switches.
 fn Site.devices_near(self, switch: Size, hops: Size) -> List<Size> {
   var found = List<Size>(), pending: List<(Size, Size, Int)> = [(switch, switch, hops)]

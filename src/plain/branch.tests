@@ -6,6 +6,8 @@ pub type Names { numbers: Map<Text, u32> = Map(), texts: List<Text> = [] }
 
 pub fn Names.text(self, number: u32) -> Str { @texts[number] }
 
+pub fn Names.find(self, name: Str) -> u32? { try @numbers.get(name) }
+
 // Returns the name's number, which is the next one if the name is new.
 fn Names.number(edit self, name: Str) -> u32 {
   if @numbers.get(name) is some(known) { return known }

@@ -20,7 +20,8 @@ pub fn Survey.replace_file(edit self, entries: [Entry]) {
   @known.entries = entries.list() + @heard.filter(entry => not in_file.has(entry))
 }
 
-pub fn Survey.run(edit self, max_frames: Size, max_retries: Size) -> Chart {
+pub fn Survey.run(edit self, max_frames: Size, max_retries: Size, checks: [Device]) -> Chart {
+  if @senders.is_empty() { @test(checks) }
   while @senders.size < max_frames {
     // One frame from the anchor makes guessing needless, so don't search while one can be sent.
     chart = Chart.new(@known, max_retries: 0) catch :undecided {

@@ -11,11 +11,11 @@ import ./survey { Survey }
 
 data Paragraph { first_set_aside: Device, text: Text }
 
-pub fn map(original: Branch, options: Options) -> Answer {
+pub fn map(original: Branch, checks: [Device], options: Options) -> Answer {
   var office = copy original, survey = Survey.new(original.evidence), paragraphs = List<Paragraph>()
   var simulator = original.real_wiring.map(real => Simulator.new(real, []))
   loop {
-    _ = make_chart(edit simulator, edit survey, options) catch reason {
+    _ = make_chart(edit simulator, edit survey, checks, options) catch reason {
       :contradictory(switches) = reason else {
         output = if paragraphs.is_empty() { "" } else { opening(office, survey, paragraphs) }
         return Answer { exit_code: 4, output, problem: "gave up" }
@@ -43,10 +43,15 @@ pub fn map(original: Branch, options: Options) -> Answer {
   }
 }
 
-fn make_chart(edit simulator: Simulator?, edit survey: Survey, options: Options) -> Chart {
+fn make_chart(
+  edit simulator: Simulator?,
+  edit survey: Survey,
+  checks: [Device],
+  options: Options,
+) -> Chart {
   edit network = simulator else return Chart.new(survey.known, options.max_retries)
   max_frames = options.max_frames else survey.known.inventory.device_count
-  with Network = edit network { survey.run(max_frames, options.max_retries) }
+  with Network = edit network { survey.run(max_frames, options.max_retries, checks) }
 }
 
 // Maps a branch that has all that's known in its file, and none of the hosts that have no entry.
