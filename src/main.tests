@@ -1263,6 +1263,18 @@ test "--check gets the plain version's answers" (seed: u32, pick: u8, keep_going
   with_tool(() => expect_plain_answers(file, pick, keep_going, samples.names_to_check(pick, file)))
 }
 
+test "checks on an impossible table get the plain version's answers" (
+  seed: u32,
+  pick: u8,
+  keep_going: Bool,
+) with scenarios {
+  file = samples.branch_file(seed, max_switches: 12, moved_count: 4)
+  names = samples.names_to_check(pick, file)
+  last = "sw{file.count("switch ") - 1}"
+  impossible = "{file}\ntable {last} 98 {names[0]}\ntable {last} 99 {names[0]}"
+  with_tool(() => expect_plain_answers(impossible, pick, keep_going, names))
+}
+
 test "tables of what's nearby get the plain version's answers" (seed: u32, pick: u8)
     with scenarios {
   options = plain.Options { list: true, max_frames: none, max_retries: [0, 3, 200][Int(pick) % 3] }

@@ -55,7 +55,13 @@ pub fn Survey.run(edit self, max_frames: Size, max_retries: Size, checks: [Devic
   claim @frames.has_kept(old @frames)
 
   if not checks.is_empty() { @test(@not_yet_asked(checks, max_frames)) }
-  census = Census.new(@tables) catch impossible { fail NoChart.contradictory([impossible.switch]) }
+  census = Census.new(@tables) catch impossible {
+    // The checks may have made an earlier switch's table impossible too.
+    fail NoChart.contradictory(
+      if @frames.senders.is_empty() { [impossible.switch] } else { @find_culprits() }
+    )
+  }
+
   match take @run_first_round(census, max_frames, max_retries) {
     :finished(found) => found
     :digested(digest, scope) => @run_later_rounds(digest, scope, census, max_frames)
@@ -199,11 +205,17 @@ fn Survey.lay_out_excerpt(self, excerpt: Excerpt, edit anchoring: Anchoring) -> 
 // The tables have to imply all that was collected about their devices.
 fn Survey.lay_out(self, tables: Tables, stances: [Stance], order: [Device]) -> Wiring {
   Layout.new(tables, stances, order).wiring() catch _ {
-    // Which switches are blamed depends on the entries themselves, and not just what they imply.
-    var retries = Retries { left: 0 }
-    _ = chart.map_of(solver.solve(@tables.plus(@frames.entries()), edit retries))
-    panic("entries that imply a contradiction are contradictory")
+    fail NoChart.contradictory(@find_culprits())
   }
+}
+
+// Which switches are blamed depends on the entries themselves, and not just what they imply. A
+// frame has to have been heard, so that there's nothing to guess.
+fn Survey.find_culprits(self) -> List<Device> {
+  var retries = Retries { left: 0 }
+  :contradictory(switches) = solver.solve(@tables.plus(@frames.entries()), edit retries)
+    else panic("entries that imply a contradiction are contradictory")
+  switches
 }
 
 fn Survey.test(edit self, senders: [Device]) {
