@@ -152,3 +152,33 @@ def check_keep_going(switch_count, host_count, moved_count, limits):
 
 check_keep_going(200, 5000, 20, ["", "--max-frames 0", "--max-frames 30"])
 check_keep_going(2000, 50000, 3, [""])
+
+
+def check_swapped_hosts(switch_count, host_count, check_count):
+    """Checks many devices, before and after 20 of those hosts trade places unknown to any table."""
+    rng = random.Random(1)
+    hosts = rng.sample([f"pc{host}" for host in range(1, host_count + 1)], check_count)
+    checked = hosts + [f"sw{switch}" for switch in range(1, switch_count + 1)]
+    options = " ".join(f"--check {name}" for name in checked)
+    generated = run(f"generate --switches {switch_count} --hosts {host_count}")
+    tables = [line for line in generated.splitlines() if not line.startswith("cable")]
+    before = [line for line in generated.splitlines() if line.startswith("cable")]
+    output = run(f"map --list {options}", generated)
+    assert names_after("Sent .*, from", output)[:len(checked)] == checked
+    assert segments(printed_cables(output, "certain")) == segments(map(parse_cable, before))
+
+    # Hosts on one hub would trade places unseen, so each is from a different port or hub.
+    seats = {line.split()[-1]: line.rsplit(" ", 1)[0] for line in before}
+    moved = list({seats[host]: host for host in hosts}.values())[:20]
+    successors = dict(zip(moved, moved[1:] + moved[:1]))
+    after = [" ".join(successors.get(word, word) for word in line.split()) for line in before]
+    branch = "\n".join(tables + after)
+    assert "# learned from a test frame" in run(f"map {options}", branch, exit_code=1)
+    output = run(f"map --keep-going --list {options}", branch, exit_code=1)
+    assert segments(printed_cables(output, "certain")) == segments(map(parse_cable, after))
+    for title in ("Set aside", "Test frames show that these have moved"):
+        assert sorted(names_after(title, output)) == sorted(moved)
+
+
+check_swapped_hosts(200, 5000, check_count=5000)
+check_swapped_hosts(2000, 50000, check_count=100)
