@@ -24,6 +24,11 @@ pub type Survey {
 // The devices that have been asked to broadcast during the call that a claim is about, in order.
 pub spec fn broadcasters() -> [Device] { Network.broadcast.calls.map(call => call.args.sender) }
 
+// A run that begins with these checks has room for them all.
+pub spec fn can_all_be_sent(checks: [Device], max_frames: Int) -> Bool {
+  checks.all_distinct(device => device) and checks.size <= max_frames
+}
+
 pub fn Survey.new(tables: Tables) -> Survey { Survey { tables } }
 
 // Goes on from an earlier survey's frames, with tables that may not be the same.
@@ -53,6 +58,11 @@ pub fn Survey.run(edit self, max_frames: Size, max_retries: Size, checks: [Devic
   claim @senders.size <= max(max_frames, (old @senders).size)
   claim @senders == old @senders + broadcasters()
   claim @frames.has_kept(old @frames)
+
+  // The checks go out first and in order, even if the run ends in a conflict.
+  claim if (old @senders).is_empty() and can_all_be_sent(checks, max_frames) {
+    @senders.starts_with(checks)
+  }
 
   if not checks.is_empty() { @test(@not_yet_asked(checks, max_frames)) }
   census = Census.new(@tables) catch impossible {
@@ -165,6 +175,8 @@ fn Survey.not_yet_asked(self, wanted: [Device], max_frames: Size) -> List<Device
   // Only the limit keeps a wanted device from being asked.
   claim @senders.size + result.size >= max_frames
     or every sender in wanted { @senders.has(sender) or result.has(sender) }
+
+  claim if @senders.is_empty() and can_all_be_sent(wanted, max_frames) { result == wanted }
 
   var asked = Set.of(@senders), senders = List<Device>()
   for sender in wanted {

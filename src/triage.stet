@@ -5,7 +5,7 @@ import ./conflict
 import ./evidence { Conflict, Device, Port }
 import ./frames { Frames }
 import ./roster { Roster }
-import ./survey { Survey, broadcasters }
+import ./survey { Survey, broadcasters, can_all_be_sent }
 import ./tables { Tables }
 
 pub data Finding { conflict: Conflict, set_aside: List<Device> }
@@ -51,8 +51,15 @@ pub fn Triage.run(
   claim @senders.size <= max(max_frames, (old @senders).size)
   claim @senders == old @senders + broadcasters()
   claim @frames.has_kept(old @frames)
+  claim if (old @senders).is_empty() and can_all_be_sent(checks, max_frames) {
+    @senders.starts_with(checks)
+  }
 
   loop {
+    invariant if (old @senders).is_empty() and can_all_be_sent(checks, max_frames) {
+      @senders.is_empty() or @senders.starts_with(checks)
+    }
+
     match take @resume_survey(max_frames, max_retries, checks) {
       :charted(found) => return @place(found, max_retries)
       :conflicting(found) => @set_aside(found)
@@ -73,6 +80,9 @@ fn Triage.resume_survey(
   claim @senders.size <= max(max_frames, (old @senders).size)
   claim @senders == old @senders + broadcasters()
   claim @frames.has_kept(old @frames)
+  claim if (old @senders).is_empty() and can_all_be_sent(checks, max_frames) {
+    @senders.starts_with(checks)
+  }
 
   var survey = Survey.resume(@kept, @frames, @senders)
   attempt = Attempt.charted(survey.run(max_frames, max_retries, checks)) catch reason {
