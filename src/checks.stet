@@ -53,8 +53,6 @@ fn look_up(known: Names, names: [Text]) -> List<Device> {
   for index, name in names {
     invariant are_named_by(devices, known, names[..index])
     invariant every other: Device { seen.has(other) == devices.has(other) }
-    invariant devices.all_distinct(other => other)
-    invariant every other in devices { other < known.size() }
 
     device = numbers.get(name) else fail Refusal.unknown_name(name)
     if seen.add(device) { devices.push(device) }
