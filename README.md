@@ -101,7 +101,39 @@ prints the conflicts so far, and exits with 4. The limits are:
   that device off too.
 - **Every entry is believed.** A stale one, such as that of a till which has since moved to another
   port, is only reported if it conflicts with other entries. If it doesn't, a cable can be marked
-  certain and be wrong. No test frame is sent just to check an entry, so collect fresh tables first.
+  certain and be wrong. So collect fresh tables first, or check the device on the cable.
+
+`--check NAME` has a switch or a host send a test frame, even if its cable is certain or the tables
+already conflict. If a switch learns it on another port than the file gives, that's a conflict. Here
+two tills have swapped ports:
+
+    $ tmp/wiremap map --check till-1 examples/swapped.txt
+    Sent 1 test frame, from: till-1
+
+    No tree of cables agrees with all of these entries:
+      table sw 2 till-1
+      table sw 3 till-1  # learned from a test frame
+
+Repeat it to check several devices. Their frames go out first, in the order given, and more follow
+if doubt remains. Without `--keep-going`, only one conflict is printed, which may be about other
+devices. With it, each checked device that has moved is set aside, placed by its frame, and named.
+
+**Other devices' entries are still believed.** So checking just one of the swapped tills puts both
+on a hub that isn't there. Adding `--check till-2` gives the real map.
+
+    $ tmp/wiremap map --keep-going --list --check till-1 examples/swapped.txt | tail -7
+    certain  sw 1 -- atm
+    certain  sw 3 -- (hub 1)
+    certain  (hub 1) -- till-1
+    certain  (hub 1) -- till-2
+
+    1 switch, 3 hosts and 1 hub, with 4 certain cables and 0 guesses.
+    Test frames show that these have moved: till-1
+
+A switch doesn't learn its own frame, so for a cable between two switches, check both.
+
+It exits with 2, and sends nothing, if a name isn't exactly that of a switch or a host, if the file
+has no `cable` lines, or if `--max-frames` is less than the number of devices to check.
 
 ## The branch file
 | Line | Meaning |
@@ -154,6 +186,10 @@ With 20 hosts moved, the first branch above takes up to 0.6 s, and the one of 50
 and 620 MB. Long chains with thin tables are slower, since their conflicts are long: 200 switches in
 one row took 5 s with a fifth of the entries, and 35 s when each knew only what's within three hops.
 
+Checking a hundred devices adds little to those times, and checking all 5,200 of the first branch
+takes 20 ms and 34 MB. Each check costs an entry for every switch, so checking all 52,000 of the
+largest takes 3 s and 2.5 GB, and with `--keep-going`, about 2 s more for each conflict.
+
 Only the first round reads every entry. It leaves a digest of the few that imply the rest
 (src/digest.stet), and later rounds work with just the devices that are still in doubt. The checks
 at the end read every entry again.
@@ -195,13 +231,17 @@ the audit passes right marks.
 - With `--keep-going`, those rules on frames hold over the whole run, and no frame is lost at a
   conflict. No device is set aside twice. The devices that are left off are just the hosts that have
   no entry among those kept, if there's a switch, and the map has as many devices as remain.
+- If `--check` isn't refused, it picks just the devices with those names, each once, and they fit in
+  the limit on frames. A survey that's given such a list asks all of it first and in order, even if
+  it ends in a conflict. That the list keeps the command line's order and reaches the survey, and
+  that nothing else is refused, are only tested.
 - Finding, adding and removing the numbers in a span of a bit set, and the transpose of a bit
   matrix, give the right bits at any size.
 
 ### Only tested
 - **Against the plain version** in src/plain, which is the mapper before it was tuned: the same
   output and exit code, on generated, odd and damaged files of up to 140 switches, and with
-  `--keep-going` on odd ones of up to 12.
+  `--keep-going` or `--check` on odd ones of up to 12.
 - **Against a list of every possible tree,** on branches of up to six devices: a tree is found just
   when there is one, a conflict rules out every tree and needs each of its entries, and enough
   frames reveal the real wiring. A certain cable is in every tree that agrees with the entries,
@@ -229,4 +269,7 @@ the audit passes right marks.
   every tree, there are no more of them than stale devices, and a certain cable is forced by what
   was kept. On up to 5,200, the printed map agrees with each entry that wasn't set aside, and has
   each device that wasn't left off. Which devices are said to have moved is tested too.
+- **With `--check`:** a map has each checked device behind the port that really leads to it, and with
+  no stale entry there's no conflict. That's against every tree on up to six devices, and against
+  the real wiring on up to 52,000. Each run only checks the map against the frames as collected.
 - **On small branches:** the simulator, and that no round is sent once every cable is certain.
