@@ -116,7 +116,8 @@ two tills have swapped ports:
 
 Repeat it to check several devices. Their frames go out first, in the order given, and more follow
 if doubt remains. Without `--keep-going`, only one conflict is printed, which may be about other
-devices. With it, each checked device that has moved is set aside, placed by its frame, and named.
+devices. With it, a checked device that's found elsewhere is set aside, placed by its frame, and
+named as moved.
 
 **Other devices' entries are still believed.** So checking just one of the swapped tills puts both
 on a hub that isn't there. Adding `--check till-2` gives the real map.
@@ -269,7 +270,7 @@ the audit passes right marks.
   every tree, there are no more of them than stale devices, and a certain cable is forced by what
   was kept. On up to 5,200, the printed map agrees with each entry that wasn't set aside, and has
   each device that wasn't left off. Which devices are said to have moved is tested too.
-- **With `--check`:** a map has each checked device behind the port that really leads to it, and with
-  no stale entry there's no conflict. That's against every tree on up to six devices, and against
-  the real wiring on up to 52,000. Each run only checks the map against the frames as collected.
+- **With `--check`:** a map has each checked device behind the port that really leads to it, and
+  with no stale entry there's no conflict. That's against the real wiring, on small, odd and large
+  branches of up to 52,000 devices. Each run only checks the map against the frames as collected.
 - **On small branches:** the simulator, and that no round is sent once every cable is certain.
