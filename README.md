@@ -197,16 +197,19 @@ at the end read every entry again.
 
 ## What's proved and what's tested
 The proofs begin at the tables in memory, and end at the map and its marks (`Chart.follows_from` in
-src/chart.stet). Reading the file, collecting a frame's entries and printing are only tested.
+src/chart.stet). They take every entry as true, stale or not. These jobs are only tested:
+- Reading the file, passing the options on to the mapper, and printing.
+- Recording what the switches learn from a frame, and keeping that until the map is checked, even
+  past a conflict.
+- With `--keep-going`, dropping the right entries and keeping the right devices on the map. All that
+  follows is then about the entries and the devices that were kept.
 
 ### The map
 - **Checked on every run:** it's one tree, with each device once and at most one cable in a port,
   and it agrees with every entry, from the file or from a test frame. If a check fails, the program
-  panics and prints no map. With `--keep-going`, the checks here and under "Certain" are of the
-  entries that were kept and the devices on the map. Dropping the other entries, and numbering the
-  devices that are left, are only tested.
-- **Proved:** no map skips those checks. The check of the entries passes a map just when following
-  its cables from each switch to each address leaves by the entry's port, so it refuses no good map.
+  panics and prints no map.
+- **Proved:** no map skips those checks. The check of the entries passes a map just when, for each
+  entry, the way from the switch to the address is through that entry's port.
 - **Only tested:** that there's a map when there should be. No proof or check stands behind a report
   of a conflict, and the search may give up on tables that do have a tree.
 
@@ -227,15 +230,15 @@ Both proofs are about ports. That the same ports mean the same cable, within the
 the audit passes right marks.
 
 ### Also proved
-- A survey asks no device twice, sends no more frames than its limit, and lists as senders exactly
-  the devices that it asked. It never drops or changes what it has collected.
-- With `--keep-going`, those rules on frames hold over the whole run, and no frame is lost at a
-  conflict. No device is set aside twice. The devices that are left off are just the hosts that have
-  no entry among those kept, if there's a switch, and the map has as many devices as remain.
-- If `--check` isn't refused, it picks just the devices with those names, each once, and they fit in
-  the limit on frames. A survey that's given such a list asks all of it first and in order, even if
-  it ends in a conflict. That the list keeps the command line's order and reaches the survey, and
-  that nothing else is refused, are only tested.
+- No device is asked for a frame twice, the limit on frames is kept, and the list of senders has
+  exactly the devices that were asked. With `--keep-going`, that holds over the whole run.
+- Recording new frames never changes the earlier ones. That no frame is lost is only tested.
+- With `--keep-going`, no device is set aside twice. The devices that are left off are just the
+  hosts with no entry left, if there's a switch, and the map has as many devices as remain.
+- If `--check` isn't refused, it picks just the named devices, each once, and they fit in the limit
+  on frames. The mapper asks all of such a list first and in order, even if the run ends in a
+  conflict. That the list is in the command line's order, that no good `--check` is refused, and
+  that a checked device is drawn behind its real ports, are only tested.
 - Finding, adding and removing the numbers in a span of a bit set, and the transpose of a bit
   matrix, give the right bits at any size.
 
