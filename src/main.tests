@@ -947,6 +947,195 @@ test "an entry that was dropped, and then learned from a frame, sets nobody asid
   })
 }
 
+const two_uplinks = """
+  table a 1 b
+  table a 3 b
+  table a 2 till
+  table b 1 a
+  table b 2 till
+  cable a 1 b 1
+  cable a 2 till
+  """
+
+test "a switch that's set aside sends a frame, even if every cable is certain" with scenarios {
+  expected = """
+    Sent 3 test frames, from: b till a
+
+    No tree of cables agrees with all of these entries:
+      table a 1 b  # learned from a test frame
+      table a 2 till
+      table b 1 a
+      table b 2 till
+    Set aside: a till
+
+    No tree of cables agrees with all of these entries:
+      table a 1 b
+      table a 3 b
+    Set aside: b
+
+    certain  a 1 -- b 1
+    certain  a 2 -- till
+
+    2 switches, 1 host and 0 hubs, with 2 certain cables and 0 guesses.
+    Test frames show that these have moved: b till
+    """
+  with_tool(() => {
+    expect run_command("map --keep-going --list", input: "{two_uplinks}\n")
+      == CommandResult { exit_code: 1, stdout: "{expected}\n" }
+  })
+}
+
+test "the frame of a switch that's set aside can bring another conflict" with scenarios {
+  expected = """
+    Sent 1 test frame, from: b
+
+    No tree of cables agrees with all of these entries:
+      table a 1 b  # learned from a test frame
+      table a 2 till
+      table b 1 a
+      table b 2 till
+    Set aside: a till
+
+    No tree of cables agrees with all of these entries:
+      table a 1 b
+      table a 3 b
+    Set aside: b
+
+    guess    a 1 -- b ?
+
+    2 switches, 0 hosts and 0 hubs, with 0 certain cables and 1 guess.
+    To settle more, send a broadcast from: a
+    Left off the map: till
+    Test frames show that these have moved: b
+    """
+  with_tool(() => {
+    expect run_command("map --keep-going --list --max-frames 1", input: "{two_uplinks}\n")
+      == CommandResult { exit_code: 1, stdout: "{expected}\n" }
+  })
+}
+
+const two_stale_switches = """
+  table core 1 sw10 atm
+  table core 5 sw10
+  table core 2 sw9 till
+  table core 6 sw9
+  table core 3 server
+  table sw10 1 core server
+  table sw10 2 atm
+  table sw9 1 core server
+  table sw9 2 till
+  cable core 1 sw10 1
+  cable core 2 sw9 1
+  cable core 3 server
+  cable sw10 2 atm
+  cable sw9 2 till
+  """
+
+test "devices that were set aside send together, sorted as ports are" with scenarios {
+  expected = """
+    Sent 2 test frames, from: sw9 sw10
+
+    No tree of cables agrees with all of these entries:
+      table core 2 sw9
+      table core 6 sw9
+    Set aside: sw9
+
+    No tree of cables agrees with all of these entries:
+      table core 1 sw10
+      table core 5 sw10
+    Set aside: sw10
+
+    certain  core 1 -- sw10 1
+    certain  sw10 2 -- atm
+    certain  core 2 -- sw9 1
+    certain  sw9 2 -- till
+    certain  core 3 -- server
+
+    3 switches, 3 hosts and 0 hubs, with 5 certain cables and 0 guesses.
+    Test frames show that these have moved: sw9 sw10
+    """
+  with_tool(() => {
+    expect run_command("map --keep-going --list", input: "{two_stale_switches}\n")
+      == CommandResult { exit_code: 1, stdout: "{expected}\n" }
+  })
+}
+
+test "with room for only some that were set aside, the first ones send" with scenarios {
+  expected = """
+    Sent 1 test frame, from: sw9
+
+    No tree of cables agrees with all of these entries:
+      table core 2 sw9
+      table core 6 sw9
+    Set aside: sw9
+
+    No tree of cables agrees with all of these entries:
+      table core 1 sw10
+      table core 5 sw10
+    Set aside: sw10
+
+    certain  core 1 -- sw10 1
+    certain  sw10 2 -- atm
+    certain  core 2 -- sw9 1
+    certain  sw9 2 -- till
+    certain  core 3 -- server
+
+    3 switches, 3 hosts and 0 hubs, with 5 certain cables and 0 guesses.
+    Test frames show that these have moved: sw9
+    """
+  with_tool(() => {
+    expect run_command("map --keep-going --list --max-frames 1", input: "{two_stale_switches}\n")
+      == CommandResult { exit_code: 1, stdout: "{expected}\n" }
+  })
+}
+
+test "a device that was checked and set aside sends no second frame" with scenarios {
+  expected = """
+    Sent 2 test frames, from: sw10 sw9
+
+    No tree of cables agrees with all of these entries:
+      table core 2 sw9
+      table core 6 sw9
+    Set aside: sw9
+
+    No tree of cables agrees with all of these entries:
+      table core 1 sw10
+      table core 5 sw10
+    Set aside: sw10
+
+    certain  core 1 -- sw10 1
+    certain  sw10 2 -- atm
+    certain  core 2 -- sw9 1
+    certain  sw9 2 -- till
+    certain  core 3 -- server
+
+    3 switches, 3 hosts and 0 hubs, with 5 certain cables and 0 guesses.
+    Test frames show that these have moved: sw9 sw10
+    """
+  with_tool(() => {
+    expect run_command("map --keep-going --list --check sw10", input: "{two_stale_switches}\n")
+      == CommandResult { exit_code: 1, stdout: "{expected}\n" }
+  })
+}
+
+test "a lone switch that's set aside sends a frame too" with scenarios {
+  expected = """
+    Sent 1 test frame, from: sw
+
+    No tree of cables agrees with all of these entries:
+      table sw 1 sw
+    Set aside: sw
+
+    certain  sw 1 -- atm
+
+    1 switch, 1 host and 0 hubs, with 1 certain cable and 0 guesses.
+    """
+  with_tool(() => {
+    expect run_command("map --keep-going --list", input: "table sw 1 sw atm\ncable sw 1 atm\n")
+      == CommandResult { exit_code: 1, stdout: "{expected}\n" }
+  })
+}
+
 const tills = """
   table sw 1 atm
   table sw 2 till-1
