@@ -55,6 +55,13 @@ pub fn Triage.run(
     @senders.starts_with(checks)
   }
 
+  // Only the limit keeps a device that was set aside from being asked for a frame.
+  claim if succeeds and @senders.size < max_frames {
+    every finding in @findings {
+      every device in finding.set_aside { @senders.has(device) }
+    }
+  }
+
   loop {
     invariant if (old @senders).is_empty() and can_all_be_sent(checks, max_frames) {
       @senders.is_empty() or @senders.starts_with(checks)

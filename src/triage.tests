@@ -97,3 +97,26 @@ test "a checked device is placed by its frame, and named if it moved" (seed: u32
     }
   }
 }
+
+test "with frames to spare, all that was set aside is where it really is" (seed: u32) {
+  for stale_count in 1..=4 {
+    world = model.random_world(seed, stale_count)
+
+    // Each switch is also made to have one device on a second port.
+    doubled = world.random_devices(seed).first_items(world.evidence.inventory.switch_count)
+    var entries = copy world.evidence.entries
+    for switch, device in doubled {
+      for port in [u32(90), 91] { entries.push(Entry { switch: u32(switch), port, device }) }
+    }
+
+    for tables in [world.evidence.tables(), Tables.of(world.evidence.inventory, entries)] {
+      var triage = Triage.new(tables)
+      found = with Network = Simulator.new(world.real_wiring()) {
+        triage.run(max_frames: 6, max_retries: 10_000)
+      }
+
+      real = entries_from(world, triage.findings.flat_map(finding => finding.set_aside))
+      expect found.chart.map.agrees_with(Tables.of(tables.inventory, real))
+    }
+  }
+}
