@@ -16,15 +16,15 @@
    are enough to rule out every tree.
 5. Given enough test frames and no stale entries, the map is the real wiring and every cable is
    certain.
-6. Testing stops with the round of frames that makes every cable certain. No device is asked twice,
-   and the user's limit on frames is kept, over the whole run, however many conflicts it meets.
-   The frames of `--check` count toward that limit.
+6. Testing stops with the round of frames that makes every cable certain, apart from rule 21. No
+   device is asked twice, and the user's limit on frames is kept, over the whole run, however many
+   conflicts it meets. The frames of rules 18 and 21 count toward that limit.
 7. A hub on the map stands for one or more, and a cable may hide a repeater, which is a hub with
    only two cables. No table can tell those apart, so in rules 3 and 5 they count as the same tree.
 8. Any listed device, switches included, can be asked to send a test frame, which is one broadcast.
 9. Every entry is believed until its address is set aside. A stale one is reported if it conflicts
    with others. If it doesn't, "certain" means that the entries force the cable, stale one
-   included. Apart from those of `--check`, test frames are only sent to settle doubt.
+   included. Apart from those of rules 18 and 21, test frames are only sent to settle doubt.
 10. A switch's ports are printed in this order, whatever the order of the file's lines. That goes
     for the drawing, for `--list`, and for each switch's entries in a conflict.
     - A name is read as runs of the digits 0 to 9 and runs of other characters, and two names are
@@ -54,6 +54,11 @@
 19. On any map that's printed, every switch has each checked device behind the port that really
     leads to it.
 20. If no entry is stale, checking never causes a conflict.
+21. When testing would otherwise end, each device that was set aside and hasn't sent a frame sends
+    one, even if every cable is certain. They're one round, sorted as ports are, and the run then
+    goes on. If the limit leaves room for only some, the first ones go.
+22. With `cable` lines and frames to spare, every switch on the map has each device that was set
+    aside behind the port that really leads to it.
 
 ## Other rules
 - The map is drawn from the first switch that the file declares, and hubs are numbered as they're

@@ -64,8 +64,10 @@ up (see Speed).
 ## When devices have moved
 With `--keep-going`, a conflict doesn't end the run. It can't show which entry is stale, so each
 address in its entries from the file is *set aside*: the file's entries for that address are dropped
-from every table. The device may then be asked for a test frame, whose entries are never dropped. A
-host that has no entry when testing ends is left off the map, unless the file has no switch.
+from every table. The device is then asked for a test frame, whose entries are never dropped. If no
+doubt calls for that frame sooner, it goes out when testing would otherwise end, and the run goes on
+from there. A host that has no entry when testing ends is left off the map, unless the file has no
+switch.
 
     $ printf 'table sw 1 atm\ntable sw 2 till\ntable sw 3 till\n' | tmp/wiremap map --keep-going
     No tree of cables agrees with all of these entries:
@@ -87,6 +89,8 @@ If a switch learns a sender on another port than one that the file gives, a last
 with 1 if there was a conflict, and else with 0, even with hosts left off. If it gives up, it still
 prints the conflicts so far, and exits with 4. The limits are:
 - **Devices that never moved may be set aside too,** and dozens of them if a conflict is long.
+- **A switch that's set aside and can't send a frame may still be drawn wrongly, as certain.** That's
+  with no `cable` lines, or once `--max-frames` is used up.
 - **A stale entry that conflicts with nothing is still believed.** That includes one whose conflict
   went away when another device was set aside.
 - **"Certain" speaks only of the entries that were kept and the devices on the map.** So a host

@@ -919,7 +919,7 @@ test "an entry that was dropped, and then learned from a frame, sets nobody asid
     cable s1 2 h2 
     """
   expected = """
-    Sent 3 test frames, from: h1 s1 h0
+    Sent 4 test frames, from: h1 s1 h0 s0
 
     No tree of cables agrees with all of these entries:
       table s0 1 h1
@@ -939,7 +939,7 @@ test "an entry that was dropped, and then learned from a frame, sets nobody asid
     certain  s0 3 -- h1
 
     2 switches, 3 hosts and 0 hubs, with 4 certain cables and 0 guesses.
-    Test frames show that these have moved: h1
+    Test frames show that these have moved: h1 s0
     """
   with_tool(() => {
     expect run_command("map --keep-going --list", input: input)

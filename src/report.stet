@@ -210,7 +210,9 @@ fn line_of_names(branch: Branch, title: Str, devices: [Device]) -> Text {
   "{title}: {device_names(branch, in_name_order(branch, devices))}\n"
 }
 
-fn name_key(branch: Branch, device: Device) -> List<u8> { sort_key(branch.devices.text(device)) }
+pub fn name_key(branch: Branch, device: Device) -> List<u8> {
+  sort_key(branch.devices.text(device))
+}
 
 fn in_name_order(branch: Branch, devices: [Device]) -> List<Device> {
   devices.map(device => (name_key(branch, device), device)).sorted().map(((_, device)) => device)

@@ -36,10 +36,12 @@ pub type Triage {
 pub fn Triage.new(file: Tables) -> Triage { Triage { file, kept: file } }
 
 // The limit on frames is for the whole run, and the retries start afresh after each conflict.
+// Devices that were set aside, and that no doubt calls for, are asked last, in order of `sort_key`.
 pub fn Triage.run(
   edit self,
   max_frames: Size,
   max_retries: Size,
+  sort_key: pure fn(Device) -> List<u8>,
   checks: [Device] = [],
 ) -> Placement {
   claim if succeeds { result.chart.follows_from(result.tables, result.frames) }
@@ -62,13 +64,20 @@ pub fn Triage.run(
     }
   }
 
+  var first_round = checks.list()
   loop {
     invariant if (old @senders).is_empty() and can_all_be_sent(checks, max_frames) {
-      @senders.is_empty() or @senders.starts_with(checks)
+      (@senders.is_empty() and first_round == checks) or @senders.starts_with(checks)
     }
 
-    match take @resume_survey(max_frames, max_retries, checks) {
-      :charted(found) => return @place(found, max_retries)
+    match take @resume_survey(max_frames, max_retries, first_round) {
+      :charted(found) => {
+        // Dropping a device's entries may have hidden another conflict, which its frame will show.
+        first_round = @untested().sorted_by(sort_key)
+        if first_round.is_empty() or @senders.size >= max_frames {
+          return @place(found, max_retries)
+        }
+      }
       :conflicting(found) => @set_aside(found)
       :undecided => fail GaveUp {}
     }
@@ -106,6 +115,16 @@ fn Triage.resume_survey(
 
 fn Triage.is_set_aside(self, device: Device) -> Bool {
   @findings.any(finding => finding.set_aside.has(device))
+}
+
+// Returns the devices that were set aside, and haven't been asked for a frame.
+fn Triage.untested(self) -> List<Device> {
+  claim every finding in @findings {
+    every device in finding.set_aside { @senders.has(device) or result.has(device) }
+  }
+
+  asked = Set.of(@senders)
+  @findings.flat_map(finding => finding.set_aside).filter(device => not asked.has(device))
 }
 
 fn Triage.set_aside(edit self, take found: Conflict) {

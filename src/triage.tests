@@ -8,6 +8,8 @@ fn has_tree(world: World, entries: [Entry]) -> Bool {
   world.trees.any(tree => tree.agrees_with(entries))
 }
 
+fn by_number(device: Device) -> List<u8> { [u8(device)] }
+
 fn are_distinct(devices: [Device]) -> Bool { Set.of(devices).size == devices.size }
 
 fn entries_from(world: World, senders: [Device]) -> List<Entry> {
@@ -64,7 +66,7 @@ test "each conflict is real, and the map follows from all that's left" (seed: u3
   for max_frames in [0, 1, 2, 3, 6] {
     var triage = Triage.new(tables)
     found = with Network = Simulator.new(world.real_wiring()) {
-      triage.run(max_frames, max_retries: 10_000)
+      triage.run(max_frames, max_retries: 10_000, sort_key: by_number)
     }
 
     expect triage.senders.size <= max_frames and are_distinct(triage.senders)
@@ -84,7 +86,7 @@ test "a checked device is placed by its frame, and named if it moved" (seed: u32
   for max_frames in [checks.size, 6] {
     var triage = Triage.new(tables)
     found = with Network = Simulator.new(world.real_wiring()) {
-      triage.run(max_frames, max_retries: 10_000, checks: checks)
+      triage.run(max_frames, max_retries: 10_000, sort_key: by_number, checks: checks)
     }
 
     expect triage.senders.starts_with(checks)
@@ -112,7 +114,7 @@ test "with frames to spare, all that was set aside is where it really is" (seed:
     for tables in [world.evidence.tables(), Tables.of(world.evidence.inventory, entries)] {
       var triage = Triage.new(tables)
       found = with Network = Simulator.new(world.real_wiring()) {
-        triage.run(max_frames: 6, max_retries: 10_000)
+        triage.run(max_frames: 6, max_retries: 10_000, sort_key: by_number)
       }
 
       real = entries_from(world, triage.findings.flat_map(finding => finding.set_aside))

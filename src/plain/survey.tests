@@ -48,7 +48,7 @@ fn Survey.anchor(self) -> Device {
   tables.anchor()
 }
 
-fn Survey.test(edit self, senders: [Device]) {
+pub fn Survey.test(edit self, senders: [Device]) {
   for sender in senders { Network.broadcast(sender) }
   @senders.extend(senders)
 

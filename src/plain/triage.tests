@@ -9,7 +9,7 @@ import ./network { Network, Simulator }
 import ./report { Report }
 import ./survey { Survey }
 
-data Paragraph { first_set_aside: Device, text: Text }
+data Paragraph { set_aside: List<Device>, text: Text }
 
 pub fn map(original: Branch, checks: [Device], options: Options) -> Answer {
   var office = copy original, survey = Survey.new(original.evidence), paragraphs = List<Paragraph>()
@@ -26,12 +26,13 @@ pub fn map(original: Branch, checks: [Device], options: Options) -> Answer {
         addresses(office, clash.entries.filter(entry => office.evidence.entries.has(entry)))
       names = report.device_names(office, set_aside)
       text = "{report.conflict_text(office, clash)}Set aside: {names}\n\n"
-      paragraphs.push(Paragraph { first_set_aside: set_aside[0], text })
+      paragraphs.push(Paragraph { set_aside, text })
       office.evidence.entries.retain(entry => not set_aside.has(entry.device))
       survey.replace_file(office.evidence.entries)
       continue
     }
 
+    if test_the_rest(office, paragraphs, edit simulator, edit survey, options) { continue }
     output = opening(office, survey, paragraphs)
       + map_text(office, survey.known, options)
       + line_of_names(
@@ -52,6 +53,25 @@ fn make_chart(
   edit network = simulator else return Chart.new(survey.known, options.max_retries)
   max_frames = options.max_frames else survey.known.inventory.device_count
   with Network = edit network { survey.run(max_frames, options.max_retries, checks) }
+}
+
+// Has the devices that were set aside send a frame, if they haven't. Returns false if none did.
+fn test_the_rest(
+  office: Branch,
+  paragraphs: [Paragraph],
+  edit simulator: Simulator?,
+  edit survey: Survey,
+  options: Options,
+) -> Bool {
+  edit network = simulator else return false
+  room = (options.max_frames else survey.known.inventory.device_count) - survey.senders.size
+  untested = paragraphs
+    .flat_map(paragraph => paragraph.set_aside)
+    .filter(device => not survey.senders.has(device))
+    .sorted_by(device => report.device_order(office, device))
+  if room == 0 or untested.is_empty() { return false }
+  with Network = edit network { survey.test(untested.first_items(room)) }
+  true
 }
 
 // Maps a branch that has all that's known in its file, and none of the hosts that have no entry.
@@ -100,6 +120,6 @@ fn addresses(office: Branch, entries: [Entry]) -> List<Device> {
 }
 
 fn opening(office: Branch, survey: Survey, paragraphs: [Paragraph]) -> Text {
-  sorted = paragraphs.sorted_by(paragraph => report.device_order(office, paragraph.first_set_aside))
+  sorted = paragraphs.sorted_by(paragraph => report.device_order(office, paragraph.set_aside[0]))
   report.frames_sent(office, survey.senders) + sorted.map(paragraph => paragraph.text).join("")
 }
