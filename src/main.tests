@@ -17,7 +17,7 @@ const tables = """
   """
 
 fn with_tool(scene: fn()) {
-  scenarios.run(main, autostart: false, files: [("in", tables)], scene)
+  scenarios.run(main, autostart: false, files: [("in", "{tables}\n")], scene)
 }
 
 test "draws the tree, with its hidden hub" with scenarios {
@@ -53,7 +53,7 @@ test "lists the cables, and marks the guesses" with scenarios {
     To settle more, send a broadcast from: printer
     """
   with_tool(() => {
-    expect run_command("map --list", input: "{tables}\ntable core 10 printer")
+    expect run_command("map --list", input: "{tables}\ntable core 10 printer\n")
       == CommandResult { stdout: "{expected}\n" }
   })
 }
@@ -69,7 +69,7 @@ test "reports just the entries that conflict" with scenarios {
       table counter 24 server
     """
   with_tool(() => {
-    expect run_command("map -", input: "{tables}\ntable counter 3 atm-1")
+    expect run_command("map -", input: "{tables}\ntable counter 3 atm-1\n")
       == CommandResult { exit_code: 1, stdout: "{expected}\n" }
   })
 }
@@ -107,7 +107,7 @@ test "one test frame finds the hub between two switches" with scenarios {
     2 switches, 6 hosts and 2 hubs, with 9 certain cables and 0 guesses.
     """
   with_tool(() => {
-    expect run_command("map", input: "{tables}\n{cables}")
+    expect run_command("map", input: "{tables}\n{cables}\n")
       == CommandResult { stdout: "{expected}\n" }
   })
 }
@@ -129,7 +129,7 @@ test "a test frame can show that an entry was stale" with scenarios {
     """
   moved = cables.replace("cable riser printer", "cable core 3 printer")
   with_tool(() => {
-    expect run_command("map", input: "{tables}\n{moved}")
+    expect run_command("map", input: "{tables}\n{moved}\n")
       == CommandResult { exit_code: 1, stdout: "{expected}\n" }
   })
 }
@@ -157,7 +157,7 @@ test "a certain cable may hide a repeater, and a hub may be several" with scenar
     1 switch, 4 hosts and 1 hub, with 5 certain cables and 0 guesses.
     """
   with_tool(() => {
-    expect run_command("map --list", input: input) == CommandResult { stdout: "{expected}\n" }
+    expect run_command("map --list", input: "{input}\n") == CommandResult { stdout: "{expected}\n" }
   })
 }
 
@@ -198,7 +198,7 @@ test "an access switch's ports are drawn as they are on its front panel" with sc
     1 switch, 7 hosts and 0 hubs, with 7 certain cables and 0 guesses.
     """
   with_tool(() => {
-    expect run_command("map", input: input) == CommandResult { stdout: "{expected}\n" }
+    expect run_command("map", input: "{input}\n") == CommandResult { stdout: "{expected}\n" }
   })
 }
 
@@ -222,7 +222,7 @@ test "each number in a port's name goes by its value" with scenarios {
     1 switch, 6 hosts and 0 hubs, with 6 certain cables and 0 guesses.
     """
   with_tool(() => {
-    expect run_command("map --list", input: input) == CommandResult { stdout: "{expected}\n" }
+    expect run_command("map --list", input: "{input}\n") == CommandResult { stdout: "{expected}\n" }
   })
 }
 
@@ -237,7 +237,7 @@ test "a conflict's entries are in order of port" with scenarios {
       table sw Gi0/1 till
     """
   with_tool(() => {
-    expect run_command("map", input: input)
+    expect run_command("map", input: "{input}\n")
       == CommandResult { exit_code: 1, stdout: "{expected}\n" }
   })
 }
@@ -259,7 +259,7 @@ test "hubs are numbered as they're drawn" with scenarios {
     1 switch, 4 hosts and 2 hubs, with 6 certain cables and 0 guesses.
     """
   with_tool(() => {
-    expect run_command("map", input: input) == CommandResult { stdout: "{expected}\n" }
+    expect run_command("map", input: "{input}\n") == CommandResult { stdout: "{expected}\n" }
   })
 }
 
@@ -302,7 +302,7 @@ test "odd names of ports are in order, and ? is last" with scenarios {
     To settle more, send a broadcast from: lost
     """
   with_tool(() => {
-    expect run_command("map --list", input: input) == CommandResult { stdout: "{expected}\n" }
+    expect run_command("map --list", input: "{input}\n") == CommandResult { stdout: "{expected}\n" }
   })
 }
 
@@ -332,7 +332,7 @@ test "a lower switch's ports are in order too, after a test frame" with scenario
     2 switches, 4 hosts and 0 hubs, with 5 certain cables and 0 guesses.
     """
   with_tool(() => {
-    expect run_command("map", input: input) == CommandResult { stdout: "{expected}\n" }
+    expect run_command("map", input: "{input}\n") == CommandResult { stdout: "{expected}\n" }
   })
 }
 
@@ -623,7 +623,7 @@ test "a switch that's set aside keeps the rest of its table" with scenarios {
     1 switch, 1 host and 0 hubs, with 1 certain cable and 0 guesses.
     """
   with_tool(() => {
-    expect run_command("map --keep-going --list", input: input)
+    expect run_command("map --keep-going --list", input: "{input}\n")
       == CommandResult { exit_code: 1, stdout: "{expected}\n" }
   })
 }
@@ -639,7 +639,7 @@ test "if --keep-going gives up, it still prints the conflicts so far" with scena
   with_tool(() => {
     without = run_command("map --max-retries 1", input: hard)
     expect run_command("map --keep-going --max-retries 1", input: hard) == without
-    expect run_command("map --keep-going --max-retries 1", input: "{hard}table g 2 g")
+    expect run_command("map --keep-going --max-retries 1", input: "{hard}table g 2 g\n")
       == CommandResult { exit_code: 4, stdout: "{expected}\n\n", stderr: without.stderr }
   })
 }
@@ -665,7 +665,7 @@ test "a host that's set aside is left off, if it can't send a frame" with scenar
     Left off the map: till
     """
   with_tool(() => {
-    expect run_command("map --keep-going", input: input)
+    expect run_command("map --keep-going", input: "{input}\n")
       == CommandResult { exit_code: 1, stdout: "{expected}\n" }
   })
 }
@@ -703,7 +703,7 @@ test "conflicts and names are sorted as ports are" with scenarios {
     Left off the map: spare till-9 till-10
     """
   with_tool(() => {
-    expect run_command("map --keep-going --list --max-frames 0", input: input)
+    expect run_command("map --keep-going --list --max-frames 0", input: "{input}\n")
       == CommandResult { exit_code: 1, stdout: "{expected}\n" }
   })
 }
@@ -725,7 +725,7 @@ test "a host that's in no table is left off, and makes no cable a guess" with sc
     Left off the map: spare
     """
   with_tool(() => {
-    expect run_command("map --keep-going --list", input: input)
+    expect run_command("map --keep-going --list", input: "{input}\n")
       == CommandResult { stdout: "{expected}\n" }
   })
 }
@@ -753,7 +753,7 @@ test "switches that are set aside stay on the map" with scenarios {
     Left off the map: pc1
     """
   with_tool(() => {
-    expect run_command("map --keep-going --list", input: input)
+    expect run_command("map --keep-going --list", input: "{input}\n")
       == CommandResult { exit_code: 1, stdout: "{expected}\n" }
   })
 }
@@ -777,7 +777,8 @@ test "--keep-going may leave just a switch" with scenarios {
     Left off the map: a b
     """
   with_tool(() => {
-    expect run_command("map --keep-going", input: input) == CommandResult { stdout: "{expected}\n" }
+    expect run_command("map --keep-going", input: "{input}\n")
+      == CommandResult { stdout: "{expected}\n" }
   })
 }
 
@@ -808,7 +809,7 @@ test "a host that's set aside is asked for a frame, which shows that it moved" w
     Test frames show that these have moved: till
     """
   with_tool(() => {
-    expect run_command("map --keep-going", input: input)
+    expect run_command("map --keep-going", input: "{input}\n")
       == CommandResult { exit_code: 1, stdout: "{expected}\n" }
   })
 }
@@ -842,7 +843,7 @@ test "a frame that shows a conflict is kept, and not sent again" with scenarios 
     Test frames show that these have moved: printer
     """
   with_tool(() => {
-    expect run_command("map --keep-going", input: input)
+    expect run_command("map --keep-going", input: "{input}\n")
       == CommandResult { exit_code: 1, stdout: "{expected}\n" }
   })
 }
@@ -873,7 +874,7 @@ test "of the devices that were set aside, only some have moved" with scenarios {
     Test frames show that these have moved: pc1
     """
   with_tool(() => {
-    expect run_command("map --keep-going --list", input: input)
+    expect run_command("map --keep-going --list", input: "{input}\n")
       == CommandResult { exit_code: 1, stdout: "{expected}\n" }
   })
 }
@@ -896,7 +897,7 @@ test "a switch's own address in its table doesn't show that it moved" with scena
     2 switches, 0 hosts and 0 hubs, with 1 certain cable and 0 guesses.
     """
   with_tool(() => {
-    expect run_command("map --keep-going --list", input: input)
+    expect run_command("map --keep-going --list", input: "{input}\n")
       == CommandResult { exit_code: 1, stdout: "{expected}\n" }
   })
 }
@@ -942,7 +943,7 @@ test "an entry that was dropped, and then learned from a frame, sets nobody asid
     Test frames show that these have moved: h1 s0
     """
   with_tool(() => {
-    expect run_command("map --keep-going --list", input: input)
+    expect run_command("map --keep-going --list", input: "{input}\n")
       == CommandResult { exit_code: 1, stdout: "{expected}\n" }
   })
 }
@@ -1166,7 +1167,7 @@ test "a device is checked even if its cable is certain" with scenarios {
     1 switch, 3 hosts and 0 hubs, with 3 certain cables and 0 guesses.
     """
   with_tool(() => {
-    expect run_command("map --check till-1", input: tills)
+    expect run_command("map --check till-1", input: "{tills}\n")
       == CommandResult { stdout: "{expected}\n" }
   })
 }
@@ -1180,7 +1181,7 @@ test "a check that finds a device on another port is a conflict" with scenarios 
       table sw 3 till-1  # learned from a test frame
     """
   with_tool(() => {
-    expect run_command("map --check till-1", input: swapped_tills)
+    expect run_command("map --check till-1", input: "{swapped_tills}\n")
       == CommandResult { exit_code: 1, stdout: "{expected}\n" }
   })
 }
@@ -1209,7 +1210,7 @@ test "checking both swapped tills puts them where they are" with scenarios {
   with_tool(() => {
     expect run_command(
       "map --keep-going --list --check till-2 --check till-1",
-      input: swapped_tills,
+      input: "{swapped_tills}\n",
     ) == CommandResult { exit_code: 1, stdout: "{expected}\n" }
   })
 }
@@ -1232,7 +1233,7 @@ test "checking one swapped till puts both on a hub that isn't there" with scenar
     Test frames show that these have moved: till-1
     """
   with_tool(() => {
-    expect run_command("map --keep-going --list --check till-1", input: swapped_tills)
+    expect run_command("map --keep-going --list --check till-1", input: "{swapped_tills}\n")
       == CommandResult { exit_code: 1, stdout: "{expected}\n" }
   })
 }
@@ -1249,7 +1250,7 @@ test "more frames follow the checks, if doubt remains" with scenarios {
     1 switch, 4 hosts and 0 hubs, with 4 certain cables and 0 guesses.
     """
   with_tool(() => {
-    expect run_command("map --list --check till-2", input: "{tills}\ncable sw 4 spare")
+    expect run_command("map --list --check till-2", input: "{tills}\ncable sw 4 spare\n")
       == CommandResult { stdout: "{expected}\n" }
   })
 }
@@ -1270,7 +1271,7 @@ test "a switch can be checked, and the checks go out together" with scenarios {
       table core 10 edge  # learned from a test frame
     """
   with_tool(() => {
-    expect run_command("map --check edge --check server", input: input)
+    expect run_command("map --check edge --check server", input: "{input}\n")
       == CommandResult { exit_code: 1, stdout: "{expected}\n" }
   })
 }
@@ -1284,7 +1285,7 @@ test "checks are sent even if the tables already conflict" with scenarios {
       table sw 4 till-2
     """
   with_tool(() => {
-    expect run_command("map --check atm", input: "{tills}\ntable sw 4 till-2")
+    expect run_command("map --check atm", input: "{tills}\ntable sw 4 till-2\n")
       == CommandResult { exit_code: 1, stdout: "{expected}\n" }
   })
 }
@@ -1293,8 +1294,8 @@ test "a device can be checked even if no other switch hears it" with scenarios {
   input = each("cable a b", "hub h\ncable a h", "switch a\nhub h\ncable a 1 h")
   command = each("map", "map --keep-going")
   with_tool(() => {
-    without = run_command(command, input: input)
-    expect run_command("{command} --check a", input: input)
+    without = run_command(command, input: "{input}\n")
+    expect run_command("{command} --check a", input: "{input}\n")
       == CommandResult { stdout: "Sent 1 test frame, from: a\n\n{without.stdout}" }
   })
 }
