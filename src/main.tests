@@ -1339,6 +1339,34 @@ test "each checked device counts once toward --max-frames" with scenarios {
   })
 }
 
+const warning = "wiremap: the last line has no line break, so the file may be cut off\n"
+
+test "a map of a file that ends inside a line comes with a warning" with scenarios {
+  expected = """
+    certain  sw 1 -- atm
+    certain  sw 2 -- till-1
+
+    1 switch, 2 hosts and 0 hubs, with 2 certain cables and 0 guesses.
+    """
+  with_tool(() => {
+    expect run_command("map --list", input: "table sw 1 atm\ntable sw 2 till-1")
+      == CommandResult { stdout: "{expected}\n", stderr: warning }
+  })
+}
+
+test "a conflict in a file that ends inside a line comes with a warning" with scenarios {
+  expected = """
+    No tree of cables agrees with all of these entries:
+      table sw 1 till-1
+      table sw 2 till-1
+    """
+  with_tool(() => {
+    write_file("branch.txt", "table sw 1 till-1\r\ntable sw 2 till-1")
+    expect run_command("map branch.txt")
+      == CommandResult { exit_code: 1, stdout: "{expected}\n", stderr: warning }
+  })
+}
+
 test "a reader that goes away ends the tool with 141" with scenarios {
   with_tool(() => {
     process = start_command("map in")
