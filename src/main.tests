@@ -1367,6 +1367,42 @@ test "a conflict in a file that ends inside a line comes with a warning" with sc
   })
 }
 
+// The answer is that of the same text with a line break, and the warning is all that's added.
+fn expect_warning_if_cut(command: Str, file: Str) {
+  whole = run_command(command, input: "{file}\n")
+  expect not whole.stderr.contains("cut off")
+  is_warned = not file.ends_with("\n") and whole.exit_code != 2
+  expect run_command(command, input: file) == CommandResult {
+    ..whole,
+    stderr: if is_warned { warning + whole.stderr } else { whole.stderr },
+  }
+}
+
+test "wherever a file is cut, only the warning tells" (seed: u32, keep_going: Bool) with scenarios {
+  var rng = random.new(seed)
+  file = samples.branch_file(seed, max_switches: 4, moved_count: 1)
+  options = ["", " --max-retries 0", " --check sw0", " --check nobody"][rng.below(4)]
+  command = if keep_going { "map --keep-going{options}" } else { "map{options}" }
+  with_tool(() => {
+    for text in [file, file.lines().filter(line => not line.starts_with("cable")).join("\r\n")] {
+      expect_warning_if_cut(command, text)
+      for _ in 0..3 { expect_warning_if_cut(command, text[..rng.below(text.size)]) }
+    }
+  })
+}
+
+test "the warning doesn't depend on what the last line holds" with scenarios {
+  last = each("", " ", "\t", "\r", "\u{c}", "#", "# note", "host é", "table sw 2", "oops")
+  with_tool(() => expect_warning_if_cut("map", "table sw 1 atm\n{last}"))
+}
+
+test "the warning doesn't depend on where a batch ends" with scenarios {
+  line = "table sw 1 atm\n"
+  size = batch_size * each(1, 2) + each(-1, 0, 1)
+  file = line + "#".repeat(size - line.size - 1) + each("\n", "#")
+  with_tool(() => expect_warning_if_cut("map", file))
+}
+
 test "a reader that goes away ends the tool with 141" with scenarios {
   with_tool(() => {
     process = start_command("map in")
@@ -1437,8 +1473,10 @@ fn expect_plain_answer(file: [u8], options: plain.Options) {
   result = run_command(command)
   expected = plain.map(file, options)
   expect result.exit_code == expected.exit_code and result.stdout == expected.output
-  expect result.stderr.trim_prefix("wiremap: ").starts_with(expected.problem)
-  expect result.stderr.is_empty() == expected.problem.is_empty()
+  expect result.stderr.starts_with(warning) == expected.has_warning
+  problem = result.stderr.trim_prefix(warning)
+  expect problem.trim_prefix("wiremap: ").starts_with(expected.problem)
+  expect problem.is_empty() == expected.problem.is_empty()
 }
 
 fn expect_plain_answers(file: [u8], pick: u8, keep_going: Bool = false, check: [Text] = []) {

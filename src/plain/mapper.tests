@@ -19,12 +19,18 @@ pub data Options {
   check: List<Text> = [],
 }
 
-// `problem` is how the message on standard error begins.
-pub data Answer { exit_code: u8, output: Text = "", problem: Text = "" }
+// `problem` is how the message on standard error begins, after any warning that the file is cut
+// off.
+pub data Answer { exit_code: u8, output: Text = "", problem: Text = "", has_warning: Bool = false }
 
 fn refusal(problem: Str) -> Answer { Answer { exit_code: 2, problem } }
 
 pub fn map(file: [u8], options: Options) -> Answer {
+  found = answer(file, options)
+  Answer { ..found, has_warning: found.exit_code != 2 and not file.ends_with("\n") }
+}
+
+fn answer(file: [u8], options: Options) -> Answer {
   text = file.utf8() else return Answer { exit_code: 2, problem: "the file isn't UTF-8" }
   office = branch.parse(text) catch e { return Answer { exit_code: 2, problem: "{e}" } }
   var checks = List<Device>()
