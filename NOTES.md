@@ -59,6 +59,9 @@
     goes on. If the limit leaves room for only some, the first ones go.
 22. With `cable` lines and frames to spare, every switch on the map has each device that was set
     aside behind the port that really leads to it.
+23. No map or conflict comes from input that ends inside a line, without a warning on standard
+    error. The warning changes neither standard output nor the exit code, and a run that's refused
+    with exit code 2 doesn't get it.
 
 ## Other rules
 - The map is drawn from the first switch that the file declares, and hubs are numbered as they're
@@ -89,6 +92,8 @@
   caused, as `cable core 1 atm` is when the switch is `Core`.
 - A line ends with LF. A CR or a form feed at either end of a line is ignored. Any other line break,
   even in a comment, gets the file refused, so that two lines are never read as one.
+- The warning for a cut file comes before the mapping begins, and so ahead of any message that the
+  search gave up or that output was lost.
 - The `cable` lines must make one tree of all the devices, or the file is refused. They needn't
   agree with the tables, which is how a stale entry is simulated.
 - The simulated switches forget nothing during a survey.

@@ -162,6 +162,11 @@ One device under two spellings could hide a conflict, so the file is refused if:
 **Other look-alikes are different devices,** such as `aa:01` and `aa-01`, `É` and `é`, or a Latin
 and a Cyrillic letter. They can still hide a conflict, so spell each device one way.
 
+If the file doesn't end with LF, it's still mapped, with this warning on standard error. Check the
+copy before you trust the map. **A file that's cut just after a line break gets no warning.**
+
+    wiremap: the last line has no line break, so the file may be cut off
+
 The `cable` lines are optional, and are hidden from the mapper. Without them there's no simulation,
 so no frames are sent.
 

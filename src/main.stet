@@ -46,6 +46,8 @@ table Exit    | code: u8 {
 const gave_up =
   "gave up on finding a tree. Raise --max-retries, or have any one device send a broadcast"
 
+const cut_off = "the last line has no line break, so the file may be cut off"
+
 fn report_error(exit: Exit, message: Str) -> Exit {
   _ = io.report(exit.code, "wiremap: {system.unquoted_line(message)}")
   exit
@@ -64,7 +66,12 @@ fn print(text: Str, exit: Exit) -> Exit { print_with(exit, add => add(text)) }
 const batch_size = 48 * 1024
 
 // Gives out a file in batches of whole lines, until its allowance of them is used up.
-type Batches { input: io.Reader, allowance: Int = 1, has_ended: Bool = false }
+type Batches {
+  input: io.Reader,
+  allowance: Int = 1,
+  has_ended: Bool = false,
+  ends_inside_a_line: Bool = false,
+}
 
 fn Batches.next(edit self) -> List<u8>? {
   if @has_ended or @allowance == 0 { return none }
@@ -81,12 +88,16 @@ fn Batches.next(edit self) -> List<u8>? {
   }
 
   @has_ended = true
-  @input.buffered().list()
+  rest = @input.buffered().list()
+  @ends_inside_a_line = rest.last() is some(byte) and byte != '\n'
+  rest
 }
+
+data Input { office: Branch, ends_inside_a_line: Bool }
 
 // Splits the batches on all cores. New words are numbered between spells of that, which grow longer
 // once few of the words are new.
-fn read_branch(file: cli.FileOrDash?) -> Branch {
+fn read_input(file: cli.FileOrDash?) -> Input {
   var batches = Batches { input: io.reader_or_stdin(file?.path()) }
   var splitter = branch.new_splitter()
   splitter.begin(batches.next() else [])
@@ -107,7 +118,7 @@ fn read_branch(file: cli.FileOrDash?) -> Branch {
     for draft in take drafts { splitter.add(draft) }
   }
 
-  branch.from_words(splitter)
+  Input { office: branch.from_words(splitter), ends_inside_a_line: batches.ends_inside_a_line }
 }
 
 // Without a simulated branch, there's nowhere to send frames.
@@ -174,10 +185,14 @@ fn map_past_conflicts(
 }
 
 fn run_map(file: cli.FileOrDash?, options: MapOptions) -> Exit {
-  var office = read_branch(file) catch e { return report_error(:bad_input, "{e}") }
+  input = read_input(file) catch e { return report_error(:bad_input, "{e}") }
+  var office = take input.office
   checked = checks.find_devices(office, options.check, options.max_frames) catch refusal {
     return report_error(:bad_input, refusal.message())
   }
+
+  // A run that's refused gets no warning, so this comes after the last refusal.
+  if input.ends_inside_a_line { io.print_error("wiremap: {cut_off}") }
 
   if options.max_frames == 0 { office.real_wiring = none }
   real_wiring = office.real_wiring.take()

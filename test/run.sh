@@ -26,6 +26,13 @@ echo 'table core 3 a' >> in
 expect_exit 1 "$PROGRAM" map in
 expect_text out 'table core 3 a'
 
+# A file that ends inside a line gets a warning, and the same exit code even if that's lost.
+printf 'table core 1 a' > in
+expect_exit 0 "$PROGRAM" map in
+expect_text err 'the file may be cut off'
+"$PROGRAM" map in 2> /dev/full | cmp - out
+"$PROGRAM" map in > /dev/null 2> /dev/full
+
 expect_exit 2 "$PROGRAM" map missing
 expect_text err 'no such file or folder'
 
