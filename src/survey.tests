@@ -1,3 +1,5 @@
+import ./branch
+import ./generate { Recipe }
 import ./model
 import ./network { Deaf, Simulator }
 import ./wiring { Turn, Wiring }
@@ -176,4 +178,20 @@ test "a device that's wanted twice is asked once" with Network = Deaf {} {
   var survey = Survey.new(tables)
   survey.test([2])
   expect survey.not_yet_asked([1, 2, 1, 0, 3], max_frames: 3) == [1, 0]
+}
+
+test "however thin the tables, a round leaves only a few entries for each device" (seed: u32) {
+  for kept_percent in [0, Int(seed) % 11, Int(seed) % 101] {
+    recipe = Recipe { switches: 100, hosts: 2500, kept_percent, seed }
+    office = branch.parse(generate.branch_file(recipe))
+    real = office.real_wiring else panic("a generated branch has cables")
+    var survey = Survey.new(office.tables)
+    progress = with Network = Simulator.new(real) {
+      survey.run_first_round(Census.new(office.tables), max_frames: 2600, max_retries: 0)
+    }
+
+    // A frame gives each of the 100 switches an entry.
+    :digested(digest, _) = progress else continue
+    expect digest.excerpt(:whole).tables.entries().size <= 15 * 2600
+  }
 }
