@@ -8,6 +8,7 @@ import ./frames { Frames }
 import ./sightings { Sighting }
 import ./skeleton { Side, Skeleton }
 import ./tables { Stance, Tables }
+import ./teaching { Neighbor }
 import ./wiring { Position }
 
 // Which devices a round works with. Leaving out the others changes nothing about these, not even
@@ -39,9 +40,6 @@ pub type Excerpt {
   pub readonly devices: List<Device>,
   last_map: List<Uplink>,
 }
-
-// A switch that another has on `port`, and that has the other on `port_back`.
-data Neighbor { switch: Device, port: Port, port_back: Port }
 
 data Uplink { switch: Device, port: Port? }
 
@@ -165,66 +163,12 @@ fn needed_for_placing(knowledge: Knowledge) -> List<Bool> {
 // narrowest scope that has all that was added.
 pub fn Digest.add_frames(edit self, frames: Frames, from: Size) -> Scope {
   if from == frames.senders.size { return :placing }
-  first_ports = frames.first_ports
-  untaught = @inventory.switches()
-    .filter(switch => not is_taught(@neighbors[switch], first_ports[switch], first_ports))
   var scope = Scope.placing
-  for entries in frames.map_batches(
-    from,
-    (start, end) => @new_entries(frames, start, end, untaught),
-  ) {
+  for entries in teaching.untaught_entries(frames, from, @neighbors) {
     for entry in entries { scope = scope.or_wider(add(edit @entries, @scopes, entry)) }
   }
 
   scope
-}
-
-// `untaught` has the switches that no neighbor told where the first sender is.
-fn Digest.new_entries(
-  self,
-  frames: Frames,
-  start: Size,
-  end: Size,
-  untaught: [Device],
-) -> List<Entry> {
-  var ports = copy frames.first_ports, found = List<Entry>()
-  for frame in start..end {
-    device = frames.senders[frame]
-    for turn in frames.turns_of(frame) { ports[turn.switch] = turn.port }
-
-    // Since the first frame, only a switch that has turned, or one that it faces, can have lost
-    // its teacher.
-    for turn in frames.turns_of(frame) {
-      port = turn.port else continue
-      var has_teacher = false
-      for neighbor in @neighbors[turn.switch] {
-        if neighbor.port != port { continue }
-        if ports[neighbor.switch] != neighbor.port_back {
-          has_teacher = true
-        } else if not is_taught(@neighbors[neighbor.switch], neighbor.port_back, ports) {
-          found.push(Entry { switch: neighbor.switch, port: neighbor.port_back, device })
-        }
-      }
-
-      if not has_teacher { found.push(Entry { switch: turn.switch, port, device }) }
-    }
-
-    for switch in untaught {
-      port = ports[switch] else continue
-      if port == frames.first_ports[switch] and not is_taught(@neighbors[switch], port, ports) {
-        found.push(Entry { switch, port, device })
-      }
-    }
-
-    for turn in frames.turns_of(frame) { ports[turn.switch] = frames.first_ports[turn.switch] }
-  }
-
-  found
-}
-
-// Returns true if a neighbor on the port has the sender on one of its far ports, or is the sender.
-inline fn is_taught(neighbors: [Neighbor], port: Port?, ports: [Port?]) -> Bool {
-  neighbors.any(neighbor => neighbor.port == port and ports[neighbor.switch] != neighbor.port_back)
 }
 
 pub fn Digest.excerpt(self, scope: Scope) -> Excerpt {
