@@ -8,7 +8,7 @@ import ./frames { Frames }
 import ./sightings { Sighting }
 import ./skeleton { Side, Skeleton }
 import ./tables { Stance, Tables }
-import ./teaching { Neighbor }
+import ./teaching { Neighbor, Pair }
 import ./wiring { Position }
 
 // Which devices a round works with. Leaving out the others changes nothing about these, not even
@@ -163,6 +163,16 @@ fn needed_for_placing(knowledge: Knowledge) -> List<Bool> {
 // narrowest scope that has all that was added.
 pub fn Digest.add_frames(edit self, frames: Frames, from: Size) -> Scope {
   if from == frames.senders.size { return :placing }
+
+  // With thin tables, few switches have neighbors yet. Those that lack them are all being placed.
+  changes = frames.changes(from, switch => @scopes[switch] is :placing)
+  for pair in teaching.find_pairs(frames, changes) {
+    pair.add_to(edit @neighbors)
+    Pair { upper, lower, port_down, port_up } = pair
+    _ = add(edit @entries, @scopes, Entry { switch: upper, port: port_down, device: lower })
+    _ = add(edit @entries, @scopes, Entry { switch: lower, port: port_up, device: upper })
+  }
+
   var scope = Scope.placing
   for entries in teaching.untaught_entries(frames, from, @neighbors) {
     for entry in entries { scope = scope.or_wider(add(edit @entries, @scopes, entry)) }

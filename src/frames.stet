@@ -98,6 +98,25 @@ inline fn apply(turns: [Turn], edit ports: [Port?]) {
   for turn in turns { ports[turn.switch] = turn.port }
 }
 
+// A switch heard this frame on another port than the first, or sent it.
+pub data Change { frame: u32, port: Port? }
+
+// Returns each switch's turns in the frames from this one on, or none if it isn't wanted.
+pub inline fn Frames.changes(
+  self,
+  from: Size,
+  is_wanted: fn(Device) -> Bool,
+) -> List<List<Change>> {
+  var changes = List.filled(@first_ports.size, List<Change>())
+  for frame in from..@senders.size {
+    for Turn { switch, port } in @turns_of(frame) {
+      if is_wanted(switch) { changes[switch].push(Change { frame: u32(frame), port }) }
+    }
+  }
+
+  changes
+}
+
 // Returns the wanted switches' entries. In each round, they go switch by switch.
 pub fn Frames.entries_of(self, is_wanted: fn(Device) -> Bool) -> List<Entry> {
   var entries = List<Entry>(), start: Size = 0

@@ -1,11 +1,44 @@
 // Picks out the few entries from test frames that imply the rest.
 //
-// If two switches know each other, one is taught all that the other has on its far ports.
+// If two switches know each other, one is taught all that the other has on its far ports. The
+// frames themselves show many such pairs. Hang the tree from the first sender, and a frame turns
+// just the switches above its own sender. So of two that one frame turns, the one that more frames
+// turn is above the other.
 import ./evidence { Device, Entry, Port }
-import ./frames { Frames }
+import ./frames { Change, Frames }
 
 // A switch that another has on `port`, and that has the other on `port_back`.
 pub data Neighbor { switch: Device, port: Port, port_back: Port }
+
+// Two switches that know each other from three frames: the first, one that turned them both, and
+// one that only turned the upper.
+pub data Pair { upper: Device, lower: Device, port_down: Port, port_up: Port }
+
+// Pairs each switch that has changes with the nearest one above it that has more.
+pub fn find_pairs(frames: Frames, changes: [List<Change>]) -> List<Pair> {
+  // If the same frames turn several switches in a row, only the lowest can have them on two ports.
+  has_one_port = changes.map(own => own.all(change => change.port == own[0].port))
+  var pairs = List<Pair>()
+  for lower, own in changes {
+    both = own.first() else continue
+    above = frames.turns_of(both.frame).filter(turn => changes[turn.switch].size > own.size)
+    upper =
+      above.min_by(turn => (changes[turn.switch].size, has_one_port[turn.switch])) else continue
+    pairs.push(Pair {
+      upper: upper.switch,
+      lower: u32(lower),
+      port_down: upper.port else panic("a frame turns no switch below its sender"),
+      port_up: frames.first_ports[lower] else panic("no switch is above the first sender"),
+    })
+  }
+
+  pairs
+}
+
+pub fn Pair.add_to(self, edit neighbors: [List<Neighbor>]) {
+  neighbors[@upper].push(Neighbor { switch: @lower, port: @port_down, port_back: @port_up })
+  neighbors[@lower].push(Neighbor { switch: @upper, port: @port_up, port_back: @port_down })
+}
 
 // Returns, in batches, the entries of the frames from this one on, leaving out most that a
 // neighbor's imply. Each switch has a list in `neighbors`.
