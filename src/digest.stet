@@ -168,7 +168,7 @@ pub fn Digest.add_frames(edit self, frames: Frames, from: Size) -> Scope {
   changes = frames.changes(from, switch => @scopes[switch] is :placing)
   for pair in teaching.find_pairs(frames, changes) {
     pair.add_to(edit @neighbors)
-    Pair { upper, lower, port_down, port_up } = pair
+    Pair { upper, lower, port_down, port_up, .. } = pair
     _ = add(edit @entries, @scopes, Entry { switch: upper, port: port_down, device: lower })
     _ = add(edit @entries, @scopes, Entry { switch: lower, port: port_up, device: upper })
   }

@@ -92,6 +92,12 @@ pub fn Frames.ports_of(self, frame: Size) -> List<Port?> {
   ports
 }
 
+pub fn Frames.port_of(self, frame: Size, switch: Device) -> Port? {
+  turn =
+    @turns_of(frame).first_where(turn => turn.switch == switch) else return @first_ports[switch]
+  turn.port
+}
+
 inline fn apply(turns: [Turn], edit ports: [Port?]) {
   claim every switch, port in ports { port == port_after(turns, switch, (old ports)[switch]) }
 

@@ -10,6 +10,7 @@ import ./layout { Layout }
 import ./network { Network }
 import ./solver { Retries }
 import ./tables { Census, Stance, Tables }
+import ./teaching
 import ./wiring { Wiring }
 
 // Entries are only ever added. If a frame shows that one was stale, the two are a conflict.
@@ -81,7 +82,7 @@ pub fn Survey.run(edit self, max_frames: Size, max_retries: Size, checks: [Devic
 // No scope means that nothing is in doubt any more.
 type Progress = finished(Chart) | digested(Digest, Scope?)
 
-// This is the only round that sees every entry.
+// This is the only round that sees every entry in the file.
 fn Survey.run_first_round(
   edit self,
   census: Census,
@@ -103,7 +104,7 @@ fn Survey.run_first_round(
     }
   }
 
-  with_frames = if first_map is none { some(@tables.plus(@frames.entries())) } else { none }
+  with_frames = if first_map is none { some(@tables_with_frames()) } else { none }
   tables = with_frames else @tables
   map = take first_map else {
     var anchoring = Anchoring.new(@tables, census)
@@ -126,6 +127,9 @@ fn Survey.run_first_round(
 
   :digested(digest, scope)
 }
+
+// These imply all that was collected. A frame has to have been heard.
+fn Survey.tables_with_frames(self) -> Tables { @tables.plus(teaching.key_entries(@frames)) }
 
 fn Survey.search(self, census: Census, max_retries: Size) -> Wiring {
   var retries = Retries { left: max_retries }

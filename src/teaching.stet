@@ -12,7 +12,7 @@ pub data Neighbor { switch: Device, port: Port, port_back: Port }
 
 // Two switches that know each other from three frames: the first, one that turned them both, and
 // one that only turned the upper.
-pub data Pair { upper: Device, lower: Device, port_down: Port, port_up: Port }
+pub data Pair { upper: Device, lower: Device, port_down: Port, port_up: Port, turned_both: u32 }
 
 // Pairs each switch that has changes with the nearest one above it that has more.
 pub fn find_pairs(frames: Frames, changes: [List<Change>]) -> List<Pair> {
@@ -29,6 +29,7 @@ pub fn find_pairs(frames: Frames, changes: [List<Change>]) -> List<Pair> {
       lower: u32(lower),
       port_down: upper.port else panic("a frame turns no switch below its sender"),
       port_up: frames.first_ports[lower] else panic("no switch is above the first sender"),
+      turned_both: both.frame,
     })
   }
 
@@ -38,6 +39,29 @@ pub fn find_pairs(frames: Frames, changes: [List<Change>]) -> List<Pair> {
 pub fn Pair.add_to(self, edit neighbors: [List<Neighbor>]) {
   neighbors[@upper].push(Neighbor { switch: @lower, port: @port_down, port_back: @port_up })
   neighbors[@lower].push(Neighbor { switch: @upper, port: @port_up, port_back: @port_down })
+}
+
+// Returns some of the frames' own entries, which imply all the others.
+pub fn key_entries(frames: Frames) -> List<Entry> {
+  changes = frames.changes(0, _ => true)
+  var neighbors = List.filled(changes.size, List<Neighbor>()), entries = List<Entry>()
+  for pair in find_pairs(frames, changes) {
+    pair.add_to(edit neighbors)
+
+    // The lower switch's frames are among the upper's, so this is where their lists first differ.
+    (above, below) = (changes[pair.upper], changes[pair.lower])
+    var next = 0
+    while next < below.size and above[next].frame == below[next].frame { next += 1 }
+    for frame in [0, pair.turned_both, above[next].frame] {
+      for switch in [pair.upper, pair.lower] {
+        port = frames.port_of(frame, switch) else continue
+        entries.push(Entry { switch, port, device: frames.senders[frame] })
+      }
+    }
+  }
+
+  for batch in untaught_entries(frames, 0, neighbors) { entries.extend(batch) }
+  entries
 }
 
 // Returns, in batches, the entries of the frames from this one on, leaving out most that a
