@@ -1,25 +1,10 @@
 #!/usr/bin/env python3
 # Maps branches of 5,200 to 52,000 devices with the built program, and checks the printed text
 # against the branch file with code of its own.
-import collections, os, random, re, subprocess
+import collections, random, re, sys
 
-
-def run(arguments, text="", exit_code=0):
-    done = subprocess.run([os.environ["PROGRAM"], *arguments.split()], input=text, text=True,
-                          capture_output=True, timeout=120)
-    assert done.returncode == exit_code, (arguments, done.returncode, done.stderr)
-    return done.stdout
-
-
-def parse_cable(text):
-    """Returns the two ends, each a name and a port, which is empty for a host or a hub."""
-    ends = re.findall(r"(sw\d+) (\S+)|(pc\d+|hub\d+|\(hub \d+\))", text)
-    assert len(ends) == 2, text
-    return [(switch or other, port) for switch, port, other in ends]
-
-
-def printed_cables(output, marks):
-    return [parse_cable(line) for line in output.splitlines() if line.startswith(marks)]
+sys.dont_write_bytecode = True
+from helpers import names_after, parse_cable, printed_cables, run, segments
 
 
 def drawn_cables(output, marks):
@@ -37,15 +22,6 @@ def drawn_cables(output, marks):
             cables.append([(path[depth], upper_port.strip()), (name, lower_port)])
         path[depth + 1:] = [name]
     return cables
-
-
-def segments(cables):
-    """Returns the sets of ends that one cable or one hub joins, so that hubs' names don't matter."""
-    joined = collections.defaultdict(set)
-    for index, ends in enumerate(cables):
-        hub = next((name for name, _ in ends if "hub" in name), index)
-        joined[hub].update(end for end in ends if end[0] != hub)
-    return {frozenset(ends) for ends in joined.values()}
 
 
 def check_tree_agrees(cables, tables):
@@ -110,10 +86,6 @@ assert segments(drawn_cables(drawing, "certain")) == real and not drawn_cables(d
 # A # in each host's name changes only the names, and one address in capitals gets the file refused.
 assert run("map --list", branch.replace("pc", "pc#")) == output.replace("pc", "pc#")
 assert run("map", branch.replace(" pc49999 ", " PC49999 ", 1), exit_code=2) == ""
-
-
-def names_after(title, output):
-    return " ".join(re.findall(f"^{title}: (.*)", output, re.MULTILINE)).split()
 
 
 def check_keep_going(switch_count, host_count, moved_count, limits):
