@@ -5,6 +5,7 @@
 import parallel
 import ./evidence { Device, Entry, Port }
 import ./network { Network }
+import ./tables { Tables }
 import ./wiring { Turn, Wiring, has_turn }
 
 // Frames are numbered in the order that they were heard.
@@ -123,18 +124,43 @@ pub inline fn Frames.changes(
   changes
 }
 
+// Returns the first switch whose table has a sender on another port than the one that heard it.
+pub fn Frames.first_to_contradict(self, tables: Tables) -> Device? {
+  var frame_of: List<u32?> = List.filled(tables.inventory.device_count, none)
+  for frame, sender in @senders { frame_of[sender] = u32(frame) }
+
+  // For each frame, the latest switch that it turned, and that one's port.
+  var latest: List<Turn?> = List.filled(@senders.size, none)
+  for switch, changes in @changes(0, _ => true) {
+    for Change { frame, port } in changes { latest[frame] = Turn { switch: u32(switch), port } }
+    for run in tables.runs_of(switch) {
+      for device in tables.devices(run) {
+        frame = frame_of[device] else continue
+        has_turned = latest[frame]?.switch == u32(switch)
+        heard = if has_turned { latest[frame]?.port } else { @first_ports[switch] }
+        if heard != run.port { return u32(switch) }
+      }
+    }
+  }
+
+  none
+}
+
 // Returns the wanted switches' entries. In each round, they go switch by switch.
 pub fn Frames.entries_of(self, is_wanted: fn(Device) -> Bool) -> List<Entry> {
-  var entries = List<Entry>(), start: Size = 0
+  wanted = List.filled_by(@first_ports.size, switch => u32(switch)).filter(is_wanted)
+  var entries = List<Entry>(), start: Size = 0, ports = copy @first_ports
   for end in @round_ends {
     var round = List<Entry>()
     for frame in start..end {
-      for index, port in @ports_of(frame) {
-        switch = u32(index)
-        if is_wanted(switch) and port is some(known) {
-          round.push(Entry { switch, port: known, device: @senders[frame] })
+      apply(@turns_of(frame), edit ports)
+      for switch in wanted {
+        if ports[switch] is some(port) {
+          round.push(Entry { switch, port, device: @senders[frame] })
         }
       }
+
+      for turn in @turns_of(frame) { ports[turn.switch] = @first_ports[turn.switch] }
     }
 
     round.sort_by_int(entry => entry.switch)

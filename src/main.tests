@@ -1531,6 +1531,26 @@ test "checks on an impossible table get the plain version's answers" (
   with_tool(() => expect_plain_answers(impossible, pick, keep_going, names))
 }
 
+test "a stale entry for the anchor gets the plain version's conflict" with scenarios {
+  file = """
+    switch b d
+    host pc1 pc2
+    table e 1 a d
+    table b 1 d c
+    table a 5 d
+    table c 2 d
+    cable a 3 pc3
+    cable a 2 b 1
+    cable d 2 pc1
+    cable e 2 pc4
+    cable b 2 e 1
+    cable c 3 pc2
+    cable c 2 d 1
+    cable b 3 c 1
+    """
+  with_tool(() => expect_plain_answers(file, pick: each(u8(0), 3), keep_going: each(false, true)))
+}
+
 test "tables of what's nearby get the plain version's answers" (seed: u32, pick: u8)
     with scenarios {
   options = plain.Options { list: true, max_frames: none, max_retries: [0, 3, 200][Int(pick) % 3] }

@@ -104,11 +104,10 @@ fn Survey.run_first_round(
     }
   }
 
-  with_frames = if first_map is none { some(@tables_with_frames()) } else { none }
-  tables = with_frames else @tables
+  anchored = if first_map is none { some(@anchored(census)) } else { none }
+  tables = anchored?.tables else @tables
   map = take first_map else {
-    var anchoring = Anchoring.new(@tables, census)
-    stances = anchoring.stances(@frames)
+    stances = anchored?.stances else panic("a frame was heard")
     @lay_out(tables, stances, layout.likely_order(stances, tables.inventory.switches()))
   }
 
@@ -128,8 +127,15 @@ fn Survey.run_first_round(
   :digested(digest, scope)
 }
 
-// These imply all that was collected. A frame has to have been heard.
-fn Survey.tables_with_frames(self) -> Tables { @tables.plus(teaching.key_entries(@frames)) }
+// The tables have the file's entries and the frames' key ones, which imply all that was collected.
+data Anchored { tables: Tables, stances: List<Stance> }
+
+// A frame has to have been heard.
+fn Survey.anchored(self, census: Census) -> Anchored {
+  var anchoring = Anchoring.new(@tables, census)
+  stances = anchoring.stances(@frames)
+  Anchored { tables: @tables.plus(teaching.key_entries(@frames, stances)), stances }
+}
 
 fn Survey.search(self, census: Census, max_retries: Size) -> Wiring {
   var retries = Retries { left: max_retries }
@@ -225,13 +231,19 @@ fn Survey.lay_out(self, tables: Tables, stances: [Stance], order: [Device]) -> W
   }
 }
 
-// Which switches are blamed depends on the entries themselves, and not just what they imply. A
-// frame has to have been heard, so that there's nothing to guess.
+// Returns the switches that the solver would blame, given every entry. A digest won't do for that,
+// since what it derives from a stale entry may be false. A frame has to have been heard.
 fn Survey.find_culprits(self) -> List<Device> {
-  var retries = Retries { left: 0 }
-  :contradictory(switches) = solver.solve(@tables.plus(@frames.entries()), edit retries)
-    else panic("entries that imply a contradiction are contradictory")
-  switches
+  clash = @frames.first_to_contradict(@tables)
+  census = Census.new(@tables) catch impossible {
+    return [min(impossible.switch, clash else impossible.switch)]
+  }
+
+  if clash is some(switch) { return [switch] }
+  Anchored { tables, stances } = @anchored(census)
+  order = layout.likely_order(stances, tables.inventory.switches())
+  _ = Layout.new(tables, stances, order) catch stuck { return stuck.switches }
+  panic("entries that imply a contradiction are contradictory")
 }
 
 fn Survey.test(edit self, senders: [Device]) {

@@ -6,6 +6,7 @@
 // turn is above the other.
 import ./evidence { Device, Entry, Port }
 import ./frames { Change, Frames }
+import ./tables { Stance }
 
 // A switch that another has on `port`, and that has the other on `port_back`.
 pub data Neighbor { switch: Device, port: Port, port_back: Port }
@@ -41,11 +42,16 @@ pub fn Pair.add_to(self, edit neighbors: [List<Neighbor>]) {
   neighbors[@lower].push(Neighbor { switch: @upper, port: @port_up, port_back: @port_down })
 }
 
-// Returns some of the frames' own entries, which imply all the others.
-pub fn key_entries(frames: Frames) -> List<Entry> {
+// Returns some of the frames' own entries, which imply all the others. With these stances, a layout
+// of them gets stuck on the same switches as one of all the entries does.
+pub fn key_entries(frames: Frames, stances: [Stance]) -> List<Entry> {
   changes = frames.changes(0, _ => true)
   var neighbors = List.filled(changes.size, List<Neighbor>()), entries = List<Entry>()
   for pair in find_pairs(frames, changes) {
+    // A stale entry for the anchor can put each of the two below the other.
+    is_in_line =
+      stances[pair.upper].uplink == pair.port_down or stances[pair.lower].uplink == pair.port_up
+    if not is_in_line { continue }
     pair.add_to(edit neighbors)
 
     // The lower switch's frames are among the upper's, so this is where their lists first differ.
