@@ -73,6 +73,9 @@
 - A guess prefers a switch's unused port to a new hub.
 - Without `--keep-going`, the first conflict ends the run. If the tables already conflict, that one
   needn't be about a checked device, even one that has moved.
+- With `--keep-going`, a branch is large if its switches times its devices come to over 4,096. Once
+  a frame has been heard there, a conflict is made of frames' entries where it can be, so it may not
+  be the one that's printed without `--keep-going`.
 - A device that `--check` names more than once sends one frame, in the place where it's first named.
 - A bad file is reported ahead of a bad `--check`. Then comes the first name that isn't a device's,
   then the lack of `cable` lines, and then too low a `--max-frames`.

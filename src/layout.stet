@@ -10,6 +10,7 @@
 // pass, we guess the order in which the switches will be heads, and join them from the bottom up.
 // Each head is then checked from the top down, and a cluster is joined again if its head was wrong.
 import ./evidence { Device, Inventory, Port }
+import ./shrink { shrink }
 import ./tables { Stance, Tables }
 import ./wiring { Cable, End, Wiring }
 
@@ -87,6 +88,11 @@ pub fn Layout.new(tables: Tables, stances: [Stance], order: [Device]) -> Layout 
 pub fn stuck_among(tables: Tables, stances: [Stance], switches: [Device]) -> List<Device> {
   var layout = Layout.draft(tables, stances, likely_order(stances, switches))
   layout.stuck_clusters(0, switches.size).flatten()
+}
+
+// The switches must be stuck together. Returns some that still are, none of which can be left out.
+pub fn narrow(tables: Tables, stances: [Stance], switches: [Device]) -> List<Device> {
+  shrink(switches, kept => not stuck_among(tables, stances, kept).is_empty())
 }
 
 // Goes through part of the tour, taking any head that fits.

@@ -1438,6 +1438,23 @@ test "--keep-going drops no entry or device without naming it" (seed: u32) with 
   })
 }
 
+test "on a large branch, --keep-going drops nothing silently either" (seed: u32) with scenarios {
+  set_time_limit(120s)
+  var next_seed = Int(seed), file = ""
+  while file.count("switch ") * file.count("host ") <= 4096 or not file.contains("cable ") {
+    file = samples.branch_file(next_seed, max_switches: 40, moved_count: 5)
+    next_seed += 1
+  }
+
+  command = "map --keep-going{["", " --max-frames 5"][seed % 2]}"
+  with_tool(() => {
+    (drawing, list) =
+      (run_command(command, input: file), run_command("{command} --list", input: file))
+    expect drawing.exit_code == Int(drawing.stdout.contains("Set aside: "))
+    readback.expect_nothing_dropped_silently(file, drawing.stdout, list.stdout)
+  })
+}
+
 fn check_options(names: [Text]) -> Text { names.map(name => " --check {name}").join("") }
 
 test "the drawing has each checked device where it really is" (seed: u32, pick: u8) with scenarios {

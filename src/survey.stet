@@ -9,6 +9,7 @@ import ./frames { Frames }
 import ./layout { Layout }
 import ./network { Network }
 import ./solver { Retries }
+import ./suspects { Suspects }
 import ./tables { Census, Stance, Tables }
 import ./teaching
 import ./wiring { Wiring }
@@ -50,6 +51,23 @@ pub fn Survey.entries_of(self, switches: [Device]) -> List<Entry> {
   }
 
   entries
+}
+
+// Narrows the switches that a run blamed down to a few. A frame has to have been heard.
+pub fn Survey.suspects(self, culprits: [Device]) -> Suspects {
+  var switches = culprits.list()
+  if switches.size > 1 {
+    census = Census.new(@tables) catch _ { panic("an impossible table is blamed by itself") }
+    Anchored { tables, stances } = @anchored(census)
+    switches = layout.narrow(tables, stances, switches)
+
+    // With the key entries alone, that took every switch on the way from one suspect to another.
+    switches = layout.narrow(Tables.of(@tables.inventory, @entries_of(switches)), stances, switches)
+  }
+
+  heard = @frames.entries_of(switch => switches.has(switch))
+  from_file = @tables.entries_of(switch => switches.has(switch))
+  Suspects.new(switches, heard, from_file)
 }
 
 // The devices in `checks` are asked first, whatever the tables say, unless they've been asked

@@ -2,10 +2,11 @@
 // every device that may be to blame, and the survey is resumed without the file's entries for them.
 import ./chart { Chart, NoChart }
 import ./conflict
-import ./evidence { Conflict, Device, Port }
+import ./evidence { Conflict, Device, Inventory, Port }
 import ./frames { Frames }
 import ./roster { Roster }
 import ./survey { Survey, broadcasters, can_all_be_sent }
+import ./suspects { Suspects }
 import ./tables { Tables }
 
 pub data Finding { conflict: Conflict, set_aside: List<Device> }
@@ -19,6 +20,7 @@ pub data GaveUp {}
 pub type Triage {
   file: read Tables,
   kept: Tables,  // The file's entries, but for those of the devices that were set aside.
+  is_large: Bool,
   frames: Frames = Frames.new(),
   pub readonly senders: List<Device> = [],
   pub readonly findings: List<Finding> = [],
@@ -33,7 +35,14 @@ pub type Triage {
     }
   }
 
-pub fn Triage.new(file: Tables) -> Triage { Triage { file, kept: file } }
+// A branch that has room for more entries than this is large. Narrowing each conflict down from all
+// of them would be slow, so once a frame has been heard, that's done a few switches at a time.
+const max_small_entries = 4096
+
+pub fn Triage.new(file: Tables) -> Triage {
+  Inventory { switch_count, device_count } = file.inventory
+  Triage { file, kept: file, is_large: switch_count * device_count > max_small_entries }
+}
 
 // The limit on frames is for the whole run, and the retries start afresh after each conflict.
 // Devices that were set aside, and that no doubt calls for, are asked last, in order of `sort_key`.
@@ -78,13 +87,17 @@ pub fn Triage.run(
           return @place(found, max_retries)
         }
       }
-      :conflicting(found) => @set_aside(found)
+      :conflicting(found) => {
+        addresses = @set_aside(found)
+        @kept = @kept.without(addresses)
+      }
+      :suspected(suspects) => @clear(suspects, max_retries)
       :undecided => fail GaveUp {}
     }
   }
 }
 
-type Attempt = charted(Chart) | conflicting(Conflict) | undecided
+type Attempt = charted(Chart) | conflicting(Conflict) | suspected(Suspects) | undecided
 
 fn Triage.resume_survey(
   edit self,
@@ -103,6 +116,8 @@ fn Triage.resume_survey(
   var survey = Survey.resume(@kept, @frames, @senders)
   attempt = Attempt.charted(survey.run(max_frames, max_retries, checks)) catch reason {
     match reason {
+      :contradictory(switches) if @is_large and not survey.frames.senders.is_empty() =>
+        :suspected(survey.suspects(switches))
       :contradictory(switches) =>
         :conflicting(conflict.find(@kept.inventory, survey.entries_of(switches), max_retries))
       :undecided => :undecided
@@ -127,7 +142,21 @@ fn Triage.untested(self) -> List<Device> {
   @findings.flat_map(finding => finding.set_aside).filter(device => not asked.has(device))
 }
 
-fn Triage.set_aside(edit self, take found: Conflict) {
+// Sets devices aside until these switches have no conflict left.
+fn Triage.clear(edit self, take suspects: Suspects, max_retries: Size) {
+  var dropped = List<Device>()
+  while suspects.find_conflict(max_retries) is some(found) {
+    addresses = @set_aside(found)
+    suspects.drop(addresses)
+    dropped.extend(addresses)
+  }
+
+  if dropped.is_empty() { panic("the suspects have a conflict") }
+  @kept = @kept.without(dropped)
+}
+
+// Records the conflict, and returns the addresses whose entries have to be dropped.
+fn Triage.set_aside(edit self, take found: Conflict) -> List<Device> {
   // Once a device is set aside, its entries are all from its frame, even if the file had the same.
   var addresses = List<Device>()
   for entry in found.entries {
@@ -135,8 +164,8 @@ fn Triage.set_aside(edit self, take found: Conflict) {
   }
 
   if addresses.is_empty() { panic("the test frames conflict with each other") }
-  @kept = @kept.without(addresses)
   @findings.push(Finding { conflict: found, set_aside: addresses })
+  addresses
 }
 
 // Testing has ended, with this chart of every device.

@@ -1,5 +1,6 @@
 // Follows a run on a small branch, against the list of every tree. The entries that count are
-// worked out from the model's real tree, and not taken from the run.
+// worked out from the model's real tree, and not taken from the run. With `is_large`, the branch
+// is treated as a large one would be.
 import ./evidence { Entry, Inventory }
 import ./model { Evidence, World }
 import ./network { Network, Simulator }
@@ -60,11 +61,15 @@ fn expect_true_placement(world: World, found: Placement, entries: [Entry]) {
   }
 }
 
-test "each conflict is real, and the map follows from all that's left" (seed: u32, pick: u8) {
+test "each conflict is real, and the map follows from all that's left" (
+  seed: u32,
+  pick: u8,
+  is_large: Bool,
+) {
   world = model.random_world(seed, stale_count: 1 + Int(pick) % 8)
   tables = world.evidence.tables()
   for max_frames in [0, 1, 2, 3, 6] {
-    var triage = Triage.new(tables)
+    var triage = Triage { ..Triage.new(tables), is_large }
     found = with Network = Simulator.new(world.real_wiring()) {
       triage.run(max_frames, max_retries: 10_000, sort_key: by_number)
     }
@@ -78,13 +83,17 @@ test "each conflict is real, and the map follows from all that's left" (seed: u3
   }
 }
 
-test "a checked device is placed by its frame, and named if it moved" (seed: u32, pick: u32) {
+test "a checked device is placed by its frame, and named if it moved" (
+  seed: u32,
+  pick: u32,
+  is_large: Bool,
+) {
   world = model.random_world(seed, stale_count: Int(pick) % 8)
   checks = world.random_devices(pick)
   tables = world.evidence.tables()
   stale = world.evidence.entries.filter(entry => world.real.exit(entry) != entry.port)
   for max_frames in [checks.size, 6] {
-    var triage = Triage.new(tables)
+    var triage = Triage { ..Triage.new(tables), is_large }
     found = with Network = Simulator.new(world.real_wiring()) {
       triage.run(max_frames, max_retries: 10_000, sort_key: by_number, checks: checks)
     }
@@ -100,7 +109,10 @@ test "a checked device is placed by its frame, and named if it moved" (seed: u32
   }
 }
 
-test "with frames to spare, all that was set aside is where it really is" (seed: u32) {
+test "with frames to spare, all that was set aside is where it really is" (
+  seed: u32,
+  is_large: Bool,
+) {
   for stale_count in 1..=4 {
     world = model.random_world(seed, stale_count)
 
@@ -112,7 +124,7 @@ test "with frames to spare, all that was set aside is where it really is" (seed:
     }
 
     for tables in [world.evidence.tables(), Tables.of(world.evidence.inventory, entries)] {
-      var triage = Triage.new(tables)
+      var triage = Triage { ..Triage.new(tables), is_large }
       found = with Network = Simulator.new(world.real_wiring()) {
         triage.run(max_frames: 6, max_retries: 10_000, sort_key: by_number)
       }
