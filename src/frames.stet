@@ -124,13 +124,14 @@ pub inline fn Frames.changes(
   changes
 }
 
-// Returns the first switch whose table has a sender on another port than the one that heard it.
-pub fn Frames.first_to_contradict(self, tables: Tables) -> Device? {
+// Returns the entries that have a sender on another port than the one that heard it, in order of
+// switch.
+pub fn Frames.contradicted(self, tables: Tables) -> List<Entry> {
   var frame_of: List<u32?> = List.filled(tables.inventory.device_count, none)
   for frame, sender in @senders { frame_of[sender] = u32(frame) }
 
   // For each frame, the latest switch that it turned, and that one's port.
-  var latest: List<Turn?> = List.filled(@senders.size, none)
+  var latest: List<Turn?> = List.filled(@senders.size, none), found = List<Entry>()
   for switch, changes in @changes(0, _ => true) {
     for Change { frame, port } in changes { latest[frame] = Turn { switch: u32(switch), port } }
     for run in tables.runs_of(switch) {
@@ -138,12 +139,14 @@ pub fn Frames.first_to_contradict(self, tables: Tables) -> Device? {
         frame = frame_of[device] else continue
         has_turned = latest[frame]?.switch == u32(switch)
         heard = if has_turned { latest[frame]?.port } else { @first_ports[switch] }
-        if heard != run.port { return u32(switch) }
+        if heard is some(port) and port != run.port {
+          found.push(Entry { switch: u32(switch), port: run.port, device })
+        }
       }
     }
   }
 
-  none
+  found
 }
 
 // Returns the wanted switches' entries. In each round, they go switch by switch.

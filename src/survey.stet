@@ -252,7 +252,7 @@ fn Survey.lay_out(self, tables: Tables, stances: [Stance], order: [Device]) -> W
 // Returns the switches that the solver would blame, given every entry. A digest won't do for that,
 // since what it derives from a stale entry may be false. A frame has to have been heard.
 fn Survey.find_culprits(self) -> List<Device> {
-  clash = @frames.first_to_contradict(@tables)
+  clash = @frames.contradicted(@tables).first()?.switch
   census = Census.new(@tables) catch impossible {
     return [min(impossible.switch, clash else impossible.switch)]
   }

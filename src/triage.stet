@@ -2,7 +2,7 @@
 // every device that may be to blame, and the survey is resumed without the file's entries for them.
 import ./chart { Chart, NoChart }
 import ./conflict
-import ./evidence { Conflict, Device, Inventory, Port }
+import ./evidence { Conflict, Device, Inventory }
 import ./frames { Frames }
 import ./roster { Roster }
 import ./survey { Survey, broadcasters, can_all_be_sent }
@@ -193,19 +193,6 @@ fn Triage.place(self, take whole: Chart, max_retries: Size) -> Placement {
 // Returns the senders that some switch learned on another port than one that the file gives. The
 // run has to have found a map, and then they've all been set aside.
 pub fn Triage.moved(self) -> List<Device> {
-  var heard = Map<Device, List<Port?>>(), moved = Set<Device>()
-  for frame, sender in @frames.senders {
-    if @is_set_aside(sender) { heard[sender] = @frames.ports_of(frame) }
-  }
-
-  for switch in 0..@file.inventory.switch_count {
-    for run in @file.runs_of(switch) {
-      for device in @file.devices(run) {
-        ports = heard.get(device) else continue
-        if ports[switch] is some(port) and port != run.port { _ = moved.add(device) }
-      }
-    }
-  }
-
-  moved.keys()
+  if @findings.is_empty() { return [] }
+  Set.of(@frames.contradicted(@file).map(entry => entry.device)).keys()
 }
