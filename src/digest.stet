@@ -167,8 +167,9 @@ pub fn Digest.add_frames(edit self, frames: Frames, from: Size) -> Scope {
   // With thin tables, few switches have neighbors yet. Those that lack them are all being placed.
   changes = frames.changes(from, switch => @scopes[switch] is :placing)
   for pair in teaching.find_pairs(frames, changes) {
-    pair.add_to(edit @neighbors)
     Pair { upper, lower, port_down, port_up, .. } = pair
+    if @neighbors[lower].any(neighbor => neighbor.switch == upper) { continue }
+    pair.add_to(edit @neighbors)
     _ = add(edit @entries, @scopes, Entry { switch: upper, port: port_down, device: lower })
     _ = add(edit @entries, @scopes, Entry { switch: lower, port: port_up, device: upper })
   }
