@@ -1,10 +1,5 @@
 # Notes
 
-## Open question
-- What should happen when `--check` names more devices than `--max-frames` allows? Sending them all
-  would break rule 6, and sending only some would break rule 19. For now the command is refused,
-  with exit code 2, before any frame is sent.
-
 ## Rules that must always hold
 1. The printed map agrees with every table entry that was collected, before or after a test frame.
    The one exception is the file's entries for an address that's in a `Set aside` line.
@@ -76,7 +71,8 @@
 - With `--keep-going`, a branch is large if its switches times its devices come to over 4,096. Once
   a frame has been heard there, a conflict is made of frames' entries where it can be, so it may not
   be the one that's printed without `--keep-going`.
-- A device that `--check` names more than once sends one frame, in the place where it's first named.
+- A device that `--check` names more than once sends one frame, in the place where it's first named,
+  and counts once toward `--max-frames`.
 - A bad file is reported ahead of a bad `--check`. Then comes the first name that isn't a device's,
   then the lack of `cable` lines, and then too low a `--max-frames`.
 - A conflict says that the retries ran out only if narrowing it down needed more than

@@ -88,9 +88,12 @@ If a switch learns a sender on another port than one that the file gives, a last
 `--max-frames` covers the whole run, and `--max-retries` starts afresh after each conflict. It exits
 with 1 if there was a conflict, and else with 0, even with hosts left off. If it gives up, it still
 prints the conflicts so far, and exits with 4. The limits are:
-- **Devices that never moved may be set aside too,** and dozens of them if a conflict is long.
-- **A switch that's set aside and can't send a frame may still be drawn wrongly, as certain.** That's
-  with no `cable` lines, or once `--max-frames` is used up.
+- **Devices that never moved may be set aside too,** and dozens of them if a conflict is long. A
+  host that's in every table, such as the server, is often set aside though it never moved.
+- **A conflict whose retries ran out can set aside far more than dozens.** One left 1,637 of 3,768
+  hosts off the map, and 18 with a higher `--max-retries`.
+- **A switch that's set aside and can't send a frame may still be drawn wrongly, as certain.**
+  That's with no `cable` lines, or once `--max-frames` is used up.
 - **A stale entry that conflicts with nothing is still believed.** That includes one whose conflict
   went away when another device was set aside.
 - **"Certain" speaks only of the entries that were kept and the devices on the map.** So a host
@@ -191,23 +194,37 @@ same limit, so a loop of a dozen switches can be reported with hundreds of entri
 do, and a line that says the retries ran out. One broadcast from any device makes the search
 needless.
 
-With `--keep-going`, each conflict is narrowed down in turn, and the survey is then taken up again.
-With 20 hosts moved, the first branch above takes up to 0.6 s, and the one of 50,000 hosts up to 10 s
-and 620 MB. Long chains with thin tables are slower, since their conflicts are long: 200 switches in
-one row took 5 s with a fifth of the entries, and 35 s when each knew only what's within three hops.
+Thin tables take more frames, but little more memory. With any share of its entries, down to none,
+the branch of 50,000 hosts takes under 40 MB and up to 2 s (`slow/memory.py tmp/wiremap`).
 
-Checking a hundred devices adds little to those times, and checking all 5,200 of the first branch
-takes 20 ms and 34 MB. Each check costs an entry for every switch, so checking all 52,000 of the
-largest takes 3 s and 2.5 GB, and with `--keep-going`, about 2 s more for each conflict.
+With `--keep-going`, once a frame has been heard, a large branch's conflicts are cleared a few
+switches at a time. On the branch of 50,000 hosts:
 
-Only the first round reads every entry. It leaves a digest of the few that imply the rest
-(src/digest.stet), and later rounds work with just the devices that are still in doubt. The checks
-at the end read every entry again.
+| What has moved | Time | Memory |
+|-|-:|-:|
+| 20 hosts | up to 0.8 s | 35 MB |
+| A switch with 29 hosts behind it | 0.3 s | 40 MB |
+| A switch with 468 hosts behind it | 1.6 s | 45 MB |
+| A switch with about 15,000 hosts behind it | 16 s | 610 MB |
+
+Until a frame has been heard, as with no `cable` lines, each conflict is narrowed down from the
+whole tables, and those 20 hosts take about 10 s. Long chains with thin tables are slower, since
+their conflicts are long: 200 switches in one row have taken 5 s with a fifth of the entries, and 35
+s when each knew only what's within three hops.
+
+Checks add little to those times, and checking all 52,000 devices takes 0.2 s and 55 MB.
+
+Only the first round reads every entry in the file. It leaves a digest of the few that imply the
+rest (src/digest.stet), and later rounds work with just the devices that are still in doubt. The
+checks at the end read every entry again. Of a frame's entries, too, a round keeps just the few that
+imply the rest (src/teaching.stet). That saves little if the frames all come from one part of the
+branch, as in the last row above or when `--max-frames` stops a survey of empty tables halfway, or
+if hundreds of switches share one hub.
 
 ## What's proved and what's tested
 The proofs begin at the tables in memory, and end at the map and its marks (`Chart.follows_from` in
 src/chart.stet). They take every entry as true, stale or not. These jobs are only tested:
-- Reading the file, passing the options on to the mapper, and printing.
+- Reading the file, warning if it ends inside a line, passing the options on, and printing.
 - Recording what the switches learn from a frame, and keeping that until the map is checked, even
   past a conflict.
 - With `--keep-going`, dropping the right entries and keeping the right devices on the map. All that
@@ -244,6 +261,9 @@ the audit passes right marks.
 - Recording new frames never changes the earlier ones. That no frame is lost is only tested.
 - With `--keep-going`, no device is set aside twice. The devices that are left off are just the
   hosts with no entry left, if there's a switch, and the map has as many devices as remain.
+- If `--keep-going` prints a map with frames to spare, each device that was set aside has been asked
+  for a frame. The order of those frames, and that such a device is drawn behind its real ports, are
+  only tested.
 - If `--check` isn't refused, it picks just the named devices, each once, and they fit in the limit
   on frames. The mapper asks all of such a list first and in order, even if the run ends in a
   conflict. That the list is in the command line's order, that no good `--check` is refused, and
@@ -282,6 +302,12 @@ the audit passes right marks.
   every tree, there are no more of them than stale devices, and a certain cable is forced by what
   was kept. On up to 5,200, the printed map agrees with each entry that wasn't set aside, and has
   each device that wasn't left off. Which devices are said to have moved is tested too.
+- **With a switch moved,** on branches of 10,500 and 52,000 devices: the run ends in time, each
+  device that was set aside is behind its real ports, and the map is the real wiring unless a stale
+  entry conflicted with nothing. A sample of the conflicts is fed back in, whole and without each
+  entry.
+- **With a file that's cut anywhere:** the warning comes just if it ends inside a line and isn't
+  refused, and nothing else changes.
 - **With `--check`:** a map has each checked device behind the port that really leads to it, and
   with no stale entry there's no conflict. That's against the real wiring, on small, odd and large
   branches of up to 52,000 devices. Each run only checks the map against the frames as collected.
