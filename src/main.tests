@@ -112,6 +112,36 @@ test "one test frame finds the hub between two switches" with scenarios {
   })
 }
 
+test "a frame finds the hub between two switches that have learned each other" with scenarios {
+  input = """
+    table core 1 server
+    table core 2 edge till printer
+    table edge 1 core server
+    table edge 2 till
+    hub riser
+    cable core 1 server
+    cable core 2 riser
+    cable riser edge 1
+    cable riser printer
+    cable edge 2 till
+    """
+  expected = """
+    Sent 1 test frame, from: printer
+
+             core
+    certain  ├─ 1 ── server
+    certain  └─ 2 ── (hub 1)
+    certain        ├─── 1 edge
+    certain        │     └─ 2 ── till
+    certain        └─── printer
+
+    2 switches, 3 hosts and 1 hub, with 5 certain cables and 0 guesses.
+    """
+  with_tool(() => {
+    expect run_command("map -", input: "{input}\n") == CommandResult { stdout: "{expected}\n" }
+  })
+}
+
 test "with no frames, the real cables make no difference to the map" with scenarios {
   with_tool(() => {
     expect run_command("map --max-frames 0", input: "{tables}\n{cables}")
@@ -155,6 +185,25 @@ test "a certain cable may hide a repeater, and a hub may be several" with scenar
     certain  (hub 1) -- d
 
     1 switch, 4 hosts and 1 hub, with 5 certain cables and 0 guesses.
+    """
+  with_tool(() => {
+    expect run_command("map --list", input: "{input}\n") == CommandResult { stdout: "{expected}\n" }
+  })
+}
+
+test "a test frame doesn't show a repeater" with scenarios {
+  input = """
+    switch sw
+    hub repeater
+    cable sw 7 repeater
+    cable repeater atm
+    """
+  expected = """
+    Sent 1 test frame, from: atm
+
+    certain  sw 7 -- atm
+
+    1 switch, 1 host and 0 hubs, with 1 certain cable and 0 guesses.
     """
   with_tool(() => {
     expect run_command("map --list", input: "{input}\n") == CommandResult { stdout: "{expected}\n" }
@@ -636,10 +685,11 @@ test "if --keep-going gives up, it still prints the conflicts so far" with scena
       table g 2 g
     Set aside: g
     """
+  limit = "--max-retries {each(0, 1)}"
   with_tool(() => {
-    without = run_command("map --max-retries 1", input: hard)
-    expect run_command("map --keep-going --max-retries 1", input: hard) == without
-    expect run_command("map --keep-going --max-retries 1", input: "{hard}table g 2 g\n")
+    without = run_command("map {limit}", input: hard)
+    expect run_command("map --keep-going {limit}", input: hard) == without
+    expect run_command("map --keep-going {limit}", input: "{hard}table g 2 g\n")
       == CommandResult { exit_code: 4, stdout: "{expected}\n\n", stderr: without.stderr }
   })
 }
@@ -762,6 +812,23 @@ test "--keep-going leaves nobody off a file with no switch" with scenarios {
   input = each("host a", "host a b c", "cable a b")
   with_tool(() => {
     expect run_command("map --keep-going", input: input) == run_command("map", input: input)
+  })
+}
+
+test "with no switch, --keep-going puts the hosts on one hub" with scenarios {
+  input = """
+    host atm safe till
+    """
+  expected = """
+    certain  atm -- (hub 1)
+    certain  (hub 1) -- safe
+    certain  (hub 1) -- till
+
+    0 switches, 3 hosts and 1 hub, with 3 certain cables and 0 guesses.
+    """
+  with_tool(() => {
+    expect run_command("map --list --keep-going", input: "{input}\n")
+      == CommandResult { stdout: "{expected}\n" }
   })
 }
 
@@ -1339,6 +1406,47 @@ test "each checked device counts once toward --max-frames" with scenarios {
   })
 }
 
+test "two checks don't fit in one frame, even if the tables are right" with scenarios {
+  input = "table sw 1 atm\ntable sw 2 till\ncable sw 1 atm\ncable sw 2 till\n"
+  with_tool(() => {
+    expect run_command("map --max-frames 1 --check atm --check till", input: input)
+      == refused("--check needs 2 test frames, so raise --max-frames")
+  })
+}
+
+test "a check can use up the frame that would have kept a host on the map" with scenarios {
+  input = """
+    table sw 1 atm
+    table sw 2 till
+    cable sw 1 atm
+    cable sw 2 till
+    cable sw 3 spare
+    """
+  expected = """
+    Sent 1 test frame, from: till
+
+    certain  sw 1 -- atm
+    certain  sw 2 -- till
+
+    1 switch, 2 hosts and 0 hubs, with 2 certain cables and 0 guesses.
+    Left off the map: spare
+    """
+  with_tool(() => {
+    expect run_command(
+      "map --list --keep-going --max-frames 1 --check till --check till",
+      input: "{input}\n",
+    ) == CommandResult { stdout: "{expected}\n" }
+  })
+}
+
+test "a bad file is reported ahead of a bad check" with scenarios {
+  input = "switch a b\ncable a 1 b 1\ncable a 2 b 2\n"
+  with_tool(() => {
+    expect run_command("map --check nobody", input: input)
+      == refused("line 3: this cable is part of a loop")
+  })
+}
+
 const warning = "wiremap: the last line has no line break, so the file may be cut off\n"
 
 test "a map of a file that ends inside a line comes with a warning" with scenarios {
@@ -1364,6 +1472,26 @@ test "a conflict in a file that ends inside a line comes with a warning" with sc
     write_file("branch.txt", "table sw 1 till-1\r\ntable sw 2 till-1")
     expect run_command("map branch.txt")
       == CommandResult { exit_code: 1, stdout: "{expected}\n", stderr: warning }
+  })
+}
+
+test "a file that ends inside a comment gets the warning too" with scenarios {
+  input = """
+    table sw 1 atm
+    table sw 2 till
+    cable sw 1 atm
+    cable sw 3 till
+    # the end
+    """
+  expected = """
+    certain  sw 1 -- atm
+    certain  sw 2 -- till
+
+    1 switch, 2 hosts and 0 hubs, with 2 certain cables and 0 guesses.
+    """
+  with_tool(() => {
+    expect run_command("map --list --keep-going", input: input)
+      == CommandResult { stdout: "{expected}\n", stderr: warning }
   })
 }
 
