@@ -3,7 +3,6 @@
 //
 // Reads a branch's address tables, and prints how its switches are cabled.
 import cli
-import cores
 import io
 import system
 import ./branch { Branch }
@@ -12,12 +11,12 @@ import ./checks
 import ./conflict
 import ./evidence { Device }
 import ./generate { Recipe }
+import ./input
 import ./network { Deaf, Network, Simulator }
 import ./report { Report }
 import ./survey { Survey }
 import ./triage { GaveUp, Placement, Triage }
 import ./wiring { Wiring }
-import ./words { Draft }
 
 // Works out how a branch's switches are cabled, from their address tables.
 type Command =
@@ -62,64 +61,6 @@ fn print_with(exit: Exit, write: fn(fn([u8]) fails io.Error) fails io.Error) -> 
 }
 
 fn print(text: Str, exit: Exit) -> Exit { print_with(exit, add => add(text)) }
-
-const batch_size = 48 * 1024
-
-// Gives out a file in batches of whole lines, until its allowance of them is used up.
-type Batches {
-  input: io.Reader,
-  allowance: Int = 1,
-  has_ended: Bool = false,
-  ends_inside_a_line: Bool = false,
-}
-
-fn Batches.next(edit self) -> List<u8>? {
-  if @has_ended or @allowance == 0 { return none }
-  @allowance -= 1
-  var wanted = batch_size
-  while @input.fill(wanted) >= wanted {
-    if @input.buffered()[..wanted].find_last('\n') is some(last) {
-      batch = @input.buffered()[..last + 1].list()
-      @input.skip(last + 1)
-      return batch
-    }
-
-    wanted *= 2
-  }
-
-  @has_ended = true
-  rest = @input.buffered().list()
-  @ends_inside_a_line = rest.last() is some(byte) and byte != '\n'
-  rest
-}
-
-data Input { office: Branch, ends_inside_a_line: Bool }
-
-// Splits the batches on all cores. New words are numbered between spells of that, which grow longer
-// once few of the words are new.
-fn read_input(file: cli.FileOrDash?) -> Input {
-  var batches = Batches { input: io.reader_or_stdin(file?.path()) }
-  var splitter = branch.new_splitter()
-  splitter.begin(batches.next() else [])
-  var allowance = 4
-  while not batches.has_ended {
-    batches.allowance = allowance
-    (drafts, rest) = cores.fold_stream(
-      batches,
-      Batches.next,
-      :in_order,
-      List<Draft>(),
-      batch => splitter.draft(batch),
-      (edit drafts, take draft) => drafts.push(draft),
-    )
-
-    batches = rest
-    allowance = if drafts.last()?.has_many_new_words() == true { 4 } else { allowance * 16 }
-    for draft in take drafts { splitter.add(draft) }
-  }
-
-  Input { office: branch.from_words(splitter), ends_inside_a_line: batches.ends_inside_a_line }
-}
 
 // Without a simulated branch, there's nowhere to send frames.
 fn make_chart(
@@ -185,14 +126,17 @@ fn map_past_conflicts(
 }
 
 fn run_map(file: cli.FileOrDash?, options: MapOptions) -> Exit {
-  input = read_input(file) catch e { return report_error(:bad_input, "{e}") }
-  var office = take input.office
+  given = input.read_branch(io.reader_or_stdin(file?.path())) catch e {
+    return report_error(:bad_input, "{e}")
+  }
+
+  var office = take given.office
   checked = checks.find_devices(office, options.check, options.max_frames) catch refusal {
     return report_error(:bad_input, refusal.message())
   }
 
   // A run that's refused gets no warning, so this comes after the last refusal.
-  if input.ends_inside_a_line { io.print_error("wiremap: {cut_off}") }
+  if given.ends_inside_a_line { io.print_error("wiremap: {cut_off}") }
 
   if options.max_frames == 0 { office.real_wiring = none }
   real_wiring = office.real_wiring.take()

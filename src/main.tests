@@ -2,6 +2,7 @@
 import random
 import server/scenarios { CommandResult, run_command, start_command, write_file }
 import ./evidence { Entry }
+import ./input { batch_size }
 import ./model
 import ./plain/mapper as plain
 import ./readback
