@@ -79,20 +79,15 @@ fn MapOptions.style(self) -> report.Style {
 }
 
 fn run_triage(
-  office: Branch,
   take real_wiring: Wiring?,
   edit triage: Triage,
   checked: [Device],
   options: MapOptions,
 ) -> Placement {
-  by_name = report.name_key(office, _)
-  real = take real_wiring
-    else return with Network = Deaf {} { triage.run(0, options.max_retries, by_name) }
+  real = take real_wiring else return with Network = Deaf {} { triage.run(0, options.max_retries) }
 
   max_frames = options.max_frames else real.inventory.device_count
-  with Network = Simulator.new(real) {
-    triage.run(max_frames, options.max_retries, by_name, checked)
-  }
+  with Network = Simulator.new(real) { triage.run(max_frames, options.max_retries, checked) }
 }
 
 fn map_past_conflicts(
@@ -101,10 +96,8 @@ fn map_past_conflicts(
   checked: [Device],
   options: MapOptions,
 ) -> Exit {
-  var triage = Triage.new(office.tables)
-  outcome = some(run_triage(office, real_wiring, edit triage, checked, options)) catch GaveUp(_) {
-    none
-  }
+  var triage = Triage.new(office.tables, office.devices)
+  outcome = some(run_triage(real_wiring, edit triage, checked, options)) catch GaveUp(_) { none }
 
   opening =
     report.frames_sent(office, triage.senders) + report.findings_text(office, triage.findings)

@@ -2,6 +2,7 @@
 import ./branch { Branch }
 import ./chart { Chart }
 import ./evidence { Conflict, Device, Entry, Port }
+import ./name_order
 import ./triage { Finding }
 import ./wiring { Position }
 
@@ -18,7 +19,7 @@ pub type Report {
 // The cables go depth first, with each switch's in the order of its ports.
 pub fn Report.new(branch: Branch, chart: Chart) -> Report {
   map = chart.map
-  ranks = port_ranks(branch)
+  ranks = name_order.ranks(branch.ports)
   var rows = List<Position>(), is_last_child = List.filled(map.places.size, false)
   var hub_numbers = List.filled(map.places.size - map.inventory.device_count, u32(0))
   var pending: List<Position> = [0], children = List<u64>(), hub_count: u32 = 0
@@ -45,44 +46,6 @@ pub fn Report.new(branch: Branch, chart: Chart) -> Report {
   }
 
   Report { branch, chart, rows, is_last_child, hub_numbers }
-}
-
-// Returns each port's place in the printed order.
-fn port_ranks(branch: Branch) -> List<u32> {
-  keys = List.filled_by(branch.ports.size(), port => sort_key(branch.ports.text(u32(port))))
-  var ports = List.filled_by(keys.size, port => u32(port)), ranks = List.filled(keys.size, u32(0))
-  ports.sort_by(port => keys[port][..])
-  for rank, port in ports { ranks[port] = u32(rank) }
-  ranks
-}
-
-// These begin each part of a key, and are less than any byte of a name.
-const end_mark: u8 = 0
-const digits_mark: u8 = 1
-const text_mark: u8 = 2
-
-// Names go run by run, so that Fa0/9 is before Fa0/10, and that's before Gi0/1. A run is all
-// digits, or has none. The whole name breaks a tie, as between 01 and 1.
-fn sort_key(name: Str) -> List<u8> {
-  var key = List<u8>()
-  for run in name.bytes.chunks_by(byte => byte.is_digit()) {
-    if run[0].is_digit() {
-      // A number may be too long for any integer, but without its leading zeros, a longer one is
-      // larger.
-      digits = run[run.skip(0, "0")..]
-      key.push(digits_mark)
-      key.put_be32(u32(digits.size))
-      key.extend(digits)
-    } else {
-      // UTF-8 bytes sort as their characters' codes do.
-      key.push(text_mark)
-      key.extend(run)
-    }
-  }
-
-  key.push(end_mark)
-  key.extend(name)
-  key
 }
 
 // No device's name has a space, so none can clash with a hub's.
@@ -207,15 +170,7 @@ pub fn closing_lines(branch: Branch, left_off: [Device], moved: [Device]) -> Tex
 
 fn line_of_names(branch: Branch, title: Str, devices: [Device]) -> Text {
   if devices.is_empty() { return "" }
-  "{title}: {device_names(branch, in_name_order(branch, devices))}\n"
-}
-
-pub fn name_key(branch: Branch, device: Device) -> List<u8> {
-  sort_key(branch.devices.text(device))
-}
-
-fn in_name_order(branch: Branch, devices: [Device]) -> List<Device> {
-  devices.map(device => (name_key(branch, device), device)).sorted().map(((_, device)) => device)
+  "{title}: {device_names(branch, name_order.sorted(branch.devices, devices))}\n"
 }
 
 fn device_names(branch: Branch, devices: [Device]) -> Text {
@@ -243,8 +198,9 @@ pub fn findings_text(branch: Branch, findings: [Finding]) -> Text {
       branch.tables.has(entry) and finding.set_aside.has(entry.device)
     })
 
-    devices = in_name_order(branch, finding.set_aside)
-    (name_key(branch, devices[0]), "{entries}Set aside: {device_names(branch, devices)}\n\n")
+    devices = name_order.sorted(branch.devices, finding.set_aside)
+    key = name_order.sort_key(branch.devices.text(devices[0]))
+    (key, "{entries}Set aside: {device_names(branch, devices)}\n\n")
   })
 
   paragraphs.sorted().map(((_, text)) => text).join("")
@@ -253,7 +209,7 @@ pub fn findings_text(branch: Branch, findings: [Finding]) -> Text {
 // Writes the entries as they'd be in a branch file.
 fn entries_text(branch: Branch, conflict: Conflict, is_from_file: fn(Entry) -> Bool) -> Text {
   var text = "No tree of cables agrees with all of these entries:\n"
-  ranks = port_ranks(branch)
+  ranks = name_order.ranks(branch.ports)
   for entry in conflict.entries.sorted_by(entry => (entry.switch, ranks[entry.port])) {
     switch = branch.devices.text(entry.switch)
     port = branch.ports.text(entry.port)

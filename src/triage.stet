@@ -4,6 +4,8 @@ import ./chart { Chart, NoChart }
 import ./conflict
 import ./evidence { Conflict, Device, Inventory }
 import ./frames { Frames }
+import ./name_order
+import ./names { Names }
 import ./roster { Roster }
 import ./survey { Survey, broadcasters, can_all_be_sent }
 import ./suspects { Suspects }
@@ -19,6 +21,7 @@ pub data GaveUp {}
 
 pub type Triage {
   file: read Tables,
+  names: read Names,
   kept: Tables,  // The file's entries, but for those of the devices that were set aside.
   is_large: Bool,
   frames: Frames = Frames.new(),
@@ -39,18 +42,17 @@ pub type Triage {
 // of them would be slow, so once a frame has been heard, that's done a few switches at a time.
 const max_small_entries = 4096
 
-pub fn Triage.new(file: Tables) -> Triage {
+pub fn Triage.new(file: Tables, names: Names) -> Triage {
   Inventory { switch_count, device_count } = file.inventory
-  Triage { file, kept: file, is_large: switch_count * device_count > max_small_entries }
+  Triage { file, names, kept: file, is_large: switch_count * device_count > max_small_entries }
 }
 
 // The limit on frames is for the whole run, and the retries start afresh after each conflict.
-// Devices that were set aside, and that no doubt calls for, are asked last, in order of `sort_key`.
+// Devices that were set aside, and that no doubt calls for, are asked last, in order of name.
 pub fn Triage.run(
   edit self,
   max_frames: Size,
   max_retries: Size,
-  sort_key: pure fn(Device) -> List<u8>,
   checks: [Device] = [],
 ) -> Placement {
   claim if succeeds { result.chart.follows_from(result.tables, result.frames) }
@@ -82,7 +84,7 @@ pub fn Triage.run(
     match take @resume_survey(max_frames, max_retries, first_round) {
       :charted(found) => {
         // Dropping a device's entries may have hidden another conflict, which its frame will show.
-        first_round = @untested().sorted_by(sort_key)
+        first_round = name_order.sorted(@names, @untested())
         if first_round.is_empty() or @senders.size >= max_frames {
           return @place(found, max_retries)
         }

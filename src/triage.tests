@@ -1,6 +1,7 @@
 // Follows a run on a small branch, against the list of every tree. The entries that count are
 // worked out from the model's real tree, and not taken from the run. With `is_large`, the branch
 // is treated as a large one would be.
+import ./branch
 import ./evidence { Entry, Inventory }
 import ./model { Evidence, World }
 import ./network { Network, Simulator }
@@ -9,7 +10,8 @@ fn has_tree(world: World, entries: [Entry]) -> Bool {
   world.trees.any(tree => tree.agrees_with(entries))
 }
 
-fn by_number(device: Device) -> List<u8> { [u8(device)] }
+// A world has up to six devices, and these names sort as their numbers do.
+fn device_names() -> Names { branch.parse("host d0 d1 d2 d3 d4 d5").devices }
 
 fn are_distinct(devices: [Device]) -> Bool { Set.of(devices).size == devices.size }
 
@@ -67,11 +69,11 @@ test "each conflict is real, and the map follows from all that's left" (
   is_large: Bool,
 ) {
   world = model.random_world(seed, stale_count: 1 + Int(pick) % 8)
-  tables = world.evidence.tables()
+  (tables, names) = (world.evidence.tables(), device_names())
   for max_frames in [0, 1, 2, 3, 6] {
-    var triage = Triage { ..Triage.new(tables), is_large }
+    var triage = Triage { ..Triage.new(tables, names), is_large }
     found = with Network = Simulator.new(world.real_wiring()) {
-      triage.run(max_frames, max_retries: 10_000, sort_key: by_number)
+      triage.run(max_frames, max_retries: 10_000)
     }
 
     expect triage.senders.size <= max_frames and are_distinct(triage.senders)
@@ -90,12 +92,12 @@ test "a checked device is placed by its frame, and named if it moved" (
 ) {
   world = model.random_world(seed, stale_count: Int(pick) % 8)
   checks = world.random_devices(pick)
-  tables = world.evidence.tables()
+  (tables, names) = (world.evidence.tables(), device_names())
   stale = world.evidence.entries.filter(entry => world.real.exit(entry) != entry.port)
   for max_frames in [checks.size, 6] {
-    var triage = Triage { ..Triage.new(tables), is_large }
+    var triage = Triage { ..Triage.new(tables, names), is_large }
     found = with Network = Simulator.new(world.real_wiring()) {
-      triage.run(max_frames, max_retries: 10_000, sort_key: by_number, checks: checks)
+      triage.run(max_frames, max_retries: 10_000, checks: checks)
     }
 
     expect triage.senders.starts_with(checks)
@@ -113,6 +115,7 @@ test "with frames to spare, all that was set aside is where it really is" (
   seed: u32,
   is_large: Bool,
 ) {
+  names = device_names()
   for stale_count in 1..=4 {
     world = model.random_world(seed, stale_count)
 
@@ -124,9 +127,9 @@ test "with frames to spare, all that was set aside is where it really is" (
     }
 
     for tables in [world.evidence.tables(), Tables.of(world.evidence.inventory, entries)] {
-      var triage = Triage { ..Triage.new(tables), is_large }
+      var triage = Triage { ..Triage.new(tables, names), is_large }
       found = with Network = Simulator.new(world.real_wiring()) {
-        triage.run(max_frames: 6, max_retries: 10_000, sort_key: by_number)
+        triage.run(max_frames: 6, max_retries: 10_000)
       }
 
       real = entries_from(world, triage.findings.flat_map(finding => finding.set_aside))
