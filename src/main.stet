@@ -10,6 +10,7 @@ import ./chart { Chart }
 import ./checks
 import ./conflict
 import ./evidence { Device }
+import ./finding { Finding }
 import ./generate { Recipe }
 import ./input
 import ./network { Deaf, Network, Simulator }
@@ -143,8 +144,9 @@ fn run_map(file: cli.FileOrDash?, options: MapOptions) -> Exit {
       :contradictory(switches) => {
         entries =
           conflict.find(office.tables.inventory, survey.entries_of(switches), options.max_retries)
+        findings = [Finding.new(entries, office.tables)]
         print(
-          report.frames_sent(office, survey.senders) + report.conflict_text(office, entries),
+          report.frames_sent(office, survey.senders) + report.findings_text(office, findings),
           :conflict,
         )
       }

@@ -1,9 +1,9 @@
 // Writes what was found, for people to read.
 import ./branch { Branch }
 import ./chart { Chart }
-import ./evidence { Conflict, Device, Entry, Port }
+import ./evidence { Device, Port }
+import ./finding { Finding }
 import ./name_order
-import ./triage { Finding }
 import ./wiring { Position }
 
 pub type Style = drawing | list
@@ -186,20 +186,13 @@ fn device_names(branch: Branch, devices: [Device]) -> Text {
 const retries_ran_out =
   "The retries ran out, so some of these may not be needed. Try a higher --max-retries.\n"
 
-pub fn conflict_text(branch: Branch, conflict: Conflict) -> Text {
-  entries_text(branch, conflict, entry => branch.tables.has(entry))
-}
-
 // The conflicts are in order of the first name that each set aside.
 pub fn findings_text(branch: Branch, findings: [Finding]) -> Text {
   paragraphs = findings.map(finding => {
-    // If the file has an entry whose address this didn't set aside, it had been dropped already.
-    entries = entries_text(branch, finding.conflict, entry => {
-      branch.tables.has(entry) and finding.set_aside.has(entry.device)
-    })
-
+    entries = entries_text(branch, finding)
     devices = name_order.sorted(branch.devices, finding.set_aside)
-    key = name_order.sort_key(branch.devices.text(devices[0]))
+    first = devices.first() else return (List<u8>(), entries)
+    key = name_order.sort_key(branch.devices.text(first))
     (key, "{entries}Set aside: {device_names(branch, devices)}\n\n")
   })
 
@@ -207,13 +200,15 @@ pub fn findings_text(branch: Branch, findings: [Finding]) -> Text {
 }
 
 // Writes the entries as they'd be in a branch file.
-fn entries_text(branch: Branch, conflict: Conflict, is_from_file: fn(Entry) -> Bool) -> Text {
+fn entries_text(branch: Branch, finding: Finding) -> Text {
+  conflict = finding.conflict
+  from_file = Set.of(finding.from_file)
   var text = "No tree of cables agrees with all of these entries:\n"
   ranks = name_order.ranks(branch.ports)
   for entry in conflict.entries.sorted_by(entry => (entry.switch, ranks[entry.port])) {
     switch = branch.devices.text(entry.switch)
     port = branch.ports.text(entry.port)
-    origin = if is_from_file(entry) { "" } else { "  # learned from a test frame" }
+    origin = if from_file.has(entry) { "" } else { "  # learned from a test frame" }
     text.add("  table {switch} {port} {branch.devices.text(entry.device)}{origin}\n")
   }
 

@@ -1,6 +1,7 @@
 // Gives switches ports with all sorts of names, and reads their order back from what's printed.
 import random { Rng }
 import ./branch
+import ./evidence { Conflict }
 
 // Takes the first run off a name that isn't empty.
 fn take_run(edit name: List<Char>) -> List<Char> {
@@ -73,7 +74,8 @@ fn expect_printed_in_order(names: Set<Text>, edit rng: Rng) {
   expect drawn_ports(written.text(:drawing), "") == ports + ["?"]
   expect drawn_ports(written.text(:drawing), "│     ") == ports
 
-  conflict = conflict_text(office, Conflict { entries: office.tables.entries() })
+  finding = Finding.new(Conflict { entries: office.tables.entries() }, office.tables)
+  conflict = findings_text(office, [finding])
   expect listed_ports(conflict, "core") == ports
   ports.push("uplink")
   ports.sort_with((a, b) => comes_before(a, b))

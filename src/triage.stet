@@ -3,6 +3,7 @@
 import ./chart { Chart, NoChart }
 import ./conflict
 import ./evidence { Conflict, Device, Inventory }
+import ./finding { Finding }
 import ./frames { Frames }
 import ./name_order
 import ./names { Names }
@@ -10,8 +11,6 @@ import ./roster { Roster }
 import ./survey { Survey, broadcasters, can_all_be_sent }
 import ./suspects { Suspects }
 import ./tables { Tables }
-
-pub data Finding { conflict: Conflict, set_aside: List<Device> }
 
 // The branch without the hosts that were left off, and its map.
 pub data Placement { roster: Roster, tables: Tables, frames: Frames, chart: Chart }
@@ -130,10 +129,6 @@ fn Triage.resume_survey(
   attempt
 }
 
-fn Triage.is_set_aside(self, device: Device) -> Bool {
-  @findings.any(finding => finding.set_aside.has(device))
-}
-
 // Returns the devices that were set aside, and haven't been asked for a frame.
 fn Triage.untested(self) -> List<Device> {
   claim every finding in @findings {
@@ -159,14 +154,12 @@ fn Triage.clear(edit self, take suspects: Suspects, max_retries: Size) {
 
 // Records the conflict, and returns the addresses whose entries have to be dropped.
 fn Triage.set_aside(edit self, take found: Conflict) -> List<Device> {
-  // Once a device is set aside, its entries are all from its frame, even if the file had the same.
-  var addresses = List<Device>()
-  for entry in found.entries {
-    if @file.has(entry) and not @is_set_aside(entry.device) { addresses.push_unique(entry.device) }
-  }
-
+  var finding = Finding.new(found, @file, @findings), addresses = List<Device>()
+  for entry in finding.from_file { addresses.push_unique(entry.device) }
   if addresses.is_empty() { panic("the test frames conflict with each other") }
-  @findings.push(Finding { conflict: found, set_aside: addresses })
+
+  finding.set_aside = addresses
+  @findings.push(finding)
   addresses
 }
 

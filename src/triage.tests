@@ -27,10 +27,11 @@ fn expect_true_findings(world: World, findings: [Finding], heard: [Entry]) -> Li
   stale = kept.filter(entry => world.real.exit(entry) != entry.port)
   expect findings.size <= Set.of(stale.map(entry => entry.device)).size
   expect are_distinct(findings.flat_map(finding => finding.set_aside))
-  for Finding { conflict: Conflict { entries, .. }, set_aside } in findings {
+  for Finding { conflict: Conflict { entries, .. }, from_file, set_aside } in findings {
     expect entries.all(entry => kept.has(entry) or heard.has(entry))
     expect not has_tree(world, entries)
     expect entries.all(spared => has_tree(world, entries.filter(entry => entry != spared)))
+    expect from_file == entries.filter(entry => kept.has(entry))
     expect Set.of(set_aside)
       == Set.of(entries.filter(entry => kept.has(entry)).map(entry => entry.device))
     kept.retain(entry => not set_aside.has(entry.device))
