@@ -5,19 +5,11 @@
 import cli
 import io
 import system
-import ./branch { Branch }
-import ./chart { Chart }
 import ./checks
-import ./conflict
-import ./evidence { Device }
-import ./finding { Finding }
 import ./generate { Recipe }
 import ./input
-import ./network { Deaf, Network, Simulator }
-import ./report { Report }
-import ./survey { Survey }
-import ./triage { GaveUp, Placement, Triage }
-import ./wiring { Wiring }
+import ./mapper { Outcome, Request }
+import ./report
 
 // Works out how a branch's switches are cabled, from their address tables.
 type Command =
@@ -61,62 +53,9 @@ fn print_with(exit: Exit, write: fn(fn([u8]) fails io.Error) fails io.Error) -> 
   exit
 }
 
-fn print(text: Str, exit: Exit) -> Exit { print_with(exit, add => add(text)) }
-
-// Without a simulated branch, there's nowhere to send frames.
-fn make_chart(
-  take real_wiring: Wiring?,
-  edit survey: Survey,
-  checked: [Device],
-  options: MapOptions,
-) -> Chart {
-  max_frames = options.max_frames else survey.tables.inventory.device_count
-  real = take real_wiring else return Chart.new(survey.tables, options.max_retries)
-  with Network = Simulator.new(real) { survey.run(max_frames, options.max_retries, checked) }
-}
-
-fn MapOptions.style(self) -> report.Style {
-  if @list { :list } else { :drawing }
-}
-
-fn run_triage(
-  take real_wiring: Wiring?,
-  edit triage: Triage,
-  checked: [Device],
-  options: MapOptions,
-) -> Placement {
-  real = take real_wiring else return with Network = Deaf {} { triage.run(0, options.max_retries) }
-
-  max_frames = options.max_frames else real.inventory.device_count
-  with Network = Simulator.new(real) { triage.run(max_frames, options.max_retries, checked) }
-}
-
-fn map_past_conflicts(
-  office: Branch,
-  take real_wiring: Wiring?,
-  checked: [Device],
-  options: MapOptions,
-) -> Exit {
-  var triage = Triage.new(office.tables, office.devices)
-  outcome = some(run_triage(real_wiring, edit triage, checked, options)) catch GaveUp(_) { none }
-
-  opening =
-    report.frames_sent(office, triage.senders) + report.findings_text(office, triage.findings)
-  has_conflict = not triage.findings.is_empty()
-  found = take outcome else {
-    if has_conflict and print(opening, :conflict) is :lost_output { return :lost_output }
-    return report_error(:undecided, gave_up)
-  }
-
-  devices = office.devices.select(found.roster.placed)
-  placed = Branch { devices, ports: office.ports, tables: found.tables, real_wiring: none }
-  written = Report.new(placed, found.chart)
-  print_with(if has_conflict { :conflict } else { :done }, add => {
-    add(opening)
-    written.write_cables(options.style(), add)
-    add("\n{written.summary()}")
-    add(report.closing_lines(office, found.roster.left_off, triage.moved()))
-  })
+fn exit_for(outcome: Outcome) -> Exit {
+  if outcome.ending is :gave_up { return :undecided }
+  if outcome.findings.is_empty() { :done } else { :conflict }
 }
 
 fn run_map(file: cli.FileOrDash?, options: MapOptions) -> Exit {
@@ -132,41 +71,24 @@ fn run_map(file: cli.FileOrDash?, options: MapOptions) -> Exit {
   // A run that's refused gets no warning, so this comes after the last refusal.
   if given.ends_inside_a_line { io.print_error("wiremap: {cut_off}") }
 
-  if options.max_frames == 0 { office.real_wiring = none }
   real_wiring = office.real_wiring.take()
-  if options.keep_going {
-    return map_past_conflicts(office, real_wiring, checked, options)
-  }
-
-  var survey = Survey.new(office.tables)
-  found = make_chart(real_wiring, edit survey, checked, options) catch reason {
-    return match reason {
-      :contradictory(switches) => {
-        entries =
-          conflict.find(office.tables.inventory, survey.entries_of(switches), options.max_retries)
-        findings = [Finding.new(entries, office.tables)]
-        print(
-          report.frames_sent(office, survey.senders) + report.findings_text(office, findings),
-          :conflict,
-        )
-      }
-      :undecided => report_error(:undecided, gave_up)
-    }
-  }
-
-  written = Report.new(office, found)
-  print_with(:done, add => {
-    add(report.frames_sent(office, survey.senders))
-    written.write_cables(options.style(), add)
-    add("\n{written.summary()}")
+  outcome = mapper.run(office, real_wiring, Request {
+    checks: checked,
+    keep_going: options.keep_going,
+    max_frames: options.max_frames else office.tables.inventory.device_count,
+    max_retries: options.max_retries,
   })
+
+  style: report.Style = if options.list { :list } else { :drawing }
+  exit = print_with(exit_for(outcome), add => report.write(office, outcome, style, add))
+  if exit is :undecided { report_error(exit, gave_up) } else { exit }
 }
 
 fn main() -> u8 {
   command = cli.read<Command>("wiremap") catch e { return cli.report(e) }
   exit = match command {
     :map(file, options) => run_map(file, options)
-    :generate(recipe) => print(generate.branch_file(recipe), :done)
+    :generate(recipe) => print_with(:done, add => add(generate.branch_file(recipe)))
   }
 
   exit.code

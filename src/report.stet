@@ -3,13 +3,36 @@ import ./branch { Branch }
 import ./chart { Chart }
 import ./evidence { Device, Port }
 import ./finding { Finding }
+import ./mapper { Outcome }
 import ./name_order
+import ./names { Names }
 import ./wiring { Position }
 
 pub type Style = drawing | list
 
-pub type Report {
-  branch: read Branch,
+pub fn write<E>(branch: Branch, outcome: Outcome, style: Style, add: fn([u8]) fails E) {
+  // The frames alone aren't worth printing.
+  if outcome.ending is :gave_up and outcome.findings.is_empty() { return }
+  add(frames_sent(branch.devices, outcome.asked))
+  add(findings_text(branch, outcome.findings))
+  :mapped(chart, roster, moved) = outcome.ending else return
+
+  placed = if roster.left_off.is_empty() {
+    branch.devices
+  } else {
+    branch.devices.select(roster.placed)
+  }
+
+  report = Report.new(placed, branch.ports, chart)
+  report.write_cables(style, add)
+  add("\n{report.summary()}")
+  add(line_of_names(branch.devices, "Left off the map", roster.left_off))
+  add(line_of_names(branch.devices, "Test frames show that these have moved", moved))
+}
+
+type Report {
+  devices: read Names,  // Just those on the map.
+  ports: read Names,
   chart: read Chart,
   rows: List<Position>,       // The lower end of each cable, in the order that they're printed.
   is_last_child: List<Bool>,  // For each position.
@@ -17,9 +40,9 @@ pub type Report {
 }
 
 // The cables go depth first, with each switch's in the order of its ports.
-pub fn Report.new(branch: Branch, chart: Chart) -> Report {
+fn Report.new(devices: Names, ports: Names, chart: Chart) -> Report {
   map = chart.map
-  ranks = name_order.ranks(branch.ports)
+  ranks = name_order.ranks(ports)
   var rows = List<Position>(), is_last_child = List.filled(map.places.size, false)
   var hub_numbers = List.filled(map.places.size - map.inventory.device_count, u32(0))
   var pending: List<Position> = [0], children = List<u64>(), hub_count: u32 = 0
@@ -45,14 +68,14 @@ pub fn Report.new(branch: Branch, chart: Chart) -> Report {
     for child in reverse children { pending.push(u32.wrap(child)) }
   }
 
-  Report { branch, chart, rows, is_last_child, hub_numbers }
+  Report { devices, ports, chart, rows, is_last_child, hub_numbers }
 }
 
 // No device's name has a space, so none can clash with a hub's.
 inline fn Report.write_name(self, at: Position, edit out: List<u8>) {
   node = @chart.map.places[at].node
   device_count = @chart.map.inventory.device_count
-  if node < device_count { return @branch.devices.write(node, edit out) }
+  if node < device_count { return @devices.write(node, edit out) }
   out.extend("(hub ")
   out.extend_number(@hub_numbers[node - device_count], 10)
   out.push(')')
@@ -62,7 +85,7 @@ inline fn Report.write_name(self, at: Position, edit out: List<u8>) {
 inline fn Report.write_port(self, at: Position, port: Port?, edit out: List<u8>) {
   if not @chart.map.is_switch_at(at) { return }
   out.push(' ')
-  if port is some(known) { @branch.ports.write(known, edit out) } else { out.push('?') }
+  if port is some(known) { @ports.write(known, edit out) } else { out.push('?') }
 }
 
 inline fn Report.write_mark(self, at: Position, edit out: List<u8>) {
@@ -127,8 +150,8 @@ const rows_per_page = 512
 const pages_at_once = 8
 
 // Formats a few pages at a time, on all cores, so that the whole text is never in memory.
-pub fn Report.write_cables<E>(self, style: Style, add: fn([u8]) fails E) {
-  if style is :drawing { add("         {@branch.devices.text(0)}\n") }
+fn Report.write_cables<E>(self, style: Style, add: fn([u8]) fails E) {
+  if style is :drawing { add("         {@devices.text(0)}\n") }
   var pages = List.filled(pages_at_once, List<u8>())
   for rows in @rows.chunks(pages_at_once * rows_per_page) {
     count = rows.size.ceil_div(rows_per_page)
@@ -144,7 +167,7 @@ pub fn Report.write_cables<E>(self, style: Style, add: fn([u8]) fails E) {
   }
 }
 
-pub fn Report.summary(self) -> Text {
+fn Report.summary(self) -> Text {
   map = @chart.map
   switches = map.inventory.switch_count.with_noun("switch", "switches")
   hosts = (map.inventory.device_count - map.inventory.switch_count).with_noun("host", "hosts")
@@ -154,30 +177,25 @@ pub fn Report.summary(self) -> Text {
   guesses = (map.places.size - 1 - certain_count).with_noun("guess", "guesses")
   counts = "{switches}, {hosts} and {hubs}, with {certain} and {guesses}.\n"
   if @chart.next_senders.is_empty() { return counts }
-  "{counts}To settle more, send a broadcast from: {device_names(@branch, @chart.next_senders)}\n"
+  "{counts}To settle more, send a broadcast from: {device_names(@devices, @chart.next_senders)}\n"
 }
 
-pub fn frames_sent(branch: Branch, senders: [Device]) -> Text {
-  if senders.is_empty() { return "" }
-  frames = senders.size.with_noun("test frame", "test frames")
-  "Sent {frames}, from: {device_names(branch, senders)}\n\n"
+fn frames_sent(names: Names, asked: [Device]) -> Text {
+  if asked.is_empty() { return "" }
+  frames = asked.size.with_noun("test frame", "test frames")
+  "Sent {frames}, from: {device_names(names, asked)}\n\n"
 }
 
-pub fn closing_lines(branch: Branch, left_off: [Device], moved: [Device]) -> Text {
-  line_of_names(branch, "Left off the map", left_off)
-    + line_of_names(branch, "Test frames show that these have moved", moved)
-}
-
-fn line_of_names(branch: Branch, title: Str, devices: [Device]) -> Text {
+fn line_of_names(names: Names, title: Str, devices: [Device]) -> Text {
   if devices.is_empty() { return "" }
-  "{title}: {device_names(branch, name_order.sorted(branch.devices, devices))}\n"
+  "{title}: {device_names(names, name_order.sorted(names, devices))}\n"
 }
 
-fn device_names(branch: Branch, devices: [Device]) -> Text {
+fn device_names(names: Names, devices: [Device]) -> Text {
   var out = List<u8>()
   for index, device in devices {
     if index > 0 { out.push(' ') }
-    branch.devices.write(device, edit out)
+    names.write(device, edit out)
   }
 
   out.into_text() else panic("names are UTF-8")
@@ -187,13 +205,13 @@ const retries_ran_out =
   "The retries ran out, so some of these may not be needed. Try a higher --max-retries.\n"
 
 // The conflicts are in order of the first name that each set aside.
-pub fn findings_text(branch: Branch, findings: [Finding]) -> Text {
+fn findings_text(branch: Branch, findings: [Finding]) -> Text {
   paragraphs = findings.map(finding => {
     entries = entries_text(branch, finding)
     devices = name_order.sorted(branch.devices, finding.set_aside)
     first = devices.first() else return (List<u8>(), entries)
     key = name_order.sort_key(branch.devices.text(first))
-    (key, "{entries}Set aside: {device_names(branch, devices)}\n\n")
+    (key, "{entries}Set aside: {device_names(branch.devices, devices)}\n\n")
   })
 
   paragraphs.sorted().map(((_, text)) => text).join("")

@@ -66,7 +66,7 @@ fn expect_printed_in_order(names: Set<Text>, edit rng: Rng) {
   rng.shuffle(edit lines)
   office = branch.parse("switch core edge\n{lines.join("\n")}")
   chart = Chart.new(office.tables, max_retries: 100)
-  written = Report.new(office, chart)
+  written = Report.new(office.devices, office.ports, chart)
 
   ports.sort_with((a, b) => comes_before(a, b))
   expect listed_ports(written.text(:list), "core") == ports + ["?"]

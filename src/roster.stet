@@ -30,6 +30,10 @@ pub spec fn Roster.is_right_for(self, tables: Tables, frames: Frames) -> Bool {
   }
 }
 
+pub fn Roster.of_everyone(inventory: Inventory) -> Roster {
+  Roster { placed: List.filled_by(inventory.device_count, device => u32(device)), left_off: [] }
+}
+
 // With no switch there can be no entries, and nobody is left off.
 pub fn Roster.new(tables: Tables, frames: Frames) -> Roster {
   claim result.is_right_for(tables, frames)
