@@ -1,7 +1,8 @@
 import ./branch
-import ./chart { Chart, Verdict }
+import ./chart { Verdict }
 import ./model { Evidence, World }
 import ./network { Network, Simulator }
+import ./survey { chart_without_frames }
 
 fn passes(map: Wiring, is_certain: [Bool], tables: Tables, frames: Frames) -> Bool {
   Audit { map, is_certain, tables, frames }.passes()
@@ -39,7 +40,7 @@ test "cables that really are forced always pass" (seed: u32, pick: u8) {
 // Marks the map's guesses as certain, one at a time, and counts those that get through.
 fn false_marks_missed(text: Str) -> Int {
   tables = branch.parse(text).tables
-  chart = Chart.new(tables, max_retries: 100)
+  chart = chart_without_frames(tables, max_retries: 100)
   expect chart.is_certain[1..].has(false)
   var count = 0
   for at in 1..chart.is_certain.size {
@@ -59,14 +60,14 @@ test "a switch that hasn't seen a host next to it has no certain cable" {
 
 test "the cable between two switches that could be swapped isn't certain" {
   tables = branch.parse("table core up r\ntable core 1 a\ntable edge up r\ntable edge 1 a").tables
-  map = Chart.new(tables, max_retries: 100).map
+  map = chart_without_frames(tables, max_retries: 100).map
   marks = List.filled_by(map.places.size, at => map.is_switch_at(at))
   expect not passes(map, marks, tables, Frames.new())
 }
 
 test "a hub's cables aren't certain one at a time" {
   tables = branch.parse("table core 1 a b").tables
-  chart = Chart.new(tables, max_retries: 100)
+  chart = chart_without_frames(tables, max_retries: 100)
   var marks = copy chart.is_certain
   marks[each(1..4)] = false
   expect not passes(chart.map, marks, tables, Frames.new())

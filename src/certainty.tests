@@ -1,8 +1,9 @@
 import ./branch
 import ./chart { Chart }
 import ./model
+import ./survey { chart_without_frames }
 
-fn chart_of(tables: Tables) -> Chart { Chart.new(tables, max_retries: 10_000) }
+fn chart_of(tables: Tables) -> Chart { chart_without_frames(tables, max_retries: 10_000) }
 
 // Returns, for each cable, whether it's marked certain and whether every possible tree has it.
 fn marks_and_facts(seed: Int, stale_count: Int) -> List<(Bool, Bool)> {

@@ -6,7 +6,7 @@ import ./evidence { Device }
 import ./frames { Frames }
 import ./plan
 import ./rules
-import ./solver { Outcome, Retries }
+import ./solver { Outcome }
 import ./tables { Tables }
 import ./wiring { Wiring }
 
@@ -87,14 +87,4 @@ pub fn Chart.checked(
   if not marks.passes() { panic("a cable that was marked certain isn't forced") }
   proof audit.no_other_tree_agrees(marks)
   Chart { map, is_certain, next_senders }
-}
-
-// Maps a branch from its tables alone.
-pub fn Chart.new(tables: Tables, max_retries: Size) -> Chart {
-  claim if succeeds { result.follows_from(tables, Frames.new()) }
-
-  var retries = Retries { left: max_retries }
-  map = map_of(solver.solve(tables, edit retries))
-  verdict = Verdict.new(Knowledge.new(map, tables), has_heard_a_frame: false)
-  Chart.checked(map, verdict, tables, Frames.new())
 }

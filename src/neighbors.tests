@@ -1,9 +1,9 @@
 import ./branch
-import ./chart { Chart }
+import ./survey { chart_without_frames }
 
 fn pair_count(text: Str) -> Int {
   tables = branch.parse(text).tables
-  chart = Chart.new(tables, max_retries: 100) catch _ { return -1 }
+  chart = chart_without_frames(tables, max_retries: 100) catch _ { return -1 }
   count = tables.inventory.switch_count
   mutual_pairs(Skeleton.new(chart.map, tables), Matrix.new(count, count)).size
 }

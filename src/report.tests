@@ -2,6 +2,7 @@
 import random { Rng }
 import ./branch
 import ./evidence { Conflict }
+import ./survey { chart_without_frames }
 
 // Takes the first run off a name that isn't empty.
 fn take_run(edit name: List<Char>) -> List<Char> {
@@ -65,7 +66,7 @@ fn expect_printed_in_order(names: Set<Text>, edit rng: Rng) {
   lines.push("table edge uplink core\nhost lost")
   rng.shuffle(edit lines)
   office = branch.parse("switch core edge\n{lines.join("\n")}")
-  chart = Chart.new(office.tables, max_retries: 100)
+  chart = chart_without_frames(office.tables, max_retries: 100)
   written = Report.new(office.devices, office.ports, chart)
 
   ports.sort_with((a, b) => comes_before(a, b))

@@ -78,6 +78,9 @@ pub fn Survey.run(edit self, max_frames: Size, max_retries: Size, checks: [Devic
   claim @senders == old @senders + broadcasters()
   claim @frames.has_kept(old @frames)
 
+  // With a limit of 0, the chart follows from just what was known before.
+  claim if max_frames == 0 { identical(@frames, old @frames) }
+
   // The checks go out first and in order, even if the run ends in a conflict.
   claim if (old @senders).is_empty() and can_all_be_sent(checks, max_frames) {
     @senders.starts_with(checks)
@@ -270,6 +273,7 @@ fn Survey.test(edit self, senders: [Device]) {
   claim broadcasters() == senders
   claim @frames.has_kept(old @frames)
 
+  if senders.is_empty() { return }
   for sender in senders { Network.broadcast(sender) }
   @senders.extend(senders)
   @frames.collect(senders)

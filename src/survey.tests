@@ -6,6 +6,12 @@ import ./network { Deaf, Simulator }
 import ./samples
 import ./wiring { Turn, Wiring }
 
+// Maps a branch from its tables alone, as the mapper does if the file has no `cable` lines.
+pub fn chart_without_frames(tables: Tables, max_retries: Size) -> Chart {
+  var survey = Survey.new(tables)
+  with Network = Deaf {} { survey.run(0, max_retries) }
+}
+
 // Every entry that the switches of the model's real tree could learn.
 fn full_tables(world: model.World) -> Tables {
   var entries = List<Entry>()
