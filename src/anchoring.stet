@@ -3,6 +3,18 @@
 import ./evidence { Port }
 import ./frames { Frames }
 import ./tables { Census, Stance, Tables }
+import ./teaching
+
+// The tables have the file's entries and the frames' key ones, which imply all that was collected.
+pub data Anchored { tables: Tables, stances: List<Stance> }
+
+pub fn Anchored.new(file: Tables, census: Census, frames: Frames) -> Anchored {
+  proved require frames.any_heard()
+
+  var anchoring = Anchoring.new(file, census)
+  stances = anchoring.stances(frames)
+  Anchored { tables: file.plus(teaching.key_entries(frames, stances)), stances }
+}
 
 pub type Anchoring {
   tables: read Tables,
@@ -18,7 +30,7 @@ pub fn Anchoring.new(tables: Tables, census: Census) -> Anchoring {
 
 // The frames have to begin with those of any earlier call.
 pub fn Anchoring.stances(edit self, frames: Frames) -> List<Stance> {
-  require not frames.senders.is_empty()
+  proved require frames.any_heard()
 
   var is_stale = false
   for sender in frames.senders {

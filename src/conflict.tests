@@ -1,4 +1,5 @@
 import random
+import ./blame
 import ./branch
 import ./generate { Recipe }
 import ./model
@@ -67,7 +68,7 @@ test "among over 64 switches, a conflict rules out every tree and needs each ent
     real = office.real_wiring else panic("a generated branch has cables")
     _ = with Network = Simulator.new(real) {
       survey.run(max_frames, max_retries: 10_000) catch :contradictory(switches) {
-        entries = find(tables.inventory, survey.entries_of(switches), max_retries: 10_000).entries
+        entries = blame.find_conflict(tables, survey.frames, switches, max_retries: 10_000).entries
         expect entries.all(entry => tables.has(entry) or survey.frames.entries().has(entry))
         expect not model.has_tree(entries)
         expect entries.all(spared => model.has_tree(entries.filter(entry => entry != spared)))

@@ -23,6 +23,9 @@ pub type Frames {
 
 pub fn Frames.new() -> Frames { Frames {} }
 
+// Once a frame has been heard, every switch knows its sender, and no uplink has to be guessed.
+pub fn Frames.any_heard(self) -> Bool { not @senders.is_empty() }
+
 // All that the earlier frames showed is still here, unchanged.
 pub spec fn Frames.has_kept(self, earlier: Frames) -> Bool {
   @senders.starts_with(earlier.senders)

@@ -1,7 +1,7 @@
 // All of `wiremap map` between reading the file and printing.
+import ./blame
 import ./branch { Branch }
 import ./chart { Chart }
-import ./conflict
 import ./evidence { Device }
 import ./finding { Finding }
 import ./network { Deaf, Network, Simulator }
@@ -46,7 +46,7 @@ fn map_until_conflict(tables: Tables, request: Request) -> Outcome {
   chart = survey.run(request.max_frames, request.max_retries, request.checks) catch reason {
     :contradictory(switches) = reason
       else return Outcome { asked: survey.senders, ending: :gave_up }
-    found = conflict.find(tables.inventory, survey.entries_of(switches), request.max_retries)
+    found = blame.find_conflict(tables, survey.frames, switches, request.max_retries)
     findings = [Finding.new(found, tables)]
     return Outcome { asked: survey.senders, findings, ending: :stopped_at_conflict }
   }

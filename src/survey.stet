@@ -1,17 +1,16 @@
 // Maps a branch in rounds: deduce what's possible, send the frames that will teach the most, and
 // collect what the switches learned.
-import ./anchoring { Anchoring }
+import ./anchoring { Anchored, Anchoring }
+import ./blame
 import ./certainty { Knowledge }
 import ./chart { Chart, NoChart, Verdict }
 import ./digest { Digest, Excerpt, Scope }
-import ./evidence { Device, Entry }
+import ./evidence { Device }
 import ./frames { Frames }
 import ./layout { Layout }
 import ./network { Network }
 import ./solver { Retries }
-import ./suspects { Suspects }
 import ./tables { Census, Stance, Tables }
-import ./teaching
 import ./wiring { Wiring }
 
 // Entries are only ever added. If a frame shows that one was stale, the two are a conflict.
@@ -40,36 +39,6 @@ pub fn Survey.resume(tables: Tables, take frames: Frames, take senders: List<Dev
   Survey { tables, frames, senders }
 }
 
-// Returns all that these switches are known to have learned, in the order that it was collected.
-pub fn Survey.entries_of(self, switches: [Device]) -> List<Entry> {
-  is_wanted = Set.of(switches)
-  var entries = @tables.entries_of(switch => is_wanted.has(switch))
-  is_sender = Set.of(@frames.senders)
-  collected = Set.of(entries.filter(entry => is_sender.has(entry.device)))
-  for entry in @frames.entries_of(switch => is_wanted.has(switch)) {
-    if not collected.has(entry) { entries.push(entry) }
-  }
-
-  entries
-}
-
-// Narrows the switches that a run blamed down to a few. A frame has to have been heard.
-pub fn Survey.suspects(self, culprits: [Device]) -> Suspects {
-  var switches = culprits.list()
-  if switches.size > 1 {
-    census = Census.new(@tables) catch _ { panic("an impossible table is blamed by itself") }
-    Anchored { tables, stances } = @anchored(census)
-    switches = layout.narrow(tables, stances, switches)
-
-    // With the key entries alone, that took every switch on the way from one suspect to another.
-    switches = layout.narrow(Tables.of(@tables.inventory, @entries_of(switches)), stances, switches)
-  }
-
-  heard = @frames.entries_of(switch => switches.has(switch))
-  from_file = @tables.entries_of(switch => switches.has(switch))
-  Suspects.new(switches, heard, from_file)
-}
-
 // The devices in `checks` are asked first, whatever the tables say, unless they've been asked
 // before.
 pub fn Survey.run(edit self, max_frames: Size, max_retries: Size, checks: [Device] = []) -> Chart {
@@ -90,7 +59,7 @@ pub fn Survey.run(edit self, max_frames: Size, max_retries: Size, checks: [Devic
   census = Census.new(@tables) catch impossible {
     // The checks may have made an earlier switch's table impossible too.
     fail NoChart.contradictory(
-      if @frames.senders.is_empty() { [impossible.switch] } else { @find_culprits() }
+      if @frames.any_heard() { blame.find_culprits(@tables, @frames) } else { [impossible.switch] }
     )
   }
 
@@ -111,21 +80,21 @@ fn Survey.run_first_round(
   max_retries: Size,
 ) -> Progress {
   claim if succeeds and result is :finished(found) { found.follows_from(@tables, @frames) }
-  claim if succeeds and result is :digested(_, _) { not @frames.senders.is_empty() }
+  claim if succeeds and result is :digested(_, _) { @frames.any_heard() }
   claim @senders == old @senders + broadcasters()
 
   // One frame from the anchor makes guessing needless, so don't search while one can be sent.
   var first_map: Wiring? = none
-  if @frames.senders.is_empty() {
+  if not @frames.any_heard() {
     may_ask = @senders.size < max_frames
     first_map = @search(census, if may_ask { 0 } else { max_retries }) catch :undecided {
       if not may_ask { fail NoChart.undecided }
       if not @senders.has(census.anchor) { @test([census.anchor]) }
-      if @frames.senders.is_empty() { some(@search(census, max_retries)) } else { none }
+      if not @frames.any_heard() { some(@search(census, max_retries)) } else { none }
     }
   }
 
-  anchored = if first_map is none { some(@anchored(census)) } else { none }
+  anchored = if first_map is none { some(Anchored.new(@tables, census, @frames)) } else { none }
   tables = anchored?.tables else @tables
   map = take first_map else {
     stances = anchored?.stances else panic("a frame was heard")
@@ -133,7 +102,7 @@ fn Survey.run_first_round(
   }
 
   knowledge = Knowledge.new(map, tables)
-  verdict = Verdict.new(knowledge, not @frames.senders.is_empty())
+  verdict = Verdict.new(knowledge, @frames.any_heard())
   senders = @not_yet_asked(verdict.next_senders, max_frames)
   if senders.is_empty() {
     return :finished(Chart.checked(map, verdict, @tables, @frames))
@@ -141,21 +110,11 @@ fn Survey.run_first_round(
 
   var digest = Digest.new(knowledge, verdict.doubts)
   scope = @test_and_digest(senders, verdict, edit digest)
-  if @frames.senders.is_empty() {
+  if not @frames.any_heard() {
     return :finished(Chart.checked(map, verdict, @tables, @frames))
   }
 
   :digested(digest, scope)
-}
-
-// The tables have the file's entries and the frames' key ones, which imply all that was collected.
-data Anchored { tables: Tables, stances: List<Stance> }
-
-// A frame has to have been heard.
-fn Survey.anchored(self, census: Census) -> Anchored {
-  var anchoring = Anchoring.new(@tables, census)
-  stances = anchoring.stances(@frames)
-  Anchored { tables: @tables.plus(teaching.key_entries(@frames, stances)), stances }
 }
 
 fn Survey.search(self, census: Census, max_retries: Size) -> Wiring {
@@ -171,7 +130,7 @@ fn Survey.run_later_rounds(
   census: Census,
   max_frames: Size,
 ) -> Chart {
-  proved require not @frames.senders.is_empty()
+  proved require @frames.any_heard()
   claim @senders == old @senders + broadcasters()
 
   var next_scope = first_scope, anchoring = Anchoring.new(@tables, census)
@@ -239,6 +198,8 @@ fn Survey.test_and_digest(
 }
 
 fn Survey.lay_out_excerpt(self, excerpt: Excerpt, edit anchoring: Anchoring) -> Wiring {
+  proved require @frames.any_heard()
+
   every_stance = anchoring.stances(@frames)
   stances =
     excerpt.devices[..excerpt.tables.inventory.switch_count].map(switch => every_stance[switch])
@@ -247,24 +208,11 @@ fn Survey.lay_out_excerpt(self, excerpt: Excerpt, edit anchoring: Anchoring) -> 
 
 // The tables have to imply all that was collected about their devices.
 fn Survey.lay_out(self, tables: Tables, stances: [Stance], order: [Device]) -> Wiring {
+  proved require @frames.any_heard()
+
   Layout.new(tables, stances, order).wiring() catch _ {
-    fail NoChart.contradictory(@find_culprits())
+    fail NoChart.contradictory(blame.find_culprits(@tables, @frames))
   }
-}
-
-// Returns the switches that the solver would blame, given every entry. A digest won't do for that,
-// since what it derives from a stale entry may be false. A frame has to have been heard.
-fn Survey.find_culprits(self) -> List<Device> {
-  clash = @frames.contradicted(@tables).first()?.switch
-  census = Census.new(@tables) catch impossible {
-    return [min(impossible.switch, clash else impossible.switch)]
-  }
-
-  if clash is some(switch) { return [switch] }
-  Anchored { tables, stances } = @anchored(census)
-  order = layout.likely_order(stances, tables.inventory.switches())
-  _ = Layout.new(tables, stances, order) catch stuck { return stuck.switches }
-  panic("entries that imply a contradiction are contradictory")
 }
 
 fn Survey.test(edit self, senders: [Device]) {

@@ -1,9 +1,8 @@
-import random
 import ./branch
+import ./evidence { Entry }
 import ./generate { Recipe }
 import ./model
 import ./network { Deaf, Simulator }
-import ./samples
 import ./wiring { Turn, Wiring }
 
 // Maps a branch from its tables alone, as the mapper does if the file has no `cable` lines.
@@ -78,7 +77,8 @@ test "a stale entry is kept, so it's either on the map or in a conflict" (seed: 
     tables = world.evidence.tables()
     var survey = Survey.new(tables)
     chart = survey.run(max_frames: 100, max_retries: 0) catch :contradictory(switches) {
-      expect not world.trees.any(tree => tree.agrees_with(survey.entries_of(switches)))
+      blamed = blame.entries_of(tables, survey.frames, switches)
+      expect not world.trees.any(tree => tree.agrees_with(blamed))
       return
     }
 
@@ -109,7 +109,8 @@ test "a checked device is where it really is, or there's a conflict" (seed: u32,
     var survey = Survey.new(tables)
     chart = with Network = Simulator.new(world.real_wiring()) {
       some(survey.run(max_frames, max_retries: 0, checks: checks)) catch :contradictory(switches) {
-        expect not world.trees.any(tree => tree.agrees_with(survey.entries_of(switches)))
+        blamed = blame.entries_of(tables, survey.frames, switches)
+        expect not world.trees.any(tree => tree.agrees_with(blamed))
         none
       }
     }
@@ -201,38 +202,5 @@ test "however thin the tables, a round leaves only a few entries for each device
     // A frame gives each of the 100 switches an entry.
     :digested(digest, _) = progress else continue
     expect digest.excerpt(:whole).tables.entries().size <= 15 * 2600
-  }
-}
-
-// Puts switch 0 in every other table, so that it's the anchor. Some have it on a wrong port.
-fn with_stale_anchor(tables: Tables, real: Wiring, edit rng: random.Rng) -> Tables {
-  entries = real.inventory.switches()[1..].filter_map(switch => {
-    place = if rng.below(4) == 0 { rng.below(real.inventory.device_count) } else { 0 }
-    Entry { switch, port: try real.ports_toward(u32(place))[switch], device: 0 }
-  })
-
-  tables.without([0]).plus(entries)
-}
-
-fn expect_the_solvers_culprits(tables: Tables, real: Wiring, edit rng: random.Rng) {
-  var survey = Survey.new(tables), simulator = Simulator.new(real)
-  var devices = List.filled_by(real.inventory.device_count, device => u32(device))
-  rng.shuffle(edit devices)
-  for round in devices.first_items(24).chunks(1 + rng.below(8)) {
-    with Network = edit simulator { survey.test(round) }
-    var retries = Retries { left: 0 }
-    if solver.solve(tables.plus(survey.frames.entries()), edit retries)
-        is :contradictory(switches) {
-      expect survey.find_culprits() == switches
-    }
-  }
-}
-
-test "the culprits are those that the solver blames, given every entry" (seed: u32, pick: u8) {
-  office = branch.parse(samples.branch_file(seed, max_switches: 30, moved_count: Int(pick) % 4))
-  real = office.real_wiring else return
-  var rng = random.new(pick)
-  for tables in [office.tables, with_stale_anchor(office.tables, real, edit rng)] {
-    expect_the_solvers_culprits(tables, real, edit rng)
   }
 }

@@ -1,7 +1,7 @@
 // Goes on past conflicts. A conflict can't show which of its entries is stale, so it sets aside
 // every device that may be to blame, and the survey is resumed without the file's entries for them.
+import ./blame
 import ./chart { Chart, NoChart }
-import ./conflict
 import ./evidence { Conflict, Device, Inventory }
 import ./finding { Finding }
 import ./frames { Frames }
@@ -117,10 +117,10 @@ fn Triage.resume_survey(
   var survey = Survey.resume(@kept, @frames, @senders)
   attempt = Attempt.charted(survey.run(max_frames, max_retries, checks)) catch reason {
     match reason {
-      :contradictory(switches) if @is_large and not survey.frames.senders.is_empty() =>
-        :suspected(survey.suspects(switches))
+      :contradictory(switches) if @is_large and survey.frames.any_heard() =>
+        :suspected(blame.find_suspects(@kept, survey.frames, switches))
       :contradictory(switches) =>
-        :conflicting(conflict.find(@kept.inventory, survey.entries_of(switches), max_retries))
+        :conflicting(blame.find_conflict(@kept, survey.frames, switches, max_retries))
       :undecided => :undecided
     }
   }
