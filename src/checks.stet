@@ -2,7 +2,7 @@
 import ./branch { Branch }
 import ./evidence { Device }
 import ./names { Names }
-import ./survey { can_all_be_sent }
+import ./tester { can_all_be_sent }
 
 pub type Refusal = unknown_name(Text) | no_cables | too_few_frames(needed: Size)
 

@@ -4,7 +4,8 @@ import ./branch
 import ./generate { Recipe }
 import ./model
 import ./network { Network, Simulator }
-import ./survey { Survey }
+import ./survey
+import ./tester { Tester }
 
 fn conflict_in(tables: Tables, max_retries: Size) -> Conflict {
   var retries = Retries { left: 10_000 }
@@ -64,12 +65,17 @@ test "among over 64 switches, a conflict rules out every tree and needs each ent
   office = branch.parse(generate.branch_file(recipe))
   tables = with_stale_entries(office.tables, edit rng)
   for max_frames in [0, 1, tables.inventory.device_count] {
-    var survey = Survey.new(tables)
+    var tester = Tester.new()
     real = office.real_wiring else panic("a generated branch has cables")
     _ = with Network = Simulator.new(real) {
-      survey.run(max_frames, max_retries: 10_000) catch :contradictory(switches) {
-        entries = blame.find_conflict(tables, survey.frames, switches, max_retries: 10_000).entries
-        expect entries.all(entry => tables.has(entry) or survey.frames.entries().has(entry))
+      survey.run(
+        tables,
+        edit tester,
+        max_frames,
+        max_retries: 10_000,
+      ) catch :contradictory(switches) {
+        entries = blame.find_conflict(tables, tester.frames, switches, max_retries: 10_000).entries
+        expect entries.all(entry => tables.has(entry) or tester.frames.entries().has(entry))
         expect not model.has_tree(entries)
         expect entries.all(spared => model.has_tree(entries.filter(entry => entry != spared)))
         continue

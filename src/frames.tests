@@ -2,7 +2,8 @@ import ./branch
 import ./model
 import ./network { Simulator }
 import ./samples
-import ./survey { Survey }
+import ./survey
+import ./tester { Tester }
 
 test "frames agree with just the trees that explain all their entries" (seed: u32, picks: [u8; 3]) {
   world = model.random_world(seed)
@@ -27,15 +28,25 @@ test "frames agree with just the trees that explain all their entries" (seed: u3
 test "no round is sent once every cable is certain" (seed: u32) {
   office = branch.parse(samples.branch_file(seed, max_switches: 12))
   real = office.real_wiring else return
-  var whole = Survey.new(office.tables)
+  var whole = Tester.new()
   _ = with Network = Simulator.new(real) {
-    whole.run(max_frames: 1000, max_retries: 10_000) catch :contradictory(_) { return }
+    survey.run(
+      office.tables,
+      edit whole,
+      max_frames: 1000,
+      max_retries: 10_000,
+    ) catch :contradictory(_) {
+      return
+    }
   }
 
   // A survey that is stopped after any round but the last has to be left with a guess.
-  for max_frames in whole.frames.round_ends.filter(end => end < whole.senders.size) {
-    var survey = Survey.new(office.tables)
-    chart = with Network = Simulator.new(real) { survey.run(max_frames, max_retries: 10_000) }
+  for max_frames in whole.frames.round_ends.filter(end => end < whole.asked.size) {
+    var tester = Tester.new()
+    chart = with Network = Simulator.new(real) {
+      survey.run(office.tables, edit tester, max_frames, max_retries: 10_000)
+    }
+
     expect chart.is_certain[1..].has(false)
   }
 }

@@ -1,7 +1,8 @@
 import ./branch
 import ./model
 import ./network { Network, Simulator }
-import ./survey { Survey }
+import ./survey
+import ./tester { Tester }
 
 fn recipe_of(seed: u32, switches: u8, hosts: u8, kept: u8) -> Recipe {
   Recipe {
@@ -33,11 +34,11 @@ test "a survey finds the real cables, and any that it calls certain on the way i
   real = office.real_wiring else return
   real_segments = Set.of(List.filled_by(real.places.size - 1, at => model.segment_at(real, at + 1)))
   with Network = Simulator.new(real) {
-    var survey = Survey.new(office.tables)
+    var tester = Tester.new()
     for limit in [1 + Int(max_frames) % 40, 1000] {
-      chart = survey.run(limit, max_retries: 0)
+      chart = survey.run(office.tables, edit tester, limit, max_retries: 0)
       for at in 1..chart.map.places.size {
-        expect chart.is_certain[at] or survey.senders.size == limit
+        expect chart.is_certain[at] or tester.asked.size == limit
         expect real_segments.has(model.segment_at(chart.map, at)) or not chart.is_certain[at]
       }
     }
@@ -57,8 +58,8 @@ test "few frames are sent, beyond those from hosts that no other frame could set
   })
 
   with Network = Simulator.new(real) {
-    var survey = Survey.new(office.tables)
-    _ = survey.run(max_frames: 1000, max_retries: 0)
-    expect unavoidable <= survey.senders.size <= unavoidable + 10
+    var tester = Tester.new()
+    _ = survey.run(office.tables, edit tester, max_frames: 1000, max_retries: 0)
+    expect unavoidable <= tester.asked.size <= unavoidable + 10
   }
 }

@@ -6,8 +6,9 @@ import ./evidence { Device }
 import ./finding { Finding }
 import ./network { Deaf, Network, Simulator }
 import ./roster { Roster }
-import ./survey { Survey }
+import ./survey
 import ./tables { Tables }
+import ./tester { Tester }
 import ./triage { GaveUp, Triage }
 import ./wiring { Wiring }
 
@@ -42,25 +43,30 @@ fn investigate(office: Branch, request: Request) -> Outcome {
 }
 
 fn map_until_conflict(tables: Tables, request: Request) -> Outcome {
-  var survey = Survey.new(tables)
-  chart = survey.run(request.max_frames, request.max_retries, request.checks) catch reason {
-    :contradictory(switches) = reason
-      else return Outcome { asked: survey.senders, ending: :gave_up }
-    found = blame.find_conflict(tables, survey.frames, switches, request.max_retries)
+  var tester = Tester.new()
+  chart = survey.run(
+    tables,
+    edit tester,
+    request.max_frames,
+    request.max_retries,
+    request.checks,
+  ) catch reason {
+    :contradictory(switches) = reason else return Outcome { asked: tester.asked, ending: :gave_up }
+    found = blame.find_conflict(tables, tester.frames, switches, request.max_retries)
     findings = [Finding.new(found, tables)]
-    return Outcome { asked: survey.senders, findings, ending: :stopped_at_conflict }
+    return Outcome { asked: tester.asked, findings, ending: :stopped_at_conflict }
   }
 
   ending = Ending.mapped(chart, Roster.of_everyone(tables.inventory), moved: [])
-  Outcome { asked: survey.senders, ending }
+  Outcome { asked: tester.asked, ending }
 }
 
 fn map_past_conflicts(office: Branch, request: Request) -> Outcome {
   var triage = Triage.new(office.tables, office.devices)
   found = triage.run(request.max_frames, request.max_retries, request.checks) catch GaveUp(_) {
-    return Outcome { asked: triage.senders, findings: triage.findings, ending: :gave_up }
+    return Outcome { asked: triage.tester.asked, findings: triage.findings, ending: :gave_up }
   }
 
   ending = Ending.mapped(found.chart, found.roster, triage.moved())
-  Outcome { asked: triage.senders, findings: triage.findings, ending }
+  Outcome { asked: triage.tester.asked, findings: triage.findings, ending }
 }

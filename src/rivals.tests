@@ -8,8 +8,9 @@ import ./generate { Recipe }
 import ./network { Network, Simulator }
 import ./samples
 import ./solver { Retries }
-import ./survey { Survey }
+import ./survey
 import ./tables { Tables }
+import ./tester { Tester }
 import ./wiring { Position, Wiring }
 
 fn attached_to(map: Wiring, at: Position) -> List<Position> {
@@ -73,14 +74,21 @@ fn for_some_limits(office: Branch, check: fn(Chart, Tables)) {
   var limits: List<Size?> = [none]
   while limits.pop() is some(limit) {
     max_frames = limit else office.tables.inventory.device_count
-    var survey = Survey.new(office.tables)
+    var tester = Tester.new()
     real = office.real_wiring else return
     chart = with Network = Simulator.new(real) {
-      survey.run(max_frames, max_retries: 10_000) catch :contradictory(_) { return }
+      survey.run(
+        office.tables,
+        edit tester,
+        max_frames,
+        max_retries: 10_000,
+      ) catch :contradictory(_) {
+        return
+      }
     }
 
-    check(chart, office.tables.plus(survey.frames.entries()))
-    needed = survey.senders.size
+    check(chart, office.tables.plus(tester.frames.entries()))
+    needed = tester.asked.size
     if limit is none { limits = [0, needed / 2, max(needed - 2, 0)] }
   }
 }

@@ -2,13 +2,13 @@ import ./branch
 import ./evidence { Entry }
 import ./generate { Recipe }
 import ./model
-import ./network { Deaf, Simulator }
+import ./network { Deaf, Network, Simulator }
 import ./wiring { Turn, Wiring }
 
 // Maps a branch from its tables alone, as the mapper does if the file has no `cable` lines.
 pub fn chart_without_frames(tables: Tables, max_retries: Size) -> Chart {
-  var survey = Survey.new(tables)
-  with Network = Deaf {} { survey.run(0, max_retries) }
+  var tester = Tester.new()
+  with Network = Deaf {} { run(tables, edit tester, 0, max_retries) }
 }
 
 // Every entry that the switches of the model's real tree could learn.
@@ -33,11 +33,11 @@ test "with enough frames, the map is the real wiring and all of it is certain" (
   real = world.real_wiring()
   with Network = Simulator.new(real) {
     tables = world.evidence.tables()
-    var survey = Survey.new(tables)
-    chart = survey.run(max_frames: 100, max_retries: 0)
+    var tester = Tester.new()
+    chart = run(tables, edit tester, max_frames: 100, max_retries: 0)
     expect is_real(chart.map, world) and not chart.is_certain[1..].has(false)
-    expect Network.broadcast.calls.map(call => call.args.sender) == survey.senders
-    expect Set.of(survey.senders).size == survey.senders.size
+    expect Network.broadcast.calls.map(call => call.args.sender) == tester.asked
+    expect Set.of(tester.asked).size == tester.asked.size
   }
 }
 
@@ -47,12 +47,12 @@ test "the limit on frames is kept, and what's certain by then is real" (seed: u3
   real = world.real_wiring()
   with Network = Simulator.new(real) {
     tables = world.evidence.tables()
-    var survey = Survey.new(tables)
-    chart = survey.run(max_frames, max_retries: 10_000)
+    var tester = Tester.new()
+    chart = run(tables, edit tester, max_frames, max_retries: 10_000)
     expect Network.broadcast.calls.size <= max_frames
-    expect chart.map.agrees_with(tables.plus(survey.frames.entries()))
+    expect chart.map.agrees_with(tables.plus(tester.frames.entries()))
     if chart.is_certain[1..].has(false) {
-      expect survey.senders.size == max_frames and not chart.next_senders.is_empty()
+      expect tester.asked.size == max_frames and not chart.next_senders.is_empty()
     } else {
       expect is_real(chart.map, world) and chart.next_senders.is_empty()
     }
@@ -64,8 +64,8 @@ test "full tables need no frames" (seed: u32) {
   real = world.real_wiring()
   with Network = Simulator.new(real) {
     tables = full_tables(world)
-    var survey = Survey.new(tables)
-    expect is_real(survey.run(max_frames: 100, max_retries: 0).map, world)
+    var tester = Tester.new()
+    expect is_real(run(tables, edit tester, max_frames: 100, max_retries: 0).map, world)
     expect Network.broadcast never called
   }
 }
@@ -75,14 +75,19 @@ test "a stale entry is kept, so it's either on the map or in a conflict" (seed: 
   real = world.real_wiring()
   with Network = Simulator.new(real) {
     tables = world.evidence.tables()
-    var survey = Survey.new(tables)
-    chart = survey.run(max_frames: 100, max_retries: 0) catch :contradictory(switches) {
-      blamed = blame.entries_of(tables, survey.frames, switches)
+    var tester = Tester.new()
+    chart = run(
+      tables,
+      edit tester,
+      max_frames: 100,
+      max_retries: 0,
+    ) catch :contradictory(switches) {
+      blamed = blame.entries_of(tables, tester.frames, switches)
       expect not world.trees.any(tree => tree.agrees_with(blamed))
       return
     }
 
-    expect chart.map.agrees_with(tables.plus(survey.frames.entries()))
+    expect chart.map.agrees_with(tables.plus(tester.frames.entries()))
   }
 }
 
@@ -90,12 +95,12 @@ test "with no stale entry, checks go first and cause no conflict" (seed: u32, pi
   world = model.random_world(seed)
   checks = world.random_devices(pick)
   for tables in [world.evidence.tables(), full_tables(world)] {
-    var survey = Survey.new(tables)
+    var tester = Tester.new()
     chart = with Network = Simulator.new(world.real_wiring()) {
-      survey.run(max_frames: 100, max_retries: 0, checks: checks)
+      run(tables, edit tester, max_frames: 100, max_retries: 0, checks: checks)
     }
 
-    expect survey.senders.starts_with(checks)
+    expect tester.asked.starts_with(checks)
     expect is_real(chart.map, world) and not chart.is_certain[1..].has(false)
   }
 }
@@ -106,16 +111,18 @@ test "a checked device is where it really is, or there's a conflict" (seed: u32,
   tables = world.evidence.tables()
   heard = full_tables(world).entries().filter(entry => checks.has(entry.device))
   for max_frames in [checks.size, 100] {
-    var survey = Survey.new(tables)
+    var tester = Tester.new()
     chart = with Network = Simulator.new(world.real_wiring()) {
-      some(survey.run(max_frames, max_retries: 0, checks: checks)) catch :contradictory(switches) {
-        blamed = blame.entries_of(tables, survey.frames, switches)
+      some(
+        run(tables, edit tester, max_frames, max_retries: 0, checks: checks)
+      ) catch :contradictory(switches) {
+        blamed = blame.entries_of(tables, tester.frames, switches)
         expect not world.trees.any(tree => tree.agrees_with(blamed))
         none
       }
     }
 
-    expect survey.senders.starts_with(checks)
+    expect tester.asked.starts_with(checks)
     if chart is some(found) { expect found.map.agrees_with(tables.plus(heard)) }
   }
 }
@@ -143,15 +150,17 @@ Lossy is Network {
 fn expect_only_forced_marks(world: model.World, is_lost: [Bool]) {
   tables = world.evidence.tables()
   for max_frames in 1..=tables.inventory.device_count {
-    var survey = Survey.new(tables)
+    var tester = Tester.new()
     lossy = Lossy { simulator: Simulator.new(world.real_wiring()), is_lost: is_lost.list() }
     chart = with Network = take lossy {
-      some(survey.run(max_frames, max_retries: 10_000)) catch :contradictory(_) { none }
+      some(run(tables, edit tester, max_frames, max_retries: 10_000)) catch :contradictory(_) {
+        none
+      }
     }
 
-    heard = full_tables(world).entries().filter(entry => {
-      survey.senders.has(entry.device) and not is_lost[entry.device]
-    })
+    heard = full_tables(world)
+      .entries()
+      .filter(entry => { tester.asked.has(entry.device) and not is_lost[entry.device] })
 
     known = model.Evidence { ..world.evidence, entries: world.evidence.entries + heard }
     expect (chart is not none) == world.trees.any(tree => tree.agrees_with(known.entries))
@@ -160,7 +169,7 @@ fn expect_only_forced_marks(world: model.World, is_lost: [Bool]) {
       expect is_forced or not found.is_certain[at]
     }
 
-    if survey.senders.size < max_frames { return }
+    if tester.asked.size < max_frames { return }
   }
 }
 
@@ -177,16 +186,9 @@ test "a frame that's lost makes no cable certain" (seed: u32, is_lost: [Bool; 6]
 
 test "if the switches learn nothing, nobody is asked twice" (seed: u32) with Network = Deaf {} {
   tables = model.random_world(seed).evidence.tables()
-  var survey = Survey.new(tables)
-  _ = survey.run(max_frames: 100, max_retries: 10_000)
-  expect Set.of(survey.senders).size == Network.broadcast.calls.size
-}
-
-test "a device that's wanted twice is asked once" with Network = Deaf {} {
-  tables = model.random_world(1).evidence.tables()
-  var survey = Survey.new(tables)
-  survey.test([2])
-  expect survey.not_yet_asked([1, 2, 1, 0, 3], max_frames: 3) == [1, 0]
+  var tester = Tester.new()
+  _ = run(tables, edit tester, max_frames: 100, max_retries: 10_000)
+  expect Set.of(tester.asked).size == Network.broadcast.calls.size
 }
 
 test "however thin the tables, a round leaves only a few entries for each device" (seed: u32) {
@@ -194,10 +196,10 @@ test "however thin the tables, a round leaves only a few entries for each device
     recipe = Recipe { switches: 100, hosts: 2500, kept_percent, seed }
     office = branch.parse(generate.branch_file(recipe))
     real = office.real_wiring else panic("a generated branch has cables")
-    var survey = Survey.new(office.tables)
-    progress = with Network = Simulator.new(real) {
-      survey.run_first_round(Census.new(office.tables), max_frames: 2600, max_retries: 0)
-    }
+    var tester = Tester.new()
+    census = Census.new(office.tables)
+    survey = Survey { tables: office.tables, census, max_frames: 2600, max_retries: 0 }
+    progress = with Network = Simulator.new(real) { survey.run_first_round(edit tester) }
 
     // A frame gives each of the 100 switches an entry.
     :digested(digest, _) = progress else continue

@@ -8,9 +8,10 @@ import ./frames { Frames }
 import ./name_order
 import ./names { Names }
 import ./roster { Roster }
-import ./survey { Survey, broadcasters, can_all_be_sent }
+import ./survey
 import ./suspects { Suspects }
 import ./tables { Tables }
+import ./tester { Tester, broadcasters, can_all_be_sent }
 
 // The branch without the hosts that were left off, and its map.
 pub data Placement { roster: Roster, tables: Tables, frames: Frames, chart: Chart }
@@ -23,13 +24,9 @@ pub type Triage {
   names: read Names,
   kept: Tables,  // The file's entries, but for those of the devices that were set aside.
   is_large: Bool,
-  frames: Frames = Frames.new(),
-  pub readonly senders: List<Device> = [],
+  pub readonly tester: Tester = Tester.new(),
   pub readonly findings: List<Finding> = [],
 }
-  // No device is asked twice.
-  claim @senders.all_distinct(sender => sender)
-
   // No device is set aside twice.
   claim every later in 0..@findings.size {
     every earlier in 0..later {
@@ -55,36 +52,36 @@ pub fn Triage.run(
   checks: [Device] = [],
 ) -> Placement {
   claim if succeeds { result.chart.follows_from(result.tables, result.frames) }
-  claim if succeeds { result.roster.is_right_for(@kept, @frames) }
+  claim if succeeds { result.roster.is_right_for(@kept, @tester.frames) }
   claim if succeeds {
     result.chart.map.inventory.device_count == result.roster.placed.size
   }
 
-  claim @senders.size <= max(max_frames, (old @senders).size)
-  claim @senders == old @senders + broadcasters()
-  claim @frames.has_kept(old @frames)
-  claim if (old @senders).is_empty() and can_all_be_sent(checks, max_frames) {
-    @senders.starts_with(checks)
+  claim @tester.asked.size <= max(max_frames, (old @tester.asked).size)
+  claim @tester.asked == old @tester.asked + broadcasters()
+  claim @tester.frames.has_kept(old @tester.frames)
+  claim if (old @tester.asked).is_empty() and can_all_be_sent(checks, max_frames) {
+    @tester.asked.starts_with(checks)
   }
 
   // Only the limit keeps a device that was set aside from being asked for a frame.
-  claim if succeeds and @senders.size < max_frames {
+  claim if succeeds and @tester.asked.size < max_frames {
     every finding in @findings {
-      every device in finding.set_aside { @senders.has(device) }
+      every device in finding.set_aside { @tester.asked.has(device) }
     }
   }
 
   var first_round = checks.list()
   loop {
-    invariant if (old @senders).is_empty() and can_all_be_sent(checks, max_frames) {
-      (@senders.is_empty() and first_round == checks) or @senders.starts_with(checks)
+    invariant if (old @tester.asked).is_empty() and can_all_be_sent(checks, max_frames) {
+      (@tester.asked.is_empty() and first_round == checks) or @tester.asked.starts_with(checks)
     }
 
     match take @resume_survey(max_frames, max_retries, first_round) {
       :charted(found) => {
         // Dropping a device's entries may have hidden another conflict, which its frame will show.
         first_round = name_order.sorted(@names, @untested())
-        if first_round.is_empty() or @senders.size >= max_frames {
+        if first_round.is_empty() or @tester.asked.size >= max_frames {
           return @place(found, max_retries)
         }
       }
@@ -106,36 +103,32 @@ fn Triage.resume_survey(
   max_retries: Size,
   checks: [Device],
 ) -> Attempt {
-  claim if result is :charted(found) { found.follows_from(@kept, @frames) }
-  claim @senders.size <= max(max_frames, (old @senders).size)
-  claim @senders == old @senders + broadcasters()
-  claim @frames.has_kept(old @frames)
-  claim if (old @senders).is_empty() and can_all_be_sent(checks, max_frames) {
-    @senders.starts_with(checks)
+  claim if result is :charted(found) { found.follows_from(@kept, @tester.frames) }
+  claim @tester.asked.size <= max(max_frames, (old @tester.asked).size)
+  claim @tester.asked == old @tester.asked + broadcasters()
+  claim @tester.frames.has_kept(old @tester.frames)
+  claim if (old @tester.asked).is_empty() and can_all_be_sent(checks, max_frames) {
+    @tester.asked.starts_with(checks)
   }
 
-  var survey = Survey.resume(@kept, @frames, @senders)
-  attempt = Attempt.charted(survey.run(max_frames, max_retries, checks)) catch reason {
+  Attempt.charted(survey.run(@kept, edit @tester, max_frames, max_retries, checks)) catch reason {
     match reason {
-      :contradictory(switches) if @is_large and survey.frames.any_heard() =>
-        :suspected(blame.find_suspects(@kept, survey.frames, switches))
+      :contradictory(switches) if @is_large and @tester.frames.any_heard() =>
+        :suspected(blame.find_suspects(@kept, @tester.frames, switches))
       :contradictory(switches) =>
-        :conflicting(blame.find_conflict(@kept, survey.frames, switches, max_retries))
+        :conflicting(blame.find_conflict(@kept, @tester.frames, switches, max_retries))
       :undecided => :undecided
     }
   }
-
-  (@frames, @senders) = (survey.frames, survey.senders)
-  attempt
 }
 
 // Returns the devices that were set aside, and haven't been asked for a frame.
 fn Triage.untested(self) -> List<Device> {
   claim every finding in @findings {
-    every device in finding.set_aside { @senders.has(device) or result.has(device) }
+    every device in finding.set_aside { @tester.asked.has(device) or result.has(device) }
   }
 
-  asked = Set.of(@senders)
+  asked = Set.of(@tester.asked)
   @findings.flat_map(finding => finding.set_aside).filter(device => not asked.has(device))
 }
 
@@ -165,29 +158,29 @@ fn Triage.set_aside(edit self, take found: Conflict) -> List<Device> {
 
 // Testing has ended, with this chart of every device.
 fn Triage.place(self, take whole: Chart, max_retries: Size) -> Placement {
-  proved require whole.follows_from(@kept, @frames)
+  proved require whole.follows_from(@kept, @tester.frames)
   claim result.chart.follows_from(result.tables, result.frames)
-  claim result.roster.is_right_for(@kept, @frames)
+  claim result.roster.is_right_for(@kept, @tester.frames)
   claim result.chart.map.inventory.device_count == result.roster.placed.size
   claim broadcasters().is_empty()
 
-  devices = Roster.new(@kept, @frames)
+  devices = Roster.new(@kept, @tester.frames)
   if devices.left_off.is_empty() {
-    return Placement { roster: devices, tables: @kept, frames: @frames, chart: whole }
+    return Placement { roster: devices, tables: @kept, frames: @tester.frames, chart: whole }
   }
 
-  (tables, frames) = devices.renumber(@kept, @frames)
-  var survey = Survey.resume(tables, frames, senders: [])
-  found = survey.run(0, max_retries) catch _ {
+  (tables, frames) = devices.renumber(@kept, @tester.frames)
+  var renumbered = Tester.new(frames)
+  found = survey.run(tables, edit renumbered, 0, max_retries) catch _ {
     panic("hosts with no entry have no say in the search")
   }
 
-  Placement { roster: devices, tables, frames: survey.frames, chart: found }
+  Placement { roster: devices, tables, frames: renumbered.frames, chart: found }
 }
 
 // Returns the senders that some switch learned on another port than one that the file gives. The
 // run has to have found a map, and then they've all been set aside.
 pub fn Triage.moved(self) -> List<Device> {
   if @findings.is_empty() { return [] }
-  Set.of(@frames.contradicted(@file).map(entry => entry.device)).keys()
+  Set.of(@tester.frames.contradicted(@file).map(entry => entry.device)).keys()
 }

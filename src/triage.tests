@@ -77,10 +77,10 @@ test "each conflict is real, and the map follows from all that's left" (
       triage.run(max_frames, max_retries: 10_000)
     }
 
-    expect triage.senders.size <= max_frames and are_distinct(triage.senders)
-    expect triage.senders.size == max_frames or not found.chart.is_certain[1..].has(false)
-    expect triage.senders.size == max_frames or found.roster.left_off.is_empty()
-    heard = entries_from(world, triage.senders)
+    expect triage.tester.asked.size <= max_frames and are_distinct(triage.tester.asked)
+    expect triage.tester.asked.size == max_frames or not found.chart.is_certain[1..].has(false)
+    expect triage.tester.asked.size == max_frames or found.roster.left_off.is_empty()
+    heard = entries_from(world, triage.tester.asked)
     kept = expect_true_findings(world, triage.findings, heard)
     expect_true_placement(world, found, kept + heard)
   }
@@ -101,9 +101,9 @@ test "a checked device is placed by its frame, and named if it moved" (
       triage.run(max_frames, max_retries: 10_000, checks: checks)
     }
 
-    expect triage.senders.starts_with(checks)
-    expect triage.senders.size <= max_frames and are_distinct(triage.senders)
-    heard = entries_from(world, triage.senders)
+    expect triage.tester.asked.starts_with(checks)
+    expect triage.tester.asked.size <= max_frames and are_distinct(triage.tester.asked)
+    heard = entries_from(world, triage.tester.asked)
     kept = expect_true_findings(world, triage.findings, heard)
     expect_true_placement(world, found, kept + heard)
     for device in checks {
