@@ -8,7 +8,7 @@ import ./network { Deaf, Network, Simulator }
 import ./roster { Roster }
 import ./survey
 import ./tables { Tables }
-import ./tester { Tester }
+import ./tester { Tester, broadcasters, can_all_be_sent }
 import ./triage { GaveUp, Triage }
 import ./wiring { Wiring }
 
@@ -19,7 +19,7 @@ pub data Request {
   max_retries: Size,
 }
 
-pub data Outcome { asked: List<Device>, findings: List<Finding> = [], ending: Ending }
+pub data Outcome { asked: List<Device>, findings: List<Finding>, ending: Ending }
 
 pub type Ending =
   | mapped(chart: Chart, roster: Roster, moved: List<Device>)
@@ -35,38 +35,52 @@ pub fn run(office: Branch, take real_wiring: Wiring?, request: Request) -> Outco
 }
 
 fn investigate(office: Branch, request: Request) -> Outcome {
-  if request.keep_going {
-    map_past_conflicts(office, request)
-  } else {
-    map_until_conflict(office.tables, request)
-  }
-}
+  claim result.asked == broadcasters()
+  claim result.asked.all_distinct(device => device) and result.asked.size <= request.max_frames
 
-fn map_until_conflict(tables: Tables, request: Request) -> Outcome {
+  // The checks go out first and in order, even if the run ends in a conflict.
+  claim if can_all_be_sent(request.checks, request.max_frames) {
+    result.asked.starts_with(request.checks)
+  }
+
   var tester = Tester.new()
-  chart = survey.run(
-    tables,
-    edit tester,
-    request.max_frames,
-    request.max_retries,
-    request.checks,
-  ) catch reason {
-    :contradictory(switches) = reason else return Outcome { asked: tester.asked, ending: :gave_up }
-    found = blame.find_conflict(tables, tester.frames, switches, request.max_retries)
-    findings = [Finding.new(found, tables)]
-    return Outcome { asked: tester.asked, findings, ending: :stopped_at_conflict }
+  tester.ask(tester.not_yet_asked(request.checks, request.max_frames))
+  if request.keep_going {
+    map_past_conflicts(office, edit tester, request)
+  } else {
+    map_until_conflict(office.tables, edit tester, request)
   }
-
-  ending = Ending.mapped(chart, Roster.of_everyone(tables.inventory), moved: [])
-  Outcome { asked: tester.asked, ending }
 }
 
-fn map_past_conflicts(office: Branch, request: Request) -> Outcome {
-  var triage = Triage.new(office.tables, office.devices)
-  found = triage.run(request.max_frames, request.max_retries, request.checks) catch GaveUp(_) {
-    return Outcome { asked: triage.tester.asked, findings: triage.findings, ending: :gave_up }
+fn map_until_conflict(tables: Tables, edit tester: Tester, request: Request) -> Outcome {
+  claim if result.ending is :mapped(chart, _, _) { chart.follows_from(tables, tester.frames) }
+
+  var findings = List<Finding>()
+  ending = {
+    chart = survey.run(tables, edit tester, request.max_frames, request.max_retries)
+    Ending.mapped(chart, Roster.of_everyone(tables.inventory), moved: [])
+  } catch reason {
+    match reason {
+      :contradictory(switches) => {
+        found = blame.find_conflict(tables, tester.frames, switches, request.max_retries)
+        findings.push(Finding.new(found, tables))
+        :stopped_at_conflict
+      }
+      :undecided => :gave_up
+    }
   }
 
-  ending = Ending.mapped(found.chart, found.roster, triage.moved())
-  Outcome { asked: triage.tester.asked, findings: triage.findings, ending }
+  Outcome { asked: tester.asked, findings, ending }
+}
+
+fn map_past_conflicts(office: Branch, edit tester: Tester, request: Request) -> Outcome {
+  var triage = Triage.new(office.tables, office.devices)
+  ending = {
+    found = triage.run(edit tester, request.max_frames, request.max_retries)
+    Ending.mapped(found.chart, found.roster, triage.moved(tester.frames))
+  } catch GaveUp(_) {
+    :gave_up
+  }
+
+  Outcome { asked: tester.asked, findings: triage.findings, ending }
 }

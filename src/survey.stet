@@ -10,21 +10,15 @@ import ./frames { Frames }
 import ./layout { Layout }
 import ./solver { Retries }
 import ./tables { Census, Stance, Tables }
-import ./tester { Tester, broadcasters, can_all_be_sent }
+import ./tester { Tester, broadcasters }
 import ./wiring { Wiring }
 
 // What stays the same from round to round.
 type Survey { tables: read Tables, census: Census, max_frames: Size, max_retries: Size }
 
 // Goes on from any frames that the tester has. Entries are only ever added, so if a frame shows
-// that one was stale, the two are a conflict. The devices in `checks` are asked first.
-pub fn run(
-  tables: Tables,
-  edit tester: Tester,
-  max_frames: Size,
-  max_retries: Size,
-  checks: [Device] = [],
-) -> Chart {
+// that one was stale, the two are a conflict.
+pub fn run(tables: Tables, edit tester: Tester, max_frames: Size, max_retries: Size) -> Chart {
   claim if succeeds { result.follows_from(tables, tester.frames) }
   claim tester.asked.size <= max(max_frames, (old tester.asked).size)
   claim tester.asked == old tester.asked + broadcasters()
@@ -33,14 +27,8 @@ pub fn run(
   // With a limit of 0, the chart follows from just what was known before.
   claim if max_frames == 0 { identical(tester.frames, old tester.frames) }
 
-  // The checks go out first and in order, even if the run ends in a conflict.
-  claim if (old tester.asked).is_empty() and can_all_be_sent(checks, max_frames) {
-    tester.asked.starts_with(checks)
-  }
-
-  if not checks.is_empty() { tester.ask(tester.not_yet_asked(checks, max_frames)) }
   census = Census.new(tables) catch impossible {
-    // The checks may have made an earlier switch's table impossible too.
+    // The frames may have made an earlier switch's table impossible too.
     fail NoChart.contradictory(
       if tester.frames.any_heard() {
         blame.find_culprits(tables, tester.frames)

@@ -12,7 +12,7 @@ pub fn chart_without_frames(tables: Tables, max_retries: Size) -> Chart {
 }
 
 // Every entry that the switches of the model's real tree could learn.
-fn full_tables(world: model.World) -> Tables {
+pub fn full_tables(world: model.World) -> Tables {
   var entries = List<Entry>()
   for switch, exits in world.real.toward {
     for device, exit in exits {
@@ -24,7 +24,7 @@ fn full_tables(world: model.World) -> Tables {
   Tables.of(world.evidence.inventory, entries)
 }
 
-fn is_real(map: Wiring, world: model.World) -> Bool {
+pub fn is_real(map: Wiring, world: model.World) -> Bool {
   map.agrees_with(full_tables(world)) and map.places.size == world.real_wiring().places.size
 }
 
@@ -88,42 +88,6 @@ test "a stale entry is kept, so it's either on the map or in a conflict" (seed: 
     }
 
     expect chart.map.agrees_with(tables.plus(tester.frames.entries()))
-  }
-}
-
-test "with no stale entry, checks go first and cause no conflict" (seed: u32, pick: u32) {
-  world = model.random_world(seed)
-  checks = world.random_devices(pick)
-  for tables in [world.evidence.tables(), full_tables(world)] {
-    var tester = Tester.new()
-    chart = with Network = Simulator.new(world.real_wiring()) {
-      run(tables, edit tester, max_frames: 100, max_retries: 0, checks: checks)
-    }
-
-    expect tester.asked.starts_with(checks)
-    expect is_real(chart.map, world) and not chart.is_certain[1..].has(false)
-  }
-}
-
-test "a checked device is where it really is, or there's a conflict" (seed: u32, pick: u32) {
-  world = model.random_world(seed, stale_count: 1 + Int(pick) % 3)
-  checks = world.random_devices(pick)
-  tables = world.evidence.tables()
-  heard = full_tables(world).entries().filter(entry => checks.has(entry.device))
-  for max_frames in [checks.size, 100] {
-    var tester = Tester.new()
-    chart = with Network = Simulator.new(world.real_wiring()) {
-      some(
-        run(tables, edit tester, max_frames, max_retries: 0, checks: checks)
-      ) catch :contradictory(switches) {
-        blamed = blame.entries_of(tables, tester.frames, switches)
-        expect not world.trees.any(tree => tree.agrees_with(blamed))
-        none
-      }
-    }
-
-    expect tester.asked.starts_with(checks)
-    if chart is some(found) { expect found.map.agrees_with(tables.plus(heard)) }
   }
 }
 

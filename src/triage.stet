@@ -11,7 +11,7 @@ import ./roster { Roster }
 import ./survey
 import ./suspects { Suspects }
 import ./tables { Tables }
-import ./tester { Tester, broadcasters, can_all_be_sent }
+import ./tester { Tester, broadcasters }
 
 // The branch without the hosts that were left off, and its map.
 pub data Placement { roster: Roster, tables: Tables, frames: Frames, chart: Chart }
@@ -24,7 +24,6 @@ pub type Triage {
   names: read Names,
   kept: Tables,  // The file's entries, but for those of the devices that were set aside.
   is_large: Bool,
-  pub readonly tester: Tester = Tester.new(),
   pub readonly findings: List<Finding> = [],
 }
   // No device is set aside twice.
@@ -47,43 +46,34 @@ pub fn Triage.new(file: Tables, names: Names) -> Triage {
 // Devices that were set aside, and that no doubt calls for, are asked last, in order of name.
 pub fn Triage.run(
   edit self,
+  edit tester: Tester,
   max_frames: Size,
   max_retries: Size,
-  checks: [Device] = [],
 ) -> Placement {
   claim if succeeds { result.chart.follows_from(result.tables, result.frames) }
-  claim if succeeds { result.roster.is_right_for(@kept, @tester.frames) }
+  claim if succeeds { result.roster.is_right_for(@kept, tester.frames) }
   claim if succeeds {
     result.chart.map.inventory.device_count == result.roster.placed.size
   }
 
-  claim @tester.asked.size <= max(max_frames, (old @tester.asked).size)
-  claim @tester.asked == old @tester.asked + broadcasters()
-  claim @tester.frames.has_kept(old @tester.frames)
-  claim if (old @tester.asked).is_empty() and can_all_be_sent(checks, max_frames) {
-    @tester.asked.starts_with(checks)
-  }
+  claim tester.asked.size <= max(max_frames, (old tester.asked).size)
+  claim tester.asked == old tester.asked + broadcasters()
+  claim tester.frames.has_kept(old tester.frames)
 
   // Only the limit keeps a device that was set aside from being asked for a frame.
-  claim if succeeds and @tester.asked.size < max_frames {
+  claim if succeeds and tester.asked.size < max_frames {
     every finding in @findings {
-      every device in finding.set_aside { @tester.asked.has(device) }
+      every device in finding.set_aside { tester.asked.has(device) }
     }
   }
 
-  var first_round = checks.list()
   loop {
-    invariant if (old @tester.asked).is_empty() and can_all_be_sent(checks, max_frames) {
-      (@tester.asked.is_empty() and first_round == checks) or @tester.asked.starts_with(checks)
-    }
-
-    match take @resume_survey(max_frames, max_retries, first_round) {
+    match take @resume_survey(edit tester, max_frames, max_retries) {
       :charted(found) => {
         // Dropping a device's entries may have hidden another conflict, which its frame will show.
-        first_round = name_order.sorted(@names, @untested())
-        if first_round.is_empty() or @tester.asked.size >= max_frames {
-          return @place(found, max_retries)
-        }
+        round = tester.not_yet_asked(@all_set_aside(), max_frames)
+        if round.is_empty() { return @place(found, tester.frames, max_retries) }
+        tester.ask(round)
       }
       :conflicting(found) => {
         addresses = @set_aside(found)
@@ -97,39 +87,30 @@ pub fn Triage.run(
 
 type Attempt = charted(Chart) | conflicting(Conflict) | suspected(Suspects) | undecided
 
-fn Triage.resume_survey(
-  edit self,
-  max_frames: Size,
-  max_retries: Size,
-  checks: [Device],
-) -> Attempt {
-  claim if result is :charted(found) { found.follows_from(@kept, @tester.frames) }
-  claim @tester.asked.size <= max(max_frames, (old @tester.asked).size)
-  claim @tester.asked == old @tester.asked + broadcasters()
-  claim @tester.frames.has_kept(old @tester.frames)
-  claim if (old @tester.asked).is_empty() and can_all_be_sent(checks, max_frames) {
-    @tester.asked.starts_with(checks)
-  }
+fn Triage.resume_survey(self, edit tester: Tester, max_frames: Size, max_retries: Size) -> Attempt {
+  claim if result is :charted(found) { found.follows_from(@kept, tester.frames) }
+  claim tester.asked.size <= max(max_frames, (old tester.asked).size)
+  claim tester.asked == old tester.asked + broadcasters()
+  claim tester.frames.has_kept(old tester.frames)
 
-  Attempt.charted(survey.run(@kept, edit @tester, max_frames, max_retries, checks)) catch reason {
+  Attempt.charted(survey.run(@kept, edit tester, max_frames, max_retries)) catch reason {
     match reason {
-      :contradictory(switches) if @is_large and @tester.frames.any_heard() =>
-        :suspected(blame.find_suspects(@kept, @tester.frames, switches))
+      :contradictory(switches) if @is_large and tester.frames.any_heard() =>
+        :suspected(blame.find_suspects(@kept, tester.frames, switches))
       :contradictory(switches) =>
-        :conflicting(blame.find_conflict(@kept, @tester.frames, switches, max_retries))
+        :conflicting(blame.find_conflict(@kept, tester.frames, switches, max_retries))
       :undecided => :undecided
     }
   }
 }
 
-// Returns the devices that were set aside, and haven't been asked for a frame.
-fn Triage.untested(self) -> List<Device> {
+// Returns the devices that were set aside, in order of name.
+fn Triage.all_set_aside(self) -> List<Device> {
   claim every finding in @findings {
-    every device in finding.set_aside { @tester.asked.has(device) or result.has(device) }
+    every device in finding.set_aside { result.has(device) }
   }
 
-  asked = Set.of(@tester.asked)
-  @findings.flat_map(finding => finding.set_aside).filter(device => not asked.has(device))
+  name_order.sorted(@names, @findings.flat_map(finding => finding.set_aside))
 }
 
 // Sets devices aside until these switches have no conflict left.
@@ -157,30 +138,30 @@ fn Triage.set_aside(edit self, take found: Conflict) -> List<Device> {
 }
 
 // Testing has ended, with this chart of every device.
-fn Triage.place(self, take whole: Chart, max_retries: Size) -> Placement {
-  proved require whole.follows_from(@kept, @tester.frames)
+fn Triage.place(self, take whole: Chart, frames: Frames, max_retries: Size) -> Placement {
+  proved require whole.follows_from(@kept, frames)
   claim result.chart.follows_from(result.tables, result.frames)
-  claim result.roster.is_right_for(@kept, @tester.frames)
+  claim result.roster.is_right_for(@kept, frames)
   claim result.chart.map.inventory.device_count == result.roster.placed.size
   claim broadcasters().is_empty()
 
-  devices = Roster.new(@kept, @tester.frames)
+  devices = Roster.new(@kept, frames)
   if devices.left_off.is_empty() {
-    return Placement { roster: devices, tables: @kept, frames: @tester.frames, chart: whole }
+    return Placement { roster: devices, tables: @kept, frames: frames, chart: whole }
   }
 
-  (tables, frames) = devices.renumber(@kept, @tester.frames)
-  var renumbered = Tester.new(frames)
-  found = survey.run(tables, edit renumbered, 0, max_retries) catch _ {
+  (tables, placed_frames) = devices.renumber(@kept, frames)
+  var tester = Tester.new(placed_frames)
+  found = survey.run(tables, edit tester, 0, max_retries) catch _ {
     panic("hosts with no entry have no say in the search")
   }
 
-  Placement { roster: devices, tables, frames: renumbered.frames, chart: found }
+  Placement { roster: devices, tables, frames: tester.frames, chart: found }
 }
 
 // Returns the senders that some switch learned on another port than one that the file gives. The
 // run has to have found a map, and then they've all been set aside.
-pub fn Triage.moved(self) -> List<Device> {
+pub fn Triage.moved(self, frames: Frames) -> List<Device> {
   if @findings.is_empty() { return [] }
-  Set.of(@tester.frames.contradicted(@file).map(entry => entry.device)).keys()
+  Set.of(frames.contradicted(@file).map(entry => entry.device)).keys()
 }

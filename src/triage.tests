@@ -11,7 +11,7 @@ fn has_tree(world: World, entries: [Entry]) -> Bool {
 }
 
 // A world has up to six devices, and these names sort as their numbers do.
-fn device_names() -> Names { branch.parse("host d0 d1 d2 d3 d4 d5").devices }
+pub fn device_names() -> Names { branch.parse("host d0 d1 d2 d3 d4 d5").devices }
 
 fn are_distinct(devices: [Device]) -> Bool { Set.of(devices).size == devices.size }
 
@@ -72,15 +72,15 @@ test "each conflict is real, and the map follows from all that's left" (
   world = model.random_world(seed, stale_count: 1 + Int(pick) % 8)
   (tables, names) = (world.evidence.tables(), device_names())
   for max_frames in [0, 1, 2, 3, 6] {
-    var triage = Triage { ..Triage.new(tables, names), is_large }
+    var triage = Triage { ..Triage.new(tables, names), is_large }, tester = Tester.new()
     found = with Network = Simulator.new(world.real_wiring()) {
-      triage.run(max_frames, max_retries: 10_000)
+      triage.run(edit tester, max_frames, max_retries: 10_000)
     }
 
-    expect triage.tester.asked.size <= max_frames and are_distinct(triage.tester.asked)
-    expect triage.tester.asked.size == max_frames or not found.chart.is_certain[1..].has(false)
-    expect triage.tester.asked.size == max_frames or found.roster.left_off.is_empty()
-    heard = entries_from(world, triage.tester.asked)
+    expect tester.asked.size <= max_frames and are_distinct(tester.asked)
+    expect tester.asked.size == max_frames or not found.chart.is_certain[1..].has(false)
+    expect tester.asked.size == max_frames or found.roster.left_off.is_empty()
+    heard = entries_from(world, tester.asked)
     kept = expect_true_findings(world, triage.findings, heard)
     expect_true_placement(world, found, kept + heard)
   }
@@ -96,18 +96,19 @@ test "a checked device is placed by its frame, and named if it moved" (
   (tables, names) = (world.evidence.tables(), device_names())
   stale = world.evidence.entries.filter(entry => world.real.exit(entry) != entry.port)
   for max_frames in [checks.size, 6] {
-    var triage = Triage { ..Triage.new(tables, names), is_large }
+    var triage = Triage { ..Triage.new(tables, names), is_large }, tester = Tester.new()
     found = with Network = Simulator.new(world.real_wiring()) {
-      triage.run(max_frames, max_retries: 10_000, checks: checks)
+      tester.ask(checks)
+      triage.run(edit tester, max_frames, max_retries: 10_000)
     }
 
-    expect triage.tester.asked.starts_with(checks)
-    expect triage.tester.asked.size <= max_frames and are_distinct(triage.tester.asked)
-    heard = entries_from(world, triage.tester.asked)
+    expect tester.asked.starts_with(checks)
+    expect tester.asked.size <= max_frames and are_distinct(tester.asked)
+    heard = entries_from(world, tester.asked)
     kept = expect_true_findings(world, triage.findings, heard)
     expect_true_placement(world, found, kept + heard)
     for device in checks {
-      expect triage.moved().has(device) == stale.any(entry => entry.device == device)
+      expect triage.moved(tester.frames).has(device) == stale.any(entry => entry.device == device)
     }
   }
 }
@@ -128,9 +129,9 @@ test "with frames to spare, all that was set aside is where it really is" (
     }
 
     for tables in [world.evidence.tables(), Tables.of(world.evidence.inventory, entries)] {
-      var triage = Triage { ..Triage.new(tables, names), is_large }
+      var triage = Triage { ..Triage.new(tables, names), is_large }, tester = Tester.new()
       found = with Network = Simulator.new(world.real_wiring()) {
-        triage.run(max_frames: 6, max_retries: 10_000)
+        triage.run(edit tester, max_frames: 6, max_retries: 10_000)
       }
 
       real = entries_from(world, triage.findings.flat_map(finding => finding.set_aside))
