@@ -54,33 +54,44 @@ fn Survey.run_first_round(self, edit tester: Tester) -> Progress {
   claim if succeeds and result is :digested(_, _) { tester.frames.any_heard() }
   claim tester.asked == old tester.asked + broadcasters()
 
-  // One frame from the anchor makes guessing needless, so don't search while one can be sent.
-  var first_map: Wiring? = none
-  if not tester.frames.any_heard() {
-    may_ask = tester.asked.size < @max_frames
-    first_map = @search(if may_ask { 0 } else { @max_retries }) catch :undecided {
-      if not may_ask { fail NoChart.undecided }
-      if not tester.asked.has(@census.anchor) { tester.ask([@census.anchor]) }
-      if not tester.frames.any_heard() { some(@search(@max_retries)) } else { none }
-    }
+  if take @map_by_search(edit tester) is some(map) {
+    return @finish_first_round(edit tester, map, @tables)
   }
 
-  anchored = if first_map is none {
-    some(Anchored.new(@tables, @census, tester.frames))
-  } else {
-    none
-  }
+  Anchored { tables, stances } = Anchored.new(@tables, @census, tester.frames)
+  order = layout.likely_order(stances, tables.inventory.switches())
+  map = @lay_out(tester.frames, tables, stances, order)
+  @finish_first_round(edit tester, map, tables)
+}
 
-  tables = anchored?.tables else @tables
-  map = take first_map else {
-    stances = anchored?.stances else panic("a frame was heard")
-    @lay_out(
-      tester.frames,
-      tables,
-      stances,
-      layout.likely_order(stances, tables.inventory.switches()),
-    )
+// Returns none if a frame has been heard, which makes the search needless. So it only retries a
+// guess if it can't get a frame from the anchor instead.
+fn Survey.map_by_search(self, edit tester: Tester) -> Wiring? {
+  claim if succeeds { (result is none) == tester.frames.any_heard() }
+  claim tester.asked == old tester.asked + broadcasters()
+
+  if tester.frames.any_heard() { return none }
+  if tester.asked.size >= @max_frames { return @search(@max_retries) }
+  @search(max_retries: 0) catch :undecided {
+    tester.ask(tester.not_yet_asked([@census.anchor], @max_frames))
+    if tester.frames.any_heard() { return none }
+    @search(@max_retries)
   }
+}
+
+fn Survey.search(self, max_retries: Size) -> Wiring {
+  var retries = Retries { left: max_retries }
+  chart.map_of(solver.search_for_tree(@tables, @census, edit retries))
+}
+
+// The map was made from these tables, which imply all that has been collected.
+fn Survey.finish_first_round(
+  self,
+  edit tester: Tester,
+  take map: Wiring,
+  tables: Tables,
+) -> Progress {
+  proved require tester.frames.any_heard() or identical(tables, @tables)
 
   knowledge = Knowledge.new(map, tables)
   verdict = Verdict.new(knowledge, tester.frames.any_heard())
@@ -96,11 +107,6 @@ fn Survey.run_first_round(self, edit tester: Tester) -> Progress {
   }
 
   :digested(digest, scope)
-}
-
-fn Survey.search(self, max_retries: Size) -> Wiring {
-  var retries = Retries { left: max_retries }
-  chart.map_of(solver.search_for_tree(@tables, @census, edit retries))
 }
 
 // Each round works with as few devices as it can.
