@@ -68,6 +68,8 @@ pub fn Triage.run(
   }
 
   loop {
+    invariant tester.asked == old tester.asked + broadcasters()
+
     match take @resume_survey(edit tester, max_frames, max_retries) {
       :charted(found) => {
         // Dropping a device's entries may have hidden another conflict, which its frame will show.
