@@ -28,10 +28,12 @@ pub type Ending =
 
 // Test frames go through a simulation of the real wiring, so without that, none can be sent.
 pub fn run(office: Branch, take real_wiring: Wiring?, request: Request) -> Outcome {
-  match take real_wiring {
-    some(real) => with Network = Simulator.new(real) { investigate(office, request) }
-    none => with Network = Deaf {} { investigate(office, Request { ..request, max_frames: 0 }) }
+  // If the limit allows no frame, dropping the wiring saves a tenth of a large branch's memory.
+  if take real_wiring is some(real) and request.max_frames > 0 {
+    return with Network = Simulator.new(real) { investigate(office, request) }
   }
+
+  with Network = Deaf {} { investigate(office, Request { ..request, max_frames: 0 }) }
 }
 
 fn investigate(office: Branch, request: Request) -> Outcome {
