@@ -8,6 +8,8 @@ import ./plain/mapper as plain
 import ./readback
 import ./samples
 
+with scenarios
+
 const tables = """
   table core 1 server
   table core 10 till-1 till-2
@@ -21,7 +23,23 @@ fn with_tool(scene: fn()) {
   scenarios.run(main, autostart: false, files: [("in", "{tables}\n")], scene)
 }
 
-test "draws the tree, with its hidden hub" with scenarios {
+// Runs one command on a machine of its own.
+fn run_tool(command: Str, input: Str = "") -> CommandResult {
+  var result = CommandResult {}
+  with_tool(() => result = run_command(command, input: input))
+  result
+}
+
+// A line break is added to both texts, since a multi-line string doesn't end with one.
+fn expect_output(command: Str, input: Str, output: Str, exit_code: Int = 0) {
+  expect run_tool(command, "{input}\n") == CommandResult { exit_code, stdout: "{output}\n" }
+}
+
+fn expect_refusal(command: Str, input: Str, message: Str) {
+  expect run_tool(command, input) == CommandResult { exit_code: 2, stderr: "wiremap: {message}\n" }
+}
+
+test "draws the tree, with its hidden hub" {
   expected = """
              core
     certain  ├─ 1 ── server
@@ -39,7 +57,7 @@ test "draws the tree, with its hidden hub" with scenarios {
   })
 }
 
-test "lists the cables, and marks the guesses" with scenarios {
+test "lists the cables, and marks the guesses" {
   expected = """
     certain  core 1 -- server
     certain  core 2 -- (hub 1)
@@ -53,13 +71,10 @@ test "lists the cables, and marks the guesses" with scenarios {
     2 switches, 6 hosts and 1 hub, with 4 certain cables and 4 guesses.
     To settle more, send a broadcast from: printer
     """
-  with_tool(() => {
-    expect run_command("map --list", input: "{tables}\ntable core 10 printer\n")
-      == CommandResult { stdout: "{expected}\n" }
-  })
+  expect_output("map --list", "{tables}\ntable core 10 printer", expected)
 }
 
-test "reports just the entries that conflict" with scenarios {
+test "reports just the entries that conflict" {
   expected = """
     No tree of cables agrees with all of these entries:
       table core 1 server
@@ -69,10 +84,7 @@ test "reports just the entries that conflict" with scenarios {
       table counter 3 atm-1
       table counter 24 server
     """
-  with_tool(() => {
-    expect run_command("map -", input: "{tables}\ntable counter 3 atm-1\n")
-      == CommandResult { exit_code: 1, stdout: "{expected}\n" }
-  })
+  expect_output("map -", "{tables}\ntable counter 3 atm-1", expected, exit_code: 1)
 }
 
 // The printer is really on a hub, between the two switches.
@@ -90,7 +102,7 @@ const cables = """
   table core 10 printer
   """
 
-test "one test frame finds the hub between two switches" with scenarios {
+test "one test frame finds the hub between two switches" {
   expected = """
     Sent 1 test frame, from: printer
 
@@ -107,13 +119,10 @@ test "one test frame finds the hub between two switches" with scenarios {
 
     2 switches, 6 hosts and 2 hubs, with 9 certain cables and 0 guesses.
     """
-  with_tool(() => {
-    expect run_command("map", input: "{tables}\n{cables}\n")
-      == CommandResult { stdout: "{expected}\n" }
-  })
+  expect_output("map", "{tables}\n{cables}", expected)
 }
 
-test "a frame finds the hub between two switches that have learned each other" with scenarios {
+test "a frame finds the hub between two switches that have learned each other" {
   input = """
     table core 1 server
     table core 2 edge till printer
@@ -138,19 +147,15 @@ test "a frame finds the hub between two switches that have learned each other" w
 
     2 switches, 3 hosts and 1 hub, with 5 certain cables and 0 guesses.
     """
-  with_tool(() => {
-    expect run_command("map -", input: "{input}\n") == CommandResult { stdout: "{expected}\n" }
-  })
+  expect_output("map -", input, expected)
 }
 
-test "with no frames, the real cables make no difference to the map" with scenarios {
-  with_tool(() => {
-    expect run_command("map --max-frames 0", input: "{tables}\n{cables}")
-      == run_command("map", input: "{tables}\ntable core 10 printer")
-  })
+test "with no frames, the real cables make no difference to the map" {
+  expect run_tool("map --max-frames 0", "{tables}\n{cables}")
+    == run_tool("map", "{tables}\ntable core 10 printer")
 }
 
-test "a test frame can show that an entry was stale" with scenarios {
+test "a test frame can show that an entry was stale" {
   expected = """
     Sent 1 test frame, from: printer
 
@@ -159,13 +164,10 @@ test "a test frame can show that an entry was stale" with scenarios {
       table core 10 printer
     """
   moved = cables.replace("cable riser printer", "cable core 3 printer")
-  with_tool(() => {
-    expect run_command("map", input: "{tables}\n{moved}\n")
-      == CommandResult { exit_code: 1, stdout: "{expected}\n" }
-  })
+  expect_output("map", "{tables}\n{moved}", expected, exit_code: 1)
 }
 
-test "a certain cable may hide a repeater, and a hub may be several" with scenarios {
+test "a certain cable may hide a repeater, and a hub may be several" {
   input = """
     table sw 1 a
     table sw 2 b c d
@@ -187,12 +189,10 @@ test "a certain cable may hide a repeater, and a hub may be several" with scenar
 
     1 switch, 4 hosts and 1 hub, with 5 certain cables and 0 guesses.
     """
-  with_tool(() => {
-    expect run_command("map --list", input: "{input}\n") == CommandResult { stdout: "{expected}\n" }
-  })
+  expect_output("map --list", input, expected)
 }
 
-test "a test frame doesn't show a repeater" with scenarios {
+test "a test frame doesn't show a repeater" {
   input = """
     switch sw
     hub repeater
@@ -206,26 +206,20 @@ test "a test frame doesn't show a repeater" with scenarios {
 
     1 switch, 1 host and 0 hubs, with 1 certain cable and 0 guesses.
     """
-  with_tool(() => {
-    expect run_command("map --list", input: "{input}\n") == CommandResult { stdout: "{expected}\n" }
-  })
+  expect_output("map --list", input, expected)
 }
 
-test "a switch can send a test frame" with scenarios {
-  with_tool(() => {
-    result = run_command("map --list", input: "switch a b\ncable a 1 b 2")
-    expect result.stdout.starts_with("Sent 2 test frames, from: a b\n\ncertain  a 1 -- b 2\n")
-  })
+test "a switch can send a test frame" {
+  result = run_tool("map --list", "switch a b\ncable a 1 b 2")
+  expect result.stdout.starts_with("Sent 2 test frames, from: a b\n\ncertain  a 1 -- b 2\n")
 }
 
-test "a stale entry that conflicts with nothing is believed" with scenarios {
-  with_tool(() => {
-    result = run_command("map --list", input: "table sw 1 till\ncable sw 2 till")
-    expect result.stdout.starts_with("certain  sw 1 -- till\n")
-  })
+test "a stale entry that conflicts with nothing is believed" {
+  result = run_tool("map --list", "table sw 1 till\ncable sw 2 till")
+  expect result.stdout.starts_with("certain  sw 1 -- till\n")
 }
 
-test "an access switch's ports are drawn as they are on its front panel" with scenarios {
+test "an access switch's ports are drawn as they are on its front panel" {
   input = """
     table sw Gi0/2 core-b
     table sw Fa0/10 till-1
@@ -247,12 +241,10 @@ test "an access switch's ports are drawn as they are on its front panel" with sc
 
     1 switch, 7 hosts and 0 hubs, with 7 certain cables and 0 guesses.
     """
-  with_tool(() => {
-    expect run_command("map", input: "{input}\n") == CommandResult { stdout: "{expected}\n" }
-  })
+  expect_output("map", input, expected)
 }
 
-test "each number in a port's name goes by its value" with scenarios {
+test "each number in a port's name goes by its value" {
   input = """
     table stack Te1/1/1 wan
     table stack Gi2/0/1 c
@@ -271,12 +263,10 @@ test "each number in a port's name goes by its value" with scenarios {
 
     1 switch, 6 hosts and 0 hubs, with 6 certain cables and 0 guesses.
     """
-  with_tool(() => {
-    expect run_command("map --list", input: "{input}\n") == CommandResult { stdout: "{expected}\n" }
-  })
+  expect_output("map --list", input, expected)
 }
 
-test "a conflict's entries are in order of port" with scenarios {
+test "a conflict's entries are in order of port" {
   input = """
     table sw Gi0/1 till
     table sw Fa0/24 till
@@ -286,13 +276,10 @@ test "a conflict's entries are in order of port" with scenarios {
       table sw Fa0/24 till
       table sw Gi0/1 till
     """
-  with_tool(() => {
-    expect run_command("map", input: "{input}\n")
-      == CommandResult { exit_code: 1, stdout: "{expected}\n" }
-  })
+  expect_output("map", input, expected, exit_code: 1)
 }
 
-test "hubs are numbered as they're drawn" with scenarios {
+test "hubs are numbered as they're drawn" {
   input = """
     table sw Gi0/1 a b
     table sw Fa0/12 c d
@@ -308,12 +295,10 @@ test "hubs are numbered as they're drawn" with scenarios {
 
     1 switch, 4 hosts and 2 hubs, with 6 certain cables and 0 guesses.
     """
-  with_tool(() => {
-    expect run_command("map", input: "{input}\n") == CommandResult { stdout: "{expected}\n" }
-  })
+  expect_output("map", input, expected)
 }
 
-test "odd names of ports are in order, and ? is last" with scenarios {
+test "odd names of ports are in order, and ? is last" {
   input = """
     table sw uplink pc14
     table sw 1a pc4
@@ -351,12 +336,10 @@ test "odd names of ports are in order, and ? is last" with scenarios {
     1 switch, 15 hosts and 0 hubs, with 0 certain cables and 15 guesses.
     To settle more, send a broadcast from: lost
     """
-  with_tool(() => {
-    expect run_command("map --list", input: "{input}\n") == CommandResult { stdout: "{expected}\n" }
-  })
+  expect_output("map --list", input, expected)
 }
 
-test "a lower switch's ports are in order too, after a test frame" with scenarios {
+test "a lower switch's ports are in order too, after a test frame" {
   input = """
     table core Gi0/1 till-1 till-2
     table core Fa0/20 server
@@ -381,9 +364,7 @@ test "a lower switch's ports are in order too, after a test frame" with scenario
 
     2 switches, 4 hosts and 0 hubs, with 5 certain cables and 0 guesses.
     """
-  with_tool(() => {
-    expect run_command("map", input: "{input}\n") == CommandResult { stdout: "{expected}\n" }
-  })
+  expect_output("map", input, expected)
 }
 
 fn map_words(text: Str, change: fn(Str) -> Text) -> List<Text> {
@@ -406,7 +387,7 @@ fn without_order(output: Str) -> List<Text> {
   lines.sorted()
 }
 
-test "the order of ports changes no cable, mark, frame or conflict" (seed: u32) with scenarios {
+test "the order of ports changes no cable, mark, frame or conflict" (seed: u32) {
   with_tool(() => {
     file = run_command("generate --hub-percent 20 --seed {seed}").stdout
     stale = "table sw2 90 sw3\ntable sw2 91 pc1\ntable sw3 90 sw2\ntable sw3 91 pc1\n"
@@ -422,31 +403,27 @@ test "the order of ports changes no cable, mark, frame or conflict" (seed: u32) 
   })
 }
 
-test "a generated branch can be mapped" with scenarios {
-  with_tool(() => {
-    file = run_command("generate --switches 5 --hosts 30 --seed 7").stdout
-    result = run_command("map", input: file)
-    expect result.exit_code == 0 and result.stdout.ends_with(" and 0 guesses.\n")
-    expect result.stdout.contains("5 switches, 30 hosts")
-    expect run_command("generate --switches 0").exit_code == 2
-  })
+test "a generated branch can be mapped" {
+  file = run_tool("generate --switches 5 --hosts 30 --seed 7").stdout
+  result = run_tool("map", file)
+  expect result.exit_code == 0 and result.stdout.ends_with(" and 0 guesses.\n")
+  expect result.stdout.contains("5 switches, 30 hosts")
+  expect run_tool("generate --switches 0").exit_code == 2
 }
 
-test "says so when it gives up" with scenarios {
+test "says so when it gives up" {
   input = "table a 1 b\ntable a 2 c\ntable b 1 a\ntable b 2 c\ntable c 1 a\ntable c 2 b\n"
     + "table d 1 x\ntable e 1 x\ntable f 1 x\ntable g 1 x"
-  with_tool(() => {
-    result = run_command("map --max-retries 1", input: input)
-    expect result.exit_code == 4 and result.stdout == "" and result.stderr.contains("gave up")
-    expect run_command("map", input: input).exit_code == 1
-  })
+  result = run_tool("map --max-retries 1", input)
+  expect result.exit_code == 4 and result.stdout == "" and result.stderr.contains("gave up")
+  expect run_tool("map", input).exit_code == 1
 }
 
 const ran_out =
   "The retries ran out, so some of these may not be needed. Try a higher --max-retries."
 
-test "a conflict says so when the retries ran out before it was narrowed down" with scenarios {
-  input = "switch a b c\ntable b 1 a c\ntable b 2 x\ntable c 1 x\ntable c 2 a b\n"
+test "a conflict says so when the retries ran out before it was narrowed down" {
+  input = "switch a b c\ntable b 1 a c\ntable b 2 x\ntable c 1 x\ntable c 2 a b"
   unfinished = """
     No tree of cables agrees with all of these entries:
       table b 1 a
@@ -463,24 +440,18 @@ test "a conflict says so when the retries ran out before it was narrowed down" w
       table c 1 x
       table c 2 b
     """
-  with_tool(() => {
-    expect run_command("map", input: input)
-      == CommandResult { exit_code: 1, stdout: "{finished}\n" }
-    expect run_command("map --max-retries 0", input: input)
-      == CommandResult { exit_code: 1, stdout: "{unfinished}\n{ran_out}\n" }
-  })
+  expect_output("map", input, finished, exit_code: 1)
+  expect_output("map --max-retries 0", input, "{unfinished}\n{ran_out}", exit_code: 1)
 }
 
-test "retries that weren't needed didn't run out, even if there were none" with scenarios {
+test "retries that weren't needed didn't run out, even if there were none" {
   input = each(
     "table a 1 a",
     "table a 1 x\ntable a 2 x",
     "table a 1 b\ntable a 2 x\ntable b 1 a\ntable b 2 x",
   )
-  with_tool(() => {
-    result = run_command("map --max-retries 0", input: input)
-    expect result.exit_code == 1 and not result.stdout.contains(ran_out)
-  })
+  result = run_tool("map --max-retries 0", input)
+  expect result.exit_code == 1 and not result.stdout.contains(ran_out)
 }
 
 // Three or four switches have each learned some of six addresses, on any of three ports.
@@ -498,7 +469,7 @@ fn random_entries(edit rng: random.Rng) -> List<Entry> {
 
 fn line_of(entry: Entry) -> Text { "  table d{entry.switch} {entry.port} d{entry.device}" }
 
-test "a conflict needs each of its entries, or says that it may not" (seed: u32) with scenarios {
+test "a conflict needs each of its entries, or says that it may not" (seed: u32) {
   var rng = random.new(seed), entries = random_entries(edit rng)
   while model.has_tree(entries) { entries = random_entries(edit rng) }
   input = entries.map(line_of).join("\n")
@@ -532,59 +503,39 @@ fn twelve_neighbors(is_loop: Bool) -> Text {
   file
 }
 
-test "a row of switches that know only their neighbors is mapped" with scenarios {
-  with_tool(() => {
-    result = run_command("map --list", input: twelve_neighbors(is_loop: false))
-    expect result.exit_code == 0
-    expect result.stdout.ends_with("0 hubs, with 275 certain cables and 0 guesses.\n")
-    for at in 0..11 {
-      expect result.stdout.contains("certain  s{at} 24 -- s{at + 1} 23\n")
-    }
-  })
+test "a row of switches that know only their neighbors is mapped" {
+  result = run_tool("map --list", twelve_neighbors(is_loop: false))
+  expect result.exit_code == 0
+  expect result.stdout.ends_with("0 hubs, with 275 certain cables and 0 guesses.\n")
+  for at in 0..11 {
+    expect result.stdout.contains("certain  s{at} 24 -- s{at + 1} 23\n")
+  }
 }
 
-test "a loop of switches that know only their neighbors is a conflict" with scenarios {
-  with_tool(() => {
-    result = run_command("map", input: twelve_neighbors(is_loop: true))
-    expect result.exit_code == 1 and not result.stdout.contains("pc")
-  })
+test "a loop of switches that know only their neighbors is a conflict" {
+  result = run_tool("map", twelve_neighbors(is_loop: true))
+  expect result.exit_code == 1 and not result.stdout.contains("pc")
 }
 
-test "input that can't be used exits with 2" with scenarios {
-  with_tool(() => {
-    expect run_command("map x")
-      == CommandResult { exit_code: 2, stderr: "wiremap: \"x\": no such file or folder\n" }
-    expect run_command("map", input: "host a\ntable core") == CommandResult {
-      exit_code: 2,
-      stderr: "wiremap: line 2: expected table SWITCH PORT ADDRESS...\n",
-    }
+test "input that can't be used exits with 2" {
+  expect_refusal("map x", "", "\"x\": no such file or folder")
+  expect_refusal("map", "host a\ntable core", "line 2: expected table SWITCH PORT ADDRESS...")
 
-    expect run_command("map", input: "")
-      == CommandResult { exit_code: 2, stderr: "wiremap: there are no devices\n" }
-  })
+  expect_refusal("map", "", "there are no devices")
 }
 
-test "lines that end with just CR aren't mapped as one long line" with scenarios {
-  with_tool(() => {
-    expect run_command("map", input: "table core 1 atm\rtable edge 2 till\r") == CommandResult {
-      exit_code: 2,
-      stderr: "wiremap: line 1: a line has to end with LF or CR LF\n",
-    }
-  })
+test "lines that end with just CR aren't mapped as one long line" {
+  message = "line 1: a line has to end with LF or CR LF"
+  expect_refusal("map", "table core 1 atm\rtable edge 2 till\r", message)
 }
 
-test "a no-break space doesn't make one name of two" with scenarios {
-  with_tool(() => {
-    expect run_command("map", input: "table core 1 safe\ntable core 2 atm\u{a0}till")
-      == CommandResult {
-        exit_code: 2,
-        stderr: "wiremap: line 2: only plain spaces and tabs can separate words\n",
-      }
-  })
+test "a no-break space doesn't make one name of two" {
+  message = "line 2: only plain spaces and tabs can separate words"
+  expect_refusal("map", "table core 1 safe\ntable core 2 atm\u{a0}till", message)
 }
 
-test "a # inside a name or a port is part of it" with scenarios {
-  input = "table core 1 ATM#1 ATM#2\ntable core Port#2 till #3 spare\n"
+test "a # inside a name or a port is part of it" {
+  input = "table core 1 ATM#1 ATM#2\ntable core Port#2 till #3 spare"
   expected = """
     certain  core 1 -- (hub 1)
     certain  (hub 1) -- ATM#1
@@ -593,12 +544,10 @@ test "a # inside a name or a port is part of it" with scenarios {
 
     1 switch, 3 hosts and 1 hub, with 4 certain cables and 0 guesses.
     """
-  with_tool(() => {
-    expect run_command("map --list", input: input) == CommandResult { stdout: "{expected}\n" }
-  })
+  expect_output("map --list", input, expected)
 }
 
-test "a # begins a comment at the start of any word" with scenarios {
+test "a # begins a comment at the start of any word" {
   file = "\u{feff}# High Street\r\n  #lobby\r\n"
     + "table sw#1 1 ATM#1\t#by the door\r\ntable sw#1 2 ATM#2\r\n"
     + "cable sw#1 1 ATM#1\r\ncable sw#1 2 ATM#2\r\ncable sw#1 3 safe# #\r\n"
@@ -618,35 +567,22 @@ test "a # begins a comment at the start of any word" with scenarios {
   })
 }
 
-test "one device in two cases is refused, and can't hide a conflict" with scenarios {
+test "one device in two cases is refused, and can't hide a conflict" {
   address = "table a 1 b\ntable a 2 AA:01\ntable b 1 a\ntable b 2 aa:01\n"
   (upper, lower) = ("Branch-Edge-Switch-Upstairs", "branch-edge-switch-upstairs")
-  with_tool(() => {
-    expect run_command("map", input: address) == CommandResult {
-      exit_code: 2,
-      stderr: "wiremap: the names AA:01 and aa:01 differ only in case\n",
-    }
+  expect_refusal("map", address, "the names AA:01 and aa:01 differ only in case")
 
-    expect run_command("map", input: "table core 1 {upper}\ntable {lower} 24 core\n")
-      == CommandResult {
-        exit_code: 2,
-        stderr: "wiremap: the names {lower} and {upper} differ only in case\n",
-      }
-  })
+  message = "the names {lower} and {upper} differ only in case"
+  expect_refusal("map", "table core 1 {upper}\ntable {lower} 24 core\n", message)
 }
 
-test "a zero-width space is refused, and can't hide a conflict" with scenarios {
+test "a zero-width space is refused, and can't hide a conflict" {
   input = "table a 1 b\ntable a 2 pc\ntable b 1 a\ntable b 2 pc\u{200b}\n"
-  with_tool(() => {
-    expect run_command("map", input: input) == CommandResult {
-      exit_code: 2,
-      stderr: "wiremap: line 4: a word can't have the invisible character U+200B\n",
-    }
-  })
+  expect_refusal("map", input, "line 4: a word can't have the invisible character U+200B")
 }
 
-test "ports, keywords, comments and other look-alikes clash with no device" with scenarios {
-  input = "table SW a Table\ntable SW A aa:01 # once AA:01, or pc\u{200b}\ntable SW sw aa-01\n"
+test "ports, keywords, comments and other look-alikes clash with no device" {
+  input = "table SW a Table\ntable SW A aa:01 # once AA:01, or pc\u{200b}\ntable SW sw aa-01"
   expected = """
     certain  SW A -- aa:01
     certain  SW a -- Table
@@ -654,12 +590,10 @@ test "ports, keywords, comments and other look-alikes clash with no device" with
 
     1 switch, 3 hosts and 0 hubs, with 3 certain cables and 0 guesses.
     """
-  with_tool(() => {
-    expect run_command("map --list", input: input) == CommandResult { stdout: "{expected}\n" }
-  })
+  expect_output("map --list", input, expected)
 }
 
-test "a switch that's set aside keeps the rest of its table" with scenarios {
+test "a switch that's set aside keeps the rest of its table" {
   input = """
     table sw 1 sw atm
     """
@@ -672,13 +606,10 @@ test "a switch that's set aside keeps the rest of its table" with scenarios {
 
     1 switch, 1 host and 0 hubs, with 1 certain cable and 0 guesses.
     """
-  with_tool(() => {
-    expect run_command("map --keep-going --list", input: "{input}\n")
-      == CommandResult { exit_code: 1, stdout: "{expected}\n" }
-  })
+  expect_output("map --keep-going --list", input, expected, exit_code: 1)
 }
 
-test "if --keep-going gives up, it still prints the conflicts so far" with scenarios {
+test "if --keep-going gives up, it still prints the conflicts so far" {
   hard = "table a 1 b\ntable a 2 c\ntable b 1 a\ntable b 2 c\ntable c 1 a\ntable c 2 b\n"
     + "table d 1 x\ntable e 1 x\ntable f 1 x\ntable g 1 x\n"
   expected = """
@@ -687,15 +618,13 @@ test "if --keep-going gives up, it still prints the conflicts so far" with scena
     Set aside: g
     """
   limit = "--max-retries {each(0, 1)}"
-  with_tool(() => {
-    without = run_command("map {limit}", input: hard)
-    expect run_command("map --keep-going {limit}", input: hard) == without
-    expect run_command("map --keep-going {limit}", input: "{hard}table g 2 g\n")
-      == CommandResult { exit_code: 4, stdout: "{expected}\n\n", stderr: without.stderr }
-  })
+  without = run_tool("map {limit}", hard)
+  expect run_tool("map --keep-going {limit}", hard) == without
+  expect run_tool("map --keep-going {limit}", "{hard}table g 2 g\n")
+    == CommandResult { exit_code: 4, stdout: "{expected}\n\n", stderr: without.stderr }
 }
 
-test "a host that's set aside is left off, if it can't send a frame" with scenarios {
+test "a host that's set aside is left off, if it can't send a frame" {
   input = """
     table sw 1 atm
     table sw 2 till
@@ -715,13 +644,10 @@ test "a host that's set aside is left off, if it can't send a frame" with scenar
     1 switch, 2 hosts and 0 hubs, with 2 certain cables and 0 guesses.
     Left off the map: till
     """
-  with_tool(() => {
-    expect run_command("map --keep-going", input: "{input}\n")
-      == CommandResult { exit_code: 1, stdout: "{expected}\n" }
-  })
+  expect_output("map --keep-going", input, expected, exit_code: 1)
 }
 
-test "conflicts and names are sorted as ports are" with scenarios {
+test "conflicts and names are sorted as ports are" {
   input = """
     table sw 1 till-10 atm
     table sw 2 till-10
@@ -753,13 +679,10 @@ test "conflicts and names are sorted as ports are" with scenarios {
     1 switch, 2 hosts and 0 hubs, with 2 certain cables and 0 guesses.
     Left off the map: spare till-9 till-10
     """
-  with_tool(() => {
-    expect run_command("map --keep-going --list --max-frames 0", input: "{input}\n")
-      == CommandResult { exit_code: 1, stdout: "{expected}\n" }
-  })
+  expect_output("map --keep-going --list --max-frames 0", input, expected, exit_code: 1)
 }
 
-test "a host that's in no table is left off, and makes no cable a guess" with scenarios {
+test "a host that's in no table is left off, and makes no cable a guess" {
   input = """
     host spare
     table core 1 server
@@ -775,13 +698,10 @@ test "a host that's in no table is left off, and makes no cable a guess" with sc
     2 switches, 2 hosts and 0 hubs, with 3 certain cables and 0 guesses.
     Left off the map: spare
     """
-  with_tool(() => {
-    expect run_command("map --keep-going --list", input: "{input}\n")
-      == CommandResult { stdout: "{expected}\n" }
-  })
+  expect_output("map --keep-going --list", input, expected)
 }
 
-test "switches that are set aside stay on the map" with scenarios {
+test "switches that are set aside stay on the map" {
   input = """
     table a 1 b pc2
     table a 2 pc1
@@ -803,20 +723,15 @@ test "switches that are set aside stay on the map" with scenarios {
     To settle more, send a broadcast from: a
     Left off the map: pc1
     """
-  with_tool(() => {
-    expect run_command("map --keep-going --list", input: "{input}\n")
-      == CommandResult { exit_code: 1, stdout: "{expected}\n" }
-  })
+  expect_output("map --keep-going --list", input, expected, exit_code: 1)
 }
 
-test "--keep-going leaves nobody off a file with no switch" with scenarios {
+test "--keep-going leaves nobody off a file with no switch" {
   input = each("host a", "host a b c", "cable a b")
-  with_tool(() => {
-    expect run_command("map --keep-going", input: input) == run_command("map", input: input)
-  })
+  expect run_tool("map --keep-going", input) == run_tool("map", input)
 }
 
-test "with no switch, --keep-going puts the hosts on one hub" with scenarios {
+test "with no switch, --keep-going puts the hosts on one hub" {
   input = """
     host atm safe till
     """
@@ -827,13 +742,10 @@ test "with no switch, --keep-going puts the hosts on one hub" with scenarios {
 
     0 switches, 3 hosts and 1 hub, with 3 certain cables and 0 guesses.
     """
-  with_tool(() => {
-    expect run_command("map --list --keep-going", input: "{input}\n")
-      == CommandResult { stdout: "{expected}\n" }
-  })
+  expect_output("map --list --keep-going", input, expected)
 }
 
-test "--keep-going may leave just a switch" with scenarios {
+test "--keep-going may leave just a switch" {
   input = """
     switch sw
     host b a
@@ -844,13 +756,10 @@ test "--keep-going may leave just a switch" with scenarios {
     1 switch, 0 hosts and 0 hubs, with 0 certain cables and 0 guesses.
     Left off the map: a b
     """
-  with_tool(() => {
-    expect run_command("map --keep-going", input: "{input}\n")
-      == CommandResult { stdout: "{expected}\n" }
-  })
+  expect_output("map --keep-going", input, expected)
 }
 
-test "a host that's set aside is asked for a frame, which shows that it moved" with scenarios {
+test "a host that's set aside is asked for a frame, which shows that it moved" {
   input = """
     table sw 1 atm
     table sw 2 till
@@ -876,13 +785,10 @@ test "a host that's set aside is asked for a frame, which shows that it moved" w
     1 switch, 3 hosts and 0 hubs, with 3 certain cables and 0 guesses.
     Test frames show that these have moved: till
     """
-  with_tool(() => {
-    expect run_command("map --keep-going", input: "{input}\n")
-      == CommandResult { exit_code: 1, stdout: "{expected}\n" }
-  })
+  expect_output("map --keep-going", input, expected, exit_code: 1)
 }
 
-test "a frame that shows a conflict is kept, and not sent again" with scenarios {
+test "a frame that shows a conflict is kept, and not sent again" {
   input = """
     table core 1 server
     table core 2 edge till printer
@@ -910,13 +816,10 @@ test "a frame that shows a conflict is kept, and not sent again" with scenarios 
     2 switches, 3 hosts and 0 hubs, with 4 certain cables and 0 guesses.
     Test frames show that these have moved: printer
     """
-  with_tool(() => {
-    expect run_command("map --keep-going", input: "{input}\n")
-      == CommandResult { exit_code: 1, stdout: "{expected}\n" }
-  })
+  expect_output("map --keep-going", input, expected, exit_code: 1)
 }
 
-test "of the devices that were set aside, only some have moved" with scenarios {
+test "of the devices that were set aside, only some have moved" {
   input = """
     table a 1 b
     table a 2 pc1
@@ -941,13 +844,10 @@ test "of the devices that were set aside, only some have moved" with scenarios {
     2 switches, 1 host and 0 hubs, with 2 certain cables and 0 guesses.
     Test frames show that these have moved: pc1
     """
-  with_tool(() => {
-    expect run_command("map --keep-going --list", input: "{input}\n")
-      == CommandResult { exit_code: 1, stdout: "{expected}\n" }
-  })
+  expect_output("map --keep-going --list", input, expected, exit_code: 1)
 }
 
-test "a switch's own address in its table doesn't show that it moved" with scenarios {
+test "a switch's own address in its table doesn't show that it moved" {
   input = """
     table a 1 a b
     table b 1 a
@@ -964,13 +864,10 @@ test "a switch's own address in its table doesn't show that it moved" with scena
 
     2 switches, 0 hosts and 0 hubs, with 1 certain cable and 0 guesses.
     """
-  with_tool(() => {
-    expect run_command("map --keep-going --list", input: "{input}\n")
-      == CommandResult { exit_code: 1, stdout: "{expected}\n" }
-  })
+  expect_output("map --keep-going --list", input, expected, exit_code: 1)
 }
 
-test "an entry that was dropped, and then learned from a frame, sets nobody aside" with scenarios {
+test "an entry that was dropped, and then learned from a frame, sets nobody aside" {
   input = """
     switch s0 s1
     host h0
@@ -1010,10 +907,7 @@ test "an entry that was dropped, and then learned from a frame, sets nobody asid
     2 switches, 3 hosts and 0 hubs, with 4 certain cables and 0 guesses.
     Test frames show that these have moved: h1 s0
     """
-  with_tool(() => {
-    expect run_command("map --keep-going --list", input: "{input}\n")
-      == CommandResult { exit_code: 1, stdout: "{expected}\n" }
-  })
+  expect_output("map --keep-going --list", input, expected, exit_code: 1)
 }
 
 const two_uplinks = """
@@ -1026,7 +920,7 @@ const two_uplinks = """
   cable a 2 till
   """
 
-test "a switch that's set aside sends a frame, even if every cable is certain" with scenarios {
+test "a switch that's set aside sends a frame, even if every cable is certain" {
   expected = """
     Sent 3 test frames, from: b till a
 
@@ -1048,13 +942,10 @@ test "a switch that's set aside sends a frame, even if every cable is certain" w
     2 switches, 1 host and 0 hubs, with 2 certain cables and 0 guesses.
     Test frames show that these have moved: b till
     """
-  with_tool(() => {
-    expect run_command("map --keep-going --list", input: "{two_uplinks}\n")
-      == CommandResult { exit_code: 1, stdout: "{expected}\n" }
-  })
+  expect_output("map --keep-going --list", two_uplinks, expected, exit_code: 1)
 }
 
-test "the frame of a switch that's set aside can bring another conflict" with scenarios {
+test "the frame of a switch that's set aside can bring another conflict" {
   expected = """
     Sent 1 test frame, from: b
 
@@ -1077,10 +968,7 @@ test "the frame of a switch that's set aside can bring another conflict" with sc
     Left off the map: till
     Test frames show that these have moved: b
     """
-  with_tool(() => {
-    expect run_command("map --keep-going --list --max-frames 1", input: "{two_uplinks}\n")
-      == CommandResult { exit_code: 1, stdout: "{expected}\n" }
-  })
+  expect_output("map --keep-going --list --max-frames 1", two_uplinks, expected, exit_code: 1)
 }
 
 const two_stale_switches = """
@@ -1100,7 +988,7 @@ const two_stale_switches = """
   cable sw9 2 till
   """
 
-test "devices that were set aside send together, sorted as ports are" with scenarios {
+test "devices that were set aside send together, sorted as ports are" {
   expected = """
     Sent 2 test frames, from: sw9 sw10
 
@@ -1123,13 +1011,10 @@ test "devices that were set aside send together, sorted as ports are" with scena
     3 switches, 3 hosts and 0 hubs, with 5 certain cables and 0 guesses.
     Test frames show that these have moved: sw9 sw10
     """
-  with_tool(() => {
-    expect run_command("map --keep-going --list", input: "{two_stale_switches}\n")
-      == CommandResult { exit_code: 1, stdout: "{expected}\n" }
-  })
+  expect_output("map --keep-going --list", two_stale_switches, expected, exit_code: 1)
 }
 
-test "with room for only some that were set aside, the first ones send" with scenarios {
+test "with room for only some that were set aside, the first ones send" {
   expected = """
     Sent 1 test frame, from: sw9
 
@@ -1152,13 +1037,11 @@ test "with room for only some that were set aside, the first ones send" with sce
     3 switches, 3 hosts and 0 hubs, with 5 certain cables and 0 guesses.
     Test frames show that these have moved: sw9
     """
-  with_tool(() => {
-    expect run_command("map --keep-going --list --max-frames 1", input: "{two_stale_switches}\n")
-      == CommandResult { exit_code: 1, stdout: "{expected}\n" }
-  })
+  command = "map --keep-going --list --max-frames 1"
+  expect_output(command, two_stale_switches, expected, exit_code: 1)
 }
 
-test "a device that was checked and set aside sends no second frame" with scenarios {
+test "a device that was checked and set aside sends no second frame" {
   expected = """
     Sent 2 test frames, from: sw10 sw9
 
@@ -1181,13 +1064,10 @@ test "a device that was checked and set aside sends no second frame" with scenar
     3 switches, 3 hosts and 0 hubs, with 5 certain cables and 0 guesses.
     Test frames show that these have moved: sw9 sw10
     """
-  with_tool(() => {
-    expect run_command("map --keep-going --list --check sw10", input: "{two_stale_switches}\n")
-      == CommandResult { exit_code: 1, stdout: "{expected}\n" }
-  })
+  expect_output("map --keep-going --list --check sw10", two_stale_switches, expected, exit_code: 1)
 }
 
-test "a lone switch that's set aside sends a frame too" with scenarios {
+test "a lone switch that's set aside sends a frame too" {
   expected = """
     Sent 1 test frame, from: sw
 
@@ -1199,10 +1079,8 @@ test "a lone switch that's set aside sends a frame too" with scenarios {
 
     1 switch, 1 host and 0 hubs, with 1 certain cable and 0 guesses.
     """
-  with_tool(() => {
-    expect run_command("map --keep-going --list", input: "table sw 1 sw atm\ncable sw 1 atm\n")
-      == CommandResult { exit_code: 1, stdout: "{expected}\n" }
-  })
+  command = "map --keep-going --list"
+  expect_output(command, "table sw 1 sw atm\ncable sw 1 atm", expected, exit_code: 1)
 }
 
 const tills = """
@@ -1223,7 +1101,7 @@ const swapped_tills = """
   cable sw 3 till-1
   """
 
-test "a device is checked even if its cable is certain" with scenarios {
+test "a device is checked even if its cable is certain" {
   expected = """
     Sent 1 test frame, from: till-1
 
@@ -1234,13 +1112,10 @@ test "a device is checked even if its cable is certain" with scenarios {
 
     1 switch, 3 hosts and 0 hubs, with 3 certain cables and 0 guesses.
     """
-  with_tool(() => {
-    expect run_command("map --check till-1", input: "{tills}\n")
-      == CommandResult { stdout: "{expected}\n" }
-  })
+  expect_output("map --check till-1", tills, expected)
 }
 
-test "a check that finds a device on another port is a conflict" with scenarios {
+test "a check that finds a device on another port is a conflict" {
   expected = """
     Sent 1 test frame, from: till-1
 
@@ -1248,13 +1123,10 @@ test "a check that finds a device on another port is a conflict" with scenarios 
       table sw 2 till-1
       table sw 3 till-1  # learned from a test frame
     """
-  with_tool(() => {
-    expect run_command("map --check till-1", input: "{swapped_tills}\n")
-      == CommandResult { exit_code: 1, stdout: "{expected}\n" }
-  })
+  expect_output("map --check till-1", swapped_tills, expected, exit_code: 1)
 }
 
-test "checking both swapped tills puts them where they are" with scenarios {
+test "checking both swapped tills puts them where they are" {
   expected = """
     Sent 2 test frames, from: till-2 till-1
 
@@ -1275,15 +1147,11 @@ test "checking both swapped tills puts them where they are" with scenarios {
     1 switch, 3 hosts and 0 hubs, with 3 certain cables and 0 guesses.
     Test frames show that these have moved: till-1 till-2
     """
-  with_tool(() => {
-    expect run_command(
-      "map --keep-going --list --check till-2 --check till-1",
-      input: "{swapped_tills}\n",
-    ) == CommandResult { exit_code: 1, stdout: "{expected}\n" }
-  })
+  command = "map --keep-going --list --check till-2 --check till-1"
+  expect_output(command, swapped_tills, expected, exit_code: 1)
 }
 
-test "checking one swapped till puts both on a hub that isn't there" with scenarios {
+test "checking one swapped till puts both on a hub that isn't there" {
   expected = """
     Sent 1 test frame, from: till-1
 
@@ -1300,13 +1168,10 @@ test "checking one swapped till puts both on a hub that isn't there" with scenar
     1 switch, 3 hosts and 1 hub, with 4 certain cables and 0 guesses.
     Test frames show that these have moved: till-1
     """
-  with_tool(() => {
-    expect run_command("map --keep-going --list --check till-1", input: "{swapped_tills}\n")
-      == CommandResult { exit_code: 1, stdout: "{expected}\n" }
-  })
+  expect_output("map --keep-going --list --check till-1", swapped_tills, expected, exit_code: 1)
 }
 
-test "more frames follow the checks, if doubt remains" with scenarios {
+test "more frames follow the checks, if doubt remains" {
   expected = """
     Sent 2 test frames, from: till-2 spare
 
@@ -1317,13 +1182,10 @@ test "more frames follow the checks, if doubt remains" with scenarios {
 
     1 switch, 4 hosts and 0 hubs, with 4 certain cables and 0 guesses.
     """
-  with_tool(() => {
-    expect run_command("map --list --check till-2", input: "{tills}\ncable sw 4 spare\n")
-      == CommandResult { stdout: "{expected}\n" }
-  })
+  expect_output("map --list --check till-2", "{tills}\ncable sw 4 spare", expected)
 }
 
-test "a switch can be checked, and the checks go out together" with scenarios {
+test "a switch can be checked, and the checks go out together" {
   input = """
     table core 1 server
     table core 2 edge
@@ -1338,13 +1200,10 @@ test "a switch can be checked, and the checks go out together" with scenarios {
       table core 2 edge
       table core 10 edge  # learned from a test frame
     """
-  with_tool(() => {
-    expect run_command("map --check edge --check server", input: "{input}\n")
-      == CommandResult { exit_code: 1, stdout: "{expected}\n" }
-  })
+  expect_output("map --check edge --check server", input, expected, exit_code: 1)
 }
 
-test "checks are sent even if the tables already conflict" with scenarios {
+test "checks are sent even if the tables already conflict" {
   expected = """
     Sent 1 test frame, from: atm
 
@@ -1352,70 +1211,51 @@ test "checks are sent even if the tables already conflict" with scenarios {
       table sw 3 till-2
       table sw 4 till-2
     """
-  with_tool(() => {
-    expect run_command("map --check atm", input: "{tills}\ntable sw 4 till-2\n")
-      == CommandResult { exit_code: 1, stdout: "{expected}\n" }
-  })
+  expect_output("map --check atm", "{tills}\ntable sw 4 till-2", expected, exit_code: 1)
 }
 
-test "a device can be checked even if no other switch hears it" with scenarios {
+test "a device can be checked even if no other switch hears it" {
   input = each("cable a b", "hub h\ncable a h", "switch a\nhub h\ncable a 1 h")
   command = each("map", "map --keep-going")
-  with_tool(() => {
-    without = run_command(command, input: "{input}\n")
-    expect run_command("{command} --check a", input: "{input}\n")
-      == CommandResult { stdout: "Sent 1 test frame, from: a\n\n{without.stdout}" }
-  })
+  without = run_tool(command, "{input}\n")
+  expect run_tool("{command} --check a", "{input}\n")
+    == CommandResult { stdout: "Sent 1 test frame, from: a\n\n{without.stdout}" }
 }
 
-fn refused(message: Str) -> CommandResult {
-  CommandResult { exit_code: 2, stderr: "wiremap: {message}\n" }
-}
-
-test "only a switch or a host can be checked, by its exact name" with scenarios {
+test "only a switch or a host can be checked, by its exact name" {
   name = each("cupboard", "Till-1", "till", "till-1,till-2", "24", "table", "?")
-  with_tool(() => {
-    expect run_command("map --check till-1 --check {name}", input: "{tables}\n{cables}")
-      == refused("can't check {name}: the file has no switch or host of that name")
-  })
+  message = "can't check {name}: the file has no switch or host of that name"
+  expect_refusal("map --check till-1 --check {name}", "{tables}\n{cables}", message)
 }
 
-test "a check needs cable lines" with scenarios {
+test "a check needs cable lines" {
   command = each("map", "map --keep-going", "map --max-frames 0")
   input = "table sw 1 atm\ntable sw 2 till-1\ntable sw 3 till-2\n"
-  with_tool(() => {
-    expect run_command("{command} --check till-1", input: input)
-      == refused("--check needs cable lines, since without them there's nowhere to send a frame")
-  })
+  message = "--check needs cable lines, since without them there's nowhere to send a frame"
+  expect_refusal("{command} --check till-1", input, message)
 }
 
-test "checks that --max-frames has no room for are refused, and not skipped" with scenarios {
+test "checks that --max-frames has no room for are refused, and not skipped" {
   command = "{each("map", "map --keep-going")} --max-frames {each(0, 1)}"
-  with_tool(() => {
-    expect run_command("{command} --check atm --check till-1", input: swapped_tills)
-      == refused("--check needs 2 test frames, so raise --max-frames")
-  })
+  message = "--check needs 2 test frames, so raise --max-frames"
+  expect_refusal("{command} --check atm --check till-1", swapped_tills, message)
 }
 
-test "each checked device counts once toward --max-frames" with scenarios {
+test "each checked device counts once toward --max-frames" {
   command = "map --max-frames 2 --check till-2 --check atm --check till-2"
-  with_tool(() => {
-    result = run_command(command, input: "{tills}\ncable sw 4 spare")
-    expect result.exit_code == 0
-    expect result.stdout.starts_with("Sent 2 test frames, from: till-2 atm\n")
-    expect result.stdout.ends_with("To settle more, send a broadcast from: spare\n")
-  })
+  result = run_tool(command, "{tills}\ncable sw 4 spare")
+  expect result.exit_code == 0
+  expect result.stdout.starts_with("Sent 2 test frames, from: till-2 atm\n")
+  expect result.stdout.ends_with("To settle more, send a broadcast from: spare\n")
 }
 
-test "two checks don't fit in one frame, even if the tables are right" with scenarios {
+test "two checks don't fit in one frame, even if the tables are right" {
   input = "table sw 1 atm\ntable sw 2 till\ncable sw 1 atm\ncable sw 2 till\n"
-  with_tool(() => {
-    expect run_command("map --max-frames 1 --check atm --check till", input: input)
-      == refused("--check needs 2 test frames, so raise --max-frames")
-  })
+  message = "--check needs 2 test frames, so raise --max-frames"
+  expect_refusal("map --max-frames 1 --check atm --check till", input, message)
 }
 
-test "a check can use up the frame that would have kept a host on the map" with scenarios {
+test "a check can use up the frame that would have kept a host on the map" {
   input = """
     table sw 1 atm
     table sw 2 till
@@ -1432,38 +1272,28 @@ test "a check can use up the frame that would have kept a host on the map" with 
     1 switch, 2 hosts and 0 hubs, with 2 certain cables and 0 guesses.
     Left off the map: spare
     """
-  with_tool(() => {
-    expect run_command(
-      "map --list --keep-going --max-frames 1 --check till --check till",
-      input: "{input}\n",
-    ) == CommandResult { stdout: "{expected}\n" }
-  })
+  expect_output("map --list --keep-going --max-frames 1 --check till --check till", input, expected)
 }
 
-test "a bad file is reported ahead of a bad check" with scenarios {
+test "a bad file is reported ahead of a bad check" {
   input = "switch a b\ncable a 1 b 1\ncable a 2 b 2\n"
-  with_tool(() => {
-    expect run_command("map --check nobody", input: input)
-      == refused("line 3: this cable is part of a loop")
-  })
+  expect_refusal("map --check nobody", input, "line 3: this cable is part of a loop")
 }
 
 const warning = "wiremap: the last line has no line break, so the file may be cut off\n"
 
-test "a map of a file that ends inside a line comes with a warning" with scenarios {
+test "a map of a file that ends inside a line comes with a warning" {
   expected = """
     certain  sw 1 -- atm
     certain  sw 2 -- till-1
 
     1 switch, 2 hosts and 0 hubs, with 2 certain cables and 0 guesses.
     """
-  with_tool(() => {
-    expect run_command("map --list", input: "table sw 1 atm\ntable sw 2 till-1")
-      == CommandResult { stdout: "{expected}\n", stderr: warning }
-  })
+  expect run_tool("map --list", "table sw 1 atm\ntable sw 2 till-1")
+    == CommandResult { stdout: "{expected}\n", stderr: warning }
 }
 
-test "a conflict in a file that ends inside a line comes with a warning" with scenarios {
+test "a conflict in a file that ends inside a line comes with a warning" {
   expected = """
     No tree of cables agrees with all of these entries:
       table sw 1 till-1
@@ -1476,7 +1306,7 @@ test "a conflict in a file that ends inside a line comes with a warning" with sc
   })
 }
 
-test "a file that ends inside a comment gets the warning too" with scenarios {
+test "a file that ends inside a comment gets the warning too" {
   input = """
     table sw 1 atm
     table sw 2 till
@@ -1490,10 +1320,8 @@ test "a file that ends inside a comment gets the warning too" with scenarios {
 
     1 switch, 2 hosts and 0 hubs, with 2 certain cables and 0 guesses.
     """
-  with_tool(() => {
-    expect run_command("map --list --keep-going", input: input)
-      == CommandResult { stdout: "{expected}\n", stderr: warning }
-  })
+  expect run_tool("map --list --keep-going", input)
+    == CommandResult { stdout: "{expected}\n", stderr: warning }
 }
 
 // The answer is that of the same text with a line break, and the warning is all that's added.
@@ -1507,7 +1335,7 @@ fn expect_warning_if_cut(command: Str, file: Str) {
   }
 }
 
-test "wherever a file is cut, only the warning tells" (seed: u32, keep_going: Bool) with scenarios {
+test "wherever a file is cut, only the warning tells" (seed: u32, keep_going: Bool) {
   var rng = random.new(seed)
   file = samples.branch_file(seed, max_switches: 4, moved_count: 1)
   options = ["", " --max-retries 0", " --check sw0", " --check nobody"][rng.below(4)]
@@ -1520,19 +1348,19 @@ test "wherever a file is cut, only the warning tells" (seed: u32, keep_going: Bo
   })
 }
 
-test "the warning doesn't depend on what the last line holds" with scenarios {
+test "the warning doesn't depend on what the last line holds" {
   last = each("", " ", "\t", "\r", "\u{c}", "#", "# note", "host é", "table sw 2", "oops")
   with_tool(() => expect_warning_if_cut("map", "table sw 1 atm\n{last}"))
 }
 
-test "the warning doesn't depend on where a batch ends" with scenarios {
+test "the warning doesn't depend on where a batch ends" {
   line = "table sw 1 atm\n"
   size = batch_size * each(1, 2) + each(-1, 0, 1)
   file = line + "#".repeat(size - line.size - 1) + each("\n", "#")
   with_tool(() => expect_warning_if_cut("map", file))
 }
 
-test "a reader that goes away ends the tool with 141" with scenarios {
+test "a reader that goes away ends the tool with 141" {
   with_tool(() => {
     process = start_command("map in")
     process.close_output()
@@ -1551,11 +1379,11 @@ fn expect_true_drawings(file: Str) {
   }
 }
 
-test "the drawing reads back as cables that agree with every entry" (seed: u32) with scenarios {
+test "the drawing reads back as cables that agree with every entry" (seed: u32) {
   with_tool(() => expect_true_drawings(samples.branch_file(seed, max_switches: 12)))
 }
 
-test "--keep-going drops no entry or device without naming it" (seed: u32) with scenarios {
+test "--keep-going drops no entry or device without naming it" (seed: u32) {
   file = samples.branch_file(seed, max_switches: 12, moved_count: 3)
   with_tool(() => {
     for limit in ["", " --max-frames 0", " --max-frames 3"] {
@@ -1567,7 +1395,7 @@ test "--keep-going drops no entry or device without naming it" (seed: u32) with 
   })
 }
 
-test "on a large branch, --keep-going drops nothing silently either" (seed: u32) with scenarios {
+test "on a large branch, --keep-going drops nothing silently either" (seed: u32) {
   set_time_limit(120s)
   var next_seed = Int(seed), file = ""
   while file.count("switch ") * file.count("host ") <= 4096 or not file.contains("cable ") {
@@ -1586,7 +1414,7 @@ test "on a large branch, --keep-going drops nothing silently either" (seed: u32)
 
 fn check_options(names: [Text]) -> Text { names.map(name => " --check {name}").join("") }
 
-test "the drawing has each checked device where it really is" (seed: u32, pick: u8) with scenarios {
+test "the drawing has each checked device where it really is" (seed: u32, pick: u8) {
   file = samples.branch_file(seed, max_switches: 12, moved_count: Int(pick) % 5)
   if not file.contains("cable ") { return }
   names = samples.names_to_check(pick, file)
@@ -1604,7 +1432,7 @@ test "the drawing has each checked device where it really is" (seed: u32, pick: 
   })
 }
 
-test "a drawing of several pages reads back too" with scenarios {
+test "a drawing of several pages reads back too" {
   set_time_limit(120s)
   file = generate.branch_file(Recipe { switches: 25, hosts: 1200, hub_percent: 15 })
   with_tool(() => expect_true_drawings(file))
@@ -1638,7 +1466,7 @@ fn expect_plain_answers(file: [u8], pick: u8, keep_going: Bool = false, check: [
   }
 }
 
-test "generated branches get the plain version's answers" (seed: u32, pick: u8) with scenarios {
+test "generated branches get the plain version's answers" (seed: u32, pick: u8) {
   recipe = Recipe {
     switches: 1 + Int(seed) % 30,
     hosts: Int(seed) % 97,
@@ -1650,17 +1478,16 @@ test "generated branches get the plain version's answers" (seed: u32, pick: u8) 
   with_tool(() => expect_plain_answers(generate.branch_file(recipe), pick))
 }
 
-test "odd branches get the plain version's answers" (seed: u32, pick: u8) with scenarios {
+test "odd branches get the plain version's answers" (seed: u32, pick: u8) {
   with_tool(() => expect_plain_answers(samples.branch_file(seed, max_switches: 12), pick))
 }
 
-test "--keep-going gets the plain version's answers" (seed: u32, pick: u8) with scenarios {
+test "--keep-going gets the plain version's answers" (seed: u32, pick: u8) {
   file = samples.branch_file(seed, max_switches: 12, moved_count: Int(pick) % 5)
   with_tool(() => expect_plain_answers(file, pick, keep_going: true))
 }
 
-test "--check gets the plain version's answers" (seed: u32, pick: u8, keep_going: Bool)
-    with scenarios {
+test "--check gets the plain version's answers" (seed: u32, pick: u8, keep_going: Bool) {
   file = samples.branch_file(seed, max_switches: 12, moved_count: Int(pick) % 5)
   with_tool(() => expect_plain_answers(file, pick, keep_going, samples.names_to_check(pick, file)))
 }
@@ -1669,7 +1496,7 @@ test "checks on an impossible table get the plain version's answers" (
   seed: u32,
   pick: u8,
   keep_going: Bool,
-) with scenarios {
+) {
   file = samples.branch_file(seed, max_switches: 12, moved_count: 4)
   names = samples.names_to_check(pick, file)
   last = "sw{file.count("switch ") - 1}"
@@ -1677,7 +1504,7 @@ test "checks on an impossible table get the plain version's answers" (
   with_tool(() => expect_plain_answers(impossible, pick, keep_going, names))
 }
 
-test "a stale entry for the anchor gets the plain version's conflict" with scenarios {
+test "a stale entry for the anchor gets the plain version's conflict" {
   file = """
     switch b d
     host pc1 pc2
@@ -1697,13 +1524,12 @@ test "a stale entry for the anchor gets the plain version's conflict" with scena
   with_tool(() => expect_plain_answers(file, pick: each(u8(0), 3), keep_going: each(false, true)))
 }
 
-test "tables of what's nearby get the plain version's answers" (seed: u32, pick: u8)
-    with scenarios {
+test "tables of what's nearby get the plain version's answers" (seed: u32, pick: u8) {
   options = plain.Options { list: true, max_frames: none, max_retries: [0, 3, 200][Int(pick) % 3] }
   with_tool(() => expect_plain_answer(samples.nearby_tables(seed, max_switches: 20), options))
 }
 
-test "damaged files get the plain version's answers" (seed: u32) with scenarios {
+test "damaged files get the plain version's answers" (seed: u32) {
   options = plain.Options { list: true, max_frames: none, max_retries: 100 }
   with_tool(() => {
     for variant in 0..8 {
@@ -1712,13 +1538,13 @@ test "damaged files get the plain version's answers" (seed: u32) with scenarios 
   })
 }
 
-test "branches of over 64 switches get the plain version's answers" with scenarios {
+test "branches of over 64 switches get the plain version's answers" {
   set_time_limit(120s)
   recipe = Recipe { switches: 140, hosts: each(300, 1500), hub_percent: 15 }
   with_tool(() => expect_plain_answers(generate.branch_file(recipe), 2))
 }
 
-test "a file of several batches, with a line that's longer than one, is read whole" with scenarios {
+test "a file of several batches, with a line that's longer than one, is read whole" {
   padding = " ".repeat(batch_size)
   file = "table a 1 b{padding}{padding}c\n#{padding}\ntable a 2 d{padding}\n{each("", "oops")}"
   options = plain.Options { list: true, max_frames: none, max_retries: 0 }
