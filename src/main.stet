@@ -84,7 +84,7 @@ fn run_map(file: cli.FileOrDash?, options: MapOptions) -> Exit {
   if exit is :undecided { report_error(exit, gave_up) } else { exit }
 }
 
-fn main() -> u8 {
+pub fn main() -> u8 {
   command = cli.read<Command>("wiremap") catch e { return cli.report(e) }
   exit = match command {
     :map(file, options) => run_map(file, options)

@@ -1,6 +1,10 @@
-// These tests run the real main on a simulated machine.
+// The tests of what `map` prints are in the folder command, a subject to a file.
 import random
 import server/scenarios { CommandResult, run_command, start_command, write_file }
+import ./command/tool {
+  cables, check_options, expect_output, expect_refusal, needs_retries, run_tool, tables, warning,
+  with_tool,
+}
 import ./evidence { Entry }
 import ./input { batch_size }
 import ./model
@@ -9,35 +13,6 @@ import ./readback
 import ./samples
 
 with scenarios
-
-const tables = """
-  table core 1 server
-  table core 10 till-1 till-2
-  table core 2 atm-1 atm-2
-  table counter 24 server
-  table counter 1 till-1
-  table counter 2 till-2
-  """
-
-fn with_tool(scene: fn()) {
-  scenarios.run(main, autostart: false, files: [("in", "{tables}\n")], scene)
-}
-
-// Runs one command on a machine of its own.
-fn run_tool(command: Str, input: Str = "") -> CommandResult {
-  var result = CommandResult {}
-  with_tool(() => result = run_command(command, input: input))
-  result
-}
-
-// A line break is added to both texts, since a multi-line string doesn't end with one.
-fn expect_output(command: Str, input: Str, output: Str, exit_code: Int = 0) {
-  expect run_tool(command, "{input}\n") == CommandResult { exit_code, stdout: "{output}\n" }
-}
-
-fn expect_refusal(command: Str, input: Str, message: Str) {
-  expect run_tool(command, input) == CommandResult { exit_code: 2, stderr: "wiremap: {message}\n" }
-}
 
 test "draws the tree, with its hidden hub" {
   expected = """
@@ -86,21 +61,6 @@ test "reports just the entries that conflict" {
     """
   expect_output("map -", "{tables}\ntable counter 3 atm-1", expected, exit_code: 1)
 }
-
-// The printer is really on a hub, between the two switches.
-const cables = """
-  hub riser cupboard
-  cable core 1 server
-  cable core 2 cupboard
-  cable cupboard atm-1
-  cable cupboard atm-2
-  cable core 10 riser
-  cable riser printer
-  cable riser counter 24
-  cable counter 1 till-1
-  cable counter 2 till-2
-  table core 10 printer
-  """
 
 test "one test frame finds the hub between two switches" {
   expected = """
@@ -412,11 +372,9 @@ test "a generated branch can be mapped" {
 }
 
 test "says so when it gives up" {
-  input = "table a 1 b\ntable a 2 c\ntable b 1 a\ntable b 2 c\ntable c 1 a\ntable c 2 b\n"
-    + "table d 1 x\ntable e 1 x\ntable f 1 x\ntable g 1 x"
-  result = run_tool("map --max-retries 1", input)
+  result = run_tool("map --max-retries 1", needs_retries)
   expect result.exit_code == 4 and result.stdout == "" and result.stderr.contains("gave up")
-  expect run_tool("map", input).exit_code == 1
+  expect run_tool("map", needs_retries).exit_code == 1
 }
 
 const ran_out =
@@ -610,13 +568,12 @@ test "a switch that's set aside keeps the rest of its table" {
 }
 
 test "if --keep-going gives up, it still prints the conflicts so far" {
-  hard = "table a 1 b\ntable a 2 c\ntable b 1 a\ntable b 2 c\ntable c 1 a\ntable c 2 b\n"
-    + "table d 1 x\ntable e 1 x\ntable f 1 x\ntable g 1 x\n"
   expected = """
     No tree of cables agrees with all of these entries:
       table g 2 g
     Set aside: g
     """
+  hard = "{needs_retries}\n"
   limit = "--max-retries {each(0, 1)}"
   without = run_tool("map {limit}", hard)
   expect run_tool("map --keep-going {limit}", hard) == without
@@ -1280,8 +1237,6 @@ test "a bad file is reported ahead of a bad check" {
   expect_refusal("map --check nobody", input, "line 3: this cable is part of a loop")
 }
 
-const warning = "wiremap: the last line has no line break, so the file may be cut off\n"
-
 test "a map of a file that ends inside a line comes with a warning" {
   expected = """
     certain  sw 1 -- atm
@@ -1411,8 +1366,6 @@ test "on a large branch, --keep-going drops nothing silently either" (seed: u32)
     readback.expect_nothing_dropped_silently(file, drawing.stdout, list.stdout)
   })
 }
-
-fn check_options(names: [Text]) -> Text { names.map(name => " --check {name}").join("") }
 
 test "the drawing has each checked device where it really is" (seed: u32, pick: u8) {
   file = samples.branch_file(seed, max_switches: 12, moved_count: Int(pick) % 5)
