@@ -1,43 +1,15 @@
 // The tests of what `map` prints are in the folder command, a subject to a file.
-import random
 import server/scenarios { CommandResult, run_command, start_command, write_file }
 import ./command/tool {
   cables, check_options, expect_output, expect_refusal, needs_retries, run_tool, tables, warning,
   with_tool,
 }
-import ./evidence { Entry }
 import ./input { batch_size }
-import ./model
 import ./plain/mapper as plain
 import ./readback
 import ./samples
 
 with scenarios
-
-test "reports just the entries that conflict" {
-  expected = """
-    No tree of cables agrees with all of these entries:
-      table core 1 server
-      table core 2 atm-1
-      table core 10 till-1
-      table counter 1 till-1
-      table counter 3 atm-1
-      table counter 24 server
-    """
-  expect_output("map -", "{tables}\ntable counter 3 atm-1", expected, exit_code: 1)
-}
-
-test "a test frame can show that an entry was stale" {
-  expected = """
-    Sent 1 test frame, from: printer
-
-    No tree of cables agrees with all of these entries:
-      table core 3 printer  # learned from a test frame
-      table core 10 printer
-    """
-  moved = cables.replace("cable riser printer", "cable core 3 printer")
-  expect_output("map", "{tables}\n{moved}", expected, exit_code: 1)
-}
 
 test "a generated branch can be mapped" {
   file = run_tool("generate --switches 5 --hosts 30 --seed 7").stdout
@@ -45,186 +17,6 @@ test "a generated branch can be mapped" {
   expect result.exit_code == 0 and result.stdout.ends_with(" and 0 guesses.\n")
   expect result.stdout.contains("5 switches, 30 hosts")
   expect run_tool("generate --switches 0").exit_code == 2
-}
-
-test "says so when it gives up" {
-  result = run_tool("map --max-retries 1", needs_retries)
-  expect result.exit_code == 4 and result.stdout == "" and result.stderr.contains("gave up")
-  expect run_tool("map", needs_retries).exit_code == 1
-}
-
-const ran_out =
-  "The retries ran out, so some of these may not be needed. Try a higher --max-retries."
-
-test "a conflict says so when the retries ran out before it was narrowed down" {
-  input = "switch a b c\ntable b 1 a c\ntable b 2 x\ntable c 1 x\ntable c 2 a b"
-  unfinished = """
-    No tree of cables agrees with all of these entries:
-      table b 1 a
-      table b 1 c
-      table b 2 x
-      table c 1 x
-      table c 2 a
-      table c 2 b
-    """
-  finished = """
-    No tree of cables agrees with all of these entries:
-      table b 1 c
-      table b 2 x
-      table c 1 x
-      table c 2 b
-    """
-  expect_output("map", input, finished, exit_code: 1)
-  expect_output("map --max-retries 0", input, "{unfinished}\n{ran_out}", exit_code: 1)
-}
-
-test "retries that weren't needed didn't run out, even if there were none" {
-  input = each(
-    "table a 1 a",
-    "table a 1 x\ntable a 2 x",
-    "table a 1 b\ntable a 2 x\ntable b 1 a\ntable b 2 x",
-  )
-  result = run_tool("map --max-retries 0", input)
-  expect result.exit_code == 1 and not result.stdout.contains(ran_out)
-}
-
-// Three or four switches have each learned some of six addresses, on any of three ports.
-fn random_entries(edit rng: random.Rng) -> List<Entry> {
-  var entries = List<Entry>()
-  for switch in 0..u32(3 + rng.below(2)) {
-    for device in u32(0)..6 {
-      if device == switch or rng.below(5) < 2 { continue }
-      entries.push(Entry { switch, port: u32(rng.below(3)), device })
-    }
-  }
-
-  entries
-}
-
-fn line_of(entry: Entry) -> Text { "  table d{entry.switch} {entry.port} d{entry.device}" }
-
-test "a conflict needs each of its entries, or says that it may not" (seed: u32) {
-  var rng = random.new(seed), entries = random_entries(edit rng)
-  while model.has_tree(entries) { entries = random_entries(edit rng) }
-  input = entries.map(line_of).join("\n")
-  with_tool(() => {
-    for max_retries in [0, 1, 2, 3, 5, 8, 10_000] {
-      result = run_command("map --max-retries {max_retries}", input: input)
-      if max_retries < 10_000 and result.exit_code == 4 { continue }
-      lines = result.stdout.lines()
-      listed = entries.filter(entry => lines.has(line_of(entry)))
-      expect result.exit_code == 1 and not model.has_tree(listed)
-      if lines.last() == ran_out {
-        expect max_retries < 10_000
-      } else {
-        expect listed.all(spared => model.has_tree(listed.filter(entry => entry != spared)))
-      }
-    }
-  })
-}
-
-// Twelve switches in a row or a loop, not listed in that order. Each has learned its own 22 hosts
-// and the switches next to it.
-fn twelve_neighbors(is_loop: Bool) -> Text {
-  var file = ""
-  for index in 0..12 {
-    at = index * 5 % 12
-    for port in 1..=22 { file.add("table s{at} {port} pc{at}-{port}\n") }
-    if at > 0 or is_loop { file.add("table s{at} 23 s{(at + 11) % 12}\n") }
-    if at < 11 or is_loop { file.add("table s{at} 24 s{(at + 1) % 12}\n") }
-  }
-
-  file
-}
-
-test "a row of switches that know only their neighbors is mapped" {
-  result = run_tool("map --list", twelve_neighbors(is_loop: false))
-  expect result.exit_code == 0
-  expect result.stdout.ends_with("0 hubs, with 275 certain cables and 0 guesses.\n")
-  for at in 0..11 {
-    expect result.stdout.contains("certain  s{at} 24 -- s{at + 1} 23\n")
-  }
-}
-
-test "a loop of switches that know only their neighbors is a conflict" {
-  result = run_tool("map", twelve_neighbors(is_loop: true))
-  expect result.exit_code == 1 and not result.stdout.contains("pc")
-}
-
-test "input that can't be used exits with 2" {
-  expect_refusal("map x", "", "\"x\": no such file or folder")
-  expect_refusal("map", "host a\ntable core", "line 2: expected table SWITCH PORT ADDRESS...")
-
-  expect_refusal("map", "", "there are no devices")
-}
-
-test "lines that end with just CR aren't mapped as one long line" {
-  message = "line 1: a line has to end with LF or CR LF"
-  expect_refusal("map", "table core 1 atm\rtable edge 2 till\r", message)
-}
-
-test "a no-break space doesn't make one name of two" {
-  message = "line 2: only plain spaces and tabs can separate words"
-  expect_refusal("map", "table core 1 safe\ntable core 2 atm\u{a0}till", message)
-}
-
-test "a # inside a name or a port is part of it" {
-  input = "table core 1 ATM#1 ATM#2\ntable core Port#2 till #3 spare"
-  expected = """
-    certain  core 1 -- (hub 1)
-    certain  (hub 1) -- ATM#1
-    certain  (hub 1) -- ATM#2
-    certain  core Port#2 -- till
-
-    1 switch, 3 hosts and 1 hub, with 4 certain cables and 0 guesses.
-    """
-  expect_output("map --list", input, expected)
-}
-
-test "a # begins a comment at the start of any word" {
-  file = "\u{feff}# High Street\r\n  #lobby\r\n"
-    + "table sw#1 1 ATM#1\t#by the door\r\ntable sw#1 2 ATM#2\r\n"
-    + "cable sw#1 1 ATM#1\r\ncable sw#1 2 ATM#2\r\ncable sw#1 3 safe# #\r\n"
-  expected = """
-    Sent 1 test frame, from: safe#
-
-             sw#1
-    certain  ├─ 1 ── ATM#1
-    certain  ├─ 2 ── ATM#2
-    certain  └─ 3 ── safe#
-
-    1 switch, 3 hosts and 0 hubs, with 3 certain cables and 0 guesses.
-    """
-  with_tool(() => {
-    write_file("branch.txt", file)
-    expect run_command("map branch.txt") == CommandResult { stdout: "{expected}\n" }
-  })
-}
-
-test "one device in two cases is refused, and can't hide a conflict" {
-  address = "table a 1 b\ntable a 2 AA:01\ntable b 1 a\ntable b 2 aa:01\n"
-  (upper, lower) = ("Branch-Edge-Switch-Upstairs", "branch-edge-switch-upstairs")
-  expect_refusal("map", address, "the names AA:01 and aa:01 differ only in case")
-
-  message = "the names {lower} and {upper} differ only in case"
-  expect_refusal("map", "table core 1 {upper}\ntable {lower} 24 core\n", message)
-}
-
-test "a zero-width space is refused, and can't hide a conflict" {
-  input = "table a 1 b\ntable a 2 pc\ntable b 1 a\ntable b 2 pc\u{200b}\n"
-  expect_refusal("map", input, "line 4: a word can't have the invisible character U+200B")
-}
-
-test "ports, keywords, comments and other look-alikes clash with no device" {
-  input = "table SW a Table\ntable SW A aa:01 # once AA:01, or pc\u{200b}\ntable SW sw aa-01"
-  expected = """
-    certain  SW A -- aa:01
-    certain  SW a -- Table
-    certain  SW sw -- aa-01
-
-    1 switch, 3 hosts and 0 hubs, with 3 certain cables and 0 guesses.
-    """
-  expect_output("map --list", input, expected)
 }
 
 test "a switch that's set aside keeps the rest of its table" {
@@ -911,84 +703,6 @@ test "a check can use up the frame that would have kept a host on the map" {
 test "a bad file is reported ahead of a bad check" {
   input = "switch a b\ncable a 1 b 1\ncable a 2 b 2\n"
   expect_refusal("map --check nobody", input, "line 3: this cable is part of a loop")
-}
-
-test "a map of a file that ends inside a line comes with a warning" {
-  expected = """
-    certain  sw 1 -- atm
-    certain  sw 2 -- till-1
-
-    1 switch, 2 hosts and 0 hubs, with 2 certain cables and 0 guesses.
-    """
-  expect run_tool("map --list", "table sw 1 atm\ntable sw 2 till-1")
-    == CommandResult { stdout: "{expected}\n", stderr: warning }
-}
-
-test "a conflict in a file that ends inside a line comes with a warning" {
-  expected = """
-    No tree of cables agrees with all of these entries:
-      table sw 1 till-1
-      table sw 2 till-1
-    """
-  with_tool(() => {
-    write_file("branch.txt", "table sw 1 till-1\r\ntable sw 2 till-1")
-    expect run_command("map branch.txt")
-      == CommandResult { exit_code: 1, stdout: "{expected}\n", stderr: warning }
-  })
-}
-
-test "a file that ends inside a comment gets the warning too" {
-  input = """
-    table sw 1 atm
-    table sw 2 till
-    cable sw 1 atm
-    cable sw 3 till
-    # the end
-    """
-  expected = """
-    certain  sw 1 -- atm
-    certain  sw 2 -- till
-
-    1 switch, 2 hosts and 0 hubs, with 2 certain cables and 0 guesses.
-    """
-  expect run_tool("map --list --keep-going", input)
-    == CommandResult { stdout: "{expected}\n", stderr: warning }
-}
-
-// The answer is that of the same text with a line break, and the warning is all that's added.
-fn expect_warning_if_cut(command: Str, file: Str) {
-  whole = run_command(command, input: "{file}\n")
-  expect not whole.stderr.contains("cut off")
-  is_warned = not file.ends_with("\n") and whole.exit_code != 2
-  expect run_command(command, input: file) == CommandResult {
-    ..whole,
-    stderr: if is_warned { warning + whole.stderr } else { whole.stderr },
-  }
-}
-
-test "wherever a file is cut, only the warning tells" (seed: u32, keep_going: Bool) {
-  var rng = random.new(seed)
-  file = samples.branch_file(seed, max_switches: 4, moved_count: 1)
-  options = ["", " --max-retries 0", " --check sw0", " --check nobody"][rng.below(4)]
-  command = if keep_going { "map --keep-going{options}" } else { "map{options}" }
-  with_tool(() => {
-    for text in [file, file.lines().filter(line => not line.starts_with("cable")).join("\r\n")] {
-      expect_warning_if_cut(command, text)
-      for _ in 0..3 { expect_warning_if_cut(command, text[..rng.below(text.size)]) }
-    }
-  })
-}
-
-test "the warning doesn't depend on what the last line holds" {
-  last = each("", " ", "\t", "\r", "\u{c}", "#", "# note", "host é", "table sw 2", "oops")
-  with_tool(() => expect_warning_if_cut("map", "table sw 1 atm\n{last}"))
-}
-
-test "the warning doesn't depend on where a batch ends" {
-  line = "table sw 1 atm\n"
-  size = batch_size * each(1, 2) + each(-1, 0, 1)
-  file = line + "#".repeat(size - line.size - 1) + each("\n", "#")
-  with_tool(() => expect_warning_if_cut("map", file))
 }
 
 test "a reader that goes away ends the tool with 141" {
