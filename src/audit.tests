@@ -1,28 +1,18 @@
 import ./branch
 import ./chart { Verdict }
-import ./model { Evidence, World }
-import ./network { Network, Simulator }
+import ./model { Evidence }
 import ./survey { chart_without_frames }
+import ./tester { frames_from }
 
 fn passes(map: Wiring, is_certain: [Bool], tables: Tables, frames: Frames) -> Bool {
   Audit { map, is_certain, tables, frames }.passes()
-}
-
-fn frames_from(world: World, senders: [Device]) -> Frames {
-  var frames = Frames.new()
-  with Network = Simulator.new(world.real_wiring()) {
-    for sender in senders { Network.broadcast(sender) }
-    frames.collect(senders)
-  }
-
-  frames
 }
 
 test "after a frame, a map passes as all certain just if all of it is forced" (seed: u32) {
   world = model.random_world(seed)
   (map, tables) = (world.real_wiring(), world.evidence.tables())
   for sender in 0..u32(map.inventory.device_count) {
-    frames = frames_from(world, [sender])
+    frames = frames_from(map, [sender])
     known = Evidence { ..world.evidence, entries: world.evidence.entries + frames.entries() }
     is_all_forced = not world.forced_cables(map, known).has(false)
     expect passes(map, Verdict.settled(map).is_certain, tables, frames) == is_all_forced
@@ -32,7 +22,7 @@ test "after a frame, a map passes as all certain just if all of it is forced" (s
 test "cables that really are forced always pass" (seed: u32, pick: u8) {
   world = model.random_world(seed)
   map = world.real_wiring()
-  frames = frames_from(world, [u32(pick) % u32(map.inventory.device_count)][..pick / 128])
+  frames = frames_from(map, [u32(pick) % u32(map.inventory.device_count)][..pick / 128])
   known = Evidence { ..world.evidence, entries: world.evidence.entries + frames.entries() }
   expect passes(map, world.forced_cables(map, known), world.evidence.tables(), frames)
 }

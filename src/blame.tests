@@ -3,6 +3,7 @@ import ./branch
 import ./network { Network, Simulator }
 import ./samples
 import ./solver { Retries }
+import ./tester { Tester }
 import ./wiring { Wiring }
 
 // Puts switch 0 in every other table, so that it's the anchor. Some have it on a wrong port.
@@ -16,18 +17,15 @@ fn with_stale_anchor(tables: Tables, real: Wiring, edit rng: random.Rng) -> Tabl
 }
 
 fn expect_the_solvers_culprits(tables: Tables, real: Wiring, edit rng: random.Rng) {
-  var frames = Frames.new(), simulator = Simulator.new(real)
+  var tester = Tester.new(), simulator = Simulator.new(real)
   var devices = List.filled_by(real.inventory.device_count, device => u32(device))
   rng.shuffle(edit devices)
   for round in devices.first_items(24).chunks(1 + rng.below(8)) {
-    with Network = edit simulator {
-      for sender in round { Network.broadcast(sender) }
-      frames.collect(round)
-    }
-
+    with Network = edit simulator { tester.ask(round) }
     var retries = Retries { left: 0 }
-    if solver.solve(tables.plus(frames.entries()), edit retries) is :contradictory(switches) {
-      expect find_culprits(tables, frames) == switches
+    if solver.solve(tables.plus(tester.frames.entries()), edit retries)
+        is :contradictory(switches) {
+      expect find_culprits(tables, tester.frames) == switches
     }
   }
 }

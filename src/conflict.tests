@@ -68,18 +68,13 @@ test "among over 64 switches, a conflict rules out every tree and needs each ent
     var tester = Tester.new()
     real = office.real_wiring else panic("a generated branch has cables")
     _ = with Network = Simulator.new(real) {
-      survey.run(
-        tables,
-        edit tester,
-        max_frames,
-        max_retries: 10_000,
-      ) catch :contradictory(switches) {
-        entries = blame.find_conflict(tables, tester.frames, switches, max_retries: 10_000).entries
-        expect entries.all(entry => tables.has(entry) or tester.frames.entries().has(entry))
-        expect not model.has_tree(entries)
-        expect entries.all(spared => model.has_tree(entries.filter(entry => entry != spared)))
-        continue
-      }
+      survey.run(tables, edit tester, max_frames, max_retries: 10_000)
+    } catch :contradictory(switches) {
+      entries = blame.find_conflict(tables, tester.frames, switches, max_retries: 10_000).entries
+      expect entries.all(entry => tables.has(entry) or tester.frames.entries().has(entry))
+      expect not model.has_tree(entries)
+      expect entries.all(spared => model.has_tree(entries.filter(entry => entry != spared)))
+      continue
     }
   }
 }

@@ -3,18 +3,13 @@ import ./model
 import ./network { Simulator }
 import ./samples
 import ./survey
-import ./tester { Tester }
+import ./tester { Tester, frames_from }
 
 test "frames agree with just the trees that explain all their entries" (seed: u32, picks: [u8; 3]) {
   world = model.random_world(seed)
   real = world.real_wiring()
   senders = Set.of(picks.map(pick => u32(pick) % u32(real.inventory.device_count))).keys()
-  var frames = Frames.new()
-  with Network = Simulator.new(real) {
-    for sender in senders { Network.broadcast(sender) }
-    frames.collect(senders)
-  }
-
+  frames = frames_from(real, senders)
   heard = model.Evidence { inventory: real.inventory, entries: frames.entries() }
   expect heard.entries.size
     == senders.sum(sender => real.inventory.switch_count - Int(real.inventory.is_switch(sender)))
@@ -30,14 +25,9 @@ test "no round is sent once every cable is certain" (seed: u32) {
   real = office.real_wiring else return
   var whole = Tester.new()
   _ = with Network = Simulator.new(real) {
-    survey.run(
-      office.tables,
-      edit whole,
-      max_frames: 1000,
-      max_retries: 10_000,
-    ) catch :contradictory(_) {
-      return
-    }
+    survey.run(office.tables, edit whole, max_frames: 1000, max_retries: 10_000)
+  } catch :contradictory(_) {
+    return
   }
 
   // A survey that is stopped after any round but the last has to be left with a guess.

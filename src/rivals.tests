@@ -77,14 +77,9 @@ fn for_some_limits(office: Branch, check: fn(Chart, Tables)) {
     var tester = Tester.new()
     real = office.real_wiring else return
     chart = with Network = Simulator.new(real) {
-      survey.run(
-        office.tables,
-        edit tester,
-        max_frames,
-        max_retries: 10_000,
-      ) catch :contradictory(_) {
-        return
-      }
+      survey.run(office.tables, edit tester, max_frames, max_retries: 10_000)
+    } catch :contradictory(_) {
+      return
     }
 
     check(chart, office.tables.plus(tester.frames.entries()))

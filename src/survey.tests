@@ -72,23 +72,17 @@ test "full tables need no frames" (seed: u32) {
 
 test "a stale entry is kept, so it's either on the map or in a conflict" (seed: u32) {
   world = model.random_world(seed, stale_count: 1)
-  real = world.real_wiring()
-  with Network = Simulator.new(real) {
-    tables = world.evidence.tables()
-    var tester = Tester.new()
-    chart = run(
-      tables,
-      edit tester,
-      max_frames: 100,
-      max_retries: 0,
-    ) catch :contradictory(switches) {
-      blamed = blame.entries_of(tables, tester.frames, switches)
-      expect not world.trees.any(tree => tree.agrees_with(blamed))
-      return
-    }
-
-    expect chart.map.agrees_with(tables.plus(tester.frames.entries()))
+  tables = world.evidence.tables()
+  var tester = Tester.new()
+  chart = with Network = Simulator.new(world.real_wiring()) {
+    run(tables, edit tester, max_frames: 100, max_retries: 0)
+  } catch :contradictory(switches) {
+    blamed = blame.entries_of(tables, tester.frames, switches)
+    expect not world.trees.any(tree => tree.agrees_with(blamed))
+    return
   }
+
+  expect chart.map.agrees_with(tables.plus(tester.frames.entries()))
 }
 
 // Loses the frames of some devices.
