@@ -8,7 +8,7 @@ fn chart_of(tables: Tables) -> Chart { chart_without_frames(tables, max_retries:
 // Returns, for each cable, whether it's marked certain and whether every possible tree has it.
 fn marks_and_facts(seed: Int, stale_count: Int) -> List<(Bool, Bool)> {
   world = model.random_world(seed, stale_count)
-  if not world.trees.any(tree => tree.agrees_with(world.evidence.entries)) { return [] }
+  if not world.can_explain(world.evidence.entries) { return [] }
   chart = chart_of(world.evidence.tables())
   forced = world.forced_cables(chart.map, world.evidence)
   List.filled_by(forced.size - 1, index => (chart.is_certain[index + 1], forced[index + 1]))

@@ -16,21 +16,21 @@ fn conflict_in(tables: Tables, max_retries: Size) -> Conflict {
 
 test "a conflict rules out every tree, and needs each of its entries" (seed: u32) {
   world = model.random_world(seed, stale_count: 6)
-  if world.trees.any(tree => tree.agrees_with(world.evidence.entries)) { return }
+  if world.can_explain(world.evidence.entries) { return }
   entries = conflict_in(world.evidence.tables(), max_retries: 10_000).entries
   expect entries.all(entry => world.evidence.entries.has(entry))
-  expect not world.trees.any(tree => tree.agrees_with(entries))
+  expect not world.can_explain(entries)
   for spared in entries {
     rest = entries.filter(entry => entry != spared)
-    expect world.trees.any(tree => tree.agrees_with(rest))
+    expect world.can_explain(rest)
   }
 }
 
 test "with no retries left, a conflict still rules out every tree" (seed: u32) {
   world = model.random_world(seed, stale_count: 6)
-  if world.trees.any(tree => tree.agrees_with(world.evidence.entries)) { return }
+  if world.can_explain(world.evidence.entries) { return }
   entries = conflict_in(world.evidence.tables(), max_retries: 0).entries
-  expect not world.trees.any(tree => tree.agrees_with(entries))
+  expect not world.can_explain(entries)
 }
 
 test "a conflict among many thin tables is still narrowed down to a few entries" {

@@ -1,6 +1,6 @@
 // Checks devices of a small branch, against the model's real tree.
 import ./model { World }
-import ./survey { full_tables, is_real }
+import ./survey { is_real }
 
 fn map_world(world: World, take tables: Tables, request: Request) -> Outcome {
   names = triage.device_names()
@@ -11,7 +11,7 @@ fn map_world(world: World, take tables: Tables, request: Request) -> Outcome {
 test "with no stale entry, checks go first and cause no conflict" (seed: u32, pick: u32) {
   world = model.random_world(seed)
   checks = world.random_devices(pick)
-  for tables in [world.evidence.tables(), full_tables(world)] {
+  for tables in [world.evidence.tables(), world.full_tables()] {
     outcome = map_world(world, tables, Request { checks, max_frames: 100, max_retries: 0 })
     expect outcome.asked.starts_with(checks)
     :mapped(chart, _, _) = outcome.ending else panic("true tables have a map")
@@ -23,7 +23,7 @@ test "a checked device is where it really is, or there's a conflict" (seed: u32,
   world = model.random_world(seed, stale_count: 1 + Int(pick) % 3)
   checks = world.random_devices(pick)
   tables = world.evidence.tables()
-  heard = full_tables(world).entries().filter(entry => checks.has(entry.device))
+  heard = world.entries_from(checks)
   for max_frames in [checks.size, 100] {
     outcome = map_world(world, tables, Request { checks, max_frames, max_retries: 0 })
     expect outcome.asked.starts_with(checks)
@@ -31,9 +31,9 @@ test "a checked device is where it really is, or there's a conflict" (seed: u32,
       expect chart.map.agrees_with(tables.plus(heard))
     } else {
       [finding] = outcome.findings else panic("after a frame, there's no search to give up")
-      learned = full_tables(world).entries().filter(entry => outcome.asked.has(entry.device))
+      learned = world.entries_from(outcome.asked)
       expect finding.conflict.entries.all(entry => tables.has(entry) or learned.has(entry))
-      expect not world.trees.any(tree => tree.agrees_with(finding.conflict.entries))
+      expect not world.can_explain(finding.conflict.entries)
     }
   }
 }

@@ -100,10 +100,30 @@ pub fn random_world(seed: Int, stale_count: Int = 0) -> World {
   World { evidence: Evidence { inventory, entries }, trees, real }
 }
 
+// Returns true if one of the listed trees agrees with the entries.
+pub fn World.can_explain(self, entries: [Entry]) -> Bool {
+  @trees.any(tree => tree.agrees_with(entries))
+}
+
+// Returns the entries that frames from these devices would give the real tree's switches.
+pub fn World.entries_from(self, senders: [Device]) -> List<Entry> {
+  @evidence.inventory.switches().flat_map(switch => senders.filter_map(device => {
+    Entry { switch, port: try u32.of(@real.toward[switch][device]), device }
+  }))
+}
+
+// Returns tables with every entry that the real tree's switches could learn.
+pub fn World.full_tables(self) -> Tables {
+  Tables.of(@evidence.inventory, @entries_from(@devices()))
+}
+
+fn World.devices(self) -> List<Device> {
+  List.filled_by(@evidence.inventory.device_count, device => u32(device))
+}
+
 // Picks one or more of the devices, in any order.
 pub fn World.random_devices(self, seed: Int) -> List<Device> {
-  var rng = random.new(seed)
-  var devices = List.filled_by(@evidence.inventory.device_count, device => u32(device))
+  var rng = random.new(seed), devices = @devices()
   rng.shuffle(edit devices)
   devices.truncate(1 + rng.below(devices.size))
   devices
@@ -213,7 +233,7 @@ fn can_hang(group: [Device], entries: [Entry], below: [Entry]) -> Bool {
 test "has_tree agrees with the list of all trees" (seed: u32, stale_count: u8) {
   world = random_world(seed, Int(stale_count) % 8)
   entries = world.evidence.entries
-  expect has_tree(entries) == world.trees.any(tree => tree.agrees_with(entries))
+  expect has_tree(entries) == world.can_explain(entries)
 }
 
 test "lists each tree once" {

@@ -62,7 +62,7 @@ fn Marked.other_places(self, known: Tables) -> List<Entry> {
   entries
 }
 
-fn has_tree(known: Tables, entry: Entry) -> Bool {
+fn solver_finds_tree(known: Tables, entry: Entry) -> Bool {
   var retries = Retries { left: 10_000 }
   outcome = solver.solve(known.plus([entry]), edit retries)
   expect outcome is not :undecided
@@ -91,7 +91,7 @@ fn for_some_limits(office: Branch, check: fn(Chart, Tables)) {
 fn expect_no_rivals(file: Str) {
   for_some_limits(branch.parse(file), (chart, known) => {
     marked = Marked { map: chart.map, is_certain: chart.is_certain }
-    expect marked.other_places(known).first_where(entry => has_tree(known, entry)) is none
+    expect marked.other_places(known).first_where(entry => solver_finds_tree(known, entry)) is none
   })
 }
 
@@ -118,6 +118,6 @@ test "the search for rivals finds one if guesses are marked certain" {
   for_some_limits(branch.parse(generate.branch_file(recipe)), (chart, known) => {
     all_marks = List.filled(chart.is_certain.size, true)
     places = Marked { map: chart.map, is_certain: all_marks }.other_places(known)
-    expect places.any(entry => has_tree(known, entry)) == chart.is_certain[1..].has(false)
+    expect places.any(entry => solver_finds_tree(known, entry)) == chart.is_certain[1..].has(false)
   })
 }

@@ -20,12 +20,12 @@ test "finds a tree exactly when there is one" (seed: u32, stale_count: u8) {
   entries = world.evidence.entries
   var retries = Retries { left: 10_000 }
   outcome = solve(world.evidence.tables(), edit retries)
-  if world.trees.any(tree => tree.agrees_with(entries)) {
+  if world.can_explain(entries) {
     expect outcome is :solved(tree) and tree.agrees_with(world.evidence.tables())
   } else {
     :contradictory(switches) = outcome else panic("a contradiction was missed")
     involved = entries.filter(entry => switches.has(entry.switch))
-    expect not world.trees.any(tree => tree.agrees_with(involved))
+    expect not world.can_explain(involved)
   }
 }
 

@@ -1,5 +1,4 @@
 import ./branch
-import ./evidence { Entry }
 import ./generate { Recipe }
 import ./model
 import ./network { Deaf, Network, Simulator }
@@ -11,21 +10,8 @@ pub fn chart_without_frames(tables: Tables, max_retries: Size) -> Chart {
   with Network = Deaf {} { run(tables, edit tester, 0, max_retries) }
 }
 
-// Every entry that the switches of the model's real tree could learn.
-pub fn full_tables(world: model.World) -> Tables {
-  var entries = List<Entry>()
-  for switch, exits in world.real.toward {
-    for device, exit in exits {
-      port = u32.of(exit) else continue
-      entries.push(Entry { switch: u32(switch), port, device: u32(device) })
-    }
-  }
-
-  Tables.of(world.evidence.inventory, entries)
-}
-
 pub fn is_real(map: Wiring, world: model.World) -> Bool {
-  map.agrees_with(full_tables(world)) and map.places.size == world.real_wiring().places.size
+  map.agrees_with(world.full_tables()) and map.places.size == world.real_wiring().places.size
 }
 
 test "with enough frames, the map is the real wiring and all of it is certain" (seed: u32) {
@@ -63,7 +49,7 @@ test "full tables need no frames" (seed: u32) {
   world = model.random_world(seed)
   real = world.real_wiring()
   with Network = Simulator.new(real) {
-    tables = full_tables(world)
+    tables = world.full_tables()
     var tester = Tester.new()
     expect is_real(run(tables, edit tester, max_frames: 100, max_retries: 0).map, world)
     expect Network.broadcast never called
@@ -77,8 +63,7 @@ test "a stale entry is kept, so it's either on the map or in a conflict" (seed: 
   chart = with Network = Simulator.new(world.real_wiring()) {
     run(tables, edit tester, max_frames: 100, max_retries: 0)
   } catch :contradictory(switches) {
-    blamed = blame.entries_of(tables, tester.frames, switches)
-    expect not world.trees.any(tree => tree.agrees_with(blamed))
+    expect not world.can_explain(blame.entries_of(tables, tester.frames, switches))
     return
   }
 
@@ -116,12 +101,9 @@ fn expect_only_forced_marks(world: model.World, is_lost: [Bool]) {
       }
     }
 
-    heard = full_tables(world)
-      .entries()
-      .filter(entry => { tester.asked.has(entry.device) and not is_lost[entry.device] })
-
+    heard = world.entries_from(tester.asked.filter(device => not is_lost[device]))
     known = model.Evidence { ..world.evidence, entries: world.evidence.entries + heard }
-    expect (chart is not none) == world.trees.any(tree => tree.agrees_with(known.entries))
+    expect (chart is not none) == world.can_explain(known.entries)
     found = chart else return
     for at, is_forced in world.forced_cables(found.map, known) {
       expect is_forced or not found.is_certain[at]

@@ -6,20 +6,10 @@ import ./evidence { Entry, Inventory }
 import ./model { Evidence, World }
 import ./network { Network, Simulator }
 
-fn has_tree(world: World, entries: [Entry]) -> Bool {
-  world.trees.any(tree => tree.agrees_with(entries))
-}
-
 // A world has up to six devices, and these names sort as their numbers do.
 pub fn device_names() -> Names { branch.parse("host d0 d1 d2 d3 d4 d5").devices }
 
 fn are_distinct(devices: [Device]) -> Bool { Set.of(devices).size == devices.size }
-
-fn entries_from(world: World, senders: [Device]) -> List<Entry> {
-  world.evidence.inventory.switches().flat_map(switch => senders.filter_map(device => {
-    Entry { switch, port: try u32.of(world.real.toward[switch][device]), device }
-  }))
-}
 
 // Returns the file's entries that are left.
 fn expect_true_findings(world: World, findings: [Finding], heard: [Entry]) -> List<Entry> {
@@ -29,8 +19,8 @@ fn expect_true_findings(world: World, findings: [Finding], heard: [Entry]) -> Li
   expect are_distinct(findings.flat_map(finding => finding.set_aside))
   for Finding { conflict: Conflict { entries, .. }, from_file, set_aside } in findings {
     expect entries.all(entry => kept.has(entry) or heard.has(entry))
-    expect not has_tree(world, entries)
-    expect entries.all(spared => has_tree(world, entries.filter(entry => entry != spared)))
+    expect not world.can_explain(entries)
+    expect entries.all(spared => world.can_explain(entries.filter(entry => entry != spared)))
     expect from_file == entries.filter(entry => kept.has(entry))
     expect Set.of(set_aside)
       == Set.of(entries.filter(entry => kept.has(entry)).map(entry => entry.device))
@@ -80,7 +70,7 @@ test "each conflict is real, and the map follows from all that's left" (
     expect tester.asked.size <= max_frames and are_distinct(tester.asked)
     expect tester.asked.size == max_frames or not found.chart.is_certain[1..].has(false)
     expect tester.asked.size == max_frames or found.roster.left_off.is_empty()
-    heard = entries_from(world, tester.asked)
+    heard = world.entries_from(tester.asked)
     kept = expect_true_findings(world, triage.findings, heard)
     expect_true_placement(world, found, kept + heard)
   }
@@ -104,7 +94,7 @@ test "a checked device is placed by its frame, and named if it moved" (
 
     expect tester.asked.starts_with(checks)
     expect tester.asked.size <= max_frames and are_distinct(tester.asked)
-    heard = entries_from(world, tester.asked)
+    heard = world.entries_from(tester.asked)
     kept = expect_true_findings(world, triage.findings, heard)
     expect_true_placement(world, found, kept + heard)
     for device in checks {
@@ -134,7 +124,7 @@ test "with frames to spare, all that was set aside is where it really is" (
         triage.run(edit tester, max_frames: 6, max_retries: 10_000)
       }
 
-      real = entries_from(world, triage.findings.flat_map(finding => finding.set_aside))
+      real = world.entries_from(triage.findings.flat_map(finding => finding.set_aside))
       expect found.chart.map.agrees_with(Tables.of(tables.inventory, real))
     }
   }
