@@ -31,3 +31,14 @@ def segments(cables):
 
 def names_after(title, output):
     return " ".join(re.findall(f"^{title}: (.*)", output, re.MULTILINE)).split()
+
+
+def real_cables(branch):
+    return [parse_cable(line) for line in branch.splitlines() if line.startswith("cable")]
+
+
+def check_conflict(entries):
+    """Feeds a conflict's lines back in. They conflict by themselves, and each one is needed."""
+    run("map", "".join(f"{line}\n" for line in entries), exit_code=1)
+    for spared in entries:
+        run("map", "".join(f"{line}\n" for line in entries if line != spared))

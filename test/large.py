@@ -4,7 +4,8 @@
 import collections, random, re, sys
 
 sys.dont_write_bytecode = True
-from helpers import names_after, parse_cable, printed_cables, run, segments
+from helpers import (check_conflict, names_after, parse_cable, printed_cables, real_cables, run,
+                     segments)
 
 
 def drawn_cables(output, marks):
@@ -40,52 +41,59 @@ def check_tree_agrees(cables, tables):
         assert all(exits[device] == port for port, device in entries), switch
 
 
-branch = run("generate --switches 500 --hosts 10000 --kept-percent 95")
-lines = [line.split() for line in branch.splitlines()]
-real = segments([parse_cable(" ".join(words)) for words in lines if words[0] == "cable"])
-tables = collections.defaultdict(list)
-for words in lines:
-    if words[0] == "table":
-        tables[words[1]] += [(words[2], device) for device in words[3:]]
+def table_entries(branch, without=()):
+    """Returns each switch's entries, as pairs of a port and a device, but for those devices'."""
+    tables = collections.defaultdict(list)
+    for words in map(str.split, branch.splitlines()):
+        if words[0] == "table":
+            tables[words[1]] += [(words[2], name) for name in words[3:] if name not in without]
+    return tables
 
-# With test frames, the map is the real wiring, and under a tenth of the devices send one.
-output = run("map --list", branch)
-assert segments(printed_cables(output, "certain")) == real and not printed_cables(output, "guess")
-assert int(re.match(r"Sent ([\d,]+) test", output)[1].replace(",", "")) < 1050
 
-# With too few, it agrees with the tables, and what's certain is real.
-for max_frames in (0, 300):
+def check_real_wiring(branch):
+    """With test frames, the map is the real wiring."""
+    output = run("map --list", branch)
+    assert segments(printed_cables(output, "certain")) == segments(real_cables(branch))
+    assert not printed_cables(output, "guess")
+
+
+def check_frame_count(branch, fewer_than):
+    output = run("map --list", branch)
+    assert int(re.match(r"Sent ([\d,]+) test", output)[1].replace(",", "")) < fewer_than
+
+
+def check_too_few_frames(branch, max_frames):
+    """The map agrees with the tables, and what's certain is real."""
     output = run(f"map --list --max-frames {max_frames}", branch)
-    check_tree_agrees(printed_cables(output, ("certain", "guess")), tables)
-    assert segments(printed_cables(output, "certain")) <= real
+    check_tree_agrees(printed_cables(output, ("certain", "guess")), table_entries(branch))
+    assert segments(printed_cables(output, "certain")) <= segments(real_cables(branch))
 
     # The drawing has the same cables and marks, so it agrees with the tables too.
     drawing = run(f"map --max-frames {max_frames}", branch)
     for mark in ("certain", "guess"):
         assert drawn_cables(drawing, mark) == printed_cables(output, mark)
 
-# Two switches that each have the other on one port, and the same host on another.
-loop = "table sw40 91 sw70\ntable sw40 92 pc0\ntable sw70 91 sw40\ntable sw70 92 pc0\n"
-tables_only = "".join(" ".join(words) + "\n" for words in lines if words[0] == "table")
-conflict = run("map", tables_only + loop, exit_code=1).splitlines()[1:]
-assert len(conflict) <= 12
 
-# The entries that were printed conflict by themselves, and each one is needed.
-run("map", "\n".join(conflict), exit_code=1)
-for spared in conflict:
-    run("map", "\n".join(line for line in conflict if line != spared))
+def check_added_conflict(branch):
+    """Gives two switches each other on one port, and the same host on another."""
+    loop = "table sw40 91 sw70\ntable sw40 92 pc0\ntable sw70 91 sw40\ntable sw70 92 pc0\n"
+    tables_only = "".join(f"{line}\n" for line in branch.splitlines() if line.startswith("table"))
+    conflict = run("map", tables_only + loop, exit_code=1).splitlines()[1:]
+    assert len(conflict) <= 12
+    check_conflict(conflict)
 
-# The largest branch is the real wiring too, given test frames.
-branch = run("generate --switches 2000 --hosts 50000 --seed 2")
-real = segments([parse_cable(line) for line in branch.splitlines() if line.startswith("cable")])
-output = run("map --list", branch)
-assert segments(printed_cables(output, "certain")) == real and not printed_cables(output, "guess")
-drawing = run("map", branch)
-assert segments(drawn_cables(drawing, "certain")) == real and not drawn_cables(drawing, "guess")
 
-# A # in each host's name changes only the names, and one address in capitals gets the file refused.
-assert run("map --list", branch.replace("pc", "pc#")) == output.replace("pc", "pc#")
-assert run("map", branch.replace(" pc49999 ", " PC49999 ", 1), exit_code=2) == ""
+def check_real_drawing(branch):
+    drawing = run("map", branch)
+    assert segments(drawn_cables(drawing, "certain")) == segments(real_cables(branch))
+    assert not drawn_cables(drawing, "guess")
+
+
+def check_respelled_names(branch):
+    """A # in each host's name changes only the names, and one in capitals gets the file refused."""
+    output = run("map --list", branch)
+    assert run("map --list", branch.replace("pc", "pc#")) == output.replace("pc", "pc#")
+    assert run("map", branch.replace(" pc49999 ", " PC49999 ", 1), exit_code=2) == ""
 
 
 def check_keep_going(switch_count, host_count, moved_count, limits):
@@ -98,7 +106,7 @@ def check_keep_going(switch_count, host_count, moved_count, limits):
              if not (words[0] == "cable" and words[-1] in moved)]
     lines += [[kind, *end, host] for host, end in moved.items() for kind in ("cable", "table")]
     branch = "".join(" ".join(words) + "\n" for words in lines)
-    real = segments([parse_cable(" ".join(words)) for words in lines if words[0] == "cable"])
+    real = segments(real_cables(branch))
     for limit in limits:
         output = run(f"map --keep-going --list {limit}", branch, exit_code=1)
         set_aside = names_after("Set aside", output)
@@ -111,19 +119,11 @@ def check_keep_going(switch_count, host_count, moved_count, limits):
         hosts += names_after("Left off the map", output)
         assert len(hosts) == len(set(hosts)) == host_count
         if limit:
-            kept = collections.defaultdict(list)
-            for words in lines:
-                if words[0] == "table":
-                    kept[words[1]] += [(words[2], pc) for pc in words[3:] if pc not in set_aside]
-            check_tree_agrees(cables, kept)
+            check_tree_agrees(cables, table_entries(branch, without=set_aside))
         else:
             assert segments(cables) == real and not printed_cables(output, "guess")
             shown = names_after("Test frames show that these have moved", output)
             assert set(shown) == moved.keys() & set_aside
-
-
-check_keep_going(200, 5000, 20, ["", "--max-frames 0", "--max-frames 30"])
-check_keep_going(2000, 50000, 3, [""])
 
 
 def check_swapped_hosts(switch_count, host_count, check_count):
@@ -152,5 +152,19 @@ def check_swapped_hosts(switch_count, host_count, check_count):
         assert sorted(names_after(title, output)) == sorted(moved)
 
 
+medium = run("generate --switches 500 --hosts 10000 --kept-percent 95")
+check_real_wiring(medium)
+check_frame_count(medium, fewer_than=1050)  # That's a tenth of the devices.
+check_too_few_frames(medium, max_frames=0)
+check_too_few_frames(medium, max_frames=300)
+check_added_conflict(medium)
+
+largest = run("generate --switches 2000 --hosts 50000 --seed 2")
+check_real_wiring(largest)
+check_real_drawing(largest)
+check_respelled_names(largest)
+
+check_keep_going(200, 5000, 20, ["", "--max-frames 0", "--max-frames 30"])
+check_keep_going(2000, 50000, 3, [""])
 check_swapped_hosts(200, 5000, check_count=5000)
 check_swapped_hosts(2000, 50000, check_count=100)

@@ -3,7 +3,7 @@
 import random, re, sys
 
 sys.dont_write_bytecode = True
-from helpers import names_after, parse_cable, printed_cables, run, segments
+from helpers import check_conflict, names_after, printed_cables, real_cables, run, segments
 
 
 def way_down(uplinks, device):
@@ -23,7 +23,7 @@ def check_move(branch, switch, parent, seconds, options=""):
     assert count == 1
     output = run(f"map --list --keep-going {options}", moved, exit_code=1, seconds=seconds)
     assert not printed_cables(output, "guess")
-    real = [parse_cable(line) for line in moved.splitlines() if line.startswith("cable")]
+    real = real_cables(moved)
     printed = printed_cables(output, "certain")
     real_uplinks, printed_uplinks = ({lower: upper for upper, (lower, _) in cables}
                                      for cables in (real, printed))
@@ -37,13 +37,10 @@ def check_move(branch, switch, parent, seconds, options=""):
     is_real = segments(printed) == segments(real)
     assert is_real == (stale <= set_aside)
 
-    # A conflict stands by itself, and needs each of its entries.
     conflicts = re.findall(r"entries:\n((?:  table .*\n)+)Set aside", output)
     assert len(conflicts) == output.count("Set aside")
     for conflict in conflicts[::len(conflicts) // 5 + 1]:
-        run("map", conflict, exit_code=1)
-        for spared in conflict.splitlines(keepends=True):
-            run("map", conflict.replace(spared, ""))
+        check_conflict(conflict.splitlines())
     return is_real
 
 
