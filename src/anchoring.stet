@@ -1,5 +1,8 @@
 // Finds the switches' stances once a frame has been heard, when none of them has to be guessed.
-// They're the ones that the solver would find if the frames' entries were all in the tables.
+//
+// Each `uplink` and `below_count` is what the solver would find if the frames' entries were all in
+// the tables, since those two decide the map. `above_count` has just the file's entries. It's only
+// a hint to `layout.likely_order`, which can change a layout's time but not its result.
 import ./evidence { Port }
 import ./frames { Frames }
 import ./tables { Census, Stance, Tables }
@@ -32,15 +35,16 @@ pub fn Anchoring.new(tables: Tables, census: Census) -> Anchoring {
 pub fn Anchoring.stances(edit self, frames: Frames) -> List<Stance> {
   proved require frames.any_heard()
 
-  var is_stale = false
+  // A new sender's entries in the file have to come out of the saved counts.
+  var needs_recount = false
   for sender in frames.senders {
-    is_stale |= not replace(edit @is_sender[sender], true) and @census.is_in_a_table[sender]
+    needs_recount |= not replace(edit @is_sender[sender], true) and @census.is_in_a_table[sender]
   }
 
   uplinks = find_uplinks(@tables, @census, frames)
   var counted = @counted.take()
   counted.parallel_each((switch, edit stance) => {
-    if not is_stale and stance is some(known) and known.uplink == uplinks[switch] { return }
+    if not needs_recount and stance is some(known) and known.uplink == uplinks[switch] { return }
     stance = @stance_without_senders(switch, uplinks[switch])
   })
 

@@ -10,7 +10,7 @@ import ./wiring { Turn, Wiring, has_turn }
 
 // Frames are numbered in the order that they were heard.
 pub type Frames {
-  pub readonly senders: List<Device> = [],
+  pub readonly senders: List<Device> = [],  // For each frame. One that was lost isn't here.
   pub readonly first_ports: List<Port?> = [],
   turns: List<Turn> = [],
   turn_starts: List<Size> = [0],  // Each frame's turns are from its start up to the next frame's.

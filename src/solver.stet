@@ -217,10 +217,15 @@ fn Search.narrow(self, take suspects: List<Device>) -> List<Device> {
   needed
 }
 
+// How many strides ahead each of the four layouts that run together looks. The answer is most often
+// at the very start, so the first two are next to each other and the gaps then grow. The last
+// one's reach is the next try's stride. These only affect how long narrowing takes.
+const reaches = [1, 2, 6, 16]
+
 // Picks a few numbers from `least` up to `limit`. They're spread evenly once the stride is long.
 fn counts_to_try(least: Int, limit: Int, stride: Int) -> List<Int> {
   var counts = List.filled_by(4, index => {
-    least + min(stride * [1, 2, 6, 16][index] - 1, (limit - least) * (index + 1) / 5)
+    least + min(stride * reaches[index] - 1, (limit - least) * (index + 1) / 5)
   })
 
   counts.dedup()

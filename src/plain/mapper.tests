@@ -1,4 +1,6 @@
-// The plain version of `wiremap map`, which the real one has to match to the byte.
+// The plain version of `wiremap map`. The real one has to give the same output and exit code,
+// except with `--keep-going` on a branch that src/triage.stet calls large. There it may pick other
+// conflicts once a frame has been heard, and all that follows from them may differ too.
 //
 // This folder is the mapper as it was before it was tuned. It starts each round from nothing, and
 // shares no code with the real one. To change what the program does, change this first.
