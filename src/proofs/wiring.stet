@@ -107,7 +107,6 @@ pub proof fn far_side_is_one_way(map: Wiring, near: Int, far: Int, node: Int) {
   if top < from < places[top].end {
     cable = cable_toward(places, top, from)
     inside_is_behind_port(places, cable, from)
-    if cable <= to < places[cable].end { inside_is_behind_port(places, cable, to) }
   } else if top <= to < places[top].end {
     subtree_is_one_way(places, from, top, to)
   }
