@@ -10,7 +10,7 @@ pub data Branch {
   devices: Names,
   ports: Names,
   tables: Tables,
-  real_wiring: Wiring?,  // This is only for the simulator, and the mapper never sees it.
+  real_wiring: Wiring?,  // This is only for the simulator, and no survey ever sees it.
 }
 
 pub data InvalidBranch { line_number: Int? = none, reason: Text }
